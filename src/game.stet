@@ -1,0 +1,22 @@
+// A game and its players, as they're saved.
+import ../share/picture { Side }
+import ../share/words { labels_per_icon, max_words, Word }
+
+pub type Title = Text
+  where not it.is_blank() and it.char_count() <= 60, "Enter a name of up to 60 characters."
+
+pub type GuessCount = Int where 1 <= it <= 20, "Choose a number from 1 to 20."
+
+// After the drawing, guessing and retouching take turns until the game is finished.
+pub type Phase = lobby | drawing | guessing | retouching | finished
+
+pub data Game {
+  host_id: Text,
+  title: Title,
+  created: Moment,
+  words: List<Word>,
+  first_side: Side,
+  guesses_needed: GuessCount,  // before an icon can be eliminated
+  phase: Phase = :lobby,
+  round: Int = 1,
+} where labels_per_icon <= words.size <= max_words

@@ -1,0 +1,62 @@
+// Setting a game up.
+import calls
+import server/backend { After, Tx, User }
+import ../share/picture { Side }
+import ../share/words { labels_per_icon, max_word_length, max_words, split_words, Word }
+import ./game { Game, GuessCount, Title }
+import ./state { State }
+
+pub type TypedWords = Text where it.size <= 30_000, "That list is too long."
+
+// What the host fills in.
+pub data Setup {
+  title: Title,
+  words: TypedWords,
+  first_side: Side = 16,
+  guesses_needed: GuessCount = 2,
+}
+
+// A code is read aloud and typed on phones, so it has no characters that look like others.
+const code_characters = "ABCDEFGHJKMNPQRSTUVWXYZ23456789"
+const code_length = 6
+
+// Returns the new game's code.
+export mutation create(_user: User, setup: Setup) -> After<NewGame, Text> {
+  var code = ""
+  for _ in 0..code_length {
+    code.push(code_characters[Random.below(code_characters.size)])
+  }
+
+  After(NewGame { code, setup })
+}
+
+data NewGame { code: Text, setup: Setup }
+
+NewGame is backend.Change {
+  fn save(self, user: User, edit db: State, edit tx: Tx) -> Text {
+    if db.games.has(@code) {
+      fail calls.invalid("That game's code was taken. Please try again.")
+    }
+
+    Setup { title, first_side, guesses_needed, .. } = @setup
+    words = checked_words(@setup.words)
+    game = Game { host_id: user.id, title, created: tx.now, words, first_side, guesses_needed }
+    db.games.insert(@code, game)
+    @code
+  }
+}
+
+fn checked_words(typed: Str) -> List<Word> {
+  var words = List<Word>()
+  for text in split_words(typed) {
+    word = Word.of(text)
+      else fail calls.invalid("Keep each word to {max_word_length} characters.", field: "words")
+    words.push(word)
+  }
+
+  if words.size < labels_per_icon or words.size > max_words {
+    fail calls.invalid("Enter {labels_per_icon} to {max_words} different words.", field: "words")
+  }
+
+  words
+}

@@ -1,0 +1,47 @@
+// These tests break each rule on purpose. The mutations never do, so nothing else would notice if a
+// rule were weakened or removed.
+import ./game { Game, Phase }
+
+// Hal hosts the game "G".
+fn sample(phase: Phase) -> State {
+  var db = State {}
+  db.games.insert("G", game_of("hal", phase))
+  db
+}
+
+fn game_of(host_id: Str, phase: Phase) -> Game {
+  Game {
+    host_id,
+    title: "Friday",
+    created: Moment.epoch(),
+    words: ["kite", "owl", "key", "sun"],
+    first_side: 12,
+    guesses_needed: 2,
+    phase,
+  }
+}
+
+// Returns the name of the first rule that this user's edit breaks, or "" if it's allowed.
+fn broken_by(before: State, user_id: Str, role: Int = 0, make_edit: fn(edit State)) -> Text {
+  var after = copy before, tx = saved_state.fake_tx(user_id, Moment.epoch(), role)
+  make_edit(edit after)
+  saved_state.run_rules(before, after, edit tx)
+  if tx.broken_rule is some(rule) { "{rule.text()}" } else { "" }
+}
+
+test "only staff can set someone else's name" {
+  db = State {}
+  expect broken_by(db, "ann", it => it.names.put("ann", "Ann")) == ""
+  expect broken_by(db, "bo", Role.staff.rank(), it => it.names.put("ann", "Ann")) == ""
+  expect broken_by(db, "bo", it => it.names.put("ann", "Ann"))
+    == "only staff can set someone else's name"
+}
+
+test "only its host can change a game" {
+  (db, rule) = (sample(:lobby), "only its host can change a game")
+  expect broken_by(db, "hal", it => it.games.put("G", game_of("hal", :drawing))) == ""
+  expect broken_by(db, "ann", it => it.games.put("G", game_of("hal", :drawing))) == rule
+  expect broken_by(db, "ann", it => it.games.put("G", game_of("ann", :lobby))) == rule
+  expect broken_by(db, "ann", it => it.games.put("H", game_of("hal", :lobby))) == rule
+  expect broken_by(db, "ann", it => it.games.remove("G")) == rule
+}

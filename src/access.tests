@@ -14,6 +14,9 @@ test "each route keeps users apart" with scenarios {
   access_test.run(play, set_up_users, [
     :shared("/_calls/account/join"),
     :shared("/_calls/reset/*"),
+    // A game's code is its invitation, so it works for whoever has it.
+    :shared("/_calls/lobby/invitation"),
+    :shared("/_calls/lobby/join"),
   ])
 }
 

@@ -20,3 +20,8 @@ pub data Game {
   phase: Phase = :lobby,
   round: Int = 1,
 } where labels_per_icon <= words.size <= max_words
+
+pub const max_players = 40
+
+// Every player guesses, and a designer draws as well.
+pub data Player { joined: Moment, is_designer: Bool }

@@ -3,7 +3,7 @@ import calls
 import server/backend { After, Tx, User }
 import ../share/picture { Side }
 import ../share/words { labels_per_icon, max_word_length, max_words, split_words, Word }
-import ./game { Game, GuessCount, Title }
+import ./game { Game, GuessCount, Player, Title }
 import ./state { State }
 
 pub type TypedWords = Text where it.size <= 30_000, "That list is too long."
@@ -42,6 +42,7 @@ NewGame is backend.Change {
     words = checked_words(@setup.words)
     game = Game { host_id: user.id, title, created: tx.now, words, first_side, guesses_needed }
     db.games.insert(@code, game)
+    db.players.put((@code, user.id), Player { joined: tx.now, is_designer: true })
     @code
   }
 }

@@ -17,3 +17,12 @@ pub fn check_games(before: State, after: State, edit tx: Tx) {
   kept_by_host = tx.keeps_rule("only its host can change a game", by_host)
   proved require kept_by_host
 }
+
+pub fn check_players(before: State, after: State, edit tx: Tx) {
+  by_choice = after.players.all_changes(before.players, ((code, id), _, player) => {
+    id == tx.user_id or (player is none and before.games.get(code)?.host_id == tx.user_id)
+  })
+
+  kept_by_choice = tx.keeps_rule("people join by choice, and only the host removes them", by_choice)
+  proved require kept_by_choice
+}

@@ -1,13 +1,16 @@
 // These tests break each rule on purpose. The mutations never do, so nothing else would notice if a
 // rule were weakened or removed.
-import ./game { Game, Phase }
+import ./game { Game, Phase, Player }
 
-// Hal hosts the game "G".
+// Hal hosts the game "G", and Ann and Bo play too.
 fn sample(phase: Phase) -> State {
   var db = State {}
   db.games.insert("G", game_of("hal", phase))
+  for id in ["hal", "ann", "bo"] { db.players.insert(("G", id), designer) }
   db
 }
+
+const designer = Player { joined: Moment.epoch(), is_designer: true }
 
 fn game_of(host_id: Str, phase: Phase) -> Game {
   Game {
@@ -44,4 +47,12 @@ test "only its host can change a game" {
   expect broken_by(db, "ann", it => it.games.put("G", game_of("ann", :lobby))) == rule
   expect broken_by(db, "ann", it => it.games.put("H", game_of("hal", :lobby))) == rule
   expect broken_by(db, "ann", it => it.games.remove("G")) == rule
+}
+
+test "people join by choice, and only the host removes them" {
+  (db, rule) = (sample(:lobby), "people join by choice, and only the host removes them")
+  expect broken_by(db, "cy", it => it.players.put(("G", "cy"), designer)) == ""
+  expect broken_by(db, "hal", it => it.players.put(("G", "cy"), designer)) == rule
+  expect broken_by(db, each("hal", "bo"), it => it.players.remove(("G", "bo"))) == ""
+  expect broken_by(db, "ann", it => it.players.remove(("G", "bo"))) == rule
 }

@@ -3,7 +3,7 @@
 import server/members
 import server/saved_state
 import server/store
-import ./game { Game }
+import ./game { Game, Player }
 import ./roles { Role }
 import ./rules
 
@@ -11,10 +11,20 @@ import ./rules
 pub type UserName = Text
   where not it.is_blank() and it.char_count() <= 100, "Enter a name of up to 100 characters."
 
+// A key begins with its game's code, so the rows of one game are next to each other.
+pub type PlayerKey = (Text, Text)  // code, user id
+
+pub data PlayerIndexes { user: store.Index<Text> }
+
+pub PlayerIndexes is store.Indexes<PlayerKey, Player> {
+  fn add_keys(edit self, key: PlayerKey, _player: Player) { @user.add(key.1) }
+}
+
 pub type State {
   // By user id. Show these to others, and not email addresses.
   pub names: store.Table<Text, UserName> = store.Table(),
   pub games: store.Table<Text, Game> = store.Table(),  // by the code that players join with
+  pub players: store.Table<PlayerKey, Player, store.InMemory, PlayerIndexes> = store.Table(),
 }
 
 pub State is store.Tables
@@ -40,9 +50,10 @@ pub State is saved_state.Stored {
   // nothing is saved.
   fn rules(before: State, after: State, edit tx: saved_state.Tx) {
     // A new table won't compile until it's listed here, as a reminder to give it rules.
-    State { names: _, games: _ } = after
+    State { names: _, games: _, players: _ } = after
 
     rules.check_names(before, after, edit tx)
     rules.check_games(before, after, edit tx)
+    rules.check_players(before, after, edit tx)
   }
 }

@@ -1,0 +1,58 @@
+// Who may see and do what. Queries and mutations get their rows from these functions, and don't
+// test the user themselves.
+import calls
+import server/backend { User }
+import ./game { Game, Player }
+import ./state { State }
+
+// A user's place in a game. Only this module can make one, so no export can skip the check, or ask
+// as someone else.
+pub check Seat { pub readonly code: Text, pub readonly user_id: Text, pub readonly game: Game }
+
+pub fn Seat.is_host(self) -> Bool { @game.host_id == @user_id }
+
+// Returns none if there's no such game, or if the user hasn't joined it.
+pub fn find_seat(db: State, user: User, code: Str) -> Seat? {
+  game = try db.games.get(code)
+  if not db.players.has((code, user.id)) { return none }
+  Seat { code, user_id: user.id, game }
+}
+
+pub fn seat(db: State, user: User, code: Str) -> Seat {
+  find_seat(db, user, code) else fail calls.not_found("You aren't playing in that game.")
+}
+
+pub fn host_seat(db: State, user: User, code: Str) -> Seat {
+  found = seat(db, user, code)
+  if not found.is_host() { fail calls.forbidden("Only the host can do that.") }
+  found
+}
+
+pub fn seats_of(db: State, user: User) -> List<Seat> {
+  keys = db.players.all_with_key(it => it.user, user.id).keys()
+  keys.filter_map(((code, _)) => find_seat(db, user, code))
+}
+
+// The code is the invitation, so whoever has it may join.
+pub fn game_to_join(db: State, code: Str) -> Game {
+  db.games.get(code) else fail calls.not_found("There's no game with that code.")
+}
+
+// Only the host sees the whole list.
+pub fn word_list(viewer: Seat) -> List<Text> {
+  if viewer.is_host() { viewer.game.words.map(word => Text(word)) } else { [] }
+}
+
+// Everyone in the game, with their user ids, in the order that they joined.
+pub fn players(db: State, viewer: Seat) -> List<(Text, Player)> {
+  rows = db.players.all().under(viewer.code).map(row => (copy row.key().1, row.value()))
+  rows.sorted_by(((_, player)) => player.joined)
+}
+
+// A player may leave, and the host may remove anyone else.
+pub fn check_may_remove(viewer: Seat, player_id: Str) {
+  if player_id == viewer.game.host_id { fail calls.forbidden("The host can't leave the game.") }
+  if player_id != viewer.user_id and not viewer.is_host() {
+    fail calls.forbidden("Only the host can remove another player.")
+  }
+}

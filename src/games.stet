@@ -1,0 +1,72 @@
+// What a player sees of their games.
+import server/backend { User }
+import ../share/picture { Side }
+import ./access { Seat }
+import ./account
+import ./game { Phase }
+import ./state { State }
+
+pub data Summary {
+  key code: Text,
+  title: Text,
+  host: Text,
+  created: Moment,
+  phase: Phase,
+  player_count: Int,
+}
+
+pub data Listed { key id: Text, name: Text, is_me: Bool, is_host: Bool, is_designer: Bool }
+
+// A game's whole screen comes from one query, so its parts can't be from different rounds.
+pub data Board {
+  code: Text,
+  title: Text,
+  phase: Phase,
+  round: Int,
+  first_side: Side,
+  guesses_needed: Int,
+  is_host: Bool,
+  words: List<Text>,  // Only the host gets these.
+  players: List<Listed>,
+}
+
+// Gives the newest first.
+export query mine(user: User, db: State) -> List<Summary> {
+  summaries = access.seats_of(db, user).map(seat => Summary {
+    code: seat.code,
+    title: seat.game.title,
+    host: account.name_of(db, seat.game.host_id),
+    created: seat.game.created,
+    phase: seat.game.phase,
+    player_count: access.players(db, seat).size,
+  })
+
+  summaries.sorted_by(summary => summary.created).reversed()
+}
+
+// Gives none to someone who isn't in the game.
+export query board(user: User, db: State, code: Text) -> Board? {
+  seat = try access.find_seat(db, user, code)
+  game = seat.game
+  Board {
+    code,
+    title: game.title,
+    phase: game.phase,
+    round: game.round,
+    first_side: game.first_side,
+    guesses_needed: game.guesses_needed,
+    is_host: seat.is_host(),
+    words: access.word_list(seat),
+    players: list_players(db, seat),
+  }
+}
+
+fn list_players(db: State, seat: Seat) -> List<Listed> {
+  access.players(db, seat).map(((id, player)) => Listed {
+    id,
+    name: account.name_of(db, id),
+    is_me: id == seat.user_id,
+    is_host: id == seat.game.host_id,
+    is_designer: player.is_designer,
+  })
+}

@@ -1,0 +1,36 @@
+// Helpers that play a game through the server, for the other tests to start from.
+import server/scenarios { TestClient }
+import ./account { joined }
+import ./games { Board }
+import ./hosting { Setup }
+import ./lobby
+
+// Hal hosts, and Ann, Bo and Cy have joined.
+pub data Party { code: Text, hal: TestClient, ann: TestClient, bo: TestClient, cy: TestClient }
+
+// There are four for each player, so no two icons share a label.
+pub const sixteen_words = """
+  kite, owl, key, sun, anchor, bell, crown, duck, fish, ghost, heart, lamp, moon, pear, rocket, tent
+  """
+
+// The icons start at 12 by 12, and it takes two guesses to eliminate one.
+pub fn gathered(words: Str = sixteen_words) -> Party {
+  hal = joined("Hal")
+  code = hal.send(Server.hosting.create(Setup { title: "Friday", words, first_side: 12 }))
+  (ann, bo, cy) = (guest("Ann", code), guest("Bo", code), guest("Cy", code))
+  Party { code, hal, ann, bo, cy }
+}
+
+pub fn guest(name: Str, code: Str) -> TestClient {
+  player = joined(name)
+  player.send(Server.lobby.join(code))
+  player
+}
+
+pub fn Party.board(self, player: TestClient) -> Board {
+  player.send(Server.games.board(@code)) else panic("they aren't in the game")
+}
+
+pub fn Party.id_of(self, player: TestClient) -> Text {
+  copy (@board(player).players.first_where(it => it.is_me) else panic("they aren't listed")).id
+}

@@ -1,6 +1,8 @@
 // These tests break each rule on purpose. The mutations never do, so nothing else would notice if a
 // rule were weakened or removed.
+import server/saved_state
 import ./game { Game, Phase, Player }
+import ./roles { Role }
 
 // Hal hosts the game "G", and Ann and Bo play too.
 fn sample(phase: Phase) -> State {

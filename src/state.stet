@@ -47,13 +47,26 @@ pub State is saved_state.Stored {
   staff_role = Role.staff.rank()  // The lowest rank for an export that takes `Staff`.
 
   // This runs after every change, whichever mutation, job or sign-up made it. If a rule is broken,
-  // nothing is saved.
+  // nothing is saved. The mutations refuse first, in their own words, and `proved require` has
+  // `stet prove` show that none of them can break that rule.
   fn rules(before: State, after: State, edit tx: saved_state.Tx) {
     // A new table won't compile until it's listed here, as a reminder to give it rules.
-    State { names: _, games: _, players: _ } = after
+    State { names, games: _, players: _ } = after
 
-    rules.check_names(before, after, edit tx)
-    rules.check_games(before, after, edit tx)
-    rules.check_players(before, after, edit tx)
+    only_own_name = names.all_changes(before.names, (id, _, _) => id == tx.user_id)
+    is_staff = tx.role >= Role.staff.rank()
+    tx.guard_rule("only staff can set someone else's name", only_own_name or is_staff)
+
+    kept_games = tx.keeps_rule(
+      "only its host can change a game",
+      rules.only_host_changes_game(before, after, tx.user_id),
+    )
+    proved require kept_games
+
+    kept_players = tx.keeps_rule(
+      "people join by choice, and only the host removes them",
+      rules.players_join_by_choice(before, after, tx.user_id),
+    )
+    proved require kept_players
   }
 }

@@ -1,4 +1,82 @@
-// A black and white picture on a square grid.
+// A black and white picture on a square grid, and how it shrinks. The server shrinks the icons, and
+// the page uses the same code to show an artist what's coming.
 
 // How many squares there are along each side. An icon shrinks through these sizes in turn.
 pub type Side = Int where it is 20 | 16 | 12 | 10 | 8, "Choose one of the sizes that are offered."
+
+pub table next_side(side: Side) -> Side? {
+  20   => 16
+  16   => 12
+  12   => 10
+  10   => 8
+  else => none
+}
+
+// Every size from `first` down to the smallest.
+pub fn sides_from(first: Side) -> List<Side> {
+  var sides: List<Side> = [first], side = first
+  while next_side(side) is some(smaller) {
+    sides.push(smaller)
+    side = smaller
+  }
+
+  sides
+}
+
+// The squares go row by row from the top left, and a black one is true.
+pub data Picture { side: Side, squares: List<Bool> } where squares.size == side * side
+
+pub fn Picture.blank(side: Side) -> Picture {
+  Picture { side, squares: List.filled(side * side, false) }
+}
+
+// Reads a picture that's written in the source, with # for black and . for white.
+pub fn Picture.from_art(side: Side, art: Str) -> Picture {
+  Picture { side, squares: art.bytes.filter(byte => byte is '#' | '.').map(byte => byte == '#') }
+}
+
+pub fn Picture.is_blank(self) -> Bool { not @squares.has(true) }
+
+pub fn Picture.is_black(self, column: Int, row: Int) -> Bool { @squares[row * @side + column] }
+
+// How many of the squares aren't as they are in `original`.
+pub fn Picture.changes_from(self, original: Picture) -> Int {
+  var changes = 0
+  for at, square in @squares {
+    if original.squares.get(at) != square { changes += 1 }
+  }
+
+  changes
+}
+
+// Lays a grid of `side` squares over the picture, and blackens those that are at least two fifths
+// ink. With a half, a line that's one square wide could fall between two squares and vanish.
+pub fn Picture.shrunk_to(self, side: Side) -> Picture {
+  claim result.side == side
+
+  area = @side * @side
+  squares =
+    List.filled_by(side * side, at => 5 * @ink_under(side, at % side, at / side) >= 2 * area)
+  Picture { side, squares }
+}
+
+// Lengths are scaled so that both grids fall on whole numbers. An old square is then `side` long,
+// and a new one is `@side` long.
+fn Picture.ink_under(self, side: Side, column: Int, row: Int) -> Int {
+  var ink = 0
+  for old_row in row * @side / side..((row + 1) * @side).ceil_div(side) {
+    height = overlap(old_row, side, row, @side)
+    for old_column in column * @side / side..((column + 1) * @side).ceil_div(side) {
+      if @is_black(old_column, old_row) { ink += height * overlap(old_column, side, column, @side) }
+    }
+  }
+
+  ink
+}
+
+// The length that an old square and a new one have in common, along one axis.
+fn overlap(old_index: Int, old_length: Int, new_index: Int, new_length: Int) -> Int {
+  start = max(old_index * old_length, new_index * new_length)
+  end = min((old_index + 1) * old_length, (new_index + 1) * new_length)
+  end - start
+}

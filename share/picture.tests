@@ -1,0 +1,64 @@
+import random
+
+fn speckled(side: Side, seed: u32) -> Picture {
+  var rng = random.new(seed)
+  Picture { side, squares: List.filled_by(side * side, _ => rng.chance(0.4)) }
+}
+
+// Blows the picture up until both grids fit it exactly, and counts the dots in each new square.
+fn shrunk_slowly(picture: Picture, side: Side) -> Picture {
+  var dots = List.filled(side * side, 0)
+  for y in 0..picture.side * side {
+    for x in 0..picture.side * side {
+      if picture.is_black(x / side, y / side) {
+        dots[y / picture.side * side + x / picture.side] += 1
+      }
+    }
+  }
+
+  Picture { side, squares: dots.map(count => count * 100 >= 40 * picture.side * picture.side) }
+}
+
+expect sides_from(16) == [16, 12, 10, 8]
+
+test "shrinking agrees with a slow, plain version" (side: Side, seed: u32) {
+  smaller = next_side(side) else return
+  picture = speckled(side, seed)
+  expect picture.shrunk_to(smaller) == shrunk_slowly(picture, smaller)
+}
+
+test "a line that's one square wide never vanishes" {
+  for side in sides_from(20) {
+    smaller = next_side(side) else continue
+    for line in 0..side {
+      upright = Picture { side, squares: List.filled_by(side * side, at => at % side == line) }
+      level = Picture { side, squares: List.filled_by(side * side, at => at / side == line) }
+      expect not upright.shrunk_to(smaller).is_blank() and not level.shrunk_to(smaller).is_blank()
+    }
+  }
+}
+
+test "a letter keeps its shape" {
+  letter = """
+    #####.....
+    #####.....
+    #####.....
+    #####.....
+    #####.....
+    ##########
+    ##########
+    ##########
+    ##########
+    ##########
+    """
+  expected = "####....".repeat(4) + "########".repeat(4)
+  expect Picture.from_art(10, letter).shrunk_to(8) == Picture.from_art(8, expected)
+}
+
+test "a change is counted whether it adds ink or takes it away" (seed: u32) {
+  original = speckled(8, seed)
+  var changed = copy original
+  expect changed.changes_from(original) == 0
+  for at in [0, 9, 30, 63] { changed.squares[at] = not changed.squares[at] }
+  expect changed.changes_from(original) == 4
+}

@@ -1,5 +1,7 @@
+import test_tabs { css }
 import server/scenarios { anonymous }
 import ./account { joined }
+import ./games
 import ./main { play }
 
 test "a game needs a host who is signed in, and 4 to 200 short words" with scenarios {
@@ -18,5 +20,33 @@ test "a game needs a host who is signed in, and 4 to 200 short words" with scena
     too_long = Setup { ..setup, words: "kite, owl, key, {"o".repeat(31)}" }
     expect hal.send(Server.hosting.create(too_long)) fails e
       and e.message == "Keep each word to 30 characters."
+  })
+}
+
+test "a host fills in the form, and finds the game on their first screen"
+    with scenarios, test_tabs {
+  play(() => {
+    hal = joined("Hal")
+    tab = hal.open_tab("/")
+    tab.click("Host a game")
+    tab.type("Name of the game", "Friday")
+    tab.type(css("textarea"), "dodo, Cat")
+    tab.click("Create the game")
+    expect tab.is_visible("Enter 4 to 200 different words.")
+
+    // The pack has 24 words, and one of them is "cat".
+    tab.click("+ Animals")
+    expect tab.is_visible("25 words")
+    tab.type(css("select"), "Quick: 12 → 10 → 8")
+    tab.type(css("[name=guesses_needed]"), "3")
+    tab.click("Create the game")
+
+    code = copy hal.send(Server.games.mine())[0].code
+    expect tab.address() == "/games/{code}"
+    expect hal.send(Server.games.board(code)) is some(board)
+      and (board.first_side, board.guesses_needed, board.words.size) == (12, 3, 25)
+    tab.visit("/")
+    expect tab.texts(css(".list a")) == ["Friday"]
+    expect tab.has_text(css(".list small"), "Hosted by Hal · 1 player")
   })
 }

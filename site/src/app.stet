@@ -2,10 +2,12 @@
 // import that file here.
 import calls { CallError }
 import site
-import ./layout { Layout }
 import ./account_screen
 import ./home_screen
+import ./layout { Layout }
+import ./new_game_screen
 import ./people_screen
+import ./pitch { Pitch }
 import ./reset_screens
 import ./sign_in { SignInForm }
 
@@ -17,7 +19,7 @@ const config = site.Config {}
 view ErrorPage(error: CallError) at else in Layout {
   // If a session has just ended, the layout is already offering a sign-in.
   if error.kind is :signed_out and not Server.session_ended {
-    <main class="flow narrow"><SignInForm/></main>
+    <main class="flow"><div class="hero welcome"><Pitch/><SignInForm/></div></main>
   } else {
     <main class="flow narrow">
       <h1>{error.message}</h1>

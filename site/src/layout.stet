@@ -29,7 +29,9 @@ pub view Shell(children: view()) in Layout {
 
   <div class="shell">
     <header>
-      <a class="brand" href="/">"Readable at Eight Pixels"</a>
+      <a class="brand" href="/">
+        <img src="/favicon.svg" alt="" width="24" height="24"/>"Readable at Eight Pixels"
+      </a>
       <div class="row end">
         <a href="/account" aria-label="Your account" data-tip={@name}><Avatar name={@name}/></a>
         <button class="ghost small" on.click={Server.sign_out("/")}>"Sign out"</button>

@@ -5,6 +5,7 @@
 
 :root {
   --radius: 3px;
+  --font-size: 1rem;
   --font-heading: ui-monospace, "Cascadia Mono", Menlo, "DejaVu Sans Mono", monospace;
 
   /* An icon is black on white in dark mode too, so that everyone judges the same picture. */

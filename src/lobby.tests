@@ -1,4 +1,5 @@
-import server/scenarios { anonymous }
+import test_tabs { css }
+import server/scenarios { anonymous, becomes_true }
 import ./account { joined, signed_in }
 import ./games
 import ./main { play }
@@ -43,5 +44,37 @@ test "a player can leave, and only the host can remove another" {
     party.hal.send(Server.lobby.remove(code, bo_id))
     expect party.board(party.hal).players.map(it => it.name) == ["Hal", "Cy"]
     expect party.bo.send(Server.games.board(code)) is none
+  })
+}
+
+// ## Through the page
+
+test "people join by the code or by the link, and the host sees them arrive" with test_tabs {
+  play(() => {
+    party = gathered()
+    host = party.open(party.hal)
+    expect host.texts(css(".code")) == [party.code]
+    expect host.texts(css("dd")) == ["12 → 10 → 8", "2"]
+    host.click("Copy the link")
+    expect host.copied() is some(link) and link.ends_with("/games/{party.code}")
+
+    di = joined("Di").open_tab("/")
+    di.type("Game code", "nope")
+    di.click("Join the game")
+    expect di.is_visible("There's no game with that code.")
+    di.type("Game code", " {party.code.lower_ascii()} ")
+    di.click("Join the game")
+    di.click("Deal me a word to draw")
+    expect not di.is_visible("Remove Ann")
+
+    ed = party.open(joined("Ed"))
+    expect not ed.has_text(css("main"), "Ann")
+    ed.click("Join the game")
+
+    expect becomes_true(5s, () => host.is_visible("6 players"))
+    host.click("Remove Bo")
+    expect host.texts(css(".roster .name")) == ["Hal", "Ann", "Cy", "Di", "Ed"]
+    expect host.texts(css(".roster small"))
+      == ["Designer, host (you)", "Designer", "Designer", "Guesser", "Designer"]
   })
 }

@@ -1,4 +1,5 @@
 // Helpers that play a game through the server, for the other tests to start from.
+import test_tabs { BrowserTab }
 import server/scenarios { TestClient }
 import ./account { joined }
 import ./games { Board }
@@ -34,3 +35,5 @@ pub fn Party.board(self, player: TestClient) -> Board {
 pub fn Party.id_of(self, player: TestClient) -> Text {
   copy (@board(player).players.first_where(it => it.is_me) else panic("they aren't listed")).id
 }
+
+pub fn Party.open(self, player: TestClient) -> BrowserTab { player.open_tab("/games/{@code}") }

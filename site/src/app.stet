@@ -3,6 +3,7 @@
 import calls { CallError }
 import site
 import ./account_screen
+import ./game_screen
 import ./home_screen
 import ./layout { Layout }
 import ./new_game_screen

@@ -1,0 +1,61 @@
+// A game has one address from start to finish. It's also the invitation, for someone who hasn't
+// joined yet.
+import ../../src/games { Board }
+import ../../src/lobby { Invitation }
+import ./layout { Shell }
+import ./lobby_panel { LobbyPanel }
+import ./pitch { Pitch }
+import ./roster { Roster }
+
+view GameScreen(code: Text) at "/games/{code}" in Shell {
+  live invitation = await Server.lobby.invitation(code)
+  live board = await Server.games.board(code)
+
+  <title>{@invitation.title}</title>
+  if @board is some(board) {
+    <GameBoard board={board}/>
+  } else {
+    <InvitationCard code={code} invitation={@invitation}/>
+  }
+}
+
+view InvitationCard(code: Str, invitation: Invitation) {
+  <div class="hero">
+    <Pitch/>
+    <div class="card stack sign-in">
+      <p class="eyebrow">"{invitation.host} invites you to"</p>
+      <h2>{invitation.title}</h2>
+      if invitation.is_over {
+        <p>"This game is over."</p>
+      } else {
+        if invitation.has_begun {
+          <p>"The words have been dealt, but you can still guess."</p>
+        }
+        <button class="primary" on.click={await Server.lobby.join(code)}>"Join the game"</button>
+      }
+    </div>
+  </div>
+}
+
+view GameBoard(board: Board) {
+  <header>
+    <hgroup>
+      <p class="eyebrow">{board.title}</p>
+      <h1 aria-live="polite">{heading(board)}</h1>
+    </hgroup>
+  </header>
+  <div class="table-top">
+    <div class="stack"><LobbyPanel board={board}/></div>
+    <aside class="stack"><Roster board={board}/></aside>
+  </div>
+}
+
+fn heading(board: Board) -> Text {
+  match board.phase {
+    :lobby => "Gather your players"
+    :drawing => "Round 1: draw"
+    :guessing => "Round {board.round}: guess"
+    :retouching => "Round {board.round}: retouch"
+    :finished => "Results"
+  }
+}

@@ -38,11 +38,6 @@ pub fn game_to_join(db: State, code: Str) -> Game {
   db.games.get(code) else fail calls.not_found("There's no game with that code.")
 }
 
-// Only the host sees the whole list.
-pub fn word_list(viewer: Seat) -> List<Text> {
-  if viewer.is_host() { viewer.game.words.map(word => Text(word)) } else { [] }
-}
-
 // Everyone in the game, with their user ids, in the order that they joined.
 pub fn players(db: State, viewer: Seat) -> List<(Text, Player)> {
   rows = db.players.all().under(viewer.code).map(row => (copy row.key().1, row.value()))

@@ -4,6 +4,7 @@ import ../share/picture { Side }
 import ./access { Seat }
 import ./account
 import ./game { Phase }
+import ./hosting { Setup }
 import ./state { State }
 
 pub data Summary {
@@ -26,7 +27,7 @@ pub data Board {
   first_side: Side,
   guesses_needed: Int,
   is_host: Bool,
-  words: List<Text>,  // Only the host gets these.
+  setup: Setup?,  // Only the host gets this.
   players: List<Listed>,
 }
 
@@ -56,7 +57,7 @@ export query board(user: User, db: State, code: Text) -> Board? {
     first_side: game.first_side,
     guesses_needed: game.guesses_needed,
     is_host: seat.is_host(),
-    words: access.word_list(seat),
+    setup: if seat.is_host() { Setup.of_game(game) } else { none },
     players: list_players(db, seat),
   }
 }

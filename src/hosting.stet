@@ -1,9 +1,11 @@
 // Setting a game up.
-import calls
+import calls { Edit }
 import server/backend { After, Tx, User }
 import ../share/picture { Side }
 import ../share/words { labels_per_icon, max_word_length, max_words, split_words, Word }
+import ./access
 import ./game { Game, GuessCount, Player, Title }
+import ./lobby
 import ./state { State }
 
 pub type TypedWords = Text where it.size <= 30_000, "That list is too long."
@@ -14,6 +16,11 @@ pub data Setup {
   words: TypedWords,
   first_side: Side = 16,
   guesses_needed: GuessCount = 2,
+}
+
+pub fn Setup.of_game(game: Game) -> Setup {
+  Game { title, words, first_side, guesses_needed, .. } = game
+  Setup { title, words: words.join(", "), first_side, guesses_needed }
 }
 
 // A code is read aloud and typed on phones, so it has no characters that look like others.
@@ -45,6 +52,15 @@ NewGame is backend.Change {
     db.players.put((@code, user.id), Player { joined: tx.now, is_designer: true })
     @code
   }
+}
+
+export mutation change(user: User, edit db: State, code: Text, setup: Edit<Setup>) -> Setup {
+  seat = access.host_seat(db, user, code)
+  lobby.check_in_lobby(seat)
+  Setup { title, words, first_side, guesses_needed } = setup.over(Setup.of_game(seat.game))
+  changed = Game { ..seat.game, title, words: checked_words(words), first_side, guesses_needed }
+  db.games.put(code, changed)
+  Setup.of_game(changed)
 }
 
 fn checked_words(typed: Str) -> List<Word> {

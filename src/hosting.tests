@@ -3,6 +3,7 @@ import server/scenarios { anonymous }
 import ./account { joined }
 import ./games
 import ./main { play }
+import ./party { gathered }
 
 test "a game needs a host who is signed in, and 4 to 200 short words" with scenarios {
   play(() => {
@@ -38,15 +39,34 @@ test "a host fills in the form, and finds the game on their first screen"
     tab.click("+ Animals")
     expect tab.is_visible("25 words")
     tab.type(css("select"), "Quick: 12 → 10 → 8")
-    tab.type(css("[name=guesses_needed]"), "3")
+    tab.type(css("[type=number]"), "3")
     tab.click("Create the game")
 
     code = copy hal.send(Server.games.mine())[0].code
     expect tab.address() == "/games/{code}"
     expect hal.send(Server.games.board(code)) is some(board)
-      and (board.first_side, board.guesses_needed, board.words.size) == (12, 3, 25)
+      and (board.first_side, board.guesses_needed) == (12, 3)
+    expect tab.is_visible("Your 25 words")
     tab.visit("/")
     expect tab.texts(css(".list a")) == ["Friday"]
     expect tab.has_text(css(".list small"), "Hosted by Hal · 1 player")
+  })
+}
+
+test "only the host can change the setup" with scenarios, test_tabs {
+  play(() => {
+    party = gathered("kite, owl, key, sun")
+    tab = party.open(party.hal)
+    tab.click("Change the setup")
+    tab.type(css("textarea"), "kite, owl\nkey, sun, pear")
+    tab.type(css("[type=number]"), "3")
+    tab.click("Save")
+    expect tab.texts(css(".words .badge")) == ["kite", "owl", "key", "sun", "pear"]
+    expect party.board(party.ann).guesses_needed == 3
+
+    setup = party.board(party.hal).setup else panic("the host has it")
+    change = Edit.of(setup, Setup { ..setup, guesses_needed: 1 })
+    expect party.ann.send(Server.hosting.change(party.code, change)) fails e
+      and e.kind is :forbidden
   })
 }

@@ -15,7 +15,7 @@ test "players are listed once each, and only the host sees the words" {
     board = party.board(party.ann)
     expect board.players.map(it => it.name) == ["Hal", "Ann", "Bo", "Cy"]
     expect board.players.map(it => it.is_designer) == [true, false, true, true]
-    expect board.words.is_empty() and party.board(party.hal).words.size == 16
+    expect board.setup is none and party.board(party.hal).setup is not none
   })
 }
 

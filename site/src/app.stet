@@ -6,10 +6,10 @@ import ./account_screen
 import ./game_screen
 import ./home_screen
 import ./layout { Layout }
-import ./new_game_screen
 import ./people_screen
 import ./pitch { Pitch }
 import ./reset_screens
+import ./setup_forms
 import ./sign_in { SignInForm }
 
 // The page's settings, which an ordinary app leaves as they are.

@@ -2,9 +2,11 @@
 import browser
 import icons { Icon }
 import widgets/toasts
-import ../../share/picture { sides_from }
+import ../../share/words { split_words }
 import ../../src/games { Board }
+import ../../src/hosting { Setup }
 import ../../src/lobby
+import ./setup_forms { describe_sizes, SetupDialog }
 
 pub view LobbyPanel(board: Board) {
   live is_designer = Server.lobby.set_designer.pending_for(board.code)?.is_designer
@@ -33,18 +35,29 @@ pub view LobbyPanel(board: Board) {
   <dl class="stats">
     <div>
       <dt>"Sizes"</dt>
-      <dd>{sides_from(board.first_side).map(side => "{side}").join(" → ")}</dd>
+      <dd>{describe_sizes(board.first_side)}</dd>
     </div>
     <div><dt>"Guesses needed to eliminate an icon"</dt><dd>"{board.guesses_needed}"</dd></div>
   </dl>
-  if not board.words.is_empty() {
-    <div class="stack">
-      <h2>"Your {board.words.size} words"</h2>
-      <p class="muted">"Only you see this list, and you won't be told who gets what."</p>
-      <p class="row words">
-        for word in board.words { <span class="badge">{word}</span> }
-      </p>
+  if board.setup is some(setup) { <WordList code={board.code} setup={setup}/> }
+}
+
+view WordList(code: Str, setup: Setup) {
+  var is_editing = false
+  live listed = split_words(setup.words)
+
+  <div class="stack">
+    <div class="row">
+      <h2>"Your {@listed.size} words"</h2>
+      <button class="end" on.click={@is_editing = true}>"Change the setup"</button>
     </div>
+    <p class="row words">
+      for word in @listed { <span class="badge">{word}</span> }
+    </p>
+    <p class="muted">"Only you see this list, and you won't be told who gets what."</p>
+  </div>
+  if @is_editing {
+    <SetupDialog code={code} setup={setup} on.close={@is_editing = false}/>
   }
 }
 

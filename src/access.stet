@@ -2,8 +2,13 @@
 // test the user themselves.
 import calls
 import server/backend { User }
+import server/private_rows
+import ../share/words { Word }
 import ./game { Game, Player }
+import ./icon { Icon }
 import ./state { State }
+
+// ## Games and players
 
 // A user's place in a game. Only this module can make one, so no export can skip the check, or ask
 // as someone else.
@@ -50,4 +55,23 @@ pub fn check_may_remove(viewer: Seat, player_id: Str) {
   if player_id != viewer.user_id and not viewer.is_host() {
     fail calls.forbidden("Only the host can remove another player.")
   }
+}
+
+// ## Icons and their words
+
+// The game's icons, with their numbers.
+pub fn icons(db: State, viewer: Seat) -> List<(Int, Icon)> {
+  db.icons.all().under(viewer.code).map(row => (row.key().1, row.value()))
+}
+
+pub fn own_icon(db: State, viewer: Seat) -> (Int, Icon)? {
+  icons(db, viewer).first_where(((_, icon)) => icon.artist_id == viewer.user_id)
+}
+
+// An icon's word, if the viewer may be shown it.
+pub fn answer(db: State, viewer: Seat, number: Int) -> Word? {
+  icon = try db.icons.get((viewer.code, number))
+  if icon.artist_id != viewer.user_id { return none }
+  stored = try db.answers.get((viewer.code, number))
+  copy try stored.read(private_rows.read_as(stored.owner))
 }

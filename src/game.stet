@@ -19,6 +19,7 @@ pub data Game {
   guesses_needed: GuessCount,  // before an icon can be eliminated
   phase: Phase = :lobby,
   round: Int = 1,
+  shares_labels: Bool = false,  // whether one icon's word may be a label on another
 } where labels_per_icon <= words.size <= max_words
 
 pub const max_players = 40

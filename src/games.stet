@@ -3,6 +3,8 @@ import server/backend { User }
 import ../share/picture { Side }
 import ./access { Seat }
 import ./account
+import ./dealing
+import ./drawing { Easel }
 import ./game { Phase }
 import ./hosting { Setup }
 import ./state { State }
@@ -27,8 +29,10 @@ pub data Board {
   first_side: Side,
   guesses_needed: Int,
   is_host: Bool,
-  setup: Setup?,  // Only the host gets this.
+  setup: Setup?,    // Only the host gets this.
+  obstacle: Text?,  // why the words can't be dealt yet
   players: List<Listed>,
+  easel: Easel?,
 }
 
 // Gives the newest first.
@@ -58,7 +62,9 @@ export query board(user: User, db: State, code: Text) -> Board? {
     guesses_needed: game.guesses_needed,
     is_host: seat.is_host(),
     setup: if seat.is_host() { Setup.of_game(game) } else { none },
+    obstacle: dealing.obstacle(db, seat),
     players: list_players(db, seat),
+    easel: drawing.easel(db, seat),
   }
 }
 

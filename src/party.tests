@@ -28,6 +28,8 @@ pub fn guest(name: Str, code: Str) -> TestClient {
   player
 }
 
+pub fn Party.everyone(self) -> List<TestClient> { [@hal, @ann, @bo, @cy] }
+
 pub fn Party.board(self, player: TestClient) -> Board {
   player.send(Server.games.board(@code)) else panic("they aren't in the game")
 }

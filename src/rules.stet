@@ -12,3 +12,18 @@ pub fn players_join_by_choice(before: State, after: State, user_id: Str) -> Bool
     id == user_id or (player is none and before.games.get(code)?.host_id == user_id)
   })
 }
+
+// An icon and its word are only removed along with their game.
+pub fn deal_is_fixed(before: State, after: State) -> Bool {
+  same_answers = after.answers.all_changes(before.answers, ((code, _), old_answer, _) => {
+    old_answer is none or not after.games.has(code)
+  })
+
+  same_icons = after.icons.all_changes(before.icons, ((code, _), old_icon, new_icon) => {
+    previous = old_icon else return true
+    icon = new_icon else return not after.games.has(code)
+    icon.artist_id == previous.artist_id and icon.labels == previous.labels
+  })
+
+  same_answers and same_icons
+}

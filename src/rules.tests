@@ -1,16 +1,25 @@
 // These tests break each rule on purpose. The mutations never do, so nothing else would notice if a
 // rule were weakened or removed.
+import server/private_rows { Private }
 import server/saved_state
+import ../share/picture { Picture }
+import ../share/words { Word }
 import ./game { Game, Phase, Player }
+import ./icon { Icon }
 import ./roles { Role }
 
-// Hal hosts the game "G", and Ann and Bo play too.
+// Hal hosts the game "G", and Ann and Bo play too. Icon 1 is Ann's, and is an owl.
 fn sample(phase: Phase) -> State {
   var db = State {}
   db.games.insert("G", game_of("hal", phase))
   for id in ["hal", "ann", "bo"] { db.players.insert(("G", id), designer) }
+  labels = game_of("hal", phase).words
+  db.icons.insert(("G", 1), Icon { artist_id: "ann", labels, picture: Picture.blank(12) })
+  db.answers.insert(("G", 1), Private("ann", Word("owl")))
   db
 }
+
+fn change_icon(edit db: State, change: fn(edit Icon)) { _ = db.icons.update(("G", 1), change) }
 
 const designer = Player { joined: Moment.epoch(), is_designer: true }
 
@@ -57,4 +66,12 @@ test "people join by choice, and only the host removes them" {
   expect broken_by(db, "hal", it => it.players.put(("G", "cy"), designer)) == rule
   expect broken_by(db, each("hal", "bo"), it => it.players.remove(("G", "bo"))) == ""
   expect broken_by(db, "ann", it => it.players.remove(("G", "bo"))) == rule
+}
+
+test "an icon keeps its artist, its word and its labels" {
+  (db, rule) = (sample(:drawing), "an icon keeps its artist, its word and its labels")
+  expect broken_by(db, "bo", it => change_icon(edit it, icon => { icon.artist_id = "bo" })) == rule
+  expect broken_by(db, "ann", it => change_icon(edit it, icon => icon.labels.reverse())) == rule
+  expect broken_by(db, "ann", it => it.answers.put(("G", 1), Private("ann", Word("key")))) == rule
+  expect broken_by(db, "hal", it => it.icons.remove(("G", 1))) == rule
 }

@@ -1,9 +1,12 @@
 // What the server saves. Rows are held in memory, and each change is synced to a log on disk before
 // the reply is sent. rules.stet has the rules that every change has to follow.
 import server/members
+import server/private_rows { Private }
 import server/saved_state
 import server/store
+import ../share/words { Word }
 import ./game { Game, Player }
+import ./icon { Icon }
 import ./roles { Role }
 import ./rules
 
@@ -13,6 +16,7 @@ pub type UserName = Text
 
 // A key begins with its game's code, so the rows of one game are next to each other.
 pub type PlayerKey = (Text, Text)  // code, user id
+pub type IconKey = (Text, Int)     // code, the icon's number
 
 pub data PlayerIndexes { user: store.Index<Text> }
 
@@ -25,6 +29,8 @@ pub type State {
   pub names: store.Table<Text, UserName> = store.Table(),
   pub games: store.Table<Text, Game> = store.Table(),  // by the code that players join with
   pub players: store.Table<PlayerKey, Player, store.InMemory, PlayerIndexes> = store.Table(),
+  pub icons: store.Table<IconKey, Icon> = store.Table(),
+  pub answers: store.Table<IconKey, Private<Word>> = store.Table(),  // Each belongs to its artist.
 }
 
 pub State is store.Tables
@@ -51,7 +57,7 @@ pub State is saved_state.Stored {
   // `stet prove` show that none of them can break that rule.
   fn rules(before: State, after: State, edit tx: saved_state.Tx) {
     // A new table won't compile until it's listed here, as a reminder to give it rules.
-    State { names, games: _, players: _ } = after
+    State { names, games: _, players: _, icons: _, answers: _ } = after
 
     only_own_name = names.all_changes(before.names, (id, _, _) => id == tx.user_id)
     is_staff = tx.role >= Role.staff.rank()
@@ -68,5 +74,11 @@ pub State is saved_state.Stored {
       rules.players_join_by_choice(before, after, tx.user_id),
     )
     proved require kept_players
+
+    kept_deal = tx.keeps_rule(
+      "an icon keeps its artist, its word and its labels",
+      rules.deal_is_fixed(before, after),
+    )
+    proved require kept_deal
   }
 }

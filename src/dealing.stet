@@ -1,0 +1,56 @@
+// The host begins the game by dealing each designer a secret word.
+import calls
+import server/backend { After, Tx, User }
+import server/private_rows { Private }
+import ../share/picture { Picture }
+import ./access { Seat }
+import ./game { Game }
+import ./hands
+import ./icon { Icon }
+import ./lobby
+import ./state { State }
+
+export mutation deal(_user: User, code: Text) -> After<Deal, ()> {
+  After(Deal { code, secret: Random.bytes(32) })
+}
+
+data Deal { code: Text, secret: List<u8> }
+
+Deal is backend.Change {
+  fn save(self, user: User, edit db: State, edit _tx: Tx) {
+    seat = access.host_seat(db, user, @code)
+    lobby.check_in_lobby(seat)
+    if obstacle(db, seat) is some(reason) { fail calls.invalid(reason) }
+
+    game = seat.game
+    artists = hands.shuffled(designer_ids(db, seat), @secret, "artists")
+    for at, hand in hands.deal(game.words, artists.size, @secret) {
+      (artist_id, picture) = (artists[at], Picture.blank(game.first_side))
+      db.icons.insert((@code, at + 1), Icon { artist_id, labels: hand.labels, picture })
+      db.answers.insert((@code, at + 1), Private(artist_id, hand.answer))
+    }
+
+    shares_labels = hands.must_share_labels(game.words.size, artists.size)
+    db.games.put(@code, Game { ..game, phase: :drawing, shares_labels })
+  }
+}
+
+// Says why the words can't be dealt yet, if they can't.
+pub fn obstacle(db: State, seat: Seat) -> Text? {
+  (designers, words) = (designer_ids(db, seat).size, seat.game.words.size)
+  missing = seat.game.guesses_needed + 1 - access.players(db, seat).size
+  if missing > 0 {
+    guesses = seat.game.guesses_needed.with_noun("guess", "guesses")
+    "You need {missing.with_noun("more player", "more players")}, so that an icon can get {guesses}."
+  } else if designers == 0 {
+    "At least one player has to draw."
+  } else if designers > words {
+    "There are {designers} designers and only {words} words. Add some more."
+  } else {
+    none
+  }
+}
+
+fn designer_ids(db: State, seat: Seat) -> List<Text> {
+  access.players(db, seat).filter(((_, player)) => player.is_designer).map(((id, _)) => id)
+}

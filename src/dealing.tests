@@ -1,0 +1,56 @@
+import calls { Edit }
+import server/scenarios
+import ./hosting
+import ./main { play }
+import ./party { gathered, guest }
+
+with scenarios
+
+test "each designer gets a different word, and a guesser or a latecomer gets none" {
+  play(() => {
+    party = gathered("kite, owl, key, sun")
+    party.hal.send(Server.lobby.set_designer(party.code, false))
+    party.hal.send(Server.dealing.deal(party.code))
+    easels = party.everyone().filter_map(player => party.board(player).easel)
+    expect easels.size == 3 and Set.of(easels.map(easel => easel.word)).size == 3
+    expect easels.all(easel => easel.picture == Picture.blank(12))
+    expect party.board(party.hal).easel is none
+
+    late = party.board(guest("Di", party.code))
+    expect late.easel is none and not late.players[4].is_designer
+  })
+}
+
+test "only the host deals, and only once" {
+  play(() => {
+    party = gathered()
+    (code, hal, ann) = (party.code, party.hal, party.ann)
+    expect ann.send(Server.dealing.deal(code)) fails e and e.kind is :forbidden
+    hal.send(Server.dealing.deal(code))
+
+    too_late = "The words have already been dealt."
+    setup = party.board(hal).setup else panic("the host has it")
+    expect hal.send(Server.dealing.deal(code)) fails e and e.message == too_late
+    expect ann.send(Server.lobby.set_designer(code, false)) fails e and e.message == too_late
+    expect hal.send(Server.lobby.remove(code, party.id_of(ann))) fails e and e.message == too_late
+    expect hal.send(Server.hosting.change(code, Edit.of(setup, setup))) fails e
+      and e.message == too_late
+  })
+}
+
+test "dealing waits for enough words, a designer and enough guessers" {
+  play(() => {
+    party = gathered("kite, owl, key, sun")
+    (code, hal, di) = (party.code, party.hal, guest("Di", party.code))
+    expect hal.send(Server.dealing.deal(code)) fails e
+      and e.message == "There are 5 designers and only 4 words. Add some more."
+
+    for player in party.everyone() + [di] { player.send(Server.lobby.set_designer(code, false)) }
+    expect hal.send(Server.dealing.deal(code)) fails e
+      and e.message == "At least one player has to draw."
+
+    for player in party.everyone()[1..] { hal.send(Server.lobby.remove(code, party.id_of(player))) }
+    expect hal.send(Server.dealing.deal(code)) fails e
+      and e.message == "You need 1 more player, so that an icon can get 2 guesses."
+  })
+}

@@ -1,0 +1,28 @@
+// An icon, as it's saved. Its word is kept apart, in `State.answers`.
+import ../share/picture { Picture }
+import ../share/words { Word }
+import ./game { Game }
+
+pub type Status =
+  | in_play
+  | eliminated
+  | champion  // It was recognized at the smallest size.
+  | undrawn   // Its grid was still blank when the guessing began.
+
+pub data Icon {
+  artist_id: Text,
+
+  // These stay the same at every size. If they changed, the one that stayed would be the answer.
+  labels: List<Word>,
+  picture: Picture,
+  larger: List<Picture> = [],  // as it was judged at each earlier size, from the first
+  sized_in_round: Int = 1,     // the round in which it came to its present size
+  status: Status = :in_play,
+  is_ready: Bool = false,  // whether its artist has said that they're done with this size
+}
+
+// Whether its artist may change it now. One that's waiting for more guesses has to stay as its
+// first guessers saw it.
+pub fn Icon.is_open(self, game: Game) -> Bool {
+  @status is :in_play and @sized_in_round == game.round and game.phase is :drawing | :retouching
+}

@@ -1,7 +1,9 @@
 // Helpers that play a game through the server, for the other tests to start from.
 import test_tabs { BrowserTab }
 import server/scenarios { TestClient }
+import ../share/picture { Picture }
 import ./account { joined }
+import ./dealing
 import ./games { Board }
 import ./hosting { Setup }
 import ./lobby
@@ -20,6 +22,18 @@ pub fn gathered(words: Str = sixteen_words) -> Party {
   code = hal.send(Server.hosting.create(Setup { title: "Friday", words, first_side: 12 }))
   (ann, bo, cy) = (guest("Ann", code), guest("Bo", code), guest("Cy", code))
   Party { code, hal, ann, bo, cy }
+}
+
+pub fn dealt(words: Str = sixteen_words) -> Party {
+  party = gathered(words)
+  party.hal.send(Server.dealing.deal(party.code))
+  party
+}
+
+// The top left quarter is black, which it stays at every size.
+pub fn corner(side: Int = 12) -> Picture {
+  squares = List.filled_by(side * side, at => at % side < side / 2 and at / side < side / 2)
+  Picture { side, squares }
 }
 
 pub fn guest(name: Str, code: Str) -> TestClient {

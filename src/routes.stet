@@ -4,11 +4,13 @@ import server/http
 import ./account
 import ./account_mail
 import ./dealing
+import ./drawing
 import ./games
 import ./hosting
 import ./lobby
 import ./people
 import ./reset
+import ./rounds
 import ./state { database }
 
 // To keep one user from filling the server, add `calls_per_tenant` (`stet doc OVERLOAD`).
@@ -22,11 +24,13 @@ pub fn config() -> http.Config {
 pub fn add(edit router: backend.Router) {
   account.add_routes(edit router)
   dealing.add_routes(edit router)
+  drawing.add_routes(edit router)
   games.add_routes(edit router)
   hosting.add_routes(edit router)
   lobby.add_routes(edit router)
   people.add_routes(edit router)
   reset.add_routes(edit router)
+  rounds.add_routes(edit router)
   backend.add_sign_out(edit router, database)
   router.background(() => account_mail.send_codes(database))
   router.background(() => account_mail.send_links(database))

@@ -1,7 +1,8 @@
-import server/scenarios { kill, start }
+import test_tabs { BrowserTab, css }
+import server/scenarios { becomes_true, kill, start, wait }
 import ./account { joined }
 import ./main { play }
-import ./party { corner, dealt, guest }
+import ./party { corner, dealt, gathered, guest, picture_shown, tick }
 import ./rounds
 
 with scenarios
@@ -44,5 +45,83 @@ test "the host opens the guessing once something is drawn, and then nobody can d
     expect hal.send(opening) fails e and e.message == "The game has already moved on."
     expect ann.send(Server.drawing.save(code, 1, corner(), true)) fails e
       and e.message == "The game has moved on, so that change to your icon wasn't saved."
+  })
+}
+
+// ## Through the page
+
+// A 12 by 12 picture that's blank below these rows.
+fn top_rows(rows: [Str]) -> Picture { Picture.from_art(12, rows.join("").pad_end(144, '.')) }
+
+fn grid(tab: BrowserTab) -> Picture { picture_shown(tab, "Your grid") }
+
+test "an artist draws with each tool, and with the keys" with test_tabs {
+  play(() => {
+    party = dealt()
+    tab = party.open(party.ann)
+    expect tab.texts(css(".word")).first() == party.board(party.ann).easel?.word
+
+    tab.point_at("Your grid", 2.5, 0.5)
+    tab.pointer_down()
+    tab.point_at("Your grid", 0.5, 2.5)
+    tab.pointer_up()
+    expect grid(tab) == top_rows(["..#.........", ".#..........", "#..........."])
+
+    tab.click("Fill")
+    tick(tab, 0, 0)
+    tab.press("p")
+    tick(tab, 0, 2)
+    tab.click("Mirror")
+    for key in ["right", "right", "right", "up", "space"] { tab.press_in("Your grid", key) }
+    drawn = top_rows(["###.........", "##.#....#..."])
+    expect grid(tab) == drawn
+
+    tab.click("Start over")
+    expect grid(tab).is_blank()
+    tab.click("Undo")
+    tab.click("Undo")
+    expect grid(tab) == top_rows(["###.........", "##.........."])
+    tab.click("Redo")
+
+    wait(1s)
+    tab.reload()
+    expect grid(tab) == drawn
+    expect picture_shown(tab, "Your icon at 10 × 10") == drawn.shrunk_to(10)
+  })
+}
+
+test "no stroke is lost on a bad network, and a second device keeps up" with test_tabs {
+  play(() => {
+    party = dealt()
+    (laptop, phone) = (party.open(party.ann), party.ann.open_tab("/games/{party.code}", "phone"))
+    laptop.set_network(each(:lost_reply(1), :lost_request(1), :late_request(3s)))
+    for column in 0..6 {
+      tick(laptop, column, 0)
+      wait(700ms)
+    }
+
+    expect becomes_true(45s, () => laptop.is_visible("Saved"))
+    expect becomes_true(5s, () => grid(phone) == top_rows(["######......"]))
+    tick(phone, 11, 0)
+    expect becomes_true(5s, () => grid(laptop) == top_rows(["######.....#"]))
+  })
+}
+
+test "the host deals, sees who is done, and is asked before cutting anyone short" with test_tabs {
+  play(() => {
+    party = gathered()
+    (hal, ann) = (party.open(party.hal), party.open(party.ann))
+    expect not ann.is_visible("Deal the words")
+    hal.click("Deal the words")
+    expect becomes_true(5s, () => ann.is_visible("Your secret word"))
+    tick(ann, 0, 0)
+    ann.click("I'm done")
+    wait(2s)
+    expect hal.is_visible("1 of 4 icons handed in.")
+    expect hal.texts(css(".roster .badge")) == ["0 of 1", "Done", "0 of 1", "0 of 1"]
+
+    hal.click("Start the guessing")
+    hal.click("Start anyway")
+    expect becomes_true(5s, () => ann.is_visible("Round 1: guess"))
   })
 }

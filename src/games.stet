@@ -7,6 +7,7 @@ import ./dealing
 import ./drawing { Easel }
 import ./game { Phase }
 import ./hosting { Setup }
+import ./icon { Icon }
 import ./state { State }
 
 pub data Summary {
@@ -18,7 +19,17 @@ pub data Summary {
   player_count: Int,
 }
 
-pub data Listed { key id: Text, name: Text, is_me: Bool, is_host: Bool, is_designer: Bool }
+// How many icons a player has to draw or guess at in this phase, and how many they've done.
+pub data Progress { done: Int, total: Int }
+
+pub data Listed {
+  key id: Text,
+  name: Text,
+  is_me: Bool,
+  is_host: Bool,
+  is_designer: Bool,
+  progress: Progress,
+}
 
 // A game's whole screen comes from one query, so its parts can't be from different rounds.
 pub data Board {
@@ -69,11 +80,18 @@ export query board(user: User, db: State, code: Text) -> Board? {
 }
 
 fn list_players(db: State, seat: Seat) -> List<Listed> {
+  icons = access.icons(db, seat)
   access.players(db, seat).map(((id, player)) => Listed {
     id,
     name: account.name_of(db, id),
     is_me: id == seat.user_id,
     is_host: id == seat.game.host_id,
     is_designer: player.is_designer,
+    progress: drawing_progress(seat, icons, id),
   })
+}
+
+fn drawing_progress(seat: Seat, icons: [(Int, Icon)], player_id: Str) -> Progress {
+  theirs = icons.filter(((_, icon)) => icon.artist_id == player_id and icon.is_open(seat.game))
+  Progress { done: theirs.count(((_, icon)) => icon.is_ready), total: theirs.size }
 }

@@ -1,5 +1,5 @@
 // Helpers that play a game through the server, for the other tests to start from.
-import test_tabs { BrowserTab }
+import test_tabs { BrowserTab, css }
 import server/scenarios { TestClient }
 import ../share/picture { Picture }
 import ./account { joined }
@@ -53,3 +53,25 @@ pub fn Party.id_of(self, player: TestClient) -> Text {
 }
 
 pub fn Party.open(self, player: TestClient) -> BrowserTab { player.open_tab("/games/{@code}") }
+
+// Clicks a square of the grid.
+pub fn tick(tab: BrowserTab, column: Int, row: Int) {
+  tab.point_at("Your grid", F64(column) + 0.5, F64(row) + 0.5)
+  tab.pointer_down()
+  tab.pointer_up()
+}
+
+// Reads back the picture that's drawn under this label.
+pub fn picture_shown(tab: BrowserTab, label: Str) -> Picture {
+  svg = "svg[aria-label='{label}']"
+  view_box = tab.attribute(css(svg), "viewBox") else panic("it has no size")
+  var picture = Picture.blank(view_box.cut_last(' ').1?.to_int() else panic("it has no height"))
+  path = tab.attribute(css("{svg} path:first-child"), "d") else ""
+  for square in path.replace("M", "").split_text("h1v1h-1z") {
+    (x, some(y)) = square.cut(' ') else continue
+    (some(column), some(row)) = (x.to_int(), y.to_int()) else panic("that isn't a square")
+    picture.squares[row * picture.side + column] = true
+  }
+
+  picture
+}

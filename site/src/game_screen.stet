@@ -2,6 +2,8 @@
 // joined yet.
 import ../../src/games { Board }
 import ../../src/lobby { Invitation }
+import ./easel_panel { EaselPanel }
+import ./host_controls { NextStep }
 import ./layout { Shell }
 import ./lobby_panel { LobbyPanel }
 import ./pitch { Pitch }
@@ -45,8 +47,15 @@ view GameBoard(board: Board) {
     </hgroup>
   </header>
   <div class="table-top">
-    <div class="stack"><LobbyPanel board={board}/></div>
-    <aside class="stack"><Roster board={board}/></aside>
+    <div class="stack">
+      if board.phase is :lobby { <LobbyPanel board={board}/> }
+      if board.easel is some(easel) {
+        <EaselPanel key={board.round} code={board.code} round={board.round} easel={easel}/>
+      } else if board.phase is :drawing {
+        <p class="empty">"The designers are drawing. You'll guess when they're done."</p>
+      }
+    </div>
+    <aside class="stack"><NextStep board={board}/><Roster board={board}/></aside>
   </div>
 }
 

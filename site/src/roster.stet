@@ -1,7 +1,7 @@
 // Who is playing, and how far each of them has got.
 import avatar { Avatar }
 import icons { Icon }
-import ../../src/games { Board, Listed }
+import ../../src/games { Board, Listed, Progress }
 import ../../src/lobby
 
 pub view Roster(board: Board) {
@@ -16,6 +16,7 @@ pub view Roster(board: Board) {
             <small>{describe(player)}</small>
           </div>
           if board.phase is :lobby { <RemoveButton board={board} player={player}/> }
+          <ProgressBadge progress={player.progress}/>
         </li>
       }
     </ul>
@@ -27,6 +28,14 @@ fn describe(player: Listed) -> Text {
   if player.is_host { text.add(", host") }
   if player.is_me { text.add(" (you)") }
   text
+}
+
+view ProgressBadge(progress: Progress) {
+  if progress.done < progress.total {
+    <span class="badge">"{progress.done} of {progress.total}"</span>
+  } else if progress.total > 0 {
+    <span class="badge success">"Done"</span>
+  }
 }
 
 view RemoveButton(board: Board, player: Listed) {

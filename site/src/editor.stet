@@ -1,0 +1,106 @@
+// The grid and its tools.
+import icons { Icon }
+import extra/undo
+import widgets/shortcuts { Command }
+import ../../share/picture { Picture }
+import ./brush { Allowance }
+import ./grid { Grid }
+
+type Tool = pen | fill
+type Action = pick(Tool) | mirror | undo | redo | start_over
+
+// A stroke that begins on a white square draws, and one that begins on a black square erases.
+data Stroke { before: Picture, now: Picture, is_black: Bool }
+
+const commands: List<Command<Action>> = [
+  Command { id: :pick(:pen), label: "Pen", keys: "p" },
+  Command { id: :pick(:fill), label: "Fill", keys: "f" },
+  Command { id: :mirror, label: "Mirror", keys: "m" },
+  Command { id: :undo, label: "Undo", keys: "mod+z" },
+  Command { id: :redo, label: "Redo", keys: "mod+shift+z" },
+  Command { id: :start_over, label: "Start over" },
+]
+
+// `on.draw` has the new picture after each change, even in the middle of a stroke.
+pub view Editor(picture: Picture, allowance: Allowance?, on.draw: Picture) {
+  var tool = Tool.pen
+  var is_mirrored = false
+  var stroke: Stroke? = none
+  var history = undo.History<Picture>.new(200)
+  var listener = shortcuts.Listener()
+
+  fn begin_stroke(at: Int) {
+    @stroke = Stroke { before: picture, now: picture, is_black: not picture.squares[at] }
+    paint(if @tool is :fill { brush.region(picture, at) } else { [at] })
+  }
+
+  fn paint(squares: List<Int>) {
+    var current = copy @stroke else return
+    targets = if @is_mirrored { brush.mirrored(picture.side, squares) } else { squares }
+    _ = brush.paint(edit current.now, targets, current.is_black, allowance)
+    on.draw(current.now)
+    @stroke = current
+  }
+
+  fn end_stroke() {
+    if @stroke.take() is some(ended) and ended.now != ended.before { @history.record(ended.before) }
+  }
+
+  fn run(chosen: Action) {
+    var changed = copy picture
+    match chosen {
+      :pick(picked) => @tool = picked
+      :mirror => @is_mirrored = not @is_mirrored
+      :undo => @history.undo(edit changed)
+      :redo => @history.redo(edit changed)
+      :start_over => {
+        changed = allowance?.original else Picture.blank(picture.side)
+        if changed != picture { @history.record(picture) }
+      }
+    }
+
+    if changed != picture { on.draw(changed) }
+  }
+
+  <div class="editor" on.keydown={if @listener.press(event, commands) is some(id) { run(id) }}>
+    <div class="row" role="group" aria-label="Tools">
+      <div class="segmented">
+        <ToolButton does={:pick(:pen)} aria-pressed={@tool is :pen} on.run={run(value)}/>
+        <ToolButton does={:pick(:fill)} aria-pressed={@tool is :fill} on.run={run(value)}/>
+      </div>
+      <ToolButton does={:mirror} aria-pressed={@is_mirrored} on.run={run(value)}/>
+      <div class="row end">
+        <ToolButton does={:undo} disabled={not @history.can_undo()} on.run={run(value)}/>
+        <ToolButton does={:redo} disabled={not @history.can_redo()} on.run={run(value)}/>
+        <ToolButton does={:start_over} on.run={run(value)}/>
+      </div>
+    </div>
+    <Grid
+      picture={picture}
+      on.press={begin_stroke(value)}
+      on.trace={if @tool is :pen { paint(value) }}
+      on.release={end_stroke()}
+    />
+  </div>
+}
+
+view ToolButton(does: Action, on.run: Action, ...button) {
+  command = commands.first_where(it => it.id == does) else return
+  <button
+    class="icon"
+    aria-label={command.label}
+    data-tip={command.label}
+    data-tip-keys={command.keys.replace("mod", "ctrl")}
+    on.click={on.run(does)}
+    ...
+  >
+    match does {
+      :pick(:pen) => <Icon name={icons.pencil}/>
+      :pick(:fill) => <Icon name={icons.paint_bucket}/>
+      :mirror => <Icon name={icons.flip_horizontal_2}/>
+      :undo => <Icon name={icons.undo_2}/>
+      :redo => <Icon name={icons.redo_2}/>
+      :start_over => <Icon name={icons.trash}/>
+    }
+  </button>
+}

@@ -1,0 +1,60 @@
+// The host's button for the next step, or for anyone else, what they're waiting for.
+import widgets/dialog
+import ../../src/dealing
+import ../../src/games { Board }
+import ../../src/rounds
+
+pub view NextStep(board: Board) {
+  <div class="card stack next-step">
+    <p class="eyebrow">
+      if board.is_host { "You're the host" } else { "What's next" }
+    </p>
+    match board.phase {
+      :lobby => <DealStep board={board}/>
+      :drawing | :retouching => <OpenGuessingStep board={board}/>
+      :guessing | :finished => {}
+    }
+  </div>
+}
+
+view DealStep(board: Board) {
+  if board.is_host {
+    <p>{board.obstacle else "Deal when everyone is here. Latecomers can still guess."}</p>
+    <button
+      class="primary"
+      disabled={board.obstacle is not none}
+      on.click={await Server.dealing.deal(board.code)}
+    >
+      "Deal the words"
+    </button>
+  } else {
+    <p>"The host will deal the words when everyone is here."</p>
+  }
+}
+
+view OpenGuessingStep(board: Board) {
+  live ready = board.players.sum(player => player.progress.done)
+  live artists = board.players.sum(player => player.progress.total)
+
+  fn open_guessing(code: Text, round: Int) {
+    if @ready < @artists {
+      detail = "Each icon will be judged as it stands. One that hasn't been begun is left out."
+      if not await dialog.confirm("Not everyone is done", detail, accept: "Start anyway") { return }
+    }
+
+    await Server.rounds.open_guessing(code, round)
+  }
+
+  <p>"{@ready} of {@artists.with_noun("icon", "icons")} handed in."</p>
+  <progress aria-label="Icons handed in" value={@ready} max={@artists}></progress>
+  if board.is_host {
+    <button
+      class.primary={@ready == @artists}
+      on.click={await open_guessing(board.code, board.round)}
+    >
+      "Start the guessing"
+    </button>
+  } else {
+    <p class="muted">"The host will start the guessing."</p>
+  }
+}

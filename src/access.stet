@@ -5,7 +5,7 @@ import server/backend { User }
 import server/private_rows
 import ../share/words { Word }
 import ./game { Game, Player }
-import ./icon { Icon }
+import ./icon { Guess, Icon }
 import ./state { State }
 
 // ## Games and players
@@ -64,6 +64,10 @@ pub fn icons(db: State, viewer: Seat) -> List<(Int, Icon)> {
   db.icons.all().under(viewer.code).map(row => (row.key().1, row.value()))
 }
 
+pub fn icon(db: State, viewer: Seat, number: Int) -> Icon {
+  db.icons.get((viewer.code, number)) else fail calls.not_found("There's no such icon.")
+}
+
 pub fn own_icon(db: State, viewer: Seat) -> (Int, Icon)? {
   icons(db, viewer).first_where(((_, icon)) => icon.artist_id == viewer.user_id)
 }
@@ -74,4 +78,36 @@ pub fn answer(db: State, viewer: Seat, number: Int) -> Word? {
   if icon.artist_id != viewer.user_id { return none }
   stored = try db.answers.get((viewer.code, number))
   copy try stored.read(private_rows.read_as(stored.owner))
+}
+
+// ## Guesses
+
+// Says why the viewer may not guess at this icon now, or none if they may. The page offers a guess
+// by this too.
+pub fn guess_refusal(db: State, viewer: Seat, number: Int, icon: Icon) -> Text? {
+  if icon.artist_id == viewer.user_id { return "You can't judge your own icon." }
+  if viewer.game.phase is not :guessing { return "The guessing isn't open." }
+  if icon.status is not :in_play { return "That icon is no longer in play." }
+
+  // An icon that has been kept waiting wasn't recognized, which would be a hint.
+  if own_guess(db, viewer, number, icon.picture.side) is some(guess)
+      and guess.round != viewer.game.round {
+    return "Your guess from an earlier round stands."
+  }
+
+  none
+}
+
+pub fn own_guess(db: State, viewer: Seat, number: Int, side: Int) -> Guess? {
+  stored = try db.guesses.get((viewer.code, number, side, viewer.user_id))
+  copy try stored.read(private_rows.read_as(viewer.user_id))
+}
+
+// Every player may know who has guessed, though not what.
+pub fn has_guessed(db: State, viewer: Seat, number: Int, side: Int, player_id: Str) -> Bool {
+  db.guesses.has((viewer.code, number, side, player_id))
+}
+
+pub fn guess_count(db: State, viewer: Seat, number: Int, side: Int) -> Int {
+  db.guesses.count_under((viewer.code, number, side))
 }

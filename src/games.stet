@@ -6,6 +6,7 @@ import ./account
 import ./dealing
 import ./drawing { Easel }
 import ./game { Phase }
+import ./guessing { Card }
 import ./hosting { Setup }
 import ./icon { Icon }
 import ./state { State }
@@ -44,6 +45,7 @@ pub data Board {
   obstacle: Text?,  // why the words can't be dealt yet
   players: List<Listed>,
   easel: Easel?,
+  cards: List<Card>,
 }
 
 // Gives the newest first.
@@ -76,6 +78,7 @@ export query board(user: User, db: State, code: Text) -> Board? {
     obstacle: dealing.obstacle(db, seat),
     players: list_players(db, seat),
     easel: drawing.easel(db, seat),
+    cards: guessing.cards(db, seat),
   }
 }
 
@@ -87,11 +90,28 @@ fn list_players(db: State, seat: Seat) -> List<Listed> {
     is_me: id == seat.user_id,
     is_host: id == seat.game.host_id,
     is_designer: player.is_designer,
-    progress: drawing_progress(seat, icons, id),
+    progress: match seat.game.phase {
+      :guessing => guessing_progress(db, seat, icons, id)
+      else => drawing_progress(seat, icons, id)
+    },
   })
 }
 
 fn drawing_progress(seat: Seat, icons: [(Int, Icon)], player_id: Str) -> Progress {
   theirs = icons.filter(((_, icon)) => icon.artist_id == player_id and icon.is_open(seat.game))
   Progress { done: theirs.count(((_, icon)) => icon.is_ready), total: theirs.size }
+}
+
+fn guessing_progress(db: State, seat: Seat, icons: [(Int, Icon)], player_id: Str) -> Progress {
+  var done = 0, left = 0
+  for (number, icon) in icons {
+    if icon.status is not :in_play { continue }
+    if access.has_guessed(db, seat, number, icon.picture.side, player_id) {
+      done += 1
+    } else if icon.artist_id != player_id {
+      left += 1
+    }
+  }
+
+  Progress { done, total: done + left }
 }

@@ -26,3 +26,5 @@ pub data Icon {
 pub fn Icon.is_open(self, game: Game) -> Bool {
   @status is :in_play and @sized_in_round == game.round and game.phase is :drawing | :retouching
 }
+
+pub data Guess { label: Word, round: Int }

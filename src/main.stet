@@ -17,8 +17,8 @@ import ./people
 import ./routes
 import ./state { database }
 
-// Only this function can look inside a saved answer.
-claim never uses private_rows.read_as except [access.answer]
+// Only these functions can look inside a saved answer or guess.
+claim never uses private_rows.read_as except [access.answer, access.own_guess]
 
 fn main() {
   system.private_file_modes()  // so that this machine's other users can't read what it saves

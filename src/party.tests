@@ -4,9 +4,12 @@ import server/scenarios { TestClient }
 import ../share/picture { Picture }
 import ./account { joined }
 import ./dealing
+import ./drawing
 import ./games { Board }
+import ./guessing { Card }
 import ./hosting { Setup }
 import ./lobby
+import ./rounds
 
 // Hal hosts, and Ann, Bo and Cy have joined.
 pub data Party { code: Text, hal: TestClient, ann: TestClient, bo: TestClient, cy: TestClient }
@@ -27,6 +30,17 @@ pub fn gathered(words: Str = sixteen_words) -> Party {
 pub fn dealt(words: Str = sixteen_words) -> Party {
   party = gathered(words)
   party.hal.send(Server.dealing.deal(party.code))
+  party
+}
+
+// Everyone has drawn `corner()`, and the guessing is open.
+pub fn drawn(words: Str = sixteen_words) -> Party {
+  party = dealt(words)
+  for player in party.everyone() {
+    player.send(Server.drawing.save(party.code, 1, corner(), true))
+  }
+
+  party.hal.send(Server.rounds.open_guessing(party.code, 1))
   party
 }
 
@@ -52,13 +66,30 @@ pub fn Party.id_of(self, player: TestClient) -> Text {
   copy (@board(player).players.first_where(it => it.is_me) else panic("they aren't listed")).id
 }
 
+// An icon as its artist sees it, with its word.
+pub fn Party.card_by(self, artist: TestClient) -> Card {
+  copy @board(artist).cards.first_where(it => it.is_mine) else panic("their icon isn't in play")
+}
+
 pub fn Party.open(self, player: TestClient) -> BrowserTab { player.open_tab("/games/{@code}") }
 
-// Clicks a square of the grid.
+// Ticks a square of the grid. It uses the keys, since a test with a pointer needs Chromium and is
+// far slower.
 pub fn tick(tab: BrowserTab, column: Int, row: Int) {
-  tab.point_at("Your grid", F64(column) + 0.5, F64(row) + 0.5)
-  tab.pointer_down()
-  tab.pointer_up()
+  spoken = tab.texts(css(".frame [aria-live]")).join("").replace(",", "")
+  [from_row, from_column] = spoken.words().list().filter_map(word => word.to_int())
+    else panic("the grid doesn't say where its cursor is")
+  (across, down) = (column + 1 - from_column, row + 1 - from_row)
+  tab.focus("Your grid")
+  for _ in 0..across.abs() {
+    tab.press(if across > 0 { "right" } else { "left" })
+  }
+
+  for _ in 0..down.abs() {
+    tab.press(if down > 0 { "down" } else { "up" })
+  }
+
+  tab.press("space")
 }
 
 // Reads back the picture that's drawn under this label.

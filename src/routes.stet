@@ -6,6 +6,7 @@ import ./account_mail
 import ./dealing
 import ./drawing
 import ./games
+import ./guessing
 import ./hosting
 import ./lobby
 import ./people
@@ -26,6 +27,7 @@ pub fn add(edit router: backend.Router) {
   dealing.add_routes(edit router)
   drawing.add_routes(edit router)
   games.add_routes(edit router)
+  guessing.add_routes(edit router)
   hosting.add_routes(edit router)
   lobby.add_routes(edit router)
   people.add_routes(edit router)

@@ -27,3 +27,23 @@ pub fn deal_is_fixed(before: State, after: State) -> Bool {
 
   same_answers and same_icons
 }
+
+pub fn judges_are_fair(before: State, after: State) -> Bool {
+  after.guesses.all_changes(before.guesses, ((code, number, _, judge_id), _, guess) => {
+    if guess is none { return true }
+    icon = after.icons.get((code, number)) else return false
+    icon.artist_id != judge_id
+  })
+}
+
+pub fn guesses_are_genuine(before: State, after: State, user_id: Str) -> Bool {
+  after.guesses.all_changes(before.guesses, ((code, number, side, judge_id), _, guess) => {
+    if guess is none { return not after.games.has(code) }
+    icon = after.icons.get((code, number)) else return false
+    is_open = after.games.get(code)?.phase == :guessing and icon.status is :in_play
+    judge_id == user_id
+      and after.players.has((code, judge_id))
+      and is_open
+      and icon.picture.side == side
+  })
+}

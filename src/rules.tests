@@ -5,7 +5,7 @@ import server/saved_state
 import ../share/picture { Picture }
 import ../share/words { Word }
 import ./game { Game, Phase, Player }
-import ./icon { Icon }
+import ./icon { Guess, Icon }
 import ./roles { Role }
 
 // Hal hosts the game "G", and Ann and Bo play too. Icon 1 is Ann's, and is an owl.
@@ -20,6 +20,10 @@ fn sample(phase: Phase) -> State {
 }
 
 fn change_icon(edit db: State, change: fn(edit Icon)) { _ = db.icons.update(("G", 1), change) }
+
+fn add_guess(edit db: State, judge_id: Str, label: Word = "key", side: Int = 12) {
+  db.guesses.put(("G", 1, side, judge_id), Private(judge_id, Guess { label, round: 1 }))
+}
 
 const designer = Player { joined: Moment.epoch(), is_designer: true }
 
@@ -74,4 +78,23 @@ test "an icon keeps its artist, its word and its labels" {
   expect broken_by(db, "ann", it => change_icon(edit it, icon => icon.labels.reverse())) == rule
   expect broken_by(db, "ann", it => it.answers.put(("G", 1), Private("ann", Word("key")))) == rule
   expect broken_by(db, "hal", it => it.icons.remove(("G", 1))) == rule
+}
+
+test "nobody judges their own icon" {
+  (db, rule) = (sample(:guessing), "nobody judges their own icon")
+  expect broken_by(db, "bo", it => add_guess(edit it, "bo")) == ""
+  expect broken_by(db, "ann", it => add_guess(edit it, "ann")) == rule
+}
+
+test "players make their own guesses, while the guessing is open" {
+  var db = sample(:guessing)
+  rule = "players make their own guesses, while the guessing is open"
+  expect broken_by(db, "hal", it => add_guess(edit it, "bo")) == rule
+  expect broken_by(db, "mal", it => add_guess(edit it, "mal")) == rule
+  expect broken_by(db, "bo", it => add_guess(edit it, "bo", side: 10)) == rule
+  expect broken_by(sample(each(:drawing, :finished)), "bo", it => add_guess(edit it, "bo")) == rule
+  add_guess(edit db, "bo")
+  expect broken_by(db, "hal", it => it.guesses.remove(("G", 1, 12, "bo"))) == rule
+  change_icon(edit db, icon => { icon.status = :eliminated })
+  expect broken_by(db, "hal", it => add_guess(edit it, "hal")) == rule
 }

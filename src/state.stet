@@ -6,7 +6,7 @@ import server/saved_state
 import server/store
 import ../share/words { Word }
 import ./game { Game, Player }
-import ./icon { Icon }
+import ./icon { Guess, Icon }
 import ./roles { Role }
 import ./rules
 
@@ -15,8 +15,9 @@ pub type UserName = Text
   where not it.is_blank() and it.char_count() <= 100, "Enter a name of up to 100 characters."
 
 // A key begins with its game's code, so the rows of one game are next to each other.
-pub type PlayerKey = (Text, Text)  // code, user id
-pub type IconKey = (Text, Int)     // code, the icon's number
+pub type PlayerKey = (Text, Text)           // code, user id
+pub type IconKey = (Text, Int)              // code, the icon's number
+pub type GuessKey = (Text, Int, Int, Text)  // code, the icon's number, its side, user id
 
 pub data PlayerIndexes { user: store.Index<Text> }
 
@@ -31,6 +32,7 @@ pub type State {
   pub players: store.Table<PlayerKey, Player, store.InMemory, PlayerIndexes> = store.Table(),
   pub icons: store.Table<IconKey, Icon> = store.Table(),
   pub answers: store.Table<IconKey, Private<Word>> = store.Table(),  // Each belongs to its artist.
+  pub guesses: store.Table<GuessKey, Private<Guess>> = store.Table(),
 }
 
 pub State is store.Tables
@@ -57,7 +59,7 @@ pub State is saved_state.Stored {
   // `stet prove` show that none of them can break that rule.
   fn rules(before: State, after: State, edit tx: saved_state.Tx) {
     // A new table won't compile until it's listed here, as a reminder to give it rules.
-    State { names, games: _, players: _, icons: _, answers: _ } = after
+    State { names, games: _, players: _, icons: _, answers: _, guesses: _ } = after
 
     only_own_name = names.all_changes(before.names, (id, _, _) => id == tx.user_id)
     is_staff = tx.role >= Role.staff.rank()
@@ -80,5 +82,15 @@ pub State is saved_state.Stored {
       rules.deal_is_fixed(before, after),
     )
     proved require kept_deal
+
+    kept_judges =
+      tx.keeps_rule("nobody judges their own icon", rules.judges_are_fair(before, after))
+    proved require kept_judges
+
+    kept_guesses = tx.keeps_rule(
+      "players make their own guesses, while the guessing is open",
+      rules.guesses_are_genuine(before, after, tx.user_id),
+    )
+    proved require kept_guesses
   }
 }

@@ -1,0 +1,63 @@
+// Guessing what the others' icons mean.
+import calls
+import server/backend { User }
+import server/private_rows { Private }
+import ../share/picture { Picture }
+import ../share/words { Word }
+import ./access { Seat }
+import ./icon { Guess, Icon }
+import ./state { State }
+
+// An icon as one player sees it while the guessing is open.
+pub data Card {
+  key number: Int,
+  picture: Picture,
+  labels: List<Word>,
+  guess_count: Int,
+  is_mine: Bool,
+  answer: Word?,
+  my_guess: Word?,
+  may_guess: Bool,
+}
+
+pub fn cards(db: State, seat: Seat) -> List<Card> {
+  if seat.game.phase is not :guessing { return [] }
+  in_play = access.icons(db, seat).filter(((_, icon)) => icon.status is :in_play)
+  in_play.map(((number, icon)) => card(db, seat, number, icon))
+}
+
+fn card(db: State, seat: Seat, number: Int, icon: Icon) -> Card {
+  Card {
+    number,
+    picture: icon.picture,
+    labels: icon.labels,
+    guess_count: access.guess_count(db, seat, number, icon.picture.side),
+    is_mine: icon.artist_id == seat.user_id,
+    answer: access.answer(db, seat, number),
+    my_guess: access.own_guess(db, seat, number, icon.picture.side)?.label,
+    may_guess: access.guess_refusal(db, seat, number, icon) is none,
+  }
+}
+
+// A player can change their mind until the round ends. The reply never says if they were right,
+// since they'll judge the icon again.
+export mutation guess(
+  user: User,
+  edit db: State,
+  code: Text,
+  round: Int,
+  number: Int,
+  label: Word,
+) {
+  seat = access.seat(db, user, code)
+  icon = access.icon(db, seat, number)
+  if round != seat.game.round {
+    fail calls.invalid("That round ended before your guess came.")
+  }
+
+  if access.guess_refusal(db, seat, number, icon) is some(reason) { fail calls.forbidden(reason) }
+  if not icon.labels.has(label) { fail calls.invalid("That isn't one of this icon's labels.") }
+
+  key = (code, number, Int(icon.picture.side), user.id)
+  db.guesses.put(key, Private(user.id, Guess { label, round }))
+}

@@ -1,0 +1,67 @@
+import tasks
+import server/scenarios { kill, start }
+import ./account { joined }
+import ./drawing
+import ./main { play }
+import ./party { corner, dealt, drawn, guest }
+import ./rounds
+
+with scenarios
+
+test "a player sees every icon, but only their own word" {
+  play(() => {
+    party = drawn()
+    for player in party.everyone() {
+      seen = party.board(player).cards
+      expect seen.size == 4 and seen.count(it => it.is_mine) == 1
+      expect seen.all(it => (it.answer is not none) == it.is_mine and it.may_guess != it.is_mine)
+    }
+  })
+}
+
+test "nobody guesses at their own icon, with a made-up label, or from outside the game" {
+  play(() => {
+    party = drawn()
+    (code, anns) = (party.code, party.card_by(party.ann))
+    guessing = Server.guessing.guess(code, 1, anns.number, anns.labels[0])
+    expect party.ann.send(guessing) fails e and e.message == "You can't judge your own icon."
+    expect joined("Mal").send(guessing) fails e and e.kind is :not_found
+    expect party.bo.send(Server.guessing.guess(code, 1, anns.number, "dodo")) fails e
+      and e.message == "That isn't one of this icon's labels."
+    guest("Di", code).send(guessing)
+    expect party.card_by(party.ann).guess_count == 1
+  })
+}
+
+test "there's no guessing during the drawing, or at a grid that was left blank" {
+  play(() => {
+    party = dealt("kite, owl, key, sun")
+    party.ann.send(Server.drawing.save(party.code, 1, corner(), true))
+    di = guest("Di", party.code)
+    expect party.board(di).cards.is_empty()
+    expect di.send(Server.guessing.guess(party.code, 1, 1, "owl")) fails e
+      and e.message == "The guessing isn't open."
+
+    party.hal.send(Server.rounds.open_guessing(party.code, 1))
+    [anns] = party.board(di).cards else panic("only Ann drew")
+    expect di.send(Server.guessing.guess(party.code, 1, anns.number % 4 + 1, "owl")) fails e
+      and e.message == "That icon is no longer in play."
+  })
+}
+
+test "each player has one guess, even if they all send several at once" {
+  play(() => {
+    party = drawn()
+    (anns, guessers) = (party.card_by(party.ann), [party.hal, party.bo, party.cy])
+    replies = tasks.map_index(12, at => {
+      guessers[at % 3].post_call(
+        Server.guessing.guess(party.code, 1, anns.number, anns.labels[at % 4])
+      )
+    })
+
+    expect replies.all(reply => reply.status() == 200)
+    kill()
+    start([])
+    expect party.card_by(party.ann).guess_count == 3
+  })
+}

@@ -19,7 +19,7 @@ h1, h2, .brand { font-family: var(--font-heading); font-weight: 700; letter-spac
 .card { border: 2px solid var(--foreground); box-shadow: 4px 4px 0 var(--border) }
 .eyebrow { color: var(--primary-text); font: 700 0.8rem var(--font-heading); letter-spacing: 0.08em; text-transform: uppercase }
 .hero { display: grid; grid-template-columns: repeat(auto-fit, minmax(min(100%, 22rem), 1fr)); align-items: center; gap: 2.5rem; padding-block: 1.5rem }
-.lead { color: var(--muted-foreground); font-size: 1.1rem; max-width: 44rem }
+.mount { display: grid; place-items: center; border: 1px solid var(--border); background: var(--paper) }
 
 .welcome { min-height: 85dvh; align-content: center }
 .sign-in { width: 100%; max-width: 24rem; margin-inline: auto }

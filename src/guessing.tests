@@ -1,9 +1,10 @@
 import tasks
+import test_tabs { css, in_row }
 import server/scenarios { kill, start }
 import ./account { joined }
 import ./drawing
 import ./main { play }
-import ./party { corner, dealt, drawn, guest }
+import ./party { corner, dealt, drawn, guest, picture_shown }
 import ./rounds
 
 with scenarios
@@ -63,5 +64,25 @@ test "each player has one guess, even if they all send several at once" {
     kill()
     start([])
     expect party.card_by(party.ann).guess_count == 3
+  })
+}
+
+// ## Through the page
+
+test "a guesser picks a label, and changes their mind" with test_tabs {
+  play(() => {
+    party = drawn()
+    (tab, anns) = (party.open(party.bo), party.card_by(party.ann))
+    name: Text = "Icon {anns.number}"
+    expect picture_shown(tab, "{name}, enlarged") == corner()
+    expect tab.texts(in_row(name, css(".labels button"))).join(",") == anns.labels.join(",")
+    expect tab.count(css(".labels")) == 3
+
+    tab.click(anns.labels[0])
+    tab.click(anns.labels[2])
+    tab.reload()
+    expect tab.texts(css("[aria-pressed=true]")).join(",") == anns.labels[2]
+    expect tab.texts(in_row(name, css(".count"))) == ["1 guess"]
+    expect tab.texts(css(".roster .badge")) == ["0 of 3", "0 of 3", "1 of 3", "0 of 3"]
   })
 }

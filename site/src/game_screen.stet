@@ -3,6 +3,7 @@
 import ../../src/games { Board }
 import ../../src/lobby { Invitation }
 import ./easel_panel { EaselPanel }
+import ./guess_panel { GuessPanel }
 import ./host_controls { NextStep }
 import ./layout { Shell }
 import ./lobby_panel { LobbyPanel }
@@ -49,6 +50,7 @@ view GameBoard(board: Board) {
   <div class="table-top">
     <div class="stack">
       if board.phase is :lobby { <LobbyPanel board={board}/> }
+      if board.phase is :guessing { <GuessPanel board={board}/> }
       if board.easel is some(easel) {
         <EaselPanel key={board.round} code={board.code} round={board.round} easel={easel}/>
       } else if board.phase is :drawing {

@@ -1,0 +1,57 @@
+// The icons that are in play, each with its labels to pick from.
+import ../../src/games { Board }
+import ../../src/guessing { Card }
+import ./pixels { Pixels, size_name }
+
+pub view GuessPanel(board: Board) {
+  <p class="muted">"What does each icon mean? You can change your mind until the round ends."</p>
+  <div class="cards">
+    for card in board.cards.sorted_by(it => it.is_mine) { <IconCard board={board} card={card}/> }
+  </div>
+}
+
+view IconCard(board: Board, card: Card) {
+  live name: Text = if card.is_mine { "Your icon" } else { "Icon {card.number}" }
+
+  <article class="card" class.mine={card.is_mine} aria-label={@name}>
+    <div class="row">
+      <h2>{@name}</h2>
+      <small class="end muted">{size_name(card.picture.side)}</small>
+    </div>
+    <div class="mount">
+      <Pixels picture={card.picture} scale={144 / board.first_side} label="{@name}, enlarged"/>
+      <span class="true-size" data-tip="Its true size">
+        <Pixels picture={card.picture} scale={1} label="{@name}, at its true size"/>
+      </span>
+    </div>
+    if card.answer is some(answer) {
+      <p class="answer">"It means " <strong>{answer}</strong></p>
+    } else {
+      <Labels board={board} card={card}/>
+    }
+    <div class="row foot">
+      <small class="muted count">{card.guess_count.with_noun("guess", "guesses")}</small>
+      if card.answer is none and not card.may_guess {
+        <small class="end muted">"Yours stands"</small>
+      }
+    </div>
+  </article>
+}
+
+view Labels(board: Board, card: Card) {
+  // A pick shows at once, and goes back if it's refused.
+  live sending = Server.guessing.guess.pending.last_where(call => call.args.number == card.number)
+  live picked = @sending?.args.label else card.my_guess
+
+  <div class="labels">
+    for label in card.labels {
+      <button
+        aria-pressed={@picked == label}
+        disabled={not card.may_guess}
+        on.click={Server.guessing.guess(board.code, board.round, card.number, label)}
+      >
+        {label}
+      </button>
+    }
+  </div>
+}

@@ -75,9 +75,28 @@ pub fn own_icon(db: State, viewer: Seat) -> (Int, Icon)? {
 // An icon's word, if the viewer may be shown it.
 pub fn answer(db: State, viewer: Seat, number: Int) -> Word? {
   icon = try db.icons.get((viewer.code, number))
-  if icon.artist_id != viewer.user_id { return none }
+  if icon.artist_id != viewer.user_id and not has_peeked(db, viewer, number, viewer.user_id) {
+    return none
+  }
+
   stored = try db.answers.get((viewer.code, number))
   copy try stored.read(private_rows.read_as(stored.owner))
+}
+
+pub fn has_peeked(db: State, viewer: Seat, number: Int, player_id: Str) -> Bool {
+  db.peeks.has((viewer.code, number, player_id))
+}
+
+// Says why the viewer may not ask for this icon's word, or none if they may.
+pub fn peek_refusal(db: State, viewer: Seat, number: Int, icon: Icon) -> Text? {
+  if answer(db, viewer, number) is not none { return "You already know this icon's word." }
+  if viewer.game.phase is not :guessing { return "The guessing isn't open." }
+  if icon.status is not :in_play { return "That icon is no longer in play." }
+
+  // Without this, an artist's friends could make the icon impossible to eliminate.
+  judges = db.players.count_under(viewer.code) - 1 - db.peeks.count_under((viewer.code, number))
+  if judges <= viewer.game.guesses_needed { return "This icon can't spare any more judges." }
+  none
 }
 
 // ## Guesses
@@ -86,6 +105,10 @@ pub fn answer(db: State, viewer: Seat, number: Int) -> Word? {
 // by this too.
 pub fn guess_refusal(db: State, viewer: Seat, number: Int, icon: Icon) -> Text? {
   if icon.artist_id == viewer.user_id { return "You can't judge your own icon." }
+  if has_peeked(db, viewer, number, viewer.user_id) {
+    return "You've seen this icon's word, so you can't judge it."
+  }
+
   if viewer.game.phase is not :guessing { return "The guessing isn't open." }
   if icon.status is not :in_play { return "That icon is no longer in play." }
 

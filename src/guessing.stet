@@ -1,6 +1,6 @@
 // Guessing what the others' icons mean.
 import calls
-import server/backend { User }
+import server/backend { Now, User }
 import server/private_rows { Private }
 import ../share/picture { Picture }
 import ../share/words { Word }
@@ -18,6 +18,7 @@ pub data Card {
   answer: Word?,
   my_guess: Word?,
   may_guess: Bool,
+  may_peek: Bool,
 }
 
 pub fn cards(db: State, seat: Seat) -> List<Card> {
@@ -36,6 +37,7 @@ fn card(db: State, seat: Seat, number: Int, icon: Icon) -> Card {
     answer: access.answer(db, seat, number),
     my_guess: access.own_guess(db, seat, number, icon.picture.side)?.label,
     may_guess: access.guess_refusal(db, seat, number, icon) is none,
+    may_peek: access.peek_refusal(db, seat, number, icon) is none,
   }
 }
 
@@ -60,4 +62,13 @@ export mutation guess(
 
   key = (code, number, Int(icon.picture.side), user.id)
   db.guesses.put(key, Private(user.id, Guess { label, round }))
+}
+
+// Shows the player an icon's word, and so ends their judging of it. A guess that they've already
+// made still counts.
+export mutation peek(user: User, now: Now, edit db: State, code: Text, number: Int) {
+  seat = access.seat(db, user, code)
+  icon = access.icon(db, seat, number)
+  if access.peek_refusal(db, seat, number, icon) is some(reason) { fail calls.forbidden(reason) }
+  db.peeks.put((code, number, user.id), now)
 }

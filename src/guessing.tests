@@ -1,6 +1,6 @@
 import tasks
 import test_tabs { css, in_row }
-import server/scenarios { kill, start }
+import server/scenarios { kill, start, wait }
 import ./account { joined }
 import ./drawing
 import ./main { play }
@@ -67,6 +67,17 @@ test "each player has one guess, even if they all send several at once" {
   })
 }
 
+test "of three who peek at once, only the one that the icon can spare is shown the word" {
+  play(() => {
+    party = drawn()
+    (number, judges) = (party.card_by(party.ann).number, [party.hal, party.bo, party.cy])
+    replies =
+      tasks.map_index(3, at => judges[at].post_call(Server.guessing.peek(party.code, number)))
+    expect replies.count(reply => reply.contains("can't spare any more judges")) == 2
+    expect judges.count(judge => party.board(judge).cards[number - 1].answer is not none) == 1
+  })
+}
+
 // ## Through the page
 
 test "a guesser picks a label, and changes their mind" with test_tabs {
@@ -84,5 +95,27 @@ test "a guesser picks a label, and changes their mind" with test_tabs {
     expect tab.texts(css("[aria-pressed=true]")).join(",") == anns.labels[2]
     expect tab.texts(in_row(name, css(".count"))) == ["1 guess"]
     expect tab.texts(css(".roster .badge")) == ["0 of 3", "0 of 3", "1 of 3", "0 of 3"]
+  })
+}
+
+test "a peek shows the word, and a guess from another device is then refused" with test_tabs {
+  play(() => {
+    party = drawn()
+    (laptop, phone) = (party.open(party.bo), party.bo.open_tab("/games/{party.code}", "phone"))
+    anns = party.card_by(party.ann)
+    name: Text = "Icon {anns.number}"
+    word = anns.answer else panic("she knows it")
+
+    phone.set_network(:late_request(3s))
+    phone.click(word)
+    laptop.click(in_row(name, "Peek"))
+    laptop.click("Show me")
+    expect laptop.texts(in_row(name, css(".answer"))) == ["It means {word}"]
+    expect laptop.texts(css(".roster .badge")) == ["0 of 3", "0 of 3", "0 of 2", "0 of 3"]
+
+    refusal = "You've seen this icon's word, so you can't judge it."
+    wait(5s)
+    expect phone.has_text(css("body"), refusal)
+    expect party.card_by(party.ann).guess_count == 0
   })
 }

@@ -28,12 +28,18 @@ pub fn deal_is_fixed(before: State, after: State) -> Bool {
   same_answers and same_icons
 }
 
+// A peek is never forgotten, so it bars its player at every later size too.
 pub fn judges_are_fair(before: State, after: State) -> Bool {
-  after.guesses.all_changes(before.guesses, ((code, number, _, judge_id), _, guess) => {
-    if guess is none { return true }
-    icon = after.icons.get((code, number)) else return false
-    icon.artist_id != judge_id
+  peeks_are_kept = after.peeks.all_changes(before.peeks, ((code, _, _), _, peek) => {
+    peek is not none or not after.games.has(code)
   })
+
+  peeks_are_kept
+    and after.guesses.all_changes(before.guesses, ((code, number, _, judge_id), _, guess) => {
+      if guess is none { return true }
+      icon = after.icons.get((code, number)) else return false
+      icon.artist_id != judge_id and not after.peeks.has((code, number, judge_id))
+    })
 }
 
 pub fn guesses_are_genuine(before: State, after: State, user_id: Str) -> Bool {

@@ -80,8 +80,12 @@ test "an icon keeps its artist, its word and its labels" {
   expect broken_by(db, "hal", it => it.icons.remove(("G", 1))) == rule
 }
 
-test "nobody judges their own icon" {
-  (db, rule) = (sample(:guessing), "nobody judges their own icon")
+test "nobody judges their own icon, or one whose answer they've seen" {
+  var db = sample(:guessing)
+  rule = "nobody judges their own icon, or one whose answer they've seen"
+  db.peeks.insert(("G", 1, "hal"), Moment.epoch())
+  expect broken_by(db, "hal", it => add_guess(edit it, "hal")) == rule
+  expect broken_by(db, "hal", it => it.peeks.remove(("G", 1, "hal"))) == rule
   expect broken_by(db, "bo", it => add_guess(edit it, "bo")) == ""
   expect broken_by(db, "ann", it => add_guess(edit it, "ann")) == rule
 }

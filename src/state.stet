@@ -18,6 +18,7 @@ pub type UserName = Text
 pub type PlayerKey = (Text, Text)           // code, user id
 pub type IconKey = (Text, Int)              // code, the icon's number
 pub type GuessKey = (Text, Int, Int, Text)  // code, the icon's number, its side, user id
+pub type PeekKey = (Text, Int, Text)        // code, the icon's number, user id
 
 pub data PlayerIndexes { user: store.Index<Text> }
 
@@ -33,6 +34,7 @@ pub type State {
   pub icons: store.Table<IconKey, Icon> = store.Table(),
   pub answers: store.Table<IconKey, Private<Word>> = store.Table(),  // Each belongs to its artist.
   pub guesses: store.Table<GuessKey, Private<Guess>> = store.Table(),
+  pub peeks: store.Table<PeekKey, Moment> = store.Table(),  // when a player asked for an answer
 }
 
 pub State is store.Tables
@@ -59,7 +61,7 @@ pub State is saved_state.Stored {
   // `stet prove` show that none of them can break that rule.
   fn rules(before: State, after: State, edit tx: saved_state.Tx) {
     // A new table won't compile until it's listed here, as a reminder to give it rules.
-    State { names, games: _, players: _, icons: _, answers: _, guesses: _ } = after
+    State { names, games: _, players: _, icons: _, answers: _, guesses: _, peeks: _ } = after
 
     only_own_name = names.all_changes(before.names, (id, _, _) => id == tx.user_id)
     is_staff = tx.role >= Role.staff.rank()
@@ -83,8 +85,10 @@ pub State is saved_state.Stored {
     )
     proved require kept_deal
 
-    kept_judges =
-      tx.keeps_rule("nobody judges their own icon", rules.judges_are_fair(before, after))
+    kept_judges = tx.keeps_rule(
+      "nobody judges their own icon, or one whose answer they've seen",
+      rules.judges_are_fair(before, after),
+    )
     proved require kept_judges
 
     kept_guesses = tx.keeps_rule(

@@ -1,4 +1,5 @@
 // The icons that are in play, each with its labels to pick from.
+import widgets/dialog
 import ../../src/games { Board }
 import ../../src/guessing { Card }
 import ./pixels { Pixels, size_name }
@@ -32,10 +33,23 @@ view IconCard(board: Board, card: Card) {
     <div class="row foot">
       <small class="muted count">{card.guess_count.with_noun("guess", "guesses")}</small>
       if card.answer is none and not card.may_guess {
-        <small class="end muted">"Yours stands"</small>
+        <small class="muted">"Yours stands"</small>
+      }
+      if card.may_peek {
+        <button class="ghost small end" on.click={await peek(board.code, card.number)}>
+          "Peek"
+        </button>
       }
     </div>
   </article>
+}
+
+fn peek(code: Text, number: Int) {
+  detail =
+    "You won't be able to judge it again, at any size. A guess that you've made still counts."
+  if await dialog.confirm("See icon {number}'s word?", detail, accept: "Show me") {
+    await Server.guessing.peek(code, number)
+  }
 }
 
 view Labels(board: Board, card: Card) {

@@ -49,6 +49,13 @@ pub fn Picture.changes_from(self, original: Picture) -> Int {
   changes
 }
 
+// While retouching, at most `changes` squares may differ from `original`.
+pub data Allowance { original: Picture, changes: Int }
+
+pub fn Allowance.permits(self, picture: Picture) -> Bool {
+  picture.changes_from(@original) <= @changes
+}
+
 // Lays a grid of `side` squares over the picture, and blackens those that are at least two fifths
 // ink. With a half, a line that's one square wide could fall between two squares and vanish.
 pub fn Picture.shrunk_to(self, side: Side) -> Picture {

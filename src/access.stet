@@ -1,12 +1,13 @@
 // Who may see and do what. Queries and mutations get their rows from these functions, and don't
 // test the user themselves.
 import calls
-import server/backend { User }
-import server/private_rows
+import server/backend { Tx, User }
+import server/private_rows { Private }
+import server/store
 import ../share/words { Word }
 import ./game { Game, Player }
 import ./icon { Guess, Icon }
-import ./state { State }
+import ./state { GuessKey, IconKey, State }
 
 // ## Games and players
 
@@ -133,4 +134,24 @@ pub fn has_guessed(db: State, viewer: Seat, number: Int, side: Int, player_id: S
 
 pub fn guess_count(db: State, viewer: Seat, number: Int, side: Int) -> Int {
   db.guesses.count_under((viewer.code, number, side))
+}
+
+// How many of the guesses at one size of an icon were right. Showing that would tell a guesser if
+// theirs was, so this takes a Tx, which no query has.
+pub fn right_count(db: State, _tx: Tx, key: IconKey, side: Int) -> Int {
+  stored = db.answers.get(key) else return 0
+  word = stored.read(private_rows.read_as(stored.owner))
+  picks(db.guesses, key, side).count(((_, label)) => label == word)
+}
+
+// Each guesser's id, with the label that they picked.
+fn picks(
+  guesses: store.Table<GuessKey, Private<Guess>>,
+  key: IconKey,
+  side: Int,
+) -> List<(Text, Word)> {
+  guesses.all().under((key.0, key.1, side)).values().filter_map(stored => {
+    guess = try stored.read(private_rows.read_as(stored.owner))
+    some((copy stored.owner, copy guess.label))
+  })
 }

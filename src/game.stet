@@ -6,6 +6,7 @@ pub type Title = Text
   where not it.is_blank() and it.char_count() <= 60, "Enter a name of up to 60 characters."
 
 pub type GuessCount = Int where 1 <= it <= 20, "Choose a number from 1 to 20."
+pub type RetouchLimit = Int where 1 <= it <= 20, "Choose a number from 1 to 20."
 
 // After the drawing, guessing and retouching take turns until the game is finished.
 pub type Phase = lobby | drawing | guessing | retouching | finished
@@ -19,7 +20,8 @@ pub data Game {
   guesses_needed: GuessCount,  // before an icon can be eliminated
   phase: Phase = :lobby,
   round: Int = 1,
-  shares_labels: Bool = false,  // whether one icon's word may be a label on another
+  retouch_limit: RetouchLimit = 6,  // how many squares an artist may change in this round
+  shares_labels: Bool = false,      // whether one icon's word may be a label on another
 } where labels_per_icon <= words.size <= max_words
 
 pub const max_players = 40

@@ -1,5 +1,5 @@
 // An icon, as it's saved. Its word is kept apart, in `State.answers`.
-import ../share/picture { Picture }
+import ../share/picture { Allowance, next_side, Picture }
 import ../share/words { Word }
 import ./game { Game }
 
@@ -15,8 +15,9 @@ pub data Icon {
   // These stay the same at every size. If they changed, the one that stayed would be the answer.
   labels: List<Word>,
   picture: Picture,
-  larger: List<Picture> = [],  // as it was judged at each earlier size, from the first
-  sized_in_round: Int = 1,     // the round in which it came to its present size
+  larger: List<Picture> = [],    // as it was judged at each earlier size, from the first
+  allowance: Allowance? = none,  // There's none until it first shrinks.
+  sized_in_round: Int = 1,       // the round in which it came to its present size
   status: Status = :in_play,
   is_ready: Bool = false,  // whether its artist has said that they're done with this size
 }
@@ -25,6 +26,21 @@ pub data Icon {
 // first guessers saw it.
 pub fn Icon.is_open(self, game: Game) -> Bool {
   @status is :in_play and @sized_in_round == game.round and game.phase is :drawing | :retouching
+}
+
+// What becomes of an icon that most of its guessers recognized. `next` is the game as the next
+// round begins.
+pub fn Icon.advanced(self, next: Game) -> Icon {
+  side = next_side(@picture.side) else return Icon { ..self, status: :champion }
+  picture = @picture.shrunk_to(side)
+  Icon {
+    ..self,
+    picture,
+    larger: @larger + [@picture],
+    allowance: Allowance { original: picture, changes: next.retouch_limit },
+    sized_in_round: next.round,
+    is_ready: false,
+  }
 }
 
 pub data Guess { label: Word, round: Int }

@@ -40,7 +40,7 @@ pub fn drawn(words: Str = sixteen_words) -> Party {
     player.send(Server.drawing.save(party.code, 1, corner(), true))
   }
 
-  party.hal.send(Server.rounds.open_guessing(party.code, 1))
+  party.open_guessing()
   party
 }
 
@@ -70,6 +70,31 @@ pub fn Party.id_of(self, player: TestClient) -> Text {
 pub fn Party.card_by(self, artist: TestClient) -> Card {
   copy @board(artist).cards.first_where(it => it.is_mine) else panic("their icon isn't in play")
 }
+
+// Those who are wrong pick the first label that isn't the word.
+pub fn Party.judge(self, artist: TestClient, right: [TestClient] = [], wrong: [TestClient] = []) {
+  (card, round) = (@card_by(artist), @board(artist).round)
+  word = card.answer else panic("its artist knows it")
+  decoy = card.labels.first_where(label => label != word) else panic("it has other labels")
+  for player in right {
+    player.send(Server.guessing.guess(@code, round, card.number, word))
+  }
+
+  for player in wrong {
+    player.send(Server.guessing.guess(@code, round, card.number, decoy))
+  }
+}
+
+// Each artist may then retouch three squares.
+pub fn Party.end_round(self) {
+  @hal.send(Server.rounds.end_round(@code, @board(@hal).round, 3))
+}
+
+pub fn Party.open_guessing(self) {
+  @hal.send(Server.rounds.open_guessing(@code, @board(@hal).round))
+}
+
+// ## The page
 
 pub fn Party.open(self, player: TestClient) -> BrowserTab { player.open_tab("/games/{@code}") }
 

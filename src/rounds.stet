@@ -1,9 +1,9 @@
 // How the host moves a game on. Each call names the round that the host was looking at, so a screen
 // that's out of date can't skip one.
 import calls
-import server/backend { User }
+import server/backend { Tx, User }
 import ./access
-import ./game { Game }
+import ./game { Game, GuessCount, Phase, RetouchLimit }
 import ./icon { Icon }
 import ./state { State }
 
@@ -35,4 +35,47 @@ fn set_blanks_aside(edit db: State, code: Str) {
       db.icons.put(key, Icon { ..icon, status: :undrawn })
     }
   }
+}
+
+// `retouch_limit` is for the round that follows.
+export mutation end_round(
+  user: User,
+  edit db: State,
+  edit tx: Tx,
+  code: Text,
+  round: Int,
+  retouch_limit: RetouchLimit,
+) {
+  seat = access.host_seat(db, user, code)
+  if seat.game.round != round or seat.game.phase is not :guessing { fail calls.invalid(moved_on) }
+
+  next = Game { ..seat.game, round: round + 1, retouch_limit }
+  for key in db.icons.keys_in(:under(code)) {
+    icon = db.icons.get(key) else continue
+    if icon.status is not :in_play { continue }
+    side = icon.picture.side
+    right = access.right_count(db, tx, key, side)
+    match verdict(right, access.guess_count(db, seat, key.1, side), next.guesses_needed) {
+      :recognized => db.icons.put(key, icon.advanced(next))
+      :mistaken => db.icons.put(key, Icon { ..icon, status: :eliminated })
+      :undecided => {}
+    }
+  }
+
+  db.games.put(code, Game { ..next, phase: first_phase(access.icons(db, seat), next.round) })
+}
+
+type Verdict = recognized | mistaken | undecided
+
+fn verdict(right: Int, guesses: Int, needed: GuessCount) -> Verdict {
+  // An icon that nobody has looked at stays as it is.
+  claim if guesses == 0 and right == 0 { result is :undecided }
+
+  if 2 * right > guesses { :recognized } else if guesses >= needed { :mistaken } else { :undecided }
+}
+
+// A round begins with retouching if any icon has just shrunk.
+fn first_phase(icons: [(Int, Icon)], round: Int) -> Phase {
+  if not icons.any(((_, icon)) => icon.status is :in_play) { return :finished }
+  if icons.any(((_, icon)) => icon.sized_in_round == round) { :retouching } else { :guessing }
 }

@@ -1,6 +1,8 @@
 // The tests behind `State.rules`, which names each one. They compare the State before and after a
 // change that `user_id` made.
-import ./state { State }
+import server/saved_state { Tx }
+import ./access
+import ./state { IconKey, State }
 
 pub fn only_host_changes_game(before: State, after: State, user_id: Str) -> Bool {
   after.games.all_old_rows(before.games, game => game.host_id == user_id)
@@ -52,4 +54,29 @@ pub fn guesses_are_genuine(before: State, after: State, user_id: Str) -> Bool {
       and is_open
       and icon.picture.side == side
   })
+}
+
+pub fn eliminations_are_earned(before: State, after: State, tx: Tx) -> Bool {
+  after.icons.all_changes(before.icons, (key, old_icon, new_icon) => {
+    icon = new_icon else return true
+    if icon.status is not :eliminated or old_icon?.status == :eliminated { return true }
+    game = before.games.get(key.0) else return false
+    (right, wrong) = right_and_wrong(before, tx, key, icon.picture.side)
+    right + wrong >= game.guesses_needed and right <= wrong
+  })
+}
+
+pub fn advances_are_earned(before: State, after: State, tx: Tx) -> Bool {
+  after.icons.all_changes(before.icons, (key, old_icon, new_icon) => {
+    (some(previous), some(icon)) = (old_icon, new_icon) else return true
+    has_won = icon.status is :champion and previous.status is not :champion
+    if icon.picture.side == previous.picture.side and not has_won { return true }
+    (right, wrong) = right_and_wrong(before, tx, key, previous.picture.side)
+    right > wrong
+  })
+}
+
+fn right_and_wrong(db: State, tx: Tx, key: IconKey, side: Int) -> (Int, Int) {
+  right = access.right_count(db, tx, key, side)
+  (right, db.guesses.count_under((key.0, key.1, side)) - right)
 }

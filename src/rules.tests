@@ -102,3 +102,38 @@ test "players make their own guesses, while the guessing is open" {
   change_icon(edit db, icon => { icon.status = :eliminated })
   expect broken_by(db, "hal", it => add_guess(edit it, "hal")) == rule
 }
+
+// Ann's owl has had these guesses.
+fn judged(labels: [Word]) -> State {
+  var db = sample(:guessing)
+  for at, label in labels { add_guess(edit db, "judge {at}", label) }
+  db
+}
+
+fn eliminate(edit db: State) {
+  change_icon(edit db, icon => { icon.status = :eliminated })
+}
+
+fn crown(edit db: State) {
+  change_icon(edit db, icon => { icon.status = :champion })
+}
+
+fn shrink(edit db: State) {
+  next = Game { ..game_of("hal", :retouching), round: 2, retouch_limit: 2 }
+  db.games.put("G", next)
+  change_icon(edit db, icon => { icon = icon.advanced(next) })
+}
+
+test "an icon is eliminated only after enough guesses, and not if most were right" {
+  rule = "an icon is eliminated only after enough guesses, and not if most were right"
+  expect broken_by(judged(["owl", "key"]), "hal", eliminate) == ""
+  expect broken_by(judged(["key"]), "hal", eliminate) == rule
+  expect broken_by(judged(["owl", "owl", "key"]), "hal", eliminate) == rule
+}
+
+test "an icon shrinks or wins only if most of its guessers were right" {
+  rule = "an icon shrinks or wins only if most of its guessers were right"
+  expect broken_by(judged(["owl"]), "hal", shrink) == ""
+  expect broken_by(judged(["owl", "key"]), "hal", shrink) == rule
+  expect broken_by(judged([]), "hal", crown) == rule
+}

@@ -96,5 +96,17 @@ pub State is saved_state.Stored {
       rules.guesses_are_genuine(before, after, tx.user_id),
     )
     proved require kept_guesses
+
+    kept_eliminations = tx.keeps_rule(
+      "an icon is eliminated only after enough guesses, and not if most were right",
+      rules.eliminations_are_earned(before, after, tx),
+    )
+    proved require kept_eliminations
+
+    kept_advances = tx.keeps_rule(
+      "an icon shrinks or wins only if most of its guessers were right",
+      rules.advances_are_earned(before, after, tx),
+    )
+    proved require kept_advances
   }
 }

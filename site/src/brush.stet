@@ -1,8 +1,5 @@
 // What the drawing tools do to a picture. A square is known by its position in `Picture.squares`.
-import ../../share/picture { Picture, Side }
-
-// While retouching, at most `changes` squares may differ from `original`.
-pub data Allowance { original: Picture, changes: Int }
+import ../../share/picture { Allowance, Picture, Side }
 
 // The squares along a straight line, so that a quick stroke leaves no gaps.
 pub fn line(side: Side, from: Int, to: Int) -> List<Int> {
@@ -49,7 +46,7 @@ pub fn paint(edit picture: Picture, squares: [Int], is_black: Bool, allowance: A
   var is_whole = true
   for at in squares {
     was_black = replace(edit picture.squares[at], is_black)
-    if allowance is some(limit) and picture.changes_from(limit.original) > limit.changes {
+    if allowance is some(limit) and not limit.permits(picture) {
       picture.squares[at] = was_black
       is_whole = false
     }

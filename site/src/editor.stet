@@ -2,8 +2,8 @@
 import icons { Icon }
 import extra/undo
 import widgets/shortcuts { Command }
-import ../../share/picture { Picture }
-import ./brush { Allowance }
+import ../../share/picture { Allowance, Picture }
+import ./brush
 import ./grid { Grid }
 
 type Tool = pen | fill

@@ -1,0 +1,83 @@
+import tasks
+import server/scenarios { kill, start }
+import ./drawing
+import ./guessing
+import ./main { play }
+import ./party { corner, drawn }
+
+with scenarios
+
+expect verdict(2, 3, 3) is :recognized and verdict(1, 1, 3) is :recognized
+expect verdict(2, 4, 4) is :mistaken and verdict(0, 1, 1) is :mistaken
+expect verdict(1, 2, 3) is :undecided and verdict(0, 0, 1) is :undecided
+
+test "a recognized icon shrinks, a tie is eliminated, and one with too few guesses waits" {
+  play(() => {
+    party = drawn()
+    (code, hal, ann, bo, cy) = (party.code, party.hal, party.ann, party.bo, party.cy)
+    party.judge(ann, right: [bo, cy], wrong: [hal])
+    party.judge(bo, right: [ann], wrong: [cy])
+    party.judge(cy, wrong: [ann])
+    party.end_round()
+    expect party.board(ann).easel?.picture == corner(10)
+    expect [hal, bo, cy].all(player => party.board(player).easel is none)
+    expect cy.send(Server.drawing.save(code, 2, corner(), true)) fails _
+
+    party.open_guessing()
+    expect party.board(bo).cards.size == 3 and not party.board(bo).cards.any(it => it.is_mine)
+    expect party.card_by(ann).guess_count == 0
+    expect party.card_by(cy).guess_count == 1 and party.card_by(cy).picture == corner(12)
+    expect party.judge(cy, right: [ann]) fails e
+      and e.message == "Your guess from an earlier round stands."
+
+    // The second wrong guess settles it. Nothing shrinks, so there's nothing to retouch.
+    party.judge(cy, wrong: [bo])
+    party.end_round()
+    expect party.board(cy).phase is :guessing and party.board(cy).cards.size == 2
+  })
+}
+
+test "a peek at one size bars a guess at the next" {
+  play(() => {
+    party = drawn()
+    party.judge(party.ann, right: [party.bo])
+    party.bo.send(Server.guessing.peek(party.code, party.card_by(party.ann).number))
+    party.end_round()
+    party.open_guessing()
+    expect party.card_by(party.ann).picture.side == 10
+    expect party.judge(party.ann, right: [party.bo]) fails e and e.kind is :forbidden
+  })
+}
+
+test "only the host ends a round, and it ends once however often they ask" {
+  play(() => {
+    party = drawn()
+    party.judge(party.ann, right: [party.bo])
+    (anns, ending) = (party.card_by(party.ann), Server.rounds.end_round(party.code, 1, 3))
+    expect party.ann.send(ending) fails e and e.kind is :forbidden
+    replies = tasks.map_index(3, _ => party.hal.post_call(ending))
+    expect replies.count(reply => reply.status() == 200) == 1
+
+    kill()
+    start([])
+    party.open_guessing()
+    expect party.hal.send(ending) fails e and e.message == "The game has already moved on."
+    expect party.cy.send(Server.guessing.guess(party.code, 1, anns.number, anns.labels[0])) fails e
+      and e.message == "That round ended before your guess came."
+  })
+}
+
+test "a round ends whole, even if the server crashes or its disk fails" {
+  play(() => {
+    party = drawn()
+    party.judge(party.ann, right: [party.bo])
+    party.judge(party.bo, right: [party.ann])
+    same_call = party.hal.with_header("idempotency-key", "first-round")
+    ending = Server.rounds.end_round(party.code, 1, 3)
+    _ = simulate(() => same_call.post_call(ending))
+    same_call.send(ending)
+    for artist in [party.ann, party.bo] {
+      expect party.board(artist).round == 2 and party.board(artist).easel?.picture == corner(10)
+    }
+  })
+}

@@ -41,6 +41,9 @@ pub fn Picture.is_black(self, column: Int, row: Int) -> Bool { @squares[row * @s
 
 // How many of the squares aren't as they are in `original`.
 pub fn Picture.changes_from(self, original: Picture) -> Int {
+  claim result
+    == range_list(0, @squares.size).count(at => original.squares.get(at) != @squares.get(at))
+
   var changes = 0
   for at, square in @squares {
     if original.squares.get(at) != square { changes += 1 }

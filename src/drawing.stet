@@ -1,13 +1,13 @@
 // An artist's work on their own icon.
 import calls
 import server/backend { User }
-import ../share/picture { Picture }
+import ../share/picture { Allowance, Picture }
 import ./access { Seat }
 import ./icon { Icon }
 import ./state { State }
 
 // What an artist has in front of them while they draw or retouch.
-pub data Easel { word: Text, picture: Picture, is_ready: Bool }
+pub data Easel { word: Text, picture: Picture, allowance: Allowance?, is_ready: Bool }
 
 // Gives none unless the player has an icon that they may change now.
 pub fn easel(db: State, seat: Seat) -> Easel? {
@@ -16,6 +16,7 @@ pub fn easel(db: State, seat: Seat) -> Easel? {
   Easel {
     word: try access.answer(db, seat, number),
     picture: icon.picture,
+    allowance: icon.allowance,
     is_ready: icon.is_ready,
   }
 }
@@ -37,13 +38,21 @@ export mutation save(
     fail calls.invalid("The game has moved on, so that change to your icon wasn't saved.")
   }
 
-  if picture.side != icon.picture.side {
-    fail calls.invalid("Your icon has to be {icon.picture.side} squares wide.")
-  }
-
+  check_fits(picture, icon)
   if is_ready and picture.is_blank() and seat.game.phase is :drawing {
     fail calls.invalid("Draw something first.")
   }
 
   db.icons.put((code, number), Icon { ..icon, picture, is_ready })
+}
+
+fn check_fits(picture: Picture, icon: Icon) {
+  if picture.side != icon.picture.side {
+    fail calls.invalid("Your icon has to be {icon.picture.side} squares wide.")
+  }
+
+  if icon.allowance is some(allowance) and not allowance.permits(picture) {
+    squares = allowance.changes.with_noun("square", "squares")
+    fail calls.invalid("You can change only {squares} in this round.")
+  }
 }

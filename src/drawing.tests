@@ -2,7 +2,7 @@ import test_tabs { BrowserTab, css }
 import server/scenarios { becomes_true, kill, start, wait }
 import ./account { joined }
 import ./main { play }
-import ./party { corner, dealt, gathered, guest, picture_shown, tick }
+import ./party { corner, dealt, drawn, gathered, guest, picture_shown, tick }
 import ./rounds
 
 with scenarios
@@ -48,6 +48,34 @@ test "the host opens the guessing once something is drawn, and then nobody can d
   })
 }
 
+fn flipped(take picture: Picture, squares: [Int]) -> Picture {
+  for at in squares { picture.squares[at] = not picture.squares[at] }
+  picture
+}
+
+test "several small retouches can't add up to more than the round allows" {
+  play(() => {
+    party = drawn()
+    (code, ann) = (party.code, party.ann)
+    party.judge(ann, right: [party.bo])
+    party.end_round()
+    ann.send(Server.drawing.save(code, 2, flipped(corner(10), [0, 99]), false))
+    ann.send(Server.drawing.save(code, 2, flipped(corner(10), [0, 99, 98]), false))
+    expect ann.send(
+      Server.drawing.save(code, 2, flipped(corner(10), [0, 99, 98, 1]), false)
+    ) fails e and e.message == "You can change only 3 squares in this round."
+
+    // The next size is made from the retouched picture, and has a limit of its own.
+    ann.send(Server.drawing.save(code, 2, flipped(corner(10), [99]), true))
+    party.open_guessing()
+    party.judge(ann, right: [party.bo])
+    party.hal.send(Server.rounds.end_round(code, 2, 1))
+    expect party.board(ann).easel?.picture == flipped(corner(8), [63])
+    expect ann.send(Server.drawing.save(code, 3, flipped(corner(8), [0]), false)) fails e
+      and e.message == "You can change only 1 square in this round."
+  })
+}
+
 // ## Through the page
 
 // A 12 by 12 picture that's blank below these rows.
@@ -73,8 +101,8 @@ test "an artist draws with each tool, and with the keys" with test_tabs {
     tick(tab, 0, 2)
     tab.click("Mirror")
     for key in ["right", "right", "right", "up", "space"] { tab.press_in("Your grid", key) }
-    drawn = top_rows(["###.........", "##.#....#..."])
-    expect grid(tab) == drawn
+    expected = top_rows(["###.........", "##.#....#..."])
+    expect grid(tab) == expected
 
     tab.click("Start over")
     expect grid(tab).is_blank()
@@ -85,8 +113,8 @@ test "an artist draws with each tool, and with the keys" with test_tabs {
 
     wait(1s)
     tab.reload()
-    expect grid(tab) == drawn
-    expect picture_shown(tab, "Your icon at 10 × 10") == drawn.shrunk_to(10)
+    expect grid(tab) == expected
+    expect picture_shown(tab, "Your icon at 10 × 10") == expected.shrunk_to(10)
   })
 }
 
@@ -123,5 +151,32 @@ test "the host deals, sees who is done, and is asked before cutting anyone short
     hal.click("Start the guessing")
     hal.click("Start anyway")
     expect becomes_true(5s, () => ann.is_visible("Round 1: guess"))
+  })
+}
+
+test "the host ends a round, and the artist's grid stops at the limit" with test_tabs {
+  play(() => {
+    party = drawn()
+    party.judge(party.ann, right: [party.bo, party.cy])
+    hal = party.open(party.hal)
+    expect hal.is_visible("2 of 12 guesses made.")
+    hal.type("Squares to retouch next", "2")
+    hal.click("End the round")
+    hal.click("End it anyway")
+
+    ann = party.open(party.ann)
+    tick(ann, 0, 0)
+    expect ann.is_visible("1 of 2 changes left")
+    tick(ann, 5, 0)
+    tick(ann, 6, 0)
+    expect grid(ann) == flipped(corner(10), [0, 5]) and ann.count(css(".changed")) == 2
+    expect ann.has_text(css(".editor"), "That's all of your changes.")
+
+    tick(ann, 0, 0)
+    tick(ann, 6, 0)
+    ann.click("I'm done")
+    expect party.board(party.ann).easel?.picture == flipped(corner(10), [5, 6])
+    ann.click("Start over")
+    expect grid(ann) == corner(10)
   })
 }

@@ -40,6 +40,7 @@ pub data Board {
   round: Int,
   first_side: Side,
   guesses_needed: Int,
+  retouch_limit: Int,
   is_host: Bool,
   setup: Setup?,    // Only the host gets this.
   obstacle: Text?,  // why the words can't be dealt yet
@@ -73,6 +74,7 @@ export query board(user: User, db: State, code: Text) -> Board? {
     round: game.round,
     first_side: game.first_side,
     guesses_needed: game.guesses_needed,
+    retouch_limit: game.retouch_limit,
     is_host: seat.is_host(),
     setup: if seat.is_host() { Setup.of_game(game) } else { none },
     obstacle: dealing.obstacle(db, seat),

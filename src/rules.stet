@@ -1,7 +1,9 @@
 // The tests behind `State.rules`, which names each one. They compare the State before and after a
 // change that `user_id` made.
 import server/saved_state { Tx }
+import ../share/picture { Allowance, next_side }
 import ./access
+import ./icon { Icon }
 import ./state { IconKey, State }
 
 pub fn only_host_changes_game(before: State, after: State, user_id: Str) -> Bool {
@@ -79,4 +81,40 @@ pub fn advances_are_earned(before: State, after: State, tx: Tx) -> Bool {
 fn right_and_wrong(db: State, tx: Tx, key: IconKey, side: Int) -> (Int, Int) {
   right = access.right_count(db, tx, key, side)
   (right, db.guesses.count_under((key.0, key.1, side)) - right)
+}
+
+pub fn only_artist_draws(before: State, after: State, user_id: Str) -> Bool {
+  after.icons.all_changes(before.icons, ((code, _), old_icon, new_icon) => {
+    (some(previous), some(icon)) = (old_icon, new_icon) else return true
+    if icon.picture == previous.picture or icon.picture.side != previous.picture.side {
+      return true
+    }
+
+    game = before.games.get(code) else return false
+    is_in_time = game.phase is :drawing | :retouching and previous.sized_in_round == game.round
+    previous.artist_id == user_id and is_in_time
+  })
+}
+
+// Shrinking sets an icon's allowance, and nothing else changes it. So it limits the sum of all the
+// saves at one size, and not just each of them.
+pub fn retouching_is_limited(before: State, after: State) -> Bool {
+  after.icons.all_changes(before.icons, ((code, _), old_icon, new_icon) => {
+    (some(previous), some(icon)) = (old_icon, new_icon) else return true
+    if icon.picture.side == previous.picture.side { return is_fair_retouch(previous, icon) }
+    after.games.get(code) is some(game) and is_fair_shrink(previous, icon, game.retouch_limit)
+  })
+}
+
+fn is_fair_retouch(previous: Icon, icon: Icon) -> Bool {
+  if icon.allowance != previous.allowance { return false }
+  allowance = previous.allowance else return true
+  icon.picture == previous.picture
+    or icon.picture.changes_from(allowance.original) <= allowance.changes
+}
+
+fn is_fair_shrink(previous: Icon, icon: Icon, limit: Int) -> Bool {
+  side = next_side(previous.picture.side) else return false
+  icon.picture == previous.picture.shrunk_to(side)
+    and icon.allowance == Allowance { original: icon.picture, changes: limit }
 }

@@ -137,3 +137,32 @@ test "an icon shrinks or wins only if most of its guessers were right" {
   expect broken_by(judged(["owl", "key"]), "hal", shrink) == rule
   expect broken_by(judged([]), "hal", crown) == rule
 }
+
+fn flip(edit db: State, squares: [Int]) {
+  change_icon(edit db, icon => {
+    for at in squares { icon.picture.squares[at] = not icon.picture.squares[at] }
+  })
+}
+
+test "only its artist changes an icon, and only before it's judged" {
+  rule = "only its artist changes an icon, and only before it's judged"
+  expect broken_by(sample(:drawing), "ann", it => flip(edit it, [0])) == ""
+  expect broken_by(sample(:drawing), "hal", it => flip(edit it, [0])) == rule
+  expect broken_by(sample(:guessing), "ann", it => flip(edit it, [0])) == rule
+}
+
+test "retouching never changes more squares than the round allows" {
+  rule = "retouching never changes more squares than the round allows"
+  var db = judged(["owl"])
+  expect rule == broken_by(db, "hal", it => {
+    shrink(edit it)
+    change_icon(edit it, icon => { icon.allowance = none })
+  })
+
+  shrink(edit db)
+  expect broken_by(db, "ann", it => flip(edit it, [0, 1])) == ""
+  expect broken_by(db, "ann", it => flip(edit it, [0, 1, 2])) == rule
+  expect broken_by(db, "ann", it => change_icon(edit it, icon => { icon.allowance = none })) == rule
+  flip(edit db, [0, 1])
+  expect broken_by(db, "ann", it => flip(edit it, [2])) == rule
+}

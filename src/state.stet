@@ -108,5 +108,17 @@ pub State is saved_state.Stored {
       rules.advances_are_earned(before, after, tx),
     )
     proved require kept_advances
+
+    kept_pictures = tx.keeps_rule(
+      "only its artist changes an icon, and only before it's judged",
+      rules.only_artist_draws(before, after, tx.user_id),
+    )
+    proved require kept_pictures
+
+    kept_allowances = tx.keeps_rule(
+      "retouching never changes more squares than the round allows",
+      rules.retouching_is_limited(before, after),
+    )
+    proved require kept_allowances
   }
 }

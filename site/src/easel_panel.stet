@@ -1,4 +1,4 @@
-// Where an artist draws their word. Each change is saved as it's made.
+// Where an artist draws their word, or retouches their icon. Each change is saved as it's made.
 import icons { Icon }
 import ../../share/picture { Picture }
 import ../../src/drawing { Easel }
@@ -36,7 +36,7 @@ pub view EaselPanel(code: Text, round: Int, easel: Easel) {
     <div class="paper">
       <Editor
         picture={@picture}
-        allowance={none}
+        allowance={easel.allowance}
         on.draw={
           @unsaved = value
           save_after_pause()
@@ -44,9 +44,15 @@ pub view EaselPanel(code: Text, round: Int, easel: Easel) {
       />
     </div>
     <div class="stack">
-      <p class="muted">"Click or drag to tick squares. Start on a black one to erase."</p>
+      <p class="muted">
+        if easel.allowance is some(limit) {
+          "It survived, and has shrunk. You may change {limit.changes.with_noun("square", "squares")}."
+        } else {
+          "Click or drag to tick squares. Start on a black one to erase."
+        }
+      </p>
       <div>
-        <h3>"How it will shrink"</h3>
+        <h3>"How it will look"</h3>
         <Strip pictures={forecast(@picture)} scale={3} label="Your icon"/>
       </div>
       if easel.is_ready and @unsaved is none {

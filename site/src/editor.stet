@@ -26,18 +26,21 @@ pub view Editor(picture: Picture, allowance: Allowance?, on.draw: Picture) {
   var tool = Tool.pen
   var is_mirrored = false
   var stroke: Stroke? = none
+  var is_over_limit = false  // whether the last stroke tried to change too much
   var history = undo.History<Picture>.new(200)
   var listener = shortcuts.Listener()
 
   fn begin_stroke(at: Int) {
     @stroke = Stroke { before: picture, now: picture, is_black: not picture.squares[at] }
+    @is_over_limit = false
     paint(if @tool is :fill { brush.region(picture, at) } else { [at] })
   }
 
   fn paint(squares: List<Int>) {
     var current = copy @stroke else return
     targets = if @is_mirrored { brush.mirrored(picture.side, squares) } else { squares }
-    _ = brush.paint(edit current.now, targets, current.is_black, allowance)
+    is_whole = brush.paint(edit current.now, targets, current.is_black, allowance)
+    if not is_whole { @is_over_limit = true }
     on.draw(current.now)
     @stroke = current
   }
@@ -47,6 +50,7 @@ pub view Editor(picture: Picture, allowance: Allowance?, on.draw: Picture) {
   }
 
   fn run(chosen: Action) {
+    @is_over_limit = false
     var changed = copy picture
     match chosen {
       :pick(picked) => @tool = picked
@@ -77,11 +81,27 @@ pub view Editor(picture: Picture, allowance: Allowance?, on.draw: Picture) {
     </div>
     <Grid
       picture={picture}
+      original={allowance?.original}
       on.press={begin_stroke(value)}
       on.trace={if @tool is :pen { paint(value) }}
       on.release={end_stroke()}
     />
+    if allowance is some(limit) {
+      <ChangesLeft used={picture.changes_from(limit.original)} limit={limit.changes}/>
+    }
+    if @is_over_limit {
+      <p class="alert warning" role="alert">
+        "That's all of your changes. Put a dotted square back to free one."
+      </p>
+    }
   </div>
+}
+
+view ChangesLeft(used: Int, limit: Int) {
+  <p class="row">
+    for at in 0..limit { <span class="pip" class.spent={at >= limit - used}></span> }
+    <output class="end">"{limit - used} of {limit.with_noun("change", "changes")} left"</output>
+  </p>
 }
 
 view ToolButton(does: Action, on.run: Action, ...button) {

@@ -4,8 +4,15 @@ import ../../share/picture { Picture }
 import ./brush
 import ./pixels { outline }
 
-// A stroke is an `on.press`, any number of `on.trace`, and an `on.release`.
-pub view Grid(picture: Picture, on.press: Int, on.trace: List<Int>, on.release) {
+// A stroke is an `on.press`, any number of `on.trace`, and an `on.release`. The squares that differ
+// from `original` are marked.
+pub view Grid(
+  picture: Picture,
+  original: Picture?,
+  on.press: Int,
+  on.trace: List<Int>,
+  on.release,
+) {
   var cursor = 0
   var pointer_id: Int? = none  // A second finger is ignored.
   live side = picture.side
@@ -58,6 +65,11 @@ pub view Grid(picture: Picture, on.press: Int, on.trace: List<Int>, on.release) 
     >
       <path class="ink" d={outline(picture)}/>
       <path class="lines" d={ruled_lines(@side)}/>
+      if original is some(untouched) {
+        for at, square in picture.squares if untouched.squares.get(at) != square key at {
+          <circle class="changed" cx={F64(at % @side) + 0.5} cy={F64(at / @side) + 0.5} r="0.16"/>
+        }
+      }
       <rect class="cursor" x={@cursor % @side} y={@cursor / @side} width="1" height="1"/>
     </svg>
     <p class="sr-only" aria-live="polite">

@@ -1,8 +1,10 @@
 // The host's button for the next step, or for anyone else, what they're waiting for.
 import widgets/dialog
 import ../../src/dealing
+import ../../src/game { RetouchLimit }
 import ../../src/games { Board }
 import ../../src/rounds
+import ./layout { Field }
 
 pub view NextStep(board: Board) {
   <div class="card stack next-step">
@@ -12,7 +14,8 @@ pub view NextStep(board: Board) {
     match board.phase {
       :lobby => <DealStep board={board}/>
       :drawing | :retouching => <OpenGuessingStep board={board}/>
-      :guessing | :finished => {}
+      :guessing => <EndRoundStep board={board}/>
+      :finished => {}
     }
   </div>
 }
@@ -56,5 +59,42 @@ view OpenGuessingStep(board: Board) {
     </button>
   } else {
     <p class="muted">"The host will start the guessing."</p>
+  }
+}
+
+view EndRoundStep(board: Board) {
+  live made = board.players.sum(player => player.progress.done)
+  live possible = board.players.sum(player => player.progress.total)
+
+  fn end_round(code: Text, round: Int, retouch_limit: RetouchLimit) {
+    if @made < @possible {
+      needed = board.guesses_needed.with_noun("guess", "guesses")
+      detail: Text =
+        "An icon that isn't recognized, but hasn't had {needed}, waits at its present size."
+      if not await dialog.confirm("Some guesses aren't in", detail, accept: "End it anyway") {
+        return
+      }
+    }
+
+    await Server.rounds.end_round(code, round, retouch_limit)
+  }
+
+  <p>"{@made} of {@possible.with_noun("guess", "guesses")} made."</p>
+  <progress aria-label="Guesses made" value={@made} max={@possible}></progress>
+  if board.is_host {
+    <form on.submit={await end_round(board.code, board.round, form)}>
+      <Field
+        label="Squares to retouch next"
+        name="retouch_limit"
+        type="number"
+        value="{board.retouch_limit}"
+        required
+      />
+      <button class.primary={@made == @possible}>"End the round"</button>
+    </form>
+  } else {
+    <p class="muted">
+      "When the host ends the round, the icons that most guessers got will shrink."
+    </p>
   }
 }

@@ -76,12 +76,16 @@ pub fn own_icon(db: State, viewer: Seat) -> (Int, Icon)? {
 // An icon's word, if the viewer may be shown it.
 pub fn answer(db: State, viewer: Seat, number: Int) -> Word? {
   icon = try db.icons.get((viewer.code, number))
-  if icon.artist_id != viewer.user_id and not has_peeked(db, viewer, number, viewer.user_id) {
-    return none
-  }
-
+  is_told = icon.artist_id == viewer.user_id or has_peeked(db, viewer, number, viewer.user_id)
+  if not is_told and not is_revealed(viewer.game, icon) { return none }
   stored = try db.answers.get((viewer.code, number))
   copy try stored.read(private_rows.read_as(stored.owner))
+}
+
+// If icons share labels, one's word would rule out a label on another, so they all wait for the
+// end.
+fn is_revealed(game: Game, icon: Icon) -> Bool {
+  game.phase is :finished or (icon.status is not :in_play and not game.shares_labels)
 }
 
 pub fn has_peeked(db: State, viewer: Seat, number: Int, player_id: Str) -> Bool {
@@ -134,6 +138,15 @@ pub fn has_guessed(db: State, viewer: Seat, number: Int, side: Int, player_id: S
 
 pub fn guess_count(db: State, viewer: Seat, number: Int, side: Int) -> Int {
   db.guesses.count_under((viewer.code, number, side))
+}
+
+// The guesses at a size that's over, as in `picks`. Only the artist gets them before the word is
+// revealed. They're for adding up, so don't send them to the page as they are.
+pub fn settled_picks(db: State, viewer: Seat, number: Int, side: Int) -> List<(Text, Word)>? {
+  icon = try db.icons.get((viewer.code, number))
+  is_settled = side > icon.picture.side or icon.status is not :in_play
+  may_see = is_revealed(viewer.game, icon) or (is_settled and icon.artist_id == viewer.user_id)
+  if may_see { picks(db.guesses, (viewer.code, number), side) } else { none }
 }
 
 // How many of the guesses at one size of an icon were right. Showing that would tell a guesser if

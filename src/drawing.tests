@@ -2,7 +2,7 @@ import test_tabs { BrowserTab, css }
 import server/scenarios { becomes_true, kill, start, wait }
 import ./account { joined }
 import ./main { play }
-import ./party { corner, dealt, drawn, gathered, guest, picture_shown, tick }
+import ./party { corner, dealt, drawn, flipped, gathered, guest, picture_shown, tick }
 import ./rounds
 
 with scenarios
@@ -46,11 +46,6 @@ test "the host opens the guessing once something is drawn, and then nobody can d
     expect ann.send(Server.drawing.save(code, 1, corner(), true)) fails e
       and e.message == "The game has moved on, so that change to your icon wasn't saved."
   })
-}
-
-fn flipped(take picture: Picture, squares: [Int]) -> Picture {
-  for at in squares { picture.squares[at] = not picture.squares[at] }
-  picture
 }
 
 test "several small retouches can't add up to more than the round allows" {

@@ -9,6 +9,7 @@ import ./game { Phase }
 import ./guessing { Card }
 import ./hosting { Setup }
 import ./icon { Icon }
+import ./results { Story }
 import ./state { State }
 
 pub data Summary {
@@ -47,6 +48,7 @@ pub data Board {
   players: List<Listed>,
   easel: Easel?,
   cards: List<Card>,
+  stories: List<Story>,
 }
 
 // Gives the newest first.
@@ -81,6 +83,7 @@ export query board(user: User, db: State, code: Text) -> Board? {
     players: list_players(db, seat),
     easel: drawing.easel(db, seat),
     cards: guessing.cards(db, seat),
+    stories: results.stories(db, seat),
   }
 }
 

@@ -28,6 +28,13 @@ pub fn Icon.is_open(self, game: Game) -> Bool {
   @status is :in_play and @sized_in_round == game.round and game.phase is :drawing | :retouching
 }
 
+pub fn Icon.pictures(self) -> List<Picture> { @larger + [@picture] }
+
+// How many sizes it has been recognized at.
+pub fn Icon.sizes_passed(self) -> Int {
+  @larger.size + if @status is :champion { 1 } else { 0 }
+}
+
 // What becomes of an icon that most of its guessers recognized. `next` is the game as the next
 // round begins.
 pub fn Icon.advanced(self, next: Game) -> Icon {
@@ -36,7 +43,7 @@ pub fn Icon.advanced(self, next: Game) -> Icon {
   Icon {
     ..self,
     picture,
-    larger: @larger + [@picture],
+    larger: @pictures(),
     allowance: Allowance { original: picture, changes: next.retouch_limit },
     sized_in_round: next.round,
     is_ready: false,

@@ -18,7 +18,12 @@ import ./routes
 import ./state { database }
 
 // Only these functions can look inside a saved answer or guess.
-claim never uses private_rows.read_as except [access.answer, access.own_guess, access.right_count]
+claim never uses private_rows.read_as except [
+  access.answer,
+  access.own_guess,
+  access.settled_picks,
+  access.right_count,
+]
 
 fn main() {
   system.private_file_modes()  // so that this machine's other users can't read what it saves

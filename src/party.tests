@@ -2,6 +2,7 @@
 import test_tabs { BrowserTab, css }
 import server/scenarios { TestClient }
 import ../share/picture { Picture }
+import ../share/words { Word }
 import ./account { joined }
 import ./dealing
 import ./drawing
@@ -50,6 +51,11 @@ pub fn corner(side: Int = 12) -> Picture {
   Picture { side, squares }
 }
 
+pub fn flipped(take picture: Picture, squares: [Int]) -> Picture {
+  for at in squares { picture.squares[at] = not picture.squares[at] }
+  picture
+}
+
 pub fn guest(name: Str, code: Str) -> TestClient {
   player = joined(name)
   player.send(Server.lobby.join(code))
@@ -71,11 +77,17 @@ pub fn Party.card_by(self, artist: TestClient) -> Card {
   copy @board(artist).cards.first_where(it => it.is_mine) else panic("their icon isn't in play")
 }
 
-// Those who are wrong pick the first label that isn't the word.
-pub fn Party.judge(self, artist: TestClient, right: [TestClient] = [], wrong: [TestClient] = []) {
-  (card, round) = (@card_by(artist), @board(artist).round)
+// An icon's word, and the label that `judge` has its wrong guessers pick.
+pub fn Party.labels_of(self, artist: TestClient) -> (Word, Word) {
+  card = @card_by(artist)
   word = card.answer else panic("its artist knows it")
   decoy = card.labels.first_where(label => label != word) else panic("it has other labels")
+  (word, decoy)
+}
+
+pub fn Party.judge(self, artist: TestClient, right: [TestClient] = [], wrong: [TestClient] = []) {
+  (card, round) = (@card_by(artist), @board(artist).round)
+  (word, decoy) = @labels_of(artist)
   for player in right {
     player.send(Server.guessing.guess(@code, round, card.number, word))
   }

@@ -46,6 +46,20 @@ pub fn judges_are_fair(before: State, after: State) -> Bool {
     })
 }
 
+// Their words may have been shown to everyone, so they can never be judged again.
+pub fn endings_are_final(before: State, after: State) -> Bool {
+  games_stay = after.games.all_changes(before.games, (_, old_game, new_game) => {
+    old_game?.phase != :finished or new_game is none or new_game?.phase == :finished
+  })
+
+  icons_stay = after.icons.all_changes(before.icons, (_, old_icon, new_icon) => {
+    (some(previous), some(icon)) = (old_icon, new_icon) else return true
+    previous.status is :in_play or icon.status == previous.status
+  })
+
+  games_stay and icons_stay
+}
+
 pub fn guesses_are_genuine(before: State, after: State, user_id: Str) -> Bool {
   after.guesses.all_changes(before.guesses, ((code, number, side, judge_id), _, guess) => {
     if guess is none { return not after.games.has(code) }

@@ -166,3 +166,12 @@ test "retouching never changes more squares than the round allows" {
   flip(edit db, [0, 1])
   expect broken_by(db, "ann", it => flip(edit it, [2])) == rule
 }
+
+test "a finished game stays finished, and an icon that's out stays out" {
+  rule = "a finished game stays finished, and an icon that's out stays out"
+  var db = sample(:finished)
+  eliminate(edit db)
+  expect broken_by(db, "hal", it => it.games.put("G", game_of("hal", :guessing))) == rule
+  expect broken_by(db, "hal", it => change_icon(edit it, icon => { icon.status = :in_play }))
+    == rule
+}

@@ -91,6 +91,12 @@ pub State is saved_state.Stored {
     )
     proved require kept_judges
 
+    kept_endings = tx.keeps_rule(
+      "a finished game stays finished, and an icon that's out stays out",
+      rules.endings_are_final(before, after),
+    )
+    proved require kept_endings
+
     kept_guesses = tx.keeps_rule(
       "players make their own guesses, while the guessing is open",
       rules.guesses_are_genuine(before, after, tx.user_id),

@@ -3,6 +3,7 @@
 .word { color: var(--primary-text); font: 700 2rem / 1.15 var(--font-heading); letter-spacing: -0.04em; overflow-wrap: anywhere }
 h3 { margin: 0 0 0.5rem }
 p { margin: 0 }
+.mount { padding: 4px }
 .saving { text-align: center }
 
 @media (max-width: 44rem) {

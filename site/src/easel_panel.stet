@@ -2,10 +2,12 @@
 import icons { Icon }
 import ../../share/picture { Picture }
 import ../../src/drawing { Easel }
+import ../../src/results { Stage }
 import ./editor { Editor }
-import ./pixels { forecast, Strip }
+import ./fates { Tally }
+import ./pixels { forecast, Pixels, size_name, Strip }
 
-pub view EaselPanel(code: Text, round: Int, easel: Easel) {
+pub view EaselPanel(code: Text, round: Int, easel: Easel, last_stage: Stage?) {
   // Once everything is saved, the server's picture is shown, so a second device keeps up.
   var unsaved: Picture? = none
   live picture = @unsaved else easel.picture
@@ -51,6 +53,7 @@ pub view EaselPanel(code: Text, round: Int, easel: Easel) {
           "Click or drag to tick squares. Start on a black one to erase."
         }
       </p>
+      if last_stage is some(stage) { <LastStage stage={stage}/> }
       <div>
         <h3>"How it will look"</h3>
         <Strip pictures={forecast(@picture)} scale={3} label="Your icon"/>
@@ -65,6 +68,19 @@ pub view EaselPanel(code: Text, round: Int, easel: Easel) {
           if @unsaved is none { "Saved" } else { "Not saved yet" }
         </small>
       }
+    </div>
+  </div>
+}
+
+// Knowing what the icon was mistaken for tells its artist where to spend their changes.
+view LastStage(stage: Stage) {
+  <div>
+    <h3>"How it did at {size_name(stage.picture.side)}"</h3>
+    <div class="row">
+      <div class="mount">
+        <Pixels picture={stage.picture} scale={3} label="Your icon, before it shrank"/>
+      </div>
+      <Tally stage={stage}/>
     </div>
   </div>
 }

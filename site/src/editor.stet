@@ -81,7 +81,7 @@ pub view Editor(picture: Picture, allowance: Allowance?, on.draw: Picture) {
     </div>
     <Grid
       picture={picture}
-      original={allowance?.original}
+      allowance={allowance}
       on.press={begin_stroke(value)}
       on.trace={if @tool is :pen { paint(value) }}
       on.release={end_stroke()}

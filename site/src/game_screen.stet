@@ -3,6 +3,7 @@
 import ../../src/games { Board }
 import ../../src/lobby { Invitation }
 import ./easel_panel { EaselPanel }
+import ./fates { Fates }
 import ./guess_panel { GuessPanel }
 import ./host_controls { NextStep }
 import ./layout { Shell }
@@ -48,17 +49,35 @@ view GameBoard(board: Board) {
     </hgroup>
   </header>
   <div class="table-top">
-    <div class="stack">
-      if board.phase is :lobby { <LobbyPanel board={board}/> }
-      if board.phase is :guessing { <GuessPanel board={board}/> }
-      if board.easel is some(easel) {
-        <EaselPanel key={board.round} code={board.code} round={board.round} easel={easel}/>
-      } else if board.phase is :drawing {
-        <p class="empty">"The designers are drawing. You'll guess when they're done."</p>
-      }
-    </div>
+    <div class="stack"><PlayArea board={board}/></div>
     <aside class="stack"><NextStep board={board}/><Roster board={board}/></aside>
   </div>
+}
+
+view PlayArea(board: Board) {
+  match board.phase {
+    :lobby => <LobbyPanel board={board}/>
+    :drawing | :retouching => {
+      if board.easel is some(easel) {
+        last_stage = copy board.stories.first_where(story => story.is_mine)?.stages.last()
+        <EaselPanel
+          key={board.round}
+          code={board.code}
+          round={board.round}
+          easel={easel}
+          last_stage={last_stage}
+        />
+      } else {
+        <p class="alert">"The artists are at work. You'll guess when they're done."</p>
+      }
+      <Fates heading="After round {board.round - 1}" stories={board.stories}/>
+    }
+    :guessing => {
+      <GuessPanel board={board}/>
+      <Fates heading="Out of play" stories={board.stories.filter(it => it.status is not :in_play)}/>
+    }
+    :finished => <Fates heading="The icons" stories={board.stories}/>
+  }
 }
 
 fn heading(board: Board) -> Text {

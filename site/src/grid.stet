@@ -1,14 +1,14 @@
 // The grid that an artist ticks squares on, with a pointer or the keys. It only says which squares
 // were touched, and its parent decides what that does.
-import ../../share/picture { Picture }
+import ../../share/picture { Allowance, Picture }
 import ./brush
 import ./pixels { outline }
 
-// A stroke is an `on.press`, any number of `on.trace`, and an `on.release`. The squares that differ
-// from `original` are marked.
+// A stroke is an `on.press`, any number of `on.trace`, and an `on.release`. While retouching, the
+// squares that have been changed are marked.
 pub view Grid(
   picture: Picture,
-  original: Picture?,
+  allowance: Allowance?,
   on.press: Int,
   on.trace: List<Int>,
   on.release,
@@ -65,8 +65,8 @@ pub view Grid(
     >
       <path class="ink" d={outline(picture)}/>
       <path class="lines" d={ruled_lines(@side)}/>
-      if original is some(untouched) {
-        for at, square in picture.squares if untouched.squares.get(at) != square key at {
+      if allowance is some(limit) {
+        for at, square in picture.squares if limit.original.squares.get(at) != square key at {
           <circle class="changed" cx={F64(at % @side) + 0.5} cy={F64(at / @side) + 0.5} r="0.16"/>
         }
       }

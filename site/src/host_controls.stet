@@ -82,6 +82,7 @@ view EndRoundStep(board: Board) {
   <p>"{@made} of {@possible.with_noun("guess", "guesses")} made."</p>
   <progress aria-label="Guesses made" value={@made} max={@possible}></progress>
   if board.is_host {
+    // allow(unchecked-edit): This round's limit is only a suggestion for the next one's.
     <form on.submit={await end_round(board.code, board.round, form)}>
       <Field
         label="Squares to retouch next"

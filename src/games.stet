@@ -10,6 +10,7 @@ import ./guessing { Card }
 import ./hosting { Setup }
 import ./icon { Icon }
 import ./results { Story }
+import ./scores { Score }
 import ./state { State }
 
 pub data Summary {
@@ -49,6 +50,7 @@ pub data Board {
   easel: Easel?,
   cards: List<Card>,
   stories: List<Story>,
+  scores: List<Score>,
 }
 
 // Gives the newest first.
@@ -84,6 +86,7 @@ export query board(user: User, db: State, code: Text) -> Board? {
     easel: drawing.easel(db, seat),
     cards: guessing.cards(db, seat),
     stories: results.stories(db, seat),
+    scores: scores.final_scores(db, seat),
   }
 }
 

@@ -58,3 +58,44 @@ test "between rounds, everyone sees what became of each icon" with test_tabs {
     expect party.open(ann).texts(css(".easel .tally")) == ["2 of 3 right {anns_decoy} × 1"]
   })
 }
+
+test "a whole game ends with its winner, its table of mistakes and its scores" with test_tabs {
+  play(() => {
+    party = drawn()
+    (hal, ann, bo, cy) = (party.hal, party.ann, party.bo, party.cy)
+    ((a, not_a), (b, not_b)) = (party.labels_of(ann), party.labels_of(bo))
+    ((c, not_c), (h, not_h)) = (party.labels_of(cy), party.labels_of(hal))
+    party.judge(ann, right: [bo, cy], wrong: [hal])
+    party.judge(bo, right: [ann, cy, hal])
+    party.judge(cy, right: [ann, hal])
+    party.judge(hal, right: [cy], wrong: [ann, bo])
+    party.end_round()
+    party.open_guessing()
+    party.judge(ann, right: [cy, hal])
+    party.judge(bo, right: [cy])
+    party.judge(cy, right: [hal], wrong: [bo])
+    party.end_round()
+    ann.send(Server.drawing.save(party.code, 3, flipped(corner(8), [63]), true))
+    party.open_guessing()
+    party.judge(ann, right: [bo, hal], wrong: [cy])
+    party.judge(bo, wrong: [ann, cy])
+    expect party.board(hal).scores.is_empty()
+    party.end_round()
+
+    tab = party.open(cy)
+    expect tab.texts(css(".champions h2")) == [Text(a)]
+    expect picture_shown(tab, "The winning {a}") == flipped(corner(8), [63])
+    expect picture_shown(tab, "{a} at 10") == corner(10)
+    expect tab.texts(css(".mistakes th")) == ["Word", "12 × 12", "10 × 10", "8 × 8"]
+    expect tab.texts(css(".mistakes tr:has(.subject)")) == [
+      "{a} by Ann Readable at 8 2 of 3 right {not_a} × 1 2 of 2 right 2 of 3 right {not_a} × 1",
+      "{b} by Bo Out at 8 × 8 3 of 3 right 1 of 1 right 0 of 2 right {not_b} × 2",
+      "{c} by Cy Out at 10 × 10 2 of 2 right 1 of 2 right {not_c} × 1",
+      "{h} by Hal Out at 12 × 12 1 of 3 right {not_h} × 2",
+    ]
+
+    // Each row has the place, the player, the sizes survived, the right guesses and the points.
+    expect tab.texts(css(".scores tbody tr")).filter(row => not row.is_empty())
+      == ["1 Ann 3 2 11", "2 Bo 2 2 8", "2 Cy 1 5 8", "4 Hal 0 5 5"]
+  })
+}

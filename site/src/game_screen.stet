@@ -9,6 +9,7 @@ import ./host_controls { NextStep }
 import ./layout { Shell }
 import ./lobby_panel { LobbyPanel }
 import ./pitch { Pitch }
+import ./results_panel { ResultsPanel }
 import ./roster { Roster }
 
 view GameScreen(code: Text) at "/games/{code}" in Shell {
@@ -47,11 +48,21 @@ view GameBoard(board: Board) {
       <p class="eyebrow">{board.title}</p>
       <h1 aria-live="polite">{heading(board)}</h1>
     </hgroup>
+    if board.phase is :finished {
+      <a class="button primary" href="/new">"Host another game"</a>
+    }
   </header>
-  <div class="table-top">
-    <div class="stack"><PlayArea board={board}/></div>
-    <aside class="stack"><NextStep board={board}/><Roster board={board}/></aside>
-  </div>
+  if board.phase is :finished {
+    <PlayArea board={board}/>
+  } else {
+    <div class="table-top">
+      <div class="stack"><PlayArea board={board}/></div>
+      <aside class="stack">
+        <NextStep board={board}/>
+        <Roster board={board}/>
+      </aside>
+    </div>
+  }
 }
 
 view PlayArea(board: Board) {
@@ -76,7 +87,7 @@ view PlayArea(board: Board) {
       <GuessPanel board={board}/>
       <Fates heading="Out of play" stories={board.stories.filter(it => it.status is not :in_play)}/>
     }
-    :finished => <Fates heading="The icons" stories={board.stories}/>
+    :finished => <ResultsPanel board={board}/>
   }
 }
 

@@ -1,0 +1,12 @@
+p { margin: 0 }
+
+.champions { display: flex; flex-wrap: wrap; gap: 1.25rem }
+.champions article { display: flex; align-items: center; gap: 1.25rem; box-shadow: 5px 5px 0 var(--marker); overflow-wrap: anywhere }
+.champions .mount { flex: none; padding: 0.75rem }
+.champions h2 { margin: 0; font-size: 1.75rem }
+.champions .row { align-items: end; margin-top: 0.5rem }
+
+.subject { display: grid; justify-items: start; gap: 0.3rem; white-space: normal }
+.subject strong { font: 700 1.1rem var(--font-heading) }
+.stage { display: flex; align-items: center; gap: 0.7rem; padding-block: 0.4rem }
+.stage .mount { flex: none; padding: 4px }

@@ -1,0 +1,102 @@
+// The end of a game: the winners, what was mistaken for what at each size, and the scores.
+import fields
+import extra/data_table { column }
+import ../../share/picture { Side, sides_from }
+import ../../share/points { points_per_right_guess, points_per_size_passed }
+import ../../src/games { Board }
+import ../../src/results { Story }
+import ../../src/scores { Score }
+import ./fates { FateBadge, Tally }
+import ./pixels { Pixels, size_name }
+
+pub view ResultsPanel(board: Board) {
+  <Champions stories={board.stories.filter(story => story.status is :champion)}/>
+  <section>
+    <h2>"What was mistaken for what"</h2>
+    <MistakesTable stories={board.stories} sides={sides_from(board.first_side)}/>
+  </section>
+  <section>
+    <h2>"Scores"</h2>
+    <p class="muted">
+      "{points_per_size_passed} points for each size at which your icon was recognized, and {points_per_right_guess} for each right guess."
+    </p>
+    <ScoresTable scores={board.scores}/>
+  </section>
+}
+
+view Champions(stories: List<Story>) {
+  if stories.is_empty() {
+    <p class="alert">"No icon was recognized at eight pixels this time."</p>
+    return
+  }
+  <div class="champions">
+    for story in stories {
+      word = story.word else continue
+      <article class="card">
+        <div class="mount">
+          <Pixels picture={story.picture} scale={13} label="The winning {word}"/>
+        </div>
+        <div>
+          <p class="eyebrow">"Readable at eight"</p>
+          <h2>{word}</h2>
+          <p class="muted">"by {story.artist else ""}"</p>
+          <div class="row">
+            for scale in [4, 2, 1] {
+              <Pixels
+                picture={story.picture}
+                scale={scale}
+                label="{word}, {8 * scale} pixels wide"
+              />
+            }
+          </div>
+        </div>
+      </article>
+    }
+  </div>
+}
+
+// `at` is the position of the row's story, from which its other cells are drawn.
+data IconRow { at: Int, word: Text }
+
+IconRow is fields.Fields
+
+view MistakesTable(stories: List<Story>, sides: List<Side>) {
+  live rows = List.filled_by(stories.size, at => IconRow { at, word: stories[at].word else "" })
+  live columns =
+    [column("word", "Word")] + sides.map(side => column("{side}", size_name(side), has_data: false))
+  live table = data_table.table(@rows, row => "{row.at}", @columns, is_paged: false)
+
+  <data_table.Table table={@table} label="What was mistaken for what" class="mistakes">
+    view cell(row, field) {
+      story = stories[row.at]
+      if field == "word" {
+        <div class="subject">
+          <p>
+            <strong>{row.word}</strong> <small class="muted">" by {story.artist else ""}"</small>
+          </p>
+          <FateBadge story={story} is_final={true}/>
+        </div>
+      } else if story.stages.first_where(it => "{it.picture.side}" == field) is some(stage) {
+        <div class="stage">
+          <div class="mount">
+            <Pixels picture={stage.picture} scale={3} label="{row.word} at {field}"/>
+          </div>
+          <Tally stage={stage}/>
+        </div>
+      }
+    }
+  </data_table.Table>
+}
+
+view ScoresTable(scores: List<Score>) {
+  live columns = [
+    column("place", "Place", width: 96),
+    column("name", "Player"),
+    column("sizes_passed", "Sizes survived"),
+    column("right_guesses", "Right guesses"),
+    column("points", "Points"),
+  ]
+  live table = data_table.table(scores, score => score.id, @columns, is_paged: false)
+
+  <data_table.Table table={@table} label="Scores" class="scores"/>
+}

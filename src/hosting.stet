@@ -1,10 +1,10 @@
-// Setting a game up.
-import calls { Edit }
+// Setting a game up, and deleting it.
+import calls { Edit, Seen }
 import server/backend { After, Tx, User }
 import ../share/picture { Side }
 import ../share/words { labels_per_icon, max_word_length, max_words, split_words, Word }
 import ./access
-import ./game { Game, GuessCount, Player, Title }
+import ./game { Game, GuessCount, Phase, Player, Title }
 import ./lobby
 import ./state { State }
 
@@ -76,4 +76,15 @@ fn checked_words(typed: Str) -> List<Word> {
   }
 
   words
+}
+
+export mutation delete(user: User, edit db: State, code: Text, phase: Seen<Phase>) {
+  seat = access.host_seat(db, user, code)
+  phase.check_unchanged(seat.game.phase, "The game has moved on since you last saw it.")
+  db.games.remove(code)
+  _ = db.players.remove_range(:under(code))
+  _ = db.icons.remove_range(:under(code))
+  _ = db.answers.remove_range(:under(code))
+  _ = db.guesses.remove_range(:under(code))
+  _ = db.peeks.remove_range(:under(code))
 }

@@ -3,7 +3,7 @@ import server/scenarios { anonymous }
 import ./account { joined }
 import ./games
 import ./main { play }
-import ./party { gathered }
+import ./party { drawn, gathered }
 
 test "a game needs a host who is signed in, and 4 to 200 short words" with scenarios {
   play(() => {
@@ -68,5 +68,24 @@ test "only the host can change the setup" with scenarios, test_tabs {
     change = Edit.of(setup, Setup { ..setup, guesses_needed: 1 })
     expect party.ann.send(Server.hosting.change(party.code, change)) fails e
       and e.kind is :forbidden
+  })
+}
+
+test "the host deletes one game, and their other is untouched" with scenarios, test_tabs {
+  play(() => {
+    party = drawn()
+    party.judge(party.ann, right: [party.bo])
+    _ = party.hal.send(Server.hosting.create(Setup { title: "Monday", words: "a, b, c, d" }))
+    expect party.ann.send(Server.hosting.delete(party.code, Seen.of(Phase.guessing))) fails e
+      and e.kind is :forbidden
+    expect party.hal.send(Server.hosting.delete(party.code, Seen.of(Phase.lobby))) fails e
+      and e.message == "The game has moved on since you last saw it."
+
+    tab = party.open(party.hal)
+    tab.click("More")
+    tab.click("Delete the game")
+    tab.click("Delete")
+    expect tab.address() == "/" and tab.texts(css(".list a")) == ["Monday"]
+    expect party.open(party.ann).is_visible("There's no game with that code.")
   })
 }

@@ -1,8 +1,12 @@
 import test_tabs { css }
 import server/scenarios { TestClient }
+import ./account { joined }
 import ./drawing
+import ./guessing
+import ./lobby
 import ./main { play }
 import ./party { corner, drawn, flipped, Party, picture_shown }
+import ./rounds
 
 with scenarios
 
@@ -97,5 +101,25 @@ test "a whole game ends with its winner, its table of mistakes and its scores" w
     // Each row has the place, the player, the sizes survived, the right guesses and the points.
     expect tab.texts(css(".scores tbody tr")).filter(row => not row.is_empty())
       == ["1 Ann 3 2 11", "2 Bo 2 2 8", "2 Cy 1 5 8", "4 Hal 0 5 5"]
+  })
+}
+
+test "ending early eliminates nothing, and reveals every word" with test_tabs {
+  play(() => {
+    party = drawn("kite, owl, key, sun")
+    (code, anns) = (party.code, party.card_by(party.ann))
+    party.judge(party.ann, wrong: [party.bo, party.cy])
+    expect party.ann.send(Server.rounds.finish(code, 1)) fails e and e.kind is :forbidden
+
+    tab = party.open(party.hal)
+    tab.click("More")
+    tab.click("End the game early")
+    tab.click("End the game")
+    expect tab.is_visible("No icon was recognized at eight pixels this time.")
+    expect tab.count(css(".fate", text: "Stopped at 12 × 12")) == 4
+    expect tab.texts(css(".subject strong")).sorted() == ["key", "kite", "owl", "sun"]
+    expect party.hal.send(Server.guessing.guess(code, 1, anns.number, "owl")) fails e
+      and e.message == "The guessing isn't open."
+    expect joined("Di").send(Server.lobby.join(code)) fails e and e.message == "That game is over."
   })
 }

@@ -65,6 +65,14 @@ export mutation end_round(
   db.games.put(code, Game { ..next, phase: first_phase(access.icons(db, seat), next.round) })
 }
 
+// Ends the game early, and leaves each icon as it is.
+export mutation finish(user: User, edit db: State, code: Text, round: Int) {
+  game = copy access.host_seat(db, user, code).game
+  if game.phase is :lobby | :drawing { fail calls.invalid("The guessing hasn't begun yet.") }
+  if game.round != round { fail calls.invalid(moved_on) }
+  db.games.put(code, Game { ..game, phase: :finished })
+}
+
 type Verdict = recognized | mistaken | undecided
 
 fn verdict(right: Int, guesses: Int, needed: GuessCount) -> Verdict {

@@ -6,6 +6,7 @@ import ./easel_panel { EaselPanel }
 import ./fates { Fates }
 import ./guess_panel { GuessPanel }
 import ./host_controls { NextStep }
+import ./host_menu { HostMenu }
 import ./layout { Shell }
 import ./lobby_panel { LobbyPanel }
 import ./pitch { Pitch }
@@ -51,6 +52,7 @@ view GameBoard(board: Board) {
     if board.phase is :finished {
       <a class="button primary" href="/new">"Host another game"</a>
     }
+    if board.is_host { <HostMenu board={board}/> }
   </header>
   if board.phase is :finished {
     <PlayArea board={board}/>

@@ -39,6 +39,11 @@ pub fn Picture.is_blank(self) -> Bool { not @squares.has(true) }
 
 pub fn Picture.is_black(self, column: Int, row: Int) -> Bool { @squares[row * @side + column] }
 
+// The square that's this far from `at`, or the nearest to it that's on the grid.
+pub fn moved(side: Side, at: Int, across: Int, down: Int) -> Int {
+  (at / side + down).clamp(0, side - 1) * side + (at % side + across).clamp(0, side - 1)
+}
+
 // How many of the squares aren't as they are in `original`.
 pub fn Picture.changes_from(self, original: Picture) -> Int {
   claim result
@@ -59,15 +64,25 @@ pub fn Allowance.permits(self, picture: Picture) -> Bool {
   picture.changes_from(@original) <= @changes
 }
 
-// Lays a grid of `side` squares over the picture, and blackens those that are at least two fifths
-// ink. With a half, a line that's one square wide could fall between two squares and vanish.
+// Lays a grid of `side` squares over the picture, and blackens those that are at least half ink.
+// That alone would lose thin lines and small holes, so each square's ink is first pushed twice as
+// far from the average around it.
 pub fn Picture.shrunk_to(self, side: Side) -> Picture {
   claim result.side == side
 
   area = @side * @side
-  squares =
-    List.filled_by(side * side, at => 5 * @ink_under(side, at % side, at / side) >= 2 * area)
+  inks = List.filled_by(side * side, at => @ink_under(side, at % side, at / side))
+  squares = List.filled_by(side * side, at => {
+    ninths = 2 * 9 * inks[at] - block_around(side, at).sum(near => inks[near])
+    2 * ninths >= 9 * area
+  })
+
   Picture { side, squares }
+}
+
+// A square and the eight that touch it. At the grid's edge, some are repeated.
+fn block_around(side: Side, at: Int) -> List<Int> {
+  List.filled_by(9, cell => moved(side, at, cell % 3 - 1, cell / 3 - 1))
 }
 
 // Lengths are scaled so that both grids fall on whole numbers. An old square is then `side` long,

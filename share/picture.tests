@@ -16,10 +16,27 @@ fn shrunk_slowly(picture: Picture, side: Side) -> Picture {
     }
   }
 
-  Picture { side, squares: dots.map(count => count * 100 >= 40 * picture.side * picture.side) }
+  var shrunk = Picture.blank(side)
+  for row in 0..side {
+    for column in 0..side {
+      var around = 0
+      for y in row - 1..=row + 1 {
+        for x in column - 1..=column + 1 {
+          around += dots[y.clamp(0, side - 1) * side + x.clamp(0, side - 1)]
+        }
+      }
+
+      (own, average) = (F64(dots[row * side + column]), F64(around) / 9.0)
+      sharpened = average + 2.0 * (own - average)
+      shrunk.squares[row * side + column] = sharpened >= F64(picture.side * picture.side) / 2.0
+    }
+  }
+
+  shrunk
 }
 
 expect sides_from(16) == [16, 12, 10, 8]
+expect moved(8, 7, 1, 0) == 7 and moved(8, 7, 0, 1) == 15 and moved(8, 8, -1, 0) == 8
 
 test "shrinking agrees with a slow, plain version" (side: Side, seed: u32) {
   smaller = next_side(side) else return
@@ -27,13 +44,17 @@ test "shrinking agrees with a slow, plain version" (side: Side, seed: u32) {
   expect picture.shrunk_to(smaller) == shrunk_slowly(picture, smaller)
 }
 
-test "a line that's one square wide never vanishes" {
+test "a line that's one square wide never vanishes, whether it's black or white" {
   for side in sides_from(20) {
     smaller = next_side(side) else continue
     for line in 0..side {
       upright = Picture { side, squares: List.filled_by(side * side, at => at % side == line) }
       level = Picture { side, squares: List.filled_by(side * side, at => at / side == line) }
-      expect not upright.shrunk_to(smaller).is_blank() and not level.shrunk_to(smaller).is_blank()
+      for picture in [upright, level] {
+        negative = Picture { side, squares: picture.squares.map(square => not square) }
+        expect picture.shrunk_to(smaller).squares.count(square => square) >= smaller
+        expect negative.shrunk_to(smaller).squares.count(square => not square) >= smaller
+      }
     }
   }
 }

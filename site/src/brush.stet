@@ -1,5 +1,5 @@
 // What the drawing tools do to a picture. A square is known by its position in `Picture.squares`.
-import ../../share/picture { Allowance, Picture, Side }
+import ../../share/picture { Allowance, moved, Picture, Side }
 
 // The squares along a straight line, so that a quick stroke leaves no gaps.
 pub fn line(side: Side, from: Int, to: Int) -> List<Int> {
@@ -13,11 +13,6 @@ pub fn line(side: Side, from: Int, to: Int) -> List<Int> {
 
 fn divide_to_nearest(number: Int, divisor: Int) -> Int {
   (2 * number + divisor).floor_div(2 * divisor)
-}
-
-// The square that's this far from `at`, or the nearest to it that's on the grid.
-pub fn moved(side: Side, at: Int, across: Int, down: Int) -> Int {
-  (at / side + down).clamp(0, side - 1) * side + (at % side + across).clamp(0, side - 1)
 }
 
 // The squares of one color that are joined to `start` by their edges.

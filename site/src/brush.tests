@@ -4,7 +4,6 @@ expect line(8, 7, 28) == [7, 14, 21, 28]
 expect line(8, 0, 11) == [0, 1, 10, 11]
 
 expect mirrored(8, [0, 11]) == [0, 7, 11, 12]
-expect moved(8, 7, 1, 0) == 7 and moved(8, 7, 0, 1) == 15 and moved(8, 8, -1, 0) == 8
 
 test "a fill doesn't slip through a diagonal line, or round the grid's edge" {
   var picture = Picture.blank(8)

@@ -1,6 +1,6 @@
 // The grid that an artist ticks squares on, with a pointer or the keys. It only says which squares
 // were touched, and its parent decides what that does.
-import ../../share/picture { Allowance, Picture }
+import ../../share/picture { Allowance, moved, Picture }
 import ./brush
 import ./pixels { outline }
 
@@ -41,7 +41,7 @@ pub view Grid(
     on.release()
   }
 
-  fn step(across: Int, down: Int) { @cursor = brush.moved(@side, @cursor, across, down) }
+  fn step(across: Int, down: Int) { @cursor = moved(@side, @cursor, across, down) }
 
   <div class="frame">
     <svg

@@ -17,6 +17,7 @@
 h1, h2, .brand { font-family: var(--font-heading); font-weight: 700; letter-spacing: -0.04em }
 .shell > main.flow { max-width: 72rem }
 .card { border: 2px solid var(--foreground); box-shadow: 4px 4px 0 var(--border) }
+.list small { white-space: normal }
 .eyebrow { color: var(--primary-text); font: 700 0.8rem var(--font-heading); letter-spacing: 0.08em; text-transform: uppercase }
 .hero { display: grid; grid-template-columns: repeat(auto-fit, minmax(min(100%, 22rem), 1fr)); align-items: center; gap: 2.5rem; padding-block: 1.5rem }
 .mount { display: grid; place-items: center; border: 1px solid var(--border); background: var(--paper) }

@@ -141,7 +141,7 @@ test "the host deals, sees who is done, and is asked before cutting anyone short
     ann.click("I'm done")
     wait(2s)
     expect hal.is_visible("1 of 4 icons handed in.")
-    expect hal.texts(css(".roster .badge")) == ["0 of 1", "Done", "0 of 1", "0 of 1"]
+    expect hal.texts(css(".roster .badge")) == ["Drawing", "Done", "Drawing", "Drawing"]
 
     hal.click("Start the guessing")
     hal.click("Start anyway")
@@ -155,7 +155,7 @@ test "the host ends a round, and the artist's grid stops at the limit" with test
     party.judge(party.ann, right: [party.bo, party.cy])
     hal = party.open(party.hal)
     expect hal.is_visible("2 of 12 guesses made.")
-    hal.type("Squares to retouch next", "2")
+    hal.type("Squares each may retouch", "2")
     hal.click("End the round")
     hal.click("End it anyway")
 

@@ -93,7 +93,7 @@ test "a guesser picks a label, and changes their mind" with test_tabs {
     tab.click(anns.labels[2])
     tab.reload()
     expect tab.texts(css("[aria-pressed=true]")).join(",") == anns.labels[2]
-    expect tab.texts(in_row(name, css(".count"))) == ["1 guess"]
+    expect tab.texts(in_row(name, css(".count"))) == ["1 guess, needs 2"]
     expect tab.texts(css(".roster .badge")) == ["0 of 3", "0 of 3", "1 of 3", "0 of 3"]
   })
 }

@@ -57,9 +57,9 @@ test "between rounds, everyone sees what became of each icon" with test_tabs {
     expect tab.texts(css(".fates .fate"))
       == ["Shrunk to 10 × 10", "Needs more guesses", "Needs more guesses", "Out at 12 × 12"]
     expect tab.texts(css(".fates h3"))[3] == "{bos_word} by Bo"
-    expect tab.texts(css(".tally")) == ["1 of 3 right {bos_decoy} × 2"]
+    expect tab.texts(css(".tally")) == ["1 of 3 right 2 said {bos_decoy}"]
     expect picture_shown(tab, "Icon {anns_number}") == corner(10)
-    expect party.open(ann).texts(css(".easel .tally")) == ["2 of 3 right {anns_decoy} × 1"]
+    expect party.open(ann).texts(css(".easel .tally")) == ["2 of 3 right 1 said {anns_decoy}"]
   })
 }
 
@@ -92,10 +92,10 @@ test "a whole game ends with its winner, its table of mistakes and its scores" w
     expect picture_shown(tab, "{a} at 10") == corner(10)
     expect tab.texts(css(".mistakes th")) == ["Word", "12 × 12", "10 × 10", "8 × 8"]
     expect tab.texts(css(".mistakes tr:has(.subject)")) == [
-      "{a} by Ann Readable at 8 2 of 3 right {not_a} × 1 2 of 2 right 2 of 3 right {not_a} × 1",
-      "{b} by Bo Out at 8 × 8 3 of 3 right 1 of 1 right 0 of 2 right {not_b} × 2",
-      "{c} by Cy Out at 10 × 10 2 of 2 right 1 of 2 right {not_c} × 1",
-      "{h} by Hal Out at 12 × 12 1 of 3 right {not_h} × 2",
+      "{a} by Ann Readable at 8 2 of 3 right 1 said {not_a} 2 of 2 right 2 of 3 right 1 said {not_a}",
+      "{b} by Bo Out at 8 × 8 3 of 3 right 1 of 1 right 0 of 2 right 2 said {not_b}",
+      "{c} by Cy Out at 10 × 10 2 of 2 right 1 of 2 right 1 said {not_c}",
+      "{h} by Hal Out at 12 × 12 1 of 3 right 2 said {not_h}",
     ]
 
     // Each row has the place, the player, the sizes survived, the right guesses and the points.

@@ -4,7 +4,6 @@
 h3 { margin: 0 0 0.5rem }
 p { margin: 0 }
 .mount { padding: 4px }
-.saving { text-align: center }
 
 @media (max-width: 44rem) {
   .easel { grid-template: none / minmax(0, 1fr) }

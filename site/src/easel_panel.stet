@@ -63,10 +63,14 @@ pub view EaselPanel(code: Text, round: Int, easel: Easel, last_stage: Stage?) {
           "Handed in. You can still change it until the guessing starts."
         </p>
       } else {
-        <button class="primary" on.click={save(true)}><Icon name={icons.check}/>"I'm done"</button>
-        <small class="muted saving">
-          if @unsaved is none { "Saved" } else { "Not saved yet" }
-        </small>
+        <div class="row">
+          <button class="primary" on.click={save(true)}>
+            <Icon name={icons.check}/>"I'm done"
+          </button>
+          <small class="muted">
+            if @unsaved is none { "Saved" } else { "Not saved yet" }
+          </small>
+        </div>
       }
     </div>
   </div>

@@ -117,7 +117,7 @@ view ToolButton(does: Action, on.run: Action, ...button) {
     match does {
       :pick(:pen) => <Icon name={icons.pencil}/>
       :pick(:fill) => <Icon name={icons.paint_bucket}/>
-      :mirror => <Icon name={icons.flip_horizontal_2}/>
+      :mirror => <Icon name={icons.flip_vertical_2}/>
       :undo => <Icon name={icons.undo_2}/>
       :redo => <Icon name={icons.redo_2}/>
       :start_over => <Icon name={icons.trash}/>

@@ -8,7 +8,10 @@ pub view Fates(heading: Str, stories: List<Story>) {
     <h2>{heading}</h2>
     <div class="fates">
       for story in stories {
-        <article class.out={story.status is :eliminated | :undrawn}>
+        <article
+          class.out={story.status is :eliminated | :undrawn}
+          class.shrunk={story.has_just_shrunk}
+        >
           <div class="mount">
             <Pixels picture={story.picture} scale={4} label="Icon {story.number}"/>
           </div>
@@ -58,7 +61,7 @@ pub view Tally(stage: Stage) {
       if stage.guesses == 0 { "No guesses" } else { "{stage.right} of {stage.guesses} right" }
     </p>
     for mistake in stage.mistakes {
-      <p class="mistake"><strong>{mistake.label}</strong> " × {mistake.count}"</p>
+      <p class="mistake">"{mistake.count} said " <strong>{mistake.label}</strong></p>
     }
   </div>
 }

@@ -44,7 +44,14 @@ view InvitationCard(code: Str, invitation: Invitation) {
 }
 
 view GameBoard(board: Board) {
-  <header>
+  // On a phone, a player may have scrolled far down by the time that the game moves on.
+  task show_top {
+    restart on board.phase, board.round
+
+    Window.scroll_into_view("game-heading")
+  }
+
+  <header id="game-heading">
     <hgroup>
       <p class="eyebrow">{board.title}</p>
       <h1 aria-live="polite">{heading(board)}</h1>

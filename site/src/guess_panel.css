@@ -1,11 +1,12 @@
 .cards { display: grid; grid-template-columns: repeat(auto-fill, minmax(14.5rem, 1fr)); gap: 1rem }
 article { display: flex; flex-direction: column; gap: 0.6rem; padding: 0.8rem }
+article > * { margin: 0 }
 .mine { border-style: dashed; box-shadow: none }
 h2 { margin: 0; font-size: 1rem }
 .mount { position: relative; height: 11rem }
 .true-size { position: absolute; inset: auto 0.4rem 0.4rem auto }
 
-.labels { display: grid; grid-template-columns: 1fr 1fr; gap: 0.4rem }
+.labels { margin: 0; display: grid; grid-template-columns: 1fr 1fr; gap: 0.4rem }
 .labels button { height: auto; min-height: 2.6rem; padding: 0.2rem 0.3rem; white-space: normal; overflow-wrap: anywhere }
 .labels [aria-pressed=true] { background: var(--foreground); color: var(--background) }
 

@@ -31,7 +31,10 @@ view IconCard(board: Board, card: Card) {
       <Labels board={board} card={card}/>
     }
     <div class="row foot">
-      <small class="muted count">{card.guess_count.with_noun("guess", "guesses")}</small>
+      <small class="muted count">
+        {card.guess_count.with_noun("guess", "guesses")}
+        if card.guess_count < board.guesses_needed { ", needs {board.guesses_needed}" }
+      </small>
       if card.answer is none and not card.may_guess {
         <small class="muted">"Yours stands"</small>
       }

@@ -85,7 +85,7 @@ view EndRoundStep(board: Board) {
     // allow(unchecked-edit): This round's limit is only a suggestion for the next one's.
     <form on.submit={await end_round(board.code, board.round, form)}>
       <Field
-        label="Squares to retouch next"
+        label="Squares each may retouch"
         name="retouch_limit"
         type="number"
         value="{board.retouch_limit}"

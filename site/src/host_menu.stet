@@ -17,10 +17,16 @@ pub view HostMenu(board: Board) {
         "End the game early"
       </menus.MenuItem>
     }
-    <menus.MenuItem on.click={await delete(board.code, board.phase)}>
-      "Delete the game"
-    </menus.MenuItem>
+    <DeleteItem board={board}/>
   </menus.Menu>
+}
+
+view DeleteItem(board: Board) {
+  live decision = calls.deciding_on(board.phase)
+
+  <menus.MenuItem on.click={await delete(board.code, @decision.seen)}>
+    "Delete the game"
+  </menus.MenuItem>
 }
 
 fn finish(code: Text, round: Int) {
@@ -30,10 +36,10 @@ fn finish(code: Text, round: Int) {
   }
 }
 
-fn delete(code: Text, phase: Phase) {
+fn delete(code: Text, phase: calls.Seen<Phase>) {
   detail = "Its icons and results will be gone for everyone."
   if await dialog.confirm("Delete this game?", detail, accept: "Delete", is_destructive: true) {
-    await Server.hosting.delete(code, calls.Seen.of(phase))
+    await Server.hosting.delete(code, phase)
     router.replace("/")
   }
 }

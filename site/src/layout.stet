@@ -30,7 +30,8 @@ pub view Shell(children: view()) in Layout {
   <div class="shell">
     <header>
       <a class="brand" href="/">
-        <img src="/favicon.svg" alt="" width="24" height="24"/>"Readable at Eight Pixels"
+        <img src="/favicon.svg" alt="" width="24" height="24"/>
+        <span><span class="wide-only">"Readable at "</span>"Eight Pixels"</span>
       </a>
       <div class="row end">
         <a href="/account" aria-label="Your account" data-tip={@name}><Avatar name={@name}/></a>

@@ -1,12 +1,14 @@
-p { margin: 0 }
+article > *, .subject p { margin: 0 }
+section > p { margin-bottom: 0.75rem }
 
-.champions { display: flex; flex-wrap: wrap; gap: 1.25rem }
-.champions article { display: flex; align-items: center; gap: 1.25rem; box-shadow: 5px 5px 0 var(--marker); overflow-wrap: anywhere }
+.champions { display: grid; grid-template-columns: repeat(auto-fill, minmax(min(100%, 21rem), 1fr)); gap: 1.25rem }
+.champions article { display: flex; align-items: center; gap: 1rem; padding: 1rem; box-shadow: 5px 5px 0 var(--marker); overflow-wrap: anywhere }
 .champions .mount { flex: none; padding: 0.75rem }
+.champions p { margin: 0 }
 .champions h2 { margin: 0; font-size: 1.75rem }
 .champions .row { align-items: end; margin-top: 0.5rem }
 
-.subject { display: grid; justify-items: start; gap: 0.3rem; white-space: normal }
+.subject { display: grid; justify-items: start; gap: 0.3rem; padding-block: 0.4rem; white-space: normal }
 .subject strong { font: 700 1.1rem var(--font-heading) }
 .stage { display: flex; align-items: center; gap: 0.7rem; padding-block: 0.4rem }
 .stage .mount { flex: none; padding: 4px }

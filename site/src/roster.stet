@@ -16,10 +16,13 @@ pub view Roster(board: Board) {
             <small>{describe(player)}</small>
           </div>
           if board.phase is :lobby { <RemoveButton board={board} player={player}/> }
-          <ProgressBadge progress={player.progress}/>
+          <ProgressBadge progress={player.progress} is_guessing={board.phase is :guessing}/>
         </li>
       }
     </ul>
+    if board.phase is not :lobby {
+      <p class="muted">"More guessers can join with the code " <strong>{board.code}</strong> "."</p>
+    }
   </div>
 }
 
@@ -30,9 +33,11 @@ fn describe(player: Listed) -> Text {
   text
 }
 
-view ProgressBadge(progress: Progress) {
+view ProgressBadge(progress: Progress, is_guessing: Bool) {
   if progress.done < progress.total {
-    <span class="badge">"{progress.done} of {progress.total}"</span>
+    <span class="badge">
+      if is_guessing { "{progress.done} of {progress.total}" } else { "Drawing" }
+    </span>
   } else if progress.total > 0 {
     <span class="badge success">"Done"</span>
   }

@@ -2,12 +2,11 @@
 // test the user themselves.
 import calls
 import server/backend { Tx, User }
-import server/private_rows { Private }
-import server/store
+import server/private_rows
 import ../share/words { Word }
 import ./game { Game, Player }
 import ./icon { Guess, Icon }
-import ./state { GuessKey, IconKey, State }
+import ./state { IconKey, State }
 
 // ## Games and players
 
@@ -70,11 +69,25 @@ pub fn icon(db: State, viewer: Seat, number: Int) -> Icon {
 }
 
 pub fn own_icon(db: State, viewer: Seat) -> (Int, Icon)? {
-  icons(db, viewer).first_where(((_, icon)) => icon.artist_id == viewer.user_id)
+  for (_, number) in db.icons.keys_in(:under(viewer.code)) {
+    found = db.icons.get((viewer.code, number)) else continue
+    if found.artist_id == viewer.user_id { return (number, found) }
+  }
+
+  none
 }
 
 // An icon's word, if the viewer may be shown it.
 pub fn answer(db: State, viewer: Seat, number: Int) -> Word? {
+  // Whoever is shown a word is someone whose guesses at that icon `State.rules` refuses for good.
+  claim if result is not none {
+    db.icons.row((viewer.code, number)) is some(shown)
+      and (shown.artist_id == viewer.user_id
+        or db.peeks.row((viewer.code, number, viewer.user_id)) is not none
+        or shown.status is not :in_play
+        or viewer.game.phase is :finished)
+  }
+
   icon = try db.icons.get((viewer.code, number))
   is_told = icon.artist_id == viewer.user_id or has_peeked(db, viewer, number, viewer.user_id)
   if not is_told and not is_revealed(viewer.game, icon) { return none }
@@ -146,7 +159,7 @@ pub fn settled_picks(db: State, viewer: Seat, number: Int, side: Int) -> List<(T
   icon = try db.icons.get((viewer.code, number))
   is_settled = side > icon.picture.side or icon.status is not :in_play
   may_see = is_revealed(viewer.game, icon) or (is_settled and icon.artist_id == viewer.user_id)
-  if may_see { picks(db.guesses, (viewer.code, number), side) } else { none }
+  if may_see { picks(db, (viewer.code, number), side) } else { none }
 }
 
 // How many of the guesses at one size of an icon were right. Showing that would tell a guesser if
@@ -154,16 +167,12 @@ pub fn settled_picks(db: State, viewer: Seat, number: Int, side: Int) -> List<(T
 pub fn right_count(db: State, _tx: Tx, key: IconKey, side: Int) -> Int {
   stored = db.answers.get(key) else return 0
   word = stored.read(private_rows.read_as(stored.owner))
-  picks(db.guesses, key, side).count(((_, label)) => label == word)
+  picks(db, key, side).count(((_, label)) => label == word)
 }
 
 // Each guesser's id, with the label that they picked.
-fn picks(
-  guesses: store.Table<GuessKey, Private<Guess>>,
-  key: IconKey,
-  side: Int,
-) -> List<(Text, Word)> {
-  guesses.all().under((key.0, key.1, side)).values().filter_map(stored => {
+fn picks(db: State, key: IconKey, side: Int) -> List<(Text, Word)> {
+  db.guesses.all().under((key.0, key.1, side)).values().filter_map(stored => {
     guess = try stored.read(private_rows.read_as(stored.owner))
     some((copy stored.owner, copy guess.label))
   })

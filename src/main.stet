@@ -23,6 +23,7 @@ claim never uses private_rows.read_as except [
   access.own_guess,
   access.settled_picks,
   access.right_count,
+  state.State.rules,
 ]
 
 fn main() {

@@ -5,6 +5,7 @@ import server/backend { Tx, User }
 import ./access
 import ./game { Game, GuessCount, Phase, RetouchLimit }
 import ./icon { Icon }
+import ./rules
 import ./state { State }
 
 const moved_on = "The game has already moved on."
@@ -30,6 +31,8 @@ export mutation open_guessing(user: User, edit db: State, code: Text, round: Int
 
 fn set_blanks_aside(edit db: State, code: Str) {
   for key in db.icons.keys_in(:under(code)) {
+    invariant rules.none_eliminated_early(old db, db)
+
     icon = db.icons.get(key) else continue
     if icon.status is :in_play and icon.picture.is_blank() {
       db.icons.put(key, Icon { ..icon, status: :undrawn })
@@ -50,8 +53,11 @@ export mutation end_round(
   if seat.game.round != round or seat.game.phase is not :guessing { fail calls.invalid(moved_on) }
 
   next = Game { ..seat.game, round: round + 1, retouch_limit }
-  for key in db.icons.keys_in(:under(code)) {
-    icon = db.icons.get(key) else continue
+  judged = copy db.icons
+  for key in judged.keys_in(:under(code)) {
+    invariant rules.none_eliminated_early(old db, db)
+
+    icon = judged.get(key) else continue
     if icon.status is not :in_play { continue }
     side = icon.picture.side
     right = access.right_count(db, tx, key, side)
@@ -76,6 +82,9 @@ export mutation finish(user: User, edit db: State, code: Text, round: Int) {
 type Verdict = recognized | mistaken | undecided
 
 fn verdict(right: Int, guesses: Int, needed: GuessCount) -> Verdict {
+  claim (result is :recognized) == (right > guesses - right)
+  claim (result is :mistaken) == (right <= guesses - right and guesses >= needed)
+
   // An icon that nobody has looked at stays as it is.
   claim if guesses == 0 and right == 0 { result is :undecided }
 

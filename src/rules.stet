@@ -1,8 +1,7 @@
 // The tests behind `State.rules`, which names each one. They compare the State before and after a
 // change that `user_id` made.
-import server/saved_state { Tx }
+import server/private_rows
 import ../share/picture { Allowance, next_side }
-import ./access
 import ./icon { Icon }
 import ./state { IconKey, State }
 
@@ -72,29 +71,50 @@ pub fn guesses_are_genuine(before: State, after: State, user_id: Str) -> Bool {
   })
 }
 
-pub fn eliminations_are_earned(before: State, after: State, tx: Tx) -> Bool {
-  after.icons.all_changes(before.icons, (key, old_icon, new_icon) => {
+pub fn eliminations_have_enough_guesses(before: State, after: State) -> Bool {
+  after.icons.all_changes(before.icons, ((code, number), old_icon, new_icon) => {
     icon = new_icon else return true
     if icon.status is not :eliminated or old_icon?.status == :eliminated { return true }
-    game = before.games.get(key.0) else return false
-    (right, wrong) = right_and_wrong(before, tx, key, icon.picture.side)
-    right + wrong >= game.guesses_needed and right <= wrong
+    game = before.games.get(code) else return false
+    stage = (code, number, Int(icon.picture.side))
+    before.guesses.count_under(stage) >= game.guesses_needed
   })
 }
 
-pub fn advances_are_earned(before: State, after: State, tx: Tx) -> Bool {
+// The same rule, for the invariant of a loop that edits icons. The prover can't work that one out
+// by itself.
+pub spec fn none_eliminated_early(before: State, after: State) -> Bool {
+  every key: IconKey {
+    if after.icons.row(key) is some(icon) and icon.status is :eliminated {
+      before.icons.row(key)?.status == :eliminated
+        or (before.games.row(key.0) is some(game)
+          and before.guesses.count_in(:under((key.0, key.1, Int(icon.picture.side))))
+            >= game.guesses_needed)
+    }
+  }
+}
+
+pub fn majority_decides(before: State, after: State) -> Bool {
   after.icons.all_changes(before.icons, (key, old_icon, new_icon) => {
     (some(previous), some(icon)) = (old_icon, new_icon) else return true
-    has_won = icon.status is :champion and previous.status is not :champion
-    if icon.picture.side == previous.picture.side and not has_won { return true }
-    (right, wrong) = right_and_wrong(before, tx, key, previous.picture.side)
-    right > wrong
+    side = previous.picture.side
+    if previous.status is not :in_play { return true }
+    if icon.status is :eliminated { return not were_most_right(before, key, side) }
+    has_advanced = icon.status is :champion or icon.picture.side != side
+    not has_advanced or were_most_right(before, key, side)
   })
 }
 
-fn right_and_wrong(db: State, tx: Tx, key: IconKey, side: Int) -> (Int, Int) {
-  right = access.right_count(db, tx, key, side)
-  (right, db.guesses.count_under((key.0, key.1, side)) - right)
+// This counts for itself, so that it would catch a slip in how rounds.stet gets its count.
+fn were_most_right(db: State, key: IconKey, side: Int) -> Bool {
+  answer = db.answers.get(key) else return false
+  word = answer.read(private_rows.read_as(answer.owner))
+  var lead = 0
+  for guess in db.guesses.all().under((key.0, key.1, side)).values() {
+    lead += if guess.read(private_rows.read_as(guess.owner))?.label == word { 1 } else { -1 }
+  }
+
+  lead > 0
 }
 
 pub fn only_artist_draws(before: State, after: State, user_id: Str) -> Bool {

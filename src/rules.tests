@@ -124,15 +124,18 @@ fn shrink(edit db: State) {
   change_icon(edit db, icon => { icon = icon.advanced(next) })
 }
 
-test "an icon is eliminated only after enough guesses, and not if most were right" {
-  rule = "an icon is eliminated only after enough guesses, and not if most were right"
+test "an icon is eliminated only after the required number of guesses" {
+  rule = "an icon is eliminated only after the required number of guesses"
   expect broken_by(judged(["owl", "key"]), "hal", eliminate) == ""
-  expect broken_by(judged(["key"]), "hal", eliminate) == rule
-  expect broken_by(judged(["owl", "owl", "key"]), "hal", eliminate) == rule
+  var db = judged(["key"])
+  expect broken_by(db, "hal", eliminate) == rule
+  add_guess(edit db, "bo", side: 16)
+  expect broken_by(db, "hal", eliminate) == rule
 }
 
-test "an icon shrinks or wins only if most of its guessers were right" {
-  rule = "an icon shrinks or wins only if most of its guessers were right"
+test "most of its guessers decide an icon's fate" {
+  rule = "most of its guessers decide an icon's fate"
+  expect broken_by(judged(["owl", "owl", "key"]), "hal", eliminate) == rule
   expect broken_by(judged(["owl"]), "hal", shrink) == ""
   expect broken_by(judged(["owl", "key"]), "hal", shrink) == rule
   expect broken_by(judged([]), "hal", crown) == rule

@@ -20,6 +20,11 @@ pub type IconKey = (Text, Int)              // code, the icon's number
 pub type GuessKey = (Text, Int, Int, Text)  // code, the icon's number, its side, user id
 pub type PeekKey = (Text, Int, Text)        // code, the icon's number, user id
 
+// An answer belongs to its icon's artist, and a guess to its guesser. main.stet says who may read
+// them.
+pub type Answers = store.Table<IconKey, Private<Word>>
+pub type Guesses = store.Table<GuessKey, Private<Guess>>
+
 pub data PlayerIndexes { user: store.Index<Text> }
 
 pub PlayerIndexes is store.Indexes<PlayerKey, Player> {
@@ -32,8 +37,8 @@ pub type State {
   pub games: store.Table<Text, Game> = store.Table(),  // by the code that players join with
   pub players: store.Table<PlayerKey, Player, store.InMemory, PlayerIndexes> = store.Table(),
   pub icons: store.Table<IconKey, Icon> = store.Table(),
-  pub answers: store.Table<IconKey, Private<Word>> = store.Table(),  // Each belongs to its artist.
-  pub guesses: store.Table<GuessKey, Private<Guess>> = store.Table(),
+  pub answers: Answers = store.Table(),
+  pub guesses: Guesses = store.Table(),
   pub peeks: store.Table<PeekKey, Moment> = store.Table(),  // when a player asked for an answer
 }
 
@@ -104,16 +109,15 @@ pub State is saved_state.Stored {
     proved require kept_guesses
 
     kept_eliminations = tx.keeps_rule(
-      "an icon is eliminated only after enough guesses, and not if most were right",
-      rules.eliminations_are_earned(before, after, tx),
+      "an icon is eliminated only after the required number of guesses",
+      rules.eliminations_have_enough_guesses(before, after),
     )
     proved require kept_eliminations
 
-    kept_advances = tx.keeps_rule(
-      "an icon shrinks or wins only if most of its guessers were right",
-      rules.advances_are_earned(before, after, tx),
+    tx.guard_rule(
+      "most of its guessers decide an icon's fate",
+      rules.majority_decides(before, after),
     )
-    proved require kept_advances
 
     kept_pictures = tx.keeps_rule(
       "only its artist changes an icon, and only before it's judged",

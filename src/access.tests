@@ -1,14 +1,19 @@
 import server/access_test { Customer }
-import server/scenarios { anonymous }
+import server/scenarios { anonymous, TestClient }
 import server/two_worlds
 import ./account { joined, signed_in }
+import ./dealing
+import ./drawing
+import ./guessing
 import ./hosting { Setup }
+import ./lobby
 import ./main { play }
+import ./party { corner, drawn }
 import ./people { invited }
+import ./rounds
 
 // This fails if a user can see or change what's another's, or use what's only for staff. It finds
-// each export by itself, so keep it when you replace the example. If the app is meant to share
-// something, list that here.
+// each export by itself. What the app is meant to share is listed here.
 test "each route keeps users apart" with scenarios {
   set_time_limit(5m)
   access_test.run(play, set_up_users, [
@@ -21,8 +26,7 @@ test "each route keeps users apart" with scenarios {
 }
 
 // The test above lets a `:shared` route send anything. This one plays a scene twice, changing only
-// a secret, and fails if any route then sends an outsider something different. Copy it for each
-// thing that your app hides, such as a private title or a bid.
+// a secret, and fails if any route then sends an outsider something different.
 test "only staff can tell what a member's email address is" with scenarios {
   set_time_limit(5m)
   two_worlds.run(play, worlds => {
@@ -34,6 +38,25 @@ test "only staff can tell what a member's email address is" with scenarios {
       () => admin.post_call(Server.people.invite("Ann", "amy@example.com", :member)),
     )
   })
+}
+
+test "nobody can tell which label another player has picked" with scenarios {
+  set_time_limit(5m)
+
+  // Ending a round or the game is meant to show what the guesses came to.
+  telling = ["POST /_calls/rounds/end_round", "POST /_calls/rounds/finish"]
+  two_worlds.run(play, worlds => {
+    party = drawn()
+    (code, anns) = (party.code, party.card_by(party.ann))
+    (word, decoy) = party.labels_of(party.ann)
+    _ = worlds.secretly_either(
+      owner: party.bo,
+      outsiders: [party.hal, party.ann],
+      () => party.bo.post_call(Server.guessing.guess(code, 1, anns.number, word)),
+      () => party.bo.post_call(Server.guessing.guess(code, 1, anns.number, decoy)),
+    )
+    party.hal.send(Server.guessing.peek(code, anns.number))
+  }, except: telling)
 }
 
 // List what a lower role may use after `except`, so that a route that's added later is refused too.
@@ -49,12 +72,43 @@ fn set_up_users(name: Str) -> Customer {
   expect signed_out.post("/_calls/sign_out", "").status() == 204
   ((clerk, _), (leaver, leaver_id)) =
     (invited("clerk-{name}", :staff), invited("left-{name}", :staff))
-  _ = user.send(Server.hosting.create(Setup { title: name, words: "{name}, owl, key, sun" }))
+  friends = [joined("friend-{name}"), joined("pal-{name}")]
+  _ = gather(name, user, friends)
+  play_a_round(gather(name, user, friends), user, friends)
   Customer {
-    people: [user],
+    people: [user] + friends,
     staff: [copy admin, copy clerk],  // They may see every user's data.
     staff_only: ["/_calls/people/*"],
     refused: [(signed_out, "/_calls/account/my_name"), (clerk, only_for_admins)],
     leavers: [(leaver, admin.new_call(Server.people.set_disabled(leaver_id, true)))],
   }
+}
+
+// Returns the code of a game in which only the host will draw.
+fn gather(name: Str, host: TestClient, friends: [TestClient]) -> Text {
+  setup = Setup {
+    title: "{name}'s game",
+    words: "kite, owl, key, sun",
+    first_side: 12,
+    guesses_needed: 1,
+  }
+
+  code = host.send(Server.hosting.create(setup))
+  for friend in friends {
+    friend.send(Server.lobby.join(code))
+    friend.send(Server.lobby.set_designer(code, false))
+  }
+
+  code
+}
+
+// The test can't make these calls up, since each works in only one phase.
+fn play_a_round(code: Str, host: TestClient, friends: [TestClient]) {
+  host.send(Server.dealing.deal(code))
+  host.send(Server.drawing.save(code, 1, corner(), true))
+  host.send(Server.rounds.open_guessing(code, 1))
+  host.send(Server.rounds.end_round(code, 1, 3))
+  friends[0].send(Server.guessing.guess(code, 2, 1, "owl"))
+  friends[1].send(Server.guessing.peek(code, 1))
+  host.send(Server.rounds.finish(code, 2))
 }

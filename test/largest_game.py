@@ -1,0 +1,119 @@
+#!/usr/bin/env python3
+"""Plays the largest game through the built server: 40 designers, 200 words and all five sizes.
+
+The server starts with no data, and logs the codes that it would mail.
+"""
+import json
+import os
+import re
+import socket
+import subprocess
+import time
+import urllib.error
+import urllib.request
+from concurrent.futures import ThreadPoolExecutor
+from pathlib import Path
+
+PORT = int(os.environ["PORT"])
+URL = f"http://127.0.0.1:{PORT}"
+LOG = Path("server.log")
+PLAYERS = 40
+SIDES = [20, 16, 12, 10, 8]
+
+
+class Refused(Exception):
+    pass
+
+
+class Player:
+    def __init__(self):
+        self.browser = urllib.request.build_opener(urllib.request.HTTPCookieProcessor())
+
+    def call(self, route, **arguments):
+        headers = {"content-type": "application/json", "origin": URL}
+        body = json.dumps(arguments).encode()
+        request = urllib.request.Request(f"{URL}/_calls/{route}", body, headers)
+        try:
+            return json.loads(self.browser.open(request, timeout=30).read() or "null")
+        except urllib.error.HTTPError as error:
+            raise Refused(error.read().decode()) from None
+
+
+def wait_for(find):
+    for _ in range(1500):
+        if found := find():
+            return found
+        time.sleep(0.02)
+    raise TimeoutError
+
+
+def is_listening():
+    with socket.socket() as probe:
+        return probe.connect_ex(("127.0.0.1", PORT)) == 0
+
+
+def sign_up(number):
+    player = Player()
+    details = dict(name=f"Player {number}", email=f"p{number}@example.com", password="a-password")
+    player.call("account/join", **details)
+    codes = wait_for(lambda: re.findall(r"(\S+)\n.*\n.*Enter that code", LOG.read_text())[number:])
+    player.call("account/join", code=codes[0], **details)
+    return player
+
+
+def play(players, latecomer):
+    host = players[0]
+    words = ",".join(f"word {n}" for n in range(200))
+    setup = dict(title="Large", words=words, first_side=SIDES[0], guesses_needed=20)
+    code = host.call("hosting/create", setup=setup)
+    for player in players:
+        player.call("lobby/join", code=code)
+    try:
+        latecomer.call("lobby/join", code=code)
+        raise AssertionError("a full game let someone in")
+    except Refused as refusal:
+        assert "That game is full." in str(refusal)
+
+    host.call("dealing/deal", code=code)
+    picture = dict(side=20, squares=[at % 3 == 0 for at in range(400)])
+    for player in players:
+        player.call("drawing/save", code=code, round=1, picture=picture, is_ready=True)
+    for round in range(1, len(SIDES) + 1):
+        host.call("rounds/open_guessing", code=code, round=round)
+        all_guess_right(players, code, round)
+        host.call("rounds/end_round", code=code, round=round, retouch_limit=5)
+
+    board = host.call("games/board", code=code)
+    assert [story["status"] for story in board["stories"]] == ["champion"] * PLAYERS
+    assert [score["points"] for score in board["scores"]] == [5 * 3 + 5 * 39] * PLAYERS
+
+
+def all_guess_right(players, code, round):
+    def own_card(player):
+        return next(it for it in player.call("games/board", code=code)["cards"] if it["is_mine"])
+
+    def guess(player):
+        for artist, card in zip(players, cards):
+            if artist is not player:
+                pick = dict(number=card["number"], label=card["answer"])
+                player.call("guessing/guess", code=code, round=round, **pick)
+
+    cards = [own_card(player) for player in players]
+    with ThreadPoolExecutor(8) as pool:
+        list(pool.map(guess, players))
+
+
+def main():
+    output = LOG.open("w")
+    settings = {"PORT": str(PORT), "SMTP": "log"}
+    server = subprocess.Popen(os.environ["PROGRAM"], env=settings, stdout=output, stderr=output)
+    try:
+        wait_for(is_listening)
+        *players, latecomer = [sign_up(number) for number in range(PLAYERS + 1)]
+        play(players, latecomer)
+    finally:
+        server.terminate()
+        server.wait()
+
+
+main()

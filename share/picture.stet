@@ -26,6 +26,38 @@ pub fn sides_from(first: Side) -> List<Side> {
 // The squares go row by row from the top left, and a black one is true.
 pub data Picture { side: Side, squares: List<Bool> } where squares.size == side * side
 
+// A picture is sent and saved as one hex digit for every four squares. Each guess sends every icon
+// to every player again, and as lists of true and false, 40 icons came to over 200 KB.
+pub Picture is StandIn {
+  is_lossless = true
+  rejection = "isn't a picture of one of the game's sizes"
+
+  fn stand_in(self) -> Text {
+    var digits = ""
+    for four in @squares.chunks(4) {
+      var value = 0
+      for is_black in four {
+        value = 2 * value + if is_black { 1 } else { 0 }
+      }
+
+      digits.add(value.hex(1))
+    }
+
+    digits
+  }
+
+  fn from_stand_in(take digits: Text) -> Picture? {
+    side = try sides_from(20).first_where(it => it * it == 4 * digits.size)
+    var squares = List<Bool>()
+    for digit in digits.bytes {
+      value = try digit.to_digit(16)
+      for bit in [8, 4, 2, 1] { squares.push((value & bit) != 0) }
+    }
+
+    Picture { side, squares }
+  }
+}
+
 pub fn Picture.blank(side: Side) -> Picture {
   Picture { side, squares: List.filled(side * side, false) }
 }

@@ -83,3 +83,11 @@ test "a change is counted whether it adds ink or takes it away" (seed: u32) {
   for at in [0, 9, 30, 63] { changed.squares[at] = not changed.squares[at] }
   expect changed.changes_from(original) == 4
 }
+
+test "a picture is read back as it was sent" (side: Side, seed: u32) {
+  picture = speckled(side, seed)
+  expect Picture.from_stand_in(picture.stand_in()) == picture
+}
+
+expect Picture.from_art(8, "#..#####".pad_end(64, '.')).stand_in() == "9f00000000000000"
+expect Picture.from_stand_in(each("", "9f0000000000000", "9g00000000000000")) is none

@@ -21,6 +21,7 @@ pub data Game {
   phase: Phase = :lobby,
   round: Int = 1,
   retouch_limit: RetouchLimit = 6,  // how many squares an artist may change in this round
+  next_code: Text? = none,          // the game that its host set up to follow it
   shares_labels: Bool = false,      // whether one icon's word may be a label on another
 } where labels_per_icon <= words.size <= max_words
 

@@ -51,6 +51,7 @@ pub data Board {
   cards: List<Card>,
   stories: List<Story>,
   scores: List<Score>,
+  next_code: Text?,
 }
 
 // Gives the newest first.
@@ -87,6 +88,7 @@ export query board(user: User, db: State, code: Text) -> Board? {
     cards: guessing.cards(db, seat),
     stories: results.stories(db, seat),
     scores: scores.final_scores(db, seat),
+    next_code: game.next_code,
   }
 }
 

@@ -27,17 +27,17 @@ pub fn Setup.of_game(game: Game) -> Setup {
 const code_characters = "ABCDEFGHJKMNPQRSTUVWXYZ23456789"
 const code_length = 6
 
-// Returns the new game's code.
-export mutation create(_user: User, setup: Setup) -> After<NewGame, Text> {
+// Returns the new game's code. If it `follows` a finished one, that one's players are invited.
+export mutation create(_user: User, setup: Setup, follows: Text? = none) -> After<NewGame, Text> {
   var code = ""
   for _ in 0..code_length {
     code.push(code_characters[Random.below(code_characters.size)])
   }
 
-  After(NewGame { code, setup })
+  After(NewGame { code, setup, follows })
 }
 
-data NewGame { code: Text, setup: Setup }
+data NewGame { code: Text, setup: Setup, follows: Text? }
 
 NewGame is backend.Change {
   fn save(self, user: User, edit db: State, edit tx: Tx) -> Text {
@@ -50,8 +50,15 @@ NewGame is backend.Change {
     game = Game { host_id: user.id, title, created: tx.now, words, first_side, guesses_needed }
     db.games.insert(@code, game)
     db.players.put((@code, user.id), Player { joined: tx.now, is_designer: true })
+    if @follows is some(earlier) { invite_players_of(edit db, user, earlier, @code) }
     @code
   }
+}
+
+fn invite_players_of(edit db: State, user: User, code: Str, next_code: Str) {
+  seat = access.host_seat(db, user, code)
+  if seat.game.phase is not :finished { fail calls.invalid("Finish the last game first.") }
+  db.games.put(code, Game { ..seat.game, next_code })
 }
 
 export mutation change(user: User, edit db: State, code: Text, setup: Edit<Setup>) -> Setup {

@@ -1,9 +1,10 @@
 import test_tabs { css }
-import server/scenarios { anonymous }
+import server/scenarios { anonymous, becomes_true }
 import ./account { joined }
 import ./games
 import ./main { play }
 import ./party { drawn, gathered }
+import ./rounds
 
 test "a game needs a host who is signed in, and 4 to 200 short words" with scenarios {
   play(() => {
@@ -87,5 +88,27 @@ test "the host deletes one game, and their other is untouched" with scenarios, t
     tab.click("Delete")
     expect tab.address() == "/" and tab.texts(css(".list a")) == ["Monday"]
     expect party.open(party.ann).is_visible("There's no game with that code.")
+  })
+}
+
+test "when the host plays again, the last game's players are invited" with scenarios, test_tabs {
+  play(() => {
+    party = drawn()
+    following = Server.hosting.create(Setup { title: "Too soon", words: "a, b, c, d" }, party.code)
+    expect party.hal.send(following) fails e and e.message == "Finish the last game first."
+    party.hal.send(Server.rounds.finish(party.code, 1))
+    expect party.ann.send(following) fails e and e.kind is :forbidden
+
+    (hal, ann) = (party.open(party.hal), party.open(party.ann))
+    hal.click("Play again")
+    hal.type("Name of the game", "Rematch")
+    hal.click("+ Outdoors")
+    hal.click("Create the game")
+    expect becomes_true(5s, () => ann.is_visible("Go to the next game"))
+    ann.click("Go to the next game")
+    ann.click("Join the game")
+    ann.visit("/")
+    expect ann.texts(css(".list a")) == ["Rematch", "Friday"]
+    expect ann.texts(css(".list .badge")) == ["Gathering", "Finished"]
   })
 }

@@ -57,7 +57,7 @@ view GameBoard(board: Board) {
       <h1 aria-live="polite">{heading(board)}</h1>
     </hgroup>
     if board.phase is :finished {
-      <a class="button primary" href="/new">"Host another game"</a>
+      <NextGameLink board={board}/>
     }
     if board.is_host { <HostMenu board={board}/> }
   </header>
@@ -71,6 +71,14 @@ view GameBoard(board: Board) {
         <Roster board={board}/>
       </aside>
     </div>
+  }
+}
+
+view NextGameLink(board: Board) {
+  if board.next_code is some(code) {
+    <a class="button primary" href="/games/{code}">"Go to the next game"</a>
+  } else if board.is_host {
+    <a class="button primary" href="/new?follows={board.code}">"Play again"</a>
   }
 }
 

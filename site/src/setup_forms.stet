@@ -16,19 +16,16 @@ table Length | label: Str | first_side: Side {
 
 pub fn describe_sizes(first: Side) -> Text { sides_from(first).map(side => "{side}").join(" → ") }
 
-view NewGame() at "/new" in Shell {
+view NewGame(follows: Text? = none) at "/new" in Shell {
   var draft = Draft<Setup>.blank()
 
+  fn create(setup: Setup) {
+    code = await Server.hosting.create(setup, follows)
+    router.push("/games/{code}")
+  }
+
   <title>"Host a game"</title>
-  <form
-    class="card"
-    edits={edit @draft}
-    key={1}
-    on.submit={
-      code = await Server.hosting.create(form)
-      router.push("/games/{code}")
-    }
-  >
+  <form class="card" edits={edit @draft} key={1} on.submit={await create(form)}>
     <h1>"Host a game"</h1>
     <SetupFields setup={edit @draft}/>
     <footer><button class="primary">"Create the game"</button></footer>

@@ -110,6 +110,9 @@ pub fn peek_refusal(db: State, viewer: Seat, number: Int, icon: Icon) -> Text? {
   if answer(db, viewer, number) is not none { return "You already know this icon's word." }
   if viewer.game.phase is not :guessing { return "The guessing isn't open." }
   if icon.status is not :in_play { return "That icon is no longer in play." }
+  if viewer.game.shares_labels {
+    return "These icons share labels, so one word could give away another."
+  }
 
   // Without this, an artist's friends could make the icon impossible to eliminate.
   judges = db.players.count_under(viewer.code) - 1 - db.peeks.count_under((viewer.code, number))
@@ -122,6 +125,15 @@ pub fn peek_refusal(db: State, viewer: Seat, number: Int, icon: Icon) -> Text? {
 // Says why the viewer may not guess at this icon now, or none if they may. The page offers a guess
 // by this too.
 pub fn guess_refusal(db: State, viewer: Seat, number: Int, icon: Icon) -> Text? {
+  // The rules would all hold if every guess were refused, so this claims that a fair one isn't.
+  claim if viewer.game.phase is :guessing
+      and icon.status is :in_play
+      and icon.artist_id != viewer.user_id
+      and db.peeks.row((viewer.code, number, viewer.user_id)) is none
+      and db.guesses.row((viewer.code, number, Int(icon.picture.side), viewer.user_id)) is none {
+    result is none
+  }
+
   if icon.artist_id == viewer.user_id { return "You can't judge your own icon." }
   if has_peeked(db, viewer, number, viewer.user_id) {
     return "You've seen this icon's word, so you can't judge it."

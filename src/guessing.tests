@@ -78,6 +78,15 @@ test "of three who peek at once, only the one that the icon can spare is shown t
   })
 }
 
+test "there's no peeking if one icon's word could be a label on another" {
+  play(() => {
+    party = drawn("kite, owl, key, sun")
+    expect not party.board(party.bo).cards.any(it => it.may_peek)
+    expect party.bo.send(Server.guessing.peek(party.code, party.card_by(party.ann).number)) fails e
+      and e.message == "These icons share labels, so one word could give away another."
+  })
+}
+
 // ## Through the page
 
 test "a guesser picks a label, and changes their mind" with test_tabs {

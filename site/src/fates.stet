@@ -27,6 +27,8 @@ pub view Fates(heading: Str, stories: List<Story>) {
             <FateBadge story={story}/>
             if story.status is not :in_play | :undrawn and story.stages.last() is some(stage) {
               <Tally stage={stage}/>
+            } else if story.status is not :in_play and story.word is none {
+              <small class="muted">"Its word is a secret until the end."</small>
             }
           </div>
         </article>

@@ -175,3 +175,17 @@ test "the host ends a round, and the artist's grid stops at the limit" with test
     expect grid(ann) == corner(10)
   })
 }
+
+test "what's drawn during an outage stays on the grid, and is handed in afterward" with test_tabs {
+  play(() => {
+    party = dealt()
+    tab = party.open(party.ann)
+    tab.set_network(:offline)
+    tick(tab, 1, 0)
+    wait(1m)
+    expect tab.is_visible("Not saved yet") and grid(tab) == top_rows([".#"])
+    tab.set_network(:ok)
+    tab.click("I'm done")
+    expect becomes_true(30s, () => party.board(party.ann).easel?.picture == top_rows([".#"]))
+  })
+}

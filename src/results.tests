@@ -91,7 +91,7 @@ test "a whole game ends with its winner, its table of mistakes and its scores" w
     expect picture_shown(tab, "The winning {a}") == flipped(corner(8), [63])
     expect picture_shown(tab, "{a} at 10") == corner(10)
     expect tab.texts(css(".mistakes th")) == ["Word", "12 × 12", "10 × 10", "8 × 8"]
-    expect tab.texts(css(".mistakes tr:has(.subject)")) == [
+    expect tab.texts(css(".mistakes tbody tr")) == [
       "{a} by Ann Readable at 8 2 of 3 right 1 said {not_a} 2 of 2 right 2 of 3 right 1 said {not_a}",
       "{b} by Bo Out at 8 × 8 3 of 3 right 1 of 1 right 0 of 2 right 2 said {not_b}",
       "{c} by Cy Out at 10 × 10 2 of 2 right 1 of 2 right 1 said {not_c}",
@@ -99,7 +99,7 @@ test "a whole game ends with its winner, its table of mistakes and its scores" w
     ]
 
     // Each row has the place, the player, the sizes survived, the right guesses and the points.
-    expect tab.texts(css(".scores tbody tr")).filter(row => not row.is_empty())
+    expect tab.texts(css(".scores tbody tr"))
       == ["1 Ann 3 2 11", "2 Bo 2 2 8", "2 Cy 1 5 8", "4 Hal 0 5 5"]
   })
 }

@@ -75,7 +75,7 @@ def play(players, latecomer):
         assert "That game is full." in str(refusal)
 
     host.call("dealing/deal", code=code)
-    picture = dict(side=20, squares=[at % 3 == 0 for at in range(400)])
+    picture = "f0f0f" * 20
     for player in players:
         player.call("drawing/save", code=code, round=1, picture=picture, is_ready=True)
     for round in range(1, len(SIDES) + 1):

@@ -1,5 +1,6 @@
 // The host's button for the next step, or for anyone else, what they're waiting for.
 import widgets/dialog
+import ../../share/picture { next_side }
 import ../../src/dealing
 import ../../src/game { RetouchLimit }
 import ../../src/games { Board }
@@ -7,7 +8,7 @@ import ../../src/rounds
 import ./layout { Field }
 
 pub view NextStep(board: Board) {
-  <div class="card stack next-step">
+  <div class="card stack">
     <p class="eyebrow">
       if board.is_host { "You're the host" } else { "What's next" }
     </p>
@@ -65,6 +66,7 @@ view OpenGuessingStep(board: Board) {
 view EndRoundStep(board: Board) {
   live made = board.players.sum(player => player.progress.done)
   live possible = board.players.sum(player => player.progress.total)
+  live may_shrink = board.cards.any(card => next_side(card.picture.side) is not none)
 
   fn end_round(code: Text, round: Int, retouch_limit: RetouchLimit) {
     if @made < @possible {
@@ -84,18 +86,21 @@ view EndRoundStep(board: Board) {
   if board.is_host {
     // allow(unchecked-edit): This round's limit is only a suggestion for the next one's.
     <form on.submit={await end_round(board.code, board.round, form)}>
-      <Field
-        label="Squares each may retouch"
-        name="retouch_limit"
-        type="number"
-        value="{board.retouch_limit}"
-        required
-      />
+      <div hidden={not @may_shrink}>
+        <Field
+          label="Squares each may retouch"
+          name="retouch_limit"
+          type="number"
+          value="{board.retouch_limit}"
+          required
+        />
+      </div>
       <button class.primary={@made == @possible}>"End the round"</button>
     </form>
   } else {
     <p class="muted">
-      "When the host ends the round, the icons that most guessers got will shrink."
+      "When the host ends the round, the icons that most guessers got will "
+      if @may_shrink { "shrink." } else { "win." }
     </p>
   }
 }

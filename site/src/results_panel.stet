@@ -1,6 +1,6 @@
 // The end of a game: the winners, what was mistaken for what at each size, and the scores.
 import fields
-import extra/data_table { column }
+import extra/data_table { column, Query }
 import ../../share/picture { Side, sides_from }
 import ../../share/points { points_per_right_guess, points_per_size_passed }
 import ../../src/games { Board }
@@ -8,6 +8,9 @@ import ../../src/results { Story }
 import ../../src/scores { Score }
 import ./fates { FateBadge, Tally }
 import ./pixels { Pixels, size_name }
+
+// This has room for the largest game.
+const one_page = Query { page_size: 100 }
 
 pub view ResultsPanel(board: Board) {
   <Champions stories={board.stories.filter(story => story.status is :champion)}/>
@@ -61,10 +64,12 @@ data IconRow { at: Int, word: Text }
 IconRow is fields.Fields
 
 view MistakesTable(stories: List<Story>, sides: List<Side>) {
+  var query = one_page
   live rows = List.filled_by(stories.size, at => IconRow { at, word: stories[at].word else "" })
   live columns =
     [column("word", "Word")] + sides.map(side => column("{side}", size_name(side), has_data: false))
-  live table = data_table.table(@rows, row => "{row.at}", @columns, is_paged: false)
+  live table =
+    data_table.table(@rows, row => "{row.at}", @columns, @query, on.query: @query = value)
 
   <data_table.Table table={@table} label="What was mistaken for what" class="mistakes">
     view cell(row, field) {
@@ -89,6 +94,7 @@ view MistakesTable(stories: List<Story>, sides: List<Side>) {
 }
 
 view ScoresTable(scores: List<Score>) {
+  var query = one_page
   live columns = [
     column("place", "Place", width: 96),
     column("name", "Player"),
@@ -96,7 +102,8 @@ view ScoresTable(scores: List<Score>) {
     column("right_guesses", "Right guesses"),
     column("points", "Points"),
   ]
-  live table = data_table.table(scores, score => score.id, @columns, is_paged: false)
+  live table =
+    data_table.table(scores, score => score.id, @columns, @query, on.query: @query = value)
 
   <data_table.Table table={@table} label="Scores" class="scores"/>
 }

@@ -40,6 +40,21 @@ test "an eliminated icon's word stays hidden if it's a label on the others" {
   })
 }
 
+test "the commonest mistake is listed first" {
+  play(() => {
+    party = drawn()
+    anns = party.card_by(party.ann)
+    decoys = anns.labels.filter(label => label != anns.answer)
+    for (player, at) in [(party.bo, 0), (party.cy, 2), (party.hal, 2)] {
+      player.send(Server.guessing.guess(party.code, 1, anns.number, decoys[at]))
+    }
+
+    party.end_round()
+    expect story_for(party, party.bo, anns.number).stages[0].mistakes
+      == [Mistake { label: decoys[2], count: 2 }, Mistake { label: decoys[0], count: 1 }]
+  })
+}
+
 // ## Through the page
 
 test "between rounds, everyone sees what became of each icon" with test_tabs {

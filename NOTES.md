@@ -5,6 +5,7 @@
 - **Is a tie "most"?** Here it isn't, so an icon that two of four guessers recognize is eliminated.
 - **Does working an answer out count as being shown it?** Here it doesn't. The same people judge an icon at every size, so they may remember it, and its survival tells them that most of them were right. Fresh judges for each size would take a far larger group.
 - **May the host play?** Here they may. They know the list, but not who was dealt what.
+- **Should one person be able to use two accounts?** Nothing stops it here, and they could then judge their own icon. Everyone sees who has joined.
 
 ## Rules that always hold
 ### Who may see and do what
@@ -22,5 +23,21 @@
 4. An icon shrinks only if most of its guessers recognized it.
 5. Retouching never changes more squares than the round allows, however many times it's saved.
 6. While an icon is in play, only its artist and those who have asked for the answer are shown its word. The host isn't.
-7. Nobody is shown which label another person picked.
+7. Nobody is shown which label another person picked. They see only totals, for sizes that are over, though a small total can make it plain.
 8. Everyone who judges an icon at one size sees the same picture, and each has one guess at it.
+
+## Other rules that a player would notice
+- A game has 4 to 200 words, of up to 30 characters each. A repeated word counts once, whatever its capitals.
+- The host picks a first size of 12, 16 or 20 squares. The sizes go 20, 16, 12, 10, 8.
+- Dealing needs a designer, a word for each designer, and one more player than the guesses required.
+- The setup can change, and players can leave or be removed, only before the deal. Someone who is removed can join again. Whoever joins after the deal only guesses.
+- An icon has the same four labels at every size, and they come from the host's list.
+- With four words for each designer, no two icons share a label, and a word is revealed as soon as its icon is out. With fewer, the words are revealed at the end, and nobody can peek.
+- A drawing is saved as it's made, and is judged as it stands when the host starts the guessing. If it's changed on two devices, the later save wins. A grid that's still blank in the first round is left out, which isn't an elimination.
+- A guess can be changed until its round ends. Nobody is told if they were right while the icon is in play.
+- A player can peek at a word, unless that would leave its icon fewer judges than the guesses required. A guess that they've already made still counts.
+- The host sets each round's retouch limit, from 1 to 20 squares, when ending the round before. Putting a square back frees a change. An icon that's waiting for guesses can't be retouched.
+- An artist sees what their icon was mistaken for at its earlier sizes.
+- A game ends when no icon is in play. If the host ends it early, no more icons are decided, but the guesses so far count in the table and the scores.
+- A player scores 3 points for each size at which their icon was recognized, and 1 for each right guess. Equal points share a place.
+- If the host plays again, the last game's players are shown a link to the new one.

@@ -64,6 +64,8 @@ pub fn Picture.blank(side: Side) -> Picture {
 
 // Reads a picture that's written in the source, with # for black and . for white.
 pub fn Picture.from_art(side: Side, art: Str) -> Picture {
+  require art.bytes.count(byte => byte is '#' | '.') == side * side
+
   Picture { side, squares: art.bytes.filter(byte => byte is '#' | '.').map(byte => byte == '#') }
 }
 

@@ -4,6 +4,7 @@ import server/two_worlds
 import ./account { joined, signed_in }
 import ./dealing
 import ./drawing
+import ./games
 import ./guessing
 import ./hosting { Setup }
 import ./lobby
@@ -73,8 +74,7 @@ fn set_up_users(name: Str) -> Customer {
   ((clerk, _), (leaver, leaver_id)) =
     (invited("clerk-{name}", :staff), invited("left-{name}", :staff))
   friends = [joined("friend-{name}"), joined("pal-{name}")]
-  _ = gather(name, user, friends)
-  play_a_round(gather(name, user, friends), user, friends)
+  set_up_games(name, user, friends)
   Customer {
     people: [user] + friends,
     staff: [copy admin, copy clerk],  // They may see every user's data.
@@ -82,6 +82,19 @@ fn set_up_users(name: Str) -> Customer {
     refused: [(signed_out, "/_calls/account/my_name"), (clerk, only_for_admins)],
     leavers: [(leaver, admin.new_call(Server.people.set_disabled(leaver_id, true)))],
   }
+}
+
+// The test can't make most of these calls up, since each works in only one phase. This leaves one
+// game in its lobby, one in play and one finished.
+fn set_up_games(name: Str, host: TestClient, friends: [TestClient]) {
+  waiting = gather(name, host, friends)
+  board = host.send(Server.games.board(waiting)) else panic("they host it")
+  host.send(Server.lobby.remove(waiting, board.players[2].id))
+
+  ended = gather(name, host, friends)
+  play_a_round(ended, host, friends)
+  host.send(Server.rounds.finish(ended, 2))
+  play_a_round(gather(name, host, friends), host, friends)
 }
 
 // Returns the code of a game in which only the host will draw.
@@ -102,7 +115,6 @@ fn gather(name: Str, host: TestClient, friends: [TestClient]) -> Text {
   code
 }
 
-// The test can't make these calls up, since each works in only one phase.
 fn play_a_round(code: Str, host: TestClient, friends: [TestClient]) {
   host.send(Server.dealing.deal(code))
   host.send(Server.drawing.save(code, 1, corner(), true))
@@ -110,5 +122,4 @@ fn play_a_round(code: Str, host: TestClient, friends: [TestClient]) {
   host.send(Server.rounds.end_round(code, 1, 3))
   friends[0].send(Server.guessing.guess(code, 2, 1, "owl"))
   friends[1].send(Server.guessing.peek(code, 1))
-  host.send(Server.rounds.finish(code, 2))
 }

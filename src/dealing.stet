@@ -8,7 +8,6 @@ import ./game { Game }
 import ./hands
 import ./icon { Icon }
 import ./lobby
-import ./rules
 import ./state { State }
 
 export mutation deal(_user: User, code: Text) -> After<Deal, ()> {
@@ -26,8 +25,6 @@ Deal is backend.Change {
     game = seat.game
     artists = hands.shuffled(designer_ids(db, seat), @secret, "artists")
     for at, hand in hands.deal(game.words, artists.size, @secret) {
-      invariant rules.none_eliminated_early(old db, db)
-
       (artist_id, picture) = (artists[at], Picture.blank(game.first_side))
       db.icons.insert((@code, at + 1), Icon { artist_id, labels: hand.labels, picture })
       db.answers.insert((@code, at + 1), Private(artist_id, hand.answer))

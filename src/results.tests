@@ -78,6 +78,27 @@ test "between rounds, everyone sees what became of each icon" with test_tabs {
   })
 }
 
+test "in later rounds, it's the latest size whose guesses are shown" with test_tabs {
+  play(() => {
+    party = drawn()
+    (hal, ann, bo, cy) = (party.hal, party.ann, party.bo, party.cy)
+    (_, bos_decoy) = party.labels_of(bo)
+    party.judge(ann, right: [cy])
+    party.judge(bo, right: [cy])
+    party.end_round()
+    party.open_guessing()
+    party.judge(ann, right: [cy, hal])
+    party.judge(bo, wrong: [cy, hal])
+    party.end_round()
+    expect party.open(ann).texts(css(".easel .tally")) == ["2 of 2 right"]
+
+    party.open_guessing()
+    tab = party.open(cy)
+    expect tab.texts(css(".fates .fate")) == ["Out at 10 × 10"]
+    expect tab.texts(css(".fates .tally")) == ["0 of 2 right 2 said {bos_decoy}"]
+  })
+}
+
 test "a whole game ends with its winner, its table of mistakes and its scores" with test_tabs {
   play(() => {
     party = drawn()

@@ -2,12 +2,70 @@
 // change that `user_id` made.
 import server/private_rows
 import ../share/picture { Allowance, next_side }
+import ./game { Game }
 import ./icon { Icon }
 import ./state { IconKey, State }
 
 pub fn only_host_changes_game(before: State, after: State, user_id: Str) -> Bool {
   after.games.all_old_rows(before.games, game => game.host_id == user_id)
     and after.games.all_new_values(before.games, game => game.host_id, id => id == user_id)
+}
+
+// Its players are part of the setup, since an icon would lose a judge if one of them left.
+pub fn setup_is_fixed(before: State, after: State) -> Bool {
+  same_settings = after.games.all_changes(before.games, (_, old_game, new_game) => {
+    (some(previous), some(game)) = (old_game, new_game) else return true
+    if previous.phase is :lobby { return true }
+    game.title == previous.title
+      and game.words == previous.words
+      and game.first_side == previous.first_side
+      and game.guesses_needed == previous.guesses_needed
+      and game.shares_labels == previous.shares_labels
+  })
+
+  same_players = after.players.all_changes(before.players, ((code, _), old_player, new_player) => {
+    game = after.games.get(code) else return new_player is none
+    is_late_guesser = old_player is none and new_player?.is_designer == false
+    game.phase is :lobby or is_late_guesser
+  })
+
+  same_settings and same_players
+}
+
+pub fn phases_are_in_order(before: State, after: State) -> Bool {
+  after.games.all_changes(before.games, (_, old_game, new_game) => {
+    game = new_game else return true
+    previous = old_game else return game.phase is :lobby and game.round == 1
+    is_step_in_round(previous, game) or is_next_round(previous, game)
+  })
+}
+
+fn is_step_in_round(previous: Game, game: Game) -> Bool {
+  if game.round != previous.round or game.retouch_limit != previous.retouch_limit { return false }
+  match (previous.phase, game.phase) {
+    (:lobby, :drawing) => true
+    (:drawing | :retouching, :guessing) => true
+    (:guessing | :retouching, :finished) => true
+    (from, to) => from == to
+  }
+}
+
+fn is_next_round(previous: Game, game: Game) -> Bool {
+  previous.phase is :guessing
+    and previous.round.checked_add(1) == game.round
+    and game.phase is :retouching | :guessing | :finished
+}
+
+// Otherwise a later game that drew the same code would inherit players, icons or guesses.
+pub fn deletions_are_whole(before: State, after: State) -> Bool {
+  after.games.all_changes(before.games, (code, _, game) => {
+    if game is not none { return true }
+    after.players.keys_in(:under(code)).is_empty()
+      and after.icons.keys_in(:under(code)).is_empty()
+      and after.answers.keys_in(:under(code)).is_empty()
+      and after.guesses.keys_in(:under(code)).is_empty()
+      and after.peeks.keys_in(:under(code)).is_empty()
+  })
 }
 
 pub fn players_join_by_choice(before: State, after: State, user_id: Str) -> Bool {

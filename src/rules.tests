@@ -19,6 +19,7 @@ fn sample(phase: Phase) -> State {
   db
 }
 
+fn change_game(edit db: State, change: fn(edit Game)) { _ = db.games.update("G", change) }
 fn change_icon(edit db: State, change: fn(edit Icon)) { _ = db.icons.update(("G", 1), change) }
 
 fn add_guess(edit db: State, judge_id: Str, label: Word = "key", side: Int = 12) {
@@ -70,6 +71,84 @@ test "people join by choice, and only the host removes them" {
   expect broken_by(db, "hal", it => it.players.put(("G", "cy"), designer)) == rule
   expect broken_by(db, each("hal", "bo"), it => it.players.remove(("G", "bo"))) == ""
   expect broken_by(db, "ann", it => it.players.remove(("G", "bo"))) == rule
+}
+
+type Setting = title | words | first_side | guesses_needed | shares_labels
+
+fn alter(edit db: State, setting: Setting) {
+  change_game(edit db, game => match setting {
+    :title => game.title = "Monday"
+    :words => game.words.push("bell")
+    :first_side => game.first_side = 16
+    :guesses_needed => game.guesses_needed = 1
+    :shares_labels => game.shares_labels = true
+  })
+}
+
+test "a game's setup is fixed once the words are dealt" {
+  phase = each(Phase.all)
+  db = sample(phase)
+  verdict = if phase is :lobby { "" } else { "a game's setup is fixed once the words are dealt" }
+  for setting in Setting.all {
+    expect broken_by(db, "hal", it => alter(edit it, setting)) == verdict
+  }
+
+  guesser = Player { ..designer, is_designer: false }
+  expect broken_by(db, "bo", it => it.players.remove(("G", "bo"))) == verdict
+  expect broken_by(db, "bo", it => it.players.put(("G", "bo"), guesser)) == verdict
+  expect broken_by(db, "cy", it => it.players.put(("G", "cy"), designer)) == verdict
+  expect broken_by(db, "cy", it => it.players.put(("G", "cy"), guesser)) == ""
+}
+
+// Every move that a game may make from its first round, with the round that it's then in.
+const fair_moves: List<(Phase, Phase, Int)> = [
+  (:lobby, :drawing, 1),
+  (:drawing, :guessing, 1),
+  (:retouching, :guessing, 1),
+  (:retouching, :finished, 1),
+  (:guessing, :finished, 1),
+  (:guessing, :retouching, 2),
+  (:guessing, :guessing, 2),
+  (:guessing, :finished, 2),
+]
+
+test "a game goes through its phases in order" {
+  rule = "a game goes through its phases in order"
+  from = each(Phase.lobby, :drawing, :guessing, :retouching)
+  (to, round) = (each(Phase.all), each(0..=3))
+  is_fair = fair_moves.has((from, to, round)) or (to == from and round == 1)
+  moved = Game { ..game_of("hal", to), round }
+  expect broken_by(sample(from), "hal", it => it.games.put("G", moved))
+    == if is_fair { "" } else { rule }
+  expect broken_by(State {}, "hal", it => it.games.put("G", moved))
+    == if to is :lobby and round == 1 { "" } else { rule }
+}
+
+test "a round keeps the retouch limit that it began with" {
+  raised = Game { ..game_of("hal", :retouching), retouch_limit: 20 }
+  expect broken_by(sample(:retouching), "hal", it => it.games.put("G", raised))
+    == "a game goes through its phases in order"
+}
+
+type Rows = players | icons | answers | guesses | peeks
+
+fn delete_game(edit db: State, forgetting: Rows? = none) {
+  db.games.remove("G")
+  if forgetting != :players { db.players.clear() }
+  if forgetting != :icons { db.icons.clear() }
+  if forgetting != :answers { db.answers.clear() }
+  if forgetting != :guesses { db.guesses.clear() }
+  if forgetting != :peeks { db.peeks.clear() }
+}
+
+test "a deleted game leaves nothing behind" {
+  var db = judged(["owl"])
+  db.peeks.insert(("G", 1, "hal"), Moment.epoch())
+  expect broken_by(db, "hal", it => delete_game(edit it)) == ""
+  for rows in Rows.all {
+    expect broken_by(db, "hal", it => delete_game(edit it, forgetting: rows))
+      == "a deleted game leaves nothing behind"
+  }
 }
 
 test "an icon keeps its artist, its word and its labels" {

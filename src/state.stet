@@ -130,5 +130,23 @@ pub State is saved_state.Stored {
       rules.retouching_is_limited(before, after),
     )
     proved require kept_allowances
+
+    kept_setup = tx.keeps_rule(
+      "a game's setup is fixed once the words are dealt",
+      rules.setup_is_fixed(before, after),
+    )
+    proved require kept_setup
+
+    kept_order = tx.keeps_rule(
+      "a game goes through its phases in order",
+      rules.phases_are_in_order(before, after),
+    )
+    proved require kept_order
+
+    kept_deletions = tx.keeps_rule(
+      "a deleted game leaves nothing behind",
+      rules.deletions_are_whole(before, after),
+    )
+    proved require kept_deletions
   }
 }

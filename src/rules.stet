@@ -129,6 +129,29 @@ pub fn guesses_are_genuine(before: State, after: State, user_id: Str) -> Bool {
   })
 }
 
+// `phases_are_in_order` and `only_host_changes_game` say when a round may end, and who ends it.
+pub fn fates_wait_for_round_end(before: State, after: State) -> Bool {
+  after.icons.all_changes(before.icons, ((code, _), old_icon, new_icon) => {
+    (some(previous), some(icon)) = (old_icon, new_icon) else return true
+    is_decided = icon.status != previous.status and icon.status is not :undrawn
+    if not is_decided and icon.picture.side == previous.picture.side { return true }
+    (some(old_game), some(game)) = (before.games.get(code), after.games.get(code)) else return false
+    previous.status is :in_play and game.round != old_game.round
+  })
+}
+
+// Leaving an icon out takes no guesses, so it would otherwise be a way round the rule below.
+pub fn only_blanks_are_left_out(before: State, after: State) -> Bool {
+  after.icons.all_changes(before.icons, ((code, _), old_icon, new_icon) => {
+    icon = new_icon else return true
+    if icon.status is not :undrawn or old_icon?.status == :undrawn { return true }
+    old_icon?.picture == icon.picture
+      and not icon.picture.squares.has(true)
+      and before.games.get(code)?.phase == :drawing
+      and after.games.get(code)?.phase == :guessing
+  })
+}
+
 pub fn eliminations_have_enough_guesses(before: State, after: State) -> Bool {
   after.icons.all_changes(before.icons, ((code, number), old_icon, new_icon) => {
     icon = new_icon else return true
@@ -173,6 +196,28 @@ fn were_most_right(db: State, key: IconKey, side: Int) -> Bool {
   }
 
   lead > 0
+}
+
+pub fn champions_are_smallest(before: State, after: State) -> Bool {
+  after.icons.all_changes(before.icons, (_, old_icon, new_icon) => {
+    icon = new_icon else return true
+    icon.status is not :champion or old_icon?.status == :champion or icon.picture.side == 8
+  })
+}
+
+// An icon can only be drawn on in the round when it came to its size, so that's part of its
+// history.
+pub fn judged_pictures_are_kept(before: State, after: State) -> Bool {
+  after.icons.all_changes(before.icons, ((code, _), old_icon, new_icon) => {
+    (some(previous), some(icon)) = (old_icon, new_icon) else return true
+    if icon.status is not :in_play and icon.picture != previous.picture { return false }
+    if icon.picture.side == previous.picture.side {
+      return icon.larger == previous.larger and icon.sized_in_round == previous.sized_in_round
+    }
+
+    icon.larger == previous.larger + [previous.picture]
+      and icon.sized_in_round == after.games.get(code)?.round
+  })
 }
 
 pub fn only_artist_draws(before: State, after: State, user_id: Str) -> Bool {

@@ -5,7 +5,7 @@ import server/saved_state
 import ../share/picture { Picture }
 import ../share/words { Word }
 import ./game { Game, Phase, Player }
-import ./icon { Guess, Icon }
+import ./icon { Guess, Icon, Status }
 import ./roles { Role }
 
 // Hal hosts the game "G", and Ann and Bo play too. Icon 1 is Ann's, and is an owl.
@@ -189,12 +189,22 @@ fn judged(labels: [Word]) -> State {
   db
 }
 
+fn set_status(edit db: State, status: Status) {
+  change_icon(edit db, icon => { icon.status = status })
+}
+
+fn end_round(edit db: State) {
+  change_game(edit db, game => { game.round += 1 })
+}
+
 fn eliminate(edit db: State) {
-  change_icon(edit db, icon => { icon.status = :eliminated })
+  end_round(edit db)
+  set_status(edit db, :eliminated)
 }
 
 fn crown(edit db: State) {
-  change_icon(edit db, icon => { icon.status = :champion })
+  end_round(edit db)
+  set_status(edit db, :champion)
 }
 
 fn shrink(edit db: State) {
@@ -226,6 +236,54 @@ fn flip(edit db: State, squares: [Int]) {
   })
 }
 
+test "an icon's fate changes only when the host ends a round" {
+  (rule, user_id) = ("an icon's fate changes only when the host ends a round", each("hal", "ann"))
+  expect broken_by(judged(["key", "key"]), user_id, it => set_status(edit it, :eliminated)) == rule
+  expect broken_by(judged(["owl"]), user_id, it => set_status(edit it, :champion)) == rule
+  expect rule == broken_by(judged(["owl"]), user_id, it => {
+    change_icon(edit it, icon => { icon = icon.advanced(game_of("hal", :guessing)) })
+  })
+}
+
+fn leave_out(edit db: State) {
+  change_game(edit db, game => { game.phase = :guessing })
+  set_status(edit db, :undrawn)
+}
+
+test "only a blank grid is left out, as the first guessing opens" {
+  rule = "only a blank grid is left out, as the first guessing opens"
+  var db = sample(:drawing)
+  expect broken_by(db, "hal", leave_out) == ""
+  expect broken_by(db, "hal", it => set_status(edit it, :undrawn)) == rule
+  expect broken_by(sample(each(:guessing, :retouching)), "hal", leave_out) == rule
+  flip(edit db, [143])
+  expect broken_by(db, "hal", leave_out) == rule
+}
+
+test "an icon wins only at 8 by 8" {
+  side = each(20, 16, 12, 10, 8)
+  var db = sample(:guessing)
+  change_icon(edit db, icon => { icon.picture = Picture.blank(side) })
+  add_guess(edit db, "bo", "owl", side)
+  expect broken_by(db, "hal", crown) == if side == 8 { "" } else { "an icon wins only at 8 by 8" }
+}
+
+test "the pictures that are kept are the ones that were judged" {
+  rule = "the pictures that are kept are the ones that were judged"
+  var db = judged(["owl"])
+  expect rule == broken_by(db, "hal", it => {
+    shrink(edit it)
+    change_icon(edit it, icon => { icon.larger[0].squares[0] = true })
+  })
+
+  shrink(edit db)
+  expect broken_by(db, "ann", it => change_icon(edit it, icon => icon.larger.clear())) == rule
+  expect broken_by(db, "ann", it => change_icon(edit it, icon => { icon.sized_in_round = 3 }))
+    == rule
+  set_status(edit db, :eliminated)
+  expect broken_by(db, "ann", it => flip(edit it, [0])) == rule
+}
+
 test "only its artist changes an icon, and only before it's judged" {
   rule = "only its artist changes an icon, and only before it's judged"
   expect broken_by(sample(:drawing), "ann", it => flip(edit it, [0])) == ""
@@ -252,7 +310,7 @@ test "retouching never changes more squares than the round allows" {
 test "a finished game stays finished, and an icon that's out stays out" {
   rule = "a finished game stays finished, and an icon that's out stays out"
   var db = sample(:finished)
-  eliminate(edit db)
+  set_status(edit db, :eliminated)
   expect broken_by(db, "hal", it => it.games.put("G", game_of("hal", :guessing))) == rule
   expect broken_by(db, "hal", it => change_icon(edit it, icon => { icon.status = :in_play }))
     == rule

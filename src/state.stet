@@ -148,5 +148,29 @@ pub State is saved_state.Stored {
       rules.deletions_are_whole(before, after),
     )
     proved require kept_deletions
+
+    kept_timing = tx.keeps_rule(
+      "an icon's fate changes only when the host ends a round",
+      rules.fates_wait_for_round_end(before, after),
+    )
+    proved require kept_timing
+
+    kept_blanks = tx.keeps_rule(
+      "only a blank grid is left out, as the first guessing opens",
+      rules.only_blanks_are_left_out(before, after),
+    )
+    proved require kept_blanks
+
+    kept_champions = tx.keeps_rule(
+      "an icon wins only at 8 by 8",
+      rules.champions_are_smallest(before, after),
+    )
+    proved require kept_champions
+
+    kept_history = tx.keeps_rule(
+      "the pictures that are kept are the ones that were judged",
+      rules.judged_pictures_are_kept(before, after),
+    )
+    proved require kept_history
   }
 }

@@ -6,6 +6,7 @@ import server/private_rows
 import ../share/words { Word }
 import ./game { Game, Player }
 import ./icon { Guess, Icon }
+import ./rules
 import ./state { IconKey, State }
 
 // ## Games and players
@@ -177,6 +178,8 @@ pub fn settled_picks(db: State, viewer: Seat, number: Int, side: Int) -> List<(T
 // How many of the guesses at one size of an icon were right. Showing that would tell a guesser if
 // theirs was, so this takes a Tx, which no query has.
 pub fn right_count(db: State, _tx: Tx, key: IconKey, side: Int) -> Int {
+  claim result == rules.right_guesses(db.answers, db.guesses, key, side)
+
   stored = db.answers.get(key) else return 0
   word = stored.read(private_rows.read_as(stored.owner))
   picks(db, key, side).count(((_, label)) => label == word)

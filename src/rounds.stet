@@ -2,11 +2,11 @@
 // that's out of date can't skip one.
 import calls
 import server/backend { Tx, User }
-import ./access
+import ./access { Seat }
 import ./game { Game, GuessCount, Phase, RetouchLimit }
 import ./icon { Icon }
 import ./rules
-import ./state { State }
+import ./state { IconKey, State }
 
 const moved_on = "The game has already moved on."
 
@@ -53,11 +53,31 @@ export mutation end_round(
   if seat.game.round != round or seat.game.phase is not :guessing { fail calls.invalid(moved_on) }
 
   next = Game { ..seat.game, round: round + 1, retouch_limit }
-  judged = copy db.icons
-  for key in judged.keys_in(:under(code)) {
-    invariant rules.none_eliminated_early(old db, db)
+  decide_icons(edit db, tx, seat, next)
+  db.games.put(code, Game { ..next, phase: first_phase(access.icons(db, seat), next.round) })
+}
 
-    icon = judged.get(key) else continue
+fn decide_icons(edit db: State, tx: Tx, seat: Seat, next: Game) {
+  claim every key: IconKey {
+    if key.0 == seat.code {
+      is_decided(old db, db, key, next)
+    } else {
+      identical(db.icons.row(key), old db.icons.row(key))
+    }
+  }
+
+  keys = db.icons.keys_in(:under(seat.code))
+  for done, key in keys {
+    invariant every other: IconKey {
+      if keys[..done].has(other) {
+        is_decided(old db, db, other, next)
+      } else {
+        identical(db.icons.row(other), old db.icons.row(other))
+      }
+    }
+
+    prove not keys[..done].has(key) and key.0 == seat.code
+    icon = db.icons.get(key) else continue
     if icon.status is not :in_play { continue }
     side = icon.picture.side
     right = access.right_count(db, tx, key, side)
@@ -67,8 +87,21 @@ export mutation end_round(
       :undecided => {}
     }
   }
+}
 
-  db.games.put(code, Game { ..next, phase: first_phase(access.icons(db, seat), next.round) })
+spec fn is_decided(before: State, after: State, key: IconKey, next: Game) -> Bool {
+  previous = before.icons.row(key) else return after.icons.row(key) is none
+  icon = after.icons.row(key) else return false
+  side = Int(previous.picture.side)
+  if previous.status is not :in_play {
+    identical(icon, previous)
+  } else if rules.is_recognized(before.answers, before.guesses, key, side) {
+    icon.status is :champion or (icon.status is :in_play and icon.picture.side < side)
+  } else if before.guesses.count_in(:under((key.0, key.1, side))) >= next.guesses_needed {
+    identical(icon, Icon { ..previous, status: :eliminated })
+  } else {
+    identical(icon, previous)
+  }
 }
 
 // Ends the game early, and leaves each icon as it is.

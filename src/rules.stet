@@ -4,7 +4,7 @@ import server/private_rows
 import ../share/picture { Allowance, next_side }
 import ./game { Game }
 import ./icon { Icon }
-import ./state { IconKey, State }
+import ./state { Answers, Guesses, IconKey, State }
 
 pub fn only_host_changes_game(before: State, after: State, user_id: Str) -> Bool {
   after.games.all_old_rows(before.games, game => game.host_id == user_id)
@@ -186,16 +186,45 @@ pub fn majority_decides(before: State, after: State) -> Bool {
   })
 }
 
-// This counts for itself, so that it would catch a slip in how rounds.stet gets its count.
-fn were_most_right(db: State, key: IconKey, side: Int) -> Bool {
-  answer = db.answers.get(key) else return false
-  word = answer.read(private_rows.read_as(answer.owner))
-  var lead = 0
-  for guess in db.guesses.all().under((key.0, key.1, side)).values() {
-    lead += if guess.read(private_rows.read_as(guess.owner))?.label == word { 1 } else { -1 }
-  }
+// The rule above stops a wrong verdict, and this one stops a round from ending without a right one.
+pub fn no_verdict_is_skipped(before: State, after: State) -> Bool {
+  after.games.all_changes(before.games, (code, old_game, new_game) => {
+    (some(previous), some(game)) = (old_game, new_game) else return true
+    if game.round == previous.round { return true }
+    keys = before.icons.keys_in(:under(code))
+    keys.all(key => has_its_verdict(before, after, key, previous.guesses_needed))
+  })
+}
 
-  lead > 0
+fn has_its_verdict(before: State, after: State, key: IconKey, needed: Int) -> Bool {
+  (some(previous), some(icon)) = (before.icons.get(key), after.icons.get(key)) else return false
+  if previous.status is not :in_play { return true }
+  side = previous.picture.side
+  if were_most_right(before, key, side) {
+    icon.status is :champion or (icon.status is :in_play and icon.picture.side < side)
+  } else {
+    icon.status is :eliminated or before.guesses.count_under((key.0, key.1, Int(side))) < needed
+  }
+}
+
+fn were_most_right(db: State, key: IconKey, side: Int) -> Bool {
+  claim result == is_recognized(db.answers, db.guesses, key, side)
+
+  2 * right_guesses(db.answers, db.guesses, key, side)
+    > db.guesses.count_under((key.0, key.1, side))
+}
+
+pub spec fn is_recognized(answers: Answers, guesses: Guesses, key: IconKey, side: Int) -> Bool {
+  opaque
+  2 * right_guesses(answers, guesses, key, side) > guesses.count_in(:under((key.0, key.1, side)))
+}
+
+// This counts for itself, so that it would catch a slip in how rounds.stet gets its count.
+pub fn right_guesses(answers: Answers, guesses: Guesses, key: IconKey, side: Int) -> Int {
+  answer = answers.get(key) else return 0
+  word = answer.read(private_rows.read_as(answer.owner))
+  stored = guesses.all().under((key.0, key.1, side)).values()
+  stored.count(guess => guess.read(private_rows.read_as(guess.owner))?.label == word)
 }
 
 pub fn champions_are_smallest(before: State, after: State) -> Bool {

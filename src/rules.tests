@@ -230,6 +230,17 @@ test "most of its guessers decide an icon's fate" {
   expect broken_by(judged([]), "hal", crown) == rule
 }
 
+test "ending a round decides every icon that its guesses decide" {
+  rule = "ending a round decides every icon that its guesses decide"
+  expect broken_by(judged(["owl"]), "hal", end_round) == rule
+  expect broken_by(judged(["owl", "key"]), "hal", end_round) == rule
+  expect broken_by(judged(["key"]), "hal", end_round) == ""
+
+  // Ending the game early doesn't end its round.
+  ended = game_of("hal", :finished)
+  expect broken_by(judged(["key", "key"]), "hal", it => it.games.put("G", ended)) == ""
+}
+
 fn flip(edit db: State, squares: [Int]) {
   change_icon(edit db, icon => {
     for at in squares { icon.picture.squares[at] = not icon.picture.squares[at] }

@@ -114,10 +114,11 @@ pub State is saved_state.Stored {
     )
     proved require kept_eliminations
 
-    tx.guard_rule(
+    kept_majority = tx.keeps_rule(
       "most of its guessers decide an icon's fate",
       rules.majority_decides(before, after),
     )
+    proved require kept_majority
 
     kept_pictures = tx.keeps_rule(
       "only its artist changes an icon, and only before it's judged",
@@ -161,10 +162,8 @@ pub State is saved_state.Stored {
     )
     proved require kept_blanks
 
-    kept_champions = tx.keeps_rule(
-      "an icon wins only at 8 by 8",
-      rules.champions_are_smallest(before, after),
-    )
+    kept_champions =
+      tx.keeps_rule("an icon wins only at 8 by 8", rules.champions_are_smallest(before, after))
     proved require kept_champions
 
     kept_history = tx.keeps_rule(
@@ -172,5 +171,11 @@ pub State is saved_state.Stored {
       rules.judged_pictures_are_kept(before, after),
     )
     proved require kept_history
+
+    kept_verdicts = tx.keeps_rule(
+      "ending a round decides every icon that its guesses decide",
+      rules.no_verdict_is_skipped(before, after),
+    )
+    proved require kept_verdicts
   }
 }

@@ -154,7 +154,7 @@ pub fn guess_refusal(db: State, viewer: Seat, number: Int, icon: Icon) -> Text? 
 
 pub fn own_guess(db: State, viewer: Seat, number: Int, side: Int) -> Guess? {
   stored = try db.guesses.get((viewer.code, number, side, viewer.user_id))
-  copy try stored.read(private_rows.read_as(viewer.user_id))
+  copy stored.read(private_rows.read_as(viewer.user_id)) else panic("a guess's key names its owner")
 }
 
 // Every player may know who has guessed, though not what.

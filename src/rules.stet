@@ -1,6 +1,6 @@
 // The tests behind `State.rules`, which names each one. They compare the State before and after a
 // change that `user_id` made.
-import server/private_rows
+import server/private_rows { Private }
 import ../share/picture { Allowance, next_side }
 import ./game { Game }
 import ./icon { Icon }
@@ -123,9 +123,33 @@ pub fn guesses_are_genuine(before: State, after: State, user_id: Str) -> Bool {
     icon = after.icons.get((code, number)) else return false
     is_open = after.games.get(code)?.phase == :guessing and icon.status is :in_play
     judge_id == user_id
+      and guess?.owner == user_id
       and after.players.has((code, judge_id))
       and is_open
       and icon.picture.side == side
+  })
+}
+
+pub fn guesses_stand(before: State, after: State) -> Bool {
+  after.guesses.all_changes(before.guesses, ((code, number, _, _), old_guess, new_guess) => {
+    stored = new_guess else return true
+    (some(game), some(icon)) =
+      (after.games.get(code), after.icons.get((code, number))) else return false
+    if old_guess is some(earlier) and inside(earlier)?.round != game.round { return false }
+    inside(stored) is some(guess) and guess.round == game.round and icon.labels.has(guess.label)
+  })
+}
+
+pub fn peeks_are_harmless(before: State, after: State, user_id: Str) -> Bool {
+  after.peeks.all_changes(before.peeks, ((code, number, player_id), _, peek) => {
+    if peek is none { return true }
+    (some(game), some(icon)) =
+      (after.games.get(code), after.icons.get((code, number))) else return false
+    is_own = player_id == user_id and after.players.has((code, player_id))
+    is_open = game.phase is :guessing and icon.status is :in_play
+    who_know = 1 + after.peeks.count_under((code, number))  // The artist is one of them.
+    has_judges = after.players.count_under(code) - who_know >= game.guesses_needed
+    is_own and is_open and has_judges and not game.shares_labels
   })
 }
 
@@ -222,9 +246,8 @@ pub spec fn is_recognized(answers: Answers, guesses: Guesses, key: IconKey, side
 // This counts for itself, so that it would catch a slip in how rounds.stet gets its count.
 pub fn right_guesses(answers: Answers, guesses: Guesses, key: IconKey, side: Int) -> Int {
   answer = answers.get(key) else return 0
-  word = answer.read(private_rows.read_as(answer.owner))
   stored = guesses.all().under((key.0, key.1, side)).values()
-  stored.count(guess => guess.read(private_rows.read_as(guess.owner))?.label == word)
+  stored.count(guess => inside(guess)?.label == inside(answer))
 }
 
 pub fn champions_are_smallest(before: State, after: State) -> Bool {
@@ -283,4 +306,10 @@ fn is_fair_shrink(previous: Icon, icon: Icon, limit: Int) -> Bool {
   side = next_side(previous.picture.side) else return false
   icon.picture == previous.picture.shrunk_to(side)
     and icon.allowance == Allowance { original: icon.picture, changes: limit }
+}
+
+fn inside<T>(stored: Private<T>) -> read T? {
+  from stored
+
+  stored.read(private_rows.read_as(stored.owner))
 }

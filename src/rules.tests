@@ -8,11 +8,11 @@ import ./game { Game, Phase, Player }
 import ./icon { Guess, Icon, Status }
 import ./roles { Role }
 
-// Hal hosts the game "G", and Ann and Bo play too. Icon 1 is Ann's, and is an owl.
+// Hal hosts the game "G", and Ann, Bo and Di play too. Icon 1 is Ann's, and is an owl.
 fn sample(phase: Phase) -> State {
   var db = State {}
   db.games.insert("G", game_of("hal", phase))
-  for id in ["hal", "ann", "bo"] { db.players.insert(("G", id), designer) }
+  for id in ["hal", "ann", "bo", "di"] { db.players.insert(("G", id), designer) }
   labels = game_of("hal", phase).words
   db.icons.insert(("G", 1), Icon { artist_id: "ann", labels, picture: Picture.blank(12) })
   db.answers.insert(("G", 1), Private("ann", Word("owl")))
@@ -22,8 +22,8 @@ fn sample(phase: Phase) -> State {
 fn change_game(edit db: State, change: fn(edit Game)) { _ = db.games.update("G", change) }
 fn change_icon(edit db: State, change: fn(edit Icon)) { _ = db.icons.update(("G", 1), change) }
 
-fn add_guess(edit db: State, judge_id: Str, label: Word = "key", side: Int = 12) {
-  db.guesses.put(("G", 1, side, judge_id), Private(judge_id, Guess { label, round: 1 }))
+fn add_guess(edit db: State, judge_id: Str, label: Word = "key", side: Int = 12, round: Int = 1) {
+  db.guesses.put(("G", 1, side, judge_id), Private(judge_id, Guess { label, round }))
 }
 
 const designer = Player { joined: Moment.epoch(), is_designer: true }
@@ -175,11 +175,43 @@ test "players make their own guesses, while the guessing is open" {
   expect broken_by(db, "hal", it => add_guess(edit it, "bo")) == rule
   expect broken_by(db, "mal", it => add_guess(edit it, "mal")) == rule
   expect broken_by(db, "bo", it => add_guess(edit it, "bo", side: 10)) == rule
+  as_hal = Private("hal", Guess { label: "key", round: 1 })
+  expect broken_by(db, "bo", it => it.guesses.put(("G", 1, 12, "bo"), as_hal)) == rule
   expect broken_by(sample(each(:drawing, :finished)), "bo", it => add_guess(edit it, "bo")) == rule
   add_guess(edit db, "bo")
   expect broken_by(db, "hal", it => it.guesses.remove(("G", 1, 12, "bo"))) == rule
   change_icon(edit db, icon => { icon.status = :eliminated })
   expect broken_by(db, "hal", it => add_guess(edit it, "hal")) == rule
+}
+
+test "a guess picks one of its icon's labels, and stands once its round is over" {
+  rule = "a guess picks one of its icon's labels, and stands once its round is over"
+  var db = sample(:guessing)
+  expect broken_by(db, "bo", it => add_guess(edit it, "bo", "dodo")) == rule
+  expect broken_by(db, "bo", it => add_guess(edit it, "bo", round: 2)) == rule
+  add_guess(edit db, "bo")
+  expect broken_by(db, "bo", it => add_guess(edit it, "bo", "owl")) == ""
+  end_round(edit db)
+  expect broken_by(db, "bo", it => add_guess(edit it, "bo", "owl", round: 2)) == rule
+  expect broken_by(db, "hal", it => add_guess(edit it, "hal", "owl", round: 2)) == ""
+}
+
+fn add_peek(edit db: State, player_id: Str) { db.peeks.put(("G", 1, player_id), Moment.epoch()) }
+
+test "a player peeks for themselves, and only where that spoils nothing" {
+  rule = "a player peeks for themselves, and only where that spoils nothing"
+  db = sample(:guessing)
+  expect broken_by(db, "bo", it => add_peek(edit it, "bo")) == ""
+  expect broken_by(db, "hal", it => add_peek(edit it, "bo")) == rule
+  expect broken_by(db, "mal", it => add_peek(edit it, "mal")) == rule
+
+  var short_of_judges = copy db, sharing_labels = copy db, out = copy db
+  add_peek(edit short_of_judges, "hal")
+  alter(edit sharing_labels, :shares_labels)
+  set_status(edit out, :eliminated)
+  for unfit in [short_of_judges, sharing_labels, out, sample(:drawing)] {
+    expect broken_by(unfit, "bo", it => add_peek(edit it, "bo")) == rule
+  }
 }
 
 // Ann's owl has had these guesses.

@@ -177,5 +177,17 @@ pub State is saved_state.Stored {
       rules.no_verdict_is_skipped(before, after),
     )
     proved require kept_verdicts
+
+    kept_picks = tx.keeps_rule(
+      "a guess picks one of its icon's labels, and stands once its round is over",
+      rules.guesses_stand(before, after),
+    )
+    proved require kept_picks
+
+    kept_peeks = tx.keeps_rule(
+      "a player peeks for themselves, and only where that spoils nothing",
+      rules.peeks_are_harmless(before, after, tx.user_id),
+    )
+    proved require kept_peeks
   }
 }

@@ -11,8 +11,12 @@ pub type Word = Text where 1 <= it.char_count() <= max_word_length
 // Splits at commas and line breaks. A word that's repeated, even in other capitals, counts once,
 // since two labels that read the same would make a right guess a matter of luck.
 pub fn split_words(text: Str) -> List<Text> {
+  claim result.all_distinct(word => word)
+
   var words = List<Text>(), seen = Set<Text>()
   for line in text.replace(",", "\n").lines() {
+    invariant every kept in words { seen.has(unicode.name_key(kept)) }
+
     word = unicode.trim(line).words().list().join(" ")
     key = unicode.name_key(word)
     if key.is_empty() or seen.has(key) { continue }

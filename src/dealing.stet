@@ -5,10 +5,10 @@ import server/private_rows { Private }
 import ../share/picture { Picture }
 import ./access { Seat }
 import ./game { Game }
-import ./hands
+import ./hands { Hand }
 import ./icon { Icon }
 import ./lobby
-import ./state { State }
+import ./state { IconKey, State }
 
 export mutation deal(_user: User, code: Text) -> After<Deal, ()> {
   After(Deal { code, secret: Random.bytes(32) })
@@ -24,7 +24,17 @@ Deal is backend.Change {
 
     game = seat.game
     artists = hands.shuffled(designer_ids(db, seat), @secret, "artists")
-    for at, hand in hands.deal(game.words, artists.size, @secret) {
+    dealt = hands.deal(game.words, artists.size, @secret)
+    for at, hand in dealt {
+      invariant every key: IconKey {
+        if key.0 == @code and 1 <= key.1 <= at {
+          holds_hand(db, key, dealt[key.1 - 1])
+        } else {
+          identical(db.icons.row(key), old db.icons.row(key))
+            and identical(db.answers.row(key), old db.answers.row(key))
+        }
+      }
+
       (artist_id, picture) = (artists[at], Picture.blank(game.first_side))
       db.icons.insert((@code, at + 1), Icon { artist_id, labels: hand.labels, picture })
       db.answers.insert((@code, at + 1), Private(artist_id, hand.answer))
@@ -33,6 +43,13 @@ Deal is backend.Change {
     shares_labels = hands.must_share_labels(game.words.size, artists.size)
     db.games.put(@code, Game { ..game, phase: :drawing, shares_labels })
   }
+}
+
+spec fn holds_hand(db: State, key: IconKey, hand: Hand) -> Bool {
+  db.icons.row(key) is some(icon)
+    and identical(icon.labels, hand.labels)
+    and db.answers.row(key) is some(stored)
+    and stored.read(private_rows.read_as(stored.owner)) == hand.answer
 }
 
 // Says why the words can't be dealt yet, if they can't.

@@ -12,6 +12,26 @@ pub fn must_share_labels(word_count: Size, icon_count: Size) -> Bool {
 // `secret` has to be random, and long enough that it can't be guessed.
 pub fn deal(words: [Word], count: Size, secret: [u8]) -> List<Hand> {
   require count <= words.size and labels_per_icon <= words.size
+  require every i in 0..words.size {
+    every j in 0..i { words[i] != words[j] }
+  }
+
+  claim result.size == count
+  claim every hand in result { hand.labels.has(hand.answer) }
+  claim every hand in result {
+    every label in hand.labels { words.has(label) }
+  }
+
+  claim every i in 0..count {
+    every j in 0..count { i == j or result[i].answer != result[j].answer }
+  }
+
+  // With four words for each icon, showing one's word rules out no label on another.
+  claim if words.size >= 4 * count {
+    every i in 0..count {
+      every j in 0..count { i == j or not result[j].labels.has(result[i].answer) }
+    }
+  }
 
   deck = shuffled(words, secret, "deck")
   List.filled_by(count, at => {
@@ -33,7 +53,11 @@ fn decoys(deck: [Word], count: Size, at: Int, secret: [u8]) -> List<Word> {
 
 // Sorts by a keyed hash, since players see part of the result, and the library's fast generator can
 // be predicted from its output. Each `purpose` gives an unrelated order.
-pub fn shuffled<T: Copy>(items: [T], secret: [u8], purpose: Str) -> List<T> {
+pub fn shuffled<T: Copy + Key>(items: [T], secret: [u8], purpose: Str) -> List<T> {
+  claim result.size == items.size
+  claim every item in result { items.has(item) }
+  claim if items.all_distinct(item => item) { result.all_distinct(item => item) }
+
   ranks = List.filled_by(items.size, at => (sha256.hmac(secret, "{purpose}/{at}").to_send(), at))
   ranks.sorted().map(((_, at)) => copy items[at])
 }

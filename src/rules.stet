@@ -74,6 +74,39 @@ pub fn players_join_by_choice(before: State, after: State, user_id: Str) -> Bool
   })
 }
 
+pub fn icons_come_from_deal(before: State, after: State) -> Bool {
+  after.icons.all_changes(before.icons, (key, old_icon, new_icon) => {
+    (none, some(icon)) = (old_icon, new_icon) else return true
+    game = after.games.get(key.0) else return false
+    is_deal(before, after, key.0)
+      and icon == Icon { artist_id: icon.artist_id, labels: icon.labels, picture: icon.picture }
+      and icon.picture.side == game.first_side
+      and after.answers.get(key)?.owner == icon.artist_id
+  })
+    and after.answers.all_changes(
+      before.answers,
+      ((code, _), _, answer) => answer is none or is_deal(before, after, code),
+    )
+}
+
+fn is_deal(before: State, after: State, code: Str) -> Bool {
+  before.games.get(code)?.phase == :lobby and after.games.get(code)?.phase == :drawing
+}
+
+// Peeks and early reveals go by `shares_labels`, so it has to be right. A game's icons are all
+// added by one change, so those are the ones to compare.
+pub fn words_fit_labels(before: State, after: State) -> Bool {
+  after.answers.all_changes(before.answers, (key, _, answer) => {
+    stored = answer else return true
+    (some(word), some(icon)) = (inside(stored), after.icons.get(key)) else return false
+    if not icon.labels.has(word) { return false }
+    if after.games.get(key.0)?.shares_labels == true { return true }
+    after.icons.all_changes(before.icons, (other_key, _, other) => {
+      other_key == key or other?.labels.has(word) != true
+    })
+  })
+}
+
 // An icon and its word are only removed along with their game.
 pub fn deal_is_fixed(before: State, after: State) -> Bool {
   same_answers = after.answers.all_changes(before.answers, ((code, _), old_answer, _) => {

@@ -151,6 +151,49 @@ test "a deleted game leaves nothing behind" {
   }
 }
 
+// Deals two icons that have only "sun" in common.
+fn deal(edit db: State, anns: Word = "owl") {
+  change_game(edit db, game => { game.phase = :drawing })
+  picture = Picture.blank(12)
+  db.icons.put(("G", 1), Icon { artist_id: "ann", labels: ["owl", "sun"], picture })
+  db.icons.put(("G", 2), Icon { artist_id: "bo", labels: ["key", "sun"], picture })
+  db.answers.put(("G", 1), Private("ann", anns))
+  db.answers.put(("G", 2), Private("bo", Word("key")))
+}
+
+fn without_icons(phase: Phase) -> State {
+  var db = State {}
+  db.games.insert("G", game_of("hal", phase))
+  db
+}
+
+fn broken_by_deal(slip: fn(edit State)) -> Text {
+  broken_by(without_icons(:lobby), "hal", it => {
+    deal(edit it)
+    slip(edit it)
+  })
+}
+
+test "icons and words come only from the deal" {
+  rule = "icons and words come only from the deal"
+  expect broken_by_deal(_ => {}) == ""
+  expect broken_by(without_icons(:drawing), "hal", it => deal(edit it)) == rule
+  expect broken_by_deal(it => it.answers.remove(("G", 1))) == rule
+  expect broken_by_deal(it => it.answers.put(("G", 1), Private("bo", Word("owl")))) == rule
+  expect broken_by_deal(it => alter(edit it, :first_side)) == rule
+  expect broken_by_deal(it => change_icon(edit it, icon => icon.larger.push(Picture.blank(16))))
+    == rule
+}
+
+test "a word is a label on its own icon, and on no other unless they share labels" {
+  rule = "a word is a label on its own icon, and on no other unless they share labels"
+  var db = without_icons(:lobby)
+  expect broken_by(db, "hal", it => deal(edit it, anns: "kite")) == rule
+  expect broken_by(db, "hal", it => deal(edit it, anns: "sun")) == rule
+  alter(edit db, :shares_labels)
+  expect broken_by(db, "hal", it => deal(edit it, anns: "sun")) == ""
+}
+
 test "an icon keeps its artist, its word and its labels" {
   (db, rule) = (sample(:drawing), "an icon keeps its artist, its word and its labels")
   expect broken_by(db, "bo", it => change_icon(edit it, icon => { icon.artist_id = "bo" })) == rule

@@ -189,5 +189,17 @@ pub State is saved_state.Stored {
       rules.peeks_are_harmless(before, after, tx.user_id),
     )
     proved require kept_peeks
+
+    kept_beginnings = tx.keeps_rule(
+      "icons and words come only from the deal",
+      rules.icons_come_from_deal(before, after),
+    )
+    proved require kept_beginnings
+
+    kept_labels = tx.keeps_rule(
+      "a word is a label on its own icon, and on no other unless they share labels",
+      rules.words_fit_labels(before, after),
+    )
+    proved require kept_labels
   }
 }

@@ -19,6 +19,12 @@ pub fn Seat.is_host(self) -> Bool { @game.host_id == @user_id }
 
 // Returns none if there's no such game, or if the user hasn't joined it.
 pub fn find_seat(db: State, user: User, code: Str) -> Seat? {
+  claim (result is not none)
+    == (db.games.row(code) is not none and db.players.row((code, user.id)) is not none)
+  claim if result is some(found) {
+    found.code == code and found.user_id == user.id and db.games.row(code) == found.game
+  }
+
   game = try db.games.get(code)
   if not db.players.has((code, user.id)) { return none }
   Seat { code, user_id: user.id, game }
@@ -81,12 +87,15 @@ pub fn own_icon(db: State, viewer: Seat) -> (Int, Icon)? {
 // An icon's word, if the viewer may be shown it.
 pub fn answer(db: State, viewer: Seat, number: Int) -> Word? {
   // Whoever is shown a word is someone whose guesses at that icon `State.rules` refuses for good.
-  claim if result is not none {
-    db.icons.row((viewer.code, number)) is some(shown)
-      and (shown.artist_id == viewer.user_id
-        or db.peeks.row((viewer.code, number, viewer.user_id)) is not none
-        or shown.status is not :in_play
-        or viewer.game.phase is :finished)
+  spec may_know = db.icons.row((viewer.code, number)) is some(shown)
+    and (shown.artist_id == viewer.user_id
+      or db.peeks.row((viewer.code, number, viewer.user_id)) is not none
+      or (shown.status is not :in_play and not viewer.game.shares_labels)
+      or viewer.game.phase is :finished)
+  claim if may_know and db.answers.row((viewer.code, number)) is some(saved) {
+    result == saved.read(private_rows.read_as(saved.owner))
+  } else {
+    result is none
   }
 
   icon = try db.icons.get((viewer.code, number))
@@ -169,6 +178,23 @@ pub fn guess_count(db: State, viewer: Seat, number: Int, side: Int) -> Int {
 // The guesses at a size that's over, as in `picks`. Only the artist gets them before the word is
 // revealed. They're for adding up, so don't send them to the page as they are.
 pub fn settled_picks(db: State, viewer: Seat, number: Int, side: Int) -> List<(Text, Word)>? {
+  // Nobody gets them while that size can still be guessed at. Until the game ends, a judge gets
+  // them only for an icon that's out, and whose word can't be a label on another.
+  claim (result is not none)
+    == (db.icons.row((viewer.code, number)) is some(judged)
+      and if viewer.game.phase is :finished {
+        true
+      } else if judged.artist_id == viewer.user_id {
+        judged.status is not :in_play or side > judged.picture.side
+      } else {
+        judged.status is not :in_play and not viewer.game.shares_labels
+      })
+
+  // The picks hint at the word, so they go only to someone who is shown it anyway.
+  claim if result is not none and db.answers.row((viewer.code, number)) is not none {
+    answer(db, viewer, number) is not none
+  }
+
   icon = try db.icons.get((viewer.code, number))
   is_settled = side > icon.picture.side or icon.status is not :in_play
   may_see = is_revealed(viewer.game, icon) or (is_settled and icon.artist_id == viewer.user_id)

@@ -14,7 +14,10 @@ import server/private_rows
 import server/saved_state
 import ./access
 import ./people
+import ./results
+import ./rounds
 import ./routes
+import ./scores
 import ./state { database }
 
 // Only these functions can look inside a saved answer or guess.
@@ -25,6 +28,12 @@ claim never uses private_rows.read_as except [
   access.right_count,
   state.State.rules,
 ]
+
+// Only the two functions that add up the picks get to see who made each one.
+claim never uses access.settled_picks except [results.stage, scores.right_guesses_by_player]
+
+// A count of right guesses is only for deciding fates, and no other mutation can pass it on.
+claim never uses access.right_count except [rounds.decide_icons]
 
 fn main() {
   system.private_file_modes()  // so that this machine's other users can't read what it saves

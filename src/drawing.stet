@@ -4,7 +4,7 @@ import server/backend { User }
 import ../share/picture { Allowance, Picture }
 import ./access { Seat }
 import ./icon { Icon }
-import ./state { State }
+import ./state { IconKey, State }
 
 // What an artist has in front of them while they draw or retouch.
 pub data Easel { word: Text, picture: Picture, allowance: Allowance?, is_ready: Bool }
@@ -31,6 +31,13 @@ export mutation save(
   picture: Picture,
   is_ready: Bool,
 ) {
+  // The rules would all hold if every save were refused, so this claims that a fair one is kept.
+  claim every number: Int {
+    if is_fair_save(old db, user.id, (code, number), round, picture, is_ready) {
+      succeeds and db.icons.row((code, number))?.picture == picture
+    }
+  }
+
   seat = access.seat(db, user, code)
   (number, icon) =
     access.own_icon(db, seat) else fail calls.forbidden("You weren't dealt a word in this game.")
@@ -44,6 +51,33 @@ export mutation save(
   }
 
   db.icons.put((code, number), Icon { ..icon, picture, is_ready })
+}
+
+spec fn is_fair_save(
+  db: State,
+  user_id: Str,
+  key: IconKey,
+  round: Int,
+  picture: Picture,
+  is_ready: Bool,
+) -> Bool {
+  (some(game), some(icon)) = (db.games.row(key.0), db.icons.row(key)) else return false
+  is_their_one_icon = every number: Int {
+    (db.icons.row((key.0, number))?.artist_id == user_id) == (number == key.1)
+  }
+
+  is_in_time = game.round == round and icon.sized_in_round == round and icon.status is :in_play
+  is_allowed = match (game.phase, icon.allowance) {
+    (:drawing, none) => picture.squares.has(true) or not is_ready
+    (:retouching, some(allowance)) => picture.changes_from(allowance.original) <= allowance.changes
+    else => false
+  }
+
+  db.players.row((key.0, user_id)) is not none
+    and is_their_one_icon
+    and is_in_time
+    and is_allowed
+    and picture.side == icon.picture.side
 }
 
 fn check_fits(picture: Picture, icon: Icon) {

@@ -6,7 +6,7 @@ import ../share/picture { Picture }
 import ../share/words { Word }
 import ./access { Seat }
 import ./icon { Guess, Icon }
-import ./state { State }
+import ./state { GuessKey, IconKey, State }
 
 // An icon as one player sees it while the guessing is open.
 pub data Card {
@@ -51,6 +51,16 @@ export mutation guess(
   number: Int,
   label: Word,
 ) {
+  // The rules would all hold if every guess were refused, so this claims that a fair one is kept.
+  claim if judgeable(old db, user.id, (code, number)) is some(judged)
+      and old db.games.row(code)?.round == round
+      and judged.labels.has(label) {
+    slot = (code, number, Int(judged.picture.side), user.id)
+    if old db.guesses.row(slot) is none or saved_guess(old db, slot)?.round == round {
+      succeeds and saved_guess(db, slot)?.label == label
+    }
+  }
+
   seat = access.seat(db, user, code)
   icon = access.icon(db, seat, number)
   if round != seat.game.round {
@@ -67,8 +77,33 @@ export mutation guess(
 // Shows the player an icon's word, and so ends their judging of it. A guess that they've already
 // made still counts.
 export mutation peek(user: User, now: Now, edit db: State, code: Text, number: Int) {
+  claim if judgeable(old db, user.id, (code, number)) is not none
+      and old db.games.row(code) is some(game)
+      and not game.shares_labels {
+    other_judges =
+      old db.players.count_in(:under(code)) - 2 - old db.peeks.count_in(:under((code, number)))
+    if other_judges >= game.guesses_needed {
+      succeeds and db.peeks.row((code, number, user.id)) is not none
+    }
+  }
+
   seat = access.seat(db, user, code)
   icon = access.icon(db, seat, number)
   if access.peek_refusal(db, seat, number, icon) is some(reason) { fail calls.forbidden(reason) }
   db.peeks.put((code, number, user.id), now)
+}
+
+// The icon, if the guessing at it is open and this user is one of its judges.
+spec fn judgeable(db: State, user_id: Str, key: IconKey) -> Icon? {
+  icon = try db.icons.row(key)
+  is_open = db.games.row(key.0)?.phase == :guessing and icon.status is :in_play
+  is_judge = db.players.row((key.0, user_id)) is not none
+    and icon.artist_id != user_id
+    and db.peeks.row((key.0, key.1, user_id)) is none
+  if is_open and is_judge { icon } else { none }
+}
+
+spec fn saved_guess(db: State, key: GuessKey) -> Guess? {
+  stored = try db.guesses.row(key)
+  stored.read(private_rows.read_as(key.3))
 }

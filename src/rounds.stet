@@ -49,6 +49,18 @@ export mutation end_round(
   round: Int,
   retouch_limit: RetouchLimit,
 ) {
+  claim succeeds
+    == (old db.games.row(code) is some(game)
+      and game.host_id == user.id
+      and old db.players.row((code, user.id)) is not none
+      and game.round == round
+      and game.phase is :guessing)
+  claim if succeeds {
+    db.games.row(code) is some(game)
+      and game.round == round + 1
+      and game.retouch_limit == retouch_limit
+  }
+
   seat = access.host_seat(db, user, code)
   if seat.game.round != round or seat.game.phase is not :guessing { fail calls.invalid(moved_on) }
 

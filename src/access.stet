@@ -3,11 +3,12 @@
 import calls
 import server/backend { Tx, User }
 import server/private_rows
+import ../share/picture { Picture }
 import ../share/words { Word }
 import ./game { Game, Player }
 import ./icon { Guess, Icon }
 import ./rules
-import ./state { IconKey, State }
+import ./state { Guesses, IconKey, State }
 
 // ## Games and players
 
@@ -175,30 +176,49 @@ pub fn guess_count(db: State, viewer: Seat, number: Int, side: Int) -> Int {
   db.guesses.count_under((viewer.code, number, side))
 }
 
-// The guesses at a size that's over, as in `picks`. Only the artist gets them before the word is
-// revealed. They're for adding up, so don't send them to the page as they are.
-pub fn settled_picks(db: State, viewer: Seat, number: Int, side: Int) -> List<(Text, Word)>? {
-  // Nobody gets them while that size can still be guessed at. Until the game ends, a judge gets
-  // them only for an icon that's out, and whose word can't be a label on another.
-  claim (result is not none)
-    == (db.icons.row((viewer.code, number)) is some(judged)
-      and if viewer.game.phase is :finished {
-        true
-      } else if judged.artist_id == viewer.user_id {
-        judged.status is not :in_play or side > judged.picture.side
-      } else {
-        judged.status is not :in_play and not viewer.game.shares_labels
-      })
+// An icon at one size, and each guesser's id with the label that they picked.
+pub data Judging { picture: Picture, picks: List<(Text, Word)> }
+
+// The guesses at the sizes that are over. Only the artist gets them before the word is revealed.
+// They're for adding up, so don't send them to the page as they are.
+pub fn settled_picks(db: State, viewer: Seat, number: Int) -> List<Judging> {
+  claim if db.icons.row((viewer.code, number)) is some(judged) {
+    result.map(it => it.picture)
+      == (judged.larger + [judged.picture]).filter(it => may_see_picks(viewer, judged, it.side))
+  } else {
+    result.is_empty()
+  }
 
   // The picks hint at the word, so they go only to someone who is shown it anyway.
-  claim if result is not none and db.answers.row((viewer.code, number)) is not none {
+  claim if not result.is_empty() and db.answers.row((viewer.code, number)) is not none {
     answer(db, viewer, number) is not none
   }
 
-  icon = try db.icons.get((viewer.code, number))
-  is_settled = side > icon.picture.side or icon.status is not :in_play
-  may_see = is_revealed(viewer.game, icon) or (is_settled and icon.artist_id == viewer.user_id)
-  if may_see { picks(db, (viewer.code, number), side) } else { none }
+  icon = db.icons.get((viewer.code, number)) else return []
+  judgings(db.guesses, (viewer.code, number), settled_pictures(viewer, icon))
+}
+
+// Nobody gets the picks at a size that can still be guessed at. Until the game ends, a judge gets
+// them only for an icon that's out, and whose word can't be a label on another.
+spec fn may_see_picks(viewer: Seat, icon: Icon, side: Int) -> Bool {
+  if viewer.game.phase is :finished {
+    true
+  } else if icon.artist_id == viewer.user_id {
+    icon.status is not :in_play or side > icon.picture.side
+  } else {
+    icon.status is not :in_play and not viewer.game.shares_labels
+  }
+}
+
+fn settled_pictures(viewer: Seat, icon: Icon) -> List<Picture> {
+  icon.pictures().filter(picture => {
+    is_settled = picture.side > icon.picture.side or icon.status is not :in_play
+    is_revealed(viewer.game, icon) or (is_settled and icon.artist_id == viewer.user_id)
+  })
+}
+
+fn judgings(guesses: Guesses, key: IconKey, pictures: [Picture]) -> List<Judging> {
+  pictures.map(picture => Judging { picture, picks: picks(guesses, key, picture.side) })
 }
 
 // How many of the guesses at one size of an icon were right. Showing that would tell a guesser if
@@ -208,12 +228,12 @@ pub fn right_count(db: State, _tx: Tx, key: IconKey, side: Int) -> Int {
 
   stored = db.answers.get(key) else return 0
   word = stored.read(private_rows.read_as(stored.owner))
-  picks(db, key, side).count(((_, label)) => label == word)
+  picks(db.guesses, key, side).count(((_, label)) => label == word)
 }
 
 // Each guesser's id, with the label that they picked.
-fn picks(db: State, key: IconKey, side: Int) -> List<(Text, Word)> {
-  db.guesses.all().under((key.0, key.1, side)).values().filter_map(stored => {
+fn picks(guesses: Guesses, key: IconKey, side: Int) -> List<(Text, Word)> {
+  guesses.all().under((key.0, key.1, side)).values().filter_map(stored => {
     guess = try stored.read(private_rows.read_as(stored.owner))
     some((copy stored.owner, copy guess.label))
   })

@@ -13,7 +13,10 @@ import server/http
 import server/private_rows
 import server/saved_state
 import ./access
+import ./games
+import ./guessing
 import ./people
+import ./privacy
 import ./results
 import ./rounds
 import ./routes
@@ -29,8 +32,11 @@ claim never uses private_rows.read_as except [
   state.State.rules,
 ]
 
-// Only the two functions that add up the picks get to see who made each one.
-claim never uses access.settled_picks except [results.stage, scores.right_guesses_by_player]
+// privacy.stet proves that these two keep a word from its judges. Another would need a proof too.
+claim never uses access.answer except [games.board, guessing.peek]
+
+// Only the table of mistakes and the scores get to see who picked what, so as to add it up.
+claim never uses access.settled_picks except [results.story, scores.revealed]
 
 // A count of right guesses is only for deciding fates, and no other mutation can pass it on.
 claim never uses access.right_count except [rounds.decide_icons]

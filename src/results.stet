@@ -1,7 +1,7 @@
 // What has become of each icon, and what it was mistaken for.
 import ../share/picture { Picture }
 import ../share/words { Word }
-import ./access { Seat }
+import ./access { Judging, Seat }
 import ./account
 import ./icon { Icon, Status }
 import ./state { State }
@@ -35,6 +35,7 @@ pub fn stories(db: State, seat: Seat) -> List<Story> {
 fn story(db: State, seat: Seat, number: Int, icon: Icon) -> Story {
   is_open = icon.is_open(seat.game)
   is_over = icon.status is not :in_play or seat.game.phase is :finished
+  word = access.answer(db, seat, number)
   Story {
     number,
     is_mine: icon.artist_id == seat.user_id,
@@ -43,15 +44,19 @@ fn story(db: State, seat: Seat, number: Int, icon: Icon) -> Story {
 
     // If others could watch a retouch, its artist could spell out the word a letter at a time.
     picture: if is_open and icon.allowance is some(limit) { limit.original } else { icon.picture },
-    word: access.answer(db, seat, number),
+    word,
     artist: if is_over { account.name_of(db, icon.artist_id) } else { none },
-    stages: icon.pictures().filter_map(picture => stage(db, seat, number, picture)),
+    stages: stages(word, access.settled_picks(db, seat, number)),
   }
 }
 
-fn stage(db: State, seat: Seat, number: Int, picture: Picture) -> Stage? {
-  word = try access.answer(db, seat, number)
-  picks = try access.settled_picks(db, seat, number, picture.side)
+fn stages(word: Word?, judgings: [Judging]) -> List<Stage> {
+  shown = word else return []
+  judgings.map(judging => stage(shown, judging))
+}
+
+fn stage(word: Word, judging: Judging) -> Stage {
+  Judging { picture, picks } = judging
   var counts = Map<Text, Int>()
   for (_, label) in picks { counts.get_or_insert(label, 0) += 1 }
 

@@ -2,7 +2,8 @@
 // their guesses were right.
 import fields
 import ../share/points { points_per_right_guess, points_per_size_passed }
-import ./access { Seat }
+import ../share/words { Word }
+import ./access { Judging, Seat }
 import ./account
 import ./state { State }
 
@@ -21,7 +22,8 @@ pub Score is fields.Fields
 // Gives the highest first.
 pub fn final_scores(db: State, seat: Seat) -> List<Score> {
   if seat.game.phase is not :finished { return [] }
-  (icons, right) = (access.icons(db, seat), right_guesses_by_player(db, seat))
+  icons = access.icons(db, seat)
+  right = right_guesses_by_player(icons.map(((number, _)) => revealed(db, seat, number)))
   scores = access.players(db, seat).map(((id, _)) => {
     own = icons.filter(((_, icon)) => icon.artist_id == id)
     (sizes_passed, right_guesses) =
@@ -35,14 +37,19 @@ pub fn final_scores(db: State, seat: Seat) -> List<Score> {
     .sorted_by(score => score.place)
 }
 
-fn right_guesses_by_player(db: State, seat: Seat) -> Map<Text, Int> {
+data Revealed { word: Word, judgings: List<Judging> }
+
+fn revealed(db: State, seat: Seat, number: Int) -> Revealed {
+  word = access.answer(db, seat, number) else panic("every word is revealed at the end")
+  Revealed { word, judgings: access.settled_picks(db, seat, number) }
+}
+
+fn right_guesses_by_player(icons: [Revealed]) -> Map<Text, Int> {
   var counts = Map<Text, Int>()
-  for (number, icon) in access.icons(db, seat) {
-    word = access.answer(db, seat, number) else panic("every word is revealed at the end")
-    for picture in icon.pictures() {
-      picks = access.settled_picks(db, seat, number, picture.side) else panic("so is every size")
-      for (id, label) in picks {
-        if label == word { counts.get_or_insert(id, 0) += 1 }
+  for icon in icons {
+    for judging in icon.judgings {
+      for (id, label) in judging.picks {
+        if label == icon.word { counts.get_or_insert(id, 0) += 1 }
       }
     }
   }

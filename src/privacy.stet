@@ -1,0 +1,111 @@
+// Proves that an icon's word makes no difference to what its judges are sent, not even to a count,
+// an order or a refusal. Each proof makes a call, changes the secret, and makes the call again.
+// Nothing runs this code.
+import calls
+import error
+import server/backend { Now, Tx, User }
+import server/private_rows { Private }
+import ../share/picture { Picture }
+import ../share/words { Word }
+import ./drawing
+import ./games
+import ./guessing
+import ./lobby
+import ./state { IconKey, State }
+
+type Outcome<T, E> = replied(T) | refused(E)
+
+fn outcome<T, E>(call: fn() -> T fails E) -> Outcome<T, E> {
+  :replied(call() catch refusal { return :refused(refusal) })
+}
+
+// This doesn't ask access.stet, or a mistake there would change the rule along with the code.
+fn is_word_hidden(db: State, user_id: Str, key: IconKey) -> Bool {
+  (code, number) = key
+  if not db.answers.has(key) { return false }
+  if not db.players.has((code, user_id)) { return true }
+  (some(game), some(icon)) = (db.games.get(code), db.icons.get(key)) else return true
+  is_judge = icon.artist_id != user_id and not db.peeks.has((code, number, user_id))
+  is_judge and game.phase is not :finished and (icon.status is :in_play or game.shares_labels)
+}
+
+pub fn board_hides_word(
+  edit db: State,
+  user: User,
+  code: Text,
+  key: IconKey,
+  other: Private<Word>,
+) -> ProofOnly<Bool> fails nothing {
+  claim result
+
+  if not is_word_hidden(db, user.id, key) { return proof_only(true) }
+  before = outcome(() => games.board(user, db, code))
+  db.answers.put(key, other)
+  after = outcome(() => games.board(user, db, code))
+  proof_only(identical(before, after))
+}
+
+// These are the other queries about games. Add any new one here.
+pub fn summaries_hide_word(
+  edit db: State,
+  user: User,
+  code: Text,
+  key: IconKey,
+  other: Private<Word>,
+) -> ProofOnly<Bool> fails nothing {
+  claim result
+
+  before = (outcome(() => games.mine(user, db)), outcome(() => lobby.invitation(user, db, code)))
+  db.answers.put(key, other)
+  after = (outcome(() => games.mine(user, db)), outcome(() => lobby.invitation(user, db, code)))
+  proof_only(identical(before, after))
+}
+
+// The mutations that any player can make once the words are dealt. Add a case for each new one.
+pub type Move =
+  | join
+  | draw(round: Int, picture: Picture, is_ready: Bool)
+  | guess(round: Int, number: Int, label: Word)
+  | peek(now: Now, number: Int)
+
+type Reply = accepted | refused(calls.CallError) | failed(error.Error)
+
+fn make(move: Move, user: User, edit db: State, edit tx: Tx, code: Text) -> Reply {
+  {
+    match move {
+      :join => lobby.join(user, edit db, edit tx, code)
+      :draw(round, picture, is_ready) => drawing.save(user, edit db, code, round, picture, is_ready)
+      :guess(round, number, label) => guessing.guess(user, edit db, code, round, number, label)
+      :peek(now, number) => guessing.peek(user, now, edit db, code, number)
+    }
+  } catch failure {
+    return match failure {
+      calls.CallError(refusal) => :refused(refusal)
+      error.Error(fault) => :failed(fault)
+    }
+  }
+
+  :accepted
+}
+
+// It also compares what the move saves, where the word could be left for a later query to show.
+pub fn move_hides_word(
+  edit db: State,
+  edit tx: Tx,
+  user: User,
+  code: Text,
+  move: Move,
+  key: IconKey,
+  other: Private<Word>,
+) -> ProofOnly<Bool> fails nothing {
+  claim result
+
+  if not is_word_hidden(db, user.id, key) { return proof_only(true) }
+  var first = copy db
+
+  // allow(lost-edit): this run is only for comparing with the next.
+  before = make(move, user, edit first, edit tx, code)
+  db.answers.put(key, other)
+  after = make(move, user, edit db, edit tx, code)
+  proof_only(identical(before, after) and identical(db, State { ..first, answers: db.answers }))
+}

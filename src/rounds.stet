@@ -108,7 +108,10 @@ spec fn is_decided(before: State, after: State, key: IconKey, next: Game) -> Boo
   if previous.status is not :in_play {
     identical(icon, previous)
   } else if rules.is_recognized(before.answers, before.guesses, key, side) {
-    icon.status is :champion or (icon.status is :in_play and icon.picture.side < side)
+    identical(icon, Icon { ..previous, status: :champion })
+      or (icon.status is :in_play
+        and icon.picture.side < side
+        and icon.sized_in_round == next.round)
   } else if before.guesses.count_in(:under((key.0, key.1, side))) >= next.guesses_needed {
     identical(icon, Icon { ..previous, status: :eliminated })
   } else {

@@ -4,7 +4,7 @@ import server/private_rows { Private }
 import ../share/picture { Allowance, next_side }
 import ./game { Game }
 import ./icon { Icon }
-import ./state { Answers, Guesses, IconKey, State }
+import ./state { Answers, GuessKey, Guesses, IconKey, State }
 
 pub fn only_host_changes_game(before: State, after: State, user_id: Str) -> Bool {
   after.games.all_old_rows(before.games, game => game.host_id == user_id)
@@ -317,6 +317,43 @@ pub fn only_artist_draws(before: State, after: State, user_id: Str) -> Bool {
     previous.artist_id == user_id and is_in_time
   })
 }
+
+// The harm that the rule above is there to stop, with no mention of phases or rounds.
+pub fn guessed_pictures_stay(before: State, after: State) -> Bool {
+  after.icons.all_changes(before.icons, ((code, number), old_icon, new_icon) => {
+    icon = new_icon else return true
+    old_icon?.picture == icon.picture
+      or after.guesses.keys_in(:under((code, number, Int(icon.picture.side)))).is_empty()
+  })
+}
+
+// There's no guess at a size that an icon has yet to reach, or that its artist can still work on.
+pub spec fn guesses_follow_drawing(db: State) -> Bool {
+  rounds_count_up = every code: Text {
+    if db.games.row(code) is some(game) { game.round >= 1 }
+  }
+
+  no_icon_is_ahead = every key: IconKey {
+    if db.icons.row(key) is some(icon) {
+      db.games.row(key.0) is some(game) and icon.sized_in_round <= game.round
+    }
+  }
+
+  no_guess_is_early = every key: GuessKey {
+    db.guesses.row(key) is none or has_been_shown(db, (key.0, key.1), key.2)
+  }
+
+  rounds_count_up and no_icon_is_ahead and no_guess_is_early
+}
+
+spec fn has_been_shown(db: State, key: IconKey, side: Int) -> Bool {
+  (some(game), some(icon)) = (db.games.row(key.0), db.icons.row(key)) else return false
+  is_being_retouched = game.phase is :retouching and icon.sized_in_round == game.round
+  game.phase is not :lobby | :drawing
+    and (side > icon.picture.side or (side == icon.picture.side and not is_being_retouched))
+}
+
+pub proof fn new_state_has_no_early_guess() { claim guesses_follow_drawing(State {}) }
 
 // Shrinking sets an icon's allowance, and nothing else changes it. So it limits the sum of all the
 // saves at one size, and not just each of them.

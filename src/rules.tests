@@ -377,6 +377,13 @@ test "only its artist changes an icon, and only before it's judged" {
   expect broken_by(sample(:guessing), "ann", it => flip(edit it, [0])) == rule
 }
 
+test "everyone who judges an icon at one size sees the same picture" {
+  var db = sample(:drawing)
+  add_guess(edit db, "bo")
+  expect broken_by(db, "ann", it => flip(edit it, [0]))
+    == "everyone who judges an icon at one size sees the same picture"
+}
+
 test "retouching never changes more squares than the round allows" {
   rule = "retouching never changes more squares than the round allows"
   var db = judged(["owl"])

@@ -201,5 +201,16 @@ pub State is saved_state.Stored {
       rules.words_fit_labels(before, after),
     )
     proved require kept_labels
+
+    // This one rests on how the rows came to be, so its proof carries that from change to change.
+    judges_see_one_picture = rules.guessed_pictures_stay(before, after)
+    tx.guard_rule(
+      "everyone who judges an icon at one size sees the same picture",
+      judges_see_one_picture,
+    )
+    if not tx.skips_proof {
+      proved require if rules.guesses_follow_drawing(before) { rules.guesses_follow_drawing(after) }
+      proved require if rules.guesses_follow_drawing(before) { judges_see_one_picture }
+    }
   }
 }

@@ -37,7 +37,7 @@
 - A guess can be changed until its round ends. Nobody is told if they were right while the icon is in play.
 - A player can peek at a word, unless that would leave its icon fewer judges than the guesses required. A guess that they've already made still counts.
 - The host sets each round's retouch limit, from 1 to 20 squares, when ending the round before. Putting a square back frees a change. An icon that's waiting for guesses can't be retouched.
-- An artist sees what their icon was mistaken for at its earlier sizes.
+- An artist sees what their icon was mistaken for at its earlier sizes, and at its last one once it's out.
 - A game ends when no icon is in play. If the host ends it early, no more icons are decided, but the guesses so far count in the table and the scores.
 - A player scores 3 points for each size at which their icon was recognized, and 1 for each right guess. Equal points share a place.
 - If the host plays again, the last game's players are shown a link to the new one.

@@ -6,6 +6,11 @@ import ./party { gathered, guest }
 
 with scenarios
 
+// Deals with no server, for tests that call the exports directly.
+pub fn deal_directly(user: User, edit db: State, edit tx: Tx, code: Str, secret: [u8]) {
+  Deal { code, secret }.save(user, edit db, edit tx)
+}
+
 test "each designer gets a different word, and a guesser or a latecomer gets none" {
   play(() => {
     party = gathered("kite, owl, key, sun")

@@ -1,0 +1,172 @@
+// Plays random games, with fair moves and unfair ones, on both the exports and model.tests. They
+// have to allow the same moves, and show each player the same things.
+import random
+import server/backend
+import server/saved_state
+import ../share/picture { Picture, Side }
+import ../share/words { Word }
+import ./dealing
+import ./drawing
+import ./game { Game }
+import ./games { Board }
+import ./guessing
+import ./icon { Status }
+import ./lobby
+import ./model { Entry, Model, Move, Showing }
+import ./rounds
+import ./state { State }
+
+// The first four are there for the deal, and the others may join later.
+const people: List<Text> = ["hal", "ann", "bo", "cy", "di", "mal"]
+
+// One code begins with the other, so that a game would notice being given the other's rows.
+const codes: List<Text> = ["G", "GG"]
+
+// With fewer than 16 words, the four icons share labels.
+data Settings { word_count: Int, first_side: Side, guesses_needed: Int }
+
+fn draw_settings(edit rng: random.Rng) -> Settings {
+  Settings {
+    word_count: [4, 15, 16, 17][rng.below(4)],
+    first_side: [12, 12, 16, 20][rng.below(4)],
+    guesses_needed: 1 + rng.below(3),
+  }
+}
+
+fn board_of(db: State, code: Str, who: Str) -> Board? {
+  games.board(backend.fake_user(who), db, code) catch _ { panic("a board is never refused") }
+}
+
+// The deal is random, so the model is told who got which word.
+fn begin(edit db: State, code: Str, settings: Settings, secret: [u8]) -> Model {
+  Settings { word_count, first_side, guesses_needed } = settings
+  words = List.filled_by(word_count, at => Word("word {at}"))
+  created = Moment.epoch()
+  db.games.insert(code, Game {
+    host_id: "hal",
+    title: "Friday",
+    created,
+    words,
+    first_side,
+    guesses_needed,
+  })
+
+  for who in people[..4] { send(edit db, code, who, 1, :join) }
+  var tx = saved_state.fake_tx("hal", created)
+  dealing.deal_directly(backend.fake_user("hal"), edit db, edit tx, code, secret)
+
+  blank = Picture.blank(first_side)
+  entries = db.icons.all().under(code).to_list().map((((_, number), icon)) => Entry {
+    number,
+    artist: icon.artist_id,
+    word: board_of(db, code, icon.artist_id)?.easel?.word else panic("its artist is told"),
+    labels: icon.labels,
+    now: Showing { picture: blank },
+    untouched: blank,
+  })
+
+  Model { players: people[..4], entries, needed: guesses_needed, shares_labels: word_count < 16 }
+}
+
+fn send(edit db: State, code: Str, who: Str, round: Int, move: Move) {
+  (user, now) = (backend.fake_user(who), Moment.epoch())
+  var tx = saved_state.fake_tx(who, now)
+  match move {
+    :join => lobby.join(user, edit db, edit tx, code)
+    :draw(picture) => drawing.save(user, edit db, code, round, picture, false)
+    :open_guessing => rounds.open_guessing(user, edit db, code, round)
+    :guess(number, label) => guessing.guess(user, edit db, code, round, number, label)
+    :peek(number) => guessing.peek(user, now, edit db, code, number)
+    :end_round(limit) => rounds.end_round(user, edit db, edit tx, code, round, limit)
+    :finish => rounds.finish(user, edit db, code, round)
+  }
+}
+
+// It leans toward right guesses and the right person, so that games get as far as their last size.
+fn draw_move(edit rng: random.Rng, model: Model) -> (Text, Move) {
+  (anyone, entry) = (people[rng.below(people.size)], model.entries[rng.below(4)])
+  (host, artist) = if rng.below(8) == 0 { (anyone, anyone) } else { (people[0], entry.artist) }
+  match rng.below(if model.phase is :guessing { 400 } else { 130 }) {
+    0..=79 => (artist, :draw(scribbled(edit rng, entry.now.picture)))
+    80..=89 => (host, :open_guessing)
+    90..=109 => (host, :end_round(1 + rng.below(4)))
+    110..=119 => (anyone, :peek(entry.number))
+    120..=122 => (anyone, :join)
+    123 if model.round > 2 => (host, :finish)
+    124..=125 => (anyone, :guess(entry.number, "dodo"))
+    126..=259 => (anyone, :guess(entry.number, entry.labels[rng.below(4)]))
+    else => (anyone, :guess(entry.number, entry.word))
+  }
+}
+
+fn scribbled(edit rng: random.Rng, take picture: Picture) -> Picture {
+  for _ in 0..rng.below(4) {
+    at = rng.below(picture.squares.size)
+    picture.squares[at] = not picture.squares[at]
+  }
+
+  picture
+}
+
+fn expect_same_view(db: State, code: Str, model: Model, who: Text) {
+  found = board_of(db, code, who)
+  expect (found is not none) == model.players.has(who)
+  board = found else return
+  expect (board.phase, board.round) == (model.phase, model.round)
+  expect board.cards == model.cards(who)
+  expect board.stories.sorted_by(story => story.number) == model.stories(who)
+
+  open = model.entries.first_where(entry => entry.artist == who and entry.untouched is not none)
+  expect board.easel?.picture == open?.now.picture
+  expect board.scores.size == if model.phase is :finished { model.players.size } else { 0 }
+  for score in board.scores {
+    expect score.points == model.points(score.id)
+    expect score.place == 1 + model.players.count(other => model.points(other) > score.points)
+  }
+}
+
+// Plays two games in turn, and after each move calls `look` with its game's code and someone to
+// look as.
+fn play_two_games(seed: u32, look: fn(State, Text, Model, Text)) -> List<Model> {
+  var rng = random.new(seed), db = State {}, models = List<Model>()
+  for who in people { db.names.insert(who, who) }
+  for code in codes {
+    models.push(begin(edit db, code, draw_settings(edit rng), "{code} {seed}"))
+  }
+
+  for turn in 0..400 {
+    code = codes[turn % 2]
+    edit model = models[turn % 2]
+    (who, move) = draw_move(edit rng, model)
+    round = copy model.round
+    if model.play(who, move) {
+      expect send(edit db, code, who, round, move) succeeds
+    } else {
+      expect send(edit db, code, who, round, move) fails _
+    }
+
+    look(db, code, model, people[rng.below(people.size)])
+  }
+
+  models
+}
+
+test "a game allows and shows what the plain version does" (seed: u32) {
+  set_time_limit(2m)
+  _ = play_two_games(seed, expect_same_view)
+}
+
+test "random games get far enough to reach every fate, and the end" {
+  set_time_limit(2m)
+  var played = List<Model>()
+  for seed in 0..30 { played.append(play_two_games(u32(seed), expect_same_view)) }
+  for shares_labels in [false, true] {
+    alike = played.filter(model => model.shares_labels == shares_labels)
+    expect alike.any(model => model.phase is :finished)
+    for status in Status.all {
+      expect alike.any(model => model.entries.any(entry => entry.status == status))
+    }
+  }
+
+  expect played.any(model => model.entries.any(entry => not entry.peekers.is_empty()))
+}

@@ -2,6 +2,7 @@
 // have to allow the same moves, and show each player the same things.
 import random
 import server/backend
+import server/private_rows { Private }
 import server/saved_state
 import ../share/picture { Picture, Side }
 import ../share/words { Word }
@@ -10,7 +11,7 @@ import ./drawing
 import ./game { Game }
 import ./games { Board }
 import ./guessing
-import ./icon { Status }
+import ./icon { Guess, Status }
 import ./lobby
 import ./model { Entry, Model, Move, Showing }
 import ./rounds
@@ -169,4 +170,43 @@ test "random games get far enough to reach every fate, and the end" {
   }
 
   expect played.any(model => model.entries.any(entry => not entry.peekers.is_empty()))
+}
+
+// ## Other players' picks
+
+// Changes the others' picks in ways that `who` mustn't notice. At a size that's still open, each
+// moves on to the next label. At one that's over, the guessers pass their picks round, which keeps
+// the totals.
+fn with_other_picks(take db: State, code: Str, model: Model, who: Text) -> State {
+  for entry in model.entries {
+    for at, showing in entry.earlier + [entry.now] {
+      is_open =
+        at == entry.earlier.size and entry.status is :in_play and model.phase is not :finished
+      others = showing.picks.map((id, pick) => (copy id, copy pick)).filter(((id, _)) => id != who)
+      for turn, (id, pick) in others {
+        position = entry.labels.find(pick.label) else panic("a pick is a label")
+        label = if is_open {
+          entry.labels[(position + 1) % 4]
+        } else {
+          others[(turn + 1) % others.size].1.label
+        }
+
+        key = (Text(code), entry.number, Int(showing.picture.side), id)
+        db.guesses.put(key, Private(id, Guess { label, round: pick.round }))
+      }
+    }
+  }
+
+  db
+}
+
+// The final scores are meant to show how many right guesses each player made.
+fn without_scores(board: Board?) -> Board? { Board { ..try board, scores: [] } }
+
+test "a board never shows who picked what, or the totals at a size that's still open" (seed: u32) {
+  set_time_limit(2m)
+  _ = play_two_games(seed, (db, code, model, who) => {
+    changed = with_other_picks(copy db, code, model, who)
+    expect without_scores(board_of(changed, code, who)) == without_scores(board_of(db, code, who))
+  })
 }

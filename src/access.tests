@@ -1,3 +1,4 @@
+import calls { Edit }
 import server/access_test { Customer }
 import server/scenarios { anonymous, TestClient }
 import server/two_worlds
@@ -38,6 +39,13 @@ test "only staff can tell what a member's email address is" with scenarios {
       () => admin.post_call(Server.people.invite("Ann", "ann@example.com", :member)),
       () => admin.post_call(Server.people.invite("Ann", "amy@example.com", :member)),
     )
+
+    // The test can't make up the arguments for hosting and playing a game.
+    friends = [joined("cy"), joined("di")]
+    play_a_round(gather("Bo", bo, friends), bo, friends)
+    waiting = gather("Bo", bo, friends)
+    setup = bo.send(Server.games.board(waiting))?.setup else panic("they host it")
+    _ = bo.send(Server.hosting.change(waiting, Edit.of(setup, setup)))
   })
 }
 
@@ -94,11 +102,11 @@ fn set_up_games(name: Str, host: TestClient, friends: [TestClient]) {
   ended = gather(name, host, friends)
   play_a_round(ended, host, friends)
   host.send(Server.rounds.finish(ended, 2))
-  play_a_round(gather(name, host, friends), host, friends)
+  play_a_round(gather(name, host, friends, follows: ended), host, friends)
 }
 
 // Returns the code of a game in which only the host will draw.
-fn gather(name: Str, host: TestClient, friends: [TestClient]) -> Text {
+fn gather(name: Str, host: TestClient, friends: [TestClient], follows: Text? = none) -> Text {
   setup = Setup {
     title: "{name}'s game",
     words: "kite, owl, key, sun",
@@ -106,7 +114,7 @@ fn gather(name: Str, host: TestClient, friends: [TestClient]) -> Text {
     guesses_needed: 1,
   }
 
-  code = host.send(Server.hosting.create(setup))
+  code = host.send(Server.hosting.create(setup, follows))
   for friend in friends {
     friend.send(Server.lobby.join(code))
     friend.send(Server.lobby.set_designer(code, false))

@@ -25,31 +25,32 @@ Deal is backend.Change {
     game = seat.game
     artists = hands.shuffled(designer_ids(db, seat), @secret, "artists")
     dealt = hands.deal(game.words, artists.size, @secret)
-    for at, hand in dealt {
-      invariant every key: IconKey {
-        if key.0 == @code and 1 <= key.1 <= at {
-          holds_hand(db, key, dealt[key.1 - 1])
-        } else {
-          identical(db.icons.row(key), old db.icons.row(key))
-            and identical(db.answers.row(key), old db.answers.row(key))
-        }
-      }
-
-      (artist_id, picture) = (artists[at], Picture.blank(game.first_side))
-      db.icons.insert((@code, at + 1), Icon { artist_id, labels: hand.labels, picture })
-      db.answers.insert((@code, at + 1), Private(artist_id, hand.answer))
-    }
-
+    add_icons(edit db, @code, artists, dealt, Picture.blank(game.first_side))
     shares_labels = hands.must_share_labels(game.words.size, artists.size)
     db.games.put(@code, Game { ..game, phase: :drawing, shares_labels })
   }
 }
 
-spec fn holds_hand(db: State, key: IconKey, hand: Hand) -> Bool {
-  db.icons.row(key) is some(icon)
-    and identical(icon.labels, hand.labels)
-    and db.answers.row(key) is some(stored)
-    and stored.read(private_rows.read_as(stored.owner)) == hand.answer
+fn add_icons(edit db: State, code: Text, artists: [Text], dealt: [Hand], picture: Picture) {
+  for at, hand in dealt {
+    invariant every key: IconKey {
+      if key.0 == code and 1 <= key.1 <= at {
+        holds_hand(db, key, dealt[key.1 - 1], picture)
+      } else {
+        identical(db.icons.row(key), old db.icons.row(key))
+          and identical(db.answers.row(key), old db.answers.row(key))
+      }
+    }
+
+    db.icons.insert((code, at + 1), Icon { artist_id: artists[at], labels: hand.labels, picture })
+    db.answers.insert((code, at + 1), Private(artists[at], hand.answer))
+  }
+}
+
+spec fn holds_hand(db: State, key: IconKey, hand: Hand, picture: Picture) -> Bool {
+  (some(icon), some(answer)) = (db.icons.row(key), db.answers.row(key)) else return false
+  icon == Icon { artist_id: answer.owner, labels: hand.labels, picture }
+    and answer.read(private_rows.read_as(answer.owner)) == hand.answer
 }
 
 // Says why the words can't be dealt yet, if they can't.

@@ -72,7 +72,9 @@ export query mine(user: User, db: State) -> List<Summary> {
 export query board(user: User, db: State, code: Text) -> Board? {
   spec has_joined = db.games.row(code) is not none and db.players.row((code, user.id)) is not none
   claim succeeds and (result is not none) == has_joined
-  claim if succeeds and result is some(shown) { (shown.setup is not none) == (db.games.row(code)?.host_id == user.id) }
+  claim if succeeds and result is some(shown) {
+    (shown.setup is not none) == (db.games.row(code)?.host_id == user.id)
+  }
 
   seat = try access.find_seat(db, user, code)
   game = seat.game

@@ -6,9 +6,23 @@ import ./game { Game }
 import ./icon { Icon }
 import ./state { Answers, GuessKey, Guesses, IconKey, State }
 
+fn inside<T>(stored: Private<T>) -> read T? {
+  from stored
+
+  stored.read(private_rows.read_as(stored.owner))
+}
+
+// ## Games and players
+
 pub fn only_host_changes_game(before: State, after: State, user_id: Str) -> Bool {
   after.games.all_old_rows(before.games, game => game.host_id == user_id)
     and after.games.all_new_values(before.games, game => game.host_id, id => id == user_id)
+}
+
+pub fn players_join_by_choice(before: State, after: State, user_id: Str) -> Bool {
+  after.players.all_changes(before.players, ((code, id), _, player) => {
+    id == user_id or (player is none and before.games.get(code)?.host_id == user_id)
+  })
 }
 
 // Its players are part of the setup, since an icon would lose a judge if one of them left.
@@ -56,6 +70,20 @@ fn is_next_round(previous: Game, game: Game) -> Bool {
     and game.phase is :retouching | :guessing | :finished
 }
 
+// Their words may have been shown to everyone, so they can never be judged again.
+pub fn endings_are_final(before: State, after: State) -> Bool {
+  games_stay = after.games.all_changes(before.games, (_, old_game, new_game) => {
+    old_game?.phase != :finished or new_game is none or new_game?.phase == :finished
+  })
+
+  icons_stay = after.icons.all_changes(before.icons, (_, old_icon, new_icon) => {
+    (some(previous), some(icon)) = (old_icon, new_icon) else return true
+    previous.status is :in_play or icon.status == previous.status
+  })
+
+  games_stay and icons_stay
+}
+
 // Otherwise a later game that drew the same code would inherit players, icons or guesses.
 pub fn deletions_are_whole(before: State, after: State) -> Bool {
   after.games.all_changes(before.games, (code, _, game) => {
@@ -68,14 +96,10 @@ pub fn deletions_are_whole(before: State, after: State) -> Bool {
   })
 }
 
-pub fn players_join_by_choice(before: State, after: State, user_id: Str) -> Bool {
-  after.players.all_changes(before.players, ((code, id), _, player) => {
-    id == user_id or (player is none and before.games.get(code)?.host_id == user_id)
-  })
-}
+// ## The deal
 
 pub fn icons_come_from_deal(before: State, after: State) -> Bool {
-  after.icons.all_changes(before.icons, (key, old_icon, new_icon) => {
+  icons_are_new = after.icons.all_changes(before.icons, (key, old_icon, new_icon) => {
     (none, some(icon)) = (old_icon, new_icon) else return true
     game = after.games.get(key.0) else return false
     is_deal(before, after, key.0)
@@ -83,10 +107,12 @@ pub fn icons_come_from_deal(before: State, after: State) -> Bool {
       and icon.picture.side == game.first_side
       and after.answers.get(key)?.owner == icon.artist_id
   })
-    and after.answers.all_changes(
-      before.answers,
-      ((code, _), _, answer) => answer is none or is_deal(before, after, code),
-    )
+
+  words_are_dealt = after.answers.all_changes(before.answers, ((code, _), _, answer) => {
+    answer is none or is_deal(before, after, code)
+  })
+
+  icons_are_new and words_are_dealt
 }
 
 fn is_deal(before: State, after: State, code: Str) -> Bool {
@@ -122,6 +148,8 @@ pub fn deal_is_fixed(before: State, after: State) -> Bool {
   same_answers and same_icons
 }
 
+// ## Guesses and peeks
+
 // A peek is never forgotten, so it bars its player at every later size too.
 pub fn judges_are_fair(before: State, after: State) -> Bool {
   peeks_are_kept = after.peeks.all_changes(before.peeks, ((code, _, _), _, peek) => {
@@ -134,20 +162,6 @@ pub fn judges_are_fair(before: State, after: State) -> Bool {
       icon = after.icons.get((code, number)) else return false
       icon.artist_id != judge_id and not after.peeks.has((code, number, judge_id))
     })
-}
-
-// Their words may have been shown to everyone, so they can never be judged again.
-pub fn endings_are_final(before: State, after: State) -> Bool {
-  games_stay = after.games.all_changes(before.games, (_, old_game, new_game) => {
-    old_game?.phase != :finished or new_game is none or new_game?.phase == :finished
-  })
-
-  icons_stay = after.icons.all_changes(before.icons, (_, old_icon, new_icon) => {
-    (some(previous), some(icon)) = (old_icon, new_icon) else return true
-    previous.status is :in_play or icon.status == previous.status
-  })
-
-  games_stay and icons_stay
 }
 
 pub fn guesses_are_genuine(before: State, after: State, user_id: Str) -> Bool {
@@ -185,6 +199,8 @@ pub fn peeks_are_harmless(before: State, after: State, user_id: Str) -> Bool {
     is_own and is_open and has_judges and not game.shares_labels
   })
 }
+
+// ## Fates
 
 // `phases_are_in_order` and `only_host_changes_game` say when a round may end, and who ends it.
 pub fn fates_wait_for_round_end(before: State, after: State) -> Bool {
@@ -290,6 +306,31 @@ pub fn champions_are_smallest(before: State, after: State) -> Bool {
   })
 }
 
+// ## Pictures
+
+// Shrinking sets an icon's allowance, and nothing else changes it. So it limits the sum of all the
+// saves at one size, and not just each of them.
+pub fn retouching_is_limited(before: State, after: State) -> Bool {
+  after.icons.all_changes(before.icons, ((code, _), old_icon, new_icon) => {
+    (some(previous), some(icon)) = (old_icon, new_icon) else return true
+    if icon.picture.side == previous.picture.side { return is_fair_retouch(previous, icon) }
+    after.games.get(code) is some(game) and is_fair_shrink(previous, icon, game.retouch_limit)
+  })
+}
+
+fn is_fair_retouch(previous: Icon, icon: Icon) -> Bool {
+  if icon.allowance != previous.allowance { return false }
+  allowance = previous.allowance else return true
+  icon.picture == previous.picture
+    or icon.picture.changes_from(allowance.original) <= allowance.changes
+}
+
+fn is_fair_shrink(previous: Icon, icon: Icon, limit: Int) -> Bool {
+  side = next_side(previous.picture.side) else return false
+  icon.picture == previous.picture.shrunk_to(side)
+    and icon.allowance == Allowance { original: icon.picture, changes: limit }
+}
+
 // An icon can only be drawn on in the round when it came to its size, so that's part of its
 // history.
 pub fn judged_pictures_are_kept(before: State, after: State) -> Bool {
@@ -354,32 +395,3 @@ spec fn has_been_shown(db: State, key: IconKey, side: Int) -> Bool {
 }
 
 pub proof fn new_state_has_no_early_guess() { claim guesses_follow_drawing(State {}) }
-
-// Shrinking sets an icon's allowance, and nothing else changes it. So it limits the sum of all the
-// saves at one size, and not just each of them.
-pub fn retouching_is_limited(before: State, after: State) -> Bool {
-  after.icons.all_changes(before.icons, ((code, _), old_icon, new_icon) => {
-    (some(previous), some(icon)) = (old_icon, new_icon) else return true
-    if icon.picture.side == previous.picture.side { return is_fair_retouch(previous, icon) }
-    after.games.get(code) is some(game) and is_fair_shrink(previous, icon, game.retouch_limit)
-  })
-}
-
-fn is_fair_retouch(previous: Icon, icon: Icon) -> Bool {
-  if icon.allowance != previous.allowance { return false }
-  allowance = previous.allowance else return true
-  icon.picture == previous.picture
-    or icon.picture.changes_from(allowance.original) <= allowance.changes
-}
-
-fn is_fair_shrink(previous: Icon, icon: Icon, limit: Int) -> Bool {
-  side = next_side(previous.picture.side) else return false
-  icon.picture == previous.picture.shrunk_to(side)
-    and icon.allowance == Allowance { original: icon.picture, changes: limit }
-}
-
-fn inside<T>(stored: Private<T>) -> read T? {
-  from stored
-
-  stored.read(private_rows.read_as(stored.owner))
-}

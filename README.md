@@ -10,19 +10,35 @@ A drawing game for 2 to 40 people. A host enters some words and shares a code. E
 Anyone can create an account, with a code that's mailed to them. `stet run` prints that mail in place of sending it, and so does a built server with `SMTP=log`. To try a game by yourself, sign in from two browsers, and set the guesses needed to 1.
 
 ## What's proved, and what's tested
-These are **proved** for every mutation, taking the store's library on trust. They're also checked on every save.
-- No guess is saved for an icon's artist, for someone who has peeked at its word, or once that icon or its game is over.
-- An icon is eliminated only after the required number of guesses at its present size.
-- However many times it's saved, a retouched icon differs from its shrunken picture by no more squares than the round allows.
-- Apart from shrinking, only its artist changes an icon's picture, and not while the guessing is open.
-- Players make only their own guesses, and only the host changes a game's setup or its phase.
+### Proved for every change, and checked again on each save
+- **Judges.** No guess is saved for an icon's artist, for someone who has peeked at its word, or unless the guessing at that icon is open. A guess is its player's own, is one of the icon's labels, and can't be changed once its round is over.
+- **Peeks.** A peek is its player's own, leaves the icon enough judges, and is never made when icons share labels.
+- **Fates.** An icon shrinks, wins or is eliminated only as the host ends a round. Then each icon that most guessers recognized shrinks, or wins if it's 8 × 8. Any other is eliminated just if it has had the required number of guesses at its present size. Only a blank grid is left out with no guesses, as the first guessing opens.
+- **Pictures.** However many times it's saved, a retouched icon differs from its shrunken picture by no more squares than the round allows. Apart from shrinking, only its artist changes it, and never once it has had a guess at that size. The pictures that are kept of its earlier sizes are the ones that were judged.
+- **The deal.** Icons and their words come only from the deal, and keep their artist, word and labels. A word is one of its icon's labels, and is on no other icon unless the game is marked as sharing labels.
+- **The game.** Only the host changes it. Its phases go in order, and after the deal its setup is fixed and nobody leaves. Deleting it removes all of its players, icons, words, guesses and peeks.
 
-These are **proved of one function** each. That the rest of the code uses them properly is only tested.
-- `access.answer` gives an icon's word only to its artist, to someone who has peeked, or once the icon or its game is over. The compiler checks that only it, three functions beside it and the rules can read a saved word or guess.
-- `access.guess_refusal` never turns away a fair first guess.
-- `rounds.verdict` follows the majority, given the counts. That a saved fate matches the guesses is checked on every save, by a separate count.
+### Proved of particular calls
+- **Fair moves are accepted:** a drawing, a retouch within the limit, a guess or a change of mind, a peek that the icon can spare, and the host's ending of a round. The first two suppose that an artist has one icon in a game, which is only tested.
+- **A word makes no difference to its judges,** even the host, or to strangers. That covers the board, the list of games and the invitation, and what joining, drawing, guessing and peeking reply, refuse or save. It holds while the icon is in play, and until the game ends if icons share labels. src/privacy.stet has the proofs. They leave out the host's own mutations, the others of the lobby, and how long a reply takes.
+- `access.answer` gives a word to its artist and its peekers. It gives it to the other players just when the game is over, or the icon is out and icons don't share labels.
+- `access.settled_picks` gives out the picks at a size only once that size is over, and only for someone who is shown the word.
+- Only a game's players get its board, and only the host's board has the setup with the word list.
+- `hands.deal` gives each icon a different word, with labels from the list that it's given.
 
-The rest is **only tested**: dealing, shrinking, the final table, the scores, keeping strangers out, that no reply hints at a word or at another player's pick, and all of the page. The tests include races, stale screens, lost replies and crashes, and test/largest_game.py plays a game of 40 through the built server.
+### Where the proofs stop
+They take the store's library and signing in on trust, and say nothing of a call that panics. They cover this version's changes, and not rows that another version saved. That a guessed picture never changes is proved of a store that began empty.
+
+**Checked by the compiler:** src/main.stet lists the functions that may open a saved word or guess, and those that may ask for a word, the picks or a count of right guesses. Other code could still compare a saved word with `==`, which only the proofs and tests of secrecy would notice.
+
+**Only checked at run time:** that only staff set someone else's name, and that the list being dealt has no repeated word.
+
+### Only tested
+- That no reply shows which label another player picked. This is tested on the boards of random games, and through every route for one game, apart from ending a round or the game and resetting a password.
+- The table of mistakes, the scores, which phase follows a round, and that every blank grid is left out. src/random_games.tests compares random games with a plain version of the rules, in src/model.tests.
+- That the deal is even-handed, what a shrunken picture looks like, accounts, and all of the page.
+
+The tests include races, stale screens, lost replies and crashes. src/rules.tests breaks each rule on purpose, and test/largest_game.py plays a game of 40 through the built server.
 
 ## The code
 - src/state.stet has the tables and names the rules, which are in src/rules.stet. src/access.stet says who may see and do what.

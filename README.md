@@ -22,7 +22,7 @@ Anyone can create an account, with a code that's mailed to them. `stet run` prin
 - **Fair moves are accepted:** a drawing, a retouch within the limit, a guess or a change of mind, a peek that the icon can spare, and the host's ending of a round. The first two suppose that an artist has one icon in a game, which is only tested.
 - **A word makes no difference to its judges,** even the host, or to strangers. That covers the board, the list of games and the invitation, and what joining, drawing, guessing and peeking reply, refuse or save. It holds while the icon is in play, and until the game ends if icons share labels. src/privacy.stet has the proofs. They leave out the host's own mutations, the others of the lobby, and how long a reply takes.
 - `access.answer` gives a word to its artist and its peekers. It gives it to the other players just when the game is over, or the icon is out and icons don't share labels.
-- `access.settled_picks` gives out the picks at a size only once that size is over, and only for someone who is shown the word.
+- `access.settled_picks` gives out the picks at a size only once that size is over, and only for someone who is shown the word. That it fetches the right picks for each size is only tested.
 - Only a game's players get its board, and only the host's board has the setup with the word list.
 - `hands.deal` gives each icon a different word, with labels from the list that it's given.
 

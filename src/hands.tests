@@ -26,3 +26,12 @@ test "the answer is as likely to be any of the labels" {
 
   expect counts.all(count => 160 <= count <= 240)
 }
+
+// With as many words as icons, every word is some icon's answer.
+test "no word is given away by being a label on only one icon" {
+  words = numbered(24)
+  for seed in 0..10 {
+    labels = deal(words, 24, "secret {seed}").flat_map(hand => hand.labels)
+    expect words.filter(word => labels.count(label => label == word) == 1) == []
+  }
+}

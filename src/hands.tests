@@ -35,3 +35,77 @@ test "no word is given away by being a label on only one icon" {
     expect words.filter(word => labels.count(label => label == word) == 1) == []
   }
 }
+
+// ## What a judge can work out from all of the icons' labels
+
+// Finds this icon a word, moving other icons to another of their labels to free one if need be.
+fn find_word(
+  choices: [List<Word>],
+  at: Int,
+  edit icon_of: Map<Word, Int>,
+  edit tried: Set<Word>,
+) -> Bool {
+  for word in choices[at] {
+    if tried.has(word) { continue }
+    tried.add(word)
+    holder = copy icon_of.get(word)
+    if holder is some(other) and not find_word(choices, other, edit icon_of, edit tried) {
+      continue
+    }
+
+    icon_of[word] = at
+    return true
+  }
+
+  false
+}
+
+// Whether every icon can have a different word, from among its own choices.
+fn can_be_dealt(choices: [List<Word>]) -> Bool {
+  var icon_of = Map<Word, Int>()
+  for at in 0..choices.size {
+    var tried = Set<Word>()
+    if not find_word(choices, at, edit icon_of, edit tried) { return false }
+  }
+
+  true
+}
+
+expect can_be_dealt([["a", "b"], ["a"]]) and not can_be_dealt([["a", "b"], ["a"], ["b"]])
+
+type SpareWords = Int where 0 <= it <= 36
+
+test "no label can be ruled out from the labels alone" (
+  size: WordCount,
+  spare: SpareWords,
+  seed: u32,
+) {
+  count = max(1, size - spare)
+  labels = deal(numbered(size), count, "secret {seed}").map(hand => hand.labels)
+  for at in 0..count {
+    for label in labels[at] {
+      var choices = copy labels
+      choices[at] = [label]
+      expect can_be_dealt(choices)
+    }
+  }
+}
+
+test "however many icons a label is on, it's the answer one time in four" {
+  (size, count) = each((5, 3), (6, 6), (12, 12), (24, 8), (24, 20), (39, 10))
+  var seen = List.filled(count + 1, 0), right = List.filled(count + 1, 0)
+  for seed in 0..400 {
+    hands = deal(numbered(size), count, "secret {seed}")
+    for hand in hands {
+      for label in hand.labels {
+        icons = hands.count(other => other.labels.has(label))
+        seen[icons] += 1
+        if label == hand.answer { right[icons] += 1 }
+      }
+    }
+  }
+
+  for icons, total in seen {
+    if total >= 1000 { expect 22 <= 100 * right[icons] / total < 28 }
+  }
+}

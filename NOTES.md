@@ -35,7 +35,7 @@
 - The host picks a first size of 12, 16 or 20 squares. The sizes go 20, 16, 12, 10, 8.
 - Dealing needs a designer, a word for each designer, and one more player than the guesses required.
 - The setup can change, and players can leave or be removed, only before the deal. Someone who is removed can join again. Whoever joins after the deal only guesses.
-- An icon has the same four labels at every size, and they come from the host's list.
+- An icon has the same four labels at every size, and they come from the host's list. Each is equally likely to be its word, even to someone who compares the labels of all the icons.
 - With four words for each designer, no two icons share a label, and a word is revealed as soon as its icon is out. With fewer, the words are revealed at the end, and nobody can peek.
 - A drawing is saved as it's made, and is judged as it stands when the host starts the guessing. If it's changed on two devices, the later save wins. A grid that's still blank in the first round is left out, which isn't an elimination.
 - A guess can be changed until its round ends. Nobody is told if they were right while the icon is in play.

@@ -33,22 +33,55 @@ pub fn deal(words: [Word], count: Size, secret: [u8]) -> List<Hand> {
     }
   }
 
-  deck = shuffled(words, secret, "deck")
+  decks = if must_share_labels(words.size, count) {
+    whole_decks(words, secret)
+  } else {
+    split_deck(words, count, secret)
+  }
+
+  // An icon takes a label from each deck, and any deck could hold the answers. Which one does is
+  // chosen last, so nothing about the labels can point to it.
+  answers = decks[Int(sha256.hmac(secret, "answers").to_send()[0]) % labels_per_icon]
   List.filled_by(count, at => {
-    labels = [copy deck[at]] + decoys(deck, count, at, secret)
-    Hand { answer: deck[at], labels: labels.sorted_by(label => unicode.lower(label)) }
+    labels = decks.map(deck => copy deck[at])
+    Hand { answer: answers[at], labels: labels.sorted_by(label => unicode.lower(label)) }
   })
 }
 
-// The first `count` words of the deck are the answers. If there aren't enough spare words to go
-// round, any word may be a decoy. Reusing only the spare ones would mark every repeated label as
-// wrong.
-fn decoys(deck: [Word], count: Size, at: Int, secret: [u8]) -> List<Word> {
-  wanted = labels_per_icon - 1
-  if not must_share_labels(deck.size, count) { return deck[count + at * wanted..][..wanted] }
-  var others = shuffled(deck.filter(word => word != deck[at]), secret, "decoys {at}")
-  others.truncate(wanted)
-  others
+// Decks of `count` words, with no word in two of them.
+fn split_deck(words: [Word], count: Size, secret: [u8]) -> List<List<Word>> {
+  deck = shuffled(words, secret, "deck")
+  List.filled_by(labels_per_icon, part => List.filled_by(count, at => copy deck[part * count + at]))
+}
+
+// Shuffles of all the words, of which no two have the same word in the same place. A further one
+// always exists, as a Latin rectangle can always be extended, and takes about 20 tries to find.
+fn whole_decks(words: [Word], secret: [u8]) -> List<List<Word>> {
+  var decks = List<List<Word>>(), tries = 0
+  while decks.size < labels_per_icon {
+    invariant decks.size <= labels_per_icon
+    invariant every deck in decks { is_shuffle(deck, words) }
+
+    tries += 1
+    next = shuffled(words, secret, "deck {tries}")
+    if not decks.any(deck => clashes(deck, next)) { decks.push(next) }
+  }
+
+  decks
+}
+
+spec fn is_shuffle(deck: [Word], words: [Word]) -> Bool {
+  deck.size == words.size
+    and deck.all(word => words.has(word))
+    and (deck.all_distinct(word => word) or not words.all_distinct(word => word))
+}
+
+fn clashes(deck: [Word], other: [Word]) -> Bool {
+  for at, word in deck {
+    if word == other[at] { return true }
+  }
+
+  false
 }
 
 // Sorts by a keyed hash, since players see part of the result, and the library's fast generator can

@@ -1,3 +1,4 @@
+import sim
 import test_tabs { BrowserTab, css }
 import server/scenarios { becomes_true, kill, start, wait }
 import ./account { joined }
@@ -187,5 +188,61 @@ test "what's drawn during an outage stays on the grid, and is handed in afterwar
     tab.set_network(:ok)
     tab.click("I'm done")
     expect becomes_true(30s, () => party.board(party.ann).easel?.picture == top_rows([".#"]))
+  })
+}
+
+// A wait that ran late would be a pause in the drawing, and those of a scene's first seconds do.
+fn make_waits_exact() {
+  sim.set_max_delay(0s)
+  wait(5s)
+}
+
+test "an artist who never pauses is still judged on what they've drawn" with test_tabs {
+  play(() => {
+    party = dealt()
+    party.bo.send(Server.drawing.save(party.code, 1, corner(), true))
+    tab = party.open(party.ann)
+    make_waits_exact()
+    tab.focus("Your grid")
+    for _ in 0..11 {
+      for key in ["space", "right"] {
+        tab.press(key)
+        wait(100ms)
+      }
+    }
+
+    party.open_guessing()
+    expect party.board(party.ann).cards.any(card => card.is_mine)
+  })
+}
+
+test "what's drawn during an outage is saved when that ends, with nothing to press" with test_tabs {
+  play(() => {
+    party = dealt()
+    tab = party.open(party.ann)
+    tab.set_network(:offline)
+    tick(tab, 1, 0)
+    wait(1m)
+    tab.set_network(:ok)
+    expect becomes_true(15s, () => party.board(party.ann).easel?.picture == top_rows([".#"]))
+    expect becomes_true(5s, () => tab.is_visible("Saved"))
+  })
+}
+
+test "an artist is asked before leaving a drawing that isn't saved" with test_tabs {
+  play(() => {
+    party = dealt()
+    tab = party.open(party.ann)
+    tab.set_network(:offline)
+    tick(tab, 1, 0)
+    wait(1m)
+    tab.set_network(:ok)
+    tab.click("Your account")
+    expect tab.address() == "/games/{party.code}"
+
+    tab.click("I'm done")
+    wait(1s)
+    tab.click("Your account")
+    expect tab.address() == "/account"
   })
 }

@@ -1,3 +1,4 @@
+import random
 import sim
 import test_tabs { BrowserTab, css }
 import server/scenarios { becomes_true, kill, start, wait }
@@ -244,5 +245,54 @@ test "an artist is asked before leaving a drawing that isn't saved" with test_ta
     wait(1s)
     tab.click("Your account")
     expect tab.address() == "/account"
+  })
+}
+
+test "whatever the pace and the outages, the server soon has what's on the grid" with test_tabs {
+  set_time_limit(2m)
+  play(() => {
+    party = dealt()
+    tab = party.open(party.ann)
+    make_waits_exact()
+    var rng = random.new(u32(each(0..4))), drawn_so_far = 0
+    for _ in 0..6 {
+      is_outage = rng.chance(0.5)
+      if is_outage { tab.set_network(:offline) }
+
+      // Each tick blackens one more square, so a count says how far behind the server is.
+      pause = [50ms, 250ms, 2s][rng.below(3)]
+      for _ in 0..=rng.below(20) {
+        tick(tab, drawn_so_far % 12, drawn_so_far / 12)
+        drawn_so_far += 1
+        wait(pause)
+      }
+
+      if is_outage {
+        wait([1s, 40s, 5m][rng.below(3)])
+        tab.set_network(:ok)
+        wait(30s)
+      }
+
+      saved = party.board(party.ann).easel?.picture.squares.count(it => it) else 0
+      expect pause * (drawn_so_far - saved) <= if is_outage { 0s } else { 500ms }
+    }
+
+    wait(1s)
+    expect party.board(party.ann).easel?.picture == grid(tab)
+  })
+}
+
+test "a device that comes back doesn't save over what's been drawn on another" with test_tabs {
+  play(() => {
+    party = dealt()
+    laptop = party.open(party.ann)
+    laptop.set_network(:offline)
+    tick(laptop, 1, 0)
+    wait(1m)
+    party.ann.send(Server.drawing.save(party.code, 1, corner(), true))
+    laptop.set_network(:ok)
+    wait(1m)
+    expect party.board(party.ann).easel is some(kept) and kept.picture == corner() and kept.is_ready
+    expect laptop.is_visible("Not saved yet") and grid(laptop) == top_rows([".#"])
   })
 }

@@ -37,7 +37,7 @@
 - The setup can change, and players can leave or be removed, only before the deal. Someone who is removed can join again. Whoever joins after the deal only guesses.
 - An icon has the same four labels at every size, and they come from the host's list. Each is equally likely to be its word, even to someone who compares the labels of all the icons.
 - With four words for each designer, no two icons share a label, and a word is revealed as soon as its icon is out. With fewer, the words are revealed at the end, and nobody can peek.
-- A drawing is saved as it's made, and is judged as it stands when the host starts the guessing. If it's changed on two devices, the later save wins. A grid that's still blank in the first round is left out, which isn't an elimination.
+- A drawing is saved as it's made, and is judged as it stands when the host starts the guessing. If it's changed on two devices, the later save wins. What's drawn in an outage is saved when that ends, unless another device has changed the icon meanwhile. Until then the page asks before it's left. A grid that's still blank in the first round is left out, which isn't an elimination.
 - A guess can be changed until its round ends. Nobody is told if they were right while the icon is in play.
 - A player can peek at a word, unless that would leave its icon fewer judges than the guesses required. A guess that they've already made still counts.
 - The host sets each round's retouch limit, from 1 to 20 squares, when ending the round before. Putting a square back frees a change. An icon that's waiting for guesses can't be retouched.

@@ -1,7 +1,9 @@
 // Where an artist draws their word, or retouches their icon. Each change is saved as it's made.
 import icons { Icon }
+import router
 import ../../share/picture { Picture }
 import ../../src/drawing { Easel }
+import ../../src/games
 import ../../src/results { Stage }
 import ./editor { Editor }
 import ./fates { Tally }
@@ -11,6 +13,7 @@ pub view EaselPanel(code: Text, round: Int, easel: Easel, last_stage: Stage?) {
   // Once everything is saved, the server's picture is shown, so a second device keeps up.
   var unsaved: Picture? = none
   live picture = @unsaved else easel.picture
+  var drawn_over = easel.picture  // the saved picture that the unsaved changes were made to
 
   // Saves go one at a time, so they can't overtake each other. Each sends the newest picture, and
   // those that are queued behind it then have nothing to do.
@@ -21,13 +24,34 @@ pub view EaselPanel(code: Text, round: Int, easel: Easel, last_stage: Stage?) {
     sent = copy @picture
     await Server.drawing.save(code, round, sent, is_ready)
     if @unsaved == sent { @unsaved = none }
+    @drawn_over = sent
   }
 
-  action save_after_pause() {
-    restart if running
+  // A change doesn't put off the save that's coming, since the artist may never pause.
+  action save_soon() {
+    skip if running
 
     await sleep(300ms)
     save(false)
+  }
+
+  // A save is given up on in a long outage. It isn't tried again if the artist has carried on with
+  // another device, whose work it would wipe out.
+  task save_after_outage {
+    run while @unsaved is not none and not save_soon.running and not save.running
+
+    loop {
+      await sleep(5s)
+      board = await Server.games.board(code) catch _ { continue }
+      if board?.easel?.picture != @drawn_over { return }
+      save(false)
+    }
+  }
+
+  task guard_unsaved {
+    run while @unsaved is not none
+
+    await router.ask_before_leaving("Your drawing isn't saved yet. Leave anyway?")
   }
 
   <div class="easel">
@@ -40,8 +64,9 @@ pub view EaselPanel(code: Text, round: Int, easel: Easel, last_stage: Stage?) {
         picture={@picture}
         allowance={easel.allowance}
         on.draw={
+          if @unsaved is none { @drawn_over = easel.picture }
           @unsaved = value
-          save_after_pause()
+          save_soon()
         }
       />
     </div>

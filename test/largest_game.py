@@ -1,5 +1,6 @@
 #!/usr/bin/env python3
 """Plays the largest game through the built server: 40 designers, 200 words and all five sizes.
+Then one person hosts as many games as they may, with the longest words.
 
 The server starts with no data, and logs the codes that it would mail.
 """
@@ -19,6 +20,7 @@ URL = f"http://127.0.0.1:{PORT}"
 LOG = Path("server.log")
 PLAYERS = 40
 SIDES = [20, 16, 12, 10, 8]
+HOSTED_GAMES = 500
 
 
 class Refused(Exception):
@@ -103,6 +105,18 @@ def all_guess_right(players, code, round):
         list(pool.map(guess, players))
 
 
+def host_the_most_games(host):
+    words = ",".join(f"{'🦉' * 27}{n:03}" for n in range(200))
+    setup = dict(title="Long", words=words, first_side=SIDES[0], guesses_needed=1)
+    codes = [host.call("hosting/create", setup=setup) for _ in range(HOSTED_GAMES)]
+    assert {game["code"] for game in host.call("games/mine")} == set(codes)
+    try:
+        host.call("hosting/create", setup=setup)
+        raise AssertionError("one account can go on filling the server")
+    except Refused as refusal:
+        assert "Delete one" in str(refusal)
+
+
 def main():
     output = LOG.open("w")
     settings = {"PORT": str(PORT), "SMTP": "log"}
@@ -111,6 +125,7 @@ def main():
         wait_for(is_listening)
         *players, latecomer = [sign_up(number) for number in range(PLAYERS + 1)]
         play(players, latecomer)
+        host_the_most_games(latecomer)
     finally:
         server.terminate()
         server.wait()

@@ -27,5 +27,8 @@ pub data Game {
 
 pub const max_players = 40
 
+// Anyone can create an account, and a game stays in memory until it's deleted.
+pub const max_hosted_games = 500
+
 // Every player guesses, and a designer draws as well.
 pub data Player { joined: Moment, is_designer: Bool }

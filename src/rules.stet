@@ -2,7 +2,7 @@
 // change that `user_id` made.
 import server/private_rows { Private }
 import ../share/picture { Allowance, next_side }
-import ./game { Game }
+import ./game { Game, max_hosted_games }
 import ./icon { Icon }
 import ./state { Answers, GuessKey, Guesses, IconKey, State }
 
@@ -17,6 +17,14 @@ fn inside<T>(stored: Private<T>) -> read T? {
 pub fn only_host_changes_game(before: State, after: State, user_id: Str) -> Bool {
   after.games.all_old_rows(before.games, game => game.host_id == user_id)
     and after.games.all_new_values(before.games, game => game.host_id, id => id == user_id)
+}
+
+pub fn hosting_is_limited(before: State, after: State) -> Bool {
+  after.games.all_new_values(
+    before.games,
+    game => game.host_id,
+    id => after.games.count_by(it => it.host, id) <= max_hosted_games,
+  )
 }
 
 pub fn players_join_by_choice(before: State, after: State, user_id: Str) -> Bool {

@@ -65,6 +65,20 @@ test "only its host can change a game" {
   expect broken_by(db, "ann", it => it.games.remove("G")) == rule
 }
 
+test "nobody hosts too many games" {
+  var db = State {}
+  for at in 0..499 { db.games.insert("{at}", game_of("hal", :lobby)) }
+  expect broken_by(db, "hal", it => it.games.put("G", game_of("hal", :lobby))) == ""
+  db.games.insert("G", game_of("hal", :lobby))
+  expect broken_by(db, "hal", it => it.games.put("H", game_of("hal", :lobby)))
+    == "nobody hosts too many games"
+  expect broken_by(db, "ann", it => it.games.put("H", game_of("ann", :lobby))) == ""
+
+  // Someone who had more before there was a limit can still play them.
+  db.games.insert("H", game_of("hal", :lobby))
+  expect broken_by(db, "hal", it => it.games.put("G", game_of("hal", :drawing))) == ""
+}
+
 test "people join by choice, and only the host removes them" {
   (db, rule) = (sample(:lobby), "people join by choice, and only the host removes them")
   expect broken_by(db, "cy", it => it.players.put(("G", "cy"), designer)) == ""

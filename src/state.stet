@@ -25,6 +25,12 @@ pub type PeekKey = (Text, Int, Text)        // code, the icon's number, user id
 pub type Answers = store.Table<IconKey, Private<Word>>
 pub type Guesses = store.Table<GuessKey, Private<Guess>>
 
+pub data GameIndexes { host: store.Index<Text> }
+
+pub GameIndexes is store.Indexes<Text, Game> {
+  fn add_keys(edit self, _code: Text, game: Game) { @host.add(game.host_id) }
+}
+
 pub data PlayerIndexes { user: store.Index<Text> }
 
 pub PlayerIndexes is store.Indexes<PlayerKey, Player> {
@@ -34,7 +40,9 @@ pub PlayerIndexes is store.Indexes<PlayerKey, Player> {
 pub type State {
   // By user id. Show these to others, and not email addresses.
   pub names: store.Table<Text, UserName> = store.Table(),
-  pub games: store.Table<Text, Game> = store.Table(),  // by the code that players join with
+
+  // By the code that players join with.
+  pub games: store.Table<Text, Game, store.InMemory, GameIndexes> = store.Table(),
   pub players: store.Table<PlayerKey, Player, store.InMemory, PlayerIndexes> = store.Table(),
   pub icons: store.Table<IconKey, Icon> = store.Table(),
   pub answers: Answers = store.Table(),
@@ -77,6 +85,9 @@ pub State is saved_state.Stored {
       rules.only_host_changes_game(before, after, tx.user_id),
     )
     proved require kept_games
+
+    kept_quota = tx.keeps_rule("nobody hosts too many games", rules.hosting_is_limited(before, after))
+    proved require kept_quota
 
     kept_players = tx.keeps_rule(
       "people join by choice, and only the host removes them",

@@ -31,6 +31,7 @@
 11. The final table shows each icon as it was judged. If the game ended early, its last size may have had no guesses.
 
 ## Other rules that a player would notice
+- One person can be the host of up to 500 games, and then has to delete one to make room.
 - A game has 4 to 200 words, of up to 30 characters each. A repeated word counts once, whatever its capitals.
 - The host picks a first size of 12, 16 or 20 squares. The sizes go 20, 16, 12, 10, 8.
 - Dealing needs a designer, a word for each designer, and one more player than the guesses required.

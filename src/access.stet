@@ -41,9 +41,9 @@ pub fn host_seat(db: State, user: User, code: Str) -> Seat {
   found
 }
 
-pub fn seats_of(db: State, user: User) -> List<Seat> {
-  keys = db.players.all_with_key(it => it.user, user.id).keys()
-  keys.filter_map(((code, _)) => find_seat(db, user, code))
+// A Seat holds a whole word list, so a caller should get these games' seats one at a time.
+pub fn joined_codes(db: State, user: User) -> List<Text> {
+  db.players.all_with_key(it => it.user, user.id).keys().map(((code, _)) => copy code)
 }
 
 // The code is the invitation, so whoever has it may join.

@@ -56,16 +56,20 @@ pub data Board {
 
 // Gives the newest first.
 export query mine(user: User, db: State) -> List<Summary> {
-  summaries = access.seats_of(db, user).map(seat => Summary {
-    code: seat.code,
+  summaries = access.joined_codes(db, user).filter_map(code => summarize(db, user, code))
+  summaries.sorted_by(summary => summary.created).reversed()
+}
+
+fn summarize(db: State, user: User, code: Str) -> Summary? {
+  seat = try access.find_seat(db, user, code)
+  Summary {
+    code,
     title: seat.game.title,
     host: account.name_of(db, seat.game.host_id),
     created: seat.game.created,
     phase: seat.game.phase,
     player_count: access.players(db, seat).size,
-  })
-
-  summaries.sorted_by(summary => summary.created).reversed()
+  }
 }
 
 // Gives none to someone who isn't in the game.

@@ -4,7 +4,7 @@ import server/backend { After, Tx, User }
 import ../share/picture { Side }
 import ../share/words { labels_per_icon, max_word_length, max_words, split_words, Word }
 import ./access
-import ./game { Game, GuessCount, Phase, Player, Title }
+import ./game { Game, GuessCount, max_hosted_games, Phase, Player, Title }
 import ./lobby
 import ./state { State }
 
@@ -43,6 +43,10 @@ NewGame is backend.Change {
   fn save(self, user: User, edit db: State, edit tx: Tx) -> Text {
     if db.games.has(@code) {
       fail calls.invalid("That game's code was taken. Please try again.")
+    }
+
+    if db.games.count_by(it => it.host, user.id) >= max_hosted_games {
+      fail calls.invalid("You're the host of {max_hosted_games} games. Delete one to make room.")
     }
 
     Setup { title, first_side, guesses_needed, .. } = @setup

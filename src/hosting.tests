@@ -1,4 +1,5 @@
 import test_tabs { css }
+import server/saved_state
 import server/scenarios { anonymous, becomes_true }
 import ./account { joined }
 import ./games
@@ -23,6 +24,19 @@ test "a game needs a host who is signed in, and 4 to 200 short words" with scena
     expect hal.send(Server.hosting.create(too_long)) fails e
       and e.message == "Keep each word to 30 characters."
   })
+}
+
+test "a host who has 500 games can make room by deleting one" {
+  var db = State {}, tx = saved_state.fake_tx("hal", Moment.epoch())
+  (hal, setup) = (backend.fake_user("hal"), Setup { title: "Friday", words: "a, b, c, d" })
+  for at in 0..500 {
+    _ = NewGame { code: "{at}", setup, follows: none }.save(hal, edit db, edit tx)
+  }
+
+  another = NewGame { code: "G", setup, follows: none }
+  expect another.save(hal, edit db, edit tx) fails _
+  delete(hal, edit db, "7", Seen.of(Phase.lobby))
+  expect another.save(hal, edit db, edit tx) == "G"
 }
 
 test "a host fills in the form, and finds the game on their first screen"

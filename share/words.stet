@@ -30,3 +30,6 @@ pub fn split_words(text: Str) -> List<Text> {
 expect split_words("kite, ice cream\r\n\n  owl ,") == ["kite", "ice cream", "owl"]
 expect split_words("Éclair, éclair, ice  cream, Ice cream") == ["Éclair", "ice cream"]
 expect split_words(" , \n").is_empty()
+
+// Text that's pasted from a web page may have a no-break space, or characters that don't show.
+expect split_words("ice cream, ice\u{a0}cream, owl, owl\u{200b}, \u{200e}") == ["ice cream", "owl"]

@@ -32,7 +32,7 @@
 
 ## Other rules that a player would notice
 - One person can be the host of up to 500 games, and then has to delete one to make room.
-- A game has 4 to 200 words, of up to 30 characters each. A repeated word counts once, whatever its capitals.
+- A game has 4 to 200 words, of up to 30 characters each. A repeated word counts once, whatever its capitals, its kinds of space or its invisible characters.
 - The host picks a first size of 12, 16 or 20 squares. The sizes go 20, 16, 12, 10, 8.
 - Dealing needs a designer, a word for each designer, and one more player than the guesses required.
 - The setup can change, and players can leave or be removed, only before the deal. Someone who is removed can join again. Whoever joins after the deal only guesses.

@@ -15,16 +15,26 @@ pub fn split_words(text: Str) -> List<Text> {
 
   var words = List<Text>(), seen = Set<Text>()
   for line in text.replace(",", "\n").lines() {
-    invariant every kept in words { seen.has(unicode.name_key(kept)) }
+    invariant every kept in words { seen.has(reading(kept)) }
 
-    word = unicode.trim(line).words().list().join(" ")
-    key = unicode.name_key(word)
+    word = unicode.words(line).join(" ")
+    key = reading(word)
     if key.is_empty() or seen.has(key) { continue }
     seen.add(key)
     words.push(word)
   }
 
   words
+}
+
+// A label keeps the characters that don't show, since some of them join letters or emoji.
+fn reading(word: Str) -> Text {
+  var shown = ""
+  for letter in word.chars {
+    if not unicode.is_default_ignorable(letter) { shown.push_char(letter) }
+  }
+
+  unicode.name_key(unicode.words(shown).join(" "))
 }
 
 expect split_words("kite, ice cream\r\n\n  owl ,") == ["kite", "ice cream", "owl"]

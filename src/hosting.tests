@@ -126,3 +126,15 @@ test "when the host plays again, the last game's players are invited" with scena
     expect ann.texts(css(".list .badge")) == ["Gathering", "Finished"]
   })
 }
+
+test "a host who deletes the next game can play again" with scenarios, test_tabs {
+  play(() => {
+    party = drawn()
+    party.hal.send(Server.rounds.finish(party.code, 1))
+    setup = Setup { title: "A mistake", words: "a, b, c, d" }
+    next = party.hal.send(Server.hosting.create(setup, party.code))
+    party.hal.send(Server.hosting.delete(next, Seen.of(Phase.lobby)))
+    expect not party.open(party.ann).is_visible("Go to the next game")
+    expect party.open(party.hal).is_visible("Play again")
+  })
+}

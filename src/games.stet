@@ -80,6 +80,15 @@ export query board(user: User, db: State, code: Text) -> Board? {
     (shown.setup is not none) == (db.games.row(code)?.host_id == user.id)
   }
 
+  // Players are sent on just if the next game is there, and is their own host's.
+  claim if succeeds and result is some(shown) and db.games.row(code) is some(game) {
+    if game.next_code is some(next) and db.games.row(next)?.host_id == game.host_id {
+      shown.next_code == next
+    } else {
+      shown.next_code is none
+    }
+  }
+
   seat = try access.find_seat(db, user, code)
   game = seat.game
   Board {

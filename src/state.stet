@@ -86,7 +86,8 @@ pub State is saved_state.Stored {
     )
     proved require kept_games
 
-    kept_quota = tx.keeps_rule("nobody hosts too many games", rules.hosting_is_limited(before, after))
+    kept_quota =
+      tx.keeps_rule("nobody hosts too many games", rules.hosting_is_limited(before, after))
     proved require kept_quota
 
     kept_players = tx.keeps_rule(

@@ -45,4 +45,4 @@
 - An artist sees what their icon was mistaken for at its earlier sizes, and at its last one once it's out.
 - A game ends when no icon is in play. If the host ends it early, no more icons are decided, but the guesses so far count in the table and the scores.
 - A player scores 3 points for each size at which their icon was recognized, and 1 for each right guess. Equal points share a place.
-- If the host plays again, the last game's players are shown a link to the new one.
+- If the host plays again, the last game's players are shown a link to the new one, until it's deleted.

@@ -51,6 +51,12 @@ pub fn game_to_join(db: State, code: Str) -> Game {
   db.games.get(code) else fail calls.not_found("There's no game with that code.")
 }
 
+// The game that follows may have been deleted, and its code may even have gone to a stranger's.
+pub fn next_code(db: State, viewer: Seat) -> Text? {
+  code = try viewer.game.next_code
+  if db.games.get(code)?.host_id == viewer.game.host_id { copy code } else { none }
+}
+
 // Everyone in the game, with their user ids, in the order that they joined.
 pub fn players(db: State, viewer: Seat) -> List<(Text, Player)> {
   rows = db.players.all().under(viewer.code).map(row => (copy row.key().1, row.value()))

@@ -107,7 +107,7 @@ export query board(user: User, db: State, code: Text) -> Board? {
     cards: guessing.cards(db, seat),
     stories: results.stories(db, seat),
     scores: scores.final_scores(db, seat),
-    next_code: game.next_code,
+    next_code: access.next_code(db, seat),
   }
 }
 

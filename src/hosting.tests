@@ -26,6 +26,18 @@ test "a game needs a host who is signed in, and 4 to 200 short words" with scena
   })
 }
 
+test "a game starts at 12, 16 or 20 squares, whether it's new or changed" with scenarios {
+  play(() => {
+    party = gathered()
+    setup = party.board(party.hal).setup else panic("the host has it")
+    (small, refusal) =
+      (Setup { ..setup, first_side: each(8, 10) }, "Start at 12, 16 or 20 squares.")
+    expect party.hal.send(Server.hosting.create(small)) fails e and e.message == refusal
+    expect party.hal.send(Server.hosting.change(party.code, Edit.of(setup, small))) fails e
+      and e.message == refusal
+  })
+}
+
 test "a host who has 500 games can make room by deleting one" {
   var db = State {}, tx = saved_state.fake_tx("hal", Moment.epoch())
   (hal, setup) = (backend.fake_user("hal"), Setup { title: "Friday", words: "a, b, c, d" })

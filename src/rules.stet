@@ -27,6 +27,10 @@ pub fn hosting_is_limited(before: State, after: State) -> Bool {
   )
 }
 
+pub fn first_size_is_offered(before: State, after: State) -> Bool {
+  after.games.all_new_values(before.games, game => game.first_side, side => side is 12 | 16 | 20)
+}
+
 pub fn players_join_by_choice(before: State, after: State, user_id: Str) -> Bool {
   after.players.all_changes(before.players, ((code, id), _, player) => {
     id == user_id or (player is none and before.games.get(code)?.host_id == user_id)

@@ -79,6 +79,13 @@ test "nobody hosts too many games" {
   expect broken_by(db, "hal", it => it.games.put("G", game_of("hal", :drawing))) == ""
 }
 
+test "a game starts at 12, 16 or 20" {
+  first_side = each(8, 10, 12, 16, 20)
+  game = Game { ..game_of("hal", :lobby), first_side }
+  expect broken_by(sample(:lobby), "hal", it => it.games.put(each("G", "H"), game))
+    == if first_side >= 12 { "" } else { "a game starts at 12, 16 or 20" }
+}
+
 test "people join by choice, and only the host removes them" {
   (db, rule) = (sample(:lobby), "people join by choice, and only the host removes them")
   expect broken_by(db, "cy", it => it.players.put(("G", "cy"), designer)) == ""

@@ -90,6 +90,10 @@ pub State is saved_state.Stored {
       tx.keeps_rule("nobody hosts too many games", rules.hosting_is_limited(before, after))
     proved require kept_quota
 
+    kept_sizes =
+      tx.keeps_rule("a game starts at 12, 16 or 20", rules.first_size_is_offered(before, after))
+    proved require kept_sizes
+
     kept_players = tx.keeps_rule(
       "people join by choice, and only the host removes them",
       rules.players_join_by_choice(before, after, tx.user_id),

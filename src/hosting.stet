@@ -50,6 +50,7 @@ NewGame is backend.Change {
     }
 
     Setup { title, first_side, guesses_needed, .. } = @setup
+    check_first_side(first_side)
     words = checked_words(@setup.words)
     game = Game { host_id: user.id, title, created: tx.now, words, first_side, guesses_needed }
     db.games.insert(@code, game)
@@ -69,9 +70,16 @@ export mutation change(user: User, edit db: State, code: Text, setup: Edit<Setup
   seat = access.host_seat(db, user, code)
   lobby.check_in_lobby(seat)
   Setup { title, words, first_side, guesses_needed } = setup.over(Setup.of_game(seat.game))
+  check_first_side(first_side)
   changed = Game { ..seat.game, title, words: checked_words(words), first_side, guesses_needed }
   db.games.put(code, changed)
   Setup.of_game(changed)
+}
+
+fn check_first_side(side: Side) {
+  if side < 12 {
+    fail calls.invalid("Start at 12, 16 or 20 squares.", field: "first_side")
+  }
 }
 
 fn checked_words(typed: Str) -> List<Word> {

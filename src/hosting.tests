@@ -150,3 +150,16 @@ test "a host who deletes the next game can play again" with scenarios, test_tabs
     expect party.open(party.hal).is_visible("Play again")
   })
 }
+
+test "a pack that makes the list too long is added, and the form says so"
+    with scenarios, test_tabs {
+  play(() => {
+    tab = joined("Hal").open_tab("/new")
+    tab.type("Name of the game", "Friday")
+    tab.paste(css("textarea"), "owl, ".repeat(6000))
+    tab.click("+ Animals")
+    expect tab.is_visible("24 words")
+    tab.click("Create the game")
+    expect tab.is_visible("That list is too long.")
+  })
+}

@@ -57,7 +57,9 @@ pub view SetupDialog(code: Str, setup: Setup, on.close) {
 view SetupFields(edit setup: Draft<Setup>) {
   live typed = @setup.words.text()
 
-  fn add(pack: Pack) { @setup.words.set("{@typed.trim()}\n{pack.words()}".trim()) }
+  fn add(pack: Pack) {
+    editing.enter(edit @setup.words, "{@typed.trim()}\n{pack.words()}".trim())
+  }
 
   <Field label="Name of the game" value={edit @setup.title} required autofocus/>
   <div>

@@ -1,16 +1,19 @@
 // Proves that an icon's word makes no difference to what its judges are sent, not even to a count,
 // an order or a refusal. Each proof makes a call, changes the secret, and makes the call again.
 // Nothing runs this code.
-import calls
+import calls { Edit, Seen }
 import error
 import server/backend { Now, Tx, User }
 import server/private_rows { Private }
 import ../share/picture { Picture }
 import ../share/words { Word }
 import ./drawing
+import ./game { Phase }
 import ./games
 import ./guessing
+import ./hosting { Setup }
 import ./lobby
+import ./rounds
 import ./state { IconKey, State }
 
 type Outcome<T, E> = replied(T) | refused(E)
@@ -61,9 +64,14 @@ pub fn summaries_hide_word(
   proof_only(identical(before, after))
 }
 
-// The mutations that any player can make once the words are dealt. Add a case for each new one.
+// The mutations that can be called on a game whose words are dealt. Add a case for each new one.
 pub type Move =
   | join
+  | set_designer(Bool)
+  | remove(player_id: Text)
+  | change_setup(Edit<Setup>)
+  | finish(round: Int)
+  | delete(Seen<Phase>)
   | draw(round: Int, picture: Picture, is_ready: Bool)
   | guess(round: Int, number: Int, label: Word)
   | peek(now: Now, number: Int)
@@ -74,6 +82,11 @@ fn make(move: Move, user: User, edit db: State, edit tx: Tx, code: Text) -> Repl
   {
     match move {
       :join => lobby.join(user, edit db, edit tx, code)
+      :set_designer(is_designer) => lobby.set_designer(user, edit db, code, is_designer)
+      :remove(player_id) => lobby.remove(user, edit db, code, player_id)
+      :change_setup(setup) => _ = hosting.change(user, edit db, code, setup)
+      :finish(round) => rounds.finish(user, edit db, code, round)
+      :delete(phase) => hosting.delete(user, edit db, code, phase)
       :draw(round, picture, is_ready) => drawing.save(user, edit db, code, round, picture, is_ready)
       :guess(round, number, label) => guessing.guess(user, edit db, code, round, number, label)
       :peek(now, number) => guessing.peek(user, now, edit db, code, number)

@@ -1,8 +1,9 @@
 import calls { Edit }
 import server/scenarios
+import ./drawing
 import ./hosting
 import ./main { play }
-import ./party { gathered, guest }
+import ./party { corner, gathered, guest, Party }
 
 with scenarios
 
@@ -23,6 +24,26 @@ test "each designer gets a different word, and a guesser or a latecomer gets non
 
     late = party.board(guest("Di", party.code))
     expect late.easel is none and not late.players[4].is_designer
+  })
+}
+
+// The deal's claims would all hold if its secret were fixed, or if icons went in order of joining.
+test "the same words and players are dealt differently each time" {
+  play(() => {
+    first = gathered()
+    var anns_words = Set<Text>(), anns_numbers = Set<Int>()
+    for _ in 0..8 {
+      setup = first.board(first.hal).setup else panic("the host has it")
+      party = Party { ..first, code: first.hal.send(Server.hosting.create(setup)) }
+      for player in party.everyone() { player.send(Server.lobby.join(party.code)) }
+      party.hal.send(Server.dealing.deal(party.code))
+      party.ann.send(Server.drawing.save(party.code, 1, corner(), true))
+      party.open_guessing()
+      anns_words.add(party.labels_of(party.ann).0)
+      anns_numbers.add(party.card_by(party.ann).number)
+    }
+
+    expect anns_words.size > 1 and anns_numbers.size > 1
   })
 }
 

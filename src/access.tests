@@ -1,8 +1,8 @@
 import calls { Edit }
 import server/access_test { Customer }
-import server/scenarios { anonymous, TestClient }
+import server/scenarios { anonymous, checkpoint, TestClient }
 import server/two_worlds
-import ./account { joined, signed_in }
+import ./account { joined, mailed_code, signed_in }
 import ./dealing
 import ./drawing
 import ./games
@@ -12,6 +12,7 @@ import ./lobby
 import ./main { play }
 import ./party { corner, drawn }
 import ./people { invited }
+import ./reset
 import ./rounds
 
 // This fails if a user can see or change what's another's, or use what's only for staff. It finds
@@ -65,6 +66,14 @@ test "nobody can tell which label another player has picked" with scenarios {
       () => party.bo.post_call(Server.guessing.guess(code, 1, anns.number, decoy)),
     )
     party.hal.send(Server.guessing.peek(code, anns.number))
+
+    // The test can't make up a mailed code. These are for others, or they'd sign the outsiders out.
+    for (outsider, name) in [(party.hal, "di"), (party.ann, "ed")] {
+      _ = joined(name)
+      since = checkpoint()
+      outsider.send(Server.reset.send_link("{name}@example.com"))
+      outsider.send(Server.reset.set_password(mailed_code(name, since), "another-password"))
+    }
   }, except: telling)
 }
 

@@ -50,6 +50,32 @@ test "only staff can tell what a member's email address is" with scenarios {
   })
 }
 
+// privacy.stet covers only the calls that it lists, and this finds any export that's added later.
+test "no route tells a judge an icon's word" with scenarios {
+  set_time_limit(5m)
+  two_worlds.run(play, worlds => {
+    (hal, judges) = (joined("hal"), [joined("ann"), joined("bo")])
+    code = gather("Hal", hal, judges)
+    setup = hal.send(Server.games.board(code))?.setup else panic("they host it")
+
+    // Both worlds shuffle alike, so turning the list round gives the same labels and another word.
+    // With two guesses needed, neither judge can peek.
+    first = Edit.of(setup, Setup { ..setup, words: "a, b, c, d", guesses_needed: 2 })
+    second = Edit.of(setup, Setup { ..setup, words: "b, c, d, a", guesses_needed: 2 })
+    _ = worlds.secretly_either(
+      owner: hal,
+      outsiders: judges,
+      () => hal.post_call(Server.hosting.change(code, first)),
+      () => hal.post_call(Server.hosting.change(code, second)),
+    )
+    hal.send(Server.dealing.deal(code))
+    hal.send(Server.drawing.save(code, 1, corner(), true))
+    hal.send(Server.rounds.open_guessing(code, 1))
+    for judge in judges { judge.send(Server.guessing.guess(code, 1, 1, "a")) }
+    reset_passwords(judges)
+  })
+}
+
 test "nobody can tell which label another player has picked" with scenarios {
   set_time_limit(5m)
 
@@ -66,15 +92,19 @@ test "nobody can tell which label another player has picked" with scenarios {
       () => party.bo.post_call(Server.guessing.guess(code, 1, anns.number, decoy)),
     )
     party.hal.send(Server.guessing.peek(code, anns.number))
-
-    // The test can't make up a mailed code. These are for others, or they'd sign the outsiders out.
-    for (outsider, name) in [(party.hal, "di"), (party.ann, "ed")] {
-      _ = joined(name)
-      since = checkpoint()
-      outsider.send(Server.reset.send_link("{name}@example.com"))
-      outsider.send(Server.reset.set_password(mailed_code(name, since), "another-password"))
-    }
+    reset_passwords([party.hal, party.ann])
   }, except: telling)
+}
+
+// A test can't make up a mailed code. These are for others, or they'd sign the outsiders out.
+fn reset_passwords(outsiders: [TestClient]) {
+  for at, outsider in outsiders {
+    name: Text = "forgetful-{at}"
+    _ = joined(name)
+    since = checkpoint()
+    outsider.send(Server.reset.send_link("{name}@example.com"))
+    outsider.send(Server.reset.set_password(mailed_code(name, since), "another-password"))
+  }
 }
 
 // List what a lower role may use after `except`, so that a route that's added later is refused too.

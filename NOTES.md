@@ -1,12 +1,16 @@
 # Notes
 
 ## Open questions
-- **What becomes of an icon that has too few guesses when the round ends?** The brief only says that it isn't eliminated. Here it shrinks if most of its guessers were right, even if there was just one. Otherwise it waits at the same size, and keeps its guesses for the next round.
+- **What becomes of an icon that has too few guesses when the round ends?** The brief only says that it isn't eliminated. Here it shrinks if most of its guessers were right, even if there was just one, so a single guess can make a winner. Otherwise it waits at the same size, and keeps its guesses for the next round.
 - **Is a tie "most"?** Here it isn't, so an icon that two of four guessers recognize is eliminated.
-- **Does working an answer out count as being shown it?** Here it doesn't. The same people judge an icon at every size, so they may remember it, and its survival tells them that most of them were right. Fresh judges for each size would take a far larger group.
+- **Does working an answer out count as being shown it?** Here it doesn't. The same people judge an icon at every size, so they may remember it, and its survival tells them that most of them were right. A lone guesser then knows the word for certain. Fresh judges for each size would take a far larger group.
 - **May a game have fewer than four words for each designer?** Here it may. An artist can then find their own word among another icon's labels, and rule it out.
 - **May the host play?** Here they may. They know the list, but not who was dealt what.
 - **Should one person be able to use two accounts?** Nothing stops it here, and they could then judge their own icon. Everyone sees who has joined.
+- **Should a guess count if its player then peeks?** Here it does, since they made it before they were shown the word. They can't change it.
+- **Should a host be able to keep someone out?** Here anyone with the code can join, and nobody can be removed after the deal. A code has six characters, and nothing limits how many a signed-in stranger may try.
+- **May the scores show who guessed right?** Here they count each player's right guesses, which in a game with one icon and one round says who picked its word.
+- **Is 500 games for each host the right limit?** The brief has none, but each game stays in memory until it's deleted. Nothing limits the total over many accounts.
 
 ## Rules that always hold
 ### Who may see and do what
@@ -24,14 +28,14 @@
 4. An icon shrinks only if most of its guessers recognized it.
 5. Retouching never changes more squares than the round allows, however many times it's saved.
 6. While an icon is in play, only its artist and those who have asked for the answer are shown its word. The host isn't.
-7. Nobody is shown which label another person picked. They see only totals, for sizes that are over, though a small total can make it plain.
+7. Nobody is shown which label another person picked. They see only totals, for sizes that are over, though a small total or a final score can make it plain.
 8. Everyone who judges an icon at one size sees the same picture, and each has one guess at it.
 9. An icon shrinks, wins or is eliminated only as the host ends a round, and ending one decides every icon that its guesses decide. It wins only at 8 × 8.
 10. An icon that has anything drawn on it is never left out.
 11. The final table shows each icon as it was judged. If the game ended early, its last size may have had no guesses.
 
 ## Other rules that a player would notice
-- One person can be the host of up to 500 games, and then has to delete one to make room.
+- One person can be the host of up to 500 games, finished or not, and then has to delete one to make room.
 - A game has 4 to 200 words, of up to 30 characters each. A repeated word counts once, whatever its capitals, its kinds of space or its invisible characters.
 - The host picks a first size of 12, 16 or 20 squares. The sizes go 20, 16, 12, 10, 8.
 - Dealing needs a designer, a word for each designer, and one more player than the guesses required.

@@ -16,29 +16,30 @@ Anyone can create an account, with a code that's mailed to them. `stet run` prin
 - **Fates.** An icon shrinks, wins or is eliminated only as the host ends a round. Then each icon that most guessers recognized shrinks, or wins if it's 8 × 8. Any other is eliminated just if it has had the required number of guesses at its present size. Only a blank grid is left out with no guesses, as the first guessing opens.
 - **Pictures.** However many times it's saved, a retouched icon differs from its shrunken picture by no more squares than the round allows. Apart from shrinking, only its artist changes it, and never once it has had a guess at that size. The pictures that are kept of its earlier sizes are the ones that were judged.
 - **The deal.** Icons and their words come only from the deal, and keep their artist, word and labels. A word is one of its icon's labels, and is on no other icon unless the game is marked as sharing labels.
-- **The game.** Only the host changes it. Its phases go in order, and after the deal its setup is fixed and nobody leaves. Deleting it removes all of its players, icons, words, guesses and peeks.
+- **The game.** Nobody who hosts 500 games can add another. A game starts at 12, 16 or 20 squares, and only its host changes it. Its phases go in order, and after the deal its setup is fixed and nobody leaves. Deleting it removes all of its players, icons, words, guesses and peeks.
 
 ### Proved of particular calls
 - **Fair moves are accepted:** a drawing, a retouch within the limit, a guess or a change of mind, a peek that the icon can spare, and the host's ending of a round. The first two suppose that an artist has one icon in a game, which is only tested.
-- **A word makes no difference to its judges,** even the host, or to strangers. That covers the board, the list of games and the invitation, and what joining, drawing, guessing and peeking reply, refuse or save. It holds while the icon is in play, and until the game ends if icons share labels. src/privacy.stet has the proofs. They leave out the host's own mutations, the others of the lobby, and how long a reply takes.
+- **A word makes no difference to its judges,** even the host, or to strangers. That covers the board, the list of games and the invitation, and what each mutation of a game replies, refuses or saves, apart from creating it, dealing, opening the guessing and ending a round. It holds while the icon is in play, and until the game ends if icons share labels. src/privacy.stet has the proofs. They leave out how long a reply takes, and any hint in how the labels were chosen.
 - `access.answer` gives a word to its artist and its peekers. It gives it to the other players just when the game is over, or the icon is out and icons don't share labels.
 - `access.settled_picks` gives out the picks at a size only once that size is over, and only for someone who is shown the word. That it fetches the right picks for each size is only tested.
-- Only a game's players get its board, and only the host's board has the setup with the word list.
+- Only a game's players get its board, and only the host's board has the setup with the word list. It links to the next game just while that exists and has the same host.
 - `hands.deal` gives each icon a different word, with labels from the list that it's given.
 
 ### Where the proofs stop
 They take the store's library and signing in on trust, and say nothing of a call that panics. They cover this version's changes, and not rows that another version saved. That a guessed picture never changes is proved of a store that began empty.
 
-**Checked by the compiler:** src/main.stet lists the functions that may open a saved word or guess, and those that may ask for a word, the picks or a count of right guesses. Other code could still compare a saved word with `==`, which only the proofs and tests of secrecy would notice.
+**Checked by the compiler:** src/main.stet lists the functions that may open a saved word or guess, and those that may ask for a word, the picks or a count of right guesses. Other code could still compare a saved word with `==`, which the proofs would notice only in the calls that they list. src/access.tests tries every route for such a leak, in a game's first guessing.
 
 **Only checked at run time:** that only staff set someone else's name, and that the list being dealt has no repeated word.
 
 ### Only tested
-- That no reply shows which label another player picked. This is tested on the boards of random games, and through every route for one game, apart from ending a round or the game and resetting a password.
+- That no reply shows which label another player picked, apart from the final scores, which count each player's right guesses. This is tested on the boards of random games, and through every route for one game, except for ending a round or the game.
 - The table of mistakes, the scores, which phase follows a round, and that every blank grid is left out. src/random_games.tests compares random games with a plain version of the rules, in src/model.tests.
-- That the deal is even-handed, what a shrunken picture looks like, accounts, and all of the page.
+- That the deal is random, that an icon has four different labels, and that all the icons' labels together give no hint of a word.
+- That words which read the same count once, what a shrunken picture looks like, accounts, and all of the page.
 
-The tests include races, stale screens, lost replies and crashes. src/rules.tests breaks each rule on purpose, and test/largest_game.py plays a game of 40 through the built server.
+The tests include races, stale screens, lost replies and crashes. src/rules.tests breaks each rule on purpose, and test/largest_game.py plays a game of 40 through the built server, and hosts 500 more.
 
 ## The code
 - src/state.stet has the tables and names the rules, which are in src/rules.stet. src/access.stet says who may see and do what.

@@ -64,7 +64,8 @@ pub fn summaries_hide_word(
   proof_only(identical(before, after))
 }
 
-// The mutations that can be called on a game whose words are dealt. Add a case for each new one.
+// A game's mutations. Add a case for each new one. Dealing and ending a round depend on the words,
+// and the prover can't compare two runs of the loop that opens the guessing.
 pub type Move =
   | join
   | set_designer(Bool)

@@ -131,7 +131,7 @@ pub fn peek_refusal(db: State, viewer: Seat, number: Int, icon: Icon) -> Text? {
     return "These icons share labels, so one word could give away another."
   }
 
-  // Without this, an artist's friends could make the icon impossible to eliminate.
+  // Without this, an artist's friends could make the icon impossible to decide.
   judges = db.players.count_under(viewer.code) - 1 - db.peeks.count_under((viewer.code, number))
   if judges <= viewer.game.guesses_needed { return "This icon can't spare any more judges." }
   none
@@ -159,7 +159,7 @@ pub fn guess_refusal(db: State, viewer: Seat, number: Int, icon: Icon) -> Text? 
   if viewer.game.phase is not :guessing { return "The guessing isn't open." }
   if icon.status is not :in_play { return "That icon is no longer in play." }
 
-  // An icon that has been kept waiting wasn't recognized, which would be a hint.
+  // An icon that has been kept waiting keeps its guesses as they were.
   if own_guess(db, viewer, number, icon.picture.side) is some(guess)
       and guess.round != viewer.game.round {
     return "Your guess from an earlier round stands."

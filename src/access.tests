@@ -1,7 +1,8 @@
 import calls { Edit }
 import server/access_test { Customer }
-import server/scenarios { anonymous, checkpoint, TestClient }
+import server/scenarios { anonymous, checkpoint, Reply, TestClient }
 import server/two_worlds
+import ../share/words { Word }
 import ./account { joined, mailed_code, signed_in }
 import ./dealing
 import ./drawing
@@ -10,7 +11,7 @@ import ./guessing
 import ./hosting { Setup }
 import ./lobby
 import ./main { play }
-import ./party { corner, drawn }
+import ./party { corner, drawn, drawn_by_hal, Party }
 import ./people { invited }
 import ./reset
 import ./rounds
@@ -94,6 +95,34 @@ test "nobody can tell which label another player has picked" with scenarios {
     party.hal.send(Server.guessing.peek(code, anns.number))
     reset_passwords([party.hal, party.ann])
   }, except: telling)
+}
+
+test "nobody can tell from an icon's waiting whether its guesses were right" with scenarios {
+  set_time_limit(5m)
+
+  // Ending the game is meant to show what the guesses came to.
+  two_worlds.run(
+    play,
+    worlds => {
+      party = drawn_by_hal(guesses_needed: 3)
+      (word, decoy) = party.labels_of(party.hal)
+      _ = worlds.secretly_either(
+        owner: party.ann,
+        outsiders: [party.hal, party.cy],
+        () => both_pick(party, word),
+        () => both_pick(party, decoy),
+      )
+      party.end_round()
+      reset_passwords([party.hal, party.cy])
+    },
+    except: ["POST /_calls/rounds/finish"],
+  )
+}
+
+fn both_pick(party: Party, label: Word) -> Reply {
+  guess = Server.guessing.guess(party.code, 1, 1, label)
+  party.bo.send(guess)
+  party.ann.post_call(guess)
 }
 
 // A test can't make up a mailed code. These are for others, or they'd sign the outsiders out.

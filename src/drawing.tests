@@ -54,7 +54,7 @@ test "several small retouches can't add up to more than the round allows" {
   play(() => {
     party = drawn()
     (code, ann) = (party.code, party.ann)
-    party.judge(ann, right: [party.bo])
+    party.judge(ann, right: [party.bo, party.cy])
     party.end_round()
     ann.send(Server.drawing.save(code, 2, flipped(corner(10), [0, 99]), false))
     ann.send(Server.drawing.save(code, 2, flipped(corner(10), [0, 99, 98]), false))
@@ -65,7 +65,7 @@ test "several small retouches can't add up to more than the round allows" {
     // The next size is made from the retouched picture, and has a limit of its own.
     ann.send(Server.drawing.save(code, 2, flipped(corner(10), [99]), true))
     party.open_guessing()
-    party.judge(ann, right: [party.bo])
+    party.judge(ann, right: [party.bo, party.cy])
     party.hal.send(Server.rounds.end_round(code, 2, 1))
     expect party.board(ann).easel?.picture == flipped(corner(8), [63])
     expect ann.send(Server.drawing.save(code, 3, flipped(corner(8), [0]), false)) fails e

@@ -17,7 +17,7 @@ pub data Game {
   created: Moment,
   words: List<Word>,
   first_side: Side,
-  guesses_needed: GuessCount,  // before an icon can be eliminated
+  guesses_needed: GuessCount,  // at one size, before an icon's fate is decided
   phase: Phase = :lobby,
   round: Int = 1,
   retouch_limit: RetouchLimit = 6,  // how many squares an artist may change in this round

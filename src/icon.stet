@@ -35,8 +35,8 @@ pub fn Icon.sizes_passed(self) -> Int {
   @larger.size + if @status is :champion { 1 } else { 0 }
 }
 
-// What becomes of an icon that most of its guessers recognized. `next` is the game as the next
-// round begins.
+// What becomes of an icon that has had enough guesses, of which most were right. `next` is the game
+// as the next round begins.
 pub fn Icon.advanced(self, next: Game) -> Icon {
   side = next_side(@picture.side) else return Icon { ..self, status: :champion }
   picture = @picture.shrunk_to(side)

@@ -123,10 +123,11 @@ fn Model.end_round(edit self, limit: Int) {
 }
 
 fn Entry.decide(edit self, needed: Int) {
+  if @now.picks.size < needed { return }
   right = @now.votes_for(@word)
   wrong = @now.picks.size - right
   if right <= wrong {
-    if right + wrong >= needed { @status = :eliminated }
+    @status = :eliminated
   } else if [16, 12, 10, 8].first_where(side => side < @now.picture.side) is some(side) {
     @earlier.push(@now)
     @now = Showing { picture: @now.picture.shrunk_to(side) }

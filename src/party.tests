@@ -6,6 +6,7 @@ import ../share/words { Word }
 import ./account { joined }
 import ./dealing
 import ./drawing
+import ./game { GuessCount }
 import ./games { Board }
 import ./guessing { Card }
 import ./hosting { Setup }
@@ -20,12 +21,25 @@ pub const sixteen_words = """
   kite, owl, key, sun, anchor, bell, crown, duck, fish, ghost, heart, lamp, moon, pear, rocket, tent
   """
 
-// The icons start at 12 by 12, and it takes two guesses to eliminate one.
+// The icons start at 12 by 12, and it takes two guesses to decide one.
 pub fn gathered(words: Str = sixteen_words) -> Party {
   hal = joined("Hal")
   code = hal.send(Server.hosting.create(Setup { title: "Friday", words, first_side: 12 }))
   (ann, bo, cy) = (guest("Ann", code), guest("Bo", code), guest("Cy", code))
   Party { code, hal, ann, bo, cy }
+}
+
+// Only Hal is a designer, and he has drawn. The guessing is open.
+pub fn drawn_by_hal(guesses_needed: GuessCount) -> Party {
+  hal = joined("Hal")
+  setup = Setup { title: "Friday", words: "kite, owl, key, sun", first_side: 12, guesses_needed }
+  code = hal.send(Server.hosting.create(setup))
+  party = Party { code, hal, ann: guest("Ann", code), bo: guest("Bo", code), cy: guest("Cy", code) }
+  for guesser in party.everyone()[1..] { guesser.send(Server.lobby.set_designer(code, false)) }
+  hal.send(Server.dealing.deal(code))
+  hal.send(Server.drawing.save(code, 1, corner(), true))
+  party.open_guessing()
+  party
 }
 
 pub fn dealt(words: Str = sixteen_words) -> Party {

@@ -5,7 +5,7 @@ import ./drawing
 import ./guessing
 import ./lobby
 import ./main { play }
-import ./party { corner, drawn, flipped, Party, picture_shown }
+import ./party { corner, drawn, drawn_by_hal, flipped, Party, picture_shown }
 import ./rounds
 
 with scenarios
@@ -83,8 +83,8 @@ test "in later rounds, it's the latest size whose guesses are shown" with test_t
     party = drawn()
     (hal, ann, bo, cy) = (party.hal, party.ann, party.bo, party.cy)
     (_, bos_decoy) = party.labels_of(bo)
-    party.judge(ann, right: [cy])
-    party.judge(bo, right: [cy])
+    party.judge(ann, right: [cy, bo], wrong: [hal])
+    party.judge(bo, right: [cy, ann])
     party.end_round()
     party.open_guessing()
     party.judge(ann, right: [cy, hal])
@@ -112,7 +112,7 @@ test "a whole game ends with its winner, its table of mistakes and its scores" w
     party.end_round()
     party.open_guessing()
     party.judge(ann, right: [cy, hal])
-    party.judge(bo, right: [cy])
+    party.judge(bo, right: [cy, hal])
     party.judge(cy, right: [hal], wrong: [bo])
     party.end_round()
     ann.send(Server.drawing.save(party.code, 3, flipped(corner(8), [63]), true))
@@ -129,14 +129,40 @@ test "a whole game ends with its winner, its table of mistakes and its scores" w
     expect tab.texts(css(".mistakes th")) == ["Word", "12 × 12", "10 × 10", "8 × 8"]
     expect tab.texts(css(".mistakes tbody tr")) == [
       "{a} by Ann Readable at 8 2 of 3 right 1 said {not_a} 2 of 2 right 2 of 3 right 1 said {not_a}",
-      "{b} by Bo Out at 8 × 8 3 of 3 right 1 of 1 right 0 of 2 right 2 said {not_b}",
+      "{b} by Bo Out at 8 × 8 3 of 3 right 2 of 2 right 0 of 2 right 2 said {not_b}",
       "{c} by Cy Out at 10 × 10 2 of 2 right 1 of 2 right 1 said {not_c}",
       "{h} by Hal Out at 12 × 12 1 of 3 right 2 said {not_h}",
     ]
 
     // Each row has the place, the player, the sizes survived, the right guesses and the points.
     expect tab.texts(css(".scores tbody tr"))
-      == ["1 Ann 3 2 11", "2 Bo 2 2 8", "2 Cy 1 5 8", "4 Hal 0 5 5"]
+      == ["1 Ann 3 2 11", "2 Bo 2 2 8", "2 Cy 1 5 8", "4 Hal 0 6 6"]
+  })
+}
+
+test "one right guess of the two that are needed doesn't win, or score for the artist"
+    with test_tabs {
+  play(() => {
+    party = drawn_by_hal(guesses_needed: 2)
+    (hal, ann, bo) = (party.hal, party.ann, party.bo)
+    (word, _) = party.labels_of(hal)
+    for _ in [12, 10] {
+      party.judge(hal, right: [ann, bo])
+      party.end_round()
+      party.open_guessing()
+    }
+
+    party.judge(hal, right: [ann])
+    party.end_round()
+    expect party.board(hal).phase is :guessing and party.card_by(hal).picture.side == 8
+
+    hal.send(Server.rounds.finish(party.code, 4))
+    tab = party.open(hal)
+    expect tab.count(css(".champions")) == 0
+    expect tab.texts(css(".mistakes tbody tr"))
+      == ["{word} by Hal Stopped at 8 × 8 2 of 2 right 2 of 2 right 1 of 1 right"]
+    expect tab.texts(css(".scores tbody tr"))
+      == ["1 Hal 2 0 6", "2 Ann 0 3 3", "3 Bo 0 2 2", "4 Cy 0 0 0"]
   })
 }
 

@@ -61,6 +61,16 @@ export mutation end_round(
       and game.retouch_limit == retouch_limit
   }
 
+  // Whether an icon waits goes by a count that every player sees, so it tells them nothing.
+  claim if succeeds and old db.games.row(code) is some(game) {
+    every number: Int {
+      if old db.icons.row((code, number)) is some(icon) and icon.status is :in_play {
+        guesses = old db.guesses.count_in(:under((code, number, Int(icon.picture.side))))
+        identical(db.icons.row((code, number)), some(icon)) == (guesses < game.guesses_needed)
+      }
+    }
+  }
+
   seat = access.host_seat(db, user, code)
   if seat.game.round != round or seat.game.phase is not :guessing { fail calls.invalid(moved_on) }
 
@@ -105,17 +115,16 @@ spec fn is_decided(before: State, after: State, key: IconKey, next: Game) -> Boo
   previous = before.icons.row(key) else return after.icons.row(key) is none
   icon = after.icons.row(key) else return false
   side = Int(previous.picture.side)
-  if previous.status is not :in_play {
+  has_too_few = before.guesses.count_in(:under((key.0, key.1, side))) < next.guesses_needed
+  if previous.status is not :in_play or has_too_few {
     identical(icon, previous)
   } else if rules.is_recognized(before.answers, before.guesses, key, side) {
     identical(icon, Icon { ..previous, status: :champion })
       or (icon.status is :in_play
         and icon.picture.side < side
         and icon.sized_in_round == next.round)
-  } else if before.guesses.count_in(:under((key.0, key.1, side))) >= next.guesses_needed {
-    identical(icon, Icon { ..previous, status: :eliminated })
   } else {
-    identical(icon, previous)
+    identical(icon, Icon { ..previous, status: :eliminated })
   }
 }
 
@@ -130,13 +139,13 @@ export mutation finish(user: User, edit db: State, code: Text, round: Int) {
 type Verdict = recognized | mistaken | undecided
 
 fn verdict(right: Int, guesses: Int, needed: GuessCount) -> Verdict {
-  claim (result is :recognized) == (right > guesses - right)
+  claim (result is :recognized) == (right > guesses - right and guesses >= needed)
   claim (result is :mistaken) == (right <= guesses - right and guesses >= needed)
 
   // An icon that nobody has looked at stays as it is.
   claim if guesses == 0 and right == 0 { result is :undecided }
 
-  if 2 * right > guesses { :recognized } else if guesses >= needed { :mistaken } else { :undecided }
+  if guesses < needed { :undecided } else if 2 * right > guesses { :recognized } else { :mistaken }
 }
 
 // A round begins with retouching if any icon has just shrunk.

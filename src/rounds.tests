@@ -1,15 +1,17 @@
 import tasks
 import server/scenarios { kill, start }
 import ./drawing
+import ./games { Board }
 import ./guessing
 import ./main { play }
-import ./party { corner, drawn }
+import ./party { corner, drawn, drawn_by_hal }
 
 with scenarios
 
-expect verdict(2, 3, 3) is :recognized and verdict(1, 1, 3) is :recognized
+expect verdict(2, 3, 3) is :recognized and verdict(1, 1, 1) is :recognized
 expect verdict(2, 4, 4) is :mistaken and verdict(0, 1, 1) is :mistaken
 expect verdict(1, 2, 3) is :undecided and verdict(0, 0, 1) is :undecided
+expect verdict(1, 1, 3) is :undecided and verdict(4, 4, 5) is :undecided
 
 test "a recognized icon shrinks, a tie is eliminated, and one with too few guesses waits" {
   play(() => {
@@ -37,10 +39,45 @@ test "a recognized icon shrinks, a tie is eliminated, and one with too few guess
   })
 }
 
+test "an icon that everyone has got right still waits for its last guess, and then shrinks" {
+  play(() => {
+    party = drawn_by_hal(guesses_needed: 3)
+    (code, hal, ann, bo, cy) = (party.code, party.hal, party.ann, party.bo, party.cy)
+    party.judge(hal, right: [ann, bo])
+    party.end_round()
+    expect party.board(hal) is Board { phase: :guessing, round: 2, easel: none, .. }
+    expect party.card_by(hal).picture == corner(12) and party.card_by(hal).guess_count == 2
+    expect hal.send(Server.drawing.save(code, 2, corner(), true)) fails _
+    expect party.judge(hal, wrong: [ann]) fails e
+      and e.message == "Your guess from an earlier round stands."
+
+    party.judge(hal, wrong: [cy])
+    party.end_round()
+    expect party.board(hal).easel?.picture == corner(10)
+    expect party.board(hal).stories[0].stages.map(it => (it.right, it.guesses)) == [(2, 3)]
+  })
+}
+
+// access.tests compares what Cy and Hal see of this wait with what they see of the one above.
+test "an icon that everyone has got wrong waits too, and is then out" {
+  play(() => {
+    party = drawn_by_hal(guesses_needed: 3)
+    party.judge(party.hal, wrong: [party.ann, party.bo])
+    party.end_round()
+    expect party.board(party.hal) is Board { phase: :guessing, round: 2, easel: none, .. }
+
+    party.judge(party.hal, right: [party.cy])
+    party.end_round()
+    story = copy party.board(party.hal).stories[0]
+    expect story.status is :eliminated and story.picture == corner(12)
+    expect story.stages.map(it => (it.right, it.guesses)) == [(1, 3)]
+  })
+}
+
 test "a peek at one size bars a guess at the next" {
   play(() => {
     party = drawn()
-    party.judge(party.ann, right: [party.bo])
+    party.judge(party.ann, right: [party.bo, party.cy])
     party.bo.send(Server.guessing.peek(party.code, party.card_by(party.ann).number))
     party.end_round()
     party.open_guessing()
@@ -52,7 +89,7 @@ test "a peek at one size bars a guess at the next" {
 test "only the host ends a round, and it ends once however often they ask" {
   play(() => {
     party = drawn()
-    party.judge(party.ann, right: [party.bo])
+    party.judge(party.ann, right: [party.bo, party.hal])
     (anns, ending) = (party.card_by(party.ann), Server.rounds.end_round(party.code, 1, 3))
     expect party.ann.send(ending) fails e and e.kind is :forbidden
     replies = tasks.map_index(3, _ => party.hal.post_call(ending))
@@ -70,8 +107,8 @@ test "only the host ends a round, and it ends once however often they ask" {
 test "a round ends whole, even if the server crashes or its disk fails" {
   play(() => {
     party = drawn()
-    party.judge(party.ann, right: [party.bo])
-    party.judge(party.bo, right: [party.ann])
+    party.judge(party.ann, right: [party.bo, party.cy])
+    party.judge(party.bo, right: [party.ann, party.cy])
     same_call = party.hal.with_header("idempotency-key", "first-round")
     ending = Server.rounds.end_round(party.code, 1, 3)
     _ = simulate(() => same_call.post_call(ending))

@@ -260,6 +260,17 @@ pub spec fn none_eliminated_early(before: State, after: State) -> Bool {
   }
 }
 
+pub fn advances_have_enough_guesses(before: State, after: State) -> Bool {
+  after.icons.all_changes(before.icons, ((code, number), old_icon, new_icon) => {
+    (some(previous), some(icon)) = (old_icon, new_icon) else return true
+    side = previous.picture.side
+    has_won = icon.status is :champion and previous.status is not :champion
+    if not has_won and icon.picture.side == side { return true }
+    game = before.games.get(code) else return false
+    before.guesses.count_under((code, number, Int(side))) >= game.guesses_needed
+  })
+}
+
 pub fn majority_decides(before: State, after: State) -> Bool {
   after.icons.all_changes(before.icons, (key, old_icon, new_icon) => {
     (some(previous), some(icon)) = (old_icon, new_icon) else return true
@@ -285,10 +296,11 @@ fn has_its_verdict(before: State, after: State, key: IconKey, needed: Int) -> Bo
   (some(previous), some(icon)) = (before.icons.get(key), after.icons.get(key)) else return false
   if previous.status is not :in_play { return true }
   side = previous.picture.side
+  if before.guesses.count_under((key.0, key.1, Int(side))) < needed { return true }
   if were_most_right(before, key, side) {
     icon.status is :champion or (icon.status is :in_play and icon.picture.side < side)
   } else {
-    icon.status is :eliminated or before.guesses.count_under((key.0, key.1, Int(side))) < needed
+    icon.status is :eliminated
   }
 }
 

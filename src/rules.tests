@@ -318,19 +318,42 @@ test "an icon is eliminated only after the required number of guesses" {
   expect broken_by(db, "hal", eliminate) == rule
 }
 
+test "an icon shrinks or wins only after the required number of guesses" {
+  rule = "an icon shrinks or wins only after the required number of guesses"
+  var db = judged(["owl"])
+  add_guess(edit db, "bo", "owl", side: 16)
+  expect broken_by(db, "hal", shrink) == rule
+  expect broken_by(judged([]), "hal", crown) == rule
+
+  change_icon(edit db, icon => { icon.picture = Picture.blank(8) })
+  add_guess(edit db, "bo", "owl", side: 8)
+  expect broken_by(db, "hal", crown) == rule
+  add_guess(edit db, "di", "owl", side: 8)
+  expect broken_by(db, "hal", crown) == ""
+}
+
+test "an icon that was decided on too few guesses, before they were required, stays decided" {
+  var db = judged(["owl"])
+  shrink(edit db)
+  expect broken_by(db, "ann", it => flip(edit it, [0])) == ""
+  change_game(edit db, game => { game.phase = :guessing })
+  set_status(edit db, :champion)
+  expect broken_by(db, "hal", end_round) == ""
+}
+
 test "most of its guessers decide an icon's fate" {
   rule = "most of its guessers decide an icon's fate"
   expect broken_by(judged(["owl", "owl", "key"]), "hal", eliminate) == rule
-  expect broken_by(judged(["owl"]), "hal", shrink) == ""
+  expect broken_by(judged(["owl", "owl"]), "hal", shrink) == ""
   expect broken_by(judged(["owl", "key"]), "hal", shrink) == rule
-  expect broken_by(judged([]), "hal", crown) == rule
+  expect broken_by(judged(["key", "key"]), "hal", crown) == rule
 }
 
 test "ending a round decides every icon that its guesses decide" {
   rule = "ending a round decides every icon that its guesses decide"
-  expect broken_by(judged(["owl"]), "hal", end_round) == rule
+  expect broken_by(judged(["owl", "owl"]), "hal", end_round) == rule
   expect broken_by(judged(["owl", "key"]), "hal", end_round) == rule
-  expect broken_by(judged(["key"]), "hal", end_round) == ""
+  expect broken_by(judged([each("key", "owl")]), "hal", end_round) == ""
 
   // Ending the game early doesn't end its round.
   ended = game_of("hal", :finished)
@@ -346,8 +369,8 @@ fn flip(edit db: State, squares: [Int]) {
 test "an icon's fate changes only when the host ends a round" {
   (rule, user_id) = ("an icon's fate changes only when the host ends a round", each("hal", "ann"))
   expect broken_by(judged(["key", "key"]), user_id, it => set_status(edit it, :eliminated)) == rule
-  expect broken_by(judged(["owl"]), user_id, it => set_status(edit it, :champion)) == rule
-  expect rule == broken_by(judged(["owl"]), user_id, it => {
+  expect broken_by(judged(["owl", "owl"]), user_id, it => set_status(edit it, :champion)) == rule
+  expect rule == broken_by(judged(["owl", "owl"]), user_id, it => {
     change_icon(edit it, icon => { icon = icon.advanced(game_of("hal", :guessing)) })
   })
 }
@@ -371,13 +394,13 @@ test "an icon wins only at 8 by 8" {
   side = each(20, 16, 12, 10, 8)
   var db = sample(:guessing)
   change_icon(edit db, icon => { icon.picture = Picture.blank(side) })
-  add_guess(edit db, "bo", "owl", side)
+  for judge_id in ["bo", "di"] { add_guess(edit db, judge_id, "owl", side) }
   expect broken_by(db, "hal", crown) == if side == 8 { "" } else { "an icon wins only at 8 by 8" }
 }
 
 test "the pictures that are kept are the ones that were judged" {
   rule = "the pictures that are kept are the ones that were judged"
-  var db = judged(["owl"])
+  var db = judged(["owl", "owl"])
   expect rule == broken_by(db, "hal", it => {
     shrink(edit it)
     change_icon(edit it, icon => { icon.larger[0].squares[0] = true })
@@ -407,7 +430,7 @@ test "everyone who judges an icon at one size sees the same picture" {
 
 test "retouching never changes more squares than the round allows" {
   rule = "retouching never changes more squares than the round allows"
-  var db = judged(["owl"])
+  var db = judged(["owl", "owl"])
   expect rule == broken_by(db, "hal", it => {
     shrink(edit it)
     change_icon(edit it, icon => { icon.allowance = none })

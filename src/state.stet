@@ -130,6 +130,12 @@ pub State is saved_state.Stored {
     )
     proved require kept_eliminations
 
+    kept_advances = tx.keeps_rule(
+      "an icon shrinks or wins only after the required number of guesses",
+      rules.advances_have_enough_guesses(before, after),
+    )
+    proved require kept_advances
+
     kept_majority = tx.keeps_rule(
       "most of its guessers decide an icon's fate",
       rules.majority_decides(before, after),

@@ -1,10 +1,11 @@
 import tasks
+import test_tabs { css }
 import server/scenarios { kill, start }
 import ./drawing
 import ./games { Board }
 import ./guessing
 import ./main { play }
-import ./party { corner, drawn, drawn_by_hal }
+import ./party { corner, drawn, drawn_by_hal, gathered }
 
 with scenarios
 
@@ -116,5 +117,62 @@ test "a round ends whole, even if the server crashes or its disk fails" {
     for artist in [party.ann, party.bo] {
       expect party.board(artist).round == 2 and party.board(artist).easel?.picture == corner(10)
     }
+  })
+}
+
+// ## Through the page
+
+test "the lobby and the setup say what the required guesses are for" with test_tabs {
+  play(() => {
+    party = gathered()
+    tab = party.open(party.hal)
+    expect tab.texts(css("dt")) == ["Sizes", "Guesses needed to decide an icon"]
+    tab.click("Change the setup")
+    expect tab.has_text(css("dialog"), "Guesses needed to decide an icon")
+    expect tab.has_text(css("dialog"), "With fewer, it waits at its size.")
+  })
+}
+
+test "the host is told that an icon will wait, and its guessers see that it does" with test_tabs {
+  play(() => {
+    party = drawn_by_hal(guesses_needed: 3)
+    party.judge(party.hal, right: [party.ann, party.bo])
+    hal = party.open(party.hal)
+    hal.click("End the round")
+    expect hal.is_visible(
+      "An icon that hasn't had 3 guesses waits at its present size, right or wrong."
+    )
+    hal.click("End it anyway")
+
+    ann = party.open(party.ann)
+    expect ann.is_visible("Round 2: guess") and ann.is_visible("12 × 12")
+    expect ann.is_visible("2 guesses, needs 3") and ann.is_visible("Yours stands")
+    expect ann.is_disabled("owl")
+  })
+}
+
+fn forecast(fate: Str) -> Text {
+  "When the host ends the round, an icon that has had 2 guesses will {fate} if most were right, "
+    + "and is out if not. One with fewer waits."
+}
+
+test "players are told what ending the round will do, at whichever sizes are in play"
+    with test_tabs {
+  play(() => {
+    party = drawn()
+    (hal, ann, bo, cy) = (party.hal, party.ann, party.bo, party.cy)
+    expect party.open(cy).is_visible(forecast("shrink"))
+    for _ in [12, 10] {
+      party.judge(ann, right: [bo, cy])
+      party.end_round()
+      party.open_guessing()
+    }
+
+    expect party.open(cy).is_visible(forecast("shrink, or win at 8 × 8,"))
+    party.judge(hal, wrong: [bo, cy])
+    party.judge(bo, wrong: [hal, cy])
+    party.judge(cy, wrong: [hal, bo])
+    party.end_round()
+    expect party.open(cy).is_visible(forecast("win"))
   })
 }

@@ -67,12 +67,12 @@ view EndRoundStep(board: Board) {
   live made = board.players.sum(player => player.progress.done)
   live possible = board.players.sum(player => player.progress.total)
   live may_shrink = board.cards.any(card => next_side(card.picture.side) is not none)
+  live may_win = board.cards.any(card => next_side(card.picture.side) is none)
+  live needed = board.guesses_needed.with_noun("guess", "guesses")
 
   fn end_round(code: Text, round: Int, retouch_limit: RetouchLimit) {
     if @made < @possible {
-      needed = board.guesses_needed.with_noun("guess", "guesses")
-      detail: Text =
-        "An icon that isn't recognized, but hasn't had {needed}, waits at its present size."
+      detail: Text = "An icon that hasn't had {@needed} waits at its present size, right or wrong."
       if not await dialog.confirm("Some guesses aren't in", detail, accept: "End it anyway") {
         return
       }
@@ -99,8 +99,9 @@ view EndRoundStep(board: Board) {
     </form>
   } else {
     <p class="muted">
-      "When the host ends the round, the icons that most guessers got will "
-      if @may_shrink { "shrink." } else { "win." }
+      "When the host ends the round, an icon that has had {@needed} will "
+      if not @may_win { "shrink" } else if @may_shrink { "shrink, or win at 8 × 8," } else { "win" }
+      " if most were right, and is out if not. One with fewer waits."
     </p>
   }
 }

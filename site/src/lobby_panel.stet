@@ -37,7 +37,7 @@ pub view LobbyPanel(board: Board) {
       <dt>"Sizes"</dt>
       <dd>{describe_sizes(board.first_side)}</dd>
     </div>
-    <div><dt>"Guesses needed to eliminate an icon"</dt><dd>"{board.guesses_needed}"</dd></div>
+    <div><dt>"Guesses needed to decide an icon"</dt><dd>"{board.guesses_needed}"</dd></div>
   </dl>
   if board.setup is some(setup) { <WordList code={board.code} setup={setup}/> }
 }

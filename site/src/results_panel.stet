@@ -21,7 +21,7 @@ pub view ResultsPanel(board: Board) {
   <section>
     <h2>"Scores"</h2>
     <p class="muted">
-      "{points_per_size_passed} points for each size at which your icon was recognized, and {points_per_right_guess} for each right guess."
+      "{points_per_size_passed} points for each size that your icon survived, and {points_per_right_guess} for each right guess."
     </p>
     <ScoresTable scores={board.scores}/>
   </section>

@@ -91,9 +91,9 @@ view SetupFields(edit setup: Draft<Setup>) {
     </label>
     <div>
       <label>
-        "Guesses needed to eliminate an icon"
+        "Guesses needed to decide an icon"
         <input type="number" value={edit @setup.guesses_needed} required/>
-        <small>"You'll need at least one more player than this."</small>
+        <small>"With fewer, it waits at its size. You'll need at least one more player than this."</small>
       </label>
     </div>
   </div>

@@ -69,6 +69,12 @@ pub fn obstacle(db: State, seat: Seat) -> Text? {
   }
 }
 
+// How many more words it would take to deal without sharing labels, if the list is short.
+pub fn words_to_add(db: State, seat: Seat) -> Int? {
+  if seat.game.phase is not :lobby { return none }
+  hands.words_to_add(seat.game.words.size, designer_ids(db, seat).size)
+}
+
 fn designer_ids(db: State, seat: Seat) -> List<Text> {
   access.players(db, seat).filter(((_, player)) => player.is_designer).map(((id, _)) => id)
 }

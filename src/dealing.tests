@@ -1,9 +1,12 @@
 import calls { Edit }
-import server/scenarios
+import test_tabs { BrowserTab, css }
+import server/scenarios { becomes_true }
+import ./account { joined }
 import ./drawing
-import ./hosting
+import ./hosting { Setup }
 import ./main { play }
 import ./party { corner, gathered, guest, Party }
+import ./games
 
 with scenarios
 
@@ -78,5 +81,61 @@ test "dealing waits for enough words, a designer and enough guessers" {
     for player in party.everyone()[1..] { hal.send(Server.lobby.remove(code, party.id_of(player))) }
     expect hal.send(Server.dealing.deal(code)) fails e
       and e.message == "You need 1 more player, so that an icon can get 2 guesses."
+  })
+}
+
+test "only the host is told how short the list is, even if something else stops the deal" {
+  play(() => {
+    party = gathered()
+    expect party.board(party.hal).words_to_add is none
+    _ = guest("Di", party.code)
+    expect party.board(party.hal).words_to_add == 4 and party.board(party.ann).words_to_add is none
+
+    setup = party.board(party.hal).setup else panic("the host has it")
+    shortest = Edit.of(setup, Setup { ..setup, words: "kite, owl, key, sun" })
+    _ = party.hal.send(Server.hosting.change(party.code, shortest))
+    expect party.board(party.hal).obstacle is not none
+    expect party.board(party.hal).words_to_add == 16
+  })
+}
+
+// ## Through the page
+
+fn warning(more_words: Str) -> Text {
+  "Icons will share labels: an artist can rule out their own word, nobody can peek, and words "
+    + "stay secret until the end. {more_words} would avoid this."
+}
+
+fn change_words(tab: BrowserTab, words: Str) {
+  tab.click("Change the setup")
+  tab.type(css("textarea"), words)
+  tab.click("Save")
+}
+
+test "the host is warned of shared labels for as long as the list is short, and can still deal"
+    with test_tabs {
+  play(() => {
+    (hal, ten_words) = (joined("Hal"), "a, b, c, d, e, f, g, h, i, j")
+    setup = Setup { title: "Friday", words: ten_words, first_side: 12, guesses_needed: 1 }
+    code = hal.send(Server.hosting.create(setup))
+    (ann, bo) = (guest("Ann", code), guest("Bo", code))
+    (tab, beside_deal) = (hal.open_tab("/games/{code}"), css("aside .card .warning"))
+    expect tab.texts(beside_deal) == [warning("2 more words")]
+    expect not ann.open_tab("/games/{code}").has_text(css("main"), "share labels")
+
+    bo.send(Server.lobby.set_designer(code, false))
+    expect becomes_true(5s, () => tab.count(beside_deal) == 0)
+    bo.send(Server.lobby.set_designer(code, true))
+    expect becomes_true(5s, () => tab.texts(beside_deal) == [warning("2 more words")])
+
+    change_words(tab, "{ten_words}, k, l")
+    expect tab.count(beside_deal) == 0
+    change_words(tab, "{ten_words}, k")
+    expect tab.texts(beside_deal) == [warning("1 more word")]
+    change_words(tab, ten_words)
+
+    tab.click("Deal the words")
+    expect tab.is_visible("Your secret word")
+    expect hal.send(Server.games.board(code)) is some(board) and board.words_to_add is none
   })
 }

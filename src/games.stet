@@ -44,8 +44,9 @@ pub data Board {
   guesses_needed: Int,
   retouch_limit: Int,
   is_host: Bool,
-  setup: Setup?,    // Only the host gets this.
-  obstacle: Text?,  // why the words can't be dealt yet
+  setup: Setup?,       // Only the host gets this.
+  obstacle: Text?,     // why the words can't be dealt yet
+  words_to_add: Int?,  // how many more would avoid shared labels. Only the host gets this.
   players: List<Listed>,
   easel: Easel?,
   cards: List<Card>,
@@ -78,6 +79,7 @@ export query board(user: User, db: State, code: Text) -> Board? {
   claim succeeds and (result is not none) == has_joined
   claim if succeeds and result is some(shown) {
     (shown.setup is not none) == (db.games.row(code)?.host_id == user.id)
+      and (shown.words_to_add is none or db.games.row(code)?.host_id == user.id)
   }
 
   // Players are sent on just if the next game is there, and is their own host's.
@@ -102,6 +104,7 @@ export query board(user: User, db: State, code: Text) -> Board? {
     is_host: seat.is_host(),
     setup: if seat.is_host() { Setup.of_game(game) } else { none },
     obstacle: dealing.obstacle(db, seat),
+    words_to_add: if seat.is_host() { dealing.words_to_add(db, seat) } else { none },
     players: list_players(db, seat),
     easel: drawing.easel(db, seat),
     cards: guessing.cards(db, seat),

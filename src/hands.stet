@@ -9,6 +9,15 @@ pub fn must_share_labels(word_count: Size, icon_count: Size) -> Bool {
   word_count < icon_count * labels_per_icon
 }
 
+// The fewest words to add so that no labels are shared, or none if they aren't.
+pub fn words_to_add(word_count: Size, icon_count: Size) -> Int? {
+  claim (result is not none) == must_share_labels(word_count, icon_count)
+  claim if result is some(more) { more >= 1 and word_count + more == 4 * icon_count }
+
+  if not must_share_labels(word_count, icon_count) { return none }
+  icon_count * labels_per_icon - word_count
+}
+
 // `secret` has to be random, and long enough that it can't be guessed.
 pub fn deal(words: [Word], count: Size, secret: [u8]) -> List<Hand> {
   require count <= words.size and labels_per_icon <= words.size

@@ -24,6 +24,7 @@ pub view NextStep(board: Board) {
 view DealStep(board: Board) {
   if board.is_host {
     <p>{board.obstacle else "Deal when everyone is here. Latecomers can still guess."}</p>
+    if board.words_to_add is some(count) { <SharedLabelsWarning words_to_add={count}/> }
     <button
       class="primary"
       disabled={board.obstacle is not none}
@@ -34,6 +35,14 @@ view DealStep(board: Board) {
   } else {
     <p>"The host will deal the words when everyone is here."</p>
   }
+}
+
+view SharedLabelsWarning(words_to_add: Int) {
+  <p class="alert warning" role="status">
+    "Icons will share labels: an artist can rule out their own word, nobody can peek, and words "
+    "stay secret until the end. "
+    "{words_to_add.with_noun("more word", "more words")} would avoid this."
+  </p>
 }
 
 view OpenGuessingStep(board: Board) {

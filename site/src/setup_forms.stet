@@ -93,7 +93,9 @@ view SetupFields(edit setup: Draft<Setup>) {
       <label>
         "Guesses needed to decide an icon"
         <input type="number" value={edit @setup.guesses_needed} required/>
-        <small>"With fewer, it waits at its size. You'll need at least one more player than this."</small>
+        <small>
+          "With fewer, it waits at its size. You'll need at least one more player than this."
+        </small>
       </label>
     </div>
   </div>

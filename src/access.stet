@@ -46,7 +46,7 @@ pub fn joined_codes(db: State, user: User) -> List<Text> {
   db.players.all_with_key(it => it.user, user.id).keys().map(((code, _)) => copy code)
 }
 
-// The code is the invitation, so whoever has it may join.
+// The code is the invitation, so whoever has it may join, unless the host has closed the game.
 pub fn game_to_join(db: State, code: Str) -> Game {
   db.games.get(code) else fail calls.not_found("There's no game with that code.")
 }

@@ -23,6 +23,7 @@ pub data Game {
   retouch_limit: RetouchLimit = 6,  // how many squares an artist may change in this round
   next_code: Text? = none,          // the game that its host set up to follow it
   shares_labels: Bool = false,      // whether one icon's word may be a label on another
+  is_closed: Bool = false,          // whether its host has closed it to newcomers
 } where labels_per_icon <= words.size <= max_words
 
 pub const max_players = 40

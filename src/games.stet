@@ -43,6 +43,7 @@ pub data Board {
   first_side: Side,
   guesses_needed: Int,
   retouch_limit: Int,
+  is_closed: Bool,
   is_host: Bool,
   setup: Setup?,       // Only the host gets this.
   obstacle: Text?,     // why the words can't be dealt yet
@@ -101,6 +102,7 @@ export query board(user: User, db: State, code: Text) -> Board? {
     first_side: game.first_side,
     guesses_needed: game.guesses_needed,
     retouch_limit: game.retouch_limit,
+    is_closed: game.is_closed,
     is_host: seat.is_host(),
     setup: if seat.is_host() { Setup.of_game(game) } else { none },
     obstacle: dealing.obstacle(db, seat),

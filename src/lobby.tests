@@ -1,9 +1,15 @@
+import calls { Edit }
+import tasks
 import test_tabs { css }
-import server/scenarios { anonymous, becomes_true }
+import server/scenarios { anonymous, becomes_true, kill, start }
 import ./account { joined, signed_in }
+import ./dealing
 import ./games
+import ./hosting { Setup }
 import ./main { play }
-import ./party { gathered }
+import ./party { corner, drawn, gathered, guest }
+import ./rounds
+import ./drawing
 
 with scenarios
 
@@ -23,8 +29,14 @@ test "a stranger who has the code sees only the invitation, even if they're an a
   play(() => {
     code = gathered().code
     for stranger in [joined("Mal"), signed_in("admin")] {
-      expect stranger.send(Server.lobby.invitation(code))
-        == Invitation { title: "Friday", host: "Hal", has_begun: false, is_over: false }
+      expect stranger.send(Server.lobby.invitation(code)) == Invitation {
+        title: "Friday",
+        host: "Hal",
+        has_begun: false,
+        is_over: false,
+        is_closed: false,
+      }
+
       expect stranger.send(Server.games.board(code)) is none
       expect stranger.send(Server.games.mine()).is_empty()
       expect stranger.send(Server.lobby.set_designer(code, true)) fails e and e.kind is :not_found
@@ -44,6 +56,95 @@ test "a player can leave, and only the host can remove another" {
     party.hal.send(Server.lobby.remove(code, bo_id))
     expect party.board(party.hal).players.map(it => it.name) == ["Hal", "Cy"]
     expect party.bo.send(Server.games.board(code)) is none
+  })
+}
+
+const closed = "The host has closed that game to newcomers."
+
+test "a closed game keeps out a removed player and a stranger, until its host reopens it" {
+  play(() => {
+    (hal, ed) = (joined("Hal"), joined("Ed"))
+    setup = Setup {
+      title: "Friday",
+      words: "kite, owl, key, sun",
+      first_side: 12,
+      guesses_needed: 1,
+    }
+
+    code = hal.send(Server.hosting.create(setup))
+    (ann, di) = (guest("Ann", code), guest("Di", code))
+    board = hal.send(Server.games.board(code)) else panic("he hosts it")
+    hal.send(Server.lobby.remove(code, board.players[2].id))
+    hal.send(Server.lobby.set_closed(code, true))
+    kill()
+    start([])
+
+    for newcomer in [di, ed] {
+      expect newcomer.send(Server.lobby.join(code)) fails e and e.message == closed
+      expect newcomer.send(Server.lobby.invitation(code)).is_closed
+      expect newcomer.send(Server.games.board(code)) is none
+      expect newcomer.send(Server.lobby.set_closed(code, false)) fails e and e.kind is :not_found
+    }
+
+    expect ann.send(Server.games.board(code))?.is_closed == true
+    expect ann.send(Server.lobby.set_closed(code, false)) fails e and e.kind is :forbidden
+
+    hal.send(Server.dealing.deal(code))
+    expect ed.send(Server.lobby.join(code)) fails e and e.message == closed
+    hal.send(Server.lobby.set_closed(code, false))
+    ed.send(Server.lobby.join(code))
+    expect ed.send(Server.games.board(code))?.players.map(it => (copy it.name, it.is_designer))
+      == [("Hal", true), ("Ann", true), ("Ed", false)]
+  })
+}
+
+test "those who are in a closed game play on, and nothing that they do reopens it" {
+  play(() => {
+    party = gathered()
+    (code, hal, ann) = (party.code, party.hal, party.ann)
+    hal.send(Server.lobby.set_closed(code, true))
+    ann.send(Server.lobby.join(code))
+    party.bo.send(Server.lobby.set_designer(code, false))
+    setup = party.board(hal).setup else panic("the host has it")
+    _ = hal.send(Server.hosting.change(code, Edit.of(setup, Setup { ..setup, title: "Monday" })))
+    hal.send(Server.dealing.deal(code))
+    ann.send(Server.drawing.save(code, 1, corner(), true))
+    party.open_guessing()
+    party.judge(ann, right: [party.bo, party.cy])
+    party.end_round()
+    expect party.board(ann).easel?.picture == corner(10)
+    expect joined("Di").send(Server.lobby.join(code)) fails e and e.message == closed
+  })
+}
+
+test "a game that's over can't be closed or reopened, and its rematch starts open" {
+  play(() => {
+    party = drawn()
+    (code, hal, was_closed) = (party.code, party.hal, each(false, true))
+    hal.send(Server.lobby.set_closed(code, was_closed))
+    hal.send(Server.rounds.finish(code, 1))
+    expect hal.send(Server.lobby.set_closed(code, not was_closed)) fails e
+      and e.message == "That game is over."
+
+    next = hal.send(Server.hosting.create(Setup { title: "Rematch", words: "a, b, c, d" }, code))
+    expect guest("Di", next).send(Server.games.board(next))?.is_closed == false
+  })
+}
+
+test "of those who come as the game closes, each is either in or told that it's closed" {
+  play(() => {
+    party = gathered()
+    newcomers = List.filled_by(4, at => joined("late-{at}"))
+    outcomes = tasks.map_index(4, at => {
+      if at == 2 { party.hal.send(Server.lobby.set_closed(party.code, true)) }
+      newcomers[at].post_call(Server.lobby.join(party.code))
+    })
+
+    expect outcomes[2].contains(closed)
+    for at, newcomer in newcomers {
+      is_in = newcomer.send(Server.games.board(party.code)) is not none
+      expect if is_in { outcomes[at].status() == 200 } else { outcomes[at].contains(closed) }
+    }
   })
 }
 

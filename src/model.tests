@@ -9,6 +9,7 @@ import ./results { Mistake, Stage, Story }
 
 pub type Move =
   | join
+  | set_closed(Bool)
   | draw(Picture)
   | open_guessing
   | guess(number: Int, label: Word)
@@ -39,6 +40,7 @@ pub data Model {
   needed: Int,
   shares_labels: Bool,
   phase: Phase = :drawing,
+  is_closed: Bool = false,
   round: Int = 1,
   limit: Int? = none,
 }
@@ -47,11 +49,13 @@ pub data Model {
 
 // Returns whether the move is allowed. If it isn't, nothing changes.
 pub fn Model.play(edit self, who: Text, move: Move) -> Bool {
-  if move is :join and @phase is not :finished and not @players.has(who) { @players.push(who) }
+  is_open = @phase is not :finished and not @is_closed
+  if move is :join and is_open and not @players.has(who) { @players.push(who) }
   if not @players.has(who) { return false }
   is_host = who == @players[0]
   match (move, @phase) {
     (:join, _) => {}
+    (:set_closed(is_closed), _) if is_host and @phase is not :finished => @is_closed = is_closed
     (:draw(picture), :drawing | :retouching) => return @draw(who, picture)
     (:guess(number, label), :guessing) => return @guess(who, number, label)
     (:peek(number), :guessing) => return @peek(who, number)

@@ -68,6 +68,7 @@ pub fn summaries_hide_word(
 // and the prover can't compare two runs of the loop that opens the guessing.
 pub type Move =
   | join
+  | set_closed(Bool)
   | set_designer(Bool)
   | remove(player_id: Text)
   | change_setup(Edit<Setup>)
@@ -83,6 +84,7 @@ fn make(move: Move, user: User, edit db: State, edit tx: Tx, code: Text) -> Repl
   {
     match move {
       :join => lobby.join(user, edit db, edit tx, code)
+      :set_closed(is_closed) => lobby.set_closed(user, edit db, code, is_closed)
       :set_designer(is_designer) => lobby.set_designer(user, edit db, code, is_designer)
       :remove(player_id) => lobby.remove(user, edit db, code, player_id)
       :change_setup(setup) => _ = hosting.change(user, edit db, code, setup)

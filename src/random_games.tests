@@ -74,6 +74,7 @@ fn send(edit db: State, code: Str, who: Str, round: Int, move: Move) {
   var tx = saved_state.fake_tx(who, now)
   match move {
     :join => lobby.join(user, edit db, edit tx, code)
+    :set_closed(is_closed) => lobby.set_closed(user, edit db, code, is_closed)
     :draw(picture) => drawing.save(user, edit db, code, round, picture, false)
     :open_guessing => rounds.open_guessing(user, edit db, code, round)
     :guess(number, label) => guessing.guess(user, edit db, code, round, number, label)
@@ -95,7 +96,8 @@ fn draw_move(edit rng: random.Rng, model: Model) -> (Text, Move) {
     120..=122 => (anyone, :join)
     123 if model.round > 2 => (host, :finish)
     124..=125 => (anyone, :guess(entry.number, "dodo"))
-    126..=259 => (anyone, :guess(entry.number, entry.labels[rng.below(4)]))
+    126..=127 => (host, :set_closed(rng.chance(0.5)))
+    128..=259 => (anyone, :guess(entry.number, entry.labels[rng.below(4)]))
     else => (anyone, :guess(entry.number, entry.word))
   }
 }
@@ -113,7 +115,7 @@ fn expect_same_view(db: State, code: Str, model: Model, who: Text) {
   found = board_of(db, code, who)
   expect (found is not none) == model.players.has(who)
   board = found else return
-  expect (board.phase, board.round) == (model.phase, model.round)
+  expect (board.phase, board.round, board.is_closed) == (model.phase, model.round, model.is_closed)
   expect board.cards == model.cards(who)
   expect board.stories.sorted_by(story => story.number) == model.stories(who)
 

@@ -37,6 +37,13 @@ pub fn players_join_by_choice(before: State, after: State, user_id: Str) -> Bool
   })
 }
 
+pub fn closed_games_admit_nobody(before: State, after: State) -> Bool {
+  after.players.all_changes(before.players, ((code, _), old_player, new_player) => {
+    (none, some(_)) = (old_player, new_player) else return true
+    before.games.get(code)?.is_closed != true and after.games.get(code)?.is_closed != true
+  })
+}
+
 // Its players are part of the setup, since an icon would lose a judge if one of them left.
 pub fn setup_is_fixed(before: State, after: State) -> Bool {
   same_settings = after.games.all_changes(before.games, (_, old_game, new_game) => {

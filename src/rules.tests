@@ -94,6 +94,18 @@ test "people join by choice, and only the host removes them" {
   expect broken_by(db, "ann", it => it.players.remove(("G", "bo"))) == rule
 }
 
+test "nobody joins a closed game" {
+  (open, rule) =
+    (sample(each(:lobby, :drawing, :guessing, :retouching)), "nobody joins a closed game")
+  var closed = copy open
+  change_game(edit closed, game => { game.is_closed = true })
+  guesser = Player { ..designer, is_designer: false }
+  expect broken_by(open, "cy", it => it.players.put(("G", "cy"), guesser)) == ""
+  expect broken_by(closed, "cy", it => it.players.put(("G", "cy"), guesser)) == rule
+  expect broken_by(closed, "ann", it => change_game(edit it, game => { game.is_closed = false }))
+    == "only its host can change a game"
+}
+
 type Setting = title | words | first_side | guesses_needed | shares_labels
 
 fn alter(edit db: State, setting: Setting) {

@@ -100,6 +100,10 @@ pub State is saved_state.Stored {
     )
     proved require kept_players
 
+    kept_closure =
+      tx.keeps_rule("nobody joins a closed game", rules.closed_games_admit_nobody(before, after))
+    proved require kept_closure
+
     kept_deal = tx.keeps_rule(
       "an icon keeps its artist, its word and its labels",
       rules.deal_is_fixed(before, after),

@@ -179,3 +179,53 @@ test "people join by the code or by the link, and the host sees them arrive" wit
       == ["Designer, host (you)", "Designer", "Designer", "Guesser", "Designer"]
   })
 }
+
+const closed_notice = "The host has closed this game to newcomers."
+
+test "closing the lobby stops the page inviting others, and tells whoever has the code"
+    with test_tabs {
+  play(() => {
+    party = gathered()
+    (hal, ann, bo) = (party.open(party.hal), party.open(party.ann), party.open(party.bo))
+    expect hal.is_visible("Deal when everyone is here. Latecomers can still guess.")
+    expect not ann.is_visible("Close to newcomers")
+    hal.click("Close to newcomers")
+    hal.click("Remove Bo")
+    for tab in [hal, ann, bo] {
+      expect becomes_true(5s, () => tab.is_visible(closed_notice))
+      expect not tab.has_text(css("main"), party.code) and not tab.is_visible("Copy the link")
+    }
+
+    expect hal.is_visible("Deal when everyone is here.")
+    expect not ann.is_visible("Reopen to newcomers")
+    expect becomes_true(5s, () => bo.is_visible("Hosted by Hal"))
+    expect not bo.is_visible("Join the game")
+
+    ed = joined("Ed").open_tab("/")
+    ed.type("Game code", party.code)
+    ed.click("Join the game")
+    expect ed.is_visible(closed)
+
+    hal.click("Reopen to newcomers")
+    expect hal.texts(css(".code")) == [party.code]
+    expect becomes_true(5s, () => bo.is_visible("Hal invites you to"))
+    bo.click("Join the game")
+    expect bo.is_visible("4 players")
+  })
+}
+
+test "the host can close a game that's in play, until it's over" with test_tabs {
+  play(() => {
+    party = drawn()
+    (hal, ed) = (party.open(party.hal), joined("Ed"))
+    expect hal.is_visible("More guessers can join with the code {party.code}.")
+    hal.click("Close to newcomers")
+    expect hal.is_visible(closed_notice) and not hal.has_text(css("main"), party.code)
+    expect party.open(ed).texts(css(".sign-in p")) == ["Hosted by Hal", closed_notice]
+
+    party.hal.send(Server.rounds.finish(party.code, 1))
+    expect becomes_true(5s, () => hal.is_visible("Results"))
+    expect not hal.is_visible("Reopen to newcomers")
+    expect party.open(ed).texts(css(".sign-in p")) == ["Hosted by Hal", "This game is over."]
+  })
+}

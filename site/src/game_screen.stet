@@ -29,10 +29,18 @@ view InvitationCard(code: Str, invitation: Invitation) {
   <div class="hero">
     <Pitch/>
     <div class="card stack sign-in">
-      <p class="eyebrow">"{invitation.host} invites you to"</p>
+      <p class="eyebrow">
+        if invitation.is_closed {
+          "Hosted by {invitation.host}"
+        } else {
+          "{invitation.host} invites you to"
+        }
+      </p>
       <h2>{invitation.title}</h2>
       if invitation.is_over {
         <p>"This game is over."</p>
+      } else if invitation.is_closed {
+        <p>"The host has closed this game to newcomers."</p>
       } else {
         if invitation.has_begun {
           <p>"The words have been dealt, but you can still guess."</p>

@@ -23,7 +23,10 @@ pub view NextStep(board: Board) {
 
 view DealStep(board: Board) {
   if board.is_host {
-    <p>{board.obstacle else "Deal when everyone is here. Latecomers can still guess."}</p>
+    <p>
+      {board.obstacle else "Deal when everyone is here."}
+      if board.obstacle is none and not board.is_closed { " Latecomers can still guess." }
+    </p>
     if board.words_to_add is some(count) { <SharedLabelsWarning words_to_add={count}/> }
     <button
       class="primary"

@@ -13,15 +13,17 @@ pub view LobbyPanel(board: Board) {
     else board.players.any(player => player.is_me and player.is_designer)
 
   <div class="card stack">
-    <p class="muted">"Others join with this code, or by opening this page's address."</p>
-    <div class="row">
-      <strong class="code">{board.code}</strong>
-      <button class="end" on.click={await copy_link(board.code)}>
-        <Icon name={icons.link}/>
-        "Copy the link"
-      </button>
-    </div>
-    <hr/>
+    if not board.is_closed {
+      <p class="muted">"Others join with this code, or by opening this page's address."</p>
+      <div class="row">
+        <strong class="code">{board.code}</strong>
+        <button class="end" on.click={await copy_link(board.code)}>
+          <Icon name={icons.link}/>
+          "Copy the link"
+        </button>
+      </div>
+      <hr/>
+    }
     <label>
       <input
         type="checkbox"

@@ -1,4 +1,4 @@
-// Who is playing, and how far each of them has got.
+// Who is playing, how far each of them has got, and whether others may join.
 import avatar { Avatar }
 import icons { Icon }
 import ../../src/games { Board, Listed, Progress }
@@ -6,7 +6,13 @@ import ../../src/lobby
 
 pub view Roster(board: Board) {
   <div class="roster">
-    <h2>{board.players.size.with_noun("player", "players")}</h2>
+    <div class="row">
+      <h2>{board.players.size.with_noun("player", "players")}</h2>
+      if board.is_host { <CloseButton board={board}/> }
+    </div>
+    if board.is_closed {
+      <p class="muted">"The host has closed this game to newcomers."</p>
+    }
     <ul class="list" tabindex="-1">
       for player in board.players {
         <li>
@@ -20,10 +26,19 @@ pub view Roster(board: Board) {
         </li>
       }
     </ul>
-    if board.phase is not :lobby {
+    if board.phase is not :lobby and not board.is_closed {
       <p class="muted">"More guessers can join with the code " <strong>{board.code}</strong> "."</p>
     }
   </div>
+}
+
+view CloseButton(board: Board) {
+  <button
+    class="small end"
+    on.click={await Server.lobby.set_closed(board.code, not board.is_closed)}
+  >
+    if board.is_closed { "Reopen to newcomers" } else { "Close to newcomers" }
+  </button>
 }
 
 fn describe(player: Listed) -> Text {

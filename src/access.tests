@@ -1,7 +1,7 @@
 import calls { Edit }
 import server/access_test { Customer }
 import server/scenarios { anonymous, checkpoint, Reply, TestClient }
-import server/two_worlds
+import server/two_worlds { Worlds }
 import ../share/words { Word }
 import ./account { joined, mailed_code, signed_in }
 import ./dealing
@@ -51,31 +51,108 @@ test "only staff can tell what a member's email address is" with scenarios {
   })
 }
 
-// privacy.stet covers only the calls that it lists, and this finds any export that's added later.
-test "no route tells a judge an icon's word" with scenarios {
+// ## Words
+// privacy.stet covers only the calls that it lists, and these find any export that's added later.
+// The routes are tried where a scene stops, so there's a test for each phase.
+
+test "no route tells a judge an icon's word, while it's being drawn" with scenarios {
+  set_time_limit(5m)
+  two_worlds.run(play, worlds => { _ = deal_secretly(edit worlds) })
+}
+
+test "no route tells a judge an icon's word, in the first guessing" with scenarios {
   set_time_limit(5m)
   two_worlds.run(play, worlds => {
-    (hal, judges) = (joined("hal"), [joined("ann"), joined("bo")])
-    code = gather("Hal", hal, judges)
-    setup = hal.send(Server.games.board(code))?.setup else panic("they host it")
-
-    // Both worlds shuffle alike, so turning the list round gives the same labels and another word.
-    // With two guesses needed, neither judge can peek.
-    first = Edit.of(setup, Setup { ..setup, words: "a, b, c, d", guesses_needed: 2 })
-    second = Edit.of(setup, Setup { ..setup, words: "b, c, d, a", guesses_needed: 2 })
-    _ = worlds.secretly_either(
-      owner: hal,
-      outsiders: judges,
-      () => hal.post_call(Server.hosting.change(code, first)),
-      () => hal.post_call(Server.hosting.change(code, second)),
-    )
-    hal.send(Server.dealing.deal(code))
-    hal.send(Server.drawing.save(code, 1, corner(), true))
-    hal.send(Server.rounds.open_guessing(code, 1))
-    for judge in judges { judge.send(Server.guessing.guess(code, 1, 1, "a")) }
-    reset_passwords(judges)
+    party = deal_secretly(edit worlds)
+    party.open_guessing()
+    for judge in [party.ann, party.bo] {
+      judge.send(Server.guessing.guess(party.code, 1, 1, "owl"))
+    }
   })
 }
+
+test "no route tells a judge an icon's word, while it's being retouched" with scenarios {
+  set_time_limit(5m)
+  two_worlds.run(play, worlds => shrink_hals(deal_secretly(edit worlds)))
+}
+
+test "no route tells a judge an icon's word, in the second guessing" with scenarios {
+  set_time_limit(5m)
+  two_worlds.run(play, worlds => {
+    party = deal_secretly(edit worlds)
+    shrink_hals(party)
+    party.open_guessing()
+    party.ann.send(Server.guessing.guess(party.code, 2, 1, hedge(party.labels_of(party.hal).0)))
+  })
+}
+
+test "no route tells a judge a waiting icon's word, while another is being retouched"
+    with scenarios {
+  set_time_limit(5m)
+  two_worlds.run(play, worlds => keep_cys_waiting(deal_secretly(edit worlds, cy_draws: true)))
+}
+
+test "no route tells a judge a waiting icon's word, in the second guessing" with scenarios {
+  set_time_limit(5m)
+  two_worlds.run(play, worlds => {
+    party = deal_secretly(edit worlds, cy_draws: true)
+    keep_cys_waiting(party)
+    party.open_guessing()
+  })
+}
+
+// Deals words that differ between the worlds, and has their artists draw. Ann and Bo are the
+// judges. Neither can peek, since an icon needs them both, or else Cy draws and the icons share
+// labels.
+fn deal_secretly(edit worlds: Worlds, cy_draws: Bool = false) -> Party {
+  (hal, ann, bo, cy) = (joined("hal"), joined("ann"), joined("bo"), joined("cy"))
+  code = gather("Hal", hal, [ann, bo])
+  if cy_draws { cy.send(Server.lobby.join(code)) }
+  setup = hal.send(Server.games.board(code))?.setup else panic("they host it")
+
+  // Both worlds shuffle alike, so swapping the words in pairs gives the same labels and other
+  // words.
+  first = Edit.of(setup, Setup { ..setup, words: "kite, owl, key, sun", guesses_needed: 2 })
+  second = Edit.of(setup, Setup { ..setup, words: "owl, kite, sun, key", guesses_needed: 2 })
+  _ = worlds.secretly_either(
+    owner: hal,
+    outsiders: [ann, bo],
+    () => hal.post_call(Server.hosting.change(code, first)),
+    () => hal.post_call(Server.hosting.change(code, second)),
+  )
+  reset_passwords([ann, bo])
+  hal.send(Server.dealing.deal(code))
+  hal.send(Server.drawing.save(code, 1, corner(), true))
+  if cy_draws { cy.send(Server.drawing.save(code, 1, corner(), true)) }
+  Party { code, hal, ann, bo, cy }
+}
+
+// A label that's the same in both of those worlds, and is right in just one.
+fn hedge(word: Word) -> Word {
+  if word is "kite" | "owl" { "owl" } else { "sun" }
+}
+
+fn shrink_hals(party: Party) {
+  party.open_guessing()
+  party.judge(party.hal, right: [party.ann, party.bo])
+  party.end_round()
+  expect party.board(party.hal).easel?.picture.side == 10
+}
+
+// Hal's icon shrinks. Ann's guess at each icon is right in just one world, and is Cy's only one.
+fn keep_cys_waiting(party: Party) {
+  party.open_guessing()
+  party.judge(party.hal, right: [party.bo, party.cy])
+  for artist in [party.hal, party.cy] {
+    (number, label) = (party.card_by(artist).number, hedge(party.labels_of(artist).0))
+    party.ann.send(Server.guessing.guess(party.code, 1, number, label))
+  }
+
+  party.end_round()
+  expect party.board(party.hal).easel?.picture.side == 10 and party.board(party.cy).easel is none
+}
+
+// ## Picks
 
 test "nobody can tell which label another player has picked" with scenarios {
   set_time_limit(5m)
@@ -124,6 +201,8 @@ fn both_pick(party: Party, label: Word) -> Reply {
   party.bo.send(guess)
   party.ann.post_call(guess)
 }
+
+// ## Setting the scenes
 
 // A test can't make up a mailed code. These are for others, or they'd sign the outsiders out.
 fn reset_passwords(outsiders: [TestClient]) {

@@ -101,9 +101,8 @@ test "no route tells a judge a waiting icon's word, in the second guessing" with
   })
 }
 
-// Deals words that differ between the worlds, and has their artists draw. Ann and Bo are the
-// judges. Neither can peek, since an icon needs them both, or else Cy draws and the icons share
-// labels.
+// Deals words that differ between the worlds, and has their artists draw. Cy only joins to draw.
+// Ann and Bo can't peek, since a lone icon needs them both, and two icons share labels.
 fn deal_secretly(edit worlds: Worlds, cy_draws: Bool = false) -> Party {
   (hal, ann, bo, cy) = (joined("hal"), joined("ann"), joined("bo"), joined("cy"))
   code = gather("Hal", hal, [ann, bo])
@@ -154,11 +153,11 @@ fn keep_cys_waiting(party: Party) {
 
 // ## Picks
 
-test "nobody can tell which label another player has picked" with scenarios {
-  set_time_limit(5m)
+// Ending a round or the game is meant to show what the guesses came to.
+const telling: [Str] = ["POST /_calls/rounds/end_round", "POST /_calls/rounds/finish"]
 
-  // Ending a round or the game is meant to show what the guesses came to.
-  telling = ["POST /_calls/rounds/end_round", "POST /_calls/rounds/finish"]
+test "nobody can tell which label another player has picked, in the first guessing" with scenarios {
+  set_time_limit(5m)
   two_worlds.run(play, worlds => {
     party = drawn()
     (code, anns) = (party.code, party.card_by(party.ann))
@@ -172,6 +171,78 @@ test "nobody can tell which label another player has picked" with scenarios {
     party.hal.send(Server.guessing.peek(code, anns.number))
     reset_passwords([party.hal, party.ann])
   }, except: telling)
+}
+
+test "nobody can tell which label another player has picked, in the second guessing"
+    with scenarios {
+  set_time_limit(5m)
+  two_worlds.run(play, worlds => {
+    party = drawn_by_hal(guesses_needed: 2)
+    party.judge(party.hal, right: [party.ann, party.bo])
+    party.end_round()
+    party.open_guessing()
+    _ = worlds.secretly_either(
+      owner: party.bo,
+      outsiders: [party.hal, party.ann],
+      () => party.bo.post_call(Server.guessing.guess(party.code, 2, 1, "owl")),
+      () => party.bo.post_call(Server.guessing.guess(party.code, 2, 1, "key")),
+    )
+    reset_passwords([party.hal, party.ann])
+  }, except: telling)
+}
+
+test "nobody can tell who picked what in the first round, during the retouching" with scenarios {
+  set_time_limit(5m)
+  two_worlds.run(play, worlds => { _ = pick_secretly(edit worlds) }, except: telling)
+}
+
+test "nobody can tell who picked what in the first round, in the second guessing" with scenarios {
+  set_time_limit(5m)
+  two_worlds.run(play, worlds => pick_secretly(edit worlds).open_guessing(), except: telling)
+}
+
+test "nobody can tell who picked what in the first round, once the game is over" with scenarios {
+  set_time_limit(5m)
+  two_worlds.run(play, worlds => {
+    // The final table would show a waiting icon's only guess.
+    party = pick_secretly(edit worlds, has_lone_guess: false)
+    party.hal.send(Server.rounds.finish(party.code, 2))
+  })
+}
+
+// Plays a round in which Ann's icon shrinks, Hal's is out and Cy's waits. Bo and Cy swap their
+// picks at the first two between the worlds, which keeps the totals and the scores.
+fn pick_secretly(edit worlds: Worlds, has_lone_guess: Bool = true) -> Party {
+  party = drawn()
+  party.judge(party.ann, right: [party.hal])
+  _ = worlds.secretly_either(
+    owner: party.bo,
+    outsiders: [party.hal, party.ann],
+    () => split_picks(party, true, has_lone_guess),
+    () => split_picks(party, false, has_lone_guess),
+  )
+
+  // The secret's owner has to read it, and no board shows a guess once the guessing is over.
+  _ = party.board(party.bo)
+  party.end_round()
+  expect party.board(party.hal).stories.map(it => it.status)
+    == [:in_play, :in_play, :in_play, :eliminated]
+  expect party.board(party.hal).phase is :retouching
+  reset_passwords([party.hal, party.ann])
+  party
+}
+
+fn split_picks(party: Party, is_bo_right: Bool, has_lone_guess: Bool) -> Reply {
+  (one, other) = if is_bo_right { (party.bo, party.cy) } else { (party.cy, party.bo) }
+  party.judge(party.ann, right: [one], wrong: [other])
+  party.judge(party.hal, right: [other], wrong: [one])
+  if has_lone_guess {
+    (number, (word, decoy)) = (party.card_by(party.cy).number, party.labels_of(party.cy))
+    label = if is_bo_right { word } else { decoy }
+    party.bo.send(Server.guessing.guess(party.code, 1, number, label))
+  }
+
+  party.bo.post_call(Server.games.board(party.code))
 }
 
 test "nobody can tell from an icon's waiting whether its guesses were right" with scenarios {

@@ -22,6 +22,7 @@ import ./rounds
 import ./routes
 import ./scores
 import ./state { database }
+import ./dealing
 
 // Only these functions can look inside a saved answer or guess.
 claim never uses private_rows.read_as except [
@@ -31,6 +32,10 @@ claim never uses private_rows.read_as except [
   access.right_count,
   state.State.rules,
 ]
+
+// A saved row could also be found out by comparing it with a made-up one, so only the deal and a
+// guess may make any.
+claim never uses private_rows.Private.new except [dealing.add_icons, guessing.guess]
 
 // privacy.stet proves that these two keep a word from its judges. Another would need a proof too.
 claim never uses access.answer except [games.board, guessing.peek]

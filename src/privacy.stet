@@ -64,35 +64,36 @@ pub fn summaries_hide_word(
   proof_only(identical(before, after))
 }
 
-// A game's mutations. Add a case for each new one. Dealing and ending a round depend on the words,
-// and the prover can't compare two runs of the loop that opens the guessing.
-pub type Move =
-  | join
-  | set_closed(Bool)
-  | set_designer(Bool)
-  | remove(player_id: Text)
-  | change_setup(Edit<Setup>)
-  | finish(round: Int)
-  | delete(Seen<Phase>)
+// A game's mutations, in three groups, since one proof of them all is too long a search. Add a case
+// for each new one. Dealing and ending a round depend on the words, and the prover can't compare
+// two runs of the loop that opens the guessing.
+pub type LobbyMove = join | set_closed(Bool) | set_designer(Bool) | remove(player_id: Text)
+pub type HostMove = change_setup(Edit<Setup>) | finish(round: Int) | delete(Seen<Phase>)
+
+pub type PlayMove =
   | draw(round: Int, picture: Picture, is_ready: Bool)
   | guess(round: Int, number: Int, label: Word)
   | peek(now: Now, number: Int)
+
+type Move = lobby(LobbyMove) | host(HostMove) | play(PlayMove)
 
 type Reply = accepted | refused(calls.CallError) | failed(error.Error)
 
 fn make(move: Move, user: User, edit db: State, edit tx: Tx, code: Text) -> Reply {
   {
     match move {
-      :join => lobby.join(user, edit db, edit tx, code)
-      :set_closed(is_closed) => lobby.set_closed(user, edit db, code, is_closed)
-      :set_designer(is_designer) => lobby.set_designer(user, edit db, code, is_designer)
-      :remove(player_id) => lobby.remove(user, edit db, code, player_id)
-      :change_setup(setup) => _ = hosting.change(user, edit db, code, setup)
-      :finish(round) => rounds.finish(user, edit db, code, round)
-      :delete(phase) => hosting.delete(user, edit db, code, phase)
-      :draw(round, picture, is_ready) => drawing.save(user, edit db, code, round, picture, is_ready)
-      :guess(round, number, label) => guessing.guess(user, edit db, code, round, number, label)
-      :peek(now, number) => guessing.peek(user, now, edit db, code, number)
+      :lobby(:join) => lobby.join(user, edit db, edit tx, code)
+      :lobby(:set_closed(is_closed)) => lobby.set_closed(user, edit db, code, is_closed)
+      :lobby(:set_designer(is_designer)) => lobby.set_designer(user, edit db, code, is_designer)
+      :lobby(:remove(player_id)) => lobby.remove(user, edit db, code, player_id)
+      :host(:change_setup(setup)) => _ = hosting.change(user, edit db, code, setup)
+      :host(:finish(round)) => rounds.finish(user, edit db, code, round)
+      :host(:delete(phase)) => hosting.delete(user, edit db, code, phase)
+      :play(:draw(round, picture, is_ready)) =>
+        drawing.save(user, edit db, code, round, picture, is_ready)
+      :play(:guess(round, number, label)) =>
+        guessing.guess(user, edit db, code, round, number, label)
+      :play(:peek(now, number)) => guessing.peek(user, now, edit db, code, number)
     }
   } catch failure {
     return match failure {
@@ -105,7 +106,7 @@ fn make(move: Move, user: User, edit db: State, edit tx: Tx, code: Text) -> Repl
 }
 
 // It also compares what the move saves, where the word could be left for a later query to show.
-pub fn move_hides_word(
+fn move_hides_word(
   edit db: State,
   edit tx: Tx,
   user: User,
@@ -114,8 +115,6 @@ pub fn move_hides_word(
   key: IconKey,
   other: Private<Word>,
 ) -> ProofOnly<Bool> fails nothing {
-  claim result
-
   if not is_word_hidden(db, user.id, key) { return proof_only(true) }
   var first = copy db
 
@@ -124,4 +123,46 @@ pub fn move_hides_word(
   db.answers.put(key, other)
   after = make(move, user, edit db, edit tx, code)
   proof_only(identical(before, after) and identical(db, State { ..first, answers: db.answers }))
+}
+
+pub fn lobby_move_hides_word(
+  edit db: State,
+  edit tx: Tx,
+  user: User,
+  code: Text,
+  move: LobbyMove,
+  key: IconKey,
+  other: Private<Word>,
+) -> ProofOnly<Bool> fails nothing {
+  claim result
+
+  move_hides_word(edit db, edit tx, user, code, :lobby(move), key, other)
+}
+
+pub fn host_move_hides_word(
+  edit db: State,
+  edit tx: Tx,
+  user: User,
+  code: Text,
+  move: HostMove,
+  key: IconKey,
+  other: Private<Word>,
+) -> ProofOnly<Bool> fails nothing {
+  claim result
+
+  move_hides_word(edit db, edit tx, user, code, :host(move), key, other)
+}
+
+pub fn play_move_hides_word(
+  edit db: State,
+  edit tx: Tx,
+  user: User,
+  code: Text,
+  move: PlayMove,
+  key: IconKey,
+  other: Private<Word>,
+) -> ProofOnly<Bool> fails nothing {
+  claim result
+
+  move_hides_word(edit db, edit tx, user, code, :play(move), key, other)
 }

@@ -63,6 +63,14 @@ def sign_up(number):
     return player
 
 
+def expect_refusal(reason, player, route, **arguments):
+    try:
+        player.call(route, **arguments)
+        raise AssertionError(f"{route} wasn't refused with: {reason}")
+    except Refused as refusal:
+        assert reason in str(refusal)
+
+
 def play(players, latecomer):
     host = players[0]
     words = ",".join(f"word {n}" for n in range(200))
@@ -70,11 +78,9 @@ def play(players, latecomer):
     code = host.call("hosting/create", setup=setup)
     for player in players:
         player.call("lobby/join", code=code)
-    try:
-        latecomer.call("lobby/join", code=code)
-        raise AssertionError("a full game let someone in")
-    except Refused as refusal:
-        assert "That game is full." in str(refusal)
+    expect_refusal("That game is full.", latecomer, "lobby/join", code=code)
+    host.call("lobby/set_closed", code=code, is_closed=True)
+    expect_refusal("The host has closed", latecomer, "lobby/join", code=code)
 
     host.call("dealing/deal", code=code)
     picture = "f0f0f" * 20
@@ -110,11 +116,7 @@ def host_the_most_games(host):
     setup = dict(title="Long", words=words, first_side=SIDES[0], guesses_needed=1)
     codes = [host.call("hosting/create", setup=setup) for _ in range(HOSTED_GAMES)]
     assert {game["code"] for game in host.call("games/mine")} == set(codes)
-    try:
-        host.call("hosting/create", setup=setup)
-        raise AssertionError("one account can go on filling the server")
-    except Refused as refusal:
-        assert "Delete one" in str(refusal)
+    expect_refusal("Delete one", host, "hosting/create", setup=setup)
 
 
 def main():

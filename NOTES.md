@@ -1,13 +1,13 @@
 # Notes
 
 ## Open questions
-There are none.
+- With fresh eyes, later panels favor those with the fewest icons to judge in the round. Does a waiting icon count for a judge whose guess at it already stands? It's taken not to, since they have nothing to do. It does count for one who has yet to guess.
 
 ## Rules that always hold
 ### Who may see and do what
 - A **visitor** can only sign in or create an account.
 - Anyone who is **signed in** can host a game. With a game's code they can see its name, its host and whether it's closed, and join it if it isn't. They see nothing else of a game that they haven't joined.
-- A **player** sees who is playing, and guesses at the others' icons.
+- A **player** sees who is playing, and guesses at the others' icons, or with fresh eyes, at those whose panels they're on.
 - A **designer** is a player who is also dealt a word. Only they can draw or retouch their icon.
 - The **host** is a player who also sees the word list. They may draw and guess, since they aren't told who was dealt what. Only they can deal the words, move the game on, close or reopen it, end it, delete it or remove another player.
 - **Staff and admins** look after accounts. In a game they're like anyone else.
@@ -27,6 +27,15 @@ There are none.
 12. That an icon waits says nothing of whether its guesses were right.
 13. Nobody joins a closed game.
 
+### With fresh eyes
+A player is *fresh* to an icon if they aren't its artist, and have never been on a panel of it. Latecomers are fresh too.
+
+14. Only an icon's panel at a size may guess at that size, and a panel takes only fresh players. So nobody judges an icon at two sizes.
+15. While an icon is in play and the game isn't over, nobody but its artist is sent its pictures or labels before they're on its panel. The host isn't, though they still see their word list.
+16. An icon in play always has enough fresh players left for all its later sizes: the required guesses for each.
+17. A panel gains players only as the guessing opens or reopens, and never loses one.
+18. Only someone who has guessed at an icon may peek at it.
+
 ## Other rules that a player would notice
 - One person can be the host of up to 500 games, finished or not, and then has to delete one to make room. Nothing limits the total over all hosts.
 - A game has 4 to 200 words, of up to 30 characters each. A repeated word counts once, whatever its capitals, its kinds of space or its invisible characters.
@@ -41,10 +50,21 @@ There are none.
 - A drawing is saved as it's made, and is judged as it stands when the host starts the guessing. If it's changed on two devices, the later save wins. What's drawn in an outage is saved when that ends, unless another device has changed the icon meanwhile. Until then the page asks before it's left. A grid that's still blank in the first round is left out, which isn't an elimination.
 - A guess can be changed until its round ends. Nobody is told if they were right while the icon is in play.
 - An icon with fewer than the required guesses waits at its size when the round ends, right or wrong. It keeps its guesses, which stand, and can't be retouched. What was already decided in a saved game stays decided, however few its guesses.
-- Working an answer out isn't being shown it. The same people judge an icon at every size, though its survival tells them that most of them were right.
-- A player can peek at a word, unless that would leave its icon fewer judges than the guesses required. A guess that they've already made still counts.
+- Working an answer out isn't being shown it. Without fresh eyes, the same people judge an icon at every size, though its survival tells them that most of them were right.
+- A player can peek at a word, unless that would leave its icon fewer judges than the guesses required. With fresh eyes, it needn't have a judge to spare. A guess that they've already made still counts, and can't be changed.
 - The host sets each round's retouch limit, from 1 to 20 squares, when ending the round before. Putting a square back frees a change.
 - An artist sees what their icon was mistaken for at its earlier sizes, and at its last one once it's out.
 - A game ends when no icon is in play. If the host ends it early, no more icons are decided, but the guesses so far count in the table and the scores.
 - A player scores 3 points for each size that their icon survived, by shrinking or winning, and 1 for each right guess. The scores count each player's right guesses, even where that shows what they picked. Equal points share a place.
 - If the host plays again, the last game's players are shown a link to the new one, until it's deleted.
+- On a phone, each player's score is one line, with their place, name and points. If there's no winner, the results say that no icon won.
+
+### With fresh eyes
+- Fresh eyes is part of the setup. It's off unless chosen, in a rematch too, and in games that were saved before it existed. Every player is told whether it's on. The results mention it only if it was.
+- A game needs the required guesses times its number of sizes, plus one. A setup that needs more than 40 players is refused, and so is a deal with too few, which says how many more are needed.
+- As the guessing first opens on an icon at a size, it gets a panel, by chance. The panel's number is the icon's fresh players divided by the sizes left, this one included, rounded down. An icon that's left out gets none. Being on a panel uses a player up, even if they never guess.
+- An icon that waits keeps its panel. Each time the guessing reopens on it, the panel gains a fresh stand-in for each guess that it lacks, as far as rule 16 allows.
+- In round 1, nobody has two more icons to judge than anyone else. In any round, nobody is given a seat that leaves them two more than a fresh player who was passed over for it.
+- Someone who may not see an icon gets a covered card, with its number, size and count of guesses, and learns its fate as usual. Past judges watch it shrink, and are told why they can't guess.
+- A player's icons to judge come first, and stay there for the round, even once they've guessed or peeked. Covered cards come last. A player with none to judge is told so.
+- Progress counts only the panels' guesses.

@@ -158,7 +158,7 @@ test "one right guess of the two that are needed doesn't win, or score for the a
 
     hal.send(Server.rounds.finish(party.code, 4))
     tab = party.open(hal)
-    expect tab.count(css(".champions")) == 0
+    expect tab.count(css(".champions")) == 0 and tab.is_visible("No icon won this time.")
     expect tab.texts(css(".mistakes tbody tr"))
       == ["{word} by Hal Stopped at 8 × 8 2 of 2 right 2 of 2 right 1 of 1 right"]
     expect tab.texts(css(".scores tbody tr"))
@@ -177,7 +177,7 @@ test "ending early eliminates nothing, and reveals every word" with test_tabs {
     tab.click("More")
     tab.click("End the game early")
     tab.click("End the game")
-    expect tab.is_visible("No icon was recognized at eight pixels this time.")
+    expect tab.is_visible("No icon won this time.")
     expect tab.count(css(".fate", text: "Stopped at 12 × 12")) == 4
     expect tab.texts(css(".subject strong")).sorted() == ["key", "kite", "owl", "sun"]
     expect party.hal.send(Server.guessing.guess(code, 1, anns.number, "owl")) fails e

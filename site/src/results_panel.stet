@@ -29,7 +29,7 @@ pub view ResultsPanel(board: Board) {
 
 view Champions(stories: List<Story>) {
   if stories.is_empty() {
-    <p class="alert">"No icon was recognized at eight pixels this time."</p>
+    <p class="alert">"No icon won this time."</p>
     return
   }
   <div class="champions">

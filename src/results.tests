@@ -1,11 +1,12 @@
-import test_tabs { css }
+import test_tabs { BrowserTab, css }
 import server/scenarios { TestClient }
 import ./account { joined }
+import ./dealing
 import ./drawing
 import ./guessing
 import ./lobby
 import ./main { play }
-import ./party { corner, drawn, drawn_by_hal, flipped, Party, picture_shown }
+import ./party { corner, drawn, drawn_by_hal, flipped, gathered, guest, Party, picture_shown }
 import ./rounds
 
 with scenarios
@@ -163,6 +164,56 @@ test "one right guess of the two that are needed doesn't win, or score for the a
       == ["{word} by Hal Stopped at 8 × 8 2 of 2 right 2 of 2 right 1 of 1 right"]
     expect tab.texts(css(".scores tbody tr"))
       == ["1 Hal 2 0 6", "2 Ann 0 3 3", "3 Bo 0 2 2", "4 Cy 0 0 0"]
+  })
+}
+
+// Hal's icon is recognized by Ann and Bo at 12 and at 10. Only Ann guesses at 8, and Hal ends it.
+fn stopped_at_eight() -> Party {
+  party = gathered()
+  (code, hal, ann, bo) = (party.code, party.hal, party.ann, party.bo)
+  hal.send(Server.lobby.remove(code, party.id_of(party.cy)))
+  for guesser in [ann, bo] { guesser.send(Server.lobby.set_designer(code, false)) }
+  hal.send(Server.dealing.deal(code))
+  hal.send(Server.drawing.save(code, 1, corner(), true))
+  party.open_guessing()
+  for _ in [12, 10] {
+    party.judge(hal, right: [ann, bo])
+    party.end_round()
+    party.open_guessing()
+  }
+
+  party.judge(hal, right: [ann])
+  hal.send(Server.rounds.finish(code, 3))
+  party
+}
+
+fn expect_one_line_each(tab: BrowserTab, player_count: Int) {
+  lines = tab.bounding_boxes(css(".scores tbody tr"))
+  expect lines.size == player_count and lines.all(line => line.height < 48.0)
+  expect tab.bounding_box(css(".scores")).height < 48.0 * F64(player_count)
+  expect not tab.overflows_horizontally(css(".scores"))
+}
+
+test "on a phone, each player's score is one line" with test_tabs {
+  play(() => {
+    party = stopped_at_eight()
+    tab = party.open(party.ann)
+    tab.resize(390, 800)
+    expect tab.is_visible("No icon won this time.")
+    expect tab.texts(css(".scores tbody tr"))
+      == ["1 Hal 6 points", "2 Ann 3 points", "3 Bo 2 points"]
+    expect_one_line_each(tab, 3)
+  })
+}
+
+test "a long name doesn't push a score off its line" with test_tabs {
+  play(() => {
+    party = drawn()
+    _ = guest("Wilhelmina-".repeat(5) + "Jo", party.code)
+    party.hal.send(Server.rounds.finish(party.code, 1))
+    tab = party.open(party.ann)
+    tab.resize(390, 800)
+    expect_one_line_each(tab, 5)
   })
 }
 

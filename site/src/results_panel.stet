@@ -105,5 +105,15 @@ view ScoresTable(scores: List<Score>) {
   live table =
     data_table.table(scores, score => score.id, @columns, @query, on.query: @query = value)
 
-  <data_table.Table table={@table} label="Scores" class="scores"/>
+  // As a card, each row would take five lines of a phone.
+  <data_table.Table table={@table} label="Scores" class="scores" cards={false}>
+    view cell(score, field) {
+      "{@table.cell_text(score, field)}"
+      if field == "points" {
+        <span class="unit">
+          if score.points == 1 { " point" } else { " points" }
+        </span>
+      }
+    }
+  </data_table.Table>
 }

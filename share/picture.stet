@@ -12,6 +12,15 @@ pub table next_side(side: Side) -> Side? {
   else => none
 }
 
+// How many sizes an icon has to be judged at, from this one on.
+pub table sizes_left(side: Side) -> Int {
+  20   => 5
+  16   => 4
+  12   => 3
+  10   => 2
+  else => 1
+}
+
 // Every size from `first` down to the smallest.
 pub fn sides_from(first: Side) -> List<Side> {
   var sides: List<Side> = [first], side = first

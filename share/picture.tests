@@ -91,3 +91,5 @@ test "a picture is read back as it was sent" (side: Side, seed: u32) {
 
 expect Picture.from_art(8, "#..#####".pad_end(64, '.')).stand_in() == "9f00000000000000"
 expect Picture.from_stand_in(each("", "9f0000000000000", "9g00000000000000")) is none
+
+expect sides_from(20).all(side => sizes_left(side) == sides_from(side).size)

@@ -56,10 +56,11 @@ spec fn holds_hand(db: State, key: IconKey, hand: Hand, picture: Picture) -> Boo
 // Says why the words can't be dealt yet, if they can't.
 pub fn obstacle(db: State, seat: Seat) -> Text? {
   (designers, words) = (designer_ids(db, seat).size, seat.game.words.size)
-  missing = seat.game.guesses_needed + 1 - access.players(db, seat).size
+  missing = seat.game.players_needed() - access.players(db, seat).size
   if missing > 0 {
     guesses = seat.game.guesses_needed.with_noun("guess", "guesses")
-    "You need {missing.with_noun("more player", "more players")}, so that an icon can get {guesses}."
+    from_whom = if seat.game.has_fresh_eyes { " from fresh eyes at every size" } else { "" }
+    "You need {missing.with_noun("more player", "more players")}, so that an icon can get {guesses}{from_whom}."
   } else if designers == 0 {
     "At least one player has to draw."
   } else if designers > words {

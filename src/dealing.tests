@@ -5,7 +5,7 @@ import ./account { joined }
 import ./drawing
 import ./hosting { Setup }
 import ./main { play }
-import ./party { corner, gathered, guest, Party }
+import ./party { corner, gathered, gathered_fresh, guest, Party }
 import ./games
 
 with scenarios
@@ -137,5 +137,25 @@ test "the host is warned of shared labels for as long as the list is short, and 
     tab.click("Deal the words")
     expect tab.is_visible("Your secret word")
     expect hal.send(Server.games.board(code)) is some(board) and board.words_to_add is none
+  })
+}
+
+test "fresh eyes needs a panel for each size, and everyone is told whether it's on" with test_tabs {
+  play(() => {
+    (party, _) = gathered_fresh(5)
+    (hal, ann, note) = (party.open(party.hal), party.open(party.ann), css(".fresh-eyes"))
+    refusal =
+      "You need 1 more player, so that an icon can get 2 guesses from fresh eyes at every size."
+    expect party.hal.send(Server.dealing.deal(party.code)) fails e and e.message == refusal
+    expect hal.has_text(css("aside"), refusal) and hal.is_disabled("Deal the words")
+    expect ann.has_text(note, "Fresh eyes is on.")
+
+    hal.click("Change the setup")
+    expect hal.has_text(css("dialog"), "You'll need this many players for each size, and one more.")
+    hal.click(css("dialog [role=switch]"))
+    hal.click("Save")
+    hal.click("Deal the words")
+    expect becomes_true(5s, () => ann.is_visible("Round 1: draw"))
+    expect ann.has_text(note, "Fresh eyes is off.")
   })
 }

@@ -1,5 +1,5 @@
 // A game and its players, as they're saved.
-import ../share/picture { Side }
+import ../share/picture { Side, sizes_left }
 import ../share/words { labels_per_icon, max_words, Word }
 
 pub type Title = Text
@@ -24,7 +24,14 @@ pub data Game {
   next_code: Text? = none,          // the game that its host set up to follow it
   shares_labels: Bool = false,      // whether one icon's word may be a label on another
   is_closed: Bool = false,          // whether its host has closed it to newcomers
+  has_fresh_eyes: Bool = false,     // whether each icon gets a new panel of judges at every size
 } where labels_per_icon <= words.size <= max_words
+
+// An icon's artist, and enough others to decide it at every size.
+pub fn Game.players_needed(self) -> Int {
+  panels = if @has_fresh_eyes { sizes_left(@first_side) } else { 1 }
+  @guesses_needed * panels + 1
+}
 
 pub const max_players = 40
 

@@ -42,6 +42,7 @@ pub data Board {
   round: Int,
   first_side: Side,
   guesses_needed: Int,
+  has_fresh_eyes: Bool,
   retouch_limit: Int,
   is_closed: Bool,
   is_host: Bool,
@@ -101,6 +102,7 @@ export query board(user: User, db: State, code: Text) -> Board? {
     round: game.round,
     first_side: game.first_side,
     guesses_needed: game.guesses_needed,
+    has_fresh_eyes: game.has_fresh_eyes,
     retouch_limit: game.retouch_limit,
     is_closed: game.is_closed,
     is_host: seat.is_host(),

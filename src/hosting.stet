@@ -4,7 +4,7 @@ import server/backend { After, Tx, User }
 import ../share/picture { Side }
 import ../share/words { labels_per_icon, max_word_length, max_words, split_words, Word }
 import ./access
-import ./game { Game, GuessCount, max_hosted_games, Phase, Player, Title }
+import ./game { Game, GuessCount, max_hosted_games, max_players, Phase, Player, Title }
 import ./lobby
 import ./state { State }
 
@@ -16,11 +16,12 @@ pub data Setup {
   words: TypedWords,
   first_side: Side = 16,
   guesses_needed: GuessCount = 2,
+  has_fresh_eyes: Bool = false,
 }
 
 pub fn Setup.of_game(game: Game) -> Setup {
-  Game { title, words, first_side, guesses_needed, .. } = game
-  Setup { title, words: words.join(", "), first_side, guesses_needed }
+  Game { title, words, first_side, guesses_needed, has_fresh_eyes, .. } = game
+  Setup { title, words: words.join(", "), first_side, guesses_needed, has_fresh_eyes }
 }
 
 // A code is read aloud and typed on phones, so it has no characters that look like others.
@@ -49,10 +50,20 @@ NewGame is backend.Change {
       fail calls.invalid("You're the host of {max_hosted_games} games. Delete one to make room.")
     }
 
-    Setup { title, first_side, guesses_needed, .. } = @setup
+    Setup { title, first_side, guesses_needed, has_fresh_eyes, .. } = @setup
     check_first_side(first_side)
     words = checked_words(@setup.words)
-    game = Game { host_id: user.id, title, created: tx.now, words, first_side, guesses_needed }
+    game = Game {
+      host_id: user.id,
+      title,
+      created: tx.now,
+      words,
+      first_side,
+      guesses_needed,
+      has_fresh_eyes,
+    }
+
+    check_players_fit(game)
     db.games.insert(@code, game)
     db.players.put((@code, user.id), Player { joined: tx.now, is_designer: true })
     if @follows is some(earlier) { invite_players_of(edit db, user, earlier, @code) }
@@ -69,9 +80,19 @@ fn invite_players_of(edit db: State, user: User, code: Str, next_code: Str) {
 export mutation change(user: User, edit db: State, code: Text, setup: Edit<Setup>) -> Setup {
   seat = access.host_seat(db, user, code)
   lobby.check_in_lobby(seat)
-  Setup { title, words, first_side, guesses_needed } = setup.over(Setup.of_game(seat.game))
+  Setup { title, words, first_side, guesses_needed, has_fresh_eyes } =
+    setup.over(Setup.of_game(seat.game))
   check_first_side(first_side)
-  changed = Game { ..seat.game, title, words: checked_words(words), first_side, guesses_needed }
+  changed = Game {
+    ..seat.game,
+    title,
+    words: checked_words(words),
+    first_side,
+    guesses_needed,
+    has_fresh_eyes,
+  }
+
+  check_players_fit(changed)
   db.games.put(code, changed)
   Setup.of_game(changed)
 }
@@ -79,6 +100,16 @@ export mutation change(user: User, edit db: State, code: Text, setup: Edit<Setup
 fn check_first_side(side: Side) {
   if side < 12 {
     fail calls.invalid("Start at 12, 16 or 20 squares.", field: "first_side")
+  }
+}
+
+fn check_players_fit(game: Game) {
+  needed = game.players_needed()
+  if needed > max_players {
+    fail calls.invalid(
+      "With fresh eyes, that needs {needed} players, and a game has room for {max_players}.",
+      field: "guesses_needed",
+    )
   }
 }
 

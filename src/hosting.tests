@@ -38,6 +38,43 @@ test "a game starts at 12, 16 or 20 squares, whether it's new or changed" with s
   })
 }
 
+test "a setup that needs more than 40 players is refused, whether it's new or changed"
+    with scenarios {
+  play(() => {
+    party = gathered()
+    (hal, setup) = (party.hal, party.board(party.hal).setup else panic("the host has it"))
+    expect not setup.has_fresh_eyes
+    too_large = Setup { ..setup, first_side: 20, guesses_needed: 8, has_fresh_eyes: true }
+    refusal = "With fresh eyes, that needs 41 players, and a game has room for 40."
+    expect hal.send(Server.hosting.create(too_large)) fails e and e.message == refusal
+    expect hal.send(Server.hosting.change(party.code, Edit.of(setup, too_large))) fails e
+      and e.message == refusal
+
+    largest = Setup { ..too_large, first_side: 12, guesses_needed: 13 }
+    expect hal.send(Server.hosting.create(largest)) succeeds
+    expect hal.send(Server.hosting.change(party.code, Edit.of(setup, largest))) == largest
+    expect hal.send(Server.hosting.create(Setup { ..too_large, has_fresh_eyes: false })) succeeds
+  })
+}
+
+test "a host turns fresh eyes on, and is told if that needs too many players"
+    with scenarios, test_tabs {
+  play(() => {
+    (tab, switch) = (joined("Hal").open_tab("/new"), css("[role=switch]"))
+    tab.type("Name of the game", "Friday")
+    tab.click("+ Animals")
+    expect not tab.is_checked(switch)
+    tab.click(switch)
+    tab.type(css("[type=number]"), "10")
+    tab.click("Create the game")
+    expect tab.is_visible("With fresh eyes, that needs 41 players, and a game has room for 40.")
+    tab.type(css("[type=number]"), "9")
+    tab.click("Create the game")
+    expect tab.has_text(css("aside"), "You need 36 more players")
+    expect tab.has_text(css("aside"), "Fresh eyes is on.")
+  })
+}
+
 test "a host who has 500 games can make room by deleting one" {
   var db = State {}, tx = saved_state.fake_tx("hal", Moment.epoch())
   (hal, setup) = (backend.fake_user("hal"), Setup { title: "Friday", words: "a, b, c, d" })

@@ -59,6 +59,18 @@ pub fn drawn(words: Str = sixteen_words) -> Party {
   party
 }
 
+// Fresh eyes is on, and only Hal is a designer. Returns the guessers too, of whom Ann, Bo and Cy
+// are the first.
+pub fn gathered_fresh(guesser_count: Int, words: Str = sixteen_words) -> (Party, List<TestClient>) {
+  hal = joined("Hal")
+  setup = Setup { title: "Friday", words, first_side: 12, has_fresh_eyes: true }
+  code = hal.send(Server.hosting.create(setup))
+  names = ["Ann", "Bo", "Cy", "Di", "Ed", "Flo", "Gus", "Jo"]
+  guessers = names[..guesser_count].map(name => guest(name, code))
+  for guesser in guessers { guesser.send(Server.lobby.set_designer(code, false)) }
+  (Party { code, hal, ann: guessers[0], bo: guessers[1], cy: guessers[2] }, guessers)
+}
+
 // The top left quarter is black, which it stays at every size.
 pub fn corner(side: Int = 12) -> Picture {
   squares = List.filled_by(side * side, at => at % side < side / 2 and at / side < side / 2)

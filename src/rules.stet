@@ -54,6 +54,7 @@ pub fn setup_is_fixed(before: State, after: State) -> Bool {
       and game.first_side == previous.first_side
       and game.guesses_needed == previous.guesses_needed
       and game.shares_labels == previous.shares_labels
+      and game.has_fresh_eyes == previous.has_fresh_eyes
   })
 
   same_players = after.players.all_changes(before.players, ((code, _), old_player, new_player) => {

@@ -106,7 +106,7 @@ test "nobody joins a closed game" {
     == "only its host can change a game"
 }
 
-type Setting = title | words | first_side | guesses_needed | shares_labels
+type Setting = title | words | first_side | guesses_needed | shares_labels | fresh_eyes
 
 fn alter(edit db: State, setting: Setting) {
   change_game(edit db, game => match setting {
@@ -115,6 +115,7 @@ fn alter(edit db: State, setting: Setting) {
     :first_side => game.first_side = 16
     :guesses_needed => game.guesses_needed = 1
     :shares_labels => game.shares_labels = true
+    :fresh_eyes => game.has_fresh_eyes = true
   })
 }
 

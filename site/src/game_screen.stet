@@ -76,10 +76,21 @@ view GameBoard(board: Board) {
       <div class="stack"><PlayArea board={board}/></div>
       <aside class="stack">
         <NextStep board={board}/>
+        <FreshEyesNote is_on={board.has_fresh_eyes}/>
         <Roster board={board}/>
       </aside>
     </div>
   }
+}
+
+view FreshEyesNote(is_on: Bool) {
+  <p class="muted fresh-eyes">
+    if is_on {
+      <strong>"Fresh eyes is on."</strong> " An icon gets a new panel of judges at every size."
+    } else {
+      "Fresh eyes is off. The same players judge an icon at every size."
+    }
+  </p>
 }
 
 view NextGameLink(board: Board) {

@@ -94,9 +94,19 @@ view SetupFields(edit setup: Draft<Setup>) {
         "Guesses needed to decide an icon"
         <input type="number" value={edit @setup.guesses_needed} required/>
         <small>
-          "With fewer, it waits at its size. You'll need at least one more player than this."
+          "With fewer, it waits at its size. "
+          if @setup.has_fresh_eyes.value() == true {
+            "You'll need this many players for each size, and one more."
+          } else {
+            "You'll need at least one more player than this."
+          }
         </small>
       </label>
     </div>
   </div>
+  <label>
+    <input type="checkbox" role="switch" checked={edit @setup.has_fresh_eyes}/>
+    "Fresh eyes"
+    <small>"At every size, an icon gets a new panel of judges who haven't seen it."</small>
+  </label>
 }

@@ -3,7 +3,7 @@
 import calls
 import server/backend { Tx, User }
 import server/private_rows
-import ../share/picture { Picture }
+import ../share/picture { Picture, Side }
 import ../share/words { Word }
 import ./game { Game, Player }
 import ./icon { Guess, Icon }
@@ -137,6 +137,22 @@ pub fn peek_refusal(db: State, viewer: Seat, number: Int, icon: Icon) -> Text? {
   none
 }
 
+// ## Panels
+
+// The size at which a player is or was on an icon's panel, if they ever have been.
+pub fn panel_side(db: State, viewer: Seat, number: Int, player_id: Str) -> Side? {
+  db.panels.get((viewer.code, number, player_id))
+}
+
+// Whether the icon is a player's to judge at its present size, even if they already have.
+pub fn is_judge(db: State, viewer: Seat, number: Int, icon: Icon, player_id: Str) -> Bool {
+  if viewer.game.has_fresh_eyes {
+    panel_side(db, viewer, number, player_id) == icon.picture.side
+  } else {
+    icon.artist_id != player_id and not has_peeked(db, viewer, number, player_id)
+  }
+}
+
 // ## Guesses
 
 // Says why the viewer may not guess at this icon now, or none if they may. The page offers a guess
@@ -147,6 +163,8 @@ pub fn guess_refusal(db: State, viewer: Seat, number: Int, icon: Icon) -> Text? 
       and icon.status is :in_play
       and icon.artist_id != viewer.user_id
       and db.peeks.row((viewer.code, number, viewer.user_id)) is none
+      and (not viewer.game.has_fresh_eyes
+        or db.panels.row((viewer.code, number, viewer.user_id)) == icon.picture.side)
       and db.guesses.row((viewer.code, number, Int(icon.picture.side), viewer.user_id)) is none {
     result is none
   }
@@ -158,6 +176,13 @@ pub fn guess_refusal(db: State, viewer: Seat, number: Int, icon: Icon) -> Text? 
 
   if viewer.game.phase is not :guessing { return "The guessing isn't open." }
   if icon.status is not :in_play { return "That icon is no longer in play." }
+  if not is_judge(db, viewer, number, icon, viewer.user_id) {
+    if panel_side(db, viewer, number, viewer.user_id) is none {
+      return "You aren't on this icon's panel."
+    }
+
+    return "You were on this icon's panel at a larger size, so it needs fresh eyes now."
+  }
 
   // An icon that has been kept waiting keeps its guesses as they were.
   if own_guess(db, viewer, number, icon.picture.side) is some(guess)

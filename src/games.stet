@@ -144,7 +144,7 @@ fn guessing_progress(db: State, seat: Seat, icons: [(Int, Icon)], player_id: Str
     if icon.status is not :in_play { continue }
     if access.has_guessed(db, seat, number, icon.picture.side, player_id) {
       done += 1
-    } else if icon.artist_id != player_id and not access.has_peeked(db, seat, number, player_id) {
+    } else if access.is_judge(db, seat, number, icon, player_id) {
       left += 1
     }
   }

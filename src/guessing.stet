@@ -42,7 +42,7 @@ fn card(db: State, seat: Seat, number: Int, icon: Icon) -> Card {
 }
 
 // A player can change their mind until the round ends. The reply never says if they were right,
-// since they'll judge the icon again.
+// since the icon is still in play.
 export mutation guess(
   user: User,
   edit db: State,
@@ -54,6 +54,8 @@ export mutation guess(
   // The rules would all hold if every guess were refused, so this claims that a fair one is kept.
   claim if judgeable(old db, user.id, (code, number)) is some(judged)
       and old db.games.row(code)?.round == round
+      and (old db.games.row(code)?.has_fresh_eyes == false
+        or old db.panels.row((code, number, user.id)) == judged.picture.side)
       and judged.labels.has(label) {
     slot = (code, number, Int(judged.picture.side), user.id)
     if old db.guesses.row(slot) is none or saved_guess(old db, slot)?.round == round {
@@ -93,7 +95,7 @@ export mutation peek(user: User, now: Now, edit db: State, code: Text, number: I
   db.peeks.put((code, number, user.id), now)
 }
 
-// The icon, if the guessing at it is open and this user is one of its judges.
+// The icon, if the guessing at it is open and this user hasn't been shown its word.
 spec fn judgeable(db: State, user_id: Str, key: IconKey) -> Icon? {
   icon = try db.icons.row(key)
   is_open = db.games.row(key.0)?.phase == :guessing and icon.status is :in_play

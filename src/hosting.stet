@@ -137,4 +137,5 @@ export mutation delete(user: User, edit db: State, code: Text, phase: Seen<Phase
   _ = db.answers.remove_range(:under(code))
   _ = db.guesses.remove_range(:under(code))
   _ = db.peeks.remove_range(:under(code))
+  _ = db.panels.remove_range(:under(code))
 }

@@ -36,10 +36,15 @@ pub fn drawn_by_hal(guesses_needed: GuessCount) -> Party {
   code = hal.send(Server.hosting.create(setup))
   party = Party { code, hal, ann: guest("Ann", code), bo: guest("Bo", code), cy: guest("Cy", code) }
   for guesser in party.everyone()[1..] { guesser.send(Server.lobby.set_designer(code, false)) }
-  hal.send(Server.dealing.deal(code))
-  hal.send(Server.drawing.save(code, 1, corner(), true))
-  party.open_guessing()
+  party.hal_draws()
   party
+}
+
+// Deals, has Hal draw, and opens the guessing.
+pub fn Party.hal_draws(self) {
+  @hal.send(Server.dealing.deal(@code))
+  @hal.send(Server.drawing.save(@code, 1, corner(), true))
+  @open_guessing()
 }
 
 pub fn dealt(words: Str = sixteen_words) -> Party {
@@ -71,6 +76,12 @@ pub fn gathered_fresh(guesser_count: Int, words: Str = sixteen_words) -> (Party,
   (Party { code, hal, ann: guessers[0], bo: guessers[1], cy: guessers[2] }, guessers)
 }
 
+pub fn drawn_fresh(guesser_count: Int, words: Str = sixteen_words) -> (Party, List<TestClient>) {
+  (party, guessers) = gathered_fresh(guesser_count, words)
+  party.hal_draws()
+  (party, guessers)
+}
+
 // The top left quarter is black, which it stays at every size.
 pub fn corner(side: Int = 12) -> Picture {
   squares = List.filled_by(side * side, at => at % side < side / 2 and at / side < side / 2)
@@ -96,6 +107,19 @@ pub fn Party.board(self, player: TestClient) -> Board {
 
 pub fn Party.id_of(self, player: TestClient) -> Text {
   copy (@board(player).players.first_where(it => it.is_me) else panic("they aren't listed")).id
+}
+
+pub fn Party.ids_of(self, players: [TestClient]) -> List<Text> { players.map(it => @id_of(it)) }
+
+// Those of the players who are offered a guess.
+pub fn Party.judges(self, players: [TestClient]) -> List<TestClient> {
+  players.filter(player => @board(player).cards.any(card => card.may_guess))
+}
+
+// The guesses that have been made, and those that could be.
+pub fn Party.progress(self) -> (Int, Int) {
+  players = copy @board(@hal).players
+  (players.sum(it => it.progress.done), players.sum(it => it.progress.total))
 }
 
 // An icon as its artist sees it, with its word.

@@ -76,7 +76,7 @@ fn send(edit db: State, code: Str, who: Str, round: Int, move: Move) {
     :join => lobby.join(user, edit db, edit tx, code)
     :set_closed(is_closed) => lobby.set_closed(user, edit db, code, is_closed)
     :draw(picture) => drawing.save(user, edit db, code, round, picture, false)
-    :open_guessing => rounds.open_guessing(user, edit db, code, round)
+    :open_guessing => rounds.open_guessing(user, edit db, edit tx, code, round)
     :guess(number, label) => guessing.guess(user, edit db, code, round, number, label)
     :peek(number) => guessing.peek(user, now, edit db, code, number)
     :end_round(limit) => rounds.end_round(user, edit db, edit tx, code, round, limit)

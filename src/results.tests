@@ -1,7 +1,6 @@
 import test_tabs { BrowserTab, css }
 import server/scenarios { TestClient }
 import ./account { joined }
-import ./dealing
 import ./drawing
 import ./guessing
 import ./lobby
@@ -173,9 +172,7 @@ fn stopped_at_eight() -> Party {
   (code, hal, ann, bo) = (party.code, party.hal, party.ann, party.bo)
   hal.send(Server.lobby.remove(code, party.id_of(party.cy)))
   for guesser in [ann, bo] { guesser.send(Server.lobby.set_designer(code, false)) }
-  hal.send(Server.dealing.deal(code))
-  hal.send(Server.drawing.save(code, 1, corner(), true))
-  party.open_guessing()
+  party.hal_draws()
   for _ in [12, 10] {
     party.judge(hal, right: [ann, bo])
     party.end_round()

@@ -5,13 +5,14 @@ import server/backend { Tx, User }
 import ./access { Seat }
 import ./game { Game, GuessCount, Phase, RetouchLimit }
 import ./icon { Icon }
+import ./panels
 import ./rules
 import ./state { IconKey, State }
 
 const moved_on = "The game has already moved on."
 
 // Whatever is on each grid now is what will be judged.
-export mutation open_guessing(user: User, edit db: State, code: Text, round: Int) {
+export mutation open_guessing(user: User, edit db: State, edit tx: Tx, code: Text, round: Int) {
   seat = access.host_seat(db, user, code)
   game = seat.game
   if game.round != round or game.phase is not :drawing | :retouching {
@@ -26,6 +27,7 @@ export mutation open_guessing(user: User, edit db: State, code: Text, round: Int
     set_blanks_aside(edit db, code)
   }
 
+  panels.appoint(edit db, edit tx, seat, round)
   db.games.put(code, Game { ..game, phase: :guessing })
 }
 
@@ -76,7 +78,9 @@ export mutation end_round(
 
   next = Game { ..seat.game, round: round + 1, retouch_limit }
   decide_icons(edit db, tx, seat, next)
-  db.games.put(code, Game { ..next, phase: first_phase(access.icons(db, seat), next.round) })
+  phase = first_phase(access.icons(db, seat), next.round)
+  if phase is :guessing { panels.appoint(edit db, edit tx, seat, next.round) }
+  db.games.put(code, Game { ..next, phase })
 }
 
 fn decide_icons(edit db: State, tx: Tx, seat: Seat, next: Game) {

@@ -113,6 +113,7 @@ pub fn deletions_are_whole(before: State, after: State) -> Bool {
       and after.answers.keys_in(:under(code)).is_empty()
       and after.guesses.keys_in(:under(code)).is_empty()
       and after.peeks.keys_in(:under(code)).is_empty()
+      and after.panels.keys_in(:under(code)).is_empty()
   })
 }
 

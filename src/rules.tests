@@ -164,7 +164,7 @@ test "a round keeps the retouch limit that it began with" {
     == "a game goes through its phases in order"
 }
 
-type Rows = players | icons | answers | guesses | peeks
+type Rows = players | icons | answers | guesses | peeks | panels
 
 fn delete_game(edit db: State, forgetting: Rows? = none) {
   db.games.remove("G")
@@ -173,11 +173,13 @@ fn delete_game(edit db: State, forgetting: Rows? = none) {
   if forgetting != :answers { db.answers.clear() }
   if forgetting != :guesses { db.guesses.clear() }
   if forgetting != :peeks { db.peeks.clear() }
+  if forgetting != :panels { db.panels.clear() }
 }
 
 test "a deleted game leaves nothing behind" {
   var db = judged(["owl"])
   db.peeks.insert(("G", 1, "hal"), Moment.epoch())
+  db.panels.insert(("G", 1, "hal"), 12)
   expect broken_by(db, "hal", it => delete_game(edit it)) == ""
   for rows in Rows.all {
     expect broken_by(db, "hal", it => delete_game(edit it, forgetting: rows))

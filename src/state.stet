@@ -4,6 +4,7 @@ import server/members
 import server/private_rows { Private }
 import server/saved_state
 import server/store
+import ../share/picture { Side }
 import ../share/words { Word }
 import ./game { Game, Player }
 import ./icon { Guess, Icon }
@@ -19,6 +20,7 @@ pub type PlayerKey = (Text, Text)           // code, user id
 pub type IconKey = (Text, Int)              // code, the icon's number
 pub type GuessKey = (Text, Int, Int, Text)  // code, the icon's number, its side, user id
 pub type PeekKey = (Text, Int, Text)        // code, the icon's number, user id
+pub type PanelKey = (Text, Int, Text)       // code, the icon's number, user id
 
 // An answer belongs to its icon's artist, and a guess to its guesser. main.stet says who may read
 // them.
@@ -48,6 +50,9 @@ pub type State {
   pub answers: Answers = store.Table(),
   pub guesses: Guesses = store.Table(),
   pub peeks: store.Table<PeekKey, Moment> = store.Table(),  // when a player asked for an answer
+
+  // With fresh eyes, the one size at which a player is or was on an icon's panel.
+  pub panels: store.Table<PanelKey, Side> = store.Table(),
 }
 
 pub State is store.Tables
@@ -74,7 +79,7 @@ pub State is saved_state.Stored {
   // `stet prove` show that none of them can break that rule.
   fn rules(before: State, after: State, edit tx: saved_state.Tx) {
     // A new table won't compile until it's listed here, as a reminder to give it rules.
-    State { names, games: _, players: _, icons: _, answers: _, guesses: _, peeks: _ } = after
+    State { names, games: _, players: _, icons: _, answers: _, guesses: _, peeks: _, panels: _ } = after
 
     only_own_name = names.all_changes(before.names, (id, _, _) => id == tx.user_id)
     is_staff = tx.role >= Role.staff.rank()

@@ -131,6 +131,16 @@ pub fn peek_refusal(db: State, viewer: Seat, number: Int, icon: Icon) -> Text? {
     return "These icons share labels, so one word could give away another."
   }
 
+  // Someone who has guessed will never be needed again, so the icon can always spare them.
+  if viewer.game.has_fresh_eyes {
+    if panel_side(db, viewer, number, viewer.user_id) is some(side)
+        and has_guessed(db, viewer, number, side, viewer.user_id) {
+      return none
+    }
+
+    return "You can peek only at an icon that you've guessed at."
+  }
+
   // Without this, an artist's friends could make the icon impossible to decide.
   judges = db.players.count_under(viewer.code) - 1 - db.peeks.count_under((viewer.code, number))
   if judges <= viewer.game.guesses_needed { return "This icon can't spare any more judges." }

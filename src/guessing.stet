@@ -84,7 +84,14 @@ export mutation peek(user: User, now: Now, edit db: State, code: Text, number: I
       and not game.shares_labels {
     other_judges =
       old db.players.count_in(:under(code)) - 2 - old db.peeks.count_in(:under((code, number)))
-    if other_judges >= game.guesses_needed {
+    is_harmless = if game.has_fresh_eyes {
+      old db.panels.row((code, number, user.id)) is some(side)
+        and old db.guesses.row((code, number, Int(side), user.id)) is not none
+    } else {
+      other_judges >= game.guesses_needed
+    }
+
+    if is_harmless {
       succeeds and db.peeks.row((code, number, user.id)) is not none
     }
   }

@@ -3,8 +3,9 @@ import test_tabs { css, in_row }
 import server/scenarios { kill, start, wait }
 import ./account { joined }
 import ./drawing
+import ./lobby
 import ./main { play }
-import ./party { corner, dealt, drawn, guest, picture_shown }
+import ./party { corner, dealt, drawn, drawn_fresh, gathered_fresh, guest, picture_shown }
 import ./rounds
 
 with scenarios
@@ -87,7 +88,69 @@ test "there's no peeking if one icon's word could be a label on another" {
   })
 }
 
+test "with fresh eyes, a past judge may peek if they guessed, and nobody else may" {
+  play(() => {
+    (party, guessers) = drawn_fresh(8)
+    [keen, idle] = party.judges(guessers) else panic("a third of eight is two")
+    party.judge(party.hal, right: [keen])
+    party.end_round()
+    stand_ins = party.judges(guessers).filter(it => party.id_of(it) != party.id_of(idle))
+    party.judge(party.hal, right: stand_ins)
+    party.end_round()
+    party.open_guessing()
+    for guesser in guessers {
+      peeking = Server.guessing.peek(party.code, 1)
+      if party.ids_of(stand_ins + [keen]).has(party.id_of(guesser)) {
+        guesser.send(peeking)
+        expect party.board(guesser).cards[0].answer == party.labels_of(party.hal).0
+      } else {
+        expect guesser.send(peeking) fails e and e.message == no_guess_yet
+      }
+    }
+  })
+}
+
+const no_guess_yet = "You can peek only at an icon that you've guessed at."
+
+test "with fresh eyes, shared labels still rule out peeking" {
+  play(() => {
+    (party, guessers) = gathered_fresh(6, "kite, owl, key, sun")
+    party.ann.send(Server.lobby.set_designer(party.code, true))
+    party.hal_draws()
+    (judge, number) = (copy party.judges(guessers)[0], party.card_by(party.hal).number)
+    party.judge(party.hal, right: [judge])
+    expect judge.send(Server.guessing.peek(party.code, number)) fails e
+      and e.message == "These icons share labels, so one word could give away another."
+  })
+}
+
 // ## Through the page
+
+test "with fresh eyes, a judge guesses and then peeks, and their guess counts" with test_tabs {
+  play(() => {
+    (party, guessers) = drawn_fresh(6)
+    [ann, bo] = party.judges(guessers) else panic("a third of six is two")
+    (tab, (word, decoy)) = (party.open(ann), party.labels_of(party.hal))
+    expect ann.send(Server.guessing.peek(party.code, 1)) fails e and e.message == no_guess_yet
+    expect not tab.is_visible("Peek")
+
+    tab.click(word)
+    tab.click("Peek")
+    expect tab.is_visible("Your guess still counts, and you won't be able to change it.")
+    tab.click("Show me")
+    expect tab.texts(css(".answer")) == ["It means {word}"]
+    expect party.judge(party.hal, wrong: [ann]) fails e and e.kind is :forbidden
+
+    party.judge(party.hal, wrong: [bo])
+    party.end_round()
+    for player in guessers + [party.hal] {
+      results = party.open(player)
+      expect results.texts(css(".mistakes tbody tr"))
+        == ["{word} by Hal Out at 12 × 12 1 of 2 right 1 said {decoy}"]
+      expect picture_shown(results, "{word} at 12") == corner()
+    }
+  })
+}
 
 test "a guesser picks a label, and changes their mind" with test_tabs {
   play(() => {

@@ -217,7 +217,10 @@ pub fn peeks_are_harmless(before: State, after: State, user_id: Str) -> Bool {
     is_open = game.phase is :guessing and icon.status is :in_play
     who_know = 1 + after.peeks.count_under((code, number))  // The artist is one of them.
     has_judges = after.players.count_under(code) - who_know >= game.guesses_needed
-    is_own and is_open and has_judges and not game.shares_labels
+    has_guessed = after.panels.get((code, number, player_id)) is some(side)
+      and after.guesses.has((code, number, Int(side), player_id))
+    is_spare = if game.has_fresh_eyes { has_guessed } else { has_judges }
+    is_own and is_open and is_spare and not game.shares_labels
   })
 }
 

@@ -293,6 +293,20 @@ test "a player peeks for themselves, and only where that spoils nothing" {
   }
 }
 
+test "with fresh eyes, a peek takes a guess at any size, and no judge to spare" {
+  var db = sample(:guessing)
+  (side, rule) = (each(12, 16), "a player peeks for themselves, and only where that spoils nothing")
+  alter(edit db, :fresh_eyes)
+  db.panels.insert(("G", 1, "bo"), side)
+  expect broken_by(db, "bo", it => add_peek(edit it, "bo")) == rule
+  add_guess(edit db, "bo", side: side)
+  add_peek(edit db, "hal")
+  expect broken_by(db, "bo", it => add_peek(edit it, "bo")) == ""
+  expect broken_by(db, "di", it => add_peek(edit it, "di")) == rule
+  alter(edit db, :shares_labels)
+  expect broken_by(db, "bo", it => add_peek(edit it, "bo")) == rule
+}
+
 // Ann's owl has had these guesses.
 fn judged(labels: [Word]) -> State {
   var db = sample(:guessing)

@@ -39,7 +39,7 @@ view IconCard(board: Board, card: Card) {
         <small class="muted">"Yours stands"</small>
       }
       if card.may_peek {
-        <button class="ghost small end" on.click={await peek(board.code, card.number)}>
+        <button class="ghost small end" on.click={await peek(board.code, card.number, board.has_fresh_eyes)}>
           "Peek"
         </button>
       }
@@ -47,9 +47,13 @@ view IconCard(board: Board, card: Card) {
   </article>
 }
 
-fn peek(code: Text, number: Int) {
-  detail =
+fn peek(code: Text, number: Int, has_fresh_eyes: Bool) {
+  detail = if has_fresh_eyes {
+    "Your guess still counts, and you won't be able to change it."
+  } else {
     "You won't be able to judge it again, at any size. A guess that you've made still counts."
+  }
+
   if await dialog.confirm("See icon {number}'s word?", detail, accept: "Show me") {
     await Server.guessing.peek(code, number)
   }

@@ -154,6 +154,15 @@ pub fn panel_side(db: State, viewer: Seat, number: Int, player_id: Str) -> Side?
   db.panels.get((viewer.code, number, player_id))
 }
 
+// Whether the viewer may be sent an icon's pictures and labels.
+pub fn may_see(db: State, viewer: Seat, number: Int, icon: Icon) -> Bool {
+  not viewer.game.has_fresh_eyes
+    or viewer.game.phase is :finished
+    or icon.status is not :in_play
+    or icon.artist_id == viewer.user_id
+    or panel_side(db, viewer, number, viewer.user_id) is not none
+}
+
 // Whether the icon is a player's to judge at its present size, even if they already have.
 pub fn is_judge(db: State, viewer: Seat, number: Int, icon: Icon, player_id: Str) -> Bool {
   if viewer.game.has_fresh_eyes {

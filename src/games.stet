@@ -6,7 +6,7 @@ import ./account
 import ./dealing
 import ./drawing { Easel }
 import ./game { Phase }
-import ./guessing { Card }
+import ./guessing { Card, CoveredCard }
 import ./hosting { Setup }
 import ./icon { Icon }
 import ./results { Story }
@@ -52,6 +52,7 @@ pub data Board {
   players: List<Listed>,
   easel: Easel?,
   cards: List<Card>,
+  covered_cards: List<CoveredCard>,
   stories: List<Story>,
   scores: List<Score>,
   next_code: Text?,
@@ -112,6 +113,7 @@ export query board(user: User, db: State, code: Text) -> Board? {
     players: list_players(db, seat),
     easel: drawing.easel(db, seat),
     cards: guessing.cards(db, seat),
+    covered_cards: guessing.covered_cards(db, seat),
     stories: results.stories(db, seat),
     scores: scores.final_scores(db, seat),
     next_code: access.next_code(db, seat),

@@ -2,7 +2,7 @@
 import calls
 import server/backend { Now, User }
 import server/private_rows { Private }
-import ../share/picture { Picture }
+import ../share/picture { Picture, Side }
 import ../share/words { Word }
 import ./access { Seat }
 import ./icon { Guess, Icon }
@@ -21,10 +21,28 @@ pub data Card {
   may_peek: Bool,
 }
 
+// With fresh eyes, all that's shown of an icon to someone who has yet to be on a panel of it.
+pub data CoveredCard { key number: Int, side: Side, guess_count: Int }
+
 pub fn cards(db: State, seat: Seat) -> List<Card> {
+  up_for_guessing(db, seat)
+    .filter(((number, icon)) => access.may_see(db, seat, number, icon))
+    .map(((number, icon)) => card(db, seat, number, icon))
+}
+
+pub fn covered_cards(db: State, seat: Seat) -> List<CoveredCard> {
+  up_for_guessing(db, seat)
+    .filter(((number, icon)) => not access.may_see(db, seat, number, icon))
+    .map(((number, icon)) => CoveredCard {
+      number,
+      side: icon.picture.side,
+      guess_count: access.guess_count(db, seat, number, icon.picture.side),
+    })
+}
+
+fn up_for_guessing(db: State, seat: Seat) -> List<(Int, Icon)> {
   if seat.game.phase is not :guessing { return [] }
-  in_play = access.icons(db, seat).filter(((_, icon)) => icon.status is :in_play)
-  in_play.map(((number, icon)) => card(db, seat, number, icon))
+  access.icons(db, seat).filter(((_, icon)) => icon.status is :in_play)
 }
 
 fn card(db: State, seat: Seat, number: Int, icon: Icon) -> Card {
@@ -69,6 +87,7 @@ export mutation guess(
     fail calls.invalid("That round ended before your guess came.")
   }
 
+  // This comes first, or someone could try words until they'd found a covered icon's labels.
   if access.guess_refusal(db, seat, number, icon) is some(reason) { fail calls.forbidden(reason) }
   if not icon.labels.has(label) { fail calls.invalid("That isn't one of this icon's labels.") }
 

@@ -188,6 +188,8 @@ pub fn Model.stories(self, who: Text) -> List<Story> {
     is_mine: who == entry.artist,
     status: entry.status,
     has_just_shrunk: entry.untouched is not none,
+    side: entry.now.picture.side,
+    guess_count: entry.now.picks.size,
     picture: entry.untouched else entry.now.picture,
     word: @word_for(who, entry),
     artist: if entry.status is :in_play and @phase is not :finished { none } else { entry.artist },

@@ -1,12 +1,17 @@
+import json
 import tasks
 import test_tabs { css }
 import server/scenarios { kill, start, TestClient }
+import ../share/words { Word }
 import ./account { joined }
-import ./guessing
-import ./hosting
+import ./dealing
+import ./drawing
+import ./games
+import ./guessing { CoveredCard }
+import ./hosting { Setup }
 import ./lobby
 import ./main { play }
-import ./party { drawn_fresh, guest, Party }
+import ./party { corner, drawn_fresh, gathered_fresh, guest, Party, picture_shown }
 import ./rounds
 
 with scenarios
@@ -153,5 +158,89 @@ test "a panel is appointed whole and once, even if the server crashes or its dis
     kill()
     start([])
     expect panel.size == 3 and party.ids_of(party.judges(guessers)) == panel
+  })
+}
+
+// ## Who sees what
+
+test "only the panel is sent the picture and the labels, and the rest see a covered card"
+    with test_tabs {
+  play(() => {
+    (party, guessers) = drawn_fresh(6)
+    (panel, others, hals) =
+      (party.judges(guessers), party.onlookers(guessers), party.card_by(party.hal))
+    expect (panel.size, others.size) == (2, 4)
+    for judge in panel {
+      expect judge.post_call(Server.games.board(party.code)).contains(json.encode(corner()))
+      expect party.board(judge).cards.map(it => (it.picture, it.labels))
+        == [(corner(), hals.labels)]
+    }
+
+    party.judge(party.hal, right: panel)
+    for other in others {
+      expect party.board(other).covered_cards
+        == [CoveredCard { number: 1, side: 12, guess_count: 2 }]
+      expect other.send(Server.guessing.peek(party.code, 1)) fails e and e.kind is :forbidden
+      expect_nothing_sent(party, other, hals.labels)
+    }
+
+    tab = party.open(others[0])
+    expect tab.texts(css(".cards article")) == ["Icon 1 12 × 12 2 guesses"]
+    expect tab.has_text(css("aside"), "2 of 2 guesses made.")
+    expect tab.has_text(css("aside"), "will shrink if most were right")
+
+    party.end_round()
+    for other in others { expect_nothing_sent(party, other, hals.labels) }
+    tab.reload()
+    expect tab.texts(css(".fates article")) == ["Icon 1 Shrunk to 10 × 10 0 guesses at 10 × 10"]
+    expect tab.count(css(".fates .cover")) == 1
+    expect picture_shown(party.open(panel[0]), "Icon 1") == corner(10)
+
+    party.hal.send(Server.rounds.finish(party.code, 2))
+    expect party.board(others[0]).stories[0].picture == corner(10)
+  })
+}
+
+// access.tests tries the other routes.
+fn expect_nothing_sent(party: Party, player: TestClient, labels: [Word]) {
+  reply = player.post_call(Server.games.board(party.code))
+  expect not labels.any(label => reply.contains("\"{label}\""))
+  expect not [12, 10].any(side => reply.contains(json.encode(corner(side))))
+}
+
+// Hal, who hosts, and 39 others have each drawn an icon. Three guesses decide one.
+fn largest_game() -> (Party, List<TestClient>) {
+  (hal, words) = (joined("Hal"), List.filled_by(200, at => "word {at}").join(","))
+  setup = Setup { title: "Friday", words, first_side: 20, guesses_needed: 3, has_fresh_eyes: true }
+  code = hal.send(Server.hosting.create(setup))
+  everyone = [copy hal] + List.filled_by(39, at => guest("player-{at}", code))
+  hal.send(Server.dealing.deal(code))
+  for player in everyone { player.send(Server.drawing.save(code, 1, corner(20), true)) }
+  party = Party { code, hal, ann: everyone[1], bo: everyone[2], cy: everyone[3] }
+  party.open_guessing()
+  (party, everyone)
+}
+
+fn numbers_to_judge(party: Party, player: TestClient) -> List<Int> {
+  party.board(player).cards.filter(it => it.may_guess).map(it => it.number)
+}
+
+test "forty designers each have seven icons to judge, and the same ones after a restart"
+    with test_tabs {
+  set_time_limit(3m)
+  play(() => {
+    (party, everyone) = largest_game()
+    work = everyone.map(player => numbers_to_judge(party, player))
+    expect work.all(numbers => numbers.size == 7)
+    for number in 1..=40 { expect work.count(numbers => numbers.has(number)) == 7 }
+
+    expect party.board(party.hal).stories.count(it => it.picture is not none) == 8
+    tab = party.open(party.hal)
+    expect tab.count(css(".cards .true-size")) == 8 and tab.count(css(".cards .cover")) == 32
+    expect tab.is_visible("0 of 280 guesses made.")
+
+    kill()
+    start([])
+    expect everyone.map(player => numbers_to_judge(party, player)) == work
   })
 }

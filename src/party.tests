@@ -116,6 +116,11 @@ pub fn Party.judges(self, players: [TestClient]) -> List<TestClient> {
   players.filter(player => @board(player).cards.any(card => card.may_guess))
 }
 
+// Those who see the icons as covered cards.
+pub fn Party.onlookers(self, players: [TestClient]) -> List<TestClient> {
+  players.filter(player => not @board(player).covered_cards.is_empty())
+}
+
 // The guesses that have been made, and those that could be.
 pub fn Party.progress(self) -> (Int, Int) {
   players = copy @board(@hal).players

@@ -1,5 +1,5 @@
 // What has become of each icon, and what it was mistaken for.
-import ../share/picture { Picture }
+import ../share/picture { Picture, Side }
 import ../share/words { Word }
 import ./access { Judging, Seat }
 import ./account
@@ -16,9 +16,11 @@ pub data Story {
   is_mine: Bool,
   status: Status,
   has_just_shrunk: Bool,
-  picture: Picture,
+  side: Side,
+  guess_count: Int,  // at that size
 
   // These have only what the player may be shown.
+  picture: Picture?,
   word: Word?,
   artist: Text?,
   stages: List<Stage>,
@@ -36,14 +38,17 @@ fn story(db: State, seat: Seat, number: Int, icon: Icon) -> Story {
   is_open = icon.is_open(seat.game)
   is_over = icon.status is not :in_play or seat.game.phase is :finished
   word = access.answer(db, seat, number)
+
+  // If others could watch a retouch, its artist could spell out the word a letter at a time.
+  picture = if is_open and icon.allowance is some(limit) { limit.original } else { icon.picture }
   Story {
     number,
     is_mine: icon.artist_id == seat.user_id,
     status: icon.status,
     has_just_shrunk: is_open,
-
-    // If others could watch a retouch, its artist could spell out the word a letter at a time.
-    picture: if is_open and icon.allowance is some(limit) { limit.original } else { icon.picture },
+    side: icon.picture.side,
+    guess_count: access.guess_count(db, seat, number, icon.picture.side),
+    picture: if access.may_see(db, seat, number, icon) { picture } else { none },
     word,
     artist: if is_over { account.name_of(db, icon.artist_id) } else { none },
     stages: stages(word, access.settled_picks(db, seat, number)),

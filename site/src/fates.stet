@@ -1,6 +1,6 @@
 // What has become of the icons so far.
 import ../../src/results { Stage, Story }
-import ./pixels { Pixels, size_name }
+import ./pixels { Cover, Pixels, size_name }
 
 pub view Fates(heading: Str, stories: List<Story>) {
   if stories.is_empty() { return }
@@ -13,7 +13,11 @@ pub view Fates(heading: Str, stories: List<Story>) {
           class.shrunk={story.has_just_shrunk}
         >
           <div class="mount">
-            <Pixels picture={story.picture} scale={4} label="Icon {story.number}"/>
+            if story.picture is some(picture) {
+              <Pixels picture={picture} scale={4} label="Icon {story.number}"/>
+            } else {
+              <Cover label="Icon {story.number}"/>
+            }
           </div>
           <div class="stack">
             <h3>
@@ -29,6 +33,10 @@ pub view Fates(heading: Str, stories: List<Story>) {
               <Tally stage={stage}/>
             } else if story.status is not :in_play and story.word is none {
               <small class="muted">"Its word is a secret until the end."</small>
+            } else if story.picture is none {
+              <small class="muted">
+                "{story.guess_count.with_noun("guess", "guesses")} at {size_name(story.side)}"
+              </small>
             }
           </div>
         </article>
@@ -38,7 +46,7 @@ pub view Fates(heading: Str, stories: List<Story>) {
 }
 
 pub view FateBadge(story: Story, is_final: Bool = false) {
-  live size = size_name(story.picture.side)
+  live size = size_name(story.side)
 
   <span
     class="badge fate"

@@ -1,24 +1,46 @@
 // The icons that are in play, each with its labels to pick from.
 import widgets/dialog
 import ../../src/games { Board }
-import ../../src/guessing { Card }
-import ./pixels { Pixels, size_name }
+import ../../src/guessing { Card, CoveredCard }
+import ./pixels { Cover, Pixels, size_name }
 
 pub view GuessPanel(board: Board) {
   <p class="muted">"What does each icon mean? You can change your mind until the round ends."</p>
   <div class="cards">
     for card in board.cards.sorted_by(it => it.is_mine) { <IconCard board={board} card={card}/> }
+    for card in board.covered_cards { <CoveredIconCard board={board} card={card}/> }
   </div>
+}
+
+view CoveredIconCard(board: Board, card: CoveredCard) {
+  <article class="card covered" aria-label="Icon {card.number}">
+    <CardHeading name="Icon {card.number}" side={card.side}/>
+    <div class="mount"><Cover label="Icon {card.number}"/></div>
+    <div class="row foot">
+      <GuessCount count={card.guess_count} needed={board.guesses_needed}/>
+    </div>
+  </article>
+}
+
+view CardHeading(name: Str, side: Int) {
+  <div class="row">
+    <h2>{name}</h2>
+    <small class="end muted">{size_name(side)}</small>
+  </div>
+}
+
+view GuessCount(count: Int, needed: Int) {
+  <small class="muted count">
+    {count.with_noun("guess", "guesses")}
+    if count < needed { ", needs {needed}" }
+  </small>
 }
 
 view IconCard(board: Board, card: Card) {
   live name: Text = if card.is_mine { "Your icon" } else { "Icon {card.number}" }
 
   <article class="card" class.mine={card.is_mine} aria-label={@name}>
-    <div class="row">
-      <h2>{@name}</h2>
-      <small class="end muted">{size_name(card.picture.side)}</small>
-    </div>
+    <CardHeading name={@name} side={card.picture.side}/>
     <div class="mount">
       <Pixels picture={card.picture} scale={144 / board.first_side} label="{@name}, enlarged"/>
       <span class="true-size" data-tip="Its true size">
@@ -31,10 +53,7 @@ view IconCard(board: Board, card: Card) {
       <Labels board={board} card={card}/>
     }
     <div class="row foot">
-      <small class="muted count">
-        {card.guess_count.with_noun("guess", "guesses")}
-        if card.guess_count < board.guesses_needed { ", needs {board.guesses_needed}" }
-      </small>
+      <GuessCount count={card.guess_count} needed={board.guesses_needed}/>
       if card.answer is none and not card.may_guess {
         <small class="muted">"Yours stands"</small>
       }

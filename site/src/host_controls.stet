@@ -78,8 +78,9 @@ view OpenGuessingStep(board: Board) {
 view EndRoundStep(board: Board) {
   live made = board.players.sum(player => player.progress.done)
   live possible = board.players.sum(player => player.progress.total)
-  live may_shrink = board.cards.any(card => next_side(card.picture.side) is not none)
-  live may_win = board.cards.any(card => next_side(card.picture.side) is none)
+  live sides = board.cards.map(it => it.picture.side) + board.covered_cards.map(it => it.side)
+  live may_shrink = @sides.any(side => next_side(side) is not none)
+  live may_win = @sides.any(side => next_side(side) is none)
   live needed = board.guesses_needed.with_noun("guess", "guesses")
 
   fn end_round(code: Text, round: Int, retouch_limit: RetouchLimit) {

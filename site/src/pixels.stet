@@ -1,4 +1,5 @@
 // Showing a picture.
+import icons { Icon }
 import ../../share/picture { next_side, Picture }
 
 pub fn size_name(side: Int) -> Text { "{side} × {side}" }
@@ -17,6 +18,11 @@ pub view Pixels(picture: Picture, scale: Int, label: Str) {
   >
     <path d={outline(picture)}/>
   </svg>
+}
+
+// Fills the mount of a picture that the player may not see yet.
+pub view Cover(label: Str) {
+  <div class="cover" role="img" aria-label="{label}, covered"><Icon name={icons.eye_off}/></div>
 }
 
 // An SVG path that covers the black squares.

@@ -34,10 +34,10 @@ view Champions(stories: List<Story>) {
   }
   <div class="champions">
     for story in stories {
-      word = story.word else continue
+      (some(word), some(picture)) = (story.word, story.picture) else continue
       <article class="card">
         <div class="mount">
-          <Pixels picture={story.picture} scale={13} label="The winning {word}"/>
+          <Pixels picture={picture} scale={13} label="The winning {word}"/>
         </div>
         <div>
           <p class="eyebrow">"Readable at eight"</p>
@@ -46,7 +46,7 @@ view Champions(stories: List<Story>) {
           <div class="row">
             for scale in [4, 2, 1] {
               <Pixels
-                picture={story.picture}
+                picture={picture}
                 scale={scale}
                 label="{word}, {8 * scale} pixels wide"
               />

@@ -8,6 +8,12 @@ import ./access { Seat }
 import ./icon { Guess, Icon }
 import ./state { GuessKey, IconKey, State }
 
+// With fresh eyes, when an icon is or was a player's to judge.
+pub type Turn =
+  | this_round     // This stays so once they've guessed or peeked.
+  | earlier_round  // The icon is waiting, and their guess stands.
+  | larger_size(Side)
+
 // An icon as one player sees it while the guessing is open.
 pub data Card {
   key number: Int,
@@ -19,6 +25,7 @@ pub data Card {
   my_guess: Word?,
   may_guess: Bool,
   may_peek: Bool,
+  turn: Turn? = none,
 }
 
 // With fresh eyes, all that's shown of an icon to someone who has yet to be on a panel of it.
@@ -56,7 +63,18 @@ fn card(db: State, seat: Seat, number: Int, icon: Icon) -> Card {
     my_guess: access.own_guess(db, seat, number, icon.picture.side)?.label,
     may_guess: access.guess_refusal(db, seat, number, icon) is none,
     may_peek: access.peek_refusal(db, seat, number, icon) is none,
+    turn: turn(db, seat, number, icon),
   }
+}
+
+fn turn(db: State, seat: Seat, number: Int, icon: Icon) -> Turn? {
+  side = try access.panel_side(db, seat, number, seat.user_id)
+  if side != icon.picture.side { return :larger_size(side) }
+  if access.own_guess(db, seat, number, side) is some(made) and made.round != seat.game.round {
+    return :earlier_round
+  }
+
+  :this_round
 }
 
 // A player can change their mind until the round ends. The reply never says if they were right,

@@ -58,8 +58,9 @@ test "eight guessers make panels of 2, 3 and 3" with test_tabs {
   play(() => {
     (party, guessers) = drawn_fresh(8)
     for size in [2, 3, 3] { expect pass_a_size(party, guessers).size == size }
-    expect party.open(party.ann).texts(css(".mistakes .tally"))
-      == ["2 of 2 right", "3 of 3 right", "3 of 3 right"]
+    tab = party.open(party.ann)
+    expect tab.texts(css(".mistakes .tally")) == ["2 of 2 right", "3 of 3 right", "3 of 3 right"]
+    expect tab.is_visible("Fresh eyes judged this game: each icon had a new panel at every size.")
   })
 }
 
@@ -206,6 +207,70 @@ fn expect_nothing_sent(party: Party, player: TestClient, labels: [Word]) {
   reply = player.post_call(Server.games.board(party.code))
   expect not labels.any(label => reply.contains("\"{label}\""))
   expect not [12, 10].any(side => reply.contains(json.encode(corner(side))))
+}
+
+const nothing_to_judge = "You have no icons to judge in this round."
+
+test "a past judge watches the icon shrink, and is told why they can't guess" with test_tabs {
+  play(() => {
+    (party, guessers) = drawn_fresh(6)
+    first = pass_a_size(party, guessers)
+    tab = party.open(first[0])
+    expect picture_shown(tab, "Icon 1, enlarged") == corner(10)
+    expect tab.is_visible("At 12 × 12 you were on its panel, so fresh eyes judge it now.")
+    expect tab.is_visible(nothing_to_judge) and not tab.is_visible("Yours stands")
+    expect tab.is_disabled(party.labels_of(party.hal).0) and tab.is_visible("Peek")
+    expect tab.texts(css(".roster .badge")) == ["0 of 1", "0 of 1"]
+    expect not party.open(party.judges(guessers)[0]).is_visible(nothing_to_judge)
+  })
+}
+
+test "a latecomer, and a judge whose guess stands, have nothing to judge" with test_tabs {
+  play(() => {
+    (party, guessers) = drawn_fresh(6)
+    [keen, idle] = party.judges(guessers) else panic("a third of six is two")
+    party.judge(party.hal, right: [keen])
+    party.end_round()
+    (ivy, waiting) = (party.open(guest("Ivy", party.code)), party.open(keen))
+    expect ivy.texts(css(".cards article")) == ["Icon 1 12 × 12 1 guess, needs 2"]
+    expect ivy.is_visible(nothing_to_judge) and ivy.has_text(css("aside"), "Fresh eyes is on.")
+    expect waiting.is_visible(nothing_to_judge) and waiting.is_visible("Yours stands")
+    expect not party.open(idle).is_visible(nothing_to_judge)
+  })
+}
+
+test "a player's icons to judge come first, and stay put when they peek" with test_tabs {
+  play(() => {
+    (party, guessers) = gathered_fresh(6, List.filled_by(28, at => "word {at}").join(","))
+    everyone = guessers + [party.hal]
+    for guesser in guessers { guesser.send(Server.lobby.set_designer(party.code, true)) }
+    party.hal.send(Server.dealing.deal(party.code))
+    for player in everyone {
+      player.send(Server.drawing.save(party.code, 1, corner(), true))
+    }
+
+    party.open_guessing()
+    past = numbers_to_judge(party, party.hal)
+    for artist in everyone {
+      number = party.card_by(artist).number
+      party.judge(artist, right: everyone.filter(it => numbers_to_judge(party, it).has(number)))
+    }
+
+    party.end_round()
+    party.open_guessing()
+    (now, tab) = (numbers_to_judge(party, party.hal), party.open(party.hal))
+    covered = party.board(party.hal).covered_cards.map(it => it.number)
+    order = (now + past).map(it => Text("Icon {it}"))
+      + [Text("Your icon")]
+      + covered.map(it => Text("Icon {it}"))
+    expect order.size == 7 and tab.texts(css(".cards h2")) == order
+
+    label = copy party.board(party.hal).cards.filter(it => it.may_guess)[0].labels[0]
+    party.hal.send(Server.guessing.guess(party.code, 2, now[0], label))
+    party.hal.send(Server.guessing.peek(party.code, now[0]))
+    tab.reload()
+    expect tab.texts(css(".cards h2")) == order
+  })
 }
 
 // Hal, who hosts, and 39 others have each drawn an icon. Three guesses decide one.

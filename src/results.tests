@@ -197,6 +197,7 @@ test "on a phone, each player's score is one line" with test_tabs {
     tab = party.open(party.ann)
     tab.resize(390, 800)
     expect tab.is_visible("No icon won this time.")
+    expect not tab.screen().lower_ascii().contains("fresh eyes")
     expect tab.texts(css(".scores tbody tr"))
       == ["1 Hal 6 points", "2 Ann 3 points", "3 Bo 2 points"]
     expect_one_line_each(tab, 3)

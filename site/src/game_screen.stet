@@ -114,6 +114,8 @@ view PlayArea(board: Board) {
           easel={easel}
           last_stage={last_stage}
         />
+      } else if board.has_fresh_eyes {
+        <p class="alert">"The artists are at work. The panels are chosen when they're done."</p>
       } else {
         <p class="alert">"The artists are at work. You'll guess when they're done."</p>
       }

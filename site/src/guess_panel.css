@@ -2,7 +2,8 @@
 article { display: flex; flex-direction: column; gap: 0.6rem; padding: 0.8rem }
 article > * { margin: 0 }
 .mine { border-style: dashed; box-shadow: none }
-.covered { align-self: start; border-color: var(--border); box-shadow: none }
+.cards:empty { display: none }
+.covered { border-color: var(--border); box-shadow: none }
 .covered .mount { height: 4rem }
 h2 { margin: 0; font-size: 1rem }
 .mount { position: relative; height: 11rem }

@@ -5,11 +5,22 @@ import ../../src/guessing { Card, CoveredCard }
 import ./pixels { Cover, Pixels, size_name }
 
 pub view GuessPanel(board: Board) {
-  <p class="muted">"What does each icon mean? You can change your mind until the round ends."</p>
+  live cards = board.cards.sorted_by(card => (card.turn != :this_round, card.is_mine))
+
+  if board.has_fresh_eyes and not board.cards.any(card => card.turn == :this_round) {
+    <p class="alert">"You have no icons to judge in this round."</p>
+  } else {
+    <p class="muted">"What does each icon mean? You can change your mind until the round ends."</p>
+  }
   <div class="cards">
-    for card in board.cards.sorted_by(it => it.is_mine) { <IconCard board={board} card={card}/> }
-    for card in board.covered_cards { <CoveredIconCard board={board} card={card}/> }
+    for card in @cards { <IconCard board={board} card={card}/> }
   </div>
+  if not board.covered_cards.is_empty() {
+    <p class="muted">"An icon stays covered until you're on its panel, or it's out of play."</p>
+    <div class="cards">
+      for card in board.covered_cards { <CoveredIconCard board={board} card={card}/> }
+    </div>
+  }
 }
 
 view CoveredIconCard(board: Board, card: CoveredCard) {
@@ -52,9 +63,12 @@ view IconCard(board: Board, card: Card) {
     } else {
       <Labels board={board} card={card}/>
     }
+    if card.turn is some(:larger_size(side)) {
+      <small class="muted">"At {size_name(side)} you were on its panel, so fresh eyes judge it now."</small>
+    }
     <div class="row foot">
       <GuessCount count={card.guess_count} needed={board.guesses_needed}/>
-      if card.answer is none and not card.may_guess {
+      if card.answer is none and card.my_guess is not none and not card.may_guess {
         <small class="muted">"Yours stands"</small>
       }
       if card.may_peek {

@@ -13,6 +13,9 @@ import ./pixels { Pixels, size_name }
 const one_page = Query { page_size: 100 }
 
 pub view ResultsPanel(board: Board) {
+  if board.has_fresh_eyes {
+    <p class="muted">"Fresh eyes judged this game: each icon had a new panel at every size."</p>
+  }
   <Champions stories={board.stories.filter(story => story.status is :champion)}/>
   <section>
     <h2>"What was mistaken for what"</h2>

@@ -3,7 +3,7 @@
 import ../share/picture { Picture }
 import ../share/words { Word }
 import ./game { Phase, RetouchLimit }
-import ./guessing { Card }
+import ./guessing { Card, CoveredCard, Turn }
 import ./icon { Status }
 import ./results { Mistake, Stage, Story }
 
@@ -19,8 +19,8 @@ pub type Move =
 
 pub data Pick { label: Word, round: Int }
 
-// An icon at one size, with each judge's pick.
-pub data Showing { picture: Picture, picks: Map<Text, Pick> = Map() }
+// An icon at one size, with each judge's pick. It has a panel only with fresh eyes.
+pub data Showing { picture: Picture, picks: Map<Text, Pick> = Map(), panel: List<Text> = [] }
 
 pub data Entry {
   number: Int,
@@ -39,6 +39,7 @@ pub data Model {
   entries: List<Entry>,
   needed: Int,
   shares_labels: Bool,
+  has_fresh_eyes: Bool,
   phase: Phase = :drawing,
   is_closed: Bool = false,
   round: Int = 1,
@@ -83,10 +84,9 @@ fn Model.draw(edit self, who: Text, picture: Picture) -> Bool {
 }
 
 fn Model.guess(edit self, who: Text, number: Int, label: Word) -> Bool {
-  round = @round
-  edit entry = @entries[number - 1]
-  if not entry.may_guess(who, round) or not entry.labels.has(label) { return false }
-  entry.now.picks[who] = Pick { label, round }
+  entry = copy @entries[number - 1]
+  if not @may_guess(who, entry) or not entry.labels.has(label) { return false }
+  @entries[number - 1].now.picks[who] = Pick { label, round: @round }
   true
 }
 
@@ -145,18 +145,109 @@ fn Entry.is_judge(self, who: Text) -> Bool {
   @status is :in_play and who != @artist and not @peekers.has(who)
 }
 
-fn Entry.may_guess(self, who: Text, round: Int) -> Bool {
-  @is_judge(who) and not (@now.picks.get(who) is some(pick) and pick.round < round)
+fn Model.guess_stands(self, who: Text, entry: Entry) -> Bool {
+  entry.now.picks.get(who) is some(pick) and pick.round < @round
+}
+
+fn Model.may_guess(self, who: Text, entry: Entry) -> Bool {
+  if @has_fresh_eyes and not entry.now.panel.has(who) { return false }
+  entry.is_judge(who) and not @guess_stands(who, entry)
 }
 
 fn Model.may_peek(self, who: Text, entry: Entry) -> Bool {
   others = @players.count(player => player != who and entry.is_judge(player))
-  entry.is_judge(who) and not @shares_labels and others >= @needed
+  has_guessed = entry.showings().any(showing => showing.picks.has(who))
+  entry.is_judge(who) and not @shares_labels and if @has_fresh_eyes { has_guessed } else { others >= @needed }
 }
 
 fn Showing.votes_for(self, label: Word) -> Int { @picks.count((_, pick) => pick.label == label) }
 
+fn Entry.showings(self) -> List<Showing> { @earlier + [@now] }
+
+// ## Panels
+
+fn Entry.is_fresh(self, who: Text) -> Bool {
+  who != @artist and not @showings().any(showing => showing.panel.has(who))
+}
+
+fn Model.fresh_to(self, entry: Entry) -> List<Text> { @players.filter(who => entry.is_fresh(who)) }
+
+fn Entry.later_sizes(self) -> Int { [16, 12, 10, 8].count(side => side < @now.picture.side) }
+
+// How many join an icon's panel as the guessing opens.
+fn Model.seats_on(self, entry: Entry) -> Int {
+  if not @has_fresh_eyes or entry.status is not :in_play { return 0 }
+  fresh = @fresh_to(entry).size
+  if entry.now.panel.is_empty() { return fresh / (entry.later_sizes() + 1) }
+  var stand_ins = 0
+  for _ in entry.now.picks.size..@needed {
+    if fresh - stand_ins - 1 >= @needed * entry.later_sizes() { stand_ins += 1 }
+  }
+
+  stand_ins
+}
+
+fn Model.icons_to_judge(self, who: Text) -> Int { @entries.count(entry => @may_guess(who, entry)) }
+
+// Panels are random, so as the guessing opens, the model is told who has joined each icon's. It
+// checks that they're a fair choice.
+pub fn Model.appoint(edit self, newcomers: [List<Text>]) {
+  for at, joining in newcomers {
+    expect joining.size == @seats_on(@entries[at])
+    expect joining.all(who => @fresh_to(@entries[at]).has(who))
+    @entries[at].now.panel.extend(joining)
+  }
+
+  for at, joining in newcomers {
+    for who in joining {
+      for other in @fresh_to(@entries[at]) {
+        expect @icons_to_judge(who) < @icons_to_judge(other) + 2
+      }
+    }
+  }
+
+  loads = @players.map(who => @icons_to_judge(who)).sorted()
+  if @round == 1 { expect loads[loads.size - 1] < loads[0] + 2 }
+}
+
+pub fn Model.has_enough_fresh_players(self) -> Bool {
+  @entries.all(entry => {
+    entry.status is not :in_play or @fresh_to(entry).size >= @needed * entry.later_sizes()
+  })
+}
+
 // ## What a player sees
+
+fn Model.is_covered(self, who: Text, entry: Entry) -> Bool {
+  @has_fresh_eyes and entry.is_fresh(who) and entry.status is :in_play and @phase is not :finished
+}
+
+fn Model.turn(self, who: Text, entry: Entry) -> Turn? {
+  if entry.earlier.first_where(showing => showing.panel.has(who)) is some(showing) {
+    return :larger_size(showing.picture.side)
+  }
+
+  if not entry.now.panel.has(who) { return none }
+  if @guess_stands(who, entry) { :earlier_round } else { :this_round }
+}
+
+fn Model.up_for_guessing(self) -> List<Entry> {
+  @entries.filter(entry => @phase is :guessing and entry.status is :in_play)
+}
+
+// The guesses that a player has made at the icons' present sizes, and those that they still may.
+pub fn Model.guesses_made_and_left(self, who: Text) -> (Int, Int) {
+  made = @up_for_guessing().count(entry => entry.now.picks.has(who))
+  (made, @up_for_guessing().count(entry => @may_guess(who, entry) and not entry.now.picks.has(who)))
+}
+
+pub fn Model.covered_cards(self, who: Text) -> List<CoveredCard> {
+  @up_for_guessing().filter(entry => @is_covered(who, entry)).map(entry => CoveredCard {
+    number: entry.number,
+    side: entry.now.picture.side,
+    guess_count: entry.now.picks.size,
+  })
+}
 
 fn Model.is_public(self, entry: Entry) -> Bool {
   @phase is :finished or (entry.status is not :in_play and not @shares_labels)
@@ -167,7 +258,7 @@ fn Model.word_for(self, who: Text, entry: Entry) -> Word? {
 }
 
 pub fn Model.cards(self, who: Text) -> List<Card> {
-  @entries.filter(entry => @phase is :guessing and entry.status is :in_play).map(entry => Card {
+  @up_for_guessing().filter(entry => not @is_covered(who, entry)).map(entry => Card {
     number: entry.number,
     picture: entry.now.picture,
     labels: entry.labels,
@@ -175,8 +266,9 @@ pub fn Model.cards(self, who: Text) -> List<Card> {
     is_mine: who == entry.artist,
     answer: @word_for(who, entry),
     my_guess: entry.now.picks.get(who)?.label,
-    may_guess: entry.may_guess(who, @round),
+    may_guess: @may_guess(who, entry),
     may_peek: @may_peek(who, entry),
+    turn: @turn(who, entry),
   })
 }
 
@@ -190,7 +282,7 @@ pub fn Model.stories(self, who: Text) -> List<Story> {
     has_just_shrunk: entry.untouched is not none,
     side: entry.now.picture.side,
     guess_count: entry.now.picks.size,
-    picture: entry.untouched else entry.now.picture,
+    picture: if @is_covered(who, entry) { none } else { entry.untouched else entry.now.picture },
     word: @word_for(who, entry),
     artist: if entry.status is :in_play and @phase is not :finished { none } else { entry.artist },
     stages: @showings_for(who, entry).map(showing => entry.stage(showing)),
@@ -200,7 +292,7 @@ pub fn Model.stories(self, who: Text) -> List<Story> {
 fn Model.showings_for(self, who: Text, entry: Entry) -> List<Showing> {
   if who != entry.artist and not @is_public(entry) { return [] }
   is_over = entry.status is not :in_play or @phase is :finished
-  if is_over { entry.earlier + [entry.now] } else { entry.earlier }
+  if is_over { entry.showings() } else { entry.earlier }
 }
 
 fn Entry.stage(self, showing: Showing) -> Stage {
@@ -217,7 +309,7 @@ fn Entry.stage(self, showing: Showing) -> Stage {
 pub fn Model.points(self, who: Text) -> Int {
   var points = 0
   for entry in @entries {
-    points += (entry.earlier + [entry.now]).count(it => it.picks.get(who)?.label == entry.word)
+    points += entry.showings().count(it => it.picks.get(who)?.label == entry.word)
     if who == entry.artist { points += 3 * entry.earlier.size }
     if who == entry.artist and entry.status is :champion { points += 3 }
   }

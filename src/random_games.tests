@@ -9,7 +9,7 @@ import ../share/words { Word }
 import ./dealing
 import ./drawing
 import ./game { Game }
-import ./games { Board }
+import ./games { Board, Progress }
 import ./guessing
 import ./icon { Guess, Status }
 import ./lobby
@@ -17,14 +17,26 @@ import ./model { Entry, Model, Move, Showing }
 import ./rounds
 import ./state { State }
 
-// The first four are there for the deal, and the others may join later.
-const people: List<Text> = ["hal", "ann", "bo", "cy", "di", "mal"]
+// The first four draw. Without fresh eyes they're the ones at the deal, and two may join later.
+const cast: List<Text> = [
+  "hal", "ann", "bo", "cy", "di", "mal", "ed", "flo", "gus", "ivy", "jo", "kit",
+]
+
+fn people(has_fresh_eyes: Bool) -> List<Text> {
+  if has_fresh_eyes { cast } else { cast[..6] }
+}
 
 // One code begins with the other, so that a game would notice being given the other's rows.
 const codes: List<Text> = ["G", "GG"]
 
 // With fewer than 16 words, the four icons share labels.
-data Settings { word_count: Int, first_side: Side, guesses_needed: Int }
+data Settings {
+  word_count: Int,
+  first_side: Side,
+  guesses_needed: Int,
+  has_fresh_eyes: Bool = false,
+  player_count: Int = 4,
+}
 
 fn draw_settings(edit rng: random.Rng) -> Settings {
   Settings {
@@ -34,13 +46,26 @@ fn draw_settings(edit rng: random.Rng) -> Settings {
   }
 }
 
+// There are just enough players, or one or two more.
+fn draw_fresh_settings(edit rng: random.Rng) -> Settings {
+  (first_side, guesses_needed, fewest) =
+    [(12, 1, 4), (12, 2, 7), (12, 3, 10), (16, 1, 5), (16, 2, 9), (20, 1, 6)][rng.below(6)]
+  Settings {
+    word_count: [4, 16, 17][rng.below(3)],
+    first_side,
+    guesses_needed,
+    has_fresh_eyes: true,
+    player_count: fewest + rng.below(3),
+  }
+}
+
 fn board_of(db: State, code: Str, who: Str) -> Board? {
   games.board(backend.fake_user(who), db, code) catch _ { panic("a board is never refused") }
 }
 
 // The deal is random, so the model is told who got which word.
 fn begin(edit db: State, code: Str, settings: Settings, secret: [u8]) -> Model {
-  Settings { word_count, first_side, guesses_needed } = settings
+  Settings { word_count, first_side, guesses_needed, has_fresh_eyes, player_count } = settings
   words = List.filled_by(word_count, at => Word("word {at}"))
   created = Moment.epoch()
   db.games.insert(code, Game {
@@ -50,9 +75,15 @@ fn begin(edit db: State, code: Str, settings: Settings, secret: [u8]) -> Model {
     words,
     first_side,
     guesses_needed,
+    has_fresh_eyes,
   })
 
-  for who in people[..4] { send(edit db, code, who, 1, :join) }
+  players = cast[..player_count]
+  for at, who in players {
+    send(edit db, code, who, 1, :join)
+    lobby.set_designer(backend.fake_user(who), edit db, code, at < 4)
+  }
+
   var tx = saved_state.fake_tx("hal", created)
   dealing.deal_directly(backend.fake_user("hal"), edit db, edit tx, code, secret)
 
@@ -66,7 +97,7 @@ fn begin(edit db: State, code: Str, settings: Settings, secret: [u8]) -> Model {
     untouched: blank,
   })
 
-  Model { players: people[..4], entries, needed: guesses_needed, shares_labels: word_count < 16 }
+  Model { players, entries, needed: guesses_needed, shares_labels: word_count < 16, has_fresh_eyes }
 }
 
 fn send(edit db: State, code: Str, who: Str, round: Int, move: Move) {
@@ -86,20 +117,27 @@ fn send(edit db: State, code: Str, who: Str, round: Int, move: Move) {
 
 // It leans toward right guesses and the right person, so that games get as far as their last size.
 fn draw_move(edit rng: random.Rng, model: Model) -> (Text, Move) {
-  (anyone, entry) = (people[rng.below(people.size)], model.entries[rng.below(4)])
-  (host, artist) = if rng.below(8) == 0 { (anyone, anyone) } else { (people[0], entry.artist) }
+  (anyone, entry) = (draw_person(edit rng, model), model.entries[rng.below(4)])
+  (host, artist) = if rng.below(8) == 0 { (anyone, anyone) } else { (cast[0], entry.artist) }
+  panel = entry.now.panel
+  judge = if panel.is_empty() or rng.chance(0.4) { anyone } else { panel[rng.below(panel.size)] }
   match rng.below(if model.phase is :guessing { 400 } else { 130 }) {
     0..=79 => (artist, :draw(scribbled(edit rng, entry.now.picture)))
     80..=89 => (host, :open_guessing)
     90..=109 => (host, :end_round(1 + rng.below(4)))
-    110..=119 => (anyone, :peek(entry.number))
+    110..=119 => (judge, :peek(entry.number))
     120..=122 => (anyone, :join)
     123 if model.round > 2 => (host, :finish)
-    124..=125 => (anyone, :guess(entry.number, "dodo"))
+    124..=125 => (judge, :guess(entry.number, "dodo"))
     126..=127 => (host, :set_closed(rng.chance(0.5)))
-    128..=259 => (anyone, :guess(entry.number, entry.labels[rng.below(4)]))
-    else => (anyone, :guess(entry.number, entry.word))
+    128..=259 => (judge, :guess(entry.number, entry.labels[rng.below(4)]))
+    else => (judge, :guess(entry.number, entry.word))
   }
+}
+
+fn draw_person(edit rng: random.Rng, model: Model) -> Text {
+  choices = people(model.has_fresh_eyes)
+  copy choices[rng.below(choices.size)]
 }
 
 fn scribbled(edit rng: random.Rng, take picture: Picture) -> Picture {
@@ -116,8 +154,14 @@ fn expect_same_view(db: State, code: Str, model: Model, who: Text) {
   expect (found is not none) == model.players.has(who)
   board = found else return
   expect (board.phase, board.round, board.is_closed) == (model.phase, model.round, model.is_closed)
-  expect board.cards == model.cards(who)
+  expect board.cards == model.cards(who) and board.covered_cards == model.covered_cards(who)
   expect board.stories.sorted_by(story => story.number) == model.stories(who)
+  for player in board.players {
+    Progress { done, total } = player.progress
+    if model.phase is :guessing {
+      expect (done, total - done) == model.guesses_made_and_left(player.id)
+    }
+  }
 
   open = model.entries.first_where(entry => entry.artist == who and entry.untouched is not none)
   expect board.easel?.picture == open?.now.picture
@@ -128,13 +172,26 @@ fn expect_same_view(db: State, code: Str, model: Model, who: Text) {
   }
 }
 
+// Who is on an icon's panel at its present size, apart from those that the model knows of.
+fn newly_appointed(db: State, code: Str, entry: Entry) -> List<Text> {
+  cast.filter(who => {
+    db.panels.get((code, entry.number, who)) == entry.now.picture.side
+      and not entry.now.panel.has(who)
+  })
+}
+
 // Plays two games in turn, and after each move calls `look` with its game's code and someone to
 // look as.
-fn play_two_games(seed: u32, look: fn(State, Text, Model, Text)) -> List<Model> {
+fn play_two_games(
+  seed: u32,
+  has_fresh_eyes: Bool,
+  look: fn(State, Text, Model, Text),
+) -> List<Model> {
   var rng = random.new(seed), db = State {}, models = List<Model>()
-  for who in people { db.names.insert(who, who) }
+  for who in cast { db.names.insert(who, who) }
   for code in codes {
-    models.push(begin(edit db, code, draw_settings(edit rng), "{code} {seed}"))
+    settings = if has_fresh_eyes { draw_fresh_settings(edit rng) } else { draw_settings(edit rng) }
+    models.push(begin(edit db, code, settings, "{code} {seed}"))
   }
 
   for turn in 0..400 {
@@ -144,11 +201,15 @@ fn play_two_games(seed: u32, look: fn(State, Text, Model, Text)) -> List<Model> 
     round = copy model.round
     if model.play(who, move) {
       expect send(edit db, code, who, round, move) succeeds
+      if has_fresh_eyes and move is :open_guessing | :end_round(_) and model.phase is :guessing {
+        model.appoint(model.entries.map(entry => newly_appointed(db, code, entry)))
+      }
     } else {
       expect send(edit db, code, who, round, move) fails _
     }
 
-    look(db, code, model, people[rng.below(people.size)])
+    expect not has_fresh_eyes or model.has_enough_fresh_players()
+    look(db, code, model, draw_person(edit rng, model))
   }
 
   models
@@ -156,13 +217,22 @@ fn play_two_games(seed: u32, look: fn(State, Text, Model, Text)) -> List<Model> 
 
 test "a game allows and shows what the plain version does" (seed: u32) {
   set_time_limit(2m)
-  _ = play_two_games(seed, expect_same_view)
+  _ = play_two_games(seed, false, expect_same_view)
+}
+
+test "a game with fresh eyes allows and shows what the plain version does" (seed: u32) {
+  set_time_limit(2m)
+  _ = play_two_games(seed, true, expect_same_view)
 }
 
 test "random games get far enough to reach every fate, and the end" {
   set_time_limit(2m)
   var played = List<Model>()
-  for seed in 0..30 { played.append(play_two_games(u32(seed), expect_same_view)) }
+  has_fresh_eyes = each(false, true)
+  for seed in 0..30 {
+    played.append(play_two_games(u32(seed), has_fresh_eyes, expect_same_view))
+  }
+
   for shares_labels in [false, true] {
     alike = played.filter(model => model.shares_labels == shares_labels)
     expect alike.any(model => model.phase is :finished)
@@ -205,10 +275,17 @@ fn with_other_picks(take db: State, code: Str, model: Model, who: Text) -> State
 // The final scores are meant to show how many right guesses each player made.
 fn without_scores(board: Board?) -> Board? { Board { ..try board, scores: [] } }
 
+fn expect_picks_hidden(db: State, code: Str, model: Model, who: Text) {
+  changed = with_other_picks(copy db, code, model, who)
+  expect without_scores(board_of(changed, code, who)) == without_scores(board_of(db, code, who))
+}
+
 test "a board never shows who picked what, or the totals at a size that's still open" (seed: u32) {
   set_time_limit(2m)
-  _ = play_two_games(seed, (db, code, model, who) => {
-    changed = with_other_picks(copy db, code, model, who)
-    expect without_scores(board_of(changed, code, who)) == without_scores(board_of(db, code, who))
-  })
+  _ = play_two_games(seed, false, expect_picks_hidden)
+}
+
+test "nor does a board with fresh eyes" (seed: u32) {
+  set_time_limit(2m)
+  _ = play_two_games(seed, true, expect_picks_hidden)
 }

@@ -1,7 +1,7 @@
 // The tests behind `State.rules`, which names each one. They compare the State before and after a
 // change that `user_id` made.
 import server/private_rows { Private }
-import ../share/picture { Allowance, next_side }
+import ../share/picture { Allowance, next_side, sizes_left }
 import ./game { Game, max_hosted_games }
 import ./icon { Icon }
 import ./state { Answers, GuessKey, Guesses, IconKey, State }
@@ -222,6 +222,55 @@ pub fn peeks_are_harmless(before: State, after: State, user_id: Str) -> Bool {
     is_spare = if game.has_fresh_eyes { has_guessed } else { has_judges }
     is_own and is_open and is_spare and not game.shares_labels
   })
+}
+
+// ## Panels
+
+// A player has one row for an icon, and it never changes. So with the next rule, this keeps anyone
+// from judging an icon at two sizes.
+pub fn panels_take_fresh_players(before: State, after: State) -> Bool {
+  after.panels.all_changes(before.panels, ((code, number, player_id), old_side, new_side) => {
+    side = new_side else return not after.games.has(code)
+    (some(previous), some(game), some(icon)) = (
+      before.games.get(code),
+      after.games.get(code),
+      after.icons.get((code, number)),
+    ) else return false
+    is_fresh =
+      old_side is none and icon.artist_id != player_id and after.players.has((code, player_id))
+    is_opening =
+      game.phase is :guessing and (previous.phase is not :guessing or previous.round != game.round)
+    game.has_fresh_eyes
+      and is_fresh
+      and is_opening
+      and icon.status is :in_play
+      and icon.picture.side == side
+  })
+}
+
+pub fn only_panels_judge(before: State, after: State) -> Bool {
+  after.guesses.all_changes(before.guesses, ((code, number, side, judge_id), _, guess) => {
+    if guess is none or after.games.get(code)?.has_fresh_eyes == false { return true }
+    after.panels.get((code, number, judge_id)) is some(panel_side) and panel_side == side
+  })
+}
+
+// Nobody leaves after the deal, so only a change to an icon or its panels could leave it short.
+pub fn fresh_players_last(before: State, after: State) -> Bool {
+  after.icons.all_changes(before.icons, (key, _, _) => has_fresh_players(after, key))
+    and after.panels.all_changes(before.panels, ((code, number, _), _, _) => {
+      has_fresh_players(after, (code, number))
+    })
+}
+
+// Until the guessing opens at its present size, that's one of its later sizes too.
+fn has_fresh_players(db: State, key: IconKey) -> Bool {
+  (some(game), some(icon)) = (db.games.get(key.0), db.icons.get(key)) else return true
+  if not game.has_fresh_eyes or icon.status is not :in_play { return true }
+  awaits_panel = game.phase is :drawing | :retouching and icon.sized_in_round == game.round
+  later_sizes = sizes_left(icon.picture.side) - if awaits_panel { 0 } else { 1 }
+  used_up = 1 + db.panels.count_under(key)  // The artist is one of them.
+  db.players.count_under(key.0) - used_up >= game.guesses_needed * later_sizes
 }
 
 // ## Fates

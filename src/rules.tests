@@ -2,7 +2,7 @@
 // rule were weakened or removed.
 import server/private_rows { Private }
 import server/saved_state
-import ../share/picture { Picture }
+import ../share/picture { Picture, Side }
 import ../share/words { Word }
 import ./game { Game, Phase, Player }
 import ./icon { Guess, Icon, Status }
@@ -480,4 +480,82 @@ test "a finished game stays finished, and an icon that's out stays out" {
   expect broken_by(db, "hal", it => it.games.put("G", game_of("hal", :guessing))) == rule
   expect broken_by(db, "hal", it => change_icon(edit it, icon => { icon.status = :in_play }))
     == rule
+}
+
+// ## Fresh eyes
+
+// Ann's icon has the six others that it needs, and these spare ones.
+fn fresh_sample(phase: Phase, spares: [Str] = []) -> State {
+  var db = sample(phase)
+  alter(edit db, :fresh_eyes)
+  for id in ["ed", "flo", "gus"] { db.players.insert(("G", id), designer) }
+  for id in spares { db.players.insert(("G", id), designer) }
+  db
+}
+
+fn open_with(edit db: State, panel: [Str], side: Side = 12) {
+  change_game(edit db, game => { game.phase = :guessing })
+  for id in panel { db.panels.put(("G", 1, id), side) }
+}
+
+fn reopen_with(edit db: State, stand_ins: [Str]) {
+  end_round(edit db)
+  open_with(edit db, stand_ins)
+}
+
+test "a panel takes only fresh players, as the guessing opens, and keeps them" {
+  rule = "a panel takes only fresh players, as the guessing opens, and keeps them"
+  var db = fresh_sample(:drawing, spares: ["ivy"])
+  expect broken_by(db, "hal", it => open_with(edit it, ["hal", "bo"])) == ""
+  expect broken_by(sample(:drawing), "hal", it => open_with(edit it, ["bo"])) == rule
+  expect broken_by(db, "hal", it => open_with(edit it, ["ann"])) == rule
+  expect broken_by(db, "hal", it => open_with(edit it, ["mal"])) == rule
+  expect broken_by(db, "hal", it => open_with(edit it, ["bo"], side: 10)) == rule
+  expect broken_by(db, "hal", it => it.panels.put(("G", 1, "bo"), 12)) == rule
+  expect rule == broken_by(db, "hal", it => {
+    leave_out(edit it)
+    open_with(edit it, ["bo"])
+  })
+
+  open_with(edit db, ["bo", "di"])
+  expect broken_by(db, "hal", it => reopen_with(edit it, ["ed"])) == ""
+  expect broken_by(db, "hal", it => open_with(edit it, ["ed"])) == rule
+  expect broken_by(db, "hal", it => it.panels.remove(("G", 1, "bo"))) == rule
+
+  shrink_fresh(edit db)
+  expect broken_by(db, "hal", it => open_with(edit it, ["ed"], side: 10)) == ""
+  expect broken_by(db, "hal", it => open_with(edit it, ["bo"], side: 10)) == rule
+}
+
+fn shrink_fresh(edit db: State) {
+  shrink(edit db)
+  alter(edit db, :fresh_eyes)
+}
+
+test "with fresh eyes, only an icon's panel at a size guesses at that size" {
+  rule = "with fresh eyes, only an icon's panel at a size guesses at that size"
+  var db = fresh_sample(:drawing)
+  open_with(edit db, ["bo", "di"])
+  expect broken_by(db, "bo", it => add_guess(edit it, "bo")) == ""
+  expect broken_by(db, "hal", it => add_guess(edit it, "hal")) == rule
+
+  shrink_fresh(edit db)
+  open_with(edit db, ["hal", "ed"], side: 10)
+  expect broken_by(db, "hal", it => add_guess(edit it, "hal", side: 10, round: 2)) == ""
+  expect broken_by(db, "bo", it => add_guess(edit it, "bo", side: 10, round: 2)) == rule
+}
+
+test "an icon keeps enough fresh players for its later sizes" {
+  rule = "an icon keeps enough fresh players for its later sizes"
+  var db = fresh_sample(:drawing)
+  expect broken_by(db, "hal", it => open_with(edit it, ["bo", "di", "ed"])) == rule
+  open_with(edit db, ["bo", "di"])
+  expect broken_by(db, "hal", it => reopen_with(edit it, ["ed"])) == rule
+
+  var lobby = without_icons(:lobby)
+  alter(edit lobby, :fresh_eyes)
+  for at in 0..6 { lobby.players.insert(("G", "player {at}"), designer) }
+  expect broken_by(lobby, "hal", it => deal(edit it)) == rule
+  lobby.players.insert(("G", "hal"), designer)
+  expect broken_by(lobby, "hal", it => deal(edit it)) == ""
 }

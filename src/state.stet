@@ -233,6 +233,21 @@ pub State is saved_state.Stored {
     )
     proved require kept_labels
 
+    kept_panels = tx.keeps_rule(
+      "a panel takes only fresh players, as the guessing opens, and keeps them",
+      rules.panels_take_fresh_players(before, after),
+    )
+    proved require kept_panels
+
+    kept_fresh_eyes = tx.keeps_rule(
+      "with fresh eyes, only an icon's panel at a size guesses at that size",
+      rules.only_panels_judge(before, after),
+    )
+    proved require kept_fresh_eyes
+
+    has_fresh_players = rules.fresh_players_last(before, after)
+    tx.guard_rule("an icon keeps enough fresh players for its later sizes", has_fresh_players)
+
     // This one rests on how the rows came to be, so its proof carries that from change to change.
     judges_see_one_picture = rules.guessed_pictures_stay(before, after)
     tx.guard_rule(

@@ -157,7 +157,9 @@ fn Model.may_guess(self, who: Text, entry: Entry) -> Bool {
 fn Model.may_peek(self, who: Text, entry: Entry) -> Bool {
   others = @players.count(player => player != who and entry.is_judge(player))
   has_guessed = entry.showings().any(showing => showing.picks.has(who))
-  entry.is_judge(who) and not @shares_labels and if @has_fresh_eyes { has_guessed } else { others >= @needed }
+  entry.is_judge(who)
+    and not @shares_labels
+    and if @has_fresh_eyes { has_guessed } else { others >= @needed }
 }
 
 fn Showing.votes_for(self, label: Word) -> Int { @picks.count((_, pick) => pick.label == label) }

@@ -64,7 +64,9 @@ view IconCard(board: Board, card: Card) {
       <Labels board={board} card={card}/>
     }
     if card.turn is some(:larger_size(side)) {
-      <small class="muted">"At {size_name(side)} you were on its panel, so fresh eyes judge it now."</small>
+      <small class="muted">
+        "At {size_name(side)} you were on its panel, so fresh eyes judge it now."
+      </small>
     }
     <div class="row foot">
       <GuessCount count={card.guess_count} needed={board.guesses_needed}/>
@@ -72,7 +74,10 @@ view IconCard(board: Board, card: Card) {
         <small class="muted">"Yours stands"</small>
       }
       if card.may_peek {
-        <button class="ghost small end" on.click={await peek(board.code, card.number, board.has_fresh_eyes)}>
+        <button
+          class="ghost small end"
+          on.click={await peek(board.code, card.number, board.has_fresh_eyes)}
+        >
           "Peek"
         </button>
       }

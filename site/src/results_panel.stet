@@ -48,11 +48,7 @@ view Champions(stories: List<Story>) {
           <p class="muted">"by {story.artist else ""}"</p>
           <div class="row">
             for scale in [4, 2, 1] {
-              <Pixels
-                picture={picture}
-                scale={scale}
-                label="{word}, {8 * scale} pixels wide"
-              />
+              <Pixels picture={picture} scale={scale} label="{word}, {8 * scale} pixels wide"/>
             }
           </div>
         </div>

@@ -2,7 +2,7 @@
 import calls
 import server/backend { After, Tx, User }
 import server/private_rows { Private }
-import ../share/picture { Picture }
+import ../share/picture { Picture, sizes_left }
 import ./access { Seat }
 import ./game { Game }
 import ./hands { Hand }
@@ -23,6 +23,10 @@ Deal is backend.Change {
     if obstacle(db, seat) is some(reason) { fail calls.invalid(reason) }
 
     game = seat.game
+    prove if game.has_fresh_eyes {
+      db.players.count_in(:under(@code)) > game.guesses_needed * sizes_left(game.first_side)
+    }
+
     artists = hands.shuffled(designer_ids(db, seat), @secret, "artists")
     dealt = hands.deal(game.words, artists.size, @secret)
     add_icons(edit db, @code, artists, dealt, Picture.blank(game.first_side))
@@ -32,18 +36,34 @@ Deal is backend.Change {
 }
 
 fn add_icons(edit db: State, code: Text, artists: [Text], dealt: [Hand], picture: Picture) {
+  claim has_dealt(old db, db, code, dealt, dealt.size, picture)
+
   for at, hand in dealt {
-    invariant every key: IconKey {
-      if key.0 == code and 1 <= key.1 <= at {
-        holds_hand(db, key, dealt[key.1 - 1], picture)
-      } else {
-        identical(db.icons.row(key), old db.icons.row(key))
-          and identical(db.answers.row(key), old db.answers.row(key))
-      }
-    }
+    invariant has_dealt(old db, db, code, dealt, at, picture)
 
     db.icons.insert((code, at + 1), Icon { artist_id: artists[at], labels: hand.labels, picture })
     db.answers.insert((code, at + 1), Private(artists[at], hand.answer))
+  }
+}
+
+// The first `count` hands have become icons, and no other icon or word has changed.
+spec fn has_dealt(
+  before: State,
+  after: State,
+  code: Str,
+  dealt: [Hand],
+  count: Int,
+  picture: Picture,
+) -> Bool {
+  count <= dealt.size and every key: IconKey {
+    if key.0 == code and 1 <= key.1 <= count {
+      holds_hand(after, key, dealt[key.1 - 1], picture)
+        and before.icons.row(key) is none
+        and before.answers.row(key) is none
+    } else {
+      identical(after.icons.row(key), before.icons.row(key))
+        and identical(after.answers.row(key), before.answers.row(key))
+    }
   }
 }
 
@@ -55,8 +75,12 @@ spec fn holds_hand(db: State, key: IconKey, hand: Hand, picture: Picture) -> Boo
 
 // Says why the words can't be dealt yet, if they can't.
 pub fn obstacle(db: State, seat: Seat) -> Text? {
+  claim if result is none {
+    db.players.count_in(:under(seat.code)) >= seat.game.players_needed()
+  }
+
   (designers, words) = (designer_ids(db, seat).size, seat.game.words.size)
-  missing = seat.game.players_needed() - access.players(db, seat).size
+  missing = seat.game.players_needed() - db.players.count_under(seat.code)
   if missing > 0 {
     guesses = seat.game.guesses_needed.with_noun("guess", "guesses")
     from_whom = if seat.game.has_fresh_eyes { " from fresh eyes at every size" } else { "" }

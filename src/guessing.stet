@@ -32,24 +32,22 @@ pub data Card {
 pub data CoveredCard { key number: Int, side: Side, guess_count: Int }
 
 pub fn cards(db: State, seat: Seat) -> List<Card> {
-  up_for_guessing(db, seat)
-    .filter(((number, icon)) => access.may_see(db, seat, number, icon))
-    .map(((number, icon)) => card(db, seat, number, icon))
+  up_for_guessing(db, seat, is_covered: false).map(((number, icon)) => card(db, seat, number, icon))
 }
 
 pub fn covered_cards(db: State, seat: Seat) -> List<CoveredCard> {
-  up_for_guessing(db, seat)
-    .filter(((number, icon)) => not access.may_see(db, seat, number, icon))
-    .map(((number, icon)) => CoveredCard {
-      number,
-      side: icon.picture.side,
-      guess_count: access.guess_count(db, seat, number, icon.picture.side),
-    })
+  up_for_guessing(db, seat, is_covered: true).map(((number, icon)) => {
+    side = icon.picture.side
+    CoveredCard { number, side, guess_count: access.guess_count(db, seat, number, side) }
+  })
 }
 
-fn up_for_guessing(db: State, seat: Seat) -> List<(Int, Icon)> {
+fn up_for_guessing(db: State, seat: Seat, is_covered: Bool) -> List<(Int, Icon)> {
   if seat.game.phase is not :guessing { return [] }
-  access.icons(db, seat).filter(((_, icon)) => icon.status is :in_play)
+  access.icons(db, seat).filter(
+    ((number, icon)) => icon.status is :in_play
+      and access.may_see(db, seat, number, icon) != is_covered
+  )
 }
 
 fn card(db: State, seat: Seat, number: Int, icon: Icon) -> Card {

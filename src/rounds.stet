@@ -32,6 +32,15 @@ export mutation open_guessing(user: User, edit db: State, edit tx: Tx, code: Tex
 }
 
 fn set_blanks_aside(edit db: State, code: Str) {
+  claim every key: IconKey {
+    identical(db.icons.row(key), old db.icons.row(key))
+      or (key.0 == code
+        and old db.icons.row(key) is some(icon)
+        and icon.status is :in_play
+        and icon.picture.is_blank()
+        and identical(db.icons.row(key), some(Icon { ..icon, status: :undrawn })))
+  }
+
   for key in db.icons.keys_in(:under(code)) {
     invariant rules.none_eliminated_early(old db, db)
 

@@ -257,6 +257,8 @@ pub fn only_panels_judge(before: State, after: State) -> Bool {
 
 // Nobody leaves after the deal, so only a change to an icon or its panels could leave it short.
 pub fn fresh_players_last(before: State, after: State) -> Bool {
+  claim if no_icon_is_short(after) { result }
+
   after.icons.all_changes(before.icons, (key, _, _) => has_fresh_players(after, key))
     and after.panels.all_changes(before.panels, ((code, number, _), _, _) => {
       has_fresh_players(after, (code, number))
@@ -265,6 +267,8 @@ pub fn fresh_players_last(before: State, after: State) -> Bool {
 
 // Until the guessing opens at its present size, that's one of its later sizes too.
 fn has_fresh_players(db: State, key: IconKey) -> Bool {
+  claim if no_icon_is_short(db) { result }
+
   (some(game), some(icon)) = (db.games.get(key.0), db.icons.get(key)) else return true
   if not game.has_fresh_eyes or icon.status is not :in_play { return true }
   awaits_panel = game.phase is :drawing | :retouching and icon.sized_in_round == game.round
@@ -272,6 +276,41 @@ fn has_fresh_players(db: State, key: IconKey) -> Bool {
   used_up = 1 + db.panels.count_under(key)  // The artist is one of them.
   db.players.count_under(key.0) - used_up >= game.guesses_needed * later_sizes
 }
+
+// The same of every icon, changed or not, with what it takes to carry that on to the next change.
+pub spec fn no_icon_is_short(db: State) -> Bool {
+  rounds_count_up = every code: Text {
+    if db.games.row(code) is some(game) { game.round >= 1 }
+  }
+
+  rounds_count_up and every key: IconKey {
+    seated = db.panels.count_in(:under(key))
+    if db.icons.row(key) is some(icon) {
+      db.games.row(key.0) is some(game)
+        and game.phase is not :lobby
+        and icon.sized_in_round <= game.round
+        and can_be_judged(game, icon, db.players.count_in(:under(key.0)) - 1 - seated)
+    } else {
+      seated == 0
+    }
+  }
+}
+
+spec fn can_be_judged(game: Game, icon: Icon, fresh: Int) -> Bool {
+  if not game.has_fresh_eyes or icon.status is not :in_play { return true }
+  later_sizes = match icon.picture.side {
+    20 => 4
+    16 => 3
+    12 => 2
+    10 => 1
+    else => 0
+  }
+
+  awaits_panel = game.phase is :drawing | :retouching and icon.sized_in_round == game.round
+  fresh >= game.guesses_needed * later_sizes + if awaits_panel { game.guesses_needed } else { 0 }
+}
+
+pub proof fn new_state_has_no_short_icon() { claim no_icon_is_short(State {}) }
 
 // ## Fates
 
@@ -446,6 +485,17 @@ pub fn only_artist_draws(before: State, after: State, user_id: Str) -> Bool {
 
 // The harm that the rule above is there to stop, with no mention of phases or rounds.
 pub fn guessed_pictures_stay(before: State, after: State) -> Bool {
+  // This spares each change's proof the walk below.
+  spec are_guessed_pictures_kept = every key: GuessKey {
+    if after.guesses.row(key) is not none
+        and after.icons.row((key.0, key.1)) is some(icon)
+        and icon.picture.side == key.2 {
+      before.icons.row((key.0, key.1))?.picture == icon.picture
+    }
+  }
+
+  claim if are_guessed_pictures_kept { result }
+
   after.icons.all_changes(before.icons, ((code, number), old_icon, new_icon) => {
     icon = new_icon else return true
     old_icon?.picture == icon.picture

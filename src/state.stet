@@ -27,6 +27,9 @@ pub type PanelKey = (Text, Int, Text)       // code, the icon's number, user id
 pub type Answers = store.Table<IconKey, Private<Word>>
 pub type Guesses = store.Table<GuessKey, Private<Guess>>
 
+// With fresh eyes, the one size at which a player is or was on an icon's panel.
+pub type Panels = store.Table<PanelKey, Side>
+
 pub data GameIndexes { host: store.Index<Text> }
 
 pub GameIndexes is store.Indexes<Text, Game> {
@@ -50,9 +53,7 @@ pub type State {
   pub answers: Answers = store.Table(),
   pub guesses: Guesses = store.Table(),
   pub peeks: store.Table<PeekKey, Moment> = store.Table(),  // when a player asked for an answer
-
-  // With fresh eyes, the one size at which a player is or was on an icon's panel.
-  pub panels: store.Table<PanelKey, Side> = store.Table(),
+  pub panels: Panels = store.Table(),
 }
 
 pub State is store.Tables
@@ -79,7 +80,8 @@ pub State is saved_state.Stored {
   // `stet prove` show that none of them can break that rule.
   fn rules(before: State, after: State, edit tx: saved_state.Tx) {
     // A new table won't compile until it's listed here, as a reminder to give it rules.
-    State { names, games: _, players: _, icons: _, answers: _, guesses: _, peeks: _, panels: _ } = after
+    State { names, games: _, players: _, icons: _, answers: _, guesses: _, peeks: _, panels: _ } =
+      after
 
     only_own_name = names.all_changes(before.names, (id, _, _) => id == tx.user_id)
     is_staff = tx.role >= Role.staff.rank()
@@ -245,10 +247,14 @@ pub State is saved_state.Stored {
     )
     proved require kept_fresh_eyes
 
+    // These two rest on how the rows came to be, so their proofs carry that from change to change.
     has_fresh_players = rules.fresh_players_last(before, after)
     tx.guard_rule("an icon keeps enough fresh players for its later sizes", has_fresh_players)
+    if not tx.skips_proof {
+      proved require if rules.no_icon_is_short(before) { rules.no_icon_is_short(after) }
+      proved require if rules.no_icon_is_short(before) { has_fresh_players }
+    }
 
-    // This one rests on how the rows came to be, so its proof carries that from change to change.
     judges_see_one_picture = rules.guessed_pictures_stay(before, after)
     tx.guard_rule(
       "everyone who judges an icon at one size sees the same picture",

@@ -75,6 +75,8 @@ pub fn check_may_remove(viewer: Seat, player_id: Str) {
 
 // The game's icons, with their numbers.
 pub fn icons(db: State, viewer: Seat) -> List<(Int, Icon)> {
+  claim every (number, found) in result { db.icons.row((viewer.code, number)) == found }
+
   db.icons.all().under(viewer.code).map(row => (row.key().1, row.value()))
 }
 
@@ -83,6 +85,10 @@ pub fn icon(db: State, viewer: Seat, number: Int) -> Icon {
 }
 
 pub fn own_icon(db: State, viewer: Seat) -> (Int, Icon)? {
+  claim if result is some((number, found)) {
+    db.icons.row((viewer.code, number)) == found and found.artist_id == viewer.user_id
+  }
+
   for (_, number) in db.icons.keys_in(:under(viewer.code)) {
     found = db.icons.get((viewer.code, number)) else continue
     if found.artist_id == viewer.user_id { return (number, found) }

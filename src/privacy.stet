@@ -1,6 +1,6 @@
 // Proves that an icon's word makes no difference to what its judges are sent, not even to a count,
 // an order or a refusal. Each proof makes a call, changes the secret, and makes the call again.
-// Nothing runs this code.
+// The last part proves what covered icons keep back. Nothing runs this code.
 import calls { Edit, Seen }
 import error
 import server/backend { Now, Tx, User }
@@ -9,9 +9,10 @@ import ../share/picture { Picture }
 import ../share/words { Word }
 import ./drawing
 import ./game { Phase }
-import ./games
+import ./games { Board }
 import ./guessing
 import ./hosting { Setup }
+import ./icon { Icon }
 import ./lobby
 import ./rounds
 import ./state { IconKey, State }
@@ -165,4 +166,77 @@ pub fn play_move_hides_word(
   claim result
 
   move_hides_word(edit db, edit tx, user, code, :play(move), key, other)
+}
+
+// ## Covered icons
+
+// Like `is_word_hidden`, this doesn't ask access.stet.
+fn is_covered(db: State, user_id: Str, key: IconKey) -> Bool {
+  (some(game), some(icon)) = (db.games.get(key.0), db.icons.get(key)) else return false
+  is_fresh = icon.artist_id != user_id and not db.panels.has((key.0, key.1, user_id))
+  game.has_fresh_eyes and is_fresh and icon.status is :in_play and game.phase is not :finished
+}
+
+// The prover can't compare two walks of a table that has changed, so this names each part of a
+// board that has a picture or labels. Add any new one here.
+pub fn board_covers_icons(db: State, user: User, code: Text) -> Board? {
+  claim if succeeds and result is some(board) {
+    every card in board.cards {
+      not is_covered(db, user.id, (code, card.number))
+        and db.icons.row((code, card.number)) is some(icon)
+        and card.picture == icon.picture
+        and card.labels == icon.labels
+    }
+  }
+
+  claim if succeeds and result is some(board) {
+    every story in board.stories {
+      if is_covered(db, user.id, (code, story.number)) {
+        story.picture is none and story.stages.is_empty()
+      } else {
+        db.icons.row((code, story.number)) is some(icon)
+          and story.picture is some(picture)
+          and (picture == icon.picture or picture == icon.allowance?.original)
+      }
+    }
+  }
+
+  claim if succeeds and result?.easel is some(easel) {
+    any number: Int {
+      db.icons.row((code, number)) is some(icon)
+        and icon.artist_id == user.id
+        and easel.picture == icon.picture
+        and easel.allowance == icon.allowance
+    }
+  }
+
+  games.board(user, db, code)
+}
+
+// A guess at a covered icon is refused in the same words, whether or not it's one of the labels.
+pub fn play_move_covers_icon(
+  edit db: State,
+  edit tx: Tx,
+  user: User,
+  code: Text,
+  move: PlayMove,
+  key: IconKey,
+  other: Icon,
+) -> ProofOnly<Bool> fails nothing {
+  claim result
+
+  icon = db.icons.get(key) else return proof_only(true)
+  is_same_size = other.picture.side == icon.picture.side
+  if move is :draw(..) or not is_covered(db, user.id, key) or not is_same_size {
+    return proof_only(true)
+  }
+
+  var first = copy db
+
+  // allow(lost-edit): this run is only for comparing with the next.
+  before = make(:play(move), user, edit first, edit tx, code)
+  Icon { labels, picture, larger, allowance, .. } = other
+  db.icons.put(key, Icon { ..icon, labels, picture, larger, allowance })
+  after = make(:play(move), user, edit db, edit tx, code)
+  proof_only(identical(before, after) and identical(db, State { ..first, icons: db.icons }))
 }

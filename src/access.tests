@@ -2,6 +2,7 @@ import calls { Edit }
 import server/access_test { Customer }
 import server/scenarios { anonymous, checkpoint, Reply, TestClient }
 import server/two_worlds { Worlds }
+import ../share/picture { Picture }
 import ../share/words { Word }
 import ./account { joined, mailed_code, signed_in }
 import ./dealing
@@ -11,7 +12,7 @@ import ./guessing
 import ./hosting { Setup }
 import ./lobby
 import ./main { play }
-import ./party { corner, drawn, drawn_by_hal, Party }
+import ./party { corner, drawn, drawn_by_hal, flipped, gathered_fresh, Party }
 import ./people { invited }
 import ./reset
 import ./rounds
@@ -149,6 +150,63 @@ fn keep_cys_waiting(party: Party) {
 
   party.end_round()
   expect party.board(party.hal).easel?.picture.side == 10 and party.board(party.cy).easel is none
+}
+
+// ## Covered icons
+
+test "no route sends a fresh player an icon's picture or labels, in the first guessing"
+    with scenarios {
+  set_time_limit(5m)
+  two_worlds.run(play, worlds => draw_secretly(edit worlds, _ => {}))
+}
+
+test "no route sends a fresh player an icon's picture or labels, while it's being retouched"
+    with scenarios {
+  set_time_limit(5m)
+  two_worlds.run(play, worlds => draw_secretly(edit worlds, party => party.end_round()))
+}
+
+test "no route sends a fresh player an icon's picture or labels, in the second guessing"
+    with scenarios {
+  set_time_limit(5m)
+  two_worlds.run(play, worlds => draw_secretly(edit worlds, party => {
+    party.end_round()
+    party.open_guessing()
+  }))
+}
+
+// Hal's icon has another picture and other labels in each world, and its first panel guesses right.
+// The outsiders are Ivy, who joins after `go_on`, and a guesser who is still fresh by then.
+fn draw_secretly(edit worlds: Worlds, go_on: fn(Party)) {
+  ((party, guessers), ivy) = (gathered_fresh(6), joined("Ivy"))
+  _ = worlds.secretly_either(
+    owner: party.hal,
+    outsiders: [ivy],
+    () => deal_and_draw(party, "kite, owl, key, sun", corner()),
+    () => deal_and_draw(party, "bell, crown, duck, fish", flipped(corner(), [130, 131, 142, 143])),
+  )
+
+  party.open_guessing()
+  party.judge(party.hal, right: party.judges(guessers))
+  go_on(party)
+  ivy.send(Server.lobby.join(party.code))
+
+  // The lots have only now shown who is left, so this step just names one as an outsider.
+  (onlooker, look) = (copy party.onlookers(guessers)[0], Server.games.board(party.code))
+  _ = worlds.secretly_either(
+    owner: party.hal,
+    outsiders: [onlooker],
+    () => party.hal.post_call(look),
+    () => party.hal.post_call(look),
+  )
+  reset_passwords([ivy, onlooker])
+}
+
+fn deal_and_draw(party: Party, words: Str, picture: Picture) -> Reply {
+  setup = party.board(party.hal).setup else panic("he hosts it")
+  _ = party.hal.send(Server.hosting.change(party.code, Edit.of(setup, Setup { ..setup, words })))
+  party.hal.send(Server.dealing.deal(party.code))
+  party.hal.post_call(Server.drawing.save(party.code, 1, picture, true))
 }
 
 // ## Picks

@@ -116,9 +116,9 @@ pub fn Party.judges(self, players: [TestClient]) -> List<TestClient> {
   players.filter(player => @board(player).cards.any(card => card.may_guess))
 }
 
-// Those who see the icons as covered cards.
+// Those of the players for whom an icon is covered.
 pub fn Party.onlookers(self, players: [TestClient]) -> List<TestClient> {
-  players.filter(player => not @board(player).covered_cards.is_empty())
+  players.filter(player => @board(player).stories.any(story => story.picture is none))
 }
 
 // The guesses that have been made, and those that could be.

@@ -1,6 +1,6 @@
 #!/usr/bin/env python3
-"""Plays the largest game through the built server: 40 designers, 200 words and all five sizes.
-Then one person hosts as many games as they may, with the longest words.
+"""Plays the largest game through the built server: 40 designers, 200 words and all five sizes,
+without fresh eyes and then with. Then one person hosts as many games as they may, with the longest words.
 
 The server starts with no data, and logs the codes that it would mail.
 """
@@ -96,19 +96,44 @@ def play(players, latecomer):
     assert [score["points"] for score in board["scores"]] == [5 * 3 + 5 * 39] * PLAYERS
 
 
-def all_guess_right(players, code, round):
-    def own_card(player):
-        return next(it for it in player.call("games/board", code=code)["cards"] if it["is_mine"])
+def play_with_fresh_eyes(players):
+    host = players[0]
+    words = ",".join(f"word {n}" for n in range(200))
+    setup = dict(title="Fresh", words=words, first_side=20, guesses_needed=7, has_fresh_eyes=True)
+    code = host.call("hosting/create", setup=setup)
+    for player in players:
+        player.call("lobby/join", code=code)
+    host.call("dealing/deal", code=code)
+    for player in players:
+        player.call("drawing/save", code=code, round=1, picture="f0f0f" * 20, is_ready=True)
 
-    def guess(player):
-        for artist, card in zip(players, cards):
-            if artist is not player:
-                pick = dict(number=card["number"], label=card["answer"])
+    # Nobody guesses in round 1, so each panel of 7 gains the 4 stand-ins that can be spared.
+    host.call("rounds/open_guessing", code=code, round=1)
+    host.call("rounds/end_round", code=code, round=1, retouch_limit=5)
+    for round in range(2, len(SIDES) + 2):
+        if round > 2:
+            host.call("rounds/open_guessing", code=code, round=round)
+        all_guess_right(players, code, round)
+        host.call("rounds/end_round", code=code, round=round, retouch_limit=5)
+
+    # Everyone has judged each of the others' icons once.
+    board = host.call("games/board", code=code)
+    for story in board["stories"]:
+        assert [stage["right"] for stage in story["stages"]] == [11, 7, 7, 7, 7]
+    assert [score["points"] for score in board["scores"]] == [5 * 3 + 39] * PLAYERS
+
+
+def all_guess_right(players, code, round):
+    def guess(player, cards):
+        for card in cards:
+            if card["may_guess"]:
+                pick = dict(number=card["number"], label=answers[card["number"]])
                 player.call("guessing/guess", code=code, round=round, **pick)
 
-    cards = [own_card(player) for player in players]
+    hands = [player.call("games/board", code=code)["cards"] for player in players]
+    answers = {it["number"]: it["answer"] for cards in hands for it in cards if it["is_mine"]}
     with ThreadPoolExecutor(8) as pool:
-        list(pool.map(guess, players))
+        list(pool.map(guess, players, hands))
 
 
 def host_the_most_games(host):
@@ -127,6 +152,7 @@ def main():
         wait_for(is_listening)
         *players, latecomer = [sign_up(number) for number in range(PLAYERS + 1)]
         play(players, latecomer)
+        play_with_fresh_eyes(players)
         host_the_most_games(latecomer)
     finally:
         server.terminate()

@@ -22,6 +22,7 @@ Deal is backend.Change {
     lobby.check_in_lobby(seat)
     if obstacle(db, seat) is some(reason) { fail calls.invalid(reason) }
 
+    // This is for the proof that no icon is ever short of fresh players.
     game = seat.game
     prove if game.has_fresh_eyes {
       db.players.count_in(:under(@code)) > game.guesses_needed * sizes_left(game.first_side)

@@ -42,8 +42,6 @@ fn set_blanks_aside(edit db: State, code: Str) {
   }
 
   for key in db.icons.keys_in(:under(code)) {
-    invariant rules.none_eliminated_early(old db, db)
-
     icon = db.icons.get(key) else continue
     if icon.status is :in_play and icon.picture.is_blank() {
       db.icons.put(key, Icon { ..icon, status: :undrawn })

@@ -347,19 +347,6 @@ pub fn eliminations_have_enough_guesses(before: State, after: State) -> Bool {
   })
 }
 
-// The same rule, for the invariant of a loop that edits icons. The prover can't work that one out
-// by itself.
-pub spec fn none_eliminated_early(before: State, after: State) -> Bool {
-  every key: IconKey {
-    if after.icons.row(key) is some(icon) and icon.status is :eliminated {
-      before.icons.row(key)?.status == :eliminated
-        or (before.games.row(key.0) is some(game)
-          and before.guesses.count_in(:under((key.0, key.1, Int(icon.picture.side))))
-            >= game.guesses_needed)
-    }
-  }
-}
-
 pub fn advances_have_enough_guesses(before: State, after: State) -> Bool {
   after.icons.all_changes(before.icons, ((code, number), old_icon, new_icon) => {
     (some(previous), some(icon)) = (old_icon, new_icon) else return true

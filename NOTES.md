@@ -40,7 +40,7 @@ A player is *fresh* to an icon if they aren't its artist, and have never been on
 - One person can be the host of up to 500 games, finished or not, and then has to delete one to make room. Nothing limits the total over all hosts.
 - A game has 4 to 200 words, of up to 30 characters each. A repeated word counts once, whatever its capitals, its kinds of space or its invisible characters.
 - The host picks a first size of 12, 16 or 20 squares. The sizes go 20, 16, 12, 10, 8.
-- Dealing needs a designer, a word for each designer, and one more player than the guesses required.
+- Dealing needs a designer, a word for each designer, and one more player than the guesses required, or with fresh eyes, the number below.
 - The setup can change, and players can leave or be removed, only before the deal. Someone who is removed can join again, unless the game is closed. Whoever joins after the deal only guesses.
 - The host can close a game to newcomers, or reopen it, at any time until it's over. Someone with the code is then told that the host has closed it, or once it's over, just that it's over. Those who are in play on, and the page stops inviting others. New games, rematches and games that were saved before there was closing start open.
 - Second accounts aren't detected, and tries at codes aren't limited. Closing the game is the remedy.

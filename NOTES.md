@@ -1,14 +1,14 @@
 # Notes
 
 ## Open questions
-- With fresh eyes, later panels favor those with the fewest icons to judge in the round. Does a waiting icon count for a judge whose guess at it already stands? It's taken not to, since they have nothing to do. It does count for one who has yet to guess.
+- May a word that one designer gave up go to another who asks? It's taken not to, since the first would then judge an icon whose word they've been shown (rule 2). So a short list can run out, and someone who is refused and knows the list's length could work out that others have asked.
 
 ## Rules that always hold
 ### Who may see and do what
 - A **visitor** can only sign in or create an account.
 - Anyone who is **signed in** can host a game. With a game's code they can see its name, its host and whether it's closed, and join it if it isn't. They see nothing else of a game that they haven't joined.
 - A **player** sees who is playing, and guesses at the others' icons, or with fresh eyes, at those whose panels they're on.
-- A **designer** is a player who is also dealt a word. Only they can draw or retouch their icon.
+- A **designer** is a player who is also dealt a word. Only they can draw or retouch their icon, or ask for another word for it.
 - The **host** is a player who also sees the word list. They may draw and guess, since they aren't told who was dealt what. Only they can deal the words, move the game on, close or reopen it, end it, delete it or remove another player.
 - **Staff and admins** look after accounts. In a game they're like anyone else.
 
@@ -36,6 +36,11 @@ A player is *fresh* to an icon if they aren't its artist, and have never been on
 17. A panel gains players only as the guessing opens or reopens, and never loses one.
 18. Only someone who has guessed at an icon may peek at it.
 
+### Another word
+19. A designer gets another word at most once in a game, and never once the guessing has started.
+20. An icon's word is always one of its four labels.
+21. Nobody is given a word that anyone in the game has or has had, and nobody else's word or drawing changes.
+
 ## Other rules that a player would notice
 - One person can be the host of up to 500 games, finished or not, and then has to delete one to make room. Nothing limits the total over all hosts.
 - A game has 4 to 200 words, of up to 30 characters each. A repeated word counts once, whatever its capitals, its kinds of space or its invisible characters.
@@ -45,8 +50,11 @@ A player is *fresh* to an icon if they aren't its artist, and have never been on
 - The host can close a game to newcomers, or reopen it, at any time until it's over. Someone with the code is then told that the host has closed it, or once it's over, just that it's over. Those who are in play on, and the page stops inviting others. New games, rematches and games that were saved before there was closing start open.
 - Second accounts aren't detected, and tries at codes aren't limited. Closing the game is the remedy.
 - An icon has the same four labels at every size, and they come from the host's list. Each is equally likely to be its word, even to someone who compares the labels of all the icons.
-- With four words for each designer, no two icons share a label, and a word is revealed as soon as its icon is out. With fewer, the words are revealed at the end, nobody can peek, and an artist can rule out their own word on another icon.
+- With four words for each designer, no two icons share a label, and a word is revealed as soon as its icon is out. With fewer, the words are revealed at the end, nobody can peek, and an artist can rule out their own word, and any that they gave up, on another icon.
 - A short list can still be dealt. Whenever the lobby's list has fewer than four words for each designer, the host alone is warned of shared labels, beside the button that deals, and is told how many more words would avoid them.
+- During the first drawing, **Another word** is beside the secret word. Once the designer confirms, they get a different word by chance, and a blank grid, and are no longer done. The button goes, and Undo doesn't bring the old drawing back. It costs no points, nobody else is told, and the new word is the icon's in every way. Saved games that are still in their first drawing have it too.
+- If icons don't share labels, the new word is one of the icon's other three labels, which nobody has seen yet, so there's always one to give. If they do, it's any word that nobody has been dealt, and it trades places with the old word in every icon's labels. If there's none, the designer is told so, and nothing changes.
+- What was drawn for a word that has been given up is never saved over the new grid, even from another device.
 - A drawing is saved as it's made, and is judged as it stands when the host starts the guessing. If it's changed on two devices, the later save wins. What's drawn in an outage is saved when that ends, unless another device has changed the icon meanwhile. Until then the page asks before it's left. A grid that's still blank in the first round is left out, which isn't an elimination.
 - A guess can be changed until its round ends. Nobody is told if they were right while the icon is in play.
 - An icon with fewer than the required guesses waits at its size when the round ends, right or wrong. It keeps its guesses, which stand, and can't be retouched. What was already decided in a saved game stays decided, however few its guesses.
@@ -64,7 +72,7 @@ A player is *fresh* to an icon if they aren't its artist, and have never been on
 - A game needs the required guesses times its number of sizes, plus one. A setup that needs more than 40 players is refused, and so is a deal with too few, which says how many more are needed.
 - As the guessing first opens on an icon at a size, it gets a panel, by chance. The panel's number is the icon's fresh players divided by the sizes left, this one included, rounded down. An icon that's left out gets none. Being on a panel uses a player up, even if they never guess.
 - An icon that waits keeps its panel. Each time the guessing reopens on it, the panel gains a fresh stand-in for each guess that it lacks, as far as rule 16 allows.
-- In round 1, nobody has two more icons to judge than anyone else. In any round, nobody is given a seat that leaves them two more than a fresh player who was passed over for it.
+- In round 1, nobody has two more icons to judge than anyone else. In any round, nobody is given a seat that leaves them two more than a fresh player who was passed over for it. A waiting icon doesn't count for a judge whose guess at it already stands, and does for one who has yet to guess.
 - Someone who may not see an icon gets a covered card, with its number, size and count of guesses, and learns its fate as usual. Past judges watch it shrink, and are told why they can't guess.
 - A player's icons to judge come first, and stay there for the round, even once they've guessed or peeked. Covered cards come last. A player with none to judge is told so.
 - Progress counts only the panels' guesses.

@@ -53,9 +53,23 @@ pub fn deal(words: [Word], count: Size, secret: [u8]) -> List<Hand> {
   answers = decks[Int(sha256.hmac(secret, "answers").to_send()[0]) % labels_per_icon]
   List.filled_by(count, at => {
     labels = decks.map(deck => copy deck[at])
-    Hand { answer: answers[at], labels: labels.sorted_by(label => unicode.lower(label)) }
+    Hand { answer: answers[at], labels: alphabetical(labels) }
   })
 }
+
+// An icon's labels once two words have traded places. Doing that on every icon gives just what the
+// deal would have, had the two changed places in the list, so the labels still give no hint.
+pub fn traded(labels: [Word], one: Word, other: Word) -> List<Word> {
+  claim result.size == labels.size
+  claim if labels.has(one) { result.has(other) }
+  claim every label in labels { label == one or label == other or result.has(label) }
+
+  alphabetical(labels.map(label => {
+    if label == one { copy other } else if label == other { copy one } else { copy label }
+  }))
+}
+
+fn alphabetical(labels: [Word]) -> List<Word> { labels.sorted_by(label => unicode.lower(label)) }
 
 // Decks of `count` words, with no word in two of them.
 fn split_deck(words: [Word], count: Size, secret: [u8]) -> List<List<Word>> {

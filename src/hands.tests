@@ -36,6 +36,21 @@ test "no word is given away by being a label on only one icon" {
   }
 }
 
+test "trading two words gives the labels of a deal in which they had changed places" (
+  size: WordCount,
+  icons: u8,
+  places: (u8, u8),
+  seed: u32,
+) {
+  (words, count) = (numbered(size), 1 + Int(icons) % size)
+  (one, other) = (Int(places.0) % size, Int(places.1) % size)
+  var reordered = copy words
+  reordered.swap(one, other)
+  hands = deal(words, count, "secret {seed}")
+  expect hands.map(hand => traded(hand.labels, words[one], words[other]))
+    == deal(reordered, count, "secret {seed}").map(hand => hand.labels)
+}
+
 // ## What a judge can work out from all of the icons' labels
 
 // Finds this icon a word, moving other icons to another of their labels to free one if need be.

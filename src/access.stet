@@ -8,7 +8,7 @@ import ../share/words { Word }
 import ./game { Game, Player }
 import ./icon { Guess, Icon }
 import ./rules
-import ./state { Guesses, IconKey, State }
+import ./state { Answers, Guesses, IconKey, State }
 
 // ## Games and players
 
@@ -151,6 +151,31 @@ pub fn peek_refusal(db: State, viewer: Seat, number: Int, icon: Icon) -> Text? {
   judges = db.players.count_under(viewer.code) - 1 - db.peeks.count_under((viewer.code, number))
   if judges <= viewer.game.guesses_needed { return "This icon can't spare any more judges." }
   none
+}
+
+// Says why an artist may not ask for another word for their icon, or none if they may.
+pub fn another_word_refusal(db: State, viewer: Seat, number: Int, icon: Icon) -> Text? {
+  if not icon.is_in_first_drawing(viewer.game) {
+    return "The guessing has started, so it's too late for another word."
+  }
+
+  if db.old_words.has((viewer.code, number)) { return "You've already had another word." }
+  none
+}
+
+// The words of the list that nobody has, or has given up. Showing these would hint at the icons'
+// words, so this takes a Tx, which no query has.
+pub fn undealt_words(db: State, _tx: Tx, viewer: Seat) -> List<Word> {
+  present = words_in(db.answers, viewer.code)
+  given_up = words_in(db.old_words, viewer.code)
+  viewer.game.words.filter(word => not present.has(word) and not given_up.has(word))
+}
+
+fn words_in(answers: Answers, code: Str) -> List<Word> {
+  answers.keys_in(:under(code)).filter_map(key => {
+    stored = try answers.get(key)
+    copy stored.read(private_rows.read_as(stored.owner))
+  })
 }
 
 // ## Panels

@@ -5,6 +5,7 @@ import server/two_worlds { Worlds }
 import ../share/picture { Picture }
 import ../share/words { Word }
 import ./account { joined, mailed_code, signed_in }
+import ./another_word
 import ./dealing
 import ./drawing
 import ./games
@@ -401,6 +402,7 @@ fn gather(name: Str, host: TestClient, friends: [TestClient], follows: Text? = n
 
 fn play_a_round(code: Str, host: TestClient, friends: [TestClient]) {
   host.send(Server.dealing.deal(code))
+  host.send(Server.another_word.ask(code))
   host.send(Server.drawing.save(code, 1, corner(), true))
   host.send(Server.rounds.open_guessing(code, 1))
   host.send(Server.rounds.end_round(code, 1, 3))

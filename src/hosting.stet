@@ -135,6 +135,7 @@ export mutation delete(user: User, edit db: State, code: Text, phase: Seen<Phase
   _ = db.players.remove_range(:under(code))
   _ = db.icons.remove_range(:under(code))
   _ = db.answers.remove_range(:under(code))
+  _ = db.old_words.remove_range(:under(code))
   _ = db.guesses.remove_range(:under(code))
   _ = db.peeks.remove_range(:under(code))
   _ = db.panels.remove_range(:under(code))

@@ -28,6 +28,10 @@ pub fn Icon.is_open(self, game: Game) -> Bool {
   @status is :in_play and @sized_in_round == game.round and game.phase is :drawing | :retouching
 }
 
+pub fn Icon.is_in_first_drawing(self, game: Game) -> Bool {
+  @is_open(game) and game.phase is :drawing and @allowance is none
+}
+
 pub fn Icon.pictures(self) -> List<Picture> { @larger + [@picture] }
 
 // How many sizes it has been recognized at.

@@ -13,6 +13,7 @@ import server/http
 import server/private_rows
 import server/saved_state
 import ./access
+import ./another_word
 import ./games
 import ./guessing
 import ./people
@@ -27,18 +28,26 @@ import ./dealing
 // Only these functions can look inside a saved answer or guess.
 claim never uses private_rows.read_as except [
   access.answer,
+  access.undealt_words,
   access.own_guess,
   access.settled_picks,
   access.right_count,
   state.State.rules,
 ]
 
-// A saved row could also be found out by comparing it with a made-up one, so only the deal and a
-// guess may make any.
-claim never uses private_rows.Private.new except [dealing.add_icons, guessing.guess]
+// A saved row could also be found out by comparing it with a made-up one, so only the deal,
+// another word and a guess may make any.
+claim never uses private_rows.Private.new except [
+  dealing.add_icons,
+  another_word.give,
+  guessing.guess,
+]
 
-// privacy.stet proves that these two keep a word from its judges. Another would need a proof too.
-claim never uses access.answer except [games.board, guessing.peek]
+// privacy.stet proves that these keep a word from its judges. Another would need a proof too.
+claim never uses access.answer except [games.board, guessing.peek, another_word.give]
+
+// Which words haven't been dealt says which have, so that's only for choosing one of them.
+claim never uses access.undealt_words except [another_word.give]
 
 // Only the table of mistakes and the scores get to see who picked what, so as to add it up.
 claim never uses access.settled_picks except [results.story, scores.revealed]

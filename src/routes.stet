@@ -3,6 +3,7 @@ import server/backend
 import server/http
 import ./account
 import ./account_mail
+import ./another_word
 import ./dealing
 import ./drawing
 import ./games
@@ -24,6 +25,7 @@ pub fn config() -> http.Config {
 // A file's add_routes serves its queries and mutations.
 pub fn add(edit router: backend.Router) {
   account.add_routes(edit router)
+  another_word.add_routes(edit router)
   dealing.add_routes(edit router)
   drawing.add_routes(edit router)
   games.add_routes(edit router)

@@ -2,6 +2,7 @@
 // change that `user_id` made.
 import server/private_rows { Private }
 import ../share/picture { Allowance, next_side, sizes_left }
+import ../share/words { Word }
 import ./game { Game, max_hosted_games }
 import ./icon { Icon }
 import ./state { Answers, GuessKey, Guesses, IconKey, State }
@@ -111,6 +112,7 @@ pub fn deletions_are_whole(before: State, after: State) -> Bool {
     after.players.keys_in(:under(code)).is_empty()
       and after.icons.keys_in(:under(code)).is_empty()
       and after.answers.keys_in(:under(code)).is_empty()
+      and after.old_words.keys_in(:under(code)).is_empty()
       and after.guesses.keys_in(:under(code)).is_empty()
       and after.peeks.keys_in(:under(code)).is_empty()
       and after.panels.keys_in(:under(code)).is_empty()
@@ -129,8 +131,8 @@ pub fn icons_come_from_deal(before: State, after: State) -> Bool {
       and after.answers.get(key)?.owner == icon.artist_id
   })
 
-  words_are_dealt = after.answers.all_changes(before.answers, ((code, _), _, answer) => {
-    answer is none or is_deal(before, after, code)
+  words_are_dealt = after.answers.all_changes(before.answers, ((code, _), old_answer, answer) => {
+    answer is none or old_answer is not none or is_deal(before, after, code)
   })
 
   icons_are_new and words_are_dealt
@@ -141,13 +143,18 @@ fn is_deal(before: State, after: State, code: Str) -> Bool {
 }
 
 // Peeks and early reveals go by `shares_labels`, so it has to be right. A game's icons are all
-// added by one change, so those are the ones to compare.
+// added by one change, so for the deal, those are the ones to compare.
 pub fn words_fit_labels(before: State, after: State) -> Bool {
-  after.answers.all_changes(before.answers, (key, _, answer) => {
+  after.answers.all_changes(before.answers, (key, old_answer, answer) => {
     stored = answer else return true
     (some(word), some(icon)) = (inside(stored), after.icons.get(key)) else return false
     if not icon.labels.has(word) { return false }
     if after.games.get(key.0)?.shares_labels == true { return true }
+    if old_answer is not none {
+      keys = after.icons.keys_in(:under(key.0))
+      return keys.all(it => it == key or after.icons.get(it)?.labels.has(word) != true)
+    }
+
     after.icons.all_changes(before.icons, (other_key, _, other) => {
       other_key == key or other?.labels.has(word) != true
     })
@@ -156,17 +163,66 @@ pub fn words_fit_labels(before: State, after: State) -> Bool {
 
 // An icon and its word are only removed along with their game.
 pub fn deal_is_fixed(before: State, after: State) -> Bool {
-  same_answers = after.answers.all_changes(before.answers, ((code, _), old_answer, _) => {
-    old_answer is none or not after.games.has(code)
+  same_answers = after.answers.all_changes(before.answers, (key, old_answer, _) => {
+    is_given_up = after.old_words.has(key) and not before.old_words.has(key)
+    old_answer is none or is_given_up or not after.games.has(key.0)
   })
 
   same_icons = after.icons.all_changes(before.icons, ((code, _), old_icon, new_icon) => {
     previous = old_icon else return true
     icon = new_icon else return not after.games.has(code)
-    icon.artist_id == previous.artist_id and icon.labels == previous.labels
+    icon.artist_id == previous.artist_id
+      and (icon.labels == previous.labels or may_trade_labels(before, after, code))
   })
 
   same_answers and same_icons
+}
+
+fn may_trade_labels(before: State, after: State, code: Str) -> Bool {
+  after.games.get(code)?.shares_labels == true
+    and after.old_words.count_under(code) > before.old_words.count_under(code)
+}
+
+// ## Another word
+
+// An icon has one row for the word that was given up, and it never changes. So with the rule above,
+// this keeps its word from changing twice.
+pub fn words_are_given_up_once(before: State, after: State, user_id: Str) -> Bool {
+  after.old_words.all_changes(before.old_words, (key, earlier, given_up) => {
+    stored = given_up else return not after.games.has(key.0)
+    (some(icon), some(old_answer), some(answer)) =
+      (after.icons.get(key), before.answers.get(key), after.answers.get(key)) else return false
+    is_own = icon.artist_id == user_id and stored.owner == user_id and answer.owner == user_id
+    is_in_time =
+      before.games.get(key.0)?.phase == :drawing and after.games.get(key.0)?.phase == :drawing
+    is_replaced = inside(stored) == inside(old_answer) and inside(answer) != inside(old_answer)
+    starts_over = not icon.picture.squares.has(true) and not icon.is_ready
+    earlier is none and is_own and is_in_time and is_replaced and starts_over
+  })
+}
+
+// `words_fit_labels` looks at an icon whose word has changed, and this at one whose labels may
+// have.
+pub fn words_stay_labels(before: State, after: State) -> Bool {
+  after.icons.all_changes(before.icons, (key, _, new_icon) => {
+    icon = new_icon else return true
+    word_in(after.answers, key) is some(word) and icon.labels.has(word)
+  })
+}
+
+// Otherwise someone would judge an icon whose word they'd been shown as their own.
+pub fn new_words_are_undealt(before: State, after: State) -> Bool {
+  after.answers.all_changes(before.answers, (key, old_answer, _) => {
+    (some(_), some(word)) = (old_answer, word_in(after.answers, key)) else return true
+    before.icons.keys_in(:under(key.0)).all(other => {
+      word_in(before.answers, other) != word and word_in(before.old_words, other) != word
+    })
+  })
+}
+
+fn word_in(answers: Answers, key: IconKey) -> Word? {
+  stored = try answers.get(key)
+  copy inside(stored)
 }
 
 // ## Guesses and peeks

@@ -164,13 +164,14 @@ test "a round keeps the retouch limit that it began with" {
     == "a game goes through its phases in order"
 }
 
-type Rows = players | icons | answers | guesses | peeks | panels
+type Rows = players | icons | answers | old_words | guesses | peeks | panels
 
 fn delete_game(edit db: State, forgetting: Rows? = none) {
   db.games.remove("G")
   if forgetting != :players { db.players.clear() }
   if forgetting != :icons { db.icons.clear() }
   if forgetting != :answers { db.answers.clear() }
+  if forgetting != :old_words { db.old_words.clear() }
   if forgetting != :guesses { db.guesses.clear() }
   if forgetting != :peeks { db.peeks.clear() }
   if forgetting != :panels { db.panels.clear() }
@@ -180,6 +181,7 @@ test "a deleted game leaves nothing behind" {
   var db = judged(["owl"])
   db.peeks.insert(("G", 1, "hal"), Moment.epoch())
   db.panels.insert(("G", 1, "hal"), 12)
+  db.old_words.insert(("G", 1), Private("ann", Word("sun")))
   expect broken_by(db, "hal", it => delete_game(edit it)) == ""
   for rows in Rows.all {
     expect broken_by(db, "hal", it => delete_game(edit it, forgetting: rows))
@@ -230,12 +232,95 @@ test "a word is a label on its own icon, and on no other unless they share label
   expect broken_by(db, "hal", it => deal(edit it, anns: "sun")) == ""
 }
 
-test "an icon keeps its artist, its word and its labels" {
-  (db, rule) = (sample(:drawing), "an icon keeps its artist, its word and its labels")
+test "an icon keeps its artist, and its word and labels unless a word is given up" {
+  rule = "an icon keeps its artist, and its word and labels unless a word is given up"
+  db = sample(:drawing)
   expect broken_by(db, "bo", it => change_icon(edit it, icon => { icon.artist_id = "bo" })) == rule
   expect broken_by(db, "ann", it => change_icon(edit it, icon => icon.labels.reverse())) == rule
   expect broken_by(db, "ann", it => it.answers.put(("G", 1), Private("ann", Word("key")))) == rule
   expect broken_by(db, "hal", it => it.icons.remove(("G", 1))) == rule
+
+  // Even then, labels change only if the icons share them.
+  expect broken_by(db, "ann", it => change_word(edit it, "bell", is_traded: true)) == rule
+  expect broken_by(shared_sample(), "ann", it => change_word(edit it, "bell", is_traded: true))
+    == ""
+  expect broken_by(
+    shared_sample(),
+    "ann",
+    it => change_icon(edit it, icon => icon.labels.reverse()),
+  ) == rule
+}
+
+// Ann gives up her word for this one.
+fn change_word(edit db: State, word: Word, is_traded: Bool = false) {
+  db.old_words.put(("G", 1), db.answers.get(("G", 1)) else panic("she has one"))
+  db.answers.put(("G", 1), Private("ann", word))
+  if is_traded {
+    change_icon(edit db, icon => { icon.labels[1] = word })
+  }
+}
+
+// Icon 2 is Bo's, and is a sun.
+fn add_bos_icon(edit db: State) {
+  db.icons.put(("G", 2), Icon {
+    artist_id: "bo",
+    labels: ["key", "sun"],
+    picture: Picture.blank(12),
+  })
+
+  db.answers.put(("G", 2), Private("bo", Word("sun")))
+}
+
+fn shared_sample() -> State {
+  var db = sample(:drawing)
+  alter(edit db, :shares_labels)
+  add_bos_icon(edit db)
+  db
+}
+
+test "another word is a label on its own icon, and on no other unless they share labels" {
+  rule = "a word is a label on its own icon, and on no other unless they share labels"
+  var db = sample(:drawing)
+  add_bos_icon(edit db)
+  expect broken_by(db, "ann", it => change_word(edit it, "kite")) == ""
+  expect broken_by(db, "ann", it => change_word(edit it, each("key", "bell"))) == rule
+  expect broken_by(shared_sample(), "ann", it => change_word(edit it, "key")) == ""
+}
+
+test "a designer gives up their word at most once, and before the guessing" {
+  rule = "a designer gives up their word at most once, and before the guessing"
+  var db = sample(:drawing)
+  expect broken_by(db, "ann", it => change_word(edit it, "key")) == ""
+  expect broken_by(db, "ann", it => change_word(edit it, "owl")) == rule
+  expect broken_by(db, "hal", it => change_word(edit it, "key")) == rule
+
+  var drawn_on = copy db, done = copy db
+  flip(edit drawn_on, [0])
+  change_icon(edit done, icon => { icon.is_ready = true })
+  for unfit in [drawn_on, done, sample(:guessing), sample(:retouching), sample(:finished)] {
+    expect broken_by(unfit, "ann", it => change_word(edit it, "key")) == rule
+  }
+
+  change_word(edit db, "key")
+  expect broken_by(db, "ann", it => change_word(edit it, "sun"))
+    == "an icon keeps its artist, and its word and labels unless a word is given up"
+  expect broken_by(db, "ann", it => it.old_words.remove(("G", 1))) == rule
+  expect broken_by(db, "ann", it => it.old_words.put(("G", 1), Private("ann", Word("sun")))) == rule
+}
+
+test "an icon's word is always one of its labels" {
+  expect "an icon's word is always one of its labels" == broken_by(shared_sample(), "ann", it => {
+    change_word(edit it, "key")
+    _ = it.icons.update(("G", 2), icon => { icon.labels[1] = "owl" })
+  })
+}
+
+test "another word is one that nobody has been dealt" {
+  rule = "another word is one that nobody has been dealt"
+  var db = shared_sample()
+  db.old_words.insert(("G", 2), Private("bo", Word("key")))
+  expect broken_by(db, "ann", it => change_word(edit it, "kite")) == ""
+  expect broken_by(db, "ann", it => change_word(edit it, each("sun", "key"))) == rule
 }
 
 test "nobody judges their own icon, or one whose answer they've seen" {

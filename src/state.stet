@@ -54,6 +54,7 @@ pub type State {
   pub guesses: Guesses = store.Table(),
   pub peeks: store.Table<PeekKey, Moment> = store.Table(),  // when a player asked for an answer
   pub panels: Panels = store.Table(),
+  pub old_words: Answers = store.Table(),  // the word that an icon's artist gave up for another
 }
 
 pub State is store.Tables
@@ -80,8 +81,17 @@ pub State is saved_state.Stored {
   // `stet prove` show that none of them can break that rule.
   fn rules(before: State, after: State, edit tx: saved_state.Tx) {
     // A new table won't compile until it's listed here, as a reminder to give it rules.
-    State { names, games: _, players: _, icons: _, answers: _, guesses: _, peeks: _, panels: _ } =
-      after
+    State {
+      names,
+      games: _,
+      players: _,
+      icons: _,
+      answers: _,
+      guesses: _,
+      peeks: _,
+      panels: _,
+      old_words: _,
+    } = after
 
     only_own_name = names.all_changes(before.names, (id, _, _) => id == tx.user_id)
     is_staff = tx.role >= Role.staff.rank()
@@ -112,7 +122,7 @@ pub State is saved_state.Stored {
     proved require kept_closure
 
     kept_deal = tx.keeps_rule(
-      "an icon keeps its artist, its word and its labels",
+      "an icon keeps its artist, and its word and labels unless a word is given up",
       rules.deal_is_fixed(before, after),
     )
     proved require kept_deal
@@ -235,6 +245,12 @@ pub State is saved_state.Stored {
     )
     proved require kept_labels
 
+    kept_old_words = tx.keeps_rule(
+      "a designer gives up their word at most once, and before the guessing",
+      rules.words_are_given_up_once(before, after, tx.user_id),
+    )
+    proved require kept_old_words
+
     kept_panels = tx.keeps_rule(
       "a panel takes only fresh players, as the guessing opens, and keeps them",
       rules.panels_take_fresh_players(before, after),
@@ -246,6 +262,15 @@ pub State is saved_state.Stored {
       rules.only_panels_judge(before, after),
     )
     proved require kept_fresh_eyes
+
+    tx.guard_rule(
+      "an icon's word is always one of its labels",
+      rules.words_stay_labels(before, after),
+    )
+    tx.guard_rule(
+      "another word is one that nobody has been dealt",
+      rules.new_words_are_undealt(before, after),
+    )
 
     // These two rest on how the rows came to be, so their proofs carry that from change to change.
     has_fresh_players = rules.fresh_players_last(before, after)

@@ -1,0 +1,171 @@
+import tasks
+import server/scenarios { kill, start, TestClient }
+import ./account { joined }
+import ./dealing
+import ./drawing
+import ./hosting { Setup }
+import ./lobby
+import ./main { play }
+import ./party { corner, dealt, gathered, guest, Party, sixteen_words }
+import ./rounds
+
+with scenarios
+
+const four_words = "kite, owl, key, sun"
+const only_once = "You've already had another word."
+const too_late = "The guessing has started, so it's too late for another word."
+const none_left = "There's no other word left to give you, so you keep this one."
+
+// Ann is the only designer, and Hal and Bo guess. Cy isn't in the game.
+fn dealt_to_ann(words: Str = sixteen_words) -> Party {
+  hal = joined("Hal")
+  code = hal.send(Server.hosting.create(Setup { title: "Friday", words, first_side: 12 }))
+  party = Party { code, hal, ann: guest("Ann", code), bo: guest("Bo", code), cy: joined("Cy") }
+  deal_to_ann(party, guessers: [hal, party.bo])
+  party
+}
+
+fn deal_to_ann(party: Party, guessers: [TestClient]) {
+  for guesser in guessers { guesser.send(Server.lobby.set_designer(party.code, false)) }
+  party.hal.send(Server.dealing.deal(party.code))
+}
+
+fn ask_as(party: Party, player: TestClient) { player.send(Server.another_word.ask(party.code)) }
+
+fn draw_as(party: Party, artist: TestClient) {
+  artist.send(Server.drawing.save(party.code, 1, corner(), true))
+}
+
+fn word_of(party: Party, artist: TestClient) -> Text {
+  copy party.board(artist).easel?.word else panic("they aren't drawing")
+}
+
+test "a second request is refused, even after a restart, until the next game" {
+  play(() => {
+    party = dealt_to_ann()
+    (hal, ann, bo, first) = (party.hal, party.ann, party.bo, word_of(party, party.ann))
+    ask_as(party, ann)
+    draw_as(party, ann)
+    easel = party.board(ann).easel
+    expect easel?.word != first and easel?.picture == corner()
+    expect ask_as(party, ann) fails e and e.message == only_once
+    kill()
+    start([])
+    expect ask_as(party, ann) fails e and e.message == only_once
+    expect party.board(ann).easel == easel
+
+    party.open_guessing()
+    hal.send(Server.rounds.finish(party.code, 1))
+    setup = party.board(hal).setup else panic("he hosts it")
+    next = Party { ..party, code: hal.send(Server.hosting.create(setup, party.code)) }
+    for player in [ann, bo] { player.send(Server.lobby.join(next.code)) }
+    deal_to_ann(next, guessers: [hal, bo])
+    expect ask_as(next, ann) succeeds
+  })
+}
+
+test "an icon wins under its new word, which costs no points" {
+  play(() => {
+    party = dealt_to_ann()
+    ask_as(party, party.ann)
+    word = word_of(party, party.ann)
+    draw_as(party, party.ann)
+    for _ in [12, 10, 8] {
+      party.open_guessing()
+      expect party.labels_of(party.ann).0 == word
+      party.judge(party.ann, right: [party.hal, party.bo])
+      party.end_round()
+    }
+
+    board = party.board(party.bo)
+    expect board.stories[0].status is :champion and board.stories[0].word == word
+    expect board.scores.map(it => "{it.name} {it.points}").sorted() == ["Ann 9", "Bo 3", "Hal 3"]
+  })
+}
+
+test "it's refused to someone with no word, and to everyone once the guessing has started" {
+  play(() => {
+    party = dealt_to_ann()
+    (ann, word) = (party.ann, word_of(party, party.ann))
+    expect ask_as(party, party.cy) fails e and e.kind is :not_found
+    for guesser in [party.hal, party.bo] {
+      expect ask_as(party, guesser) fails e
+        and e.message == "You weren't dealt a word in this game."
+    }
+
+    draw_as(party, ann)
+    party.open_guessing()
+    expect ask_as(party, ann) fails e and e.message == too_late
+    expect party.card_by(ann).answer == word and party.card_by(ann).picture == corner()
+
+    party.judge(ann, right: [party.hal, party.bo])
+    party.end_round()
+    expect ask_as(party, ann) fails e and e.message == too_late
+    expect word_of(party, ann) == word and party.board(ann).easel?.picture == corner(10)
+  })
+}
+
+test "with as many designers as words, there's none to give, and nothing changes" {
+  play(() => {
+    party = dealt(four_words)
+    draw_as(party, party.ann)
+    before = party.board(party.ann)
+    expect ask_as(party, party.ann) fails e and e.message == none_left
+    expect party.board(party.ann) == before
+  })
+}
+
+test "of four who ask at once, one gets the spare word, and nobody gets the word that's given up" {
+  play(() => {
+    party = dealt("{four_words}, bell")
+    players = party.everyone()
+    before = players.map(it => word_of(party, it))
+    replies = tasks.map_index(4, at => players[at].post_call(Server.another_word.ask(party.code)))
+    expect replies.count(reply => reply.status() == 200) == 1
+    for at, player in players {
+      word = word_of(party, player)
+      expect if replies[at].status() == 200 { not before.has(word) } else { word == before[at] }
+    }
+  })
+}
+
+test "of three requests at once, as the host starts the guessing, at most one is granted" {
+  play(() => {
+    party = dealt()
+    (code, first) = (party.code, word_of(party, party.ann))
+    for artist in [party.ann, party.bo] { draw_as(party, artist) }
+    hosts_turn = each(0..4)
+    replies = tasks.map_index(4, at => {
+      if at == hosts_turn {
+        return party.hal.post_call(Server.rounds.open_guessing(code, 1))
+      }
+
+      party.ann.post_call(Server.another_word.ask(code))
+    })
+
+    // If her request came first, her grid was blank as the guessing opened.
+    granted = replies.count(reply => reply.status() == 200) - 1
+    story =
+      copy party.board(party.ann).stories.first_where(it => it.is_mine) else panic("it's listed")
+    expect replies[hosts_turn].status() == 200
+    expect (granted, story.status)
+      == if story.word == first { (0, :in_play) } else { (1, :undrawn) }
+  })
+}
+
+test "another word is given whole and once, even if the server crashes or its disk fails" {
+  play(() => {
+    party = dealt("{four_words}, bell, crown")
+    draw_as(party, party.ann)
+    first = word_of(party, party.ann)
+    same_call = party.ann.with_header("idempotency-key", "another-word")
+    request = Server.another_word.ask(party.code)
+    _ = simulate(() => same_call.post_call(request))
+    same_call.send(request)
+    expect party.board(party.ann).easel is some(easel)
+      and easel.word != first
+      and easel.picture.is_blank()
+      and not easel.is_ready
+    expect ask_as(party, party.ann) fails e and e.message == only_once
+  })
+}

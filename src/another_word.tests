@@ -64,6 +64,19 @@ test "a second request is refused, even after a restart, until the next game" {
   })
 }
 
+test "a picture of the old word isn't saved over the new grid" {
+  play(() => {
+    party = dealt_to_ann()
+    (code, ann, first) = (party.code, party.ann, word_of(party, party.ann))
+    ask_as(party, ann)
+    expect ann.send(Server.drawing.save(code, 1, corner(), true, first)) fails e
+      and e.message == "You have another word now, so that change to your icon wasn't saved."
+    expect party.board(ann).easel is some(easel) and easel.picture.is_blank() and not easel.is_ready
+    ann.send(Server.drawing.save(code, 1, corner(), true, word_of(party, ann)))
+    expect party.board(ann).easel?.picture == corner()
+  })
+}
+
 test "an icon wins under its new word, which costs no points" {
   play(() => {
     party = dealt_to_ann()

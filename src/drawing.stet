@@ -1,6 +1,7 @@
 // An artist's work on their own icon.
 import calls
 import server/backend { User }
+import server/private_rows
 import ../share/picture { Allowance, Picture }
 import ./access { Seat }
 import ./icon { Icon }
@@ -22,7 +23,8 @@ pub fn easel(db: State, seat: Seat) -> Easel? {
 }
 
 // The page calls this as the artist works, so that a reload loses nothing. `is_ready` tells the
-// host that they're done.
+// host that they're done. `word` is what it's a picture of, and only a page that was loaded before
+// there was another word to ask for leaves it out.
 export mutation save(
   user: User,
   edit db: State,
@@ -30,10 +32,11 @@ export mutation save(
   round: Int,
   picture: Picture,
   is_ready: Bool,
+  word: Text? = none,
 ) {
   // The rules would all hold if every save were refused, so this claims that a fair one is kept.
   claim every number: Int {
-    if is_fair_save(old db, user.id, (code, number), round, picture, is_ready) {
+    if is_fair_save(old db, user.id, (code, number), round, picture, is_ready, word) {
       succeeds and db.icons.row((code, number))?.picture == picture
     }
   }
@@ -43,6 +46,10 @@ export mutation save(
     access.own_icon(db, seat) else fail calls.forbidden("You weren't dealt a word in this game.")
   if round != seat.game.round or not icon.is_open(seat.game) {
     fail calls.invalid("The game has moved on, so that change to your icon wasn't saved.")
+  }
+
+  if word is some(drawn) and access.answer(db, seat, number) != drawn {
+    fail calls.invalid("You have another word now, so that change to your icon wasn't saved.")
   }
 
   check_fits(picture, icon)
@@ -60,6 +67,7 @@ spec fn is_fair_save(
   round: Int,
   picture: Picture,
   is_ready: Bool,
+  word: Text?,
 ) -> Bool {
   (some(game), some(icon)) = (db.games.row(key.0), db.icons.row(key)) else return false
   is_their_one_icon = every number: Int {
@@ -73,9 +81,14 @@ spec fn is_fair_save(
     else => false
   }
 
+  is_of_their_word = if word is some(drawn) {
+    db.answers.row(key) is some(saved) and saved.read(private_rows.read_as(saved.owner)) == drawn
+  }
+
   db.players.row((key.0, user_id)) is not none
     and is_their_one_icon
     and is_in_time
+    and is_of_their_word
     and is_allowed
     and picture.side == icon.picture.side
 }

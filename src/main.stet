@@ -24,6 +24,7 @@ import ./routes
 import ./scores
 import ./state { database }
 import ./dealing
+import ./drawing
 
 // Only these functions can look inside a saved answer or guess.
 claim never uses private_rows.read_as except [
@@ -44,7 +45,7 @@ claim never uses private_rows.Private.new except [
 ]
 
 // privacy.stet proves that these keep a word from its judges. Another would need a proof too.
-claim never uses access.answer except [games.board, guessing.peek, another_word.give]
+claim never uses access.answer except [games.board, drawing.save, guessing.peek, another_word.give]
 
 // Which words haven't been dealt says which have, so that's only for choosing one of them.
 claim never uses access.undealt_words except [another_word.give]

@@ -72,7 +72,7 @@ pub type LobbyMove = join | set_closed(Bool) | set_designer(Bool) | remove(playe
 pub type HostMove = change_setup(Edit<Setup>) | finish(round: Int) | delete(Seen<Phase>)
 
 pub type PlayMove =
-  | draw(round: Int, picture: Picture, is_ready: Bool)
+  | draw(round: Int, picture: Picture, is_ready: Bool, word: Text?)
   | guess(round: Int, number: Int, label: Word)
   | peek(now: Now, number: Int)
 
@@ -90,8 +90,8 @@ fn make(move: Move, user: User, edit db: State, edit tx: Tx, code: Text) -> Repl
       :host(:change_setup(setup)) => _ = hosting.change(user, edit db, code, setup)
       :host(:finish(round)) => rounds.finish(user, edit db, code, round)
       :host(:delete(phase)) => hosting.delete(user, edit db, code, phase)
-      :play(:draw(round, picture, is_ready)) =>
-        drawing.save(user, edit db, code, round, picture, is_ready)
+      :play(:draw(round, picture, is_ready, word)) =>
+        drawing.save(user, edit db, code, round, picture, is_ready, word)
       :play(:guess(round, number, label)) =>
         guessing.guess(user, edit db, code, round, number, label)
       :play(:peek(now, number)) => guessing.peek(user, now, edit db, code, number)

@@ -22,7 +22,7 @@ pub view EaselPanel(code: Text, round: Int, easel: Easel, last_stage: Stage?) {
 
     if @unsaved is none and not is_ready { return }
     sent = copy @picture
-    await Server.drawing.save(code, round, sent, is_ready)
+    await Server.drawing.save(code, round, sent, is_ready, easel.word)
     if @unsaved == sent { @unsaved = none }
     @drawn_over = sent
   }

@@ -108,7 +108,7 @@ view PlayArea(board: Board) {
       if board.easel is some(easel) {
         last_stage = copy board.stories.first_where(story => story.is_mine)?.stages.last()
         <EaselPanel
-          key={board.round}
+          key={(board.round, easel.word)}
           code={board.code}
           round={board.round}
           easel={easel}

@@ -1,13 +1,16 @@
 import tasks
-import server/scenarios { kill, start, TestClient }
+import test_tabs { BrowserTab, css }
+import server/scenarios { becomes_true, kill, start, TestClient, wait }
+import ../share/words { split_words }
 import ./account { joined }
 import ./dealing
 import ./drawing
 import ./hosting { Setup }
 import ./lobby
 import ./main { play }
-import ./party { corner, dealt, gathered, guest, Party, sixteen_words }
+import ./party { corner, dealt, gathered_fresh, guest, Party, picture_shown, sixteen_words, tick }
 import ./rounds
+import ./guessing
 
 with scenarios
 
@@ -180,5 +183,162 @@ test "another word is given whole and once, even if the server crashes or its di
       and easel.picture.is_blank()
       and not easel.is_ready
     expect ask_as(party, party.ann) fails e and e.message == only_once
+  })
+}
+
+// ## Through the page
+
+fn grid(tab: BrowserTab) -> Picture { picture_shown(tab, "Your grid") }
+
+fn word_shown(tab: BrowserTab) -> Text { tab.texts(css(".word")).join("") }
+
+fn ask_and_confirm(tab: BrowserTab) {
+  tab.click("Another word")
+  tab.click("Get another word")
+}
+
+test "a designer is asked first, and then has a new word, a blank grid and no button"
+    with test_tabs {
+  play(() => {
+    party = dealt_to_ann()
+    (ann, hal) = (party.open(party.ann), party.open(party.hal))
+    tick(ann, 0, 0)
+    ann.click("I'm done")
+    (first, drawn) = (word_shown(ann), grid(ann))
+    ann.click("Another word")
+    expect ann.has_text(css("dialog"), "Your drawing will be lost.")
+    ann.click("Cancel")
+    wait(2s)
+    expect word_shown(ann) == first and grid(ann) == drawn and not drawn.is_blank()
+    expect hal.is_visible("1 of 1 icon handed in.")
+
+    ask_and_confirm(ann)
+    wait(2s)
+    expect word_shown(ann) != first and split_words(sixteen_words).has(word_shown(ann))
+    expect grid(ann).is_blank() and ann.is_disabled("Undo") and ann.is_visible("I'm done")
+    expect not ann.is_visible("Another word")
+    expect hal.is_visible("0 of 1 icon handed in.")
+  })
+}
+
+test "a screen that was opened earlier can't ask again, or save its old drawing" with test_tabs {
+  play(() => {
+    party = dealt_to_ann()
+    (laptop, phone) = (party.open(party.ann), party.ann.open_tab("/games/{party.code}", "phone"))
+    phone.set_network(:offline)
+    tick(phone, 5, 5)
+    wait(each(1s, 1m))
+
+    ask_and_confirm(laptop)
+    tick(laptop, 0, 0)
+    wait(1s)
+    (word, drawn) = (word_shown(laptop), grid(laptop))
+    ask_and_confirm(phone)
+    phone.set_network(:ok)
+    wait(1m)
+    expect word_of(party, party.ann) == word and party.board(party.ann).easel?.picture == drawn
+    expect word_shown(phone) == word and grid(phone) == drawn
+  })
+}
+
+test "a stroke that's still on its way doesn't land on the new grid" with test_tabs {
+  play(() => {
+    party = dealt_to_ann()
+    (tab, first) = (party.open(party.ann), word_of(party, party.ann))
+    tab.set_network(each(:ok, :late_request(3s), :lost_request(1), :lost_reply(1)))
+    tick(tab, 0, 0)
+    wait(each(0s, 400ms))
+    ask_and_confirm(tab)
+    wait(1m)
+    expect word_shown(tab) != first and grid(tab).is_blank() and tab.is_visible("Saved")
+    expect party.board(party.ann).easel?.picture == Picture.blank(12)
+  })
+}
+
+test "a designer is told if there's no word to give, and keeps their drawing" with test_tabs {
+  play(() => {
+    party = dealt(four_words)
+    (tab, word) = (party.open(party.ann), word_of(party, party.ann))
+    tick(tab, 0, 0)
+    ask_and_confirm(tab)
+    expect tab.is_visible(none_left)
+    expect word_shown(tab) == word and grid(tab).squares[0] and tab.is_visible("Another word")
+  })
+}
+
+test "there's no button for a guesser, or once the guessing has started" with test_tabs {
+  play(() => {
+    party = dealt_to_ann()
+    for guesser in [party.hal, party.bo] {
+      expect not party.open(guesser).is_visible("Another word")
+    }
+
+    draw_as(party, party.ann)
+    party.open_guessing()
+    expect not party.open(party.ann).is_visible("Another word")
+    party.judge(party.ann, right: [party.hal, party.bo])
+    party.end_round()
+    tab = party.open(party.ann)
+    expect tab.is_visible("Your secret word") and not tab.is_visible("Another word")
+  })
+}
+
+test "the old word is a wrong guess like any other" with test_tabs {
+  play(() => {
+    party = dealt_to_ann(four_words)
+    first = word_of(party, party.ann)
+    ask_as(party, party.ann)
+    word = word_of(party, party.ann)
+    draw_as(party, party.ann)
+    party.open_guessing()
+    expect party.board(party.bo).cards[0].labels == ["key", "kite", "owl", "sun"]
+    for guesser in [party.hal, party.bo] {
+      guesser.send(Server.guessing.guess(party.code, 1, 1, Word(first)))
+    }
+
+    party.end_round()
+    tab = party.open(party.bo)
+    expect tab.texts(css(".fate")) == ["Out at 12 × 12"]
+    expect tab.texts(css(".subject strong")) == [word]
+    expect tab.texts(css(".mistakes .tally")) == ["0 of 2 right 2 said {first}"]
+  })
+}
+
+test "with fresh eyes, just the panel sees the new drawing, with the new word among its labels"
+    with test_tabs {
+  play(() => {
+    (party, others) = gathered_fresh(6)
+    guessers = [party.hal] + others[1..]
+    party.ann.send(Server.lobby.set_designer(party.code, true))
+    deal_to_ann(party, guessers)
+    ask_as(party, party.ann)
+    word = word_of(party, party.ann)
+    draw_as(party, party.ann)
+    party.open_guessing()
+
+    (panel, onlookers) = (party.judges(guessers), party.onlookers(guessers))
+    expect panel.size == 2 and onlookers.size == 4
+    for judge in panel {
+      tab = party.open(judge)
+      expect picture_shown(tab, "Icon 1, enlarged") == corner() and tab.is_visible(word)
+    }
+
+    for onlooker in onlookers {
+      board = party.board(onlooker)
+      expect board.cards.is_empty() and board.covered_cards.size == 1
+    }
+  })
+}
+
+test "on a phone, the button is in view beside a word of 30 characters" with test_tabs {
+  play(() => {
+    party = dealt_to_ann(["A", "B", "C", "D"].map(last => "W".repeat(29) + last).join(", "))
+    (tab, first) = (party.open(party.ann), word_of(party, party.ann))
+    tab.resize(390, 800)
+    button = tab.bounding_box("Another word")
+    expect 0.0 <= button.x and button.x + button.width <= 390.0
+    expect not tab.overflows_horizontally(css("html"))
+    ask_and_confirm(tab)
+    expect becomes_true(5s, () => word_shown(tab) != first)
   })
 }

@@ -8,7 +8,13 @@ import ./icon { Icon }
 import ./state { IconKey, State }
 
 // What an artist has in front of them while they draw or retouch.
-pub data Easel { word: Text, picture: Picture, allowance: Allowance?, is_ready: Bool }
+pub data Easel {
+  word: Text,
+  picture: Picture,
+  allowance: Allowance?,
+  is_ready: Bool,
+  may_change_word: Bool,
+}
 
 // Gives none unless the player has an icon that they may change now.
 pub fn easel(db: State, seat: Seat) -> Easel? {
@@ -19,6 +25,7 @@ pub fn easel(db: State, seat: Seat) -> Easel? {
     picture: icon.picture,
     allowance: icon.allowance,
     is_ready: icon.is_ready,
+    may_change_word: access.another_word_refusal(db, seat, number, icon) is none,
   }
 }
 

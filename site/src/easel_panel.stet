@@ -1,7 +1,10 @@
 // Where an artist draws their word, or retouches their icon. Each change is saved as it's made.
+// Give it a new key for each round and word, so that no unsaved stroke or undo outlasts them.
 import icons { Icon }
 import router
+import widgets/dialog
 import ../../share/picture { Picture }
+import ../../src/another_word
 import ../../src/drawing { Easel }
 import ../../src/games
 import ../../src/results { Stage }
@@ -57,7 +60,12 @@ pub view EaselPanel(code: Text, round: Int, easel: Easel, last_stage: Stage?) {
   <div class="easel">
     <div class="brief">
       <p class="muted">"Your secret word"</p>
-      <p class="word">{easel.word}</p>
+      <div class="row">
+        <p class="word">{easel.word}</p>
+        if easel.may_change_word {
+          <button class="small" on.click={await ask_for_another_word(code)}>"Another word"</button>
+        }
+      </div>
     </div>
     <div class="paper">
       <Editor
@@ -99,6 +107,18 @@ pub view EaselPanel(code: Text, round: Int, easel: Easel, last_stage: Stage?) {
       }
     </div>
   </div>
+}
+
+fn ask_for_another_word(code: Text) {
+  detail = "Your drawing will be lost. You can do this only once in a game."
+  if await dialog.confirm(
+    "Give up this word?",
+    detail,
+    accept: "Get another word",
+    is_destructive: true,
+  ) {
+    await Server.another_word.ask(code)
+  }
 }
 
 // Knowing what the icon was mistaken for tells its artist where to spend their changes.

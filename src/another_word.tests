@@ -28,6 +28,14 @@ fn dealt_to_ann(words: Str = sixteen_words) -> Party {
   party
 }
 
+fn next_game(party: Party) -> Party {
+  setup = party.board(party.hal).setup else panic("he hosts it")
+  next = Party { ..party, code: party.hal.send(Server.hosting.create(setup)) }
+  for player in [party.ann, party.bo] { player.send(Server.lobby.join(next.code)) }
+  deal_to_ann(next, guessers: [party.hal, party.bo])
+  next
+}
+
 fn deal_to_ann(party: Party, guessers: [TestClient]) {
   for guesser in guessers { guesser.send(Server.lobby.set_designer(party.code, false)) }
   party.hal.send(Server.dealing.deal(party.code))
@@ -46,7 +54,7 @@ fn word_of(party: Party, artist: TestClient) -> Text {
 test "a second request is refused, even after a restart, until the next game" {
   play(() => {
     party = dealt_to_ann()
-    (hal, ann, bo, first) = (party.hal, party.ann, party.bo, word_of(party, party.ann))
+    (hal, ann, first) = (party.hal, party.ann, word_of(party, party.ann))
     ask_as(party, ann)
     draw_as(party, ann)
     easel = party.board(ann).easel
@@ -59,11 +67,22 @@ test "a second request is refused, even after a restart, until the next game" {
 
     party.open_guessing()
     hal.send(Server.rounds.finish(party.code, 1))
-    setup = party.board(hal).setup else panic("he hosts it")
-    next = Party { ..party, code: hal.send(Server.hosting.create(setup, party.code)) }
-    for player in [ann, bo] { player.send(Server.lobby.join(next.code)) }
-    deal_to_ann(next, guessers: [hal, bo])
-    expect ask_as(next, ann) succeeds
+    expect ask_as(next_game(party), ann) succeeds
+  })
+}
+
+// Every other test would pass if the request's secret were fixed.
+test "the same word isn't always followed by the same other word" {
+  play(() => {
+    var party = dealt_to_ann(four_words), changes = Set<(Text, Text)>()
+    for _ in 0..16 {
+      first = word_of(party, party.ann)
+      ask_as(party, party.ann)
+      changes.add((first, word_of(party, party.ann)))
+      party = next_game(party)
+    }
+
+    expect changes.size > 4
   })
 }
 

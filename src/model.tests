@@ -11,6 +11,7 @@ pub type Move =
   | join
   | set_closed(Bool)
   | draw(Picture)
+  | another_word
   | open_guessing
   | guess(number: Int, label: Word)
   | peek(number: Int)
@@ -26,6 +27,7 @@ pub data Entry {
   number: Int,
   artist: Text,
   word: Word,
+  old_word: Word? = none,
   labels: List<Word>,
   now: Showing,
   earlier: List<Showing> = [],
@@ -36,6 +38,7 @@ pub data Entry {
 
 pub data Model {
   players: List<Text>,  // The first is the host.
+  words: List<Word>,
   entries: List<Entry>,
   needed: Int,
   shares_labels: Bool,
@@ -58,6 +61,7 @@ pub fn Model.play(edit self, who: Text, move: Move) -> Bool {
     (:join, _) => {}
     (:set_closed(is_closed), _) if is_host and @phase is not :finished => @is_closed = is_closed
     (:draw(picture), :drawing | :retouching) => return @draw(who, picture)
+    (:another_word, :drawing) => return @may_change_word(who) and not @spare_words().is_empty()
     (:guess(number, label), :guessing) => return @guess(who, number, label)
     (:peek(number), :guessing) => return @peek(who, number)
     (:open_guessing, :drawing | :retouching) if is_host => return @open_guessing()
@@ -165,6 +169,36 @@ fn Model.may_peek(self, who: Text, entry: Entry) -> Bool {
 fn Showing.votes_for(self, label: Word) -> Int { @picks.count((_, pick) => pick.label == label) }
 
 fn Entry.showings(self) -> List<Showing> { @earlier + [@now] }
+
+// ## Another word
+
+pub fn Model.may_change_word(self, who: Text) -> Bool {
+  @phase is :drawing and @entries.any(entry => entry.artist == who and entry.old_word is none)
+}
+
+fn Model.spare_words(self) -> List<Word> {
+  @words.filter(word => not @entries.any(entry => entry.word == word or entry.old_word == word))
+}
+
+// The word is random, so once it's allowed, the model is told what it is and what each icon's
+// labels are now. It checks that they're a fair choice.
+pub fn Model.change_word(edit self, who: Text, word: Word, labels: [List<Word>]) {
+  expect @spare_words().has(word)
+  for at, edit entry in @entries {
+    entry.labels = labels[at]
+    if entry.artist != who { continue }
+    entry.old_word = entry.word
+    entry.word = word
+    entry.now.picture = Picture.blank(entry.now.picture.side)
+  }
+
+  for entry in @entries {
+    expect entry.labels.has(entry.word) and entry.labels.all(label => @words.has(label))
+    expect Set.of(entry.labels).size == 4 and entry.labels == entry.labels.sorted()
+  }
+
+  expect @shares_labels or Set.of(labels.flat_map(it => copy it)).size == 4 * @entries.size
+}
 
 // ## Panels
 

@@ -6,6 +6,7 @@ import server/private_rows { Private }
 import server/saved_state
 import ../share/picture { Picture, Side }
 import ../share/words { Word }
+import ./another_word
 import ./dealing
 import ./drawing
 import ./game { Game }
@@ -40,7 +41,7 @@ data Settings {
 
 fn draw_settings(edit rng: random.Rng) -> Settings {
   Settings {
-    word_count: [4, 15, 16, 17][rng.below(4)],
+    word_count: [4, 5, 15, 16, 17][rng.below(5)],
     first_side: [12, 12, 16, 20][rng.below(4)],
     guesses_needed: 1 + rng.below(3),
   }
@@ -51,7 +52,7 @@ fn draw_fresh_settings(edit rng: random.Rng) -> Settings {
   (first_side, guesses_needed, fewest) =
     [(12, 1, 4), (12, 2, 7), (12, 3, 10), (16, 1, 5), (16, 2, 9), (20, 1, 6)][rng.below(6)]
   Settings {
-    word_count: [4, 16, 17][rng.below(3)],
+    word_count: [4, 7, 16, 17][rng.below(4)],
     first_side,
     guesses_needed,
     has_fresh_eyes: true,
@@ -91,13 +92,20 @@ fn begin(edit db: State, code: Str, settings: Settings, secret: [u8]) -> Model {
   entries = db.icons.all().under(code).to_list().map((((_, number), icon)) => Entry {
     number,
     artist: icon.artist_id,
-    word: board_of(db, code, icon.artist_id)?.easel?.word else panic("its artist is told"),
+    word: word_of(db, code, icon.artist_id),
     labels: icon.labels,
     now: Showing { picture: blank },
     untouched: blank,
   })
 
-  Model { players, entries, needed: guesses_needed, shares_labels: word_count < 16, has_fresh_eyes }
+  Model {
+    players,
+    words,
+    entries,
+    needed: guesses_needed,
+    shares_labels: word_count < 16,
+    has_fresh_eyes,
+  }
 }
 
 fn send(edit db: State, code: Str, who: Str, round: Int, move: Move) {
@@ -107,6 +115,7 @@ fn send(edit db: State, code: Str, who: Str, round: Int, move: Move) {
     :join => lobby.join(user, edit db, edit tx, code)
     :set_closed(is_closed) => lobby.set_closed(user, edit db, code, is_closed)
     :draw(picture) => drawing.save(user, edit db, code, round, picture, false)
+    :another_word => another_word.give(user, edit db, tx, code, Random.bytes(32))
     :open_guessing => rounds.open_guessing(user, edit db, edit tx, code, round)
     :guess(number, label) => guessing.guess(user, edit db, code, round, number, label)
     :peek(number) => guessing.peek(user, now, edit db, code, number)
@@ -119,6 +128,10 @@ fn send(edit db: State, code: Str, who: Str, round: Int, move: Move) {
 fn draw_move(edit rng: random.Rng, model: Model) -> (Text, Move) {
   (anyone, entry) = (draw_person(edit rng, model), model.entries[rng.below(4)])
   (host, artist) = if rng.below(8) == 0 { (anyone, anyone) } else { (cast[0], entry.artist) }
+  if rng.chance(if model.phase is :drawing { 0.15 } else { 0.01 }) {
+    return (artist, :another_word)
+  }
+
   panel = entry.now.panel
   judge = if panel.is_empty() or rng.chance(0.4) { anyone } else { panel[rng.below(panel.size)] }
   match rng.below(if model.phase is :guessing { 400 } else { 130 }) {
@@ -164,7 +177,8 @@ fn expect_same_view(db: State, code: Str, model: Model, who: Text) {
   }
 
   open = model.entries.first_where(entry => entry.artist == who and entry.untouched is not none)
-  expect board.easel?.picture == open?.now.picture
+  expect board.easel?.picture == open?.now.picture and board.easel?.word == open?.word
+  expect (board.easel?.may_change_word == true) == model.may_change_word(who)
   expect board.scores.size == if model.phase is :finished { model.players.size } else { 0 }
   for score in board.scores {
     expect score.points == model.points(score.id)
@@ -178,6 +192,14 @@ fn newly_appointed(db: State, code: Str, entry: Entry) -> List<Text> {
     db.panels.get((code, entry.number, who)) == entry.now.picture.side
       and not entry.now.panel.has(who)
   })
+}
+
+fn word_of(db: State, code: Str, artist: Str) -> Word {
+  board_of(db, code, artist)?.easel?.word else panic("its artist is told")
+}
+
+fn all_labels(db: State, code: Str) -> List<List<Word>> {
+  db.icons.all().under(code).values().map(icon => copy icon.labels)
 }
 
 // Plays two games in turn, and after each move calls `look` with its game's code and someone to
@@ -201,6 +223,10 @@ fn play_two_games(
     round = copy model.round
     if model.play(who, move) {
       expect send(edit db, code, who, round, move) succeeds
+      if move is :another_word {
+        model.change_word(who, word_of(db, code, who), all_labels(db, code))
+      }
+
       if has_fresh_eyes and move is :open_guessing | :end_round(_) and model.phase is :guessing {
         model.appoint(model.entries.map(entry => newly_appointed(db, code, entry)))
       }
@@ -236,12 +262,39 @@ test "random games get far enough to reach every fate, and the end" {
   for shares_labels in [false, true] {
     alike = played.filter(model => model.shares_labels == shares_labels)
     expect alike.any(model => model.phase is :finished)
+    expect alike.any(model => model.entries.count(entry => entry.old_word is not none) > 1)
     for status in Status.all {
       expect alike.any(model => model.entries.any(entry => entry.status == status))
     }
   }
 
   expect played.any(model => model.entries.any(entry => not entry.peekers.is_empty()))
+}
+
+test "another word may be any of the list's, and the labels of all the icons give no hint of it" {
+  set_time_limit(2m)
+  word_count = each(5, 6, 10, 16)
+  var given = Set<Word>(), seen = [0, 0, 0, 0, 0], right = [0, 0, 0, 0, 0]
+  for seed in 0..1000 {
+    var db = State {}
+    _ = begin(edit db, "G", Settings { word_count, first_side: 12, guesses_needed: 2 }, "{seed}")
+    send(edit db, "G", "ann", 1, :another_word)
+    (word, labels) = (word_of(db, "G", "ann"), all_labels(db, "G"))
+    given.add(word)
+    for icon in db.icons.all().values().filter(it => it.artist_id == "ann") {
+      for label in icon.labels {
+        icons = labels.count(others => others.has(label))
+        seen[icons] += 1
+        if label == word { right[icons] += 1 }
+      }
+    }
+  }
+
+  // However many icons a label is on, it's the new word one time in four.
+  expect given.size == word_count
+  for icons, total in seen {
+    if total >= 800 { expect 20 <= 100 * right[icons] / total < 30 }
+  }
 }
 
 // ## Other players' picks

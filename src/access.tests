@@ -13,7 +13,7 @@ import ./guessing
 import ./hosting { Setup }
 import ./lobby
 import ./main { play }
-import ./party { corner, drawn, drawn_by_hal, flipped, gathered_fresh, Party }
+import ./party { corner, dealt, drawn, drawn_by_hal, flipped, gathered_fresh, Party }
 import ./people { invited }
 import ./reset
 import ./rounds
@@ -101,6 +101,31 @@ test "no route tells a judge a waiting icon's word, in the second guessing" with
     keep_cys_waiting(party)
     party.open_guessing()
   })
+}
+
+test "no route tells another player that a designer has had another word" with scenarios {
+  set_time_limit(5m)
+
+  // Once the guessing is open, they could peek at the word.
+  two_worlds.run(
+    play,
+    worlds => {
+      party = dealt()
+      _ = worlds.secretly(
+        owner: party.ann,
+        outsiders: [party.hal, party.bo],
+        () => party.ann.post_call(Server.another_word.ask(party.code)),
+      )
+      for artist in [party.hal, party.bo] {
+        artist.send(
+          Server.drawing.save(party.code, 1, corner(), true, party.board(artist).easel?.word)
+        )
+      }
+
+      reset_passwords([party.hal, party.bo])
+    },
+    except: ["POST /_calls/rounds/open_guessing"],
+  )
 }
 
 // Deals words that differ between the worlds, and has their artists draw. Cy only joins to draw.

@@ -166,12 +166,23 @@ pub fn another_word_refusal(db: State, viewer: Seat, number: Int, icon: Icon) ->
 // The words of the list that nobody has, or has given up. Showing these would hint at the icons'
 // words, so this takes a Tx, which no query has.
 pub fn undealt_words(db: State, _tx: Tx, viewer: Seat) -> List<Word> {
+  claim every word: Word {
+    result.has(word) == (viewer.game.words.has(word) and rules.is_undealt(db, viewer.code, word))
+  }
+
   present = words_in(db.answers, viewer.code)
   given_up = words_in(db.old_words, viewer.code)
   viewer.game.words.filter(word => not present.has(word) and not given_up.has(word))
 }
 
 fn words_in(answers: Answers, code: Str) -> List<Word> {
+  claim every word: Word {
+    result.has(word) == any number: Int {
+      answers.row((code, number)) is some(saved)
+        and saved.read(private_rows.read_as(saved.owner)) == word
+    }
+  }
+
   answers.keys_in(:under(code)).filter_map(key => {
     stored = try answers.get(key)
     copy stored.read(private_rows.read_as(stored.owner))

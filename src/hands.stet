@@ -26,7 +26,7 @@ pub fn deal(words: [Word], count: Size, secret: [u8]) -> List<Hand> {
   }
 
   claim result.size == count
-  claim every hand in result { hand.labels.has(hand.answer) }
+  claim every hand in result { hand.labels.size == 4 and hand.labels.has(hand.answer) }
   claim every hand in result {
     every label in hand.labels { words.has(label) }
   }

@@ -44,7 +44,8 @@ claim never uses private_rows.Private.new except [
   guessing.guess,
 ]
 
-// privacy.stet proves that these keep a word from its judges. Another would need a proof too.
+// privacy.stet proves that these keep a word from its judges, and says where that stops. Another
+// would need a proof too.
 claim never uses access.answer except [games.board, drawing.save, guessing.peek, another_word.give]
 
 // Which words haven't been dealt says which have, so that's only for choosing one of them.

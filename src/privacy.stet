@@ -7,6 +7,7 @@ import server/backend { Now, Tx, User }
 import server/private_rows { Private }
 import ../share/picture { Picture }
 import ../share/words { Word }
+import ./another_word
 import ./drawing
 import ./game { Phase }
 import ./games { Board }
@@ -65,7 +66,7 @@ pub fn summaries_hide_word(
   proof_only(identical(before, after))
 }
 
-// A game's mutations, in three groups, since one proof of them all is too long a search. Add a case
+// A game's mutations, in groups, since one proof of them all is too long a search. Add a case
 // for each new one. Dealing and ending a round depend on the words, and the prover can't compare
 // two runs of the loop that opens the guessing.
 pub type LobbyMove = join | set_closed(Bool) | set_designer(Bool) | remove(player_id: Text)
@@ -76,7 +77,7 @@ pub type PlayMove =
   | guess(round: Int, number: Int, label: Word)
   | peek(now: Now, number: Int)
 
-type Move = lobby(LobbyMove) | host(HostMove) | play(PlayMove)
+type Move = lobby(LobbyMove) | host(HostMove) | play(PlayMove) | another_word(secret: List<u8>)
 
 type Reply = accepted | refused(calls.CallError) | failed(error.Error)
 
@@ -95,6 +96,7 @@ fn make(move: Move, user: User, edit db: State, edit tx: Tx, code: Text) -> Repl
       :play(:guess(round, number, label)) =>
         guessing.guess(user, edit db, code, round, number, label)
       :play(:peek(now, number)) => guessing.peek(user, now, edit db, code, number)
+      :another_word(secret) => another_word.give(user, edit db, tx, code, secret)
     }
   } catch failure {
     return match failure {
@@ -123,7 +125,15 @@ fn move_hides_word(
   before = make(move, user, edit first, edit tx, code)
   db.answers.put(key, other)
   after = make(move, user, edit db, edit tx, code)
-  proof_only(identical(before, after) and identical(db, State { ..first, answers: db.answers }))
+  spec has_same_words = every rest: IconKey {
+    rest == key or identical(db.answers.row(rest), first.answers.row(rest))
+  }
+
+  proof_only(
+    identical(before, after)
+      and has_same_words
+      and identical(db, State { ..first, answers: db.answers })
+  )
 }
 
 pub fn lobby_move_hides_word(
@@ -166,6 +176,23 @@ pub fn play_move_hides_word(
   claim result
 
   move_hides_word(edit db, edit tx, user, code, :play(move), key, other)
+}
+
+// Where icons share labels, another word has to depend on the others' words, so as to be none of
+// them. `rules.new_words_are_undealt` says that it isn't.
+pub fn another_word_hides_word(
+  edit db: State,
+  edit tx: Tx,
+  user: User,
+  code: Text,
+  secret: List<u8>,
+  key: IconKey,
+  other: Private<Word>,
+) -> ProofOnly<Bool> fails nothing {
+  claim result
+
+  if db.games.get(code)?.shares_labels == true { return proof_only(true) }
+  move_hides_word(edit db, edit tx, user, code, :another_word(secret), key, other)
 }
 
 // ## Covered icons

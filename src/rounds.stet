@@ -132,6 +132,8 @@ spec fn is_decided(before: State, after: State, key: IconKey, next: Game) -> Boo
   } else if rules.is_recognized(before.answers, before.guesses, key, side) {
     identical(icon, Icon { ..previous, status: :champion })
       or (icon.status is :in_play
+        and icon.artist_id == previous.artist_id
+        and identical(icon.labels, previous.labels)
         and icon.picture.side < side
         and icon.sized_in_round == next.round)
   } else {

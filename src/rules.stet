@@ -148,7 +148,7 @@ pub fn words_fit_labels(before: State, after: State) -> Bool {
   after.answers.all_changes(before.answers, (key, old_answer, answer) => {
     stored = answer else return true
     (some(word), some(icon)) = (inside(stored), after.icons.get(key)) else return false
-    if not icon.labels.has(word) { return false }
+    if old_answer is none and not icon.labels.has(word) { return false }
     if after.games.get(key.0)?.shares_labels == true { return true }
     if old_answer is not none {
       keys = after.icons.keys_in(:under(key.0))
@@ -201,17 +201,32 @@ pub fn words_are_given_up_once(before: State, after: State, user_id: Str) -> Boo
   })
 }
 
-// `words_fit_labels` looks at an icon whose word has changed, and this at one whose labels may
-// have.
+// `words_fit_labels` says this of the deal.
 pub fn words_stay_labels(before: State, after: State) -> Bool {
-  after.icons.all_changes(before.icons, (key, _, new_icon) => {
-    icon = new_icon else return true
-    word_in(after.answers, key) is some(word) and icon.labels.has(word)
-  })
+  claim if words_are_sound(after) { result }
+
+  after.icons.all_changes(before.icons, (key, _, _) => has_word_as_label(after, key))
+    and after.answers.all_changes(before.answers, (key, _, _) => has_word_as_label(after, key))
+}
+
+fn has_word_as_label(db: State, key: IconKey) -> Bool {
+  icon = db.icons.get(key) else return true
+  word_in(db.answers, key) is some(word) and icon.labels.has(word)
 }
 
 // Otherwise someone would judge an icon whose word they'd been shown as their own.
 pub fn new_words_are_undealt(before: State, after: State) -> Bool {
+  // This spares each change's proof the walk below.
+  spec are_undealt = every key: IconKey {
+    if before.answers.row(key) is not none
+        and not identical(after.answers.row(key), before.answers.row(key))
+        and word_in(after.answers, key) is some(word) {
+      is_undealt(before, key.0, word)
+    }
+  }
+
+  claim if are_undealt { result }
+
   after.answers.all_changes(before.answers, (key, old_answer, _) => {
     (some(_), some(word)) = (old_answer, word_in(after.answers, key)) else return true
     before.icons.keys_in(:under(key.0)).all(other => {
@@ -220,10 +235,45 @@ pub fn new_words_are_undealt(before: State, after: State) -> Bool {
   })
 }
 
-fn word_in(answers: Answers, key: IconKey) -> Word? {
+pub spec fn is_undealt(db: State, code: Str, word: Word) -> Bool {
+  every key: IconKey {
+    key.0 != code or (word_in(db.answers, key) != word and word_in(db.old_words, key) != word)
+  }
+}
+
+pub fn word_in(answers: Answers, key: IconKey) -> Word? {
   stored = try answers.get(key)
   copy inside(stored)
 }
+
+// Each icon's word is one of its four labels, and is no other icon's in its game. The rest is what
+// it takes to carry that on to the next change.
+pub spec fn words_are_sound(db: State) -> Bool {
+  words_are_labels = every key: IconKey {
+    if db.icons.row(key) is some(icon) {
+      db.games.row(key.0) is some(game)
+        and game.phase is not :lobby
+        and icon.labels.size == 4
+        and word_in(db.answers, key) is some(word)
+        and icon.labels.has(word)
+        and (if word_in(db.old_words, key) is some(old_word) and not game.shares_labels {
+          icon.labels.has(old_word)
+        })
+    } else {
+      db.answers.row(key) is none and db.old_words.row(key) is none
+    }
+  }
+
+  words_are_labels and every key: IconKey {
+    every other: IconKey {
+      if other.0 == key.0 and other != key and word_in(db.answers, key) is some(word) {
+        word_in(db.answers, other) != word
+      }
+    }
+  }
+}
+
+pub proof fn new_state_has_sound_words() { claim words_are_sound(State {}) }
 
 // ## Guesses and peeks
 

@@ -283,7 +283,7 @@ test "another word is a label on its own icon, and on no other unless they share
   var db = sample(:drawing)
   add_bos_icon(edit db)
   expect broken_by(db, "ann", it => change_word(edit it, "kite")) == ""
-  expect broken_by(db, "ann", it => change_word(edit it, each("key", "bell"))) == rule
+  expect broken_by(db, "ann", it => change_word(edit it, "key")) == rule
   expect broken_by(shared_sample(), "ann", it => change_word(edit it, "key")) == ""
 }
 
@@ -309,7 +309,9 @@ test "a designer gives up their word at most once, and before the guessing" {
 }
 
 test "an icon's word is always one of its labels" {
-  expect "an icon's word is always one of its labels" == broken_by(shared_sample(), "ann", it => {
+  rule = "an icon's word is always one of its labels"
+  expect broken_by(sample(:drawing), "ann", it => change_word(edit it, "bell")) == rule
+  expect rule == broken_by(shared_sample(), "ann", it => {
     change_word(edit it, "key")
     _ = it.icons.update(("G", 2), icon => { icon.labels[1] = "owl" })
   })

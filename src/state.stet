@@ -263,16 +263,17 @@ pub State is saved_state.Stored {
     )
     proved require kept_fresh_eyes
 
-    tx.guard_rule(
-      "an icon's word is always one of its labels",
-      rules.words_stay_labels(before, after),
-    )
-    tx.guard_rule(
-      "another word is one that nobody has been dealt",
-      rules.new_words_are_undealt(before, after),
-    )
+    // These four rest on how the rows came to be, so their proofs carry that from change to change.
+    words_stay_labels = rules.words_stay_labels(before, after)
+    tx.guard_rule("an icon's word is always one of its labels", words_stay_labels)
+    words_are_undealt = rules.new_words_are_undealt(before, after)
+    tx.guard_rule("another word is one that nobody has been dealt", words_are_undealt)
+    if not tx.skips_proof {
+      proved require if rules.words_are_sound(before) { rules.words_are_sound(after) }
+      proved require if rules.words_are_sound(before) { words_stay_labels }
+      proved require if rules.words_are_sound(before) { words_are_undealt }
+    }
 
-    // These two rest on how the rows came to be, so their proofs carry that from change to change.
     has_fresh_players = rules.fresh_players_last(before, after)
     tx.guard_rule("an icon keeps enough fresh players for its later sizes", has_fresh_players)
     if not tx.skips_proof {

@@ -1,6 +1,7 @@
 #!/usr/bin/env python3
 """Plays the largest game through the built server: 40 designers, 200 words and all five sizes,
-without fresh eyes and then with. Then one person hosts as many games as they may, with the longest words.
+without fresh eyes and then with. In two more games, with shared labels and without, all 40 ask for
+another word at once. Then one person hosts as many games as they may, with the longest words.
 
 The server starts with no data, and logs the codes that it would mail.
 """
@@ -123,6 +124,33 @@ def play_with_fresh_eyes(players):
     assert [score["points"] for score in board["scores"]] == [5 * 3 + 39] * PLAYERS
 
 
+def all_ask_for_another_word(players, word_count):
+    def words_dealt():
+        return [player.call("games/board", code=code)["easel"]["word"] for player in players]
+
+    host = players[0]
+    words = ",".join(f"{'🦉' * 27}{n:03}" for n in range(word_count))
+    setup = dict(title="Picky", words=words, first_side=20, guesses_needed=1)
+    code = host.call("hosting/create", setup=setup)
+    for player in players:
+        player.call("lobby/join", code=code)
+    host.call("dealing/deal", code=code)
+    old_words = words_dealt()
+    with ThreadPoolExecutor(8) as pool:
+        list(pool.map(lambda player: player.call("another_word/ask", code=code), players))
+    new_words = words_dealt()
+    assert len(set(old_words + new_words)) == 2 * PLAYERS
+
+    for player, word in zip(players, new_words):
+        expect_refusal("already had another word", player, "another_word/ask", code=code)
+        drawing = dict(picture="f0f0f" * 20, is_ready=True, word=word)
+        player.call("drawing/save", code=code, round=1, **drawing)
+    host.call("rounds/open_guessing", code=code, round=1)
+    all_guess_right(players, code, 1)
+    host.call("rounds/end_round", code=code, round=1, retouch_limit=5)
+    assert words_dealt() == new_words
+
+
 def all_guess_right(players, code, round):
     def guess(player, cards):
         for card in cards:
@@ -153,6 +181,8 @@ def main():
         *players, latecomer = [sign_up(number) for number in range(PLAYERS + 1)]
         play(players, latecomer)
         play_with_fresh_eyes(players)
+        for word_count in [4 * PLAYERS - 1, 200]:
+            all_ask_for_another_word(players, word_count)
         host_the_most_games(latecomer)
     finally:
         server.terminate()

@@ -54,7 +54,7 @@ A player is *fresh* to an icon if they aren't its artist, and have never been on
 - A short list can still be dealt. Whenever the lobby's list has fewer than four words for each designer, the host alone is warned of shared labels, beside the button that deals, and is told how many more words would avoid them.
 - During the first drawing, **Another word** is beside the secret word. Once the designer confirms, they get a different word by chance, and a blank grid, and are no longer done. The button goes, and Undo doesn't bring the old drawing back. It costs no points, nobody else is told, and the new word is the icon's in every way. Saved games that are still in their first drawing have it too.
 - If icons don't share labels, the new word is one of the icon's other three labels, which nobody has seen yet, so there's always one to give. If they do, it's any word that nobody has been dealt, and it trades places with the old word in every icon's labels. If there's none, the designer is told so, and nothing changes.
-- What was drawn for a word that has been given up is never saved over the new grid, even from another device.
+- What was drawn for a word that has been given up isn't saved over the new grid, even from another device. Only a page that has been open since a release without Another word goes unchecked.
 - A drawing is saved as it's made, and is judged as it stands when the host starts the guessing. If it's changed on two devices, the later save wins. What's drawn in an outage is saved when that ends, unless another device has changed the icon meanwhile. Until then the page asks before it's left. A grid that's still blank in the first round is left out, which isn't an elimination.
 - A guess can be changed until its round ends. Nobody is told if they were right while the icon is in play.
 - An icon with fewer than the required guesses waits at its size when the round ends, right or wrong. It keeps its guesses, which stand, and can't be retouched. What was already decided in a saved game stays decided, however few its guesses.

@@ -1,6 +1,6 @@
 # Readable at Eight Pixels
 
-A drawing game for 2 to 40 people. A host enters some words and shares a code. Each designer is dealt a secret word, and draws it on a black and white grid. The others pick its meaning from four labels. When the host ends a round, each icon that has had the required guesses shrinks if most of them were right, and is out if not. The rest wait, and the artists of those that shrank retouch a few squares. An icon wins if it's still recognized at 8 × 8. At the end, a table shows what was mistaken for what at each size.
+A drawing game for 2 to 40 people. A host enters some words and shares a code. Each designer is dealt a secret word, and draws it on a black and white grid. Until the guessing starts, they may give it up for another word, once. The others pick its meaning from four labels. When the host ends a round, each icon that has had the required guesses shrinks if most of them were right, and is out if not. The rest wait, and the artists of those that shrank retouch a few squares. An icon wins if it's still recognized at 8 × 8. At the end, a table shows what was mistaken for what at each size.
 
 With **fresh eyes**, which the host can turn on in the setup, an icon is judged at each size by a new panel of players who haven't seen it, and is covered for those who have yet to. That takes more players: the required guesses for each size, and one more.
 
@@ -21,14 +21,16 @@ Nobody can be removed from a game after the deal. Second accounts aren't detecte
 - **Fresh players.** With fresh eyes, an icon in play always has the required number of fresh players for each size at which the guessing has yet to open.
 - **Fates.** An icon shrinks, wins or is eliminated only as the host ends a round, and only with the required guesses at its present size. Each icon that has them then shrinks if most were right, or wins if it's 8 × 8, and is eliminated otherwise. Only a blank grid is left out with no guesses, as the first guessing opens.
 - **Pictures.** However many times it's saved, a retouched icon differs from its shrunken picture by no more squares than the round allows. Apart from shrinking, only its artist changes it, and never once it has had a guess at that size. The pictures that are kept of its earlier sizes are the ones that were judged.
-- **The deal.** Icons and their words come only from the deal, and keep their artist, word and labels. A word is one of its icon's labels, and is on no other icon unless the game is marked as sharing labels.
-- **The game.** Nobody who hosts 500 games can add another. A game starts at 12, 16 or 20 squares, and only its host changes it. Nobody joins it while it's closed. Its phases go in order, and after the deal its setup is fixed and nobody leaves. Deleting it removes all of its players, icons, words, guesses, peeks and panels.
+- **The deal.** Icons come only from the deal, and keep their artist. An icon's word is always one of its four labels, and is no other icon's word. It's on no other icon at all, unless the game is marked as sharing labels.
+- **Another word.** An icon's word changes at most once, only at its artist's request, and only before the guessing first starts. Its grid is then blank, and its artist isn't done. The new word is one that nobody in the game has or has given up. Labels change only as a word is given up, and only if icons share them.
+- **The game.** Nobody who hosts 500 games can add another. A game starts at 12, 16 or 20 squares, and only its host changes it. Nobody joins it while it's closed. Its phases go in order, and after the deal its setup is fixed and nobody leaves. Deleting it removes all of its players, icons, words (even those given up), guesses, peeks and panels.
 
 ### Proved of particular calls
-- **Fair moves are accepted:** a drawing, a retouch within the limit, a guess or a change of mind (with fresh eyes, by someone on the panel), a peek that the icon can spare (with fresh eyes, any by someone who has guessed), the host's ending of a round, and joining an open game that isn't full or over. The first two suppose that an artist has one icon in a game, which is only tested.
+- **Fair moves are accepted:** a drawing or a retouch within the limit (unless it names the wrong word), a first request for another word when there's one to give, a guess or a change of mind (with fresh eyes, by someone on the panel), a peek that the icon can spare (with fresh eyes, any by someone who has guessed), the host's ending of a round, and joining an open game that isn't full or over. Those that an artist makes suppose that they have one icon in a game, which is only tested.
+- **Asking for another word changes nobody else's word, drawing or readiness,** and a refusal changes nothing.
 - **An icon waits, unchanged, exactly when it has too few guesses** as its round ends, whether they were right or wrong. That players are then sent the same either way is only tested.
 - **The host, and nobody else, can close or reopen a game,** in any phase until it's over.
-- **A word makes no difference to its judges,** even the host, or to strangers. That covers the board, the list of games and the invitation, and what each mutation of a game replies, refuses or saves, apart from creating it, dealing, opening the guessing and ending a round. It holds while the icon is in play, and until the game ends if icons share labels. src/privacy.stet has the proofs. They leave out how long a reply takes, and any hint in how the labels were chosen.
+- **A word makes no difference to its judges,** even the host, or to strangers. That covers the board, the list of games and the invitation, and what each mutation of a game replies, refuses or saves, apart from creating it, dealing, opening the guessing, ending a round, and asking for another word where icons share labels, since that has to avoid the others' words. It holds while the icon is in play, and until the game ends if icons share labels. src/privacy.stet has the proofs. They leave out how long a reply takes, and any hint in how the labels were chosen.
 - **A covered icon stays covered.** While it's in play and the game isn't over, the cards, stories and easel on a fresh player's board have none of its pictures or labels, even if they're the host. Everyone else's story of it has its picture. Its pictures and labels also make no difference to what a fresh player's guess or peek replies or saves. That the rest of the board and the other routes give nothing away is only tested.
 - `panels.appoint` adds to each icon in play its share of its fresh players, or if it's waiting, a stand-in for each missing guess that its later sizes can spare. That it's called each time the guessing opens is only tested.
 - `access.answer` gives a word to its artist and its peekers. It gives it to the other players just when the game is over, or the icon is out and icons don't share labels.
@@ -37,9 +39,9 @@ Nobody can be removed from a game after the deal. Second accounts aren't detecte
 - `hands.deal` gives each icon a different word, with labels from the list that it's given. `hands.words_to_add` gives what a list lacks of four words for each icon. That the warning counts the lobby's words and designers is only tested.
 
 ### Where the proofs stop
-They take the store's library and signing in on trust, and say nothing of a call that panics. They cover this version's changes, and not rows that another version saved. That a guessed picture never changes, and that no icon is short of fresh players, are proved of a store that began empty.
+They take the store's library and signing in on trust, and say nothing of a call that panics. They cover this version's changes, and not rows that another version saved. That a guessed picture never changes, that no icon is short of fresh players, that an icon's word stays one of four labels and its own, and that another word is one that nobody has been dealt, are proved of a store that began empty.
 
-**Checked by the compiler:** src/main.stet lists the functions that may open a saved word or guess, and those that may ask for a word, the picks or a count of right guesses. Only the deal and a guess may make such a row, so other code can't make one up to compare a saved one with. It could still compare two saved rows, or misuse a function that's listed, which the proofs would notice only in the calls that they name. So src/access.tests tries every route for a leak of a word or a pick, in each phase up to the second round's guessing, with icons that shrink and icons that wait. With fresh eyes, it tries them for a covered icon's picture or labels, from the first guessing to the second.
+**Checked by the compiler:** src/main.stet lists the functions that may open a saved word or guess, and those that may ask for a word, the undealt words, the picks or a count of right guesses. Only the deal, another word and a guess may make such a row, so other code can't make one up to compare a saved one with. It could still compare two saved rows, or misuse a function that's listed, which the proofs would notice only in the calls that they name. So src/access.tests tries every route for a leak of a word or a pick, in each phase up to the second round's guessing, with icons that shrink and icons that wait. With fresh eyes, it tries them for a covered icon's picture or labels, from the first guessing to the second.
 
 **Only checked at run time:** that only staff set someone else's name, and that the list being dealt has no repeated word.
 
@@ -49,14 +51,16 @@ They take the store's library and signing in on trust, and say nothing of a call
 - That panels are chosen by chance, and that the work is shared out. Round 1 is tried with every number of players, icons and sizes.
 - That a setup which needs over 40 players is refused, the number of players that a lobby is said to lack, what a covered card shows, and the counts of progress.
 - The table of mistakes, the scores, which phase follows a round, and that every blank grid is left out. src/random_games.tests compares random games, with fresh eyes and without, to a plain version of the rules, in src/model.tests.
-- That the deal is random, that an icon has four different labels, and that all the icons' labels together give no hint of a word.
+- That the deal and another word are random, that an icon's four labels are different, and that all the icons' labels together give no hint of a word.
+- That another word comes from the host's list, that there's always one to give if icons don't share labels, and that a picture of the old word isn't saved over the new grid. That no route tells anyone else of it is tested during the drawing, where icons don't share labels. That saved games have it too was checked by hand.
 - That words which read the same count once, what a shrunken picture looks like, accounts, and all of the page.
 
-The tests include races, stale screens, lost replies and crashes. src/rules.tests breaks each rule on purpose, and test/largest_game.py plays a game of 40 through the built server, with fresh eyes and without, and hosts 500 more.
+The tests include races, stale screens, lost replies and crashes. src/rules.tests breaks each rule on purpose, and test/largest_game.py plays a game of 40 through the built server, with fresh eyes and without, has all 40 ask for another word, and hosts 500 more.
 
 ## The code
 - src/state.stet has the tables and names the rules, which are in src/rules.stet. src/access.stet says who may see and do what.
 - A game goes through hosting, lobby, dealing, drawing, guessing, rounds and results in src/. src/games.stet gathers what one player sees.
+- src/another_word.stet changes a designer's word, and src/hands.stet keeps the labels fair.
 - src/panels.stet says how many join each panel, and src/workload.stet chooses who.
 - share/picture.stet has the pictures and how they shrink, for both the server and the page.
 - site/ is the page, and site/src/game_screen.stet is its main screen.
@@ -67,7 +71,7 @@ The page uses Stet's look, data tables, dialogs, menus, toasts, tooltips, shortc
 ## Putting it online
 Stet's pages are experimental, and `stet doc KNOWN.pages` lists their known bugs.
 
-For a hosting service, run `stet release --verify --target x86_64-linux-gnu` and then `stet deploy docker`, which adds a Dockerfile and out/backup. Ship everything in out/, and give it these settings. `stet doc DEPLOY BACKUPS` has the rest. Back up before an upgrade, since a release from before fresh eyes won't start on this one's data.
+For a hosting service, run `stet release --verify --target x86_64-linux-gnu` and then `stet deploy docker`, which adds a Dockerfile and out/backup. Ship everything in out/, and give it these settings. `stet doc DEPLOY BACKUPS` has the rest. Back up before an upgrade, since a release from before Another word won't start on this one's data.
 - HOST=0.0.0.0 serves other machines, and PORT is 8080 by default. HOSTS lists the names that people call it by, separated by commas, such as notes.example.com or a router's nas.lan or nas.fritz.box. The server refuses any other, apart from an address or a local name such as localhost.
 - STET_BEHIND_PROXY=https says that a proxy in front of it handles TLS. With no proxy, as on a local network, set it to `none`. Passwords and cookies then travel unencrypted.
 - DATA is the folder that it saves in, which has to be on a disk that lasts. After the first start, set DATA_THERE=1, so that it won't start empty if that disk is missing. Back it up with `out/backup --from FOLDER --to NEW_FOLDER`, and never with cp.

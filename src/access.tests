@@ -428,7 +428,8 @@ fn gather(name: Str, host: TestClient, friends: [TestClient], follows: Text? = n
 fn play_a_round(code: Str, host: TestClient, friends: [TestClient]) {
   host.send(Server.dealing.deal(code))
   host.send(Server.another_word.ask(code))
-  host.send(Server.drawing.save(code, 1, corner(), true))
+  word = host.send(Server.games.board(code))?.easel?.word
+  host.send(Server.drawing.save(code, 1, corner(), true, word))
   host.send(Server.rounds.open_guessing(code, 1))
   host.send(Server.rounds.end_round(code, 1, 3))
   friends[0].send(Server.guessing.guess(code, 2, 1, "owl"))

@@ -14,38 +14,55 @@ Anyone can create an account, with a code that's mailed to them. `stet run` prin
 Nobody can be removed from a game after the deal. Second accounts aren't detected, so someone could judge their own icon with one, and tries at game codes aren't limited. The remedy is for the host to close the game to newcomers once everyone is in, and to remove anyone they don't know before dealing.
 
 ## What's proved, and what's tested
-### Proved for every change, and checked again on each save
-- **Judges.** No guess is saved for an icon's artist, for someone who has peeked at its word, or unless the guessing at that icon is open. A guess is its player's own, is one of the icon's labels, and can't be changed once its round is over.
-- **Peeks.** A peek is its player's own, and is never made when icons share labels. Without fresh eyes it leaves the icon enough judges, and with them its player has guessed at that icon.
-- **Panels.** With fresh eyes, a guess is saved only for someone on the icon's panel at that size. A panel takes only players who aren't the artist and have been on no panel of that icon, so nobody judges an icon at two sizes. It gains them only as the guessing opens on an icon in play, and never loses one. Other games have no panels.
-- **Fresh players.** With fresh eyes, an icon in play always has the required number of fresh players for each size at which the guessing has yet to open.
-- **Fates.** An icon shrinks, wins or is eliminated only as the host ends a round, and only with the required guesses at its present size. Each icon that has them then shrinks if most were right, or wins if it's 8 × 8, and is eliminated otherwise. Only a blank grid is left out with no guesses, as the first guessing opens.
+The proofs are about the server. The page is only tested, so nothing proves that what's on an artist's grid is what gets saved. REVIEWS.md lists the bugs that reviews have found.
+
+A player *peeks* by asking to see an icon's word. Icons *share labels* if the list has fewer than four words for each designer. With fresh eyes, an icon's *panel* is its judges at one size, and a player is *fresh* to it if they aren't its artist and have never been on a panel of it. A player's *board* is what the server sends for their screen of a game.
+
+### Proved for every change
+Nearly all of this is checked again on each save.
+- **Judges.** A guess is saved only while the guessing at that icon is open, and never for its artist or for someone who has already peeked at it. A guess is its player's own, is one of the icon's labels, and can't be changed once its round is over.
+- **Peeks.** A player can peek only for themselves, and never when icons share labels. Without fresh eyes, a peek leaves the icon enough judges. With fresh eyes, only someone who has guessed at the icon can peek.
+- **Panels.** With fresh eyes, only an icon's panel can guess at it. A panel takes only fresh players, so nobody judges an icon at two sizes. It gains them only as the guessing opens on an icon in play, and never loses one. Other games have no panels.
+- **Fresh players.** With fresh eyes, an icon in play always has enough fresh players to give the required guesses at each size that's still to come.
+- **Fates.** An icon shrinks, wins or is eliminated only as the host ends a round, and only with the required guesses at its present size. Each icon that has them is eliminated unless most were right. If most were, it shrinks, or at 8 × 8 it wins. An icon is left out of the game only if its grid is blank when the guessing first opens.
 - **Pictures.** However many times it's saved, a retouched icon differs from its shrunken picture by no more squares than the round allows. Apart from shrinking, only its artist changes it, and never once it has had a guess at that size. The pictures that are kept of its earlier sizes are the ones that were judged.
-- **The deal.** Icons come only from the deal, and keep their artist. An icon's word is always one of its four labels, and is no other icon's word. It's on no other icon at all, unless the game is marked as sharing labels.
+- **The deal.** Icons come only from the deal, and keep their artist. An icon's word is always one of its four labels, and is no other icon's word. Unless icons share labels, it isn't a label on any other icon either.
 - **Another word.** An icon's word changes at most once, only at its artist's request, and only before the guessing first starts. Its grid is then blank, and its artist isn't done. The new word is one that nobody in the game has or has given up. Labels change only as a word is given up, and only if icons share them.
-- **The game.** Nobody who hosts 500 games can add another. A game starts at 12, 16 or 20 squares, and only its host changes it. Nobody joins it while it's closed. Its phases go in order, and after the deal its setup is fixed and nobody leaves. Deleting it removes all of its players, icons, words (even those given up), guesses, peeks and panels.
+- **The game.** Nobody who hosts 500 games can add another. A game starts at 12, 16 or 20 squares, and only its host changes its setup or moves it on. Nobody joins it while it's closed. Its phases go in order, and after the deal its setup is fixed and nobody leaves. Deleting it removes all of its players, icons, words (even those given up), guesses, peeks and panels.
 
 ### Proved of particular calls
-- **Fair moves are accepted:** a drawing or a retouch within the limit (unless it names the wrong word), a first request for another word when there's one to give, a guess or a change of mind (with fresh eyes, by someone on the panel), a peek that the icon can spare (with fresh eyes, any by someone who has guessed), the host's ending of a round, and joining an open game that isn't full or over. Those that an artist makes suppose that they have one icon in a game, which is only tested.
-- **Asking for another word changes nobody else's word, drawing or readiness,** and a refusal changes nothing.
+- **The server accepts these fair moves:**
+  - joining an open game that isn't full or over
+  - a drawing of the artist's present word, or a retouch within the limit
+  - a first request for another word, when there's one to give
+  - a guess, or a change of mind (with fresh eyes, by someone on the panel)
+  - a peek that the icon can spare (with fresh eyes, any by someone who has guessed)
+  - the host's ending of a round.
+- **Asking for another word changes nobody else's word or drawing,** or whether they're done. A refusal changes nothing.
 - **An icon waits, unchanged, exactly when it has too few guesses** as its round ends, whether they were right or wrong. That players are then sent the same either way is only tested.
 - **The host, and nobody else, can close or reopen a game,** in any phase until it's over.
-- **A word makes no difference to its judges,** even the host, or to strangers. That covers the board, the list of games and the invitation, and what each mutation of a game replies, refuses or saves, apart from creating it, dealing, opening the guessing, ending a round, and asking for another word where icons share labels, since that has to avoid the others' words. It holds while the icon is in play, and until the game ends if icons share labels. src/privacy.stet has the proofs. They leave out how long a reply takes, and any hint in how the labels were chosen.
-- **A covered icon stays covered.** While it's in play and the game isn't over, the cards, stories and easel on a fresh player's board have none of its pictures or labels, even if they're the host. Everyone else's story of it has its picture. Its pictures and labels also make no difference to what a fresh player's guess or peek replies or saves. That the rest of the board and the other routes give nothing away is only tested.
-- `panels.appoint` adds to each icon in play its share of its fresh players, or if it's waiting, a stand-in for each missing guess that its later sizes can spare. That it's called each time the guessing opens is only tested.
-- `access.answer` gives a word to its artist and its peekers. It gives it to the other players just when the game is over, or the icon is out and icons don't share labels.
-- `access.settled_picks` gives out the picks at a size only once that size is over, and only for someone who is shown the word. That it fetches the right picks for each size is only tested.
-- Only a game's players get its board, and only the host's board has the setup with the word list, or a warning of shared labels. It links to the next game just while that exists and has the same host.
-- `hands.deal` gives each icon a different word, with labels from the list that it's given. `hands.words_to_add` gives what a list lacks of four words for each icon. That the warning counts the lobby's words and designers is only tested.
+- **An icon's word is kept from its judges,** even the host, and from strangers, until it's out of play or the game ends. If icons share labels, it's kept until the game ends. Whatever the word is, they're sent the same board, list of games and invitation, and their moves get the same replies and save the same things. src/privacy.stet has the proofs, which leave out:
+  - creating a game, dealing, opening the guessing and ending a round
+  - asking for another word where icons share labels, since the new word has to avoid the others'
+  - a word that has been given up
+  - any hint in how the labels were chosen or ordered, or in how long a reply takes.
+- **A covered icon stays covered.** While it's in play and the game isn't over, a fresh player, even the host, isn't sent its pictures or labels among the icons to judge, the icons' fates or their own drawing. Nor can they learn of them by trying to guess or peek. That nothing else gives them away, and that its panel is sent them, is only tested.
+- **Each panel is the right size** (`panels.appoint`). An icon in play gets its share of its fresh players. One that's waiting gets a stand-in for each missing guess, as far as its later sizes can spare them. That this is done each time the guessing opens is only tested.
+- **A word is given only to those who may know it** (`access.answer`). Its artist and its peekers may. The other players may once the game is over, or once the icon is out of play if icons don't share labels.
+- **The guesses at a size are added up for a player only once that size or the game is over,** and only if they may know the word (`access.settled_picks`). That the right guesses are fetched for each size is only tested.
+- **Only a game's players get its board.** Only the host's has the setup with the word list, or a warning of shared labels. It links to the next game just while that exists and has the same host.
+- **The deal takes its words and labels from the list that it's given** (`hands.deal`), and the count of words to add is what a list lacks of four for each icon (`hands.words_to_add`). That both are given the host's list and the right number of designers is only tested.
 
 ### Where the proofs stop
-They take the store's library and signing in on trust, and say nothing of a call that panics. They cover this version's changes, and not rows that another version saved. That a guessed picture never changes, that no icon is short of fresh players, that an icon's word stays one of four labels and its own, and that another word is one that nobody has been dealt, are proved of a store that began empty.
+They take the store's library and signing in on trust, and say nothing of a call that panics. To them a player is an account, so they don't stop someone who has two. They cover this version's changes, and not rows that another version saved. Four rules are proved only of a store that began empty: a picture never changes once it has had a guess, no icon is short of fresh players, an icon's word is one of its four labels and no other icon's word, and another word is one that nobody has been dealt.
 
 **Checked by the compiler:** src/main.stet lists the functions that may open a saved word or guess, and those that may ask for a word, the undealt words, the picks or a count of right guesses. Only the deal, another word and a guess may make such a row, so other code can't make one up to compare a saved one with. It could still compare two saved rows, or misuse a function that's listed, which the proofs would notice only in the calls that they name. So src/access.tests tries every route for a leak of a word or a pick, in each phase up to the second round's guessing, with icons that shrink and icons that wait. With fresh eyes, it tries them for a covered icon's picture or labels, from the first guessing to the second.
 
 **Only checked at run time:** that only staff set someone else's name, and that the list being dealt has no repeated word.
 
 ### Only tested
+- That each designer is dealt exactly one icon. The proofs that an artist's fair moves are accepted rely on it.
+- That the host can deal, open the guessing and end a game early, and that an artist's "I'm done" is recorded.
 - That no reply shows which label another player picked, apart from the final scores, which count each player's right guesses. This is tested on the boards of random games, and through every route in the phases above and in a finished game, except for ending a round or the game.
 - That new games and rematches start open, and that fresh eyes is off unless chosen. That games saved by earlier releases are open, and play on without fresh eyes, was checked by hand.
 - That panels are chosen by chance, and that the work is shared out. Round 1 is tried with every number of players, icons and sizes.

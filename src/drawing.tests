@@ -1,10 +1,9 @@
 import random
-import sim
 import test_tabs { BrowserTab, css }
 import server/scenarios { becomes_true, kill, start, wait }
 import ./account { joined }
 import ./main { play }
-import ./party { corner, dealt, drawn, flipped, gathered, guest, picture_shown, tick }
+import ./party { corner, dealt, drawn, flipped, gathered, guest, make_waits_exact, picture_shown, tick }
 import ./rounds
 
 with scenarios
@@ -190,12 +189,6 @@ test "what's drawn during an outage stays on the grid, and is handed in afterwar
     tab.click("I'm done")
     expect becomes_true(30s, () => party.board(party.ann).easel?.picture == top_rows([".#"]))
   })
-}
-
-// A wait that ran late would be a pause in the drawing, and those of a scene's first seconds do.
-fn make_waits_exact() {
-  sim.set_max_delay(0s)
-  wait(5s)
 }
 
 test "an artist who never pauses is still judged on what they've drawn" with test_tabs {

@@ -1,6 +1,7 @@
 // Helpers that play a game through the server, for the other tests to start from.
+import sim
 import test_tabs { BrowserTab, css }
-import server/scenarios { TestClient }
+import server/scenarios { TestClient, wait }
 import ../share/picture { Picture }
 import ../share/words { Word }
 import ./account { joined }
@@ -164,6 +165,12 @@ pub fn Party.open_guessing(self) {
 // ## The page
 
 pub fn Party.open(self, player: TestClient) -> BrowserTab { player.open_tab("/games/{@code}") }
+
+// A wait that ran late would be a pause in the drawing, and those of a scene's first seconds do.
+pub fn make_waits_exact() {
+  sim.set_max_delay(0s)
+  wait(5s)
+}
 
 // Ticks a square of the grid. It uses the keys, since a test with a pointer needs Chromium and is
 // far slower.

@@ -1,0 +1,117 @@
+// An artist is judged on what they drew, whatever the network does and whichever device they use.
+import test_tabs { BrowserTab, css }
+import server/scenarios { becomes_true, TestClient, wait }
+import ../share/picture { Picture }
+import ./main { play }
+import ./party { corner, dealt, drawn, flipped, make_waits_exact, Party, picture_shown, tick }
+
+with scenarios
+with test_tabs
+
+const handed_in = "Handed in. You can still change it until the guessing starts."
+
+fn grid(tab: BrowserTab) -> Picture { picture_shown(tab, "Your grid") }
+
+fn says(tab: BrowserTab, words: Str) -> Bool { tab.has_text(css("body"), words) }
+
+// The squares from `from` up to `to` are black, counting row by row.
+fn inked(from: Int, to: Int) -> Picture {
+  Picture { side: 12, squares: List.filled_by(144, at => from <= at < to) }
+}
+
+// Ticks those squares of a 12 by 12 grid, with a pause after each.
+fn ink(tab: BrowserTab, from: Int, to: Int, pause: Duration = 0s) {
+  for at in from..to {
+    tick(tab, at % 12, at / 12)
+    wait(pause)
+  }
+}
+
+// The icon's saved picture, and whether it's handed in.
+fn saved(party: Party, artist: TestClient) -> (Picture, Bool) {
+  easel = party.board(artist).easel else panic("they have nothing to draw")
+  (easel.picture, easel.is_ready)
+}
+
+fn seen_by(party: Party, judge: TestClient, artist: TestClient) -> Picture? {
+  number = party.card_by(artist).number
+  copy party.board(judge).cards.first_where(card => card.number == number)?.picture
+}
+
+// Hal's and Ann's icons have shrunk to `corner(10)`, and they may each change three squares.
+fn retouching() -> Party {
+  party = drawn()
+  for artist in [party.hal, party.ann] { party.judge(artist, right: [party.bo, party.cy]) }
+  party.end_round()
+  party
+}
+
+fn expect_grid_stays(tab: BrowserTab, picture: Picture, time: Duration) {
+  expect not becomes_true(time, () => grid(tab) != picture)
+}
+
+// ## I'm done
+
+test "what's drawn in a short outage is handed in" {
+  play(() => {
+    party = dealt()
+    tab = party.open(party.ann)
+    make_waits_exact()
+    ink(tab, 0, 3, pause: 1s)
+    tab.set_network(:offline)
+    ink(tab, 3, 7, pause: 1s)
+    tab.click("I'm done")
+    expect_grid_stays(tab, inked(0, 7), 3s)
+    tab.set_network(:ok)
+    expect_grid_stays(tab, inked(0, 7), 10s)
+    expect tab.is_visible(handed_in)
+    party.open_guessing()
+    expect seen_by(party, party.bo, party.ann) == inked(0, 7)
+  })
+}
+
+test "what's retouched in a short outage is handed in" {
+  play(() => {
+    party = retouching()
+    tab = party.open(party.ann)
+    make_waits_exact()
+    tab.set_network(:offline)
+    ink(tab, 0, 3, pause: 1s)
+    tab.click("I'm done")
+    wait(3s)
+    tab.set_network(:ok)
+    retouched = flipped(corner(10), [0, 1, 2])
+    expect_grid_stays(tab, retouched, 10s)
+    expect tab.is_visible(handed_in)
+    party.open_guessing()
+    expect seen_by(party, party.bo, party.ann) == retouched
+  })
+}
+
+test "a square that's still being saved is handed in, even the first" {
+  play(() => {
+    party = dealt()
+    tab = party.open(party.ann)
+    make_waits_exact()
+    (earlier, delay, pause) = each((0, 5s, 700ms), (3, 1s, 600ms))
+    ink(tab, 0, earlier, pause: 1s)
+    tab.set_network(:late_reply(delay))
+    ink(tab, earlier, earlier + 1, pause)
+    tab.click("I'm done")
+    expect not becomes_true(10s, () => says(tab, "Draw something first."))
+    expect tab.is_visible(handed_in) and saved(party, party.ann) == (inked(0, earlier + 1), true)
+  })
+}
+
+test "a blank grid isn't handed in, though it's still saved" {
+  play(() => {
+    party = dealt()
+    tab = party.open(party.ann)
+    ink(tab, 0, 1, pause: 1s)
+    tab.click("Start over")
+    tab.click("I'm done")
+    expect says(tab, "Draw something first.")
+    wait(10s)
+    expect tab.is_visible("Saved") and saved(party, party.ann) == (Picture.blank(12), false)
+  })
+}

@@ -1,4 +1,6 @@
 // An artist is judged on what they drew, whatever the network does and whichever device they use.
+import random
+import test_server { NetworkMode }
 import test_tabs { BrowserTab, css }
 import server/scenarios { becomes_true, TestClient, wait }
 import ../share/picture { Picture }
@@ -49,6 +51,19 @@ fn retouching() -> Party {
 fn expect_grid_stays(tab: BrowserTab, picture: Picture, time: Duration) {
   expect not becomes_true(time, () => grid(tab) != picture)
 }
+
+const networks: List<NetworkMode> = [
+  :ok,
+  :offline,
+  :offline,
+  :late_reply(3s),
+  :late_request(3s),
+  :lost_reply(1),
+  :lost_request(1),
+]
+
+// These fall before, during and after a save, and the last outlasts the page's own retries.
+const pauses: List<Duration> = [0s, 200ms, 700ms, 3s, 45s]
 
 // ## I'm done
 
@@ -113,5 +128,34 @@ test "a blank grid isn't handed in, though it's still saved" {
     expect says(tab, "Draw something first.")
     wait(10s)
     expect tab.is_visible("Saved") and saved(party, party.ann) == (Picture.blank(12), false)
+  })
+}
+
+test "on any network, only its artist changes a grid, and the server ends up with their last word" {
+  set_time_limit(2m)
+  play(() => {
+    party = dealt()
+    tab = party.open(party.ann)
+    make_waits_exact()
+    var rng = random.new(u32(each(0..6))), count = 0, is_done = false
+    for _ in 0..4 {
+      tab.set_network(networks[rng.below(networks.size)], optional: true)
+      for _ in 0..=rng.below(5) {
+        is_done = count > 0 and not is_done and rng.chance(0.4)
+        if is_done {
+          tab.click("I'm done")
+        } else {
+          ink(tab, count, count + 1)
+          count += 1
+        }
+
+        expect_grid_stays(tab, inked(0, count), pauses[rng.below(pauses.size)])
+      }
+
+      tab.set_network(:ok)
+      expect_grid_stays(tab, inked(0, count), 20s)
+      expect saved(party, party.ann) == (inked(0, count), is_done)
+      expect tab.is_visible(if is_done { handed_in } else { "Saved" })
+    }
   })
 }

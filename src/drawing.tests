@@ -3,7 +3,9 @@ import test_tabs { BrowserTab, css }
 import server/scenarios { becomes_true, kill, start, wait }
 import ./account { joined }
 import ./main { play }
-import ./party { corner, dealt, drawn, flipped, gathered, guest, make_waits_exact, picture_shown, tick }
+import ./party {
+  corner, dealt, drawn, flipped, gathered, guest, make_waits_exact, picture_shown, tick,
+}
 import ./rounds
 
 with scenarios

@@ -1,0 +1,72 @@
+// Saves an artist's work as it's made.
+import calls
+import router
+import ../../share/picture { Picture }
+import ../../src/drawing { Easel }
+import ../../src/games
+import ./sheet { Sheet, Version }
+
+// Give its view a new key for each round and word, so that no unsaved stroke outlasts them.
+pub helper autosave(code: Text, round: Int, easel: Easel) {
+  // Code that has just waited may still have the last `easel`, so it has to read this instead.
+  pub var sheet = Sheet(Version { picture: easel.picture, is_ready: easel.is_ready })
+
+  task follow_server {
+    restart on easel
+
+    @sheet.hear(Version { picture: easel.picture, is_ready: easel.is_ready })
+  }
+
+  pub fn draw(picture: Picture) {
+    @sheet.draw(picture)
+    save_soon()
+  }
+
+  pub fn hand_in() {
+    // The server would refuse this each time that it was tried.
+    if easel.allowance is none and @sheet.picture().is_blank() {
+      fail calls.invalid("Draw something first.")
+    }
+
+    @sheet.hand_in()
+    save()
+  }
+
+  // Saves go one at a time, so they can't overtake each other. Each sends the newest picture, and
+  // those that are queued behind it then have nothing to do.
+  action save() {
+    queue if running
+
+    sent = copy @sheet.unsaved else return
+    await Server.drawing.save(code, round, sent.picture, sent.is_ready, easel.word)
+    @sheet.confirm(sent)
+  }
+
+  // A change doesn't put off the save that's coming, since the artist may never pause.
+  action save_soon() {
+    skip if running
+
+    await sleep(300ms)
+    save()
+  }
+
+  // A save is given up on in a long outage. It isn't tried again if the artist has carried on with
+  // another device, whose work it would wipe out.
+  task save_after_outage {
+    run while @sheet.unsaved is not none and not save_soon.running and not save.running
+
+    drawn_over = copy @sheet.saved.picture
+    loop {
+      await sleep(5s)
+      board = await Server.games.board(code) catch _ { continue }
+      if board?.easel?.picture != drawn_over { return }
+      save()
+    }
+  }
+
+  task guard_unsaved {
+    run while @sheet.unsaved is not none
+
+    await router.ask_before_leaving("Your drawing isn't saved yet. Leave anyway?")
+  }
+}

@@ -1,6 +1,6 @@
 // An artist is judged on what they drew, whatever the network does and whichever device they use.
 import random
-import test_server { NetworkMode }
+import test_server { every_time, NetworkMode }
 import test_tabs { BrowserTab, css }
 import server/scenarios { becomes_true, TestClient, wait }
 import ../share/picture { Picture }
@@ -11,6 +11,12 @@ with scenarios
 with test_tabs
 
 const handed_in = "Handed in. You can still change it until the guessing starts."
+
+const overtaken = "aren't saved, because your icon was changed on another device"
+
+fn open_phone(party: Party, artist: TestClient) -> BrowserTab {
+  artist.open_tab("/games/{party.code}", "phone")
+}
 
 fn grid(tab: BrowserTab) -> Picture { picture_shown(tab, "Your grid") }
 
@@ -157,5 +163,57 @@ test "on any network, only its artist changes a grid, and the server ends up wit
       expect saved(party, party.ann) == (inked(0, count), is_done)
       expect tab.is_visible(if is_done { handed_in } else { "Saved" })
     }
+  })
+}
+
+// ## Two devices
+
+// Hands in the last three rows.
+fn hand_in_36(phone: BrowserTab) {
+  ink(phone, 108, 144)
+  phone.click("I'm done")
+}
+
+test "a device that comes back keeps its squares, and doesn't replace the other's until it's asked" {
+  set_time_limit(2m)
+  play(() => {
+    party = dealt()
+    (laptop, phone) = (party.open(party.ann), open_phone(party, party.ann))
+    make_waits_exact()
+    (count, outage) = each((1, 10s), (10, 10s), (10, 1m), (10, 10m))
+    laptop.set_network(:offline)
+    ink(laptop, 0, count, pause: 700ms)
+    if each(false, true) { laptop.click("I'm done") }
+    wait(outage - 700ms * count)
+    hand_in_36(phone)
+    laptop.set_network(:ok)
+    wait(1m)
+    expect saved(party, party.ann) == (inked(108, 144), true) and phone.is_visible(handed_in)
+    expect grid(laptop) == inked(0, count) and says(laptop, overtaken)
+
+    laptop.click("I'm done")
+    wait(2s)
+    for tab in [laptop, phone] {
+      expect grid(tab) == inked(0, count) and tab.is_visible(handed_in) and not says(tab, overtaken)
+    }
+  })
+}
+
+test "a device isn't overtaken by its own save, whose reply was lost" {
+  play(() => {
+    party = dealt()
+    tab = party.open(party.ann)
+    make_waits_exact()
+
+    // If every reply is lost for long enough, the page never learns that the square was saved.
+    (lost, pause) = each((1, 500ms), (every_time, 2m))
+    tab.set_network(:lost_reply(lost))
+    ink(tab, 0, 1, pause)
+    tab.set_network(:offline)
+    ink(tab, 1, 5, pause: 700ms)
+    wait(1m)
+    tab.set_network(:ok)
+    expect not becomes_true(20s, () => says(tab, "another device"))
+    expect tab.is_visible("Saved") and saved(party, party.ann) == (inked(0, 5), false)
   })
 }

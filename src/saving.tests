@@ -217,3 +217,54 @@ test "a device isn't overtaken by its own save, whose reply was lost" {
     expect tab.is_visible("Saved") and saved(party, party.ann) == (inked(0, 5), false)
   })
 }
+
+// Ticks a square that's never been ticked, or hands in. Returns what that device then wants saved.
+fn make_move(edit rng: random.Rng, tab: BrowserTab, edit ticked: Int) -> (Picture, Bool) {
+  hands_in = not grid(tab).is_blank() and tab.is_visible("I'm done") and rng.chance(0.4)
+  if hands_in {
+    tab.click("I'm done")
+  } else {
+    ink(tab, ticked, ticked + 1)
+    ticked += 1
+  }
+
+  (grid(tab), hands_in)
+}
+
+test "whatever is done on two devices, one that's been away wins only if its artist then asks" {
+  set_time_limit(2m)
+  play(() => {
+    party = dealt()
+    tabs = [party.open(party.ann), open_phone(party, party.ann)]
+    make_waits_exact()
+    var rng = random.new(u32(each(0..6))), ticked = 0, expected = (Picture.blank(12), false)
+    for _ in 0..3 {
+      (away, home) = if rng.chance(0.5) { (tabs[0], tabs[1]) } else { (tabs[1], tabs[0]) }
+      var away_wants: (Picture, Bool)? = none, home_wants: (Picture, Bool)? = none
+      away.set_network(:offline)
+      for _ in 0..=rng.below(5) {
+        if rng.chance(0.6) {
+          away_wants = make_move(edit rng, away, edit ticked)
+        } else {
+          home_wants = make_move(edit rng, home, edit ticked)
+        }
+
+        wait(pauses[rng.below(pauses.size)])
+      }
+
+      wait(1s)
+      away.set_network(:ok)
+      wait(30s)
+      expected = home_wants else away_wants else expected
+      expect saved(party, party.ann) == expected and grid(home) == expected.0
+      expect grid(away) == (away_wants else expected).0
+      expect says(away, overtaken) == (grid(away) != expected.0) and not says(home, overtaken)
+
+      if says(away, overtaken) {
+        expected = make_move(edit rng, away, edit ticked)
+        wait(2s)
+        expect saved(party, party.ann) == expected and tabs.all(tab => grid(tab) == expected.0)
+      }
+    }
+  })
+}

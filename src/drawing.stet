@@ -3,6 +3,7 @@ import calls
 import server/backend { User }
 import server/private_rows
 import ../share/picture { Allowance, Picture }
+import ../share/revision { Origin, overtaken, Revision }
 import ./access { Seat }
 import ./icon { Icon }
 import ./state { IconKey, State }
@@ -13,6 +14,7 @@ pub data Easel {
   picture: Picture,
   allowance: Allowance?,
   is_ready: Bool,
+  revision: Revision,
   may_change_word: Bool,
 }
 
@@ -25,13 +27,14 @@ pub fn easel(db: State, seat: Seat) -> Easel? {
     picture: icon.picture,
     allowance: icon.allowance,
     is_ready: icon.is_ready,
+    revision: icon.revision,
     may_change_word: access.another_word_refusal(db, seat, number, icon) is none,
   }
 }
 
 // The page calls this as the artist works, so that a reload loses nothing. `is_ready` tells the
-// host that they're done. `word` is what it's a picture of, and only a page that was loaded before
-// there was another word to ask for leaves it out.
+// host that they're done. `word` is what it's a picture of. Only a page that was loaded from an
+// earlier release leaves out that or `origin`.
 export mutation save(
   user: User,
   edit db: State,
@@ -40,11 +43,23 @@ export mutation save(
   picture: Picture,
   is_ready: Bool,
   word: Text? = none,
+  origin: Origin? = none,
 ) {
   // The rules would all hold if every save were refused, so this claims that a fair one is kept.
   claim every number: Int {
-    if is_fair_save(old db, user.id, (code, number), round, picture, is_ready, word) {
-      succeeds and db.icons.row((code, number))?.picture == picture
+    if is_fair_save(old db, user.id, (code, number), round, picture, is_ready, word, origin) {
+      succeeds
+        and db.icons.row((code, number)) is some(icon)
+        and (icon.picture, icon.is_ready) == (picture, is_ready)
+    }
+  }
+
+  // A device replaces only what it has heard of or saved itself, and each save can be told apart.
+  claim every key: IconKey {
+    if old db.icons.row(key) is some(before) and not identical(db.icons.row(key), some(before)) {
+      db.icons.row(key)?.revision
+          == Revision { number: before.revision.number + 1, device: origin?.device }
+        and is_up_to_date(origin, before)
     }
   }
 
@@ -59,12 +74,23 @@ export mutation save(
     fail calls.invalid("You have another word now, so that change to your icon wasn't saved.")
   }
 
+  if origin is some(made) and icon.revision.overtakes(made) {
+    message = "Your icon was changed on another device, so that change to it wasn't saved."
+    fail calls.invalid(message).with_code(overtaken)
+  }
+
   check_fits(picture, icon)
   if is_ready and picture.is_blank() and seat.game.phase is :drawing {
     fail calls.invalid("Draw something first.")
   }
 
-  db.icons.put((code, number), Icon { ..icon, picture, is_ready })
+  revision = Revision { number: icon.revision.number + 1, device: origin?.device }
+  db.icons.put((code, number), Icon { ..icon, picture, is_ready, revision })
+}
+
+spec fn is_up_to_date(origin: Origin?, icon: Icon) -> Bool {
+  made = origin else return true
+  icon.revision.number == made.seen or icon.revision.device == made.device
 }
 
 spec fn is_fair_save(
@@ -75,6 +101,7 @@ spec fn is_fair_save(
   picture: Picture,
   is_ready: Bool,
   word: Text?,
+  origin: Origin?,
 ) -> Bool {
   (some(game), some(icon)) = (db.games.row(key.0), db.icons.row(key)) else return false
   is_their_one_icon = every number: Int {
@@ -96,6 +123,7 @@ spec fn is_fair_save(
     and is_their_one_icon
     and is_in_time
     and is_of_their_word
+    and is_up_to_date(origin, icon)
     and is_allowed
     and picture.side == icon.picture.side
 }

@@ -1,6 +1,7 @@
 import random
 import test_tabs { BrowserTab, css }
 import server/scenarios { becomes_true, kill, start, wait }
+import ../share/revision { Origin }
 import ./account { joined }
 import ./main { play }
 import ./party {
@@ -48,6 +49,25 @@ test "the host opens the guessing once something is drawn, and then nobody can d
     expect hal.send(opening) fails e and e.message == "The game has already moved on."
     expect ann.send(Server.drawing.save(code, 1, corner(), true)) fails e
       and e.message == "The game has moved on, so that change to your icon wasn't saved."
+  })
+}
+
+test "a save replaces only what its device has heard of, or saved itself" {
+  play(() => {
+    party = dealt()
+    (code, ann) = (party.code, party.ann)
+    (laptop, phone) = (Origin { device: "laptop", seen: 0 }, Origin { device: "phone", seen: 0 })
+    ann.send(Server.drawing.save(code, 1, corner(), false, origin: phone))
+    ann.send(Server.drawing.save(code, 1, Picture.blank(12), false, origin: phone))
+    kill()
+    start([])
+    expect ann.send(Server.drawing.save(code, 1, corner(), true, origin: laptop)) fails e
+      and e.message == "Your icon was changed on another device, so that change to it wasn't saved."
+
+    seen = party.board(ann).easel?.revision.number else panic("she's drawing")
+    ann.send(Server.drawing.save(code, 1, corner(), true, origin: Origin { ..laptop, seen }))
+    expect ann.send(Server.drawing.save(code, 1, corner(), false, origin: phone)) fails _
+    expect party.board(ann).easel is some(kept) and kept.picture == corner() and kept.is_ready
   })
 }
 

@@ -1,5 +1,6 @@
 // An icon, as it's saved. Its word is kept apart, in `State.answers`.
 import ../share/picture { Allowance, next_side, Picture }
+import ../share/revision { Revision }
 import ../share/words { Word }
 import ./game { Game }
 
@@ -20,6 +21,7 @@ pub data Icon {
   sized_in_round: Int = 1,       // the round in which it came to its present size
   status: Status = :in_play,
   is_ready: Bool = false,  // whether its artist has said that they're done with this size
+  revision: Revision = Revision {},
 }
 
 // Whether its artist may change it now. One that's waiting for more guesses has to stay as its

@@ -6,6 +6,7 @@ import error
 import server/backend { Now, Tx, User }
 import server/private_rows { Private }
 import ../share/picture { Picture }
+import ../share/revision { Origin }
 import ../share/words { Word }
 import ./another_word
 import ./drawing
@@ -73,7 +74,7 @@ pub type LobbyMove = join | set_closed(Bool) | set_designer(Bool) | remove(playe
 pub type HostMove = change_setup(Edit<Setup>) | finish(round: Int) | delete(Seen<Phase>)
 
 pub type PlayMove =
-  | draw(round: Int, picture: Picture, is_ready: Bool, word: Text?)
+  | draw(round: Int, picture: Picture, is_ready: Bool, word: Text?, origin: Origin?)
   | guess(round: Int, number: Int, label: Word)
   | peek(now: Now, number: Int)
 
@@ -91,8 +92,8 @@ fn make(move: Move, user: User, edit db: State, edit tx: Tx, code: Text) -> Repl
       :host(:change_setup(setup)) => _ = hosting.change(user, edit db, code, setup)
       :host(:finish(round)) => rounds.finish(user, edit db, code, round)
       :host(:delete(phase)) => hosting.delete(user, edit db, code, phase)
-      :play(:draw(round, picture, is_ready, word)) =>
-        drawing.save(user, edit db, code, round, picture, is_ready, word)
+      :play(:draw(round, picture, is_ready, word, origin)) =>
+        drawing.save(user, edit db, code, round, picture, is_ready, word, origin)
       :play(:guess(round, number, label)) =>
         guessing.guess(user, edit db, code, round, number, label)
       :play(:peek(now, number)) => guessing.peek(user, now, edit db, code, number)

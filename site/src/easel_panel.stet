@@ -41,6 +41,12 @@ pub view EaselPanel(code: Text, round: Int, easel: Easel, last_stage: Stage?) {
         <h3>"How it will look"</h3>
         <Strip pictures={forecast(@picture)} scale={3} label="Your icon"/>
       </div>
+      if @work.sheet.is_overtaken() {
+        <p class="alert warning" role="alert">
+          "These squares aren't saved, because your icon was changed on another device. To keep "
+          "them, draw here or press \"I'm done\". To keep that change instead, reload this page."
+        </p>
+      }
       if @is_saved and @work.sheet.saved.is_ready {
         <p class="alert success" role="status">
           "Handed in. You can still change it until the guessing starts."

@@ -1,20 +1,22 @@
 // Saves an artist's work as it's made.
 import calls
+import page
 import router
 import ../../share/picture { Picture }
+import ../../share/revision { overtaken }
 import ../../src/drawing { Easel }
 import ../../src/games
-import ./sheet { Sheet, Version }
+import ./sheet { Change, Saved, Sheet }
 
 // Give its view a new key for each round and word, so that no unsaved stroke outlasts them.
 pub helper autosave(code: Text, round: Int, easel: Easel) {
   // Code that has just waited may still have the last `easel`, so it has to read this instead.
-  pub var sheet = Sheet(Version { picture: easel.picture, is_ready: easel.is_ready })
+  pub var sheet = Sheet(page.uuid(), saved_on(easel))
 
   task follow_server {
     restart on easel
 
-    @sheet.hear(Version { picture: easel.picture, is_ready: easel.is_ready })
+    @sheet.hear(saved_on(easel))
   }
 
   pub fn draw(picture: Picture) {
@@ -37,8 +39,14 @@ pub helper autosave(code: Text, round: Int, easel: Easel) {
   action save() {
     queue if running
 
-    sent = copy @sheet.unsaved else return
-    await Server.drawing.save(code, round, sent.picture, sent.is_ready, easel.word)
+    sent = @sheet.due() else return
+    Change { picture, is_ready, origin } = sent
+    await Server.drawing.save(code, round, picture, is_ready, easel.word, origin) catch refusal {
+      // The sheet is about to hear of the other device's work, and the easel will then say so.
+      if refusal.code == overtaken { return }
+      fail refusal
+    }
+
     @sheet.confirm(sent)
   }
 
@@ -50,16 +58,13 @@ pub helper autosave(code: Text, round: Int, easel: Easel) {
     save()
   }
 
-  // A save is given up on in a long outage. It isn't tried again if the artist has carried on with
-  // another device, whose work it would wipe out.
+  // A save is given up on in a long outage, so this tries again once the server answers.
   task save_after_outage {
-    run while @sheet.unsaved is not none and not save_soon.running and not save.running
+    run while @sheet.due() is not none and not save_soon.running and not save.running
 
-    drawn_over = copy @sheet.saved.picture
     loop {
       await sleep(5s)
-      board = await Server.games.board(code) catch _ { continue }
-      if board?.easel?.picture != drawn_over { return }
+      _ = await Server.games.board(code) catch _ { continue }
       save()
     }
   }
@@ -69,4 +74,8 @@ pub helper autosave(code: Text, round: Int, easel: Easel) {
 
     await router.ask_before_leaving("Your drawing isn't saved yet. Leave anyway?")
   }
+}
+
+fn saved_on(easel: Easel) -> Saved {
+  Saved { picture: easel.picture, is_ready: easel.is_ready, revision: easel.revision }
 }

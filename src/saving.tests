@@ -4,6 +4,7 @@ import test_server { every_time, NetworkMode }
 import test_tabs { BrowserTab, css }
 import server/scenarios { becomes_true, TestClient, wait }
 import ../share/picture { Picture }
+import ./drawing
 import ./main { play }
 import ./party { corner, dealt, drawn, flipped, make_waits_exact, Party, picture_shown, tick }
 
@@ -266,5 +267,88 @@ test "whatever is done on two devices, one that's been away wins only if its art
         expect saved(party, party.ann) == expected and tabs.all(tab => grid(tab) == expected.0)
       }
     }
+  })
+}
+
+// ## The host's own icon
+
+const not_started = "The guessing hasn't started, because your icon was changed on another device."
+
+// Everyone but Hal has handed in.
+fn waiting_for_hal() -> Party {
+  party = dealt()
+  for artist in party.everyone()[1..] {
+    artist.send(Server.drawing.save(party.code, 1, corner(), true))
+  }
+
+  party
+}
+
+fn start_guessing(tab: BrowserTab) {
+  tab.click("Start the guessing")
+  if tab.is_visible("Start anyway") { tab.click("Start anyway") }
+}
+
+test "what the host draws or retouches in a short outage is judged" {
+  play(() => {
+    (party, count) = if each(false, true) { (retouching(), 3) } else { (waiting_for_hal(), 5) }
+    tab = party.open(party.hal)
+    make_waits_exact()
+    expected = flipped(grid(tab), List.filled_by(count, at => at))
+    tab.set_network(:offline)
+    ink(tab, 0, count, pause: 1s)
+    start_guessing(tab)
+    wait(3s)
+    tab.set_network(:ok)
+    expect not becomes_true(10s, () => says(tab, "wasn't saved"))
+    expect party.board(party.ann).phase is :guessing
+    expect seen_by(party, party.ann, party.hal) == expected
+  })
+}
+
+test "the guessing doesn't start if the host's grid is out of date, and they're told why" {
+  play(() => {
+    party = waiting_for_hal()
+    (laptop, phone) = (party.open(party.hal), open_phone(party, party.hal))
+    make_waits_exact()
+    count = each(5, 0)
+    laptop.set_network(:offline)
+    ink(laptop, 0, count, pause: 1s)
+    hand_in_36(phone)
+    start_guessing(laptop)
+    wait(3s)
+    laptop.set_network(:ok)
+    wait(10s)
+    expect party.board(party.ann).phase is :drawing and says(laptop, not_started)
+    expect saved(party, party.hal) == (inked(108, 144), true)
+
+    // Pressing it again isn't a choice of the laptop's squares, as "I'm done" is.
+    if count > 0 {
+      start_guessing(laptop)
+      expect party.board(party.ann).phase is :drawing and says(laptop, not_started)
+      laptop.click("I'm done")
+      wait(1s)
+    }
+
+    start_guessing(laptop)
+    expect seen_by(party, party.ann, party.hal)
+      == if count > 0 { inked(0, count) } else { inked(108, 144) }
+  })
+}
+
+test "another artist's outage doesn't hold up the guessing, and they're told what was lost" {
+  play(() => {
+    party = dealt()
+    (hal, ann) = (party.open(party.hal), party.open(party.ann))
+    make_waits_exact()
+    ink(ann, 0, 3, pause: 1s)
+    ann.set_network(:offline)
+    ink(ann, 3, 7, pause: 1s)
+    start_guessing(hal)
+    expect seen_by(party, party.bo, party.ann) == inked(0, 3)
+    wait(3s)
+    ann.set_network(:ok)
+    lost = "The game has moved on, so that change to your icon wasn't saved."
+    expect becomes_true(10s, () => says(ann, lost))
   })
 }

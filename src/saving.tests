@@ -352,3 +352,39 @@ test "another artist's outage doesn't hold up the guessing, and they're told wha
     expect becomes_true(10s, () => says(ann, lost))
   })
 }
+
+test "on any network, the host is judged on their grid, or is told that the guessing didn't start" {
+  set_time_limit(2m)
+  play(() => {
+    party = waiting_for_hal()
+    (laptop, phone) = (party.open(party.hal), open_phone(party, party.hal))
+    make_waits_exact()
+    seed = each(0..networks.size * 2)
+    var rng = random.new(u32(seed)), ticked = 1
+    ink(laptop, 0, 1, pause: 1s)
+    network = networks[seed % networks.size]
+    laptop.set_network(network, optional: true)
+    for _ in 0..=rng.below(4) {
+      wait(pauses[rng.below(pauses.size)])
+      _ = make_move(edit rng, laptop, edit ticked)
+    }
+
+    uses_phone = network is :offline and rng.chance(0.5)
+    if uses_phone { ink(phone, 143, 144, pause: 1s) }
+    shown = grid(laptop)
+    start_guessing(laptop)
+    delay = pauses[rng.below(pauses.size)]
+    wait(delay)
+    laptop.set_network(:ok)
+    if not uses_phone and delay < 30s {
+      expect becomes_true(30s, () => laptop.is_visible("Round 1: guess"))
+    }
+
+    wait(30s)
+    if party.board(party.ann).phase is :guessing {
+      expect seen_by(party, party.ann, party.hal) == shown and not says(laptop, "wasn't saved")
+    } else {
+      expect says(laptop, "The guessing hasn't started") and grid(laptop) == shown
+    }
+  })
+}

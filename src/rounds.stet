@@ -2,6 +2,7 @@
 // that's out of date can't skip one.
 import calls
 import server/backend { Tx, User }
+import ../share/picture { Picture }
 import ./access { Seat }
 import ./game { Game, GuessCount, Phase, RetouchLimit }
 import ./icon { Icon }
@@ -11,12 +12,34 @@ import ./state { IconKey, State }
 
 const moved_on = "The game has already moved on."
 
-// Whatever is on each grid now is what will be judged.
-export mutation open_guessing(user: User, edit db: State, edit tx: Tx, code: Text, round: Int) {
+// Each icon will be judged as it's saved now. A host who is drawing too sends `own_grid`, which is
+// what they expect theirs to be.
+export mutation open_guessing(
+  user: User,
+  edit db: State,
+  edit tx: Tx,
+  code: Text,
+  round: Int,
+  own_grid: Picture? = none,
+) {
+  claim if succeeds and own_grid is some(shown) {
+    any number: Int {
+      db.icons.row((code, number)) is some(icon)
+        and icon.artist_id == user.id
+        and icon.picture == shown
+    }
+  }
+
   seat = access.host_seat(db, user, code)
   game = seat.game
   if game.round != round or game.phase is not :drawing | :retouching {
     fail calls.invalid(moved_on)
+  }
+
+  if own_grid is some(shown) and access.own_icon(db, seat)?.1.picture != shown {
+    fail calls.invalid(
+      "The guessing hasn't started, because your icon was changed on another device."
+    )
   }
 
   if game.phase is :drawing {

@@ -1,5 +1,4 @@
-// Where an artist draws their word, or retouches their icon. Each change is saved as it's made.
-// Give it a new key for each round and word, so that no unsaved stroke or undo outlasts them.
+// Where an artist draws their word, or retouches their icon.
 import icons { Icon }
 import widgets/dialog
 import ../../src/another_word
@@ -10,10 +9,9 @@ import ./fates { Tally }
 import ./pixels { forecast, Pixels, size_name, Strip }
 import ./saving { autosave }
 
-pub view EaselPanel(code: Text, round: Int, easel: Easel, last_stage: Stage?) {
-  live work = autosave(code, round, easel)
-  live picture = @work.sheet.picture()
-  live is_saved = @work.sheet.unsaved is none
+pub view EaselPanel(code: Text, easel: Easel, work: autosave, last_stage: Stage?) {
+  live picture = work.sheet.picture()
+  live is_saved = work.sheet.unsaved is none
 
   <div class="easel">
     <div class="brief">
@@ -26,7 +24,7 @@ pub view EaselPanel(code: Text, round: Int, easel: Easel, last_stage: Stage?) {
       </div>
     </div>
     <div class="paper">
-      <Editor picture={@picture} allowance={easel.allowance} on.draw={@work.draw(value)}/>
+      <Editor picture={@picture} allowance={easel.allowance} on.draw={work.draw(value)}/>
     </div>
     <div class="stack">
       <p class="muted">
@@ -41,19 +39,19 @@ pub view EaselPanel(code: Text, round: Int, easel: Easel, last_stage: Stage?) {
         <h3>"How it will look"</h3>
         <Strip pictures={forecast(@picture)} scale={3} label="Your icon"/>
       </div>
-      if @work.sheet.is_overtaken() {
+      if work.sheet.is_overtaken() {
         <p class="alert warning" role="alert">
           "These squares aren't saved, because your icon was changed on another device. To keep "
           "them, draw here or press \"I'm done\". To keep that change instead, reload this page."
         </p>
       }
-      if @is_saved and @work.sheet.saved.is_ready {
+      if @is_saved and work.sheet.saved.is_ready {
         <p class="alert success" role="status">
           "Handed in. You can still change it until the guessing starts."
         </p>
       } else {
         <div class="row">
-          <button class="primary" on.click={@work.hand_in()}>
+          <button class="primary" on.click={work.hand_in()}>
             <Icon name={icons.check}/>"I'm done"
           </button>
           <small class="muted">

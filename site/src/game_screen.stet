@@ -1,7 +1,9 @@
 // A game has one address from start to finish. It's also the invitation, for someone who hasn't
 // joined yet.
+import ../../src/drawing { Easel }
 import ../../src/games { Board }
 import ../../src/lobby { Invitation }
+import ../../src/rounds
 import ./easel_panel { EaselPanel }
 import ./fates { Fates }
 import ./guess_panel { GuessPanel }
@@ -12,6 +14,7 @@ import ./lobby_panel { LobbyPanel }
 import ./pitch { Pitch }
 import ./results_panel { ResultsPanel }
 import ./roster { Roster }
+import ./saving { autosave }
 
 view GameScreen(code: Text) at "/games/{code}" in Shell {
   live invitation = await Server.lobby.invitation(code)
@@ -71,16 +74,45 @@ view GameBoard(board: Board) {
   </header>
   if board.phase is :finished {
     <PlayArea board={board}/>
+  } else if board.easel is some(easel) {
+    // No unsaved stroke or undo outlasts its round or its word.
+    <ArtistsTable key={(board.round, easel.word)} board={board} easel={easel}/>
   } else {
-    <div class="table-top">
-      <div class="stack"><PlayArea board={board}/></div>
-      <aside class="stack">
-        <NextStep board={board}/>
-        <FreshEyesNote is_on={board.has_fresh_eyes}/>
-        <Roster board={board}/>
-      </aside>
-    </div>
+    <TableTop board={board} on.open_guessing={await Server.rounds.open_guessing(board.code, value)}>
+      <PlayArea board={board}/>
+    </TableTop>
   }
+}
+
+// A host may be an artist too, so their button has to know what's on their grid.
+view ArtistsTable(board: Board, easel: Easel) {
+  live work = autosave(board.code, board.round, easel)
+  live last_stage = copy board.stories.first_where(story => story.is_mine)?.stages.last()
+
+  fn open_guessing(round: Int) {
+    own_grid = await @work.catch_up()
+    await Server.rounds.open_guessing(board.code, round, own_grid)
+  }
+
+  <TableTop board={board} on.open_guessing={await open_guessing(value)}>
+    <EaselPanel code={board.code} easel={easel} work={@work} last_stage={@last_stage}/>
+    <LastRound board={board}/>
+  </TableTop>
+}
+
+view TableTop(board: Board, children: view(), on.open_guessing: Int) {
+  <div class="table-top">
+    <div class="stack">children()</div>
+    <aside class="stack">
+      <NextStep board={board} on.open_guessing={await on.open_guessing(value)}/>
+      <FreshEyesNote is_on={board.has_fresh_eyes}/>
+      <Roster board={board}/>
+    </aside>
+  </div>
+}
+
+view LastRound(board: Board) {
+  <Fates heading="After round {board.round - 1}" stories={board.stories}/>
 }
 
 view FreshEyesNote(is_on: Bool) {
@@ -105,21 +137,12 @@ view PlayArea(board: Board) {
   match board.phase {
     :lobby => <LobbyPanel board={board}/>
     :drawing | :retouching => {
-      if board.easel is some(easel) {
-        last_stage = copy board.stories.first_where(story => story.is_mine)?.stages.last()
-        <EaselPanel
-          key={(board.round, easel.word)}
-          code={board.code}
-          round={board.round}
-          easel={easel}
-          last_stage={last_stage}
-        />
-      } else if board.has_fresh_eyes {
+      if board.has_fresh_eyes {
         <p class="alert">"The artists are at work. The panels are chosen when they're done."</p>
       } else {
         <p class="alert">"The artists are at work. You'll guess when they're done."</p>
       }
-      <Fates heading="After round {board.round - 1}" stories={board.stories}/>
+      <LastRound board={board}/>
     }
     :guessing => {
       <GuessPanel board={board}/>

@@ -7,14 +7,17 @@ import ../../src/games { Board }
 import ../../src/rounds
 import ./layout { Field }
 
-pub view NextStep(board: Board) {
+// `on.open_guessing` has the round that the host was looking at.
+pub view NextStep(board: Board, on.open_guessing: Int) {
   <div class="card stack">
     <p class="eyebrow">
       if board.is_host { "You're the host" } else { "What's next" }
     </p>
     match board.phase {
       :lobby => <DealStep board={board}/>
-      :drawing | :retouching => <OpenGuessingStep board={board}/>
+      :drawing | :retouching => {
+        <OpenGuessingStep board={board} on.open={await on.open_guessing(value)}/>
+      }
       :guessing => <EndRoundStep board={board}/>
       :finished => {}
     }
@@ -48,26 +51,34 @@ view SharedLabelsWarning(words_to_add: Int) {
   </p>
 }
 
-view OpenGuessingStep(board: Board) {
+view OpenGuessingStep(board: Board, on.open: Int) {
+  // The page's own notice of an outage may go as soon as the host's drawing is saved.
+  var was_cut_off = false
   live ready = board.players.sum(player => player.progress.done)
   live artists = board.players.sum(player => player.progress.total)
 
-  fn open_guessing(code: Text, round: Int) {
+  fn open_guessing(round: Int) {
     if @ready < @artists {
       detail = "Each icon will be judged as it stands. One that hasn't been begun is left out."
       if not await dialog.confirm("Not everyone is done", detail, accept: "Start anyway") { return }
     }
 
-    await Server.rounds.open_guessing(code, round)
+    @was_cut_off = false
+    await on.open(round) catch failure {
+      if failure.kind is not :unreachable { fail failure }
+      @was_cut_off = true
+    }
   }
 
   <p>"{@ready} of {@artists.with_noun("icon", "icons")} handed in."</p>
   <progress aria-label="Icons handed in" value={@ready} max={@artists}></progress>
   if board.is_host {
-    <button
-      class.primary={@ready == @artists}
-      on.click={await open_guessing(board.code, board.round)}
-    >
+    if @was_cut_off {
+      <p class="alert warning" role="alert">
+        "The guessing hasn't started, because the server couldn't be reached."
+      </p>
+    }
+    <button class.primary={@ready == @artists} on.click={await open_guessing(board.round)}>
       "Start the guessing"
     </button>
   } else {

@@ -34,20 +34,31 @@ pub helper autosave(code: Text, round: Int, easel: Easel) {
     save()
   }
 
-  // Saves go one at a time, so they can't overtake each other. Each sends the newest picture, and
-  // those that are queued behind it then have nothing to do.
-  action save() {
-    queue if running
+  // Returns the grid once it's saved, or has been overtaken by another device.
+  pub fn catch_up() -> Picture {
+    while await send() {}
+    @sheet.picture()
+  }
 
-    sent = @sheet.due() else return
-    Change { picture, is_ready, origin } = sent
+  // Returns whether it saved anything.
+  fn send() -> Bool {
+    sent = @sheet.due() else return false
+    Change { picture, is_ready, origin, .. } = sent
     await Server.drawing.save(code, round, picture, is_ready, easel.word, origin) catch refusal {
       // The sheet is about to hear of the other device's work, and the easel will then say so.
-      if refusal.code == overtaken { return }
+      if refusal.code == overtaken { return false }
       fail refusal
     }
 
     @sheet.confirm(sent)
+    true
+  }
+
+  // Each sends the newest picture, and those that are queued behind it then have nothing to do.
+  action save() {
+    queue if running
+
+    _ = await send()
   }
 
   // A change doesn't put off the save that's coming, since the artist may never pause.

@@ -4,10 +4,13 @@ import ../../share/revision { DeviceId, Origin, Revision }
 
 // `is_ready` is whether the picture is handed in.
 pub data Saved { picture: Picture, is_ready: Bool, revision: Revision }
-pub data Change { picture: Picture, is_ready: Bool, origin: Origin }
+
+// The number tells a change from an earlier one like it, whose save may still be on its way.
+pub data Change { number: Int, picture: Picture, is_ready: Bool, origin: Origin }
 
 pub type Sheet {
   device: DeviceId,
+  changes_made: Int = 0,
   pub readonly saved: Saved,             // the latest that this device has heard of
   pub readonly unsaved: Change? = none,  // what the artist has drawn or pressed here
 }
@@ -34,7 +37,8 @@ pub fn Sheet.hand_in(edit self) { @choose(@picture(), is_ready: true) }
 // The artist has been shown or told of all that this device has heard, so their choice replaces it.
 fn Sheet.choose(edit self, take picture: Picture, is_ready: Bool) {
   origin = Origin { device: @device, seen: @saved.revision.number }
-  @unsaved = Change { picture, is_ready, origin }
+  @changes_made += 1
+  @unsaved = Change { number: @changes_made, picture, is_ready, origin }
 }
 
 // The server has said what's saved.

@@ -59,6 +59,10 @@ fn expect_grid_stays(tab: BrowserTab, picture: Picture, time: Duration) {
   expect not becomes_true(time, () => grid(tab) != picture)
 }
 
+fn expect_all_show(tabs: [BrowserTab], picture: Picture) {
+  expect becomes_true(5s, () => tabs.all(tab => grid(tab) == picture and tab.is_visible("Saved")))
+}
+
 const networks: List<NetworkMode> = [
   :ok,
   :offline,
@@ -386,5 +390,62 @@ test "on any network, the host is judged on their grid, or is told that the gues
     } else {
       expect says(laptop, "The guessing hasn't started") and grid(laptop) == shown
     }
+  })
+}
+
+// ## Undo
+
+test "Undo and Redo start afresh from a picture that was changed on another device" {
+  play(() => {
+    party = dealt()
+    (laptop, phone) = (party.open(party.ann), open_phone(party, party.ann))
+    ink(laptop, 0, 1)
+    expect_all_show([laptop, phone], inked(0, 1))
+    ink(phone, 1, 6)
+    expect_all_show([laptop, phone], inked(0, 6))
+    expect laptop.is_disabled("Undo") and laptop.is_disabled("Redo")
+
+    ink(laptop, 6, 7)
+    expect_all_show([laptop, phone], inked(0, 7))
+    laptop.click("Undo")
+    expect_all_show([laptop, phone], inked(0, 6))
+    expect laptop.is_disabled("Undo")
+    laptop.click("Redo")
+    expect_all_show([laptop, phone], inked(0, 7))
+  })
+}
+
+test "Undo and Redo on a device that's been overtaken leave the other's work alone" {
+  play(() => {
+    party = dealt()
+    (laptop, phone) = (party.open(party.ann), open_phone(party, party.ann))
+    laptop.set_network(:offline)
+    ink(laptop, 0, 3)
+    hand_in_36(phone)
+    laptop.set_network(:ok)
+    expect becomes_true(10s, () => says(laptop, overtaken))
+    wait(1s)
+    for (button, count) in [("Undo", 2), ("Undo", 1), ("Redo", 2)] {
+      laptop.click(button)
+      wait(10s)
+      expect saved(party, party.ann) == (inked(108, 144), true)
+      expect grid(laptop) == inked(0, count) and says(laptop, overtaken)
+    }
+  })
+}
+
+test "a stroke that's being held doesn't go on over another device's work, or undo it" {
+  play(() => {
+    party = dealt()
+    laptop = party.open(party.ann)
+    laptop.point_at("Your grid", 0.5, 0.5)
+    laptop.pointer_down()
+    wait(1s)
+    party.ann.send(Server.drawing.save(party.code, 1, inked(0, 36), false))
+    expect_all_show([laptop], inked(0, 36))
+    laptop.point_at("Your grid", 1.5, 0.5)
+    laptop.pointer_up()
+    wait(1s)
+    expect saved(party, party.ann).0 == inked(0, 36) and laptop.is_disabled("Undo")
   })
 }

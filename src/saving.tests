@@ -449,3 +449,43 @@ test "a stroke that's being held doesn't go on over another device's work, or un
     expect saved(party, party.ann).0 == inked(0, 36) and laptop.is_disabled("Undo")
   })
 }
+
+test "Undo and Redo go through just the changes that were made here since the other device's last" {
+  set_time_limit(2m)
+  play(() => {
+    party = dealt()
+    tabs = [party.open(party.ann), open_phone(party, party.ann)]
+    make_waits_exact()
+    var rng = random.new(u32(each(0..3))), holder = 0
+
+    // The pictures that the device in her hand can go back and forth between.
+    var steps: List<Picture> = [Picture.blank(12)], at = 0
+    for square in 0..30 {
+      tab = tabs[holder]
+      tab.set_network(networks[rng.below(networks.size)], optional: true)
+      if at > 0 and rng.chance(0.4) {
+        tab.click("Undo")
+        at -= 1
+      } else if at + 1 < steps.size and rng.chance(0.6) {
+        tab.click("Redo")
+        at += 1
+      } else {
+        ink(tab, square, square + 1)
+        steps = steps[..=at] + [flipped(steps[at], [square])]
+        at += 1
+      }
+
+      wait([0s, 400ms, 1s][rng.below(3)])
+      expect grid(tab) == steps[at]
+      expect tab.is_enabled("Undo") == (at > 0) and tab.is_enabled("Redo") == (at + 1 < steps.size)
+
+      if at > 0 and rng.chance(0.3) {
+        tab.set_network(:ok)
+        wait(15s)
+        holder = 1 - holder
+        (steps, at) = ([steps[at]], 0)
+        expect tabs[holder].is_disabled("Undo") and tabs[holder].is_disabled("Redo")
+      }
+    }
+  })
+}

@@ -487,5 +487,9 @@ test "Undo and Redo go through just the changes that were made here since the ot
         expect tabs[holder].is_disabled("Undo") and tabs[holder].is_disabled("Redo")
       }
     }
+
+    tabs[holder].set_network(:ok)
+    wait(15s)
+    expect_all_show(tabs, steps[at])
   })
 }

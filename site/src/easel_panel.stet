@@ -24,7 +24,13 @@ pub view EaselPanel(code: Text, easel: Easel, work: autosave, last_stage: Stage?
       </div>
     </div>
     <div class="paper">
-      <Editor picture={@picture} allowance={easel.allowance} on.draw={work.draw(value)}/>
+      <Editor
+        picture={@picture}
+        allowance={easel.allowance}
+        fresh_starts={work.sheet.fresh_starts}
+        on.draw={work.draw(value)}
+        on.retrace={work.retrace(value)}
+      />
     </div>
     <div class="stack">
       <p class="muted">

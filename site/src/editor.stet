@@ -21,14 +21,29 @@ const commands: List<Command<Action>> = [
   Command { id: :start_over, label: "Start over" },
 ]
 
-// `on.draw` has the new picture after each change, even in the middle of a stroke.
-pub view Editor(picture: Picture, allowance: Allowance?, on.draw: Picture) {
+// `on.draw` has the new picture after each change, even in the middle of a stroke, and `on.retrace`
+// has it after an Undo or a Redo. `fresh_starts` changes when the picture has come from elsewhere.
+pub view Editor(
+  picture: Picture,
+  allowance: Allowance?,
+  fresh_starts: Int,
+  on.draw: Picture,
+  on.retrace: Picture,
+) {
   var tool = Tool.pen
   var is_mirrored = false
   var stroke: Stroke? = none
   var is_over_limit = false  // whether the last stroke tried to change too much
   var history = undo.History<Picture>.new(200)
   var listener = shortcuts.Listener()
+
+  // The old steps, and a stroke that's being held, would take back what was drawn elsewhere.
+  task start_afresh {
+    restart on fresh_starts
+
+    @history.clear()
+    @stroke = none
+  }
 
   fn begin_stroke(at: Int) {
     @stroke = Stroke { before: picture, now: picture, is_black: not picture.squares[at] }
@@ -63,7 +78,8 @@ pub view Editor(picture: Picture, allowance: Allowance?, on.draw: Picture) {
       }
     }
 
-    if changed != picture { on.draw(changed) }
+    if changed == picture { return }
+    if chosen is :undo | :redo { on.retrace(changed) } else { on.draw(changed) }
   }
 
   <div class="editor" on.keydown={if @listener.press(event, commands) is some(id) { run(id) }}>

@@ -24,6 +24,11 @@ pub helper autosave(code: Text, round: Int, easel: Easel) {
     save_soon()
   }
 
+  pub fn retrace(picture: Picture) {
+    @sheet.retrace(picture)
+    save_soon()
+  }
+
   pub fn hand_in() {
     // The server would refuse this each time that it was tried.
     if easel.allowance is none and @sheet.picture().is_blank() {

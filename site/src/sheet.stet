@@ -13,9 +13,10 @@ pub type Sheet {
   changes_made: Int = 0,
   pub readonly saved: Saved,             // the latest that this device has heard of
   pub readonly unsaved: Change? = none,  // what the artist has drawn or pressed here
+  pub readonly fresh_starts: Int = 0,    // how often the grid has taken up another device's picture
 }
 
-pub fn Sheet.new(device: DeviceId, take saved: Saved) -> Sheet { Sheet { device, saved } }
+pub fn Sheet.new(take device: DeviceId, take saved: Saved) -> Sheet { Sheet { device, saved } }
 
 // What's on the grid.
 pub fn Sheet.picture(self) -> Picture { @unsaved?.picture else @saved.picture }
@@ -30,13 +31,19 @@ pub fn Sheet.due(self) -> Change? {
   if @is_overtaken() { none } else { @unsaved }
 }
 
-pub fn Sheet.draw(edit self, picture: Picture) { @choose(picture, is_ready: false) }
+// The artist has been shown or told of all that this device has heard, so these two replace it.
+pub fn Sheet.draw(edit self, picture: Picture) { @change(picture, false, @here_and_now()) }
 
-pub fn Sheet.hand_in(edit self) { @choose(@picture(), is_ready: true) }
+pub fn Sheet.hand_in(edit self) { @change(@picture(), true, @here_and_now()) }
 
-// The artist has been shown or told of all that this device has heard, so their choice replaces it.
-fn Sheet.choose(edit self, take picture: Picture, is_ready: Bool) {
-  origin = Origin { device: @device, seen: @saved.revision.number }
+// An Undo or a Redo is no such choice, so it leaves an overtaken grid overtaken.
+pub fn Sheet.retrace(edit self, picture: Picture) {
+  @change(picture, false, @unsaved?.origin else @here_and_now())
+}
+
+fn Sheet.here_and_now(self) -> Origin { Origin { device: @device, seen: @saved.revision.number } }
+
+fn Sheet.change(edit self, take picture: Picture, is_ready: Bool, take origin: Origin) {
   @changes_made += 1
   @unsaved = Change { number: @changes_made, picture, is_ready, origin }
 }
@@ -44,21 +51,27 @@ fn Sheet.choose(edit self, take picture: Picture, is_ready: Bool) {
 // The server has said what's saved.
 pub fn Sheet.hear(edit self, saved: Saved) {
   if saved.revision.number <= @saved.revision.number { return }
+  is_redrawn = saved.picture != @saved.picture
   @saved = saved
 
   // They may have done the same on the other device, as by pressing "I'm done" on both.
   if @is_overtaken() and @unsaved is some(change) and saved.includes(change) { @unsaved = none }
+  if is_redrawn and @unsaved is none { @fresh_starts += 1 }
 }
 
 fn Saved.includes(self, change: Change) -> Bool {
   @picture == change.picture and (@is_ready or not change.is_ready)
 }
 
-// The server has saved `sent`. News of that, or even of a later save, may come before this or
-// after.
+// The server has saved `sent`. News of that, or of a later save, may come before this or after.
 pub fn Sheet.confirm(edit self, sent: Change) {
-  if @unsaved == sent { @unsaved = none }
+  if @unsaved is none { return }
   if not @saved.revision.overtakes(sent.origin) {
     @saved = Saved { ..@saved, picture: sent.picture, is_ready: sent.is_ready }
+  }
+
+  if @unsaved == sent {
+    @unsaved = none
+    if @saved.picture != sent.picture { @fresh_starts += 1 }
   }
 }

@@ -172,6 +172,19 @@ test "the host deals, sees who is done, and is asked before cutting anyone short
   })
 }
 
+test "in retouching, the host isn't told that an untouched icon is left out" with test_tabs {
+  play(() => {
+    party = drawn()
+    party.judge(party.ann, right: [party.bo, party.cy])
+    party.end_round()
+    hal = party.open(party.hal)
+    hal.click("Start the guessing")
+    expect hal.texts(css("dialog p")) == ["Each icon will be judged as it stands."]
+    hal.click("Start anyway")
+    expect party.card_by(party.ann).picture == corner(10)
+  })
+}
+
 test "the host ends a round, and the artist's grid stops at the limit" with test_tabs {
   play(() => {
     party = drawn()

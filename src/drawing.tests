@@ -185,6 +185,32 @@ test "in retouching, the host isn't told that an untouched icon is left out" wit
   })
 }
 
+test "at every size, the host is warned of leaving out an untouched icon just if it would be"
+    with test_tabs {
+  play(() => {
+    shrinks = each(0..3)
+    party = if shrinks == 0 { dealt() } else { drawn() }
+    if shrinks == 0 {
+      party.bo.send(Server.drawing.save(party.code, 1, corner(), true))
+    }
+
+    for done in 0..shrinks {
+      if done > 0 { party.open_guessing() }
+      party.judge(party.ann, right: [party.bo, party.cy])
+      party.end_round()
+    }
+
+    hal = party.open(party.hal)
+    hal.click("Start the guessing")
+    expect hal.has_text(css("dialog"), "Each icon will be judged as it stands.")
+    is_warned = hal.has_text(css("dialog"), "One that hasn't been begun is left out.")
+    hal.click("Start anyway")
+    board = party.board(party.ann)
+    is_left_out = not board.cards.any(card => card.is_mine)
+    expect board.phase is :guessing and is_warned == is_left_out
+  })
+}
+
 test "the host ends a round, and the artist's grid stops at the limit" with test_tabs {
   play(() => {
     party = drawn()

@@ -59,7 +59,8 @@ view OpenGuessingStep(board: Board, on.open: Int) {
 
   fn open_guessing(round: Int) {
     if @ready < @artists {
-      detail = "Each icon will be judged as it stands. One that hasn't been begun is left out."
+      var detail = "Each icon will be judged as it stands."
+      if board.phase is :drawing { detail.add(" One that hasn't been begun is left out.") }
       if not await dialog.confirm("Not everyone is done", detail, accept: "Start anyway") { return }
     }
 

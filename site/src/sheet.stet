@@ -32,12 +32,24 @@ pub fn Sheet.due(self) -> Change? {
 }
 
 // The artist has been shown or told of all that this device has heard, so these two replace it.
-pub fn Sheet.draw(edit self, picture: Picture) { @change(picture, false, @here_and_now()) }
+pub fn Sheet.draw(edit self, picture: Picture) {
+  claim @picture() == picture and @due()?.picture == picture
 
-pub fn Sheet.hand_in(edit self) { @change(@picture(), true, @here_and_now()) }
+  @change(picture, false, @here_and_now())
+}
+
+pub fn Sheet.hand_in(edit self) {
+  claim @picture() == old @picture()
+  claim @due() is some(change) and change.is_ready and change.picture == old @picture()
+
+  @change(@picture(), true, @here_and_now())
+}
 
 // An Undo or a Redo is no such choice, so it leaves an overtaken grid overtaken.
 pub fn Sheet.retrace(edit self, picture: Picture) {
+  claim @picture() == picture
+  claim @due()?.picture == if old @is_overtaken() { none } else { some(picture) }
+
   @change(picture, false, @unsaved?.origin else @here_and_now())
 }
 
@@ -50,6 +62,14 @@ fn Sheet.change(edit self, take picture: Picture, is_ready: Bool, take origin: O
 
 // The server has said what's saved.
 pub fn Sheet.hear(edit self, saved: Saved) {
+  // News never takes unsaved work off the grid, or makes it look newer than it is.
+  claim if old @unsaved is some(change) {
+    @unsaved == change or (@unsaved is none and @saved == saved and saved.picture == change.picture)
+  }
+
+  claim if old @unsaved is none { @unsaved is none }
+  claim @picture() == old @picture() or @fresh_starts > old @fresh_starts
+
   if saved.revision.number <= @saved.revision.number { return }
   is_redrawn = saved.picture != @saved.picture
   @saved = saved
@@ -65,6 +85,11 @@ fn Saved.includes(self, change: Change) -> Bool {
 
 // The server has saved `sent`. News of that, or of a later save, may come before this or after.
 pub fn Sheet.confirm(edit self, sent: Change) {
+  // A change that was made since stays on the grid, and only another device's save replaces it.
+  claim @unsaved == if old @unsaved == sent { none } else { old @unsaved }
+  claim @picture() == old @picture()
+    or (@fresh_starts > old @fresh_starts and @saved.revision.device != sent.origin.device)
+
   if @unsaved is none { return }
   if not @saved.revision.overtakes(sent.origin) {
     @saved = Saved { ..@saved, picture: sent.picture, is_ready: sent.is_ready }

@@ -348,9 +348,10 @@ test "another artist's outage doesn't hold up the guessing, and they're told wha
     ink(ann, 0, 3, pause: 1s)
     ann.set_network(:offline)
     ink(ann, 3, 7, pause: 1s)
+    if each(false, true) { ann.click("I'm done") }
     start_guessing(hal)
     expect seen_by(party, party.bo, party.ann) == inked(0, 3)
-    wait(3s)
+    wait(each(3s, 45s, 5m))
     ann.set_network(:ok)
     lost = "The game has moved on, so that change to your icon wasn't saved."
     expect becomes_true(10s, () => says(ann, lost))

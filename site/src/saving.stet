@@ -13,6 +13,8 @@ pub helper autosave(code: Text, round: Int, easel: Easel) {
   // Code that has just waited may still have the last `easel`, so it has to read this instead.
   pub var sheet = Sheet(page.uuid(), saved_on(easel))
 
+  live is_stalled = @sheet.due() is not none and not save_soon.running and not save.running
+
   task follow_server {
     restart on easel
 
@@ -76,13 +78,22 @@ pub helper autosave(code: Text, round: Int, easel: Easel) {
 
   // A save is given up on in a long outage, so this tries again once the server answers.
   task save_after_outage {
-    run while @sheet.due() is not none and not save_soon.running and not save.running
+    run while @is_stalled
 
     loop {
       await sleep(5s)
       _ = await Server.games.board(code) catch _ { continue }
       save()
     }
+  }
+
+  // If the game has moved on in that outage, the server's refusal tells the artist what was lost.
+  task save_on_closing {
+    on_exit(() => {
+      if @is_stalled { save() }
+    })
+
+    await until false
   }
 
   task guard_unsaved {

@@ -223,6 +223,22 @@ test "a device isn't overtaken by its own save, whose reply was lost" {
   })
 }
 
+test "if two devices draw at the same moment, one is saved and the other says that it isn't" {
+  play(() => {
+    party = dealt()
+    tabs = [party.open(party.ann), open_phone(party, party.ann)]
+    make_waits_exact()
+    for square, tab in tabs { ink(tab, square, square + 1) }
+    wait(10s)
+    for square, tab in tabs {
+      is_kept = saved(party, party.ann).0 == grid(tab)
+      expect grid(tab) == inked(square, square + 1) and says(tab, overtaken) != is_kept
+    }
+
+    expect tabs.count(tab => tab.is_visible("Saved")) == 1
+  })
+}
+
 // Ticks a square that's never been ticked, or hands in. Returns what that device then wants saved.
 fn make_move(edit rng: random.Rng, tab: BrowserTab, edit ticked: Int) -> (Picture, Bool) {
   hands_in = not grid(tab).is_blank() and tab.is_visible("I'm done") and rng.chance(0.4)

@@ -1,7 +1,8 @@
 #!/usr/bin/env python3
 """Plays the largest game through the built server: 40 designers, 200 words and all five sizes,
 without fresh eyes and then with. In two more games, with shared labels and without, all 40 ask for
-another word at once. Then one person hosts as many games as they may, with the longest words.
+another word at once. In another, all 40 save from two devices at once. Then one person hosts as
+many games as they may, with the longest words.
 
 The server starts with no data, and logs the codes that it would mail.
 """
@@ -13,6 +14,7 @@ import subprocess
 import time
 import urllib.error
 import urllib.request
+import uuid
 from concurrent.futures import ThreadPoolExecutor
 from pathlib import Path
 
@@ -151,6 +153,37 @@ def all_ask_for_another_word(players, word_count):
     assert words_dealt() == new_words
 
 
+def all_save_from_two_devices(players):
+    def is_saved(player, picture):
+        origin = dict(device=str(uuid.uuid4()), seen=0)
+        drawing = dict(picture=picture, is_ready=True, origin=origin)
+        try:
+            player.call("drawing/save", code=code, round=1, **drawing)
+            return True
+        except Refused as refusal:
+            assert "changed on another device" in str(refusal)
+            return False
+
+    host = players[0]
+    words = ",".join(f"word {n}" for n in range(200))
+    setup = dict(title="Racing", words=words, first_side=20, guesses_needed=1)
+    code = host.call("hosting/create", setup=setup)
+    for player in players:
+        player.call("lobby/join", code=code)
+    host.call("dealing/deal", code=code)
+    pictures = ["f0f0f" * 20, "0f0f0" * 20]
+    with ThreadPoolExecutor(8) as pool:
+        races = [{it: pool.submit(is_saved, player, it) for it in pictures} for player in players]
+    for player, race in zip(players, races):
+        kept = player.call("games/board", code=code)["easel"]["picture"]
+        assert [picture for picture in pictures if race[picture].result()] == [kept]
+
+    lost, kept = sorted(pictures, key=lambda picture: races[0][picture].result())
+    opening = dict(code=code, round=1)
+    expect_refusal("another device", host, "rounds/open_guessing", own_grid=lost, **opening)
+    host.call("rounds/open_guessing", own_grid=kept, **opening)
+
+
 def all_guess_right(players, code, round):
     def guess(player, cards):
         for card in cards:
@@ -183,6 +216,7 @@ def main():
         play_with_fresh_eyes(players)
         for word_count in [4 * PLAYERS - 1, 200]:
             all_ask_for_another_word(players, word_count)
+        all_save_from_two_devices(players)
         host_the_most_games(latecomer)
     finally:
         server.terminate()

@@ -1,7 +1,7 @@
 # Notes
 
 ## Open questions
-- May a word that one designer gave up go to another who asks? It's taken not to, since the first would then judge an icon whose word they've been shown (rule 2). So a short list can run out, and someone who is refused and knows the list's length could work out that others have asked.
+None.
 
 ## Rules that always hold
 ### Who may see and do what
@@ -40,6 +40,12 @@ A player is *fresh* to an icon if they aren't its artist, and have never been on
 19. A designer gets another word at most once in a game, and never once the guessing has started.
 20. An icon's word is always one of its four labels.
 21. Nobody is given a word that anyone in the game has or has had, and nobody else's word or drawing changes.
+22. A word that one designer gave up never goes to another, even if a short list then runs out.
+
+### Drawings
+23. What's on an artist's grid when they press "I'm done", or start the guessing as host, is what's handed in or judged, or else they're told that it wasn't saved.
+24. A device that comes back from an outage never, by itself, replaces what was drawn on another meanwhile.
+25. Undo never takes back what was drawn on another device.
 
 ## Other rules that a player would notice
 - One person can be the host of up to 500 games, finished or not, and then has to delete one to make room. Nothing limits the total over all hosts.
@@ -53,9 +59,13 @@ A player is *fresh* to an icon if they aren't its artist, and have never been on
 - With four words for each designer, no two icons share a label, and a word is revealed as soon as its icon is out. With fewer, the words are revealed at the end, nobody can peek, and an artist can rule out their own word, and any that they gave up, on another icon.
 - A short list can still be dealt. Whenever the lobby's list has fewer than four words for each designer, the host alone is warned of shared labels, beside the button that deals, and is told how many more words would avoid them.
 - During the first drawing, **Another word** is beside the secret word. Once the designer confirms, they get a different word by chance, and a blank grid, and are no longer done. The button goes, and Undo doesn't bring the old drawing back. It costs no points, nobody else is told, and the new word is the icon's in every way. Saved games that are still in their first drawing have it too.
-- If icons don't share labels, the new word is one of the icon's other three labels, which nobody has seen yet, so there's always one to give. If they do, it's any word that nobody has been dealt, and it trades places with the old word in every icon's labels. If there's none, the designer is told so, and nothing changes.
+- If icons don't share labels, the new word is one of the icon's other three labels, which nobody has seen yet, so there's always one to give. If they do, it's any word that nobody has been dealt, and it trades places with the old word in every icon's labels. If there's none, the designer is told so, and nothing changes. If they know the list's length, they could then work out that others have asked.
 - What was drawn for a word that has been given up isn't saved over the new grid, even from another device. Only a page that has been open since a release without Another word goes unchecked.
-- A drawing is saved as it's made, and is judged as it stands when the host starts the guessing. If it's changed on two devices, the later save wins. What's drawn in an outage is saved when that ends, unless another device has changed the icon meanwhile. Until then the page asks before it's left. A grid that's still blank in the first round is left out, which isn't an elimination.
+- A drawing is saved as it's made, and is judged as it stands when the host starts the guessing. A grid that's still blank in the first round is left out, which isn't an elimination. The host is warned of that in the first drawing, and not in retouching.
+- What's drawn or handed in during an outage is saved when that ends. Until then the page asks before it's left, and tries once more if it's left anyway. Drawing after "I'm done" takes that back, in an outage too.
+- A change isn't saved if another device has changed the icon, or just handed it in, since this one last heard. Its grid keeps its squares and says why, unless the other saved the same. Drawing or pressing "I'm done" there then replaces the other's work, and reloading takes it up. Undo and Redo there change only the grid. Each tab counts as a device, and only a page from a release without this check goes unchecked.
+- When a grid takes up a picture that was changed on another device, its Undo and Redo start afresh, and a stroke that's being held ends. A hand-in alone leaves them as they are.
+- **Start the guessing** first saves the host's own grid, with any squares that they add while it waits. If that can't be saved, or another device has made their icon differ from it, the guessing doesn't start and they're told why. Pressing again doesn't replace the other device's work. No other artist's saves are waited for.
 - A guess can be changed until its round ends. Nobody is told if they were right while the icon is in play.
 - An icon with fewer than the required guesses waits at its size when the round ends, right or wrong. It keeps its guesses, which stand, and can't be retouched. What was already decided in a saved game stays decided, however few its guesses.
 - Working an answer out isn't being shown it. Without fresh eyes, the same people judge an icon at every size, though its survival tells them that most of them were right.

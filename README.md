@@ -14,7 +14,7 @@ Anyone can create an account, with a code that's mailed to them. `stet run` prin
 Nobody can be removed from a game after the deal. Second accounts aren't detected, so someone could judge their own icon with one, and tries at game codes aren't limited. The remedy is for the host to close the game to newcomers once everyone is in, and to remove anyone they don't know before dealing.
 
 ## What's proved, and what's tested
-The proofs are about the server. The page is only tested, so nothing proves that what's on an artist's grid is what gets saved. REVIEWS.md lists the bugs that reviews have found.
+The proofs are about the server, and one small part of the page. The rest of the page is only tested, so nothing proves the whole way from an artist's grid to what's judged. REVIEWS.md lists the bugs that reviews have found.
 
 A player *peeks* by asking to see an icon's word. Icons *share labels* if the list has fewer than four words for each designer. With fresh eyes, an icon's *panel* is its judges at one size, and a player is *fresh* to it if they aren't its artist and have never been on a panel of it. A player's *board* is what the server sends for their screen of a game.
 
@@ -33,11 +33,14 @@ Nearly all of this is checked again on each save.
 ### Proved of particular calls
 - **The server accepts these fair moves:**
   - joining an open game that isn't full or over
-  - a drawing of the artist's present word, or a retouch within the limit
+  - a drawing of the artist's present word, or a retouch within the limit, along with whether they're done, unless another device has overtaken it
   - a first request for another word, when there's one to give
   - a guess, or a change of mind (with fresh eyes, by someone on the panel)
   - a peek that the icon can spare (with fresh eyes, any by someone who has guessed)
   - the host's ending of a round.
+- **A save replaces only what its device has heard of, or saved itself.** That goes by what the page says of itself, and a save that says nothing is let through.
+- **If the host's page sends their grid, the guessing opens only with that as their icon.**
+- **The page's record of a drawing keeps what's unsaved** (site/src/sheet.stet). "I'm done" hands in the picture that it holds. Neither news from the server nor the reply to an earlier save replaces unsaved squares, and Undo and Redo send nothing once another device has overtaken them. If news or a reply does change the picture, Undo is told to start afresh. That the grid, the buttons and the saves all use this record is only tested.
 - **Asking for another word changes nobody else's word or drawing,** or whether they're done. A refusal changes nothing.
 - **An icon waits, unchanged, exactly when it has too few guesses** as its round ends, whether they were right or wrong. That players are then sent the same either way is only tested.
 - **The host, and nobody else, can close or reopen a game,** in any phase until it's over.
@@ -62,7 +65,7 @@ They take the store's library and signing in on trust, and say nothing of a call
 
 ### Only tested
 - That each designer is dealt exactly one icon. The proofs that an artist's fair moves are accepted rely on it.
-- That the host can deal, open the guessing and end a game early, and that an artist's "I'm done" is recorded.
+- That the host can deal, open the guessing and end a game early.
 - That no reply shows which label another player picked, apart from the final scores, which count each player's right guesses. This is tested on the boards of random games, and through every route in the phases above and in a finished game, except for ending a round or the game.
 - That new games and rematches start open, and that fresh eyes is off unless chosen. That games saved by earlier releases are open, and play on without fresh eyes, was checked by hand.
 - That panels are chosen by chance, and that the work is shared out. Round 1 is tried with every number of players, icons and sizes.
@@ -70,9 +73,10 @@ They take the store's library and signing in on trust, and say nothing of a call
 - The table of mistakes, the scores, which phase follows a round, and that every blank grid is left out. src/random_games.tests compares random games, with fresh eyes and without, to a plain version of the rules, in src/model.tests.
 - That the deal and another word are random, that an icon's four labels are different, and that all the icons' labels together give no hint of a word.
 - That another word comes from the host's list, that there's always one to give if icons don't share labels, and that a picture of the old word isn't saved over the new grid. That no route tells anyone else of it is tested during the drawing, where icons don't share labels. That saved games have it too was checked by hand.
-- That words which read the same count once, what a shrunken picture looks like, accounts, and all of the page.
+- That an artist is judged on their grid or told otherwise, that a device which comes back leaves another's work alone, and that Undo does. src/saving.tests plays random scenes of each, with outages and lost or late calls. That games saved before devices were told apart play on was checked by hand.
+- That words which read the same count once, what a shrunken picture looks like, accounts, and the rest of the page.
 
-The tests include races, stale screens, lost replies and crashes. src/rules.tests breaks each rule on purpose, and test/largest_game.py plays a game of 40 through the built server, with fresh eyes and without, has all 40 ask for another word, and hosts 500 more.
+The tests include races, stale screens, lost replies and crashes. src/rules.tests breaks each rule on purpose, and test/largest_game.py plays a game of 40 through the built server, with fresh eyes and without, has all 40 ask for another word and save from two devices at once, and hosts 500 more.
 
 ## The code
 - src/state.stet has the tables and names the rules, which are in src/rules.stet. src/access.stet says who may see and do what.
@@ -81,6 +85,7 @@ The tests include races, stale screens, lost replies and crashes. src/rules.test
 - src/panels.stet says how many join each panel, and src/workload.stet chooses who.
 - share/picture.stet has the pictures and how they shrink, for both the server and the page.
 - site/ is the page, and site/src/game_screen.stet is its main screen.
+- site/src/saving.stet saves a drawing, from the record in site/src/sheet.stet. share/revision.stet says when another device has *overtaken* a change, by saving since its own device last heard.
 - After changing a saved type, run `stet accept`.
 
 The page uses Stet's look, data tables, dialogs, menus, toasts, tooltips, shortcuts, avatars, icons and undo. It leaves out the combobox's chips for the word list, since a plain text box suits 200 words better, and lets a host copy them all out again. Stet has no part for the drawing grid.
@@ -88,7 +93,7 @@ The page uses Stet's look, data tables, dialogs, menus, toasts, tooltips, shortc
 ## Putting it online
 Stet's pages are experimental, and `stet doc KNOWN.pages` lists their known bugs.
 
-For a hosting service, run `stet release --verify --target x86_64-linux-gnu` and then `stet deploy docker`, which adds a Dockerfile and out/backup. Ship everything in out/, and give it these settings. `stet doc DEPLOY BACKUPS` has the rest. Back up before an upgrade, since a release from before Another word won't start on this one's data.
+For a hosting service, run `stet release --verify --target x86_64-linux-gnu` and then `stet deploy docker`, which adds a Dockerfile and out/backup. Ship everything in out/, and give it these settings. `stet doc DEPLOY BACKUPS` has the rest. Back up before an upgrade, since an earlier release won't start on this one's data.
 - HOST=0.0.0.0 serves other machines, and PORT is 8080 by default. HOSTS lists the names that people call it by, separated by commas, such as notes.example.com or a router's nas.lan or nas.fritz.box. The server refuses any other, apart from an address or a local name such as localhost.
 - STET_BEHIND_PROXY=https says that a proxy in front of it handles TLS. With no proxy, as on a local network, set it to `none`. Passwords and cookies then travel unencrypted.
 - DATA is the folder that it saves in, which has to be on a disk that lasts. After the first start, set DATA_THERE=1, so that it won't start empty if that disk is missing. Back it up with `out/backup --from FOLDER --to NEW_FOLDER`, and never with cp.

@@ -1,5 +1,7 @@
 # Reviews
 
+Bugs 1, 2 and 3 have since been fixed, and so have Undo across devices and the false warning in retouching.
+
 ## 2027-01-08, at 1cc1ba8
 **Two bugs, and both lose a drawing without warning.** Each was seen in a scene, and in Chromium against the built server. I found none in the server's rules.
 

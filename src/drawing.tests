@@ -136,6 +136,24 @@ test "an artist draws with each tool, and with the keys" with test_tabs {
   })
 }
 
+test "the keys pick Mirror and Fill, and undo and redo a whole fill" with test_tabs {
+  play(() => {
+    party = dealt()
+    tab = party.open(party.ann)
+    (two_corners, all_black) = (top_rows(["#..........#"]), Picture.from_art(12, "#".repeat(144)))
+    tab.press_in("Your grid", "m")
+    tick(tab, 0, 0)
+    expect grid(tab) == two_corners
+    tab.press("f")
+    tick(tab, 5, 5)
+    expect grid(tab) == all_black
+    tab.press("ctrl+z")
+    expect grid(tab) == two_corners
+    tab.press("ctrl+shift+z")
+    expect grid(tab) == all_black
+  })
+}
+
 test "no stroke is lost on a bad network, and a second device keeps up" with test_tabs {
   play(() => {
     party = dealt()

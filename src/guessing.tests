@@ -79,6 +79,17 @@ test "of three who peek at once, only the one that the icon can spare is shown t
   })
 }
 
+test "neither an icon's artist nor someone who has peeked at it can peek" {
+  play(() => {
+    party = drawn()
+    peeking = Server.guessing.peek(party.code, party.card_by(party.ann).number)
+    party.bo.send(peeking)
+    for player in [party.bo, party.ann] {
+      expect player.send(peeking) fails e and e.message == "You already know this icon's word."
+    }
+  })
+}
+
 test "there's no peeking if one icon's word could be a label on another" {
   play(() => {
     party = drawn("kite, owl, key, sun")

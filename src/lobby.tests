@@ -1,13 +1,13 @@
 import calls { Edit }
 import tasks
-import test_tabs { css }
+import test_tabs { css, in_row }
 import server/scenarios { anonymous, becomes_true, kill, start }
 import ./account { joined, signed_in }
 import ./dealing
 import ./games
 import ./hosting { Setup }
 import ./main { play }
-import ./party { corner, drawn, gathered, guest }
+import ./party { corner, dealt, drawn, gathered, guest }
 import ./rounds
 import ./drawing
 
@@ -177,6 +177,27 @@ test "people join by the code or by the link, and the host sees them arrive" wit
     expect host.texts(css(".roster .name")) == ["Hal", "Ann", "Cy", "Di", "Ed"]
     expect host.texts(css(".roster small"))
       == ["Designer, host (you)", "Designer", "Designer", "Guesser", "Designer"]
+  })
+}
+
+test "a player who leaves the lobby is invited again" with test_tabs {
+  play(() => {
+    party = gathered()
+    tab = party.open(party.ann)
+    tab.click("Leave the game")
+    expect tab.is_visible("Hal invites you to") and tab.is_visible("Join the game")
+    expect party.board(party.hal).players.map(it => it.name) == ["Hal", "Bo", "Cy"]
+  })
+}
+
+test "someone who joins during the drawing is a guesser, and waits for the artists" with test_tabs {
+  play(() => {
+    tab = dealt().open(joined("Di"))
+    expect tab.is_visible("The words have been dealt, but you can still guess.")
+    tab.click("Join the game")
+    expect tab.texts(in_row("Di", css("small"))) == ["Guesser (you)"]
+    expect not tab.is_visible("Your secret word")
+    expect tab.is_visible("The artists are at work. You'll guess when they're done.")
   })
 }
 

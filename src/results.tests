@@ -5,13 +5,19 @@ import ./drawing
 import ./guessing
 import ./lobby
 import ./main { play }
-import ./party { corner, drawn, drawn_by_hal, flipped, gathered, guest, Party, picture_shown }
+import ./party {
+  corner, dealt, drawn, drawn_by_hal, flipped, gathered, guest, Party, picture_shown,
+}
 import ./rounds
 
 with scenarios
 
 fn story_for(party: Party, viewer: TestClient, number: Int) -> Story {
   copy party.board(viewer).stories.first_where(it => it.number == number) else panic("no such icon")
+}
+
+fn own_number(party: Party, artist: TestClient) -> Int {
+  party.board(artist).stories.first_where(it => it.is_mine)?.number else panic("they have no icon")
 }
 
 test "while an icon is in play, only its artist learns how it did, and only at past sizes" {
@@ -75,6 +81,28 @@ test "between rounds, everyone sees what became of each icon" with test_tabs {
     expect tab.texts(css(".tally")) == ["1 of 3 right 2 said {bos_decoy}"]
     expect picture_shown(tab, "Icon {anns_number}") == corner(10)
     expect party.open(ann).texts(css(".easel .tally")) == ["2 of 3 right 1 said {anns_decoy}"]
+  })
+}
+
+test "with shared labels, an icon that's out shows its artist and fate, but not its word"
+    with test_tabs {
+  play(() => {
+    party = dealt("kite, owl, key, sun")
+    for artist in [party.hal, party.ann, party.bo] {
+      artist.send(Server.drawing.save(party.code, 1, corner(), true))
+    }
+
+    party.open_guessing()
+    (anns, cys) = (own_number(party, party.ann), own_number(party, party.cy))
+    party.judge(party.ann, wrong: [party.bo, party.cy])
+    party.end_round()
+
+    tab = party.open(party.bo)
+    expect tab.is_visible("Out of play")
+    expect tab.texts(css(".fates article")) == [
+      "Icon {anns} by Ann Out at 12 × 12 Its word is a secret until the end.",
+      "Icon {cys} by Cy Left blank Its word is a secret until the end.",
+    ]
   })
 }
 
@@ -232,5 +260,25 @@ test "ending early eliminates nothing, and reveals every word" with test_tabs {
     expect party.hal.send(Server.guessing.guess(code, 1, anns.number, "owl")) fails e
       and e.message == "The guessing isn't open."
     expect joined("Di").send(Server.lobby.join(code)) fails e and e.message == "That game is over."
+  })
+}
+
+test "a game that's ended during the retouching shows the size that nobody guessed at"
+    with test_tabs {
+  play(() => {
+    party = drawn()
+    (word, _) = party.labels_of(party.ann)
+    party.judge(party.ann, right: [party.bo, party.cy])
+    party.end_round()
+    party.hal.send(Server.rounds.finish(party.code, 2))
+
+    tab = party.open(party.ann)
+    expect tab.texts(css(".mistakes th")) == ["Word", "12 × 12", "10 × 10", "8 × 8"]
+    expect tab.texts(css(".mistakes tbody tr:first-child td"))
+      == ["{word} by Ann Stopped at 10 × 10", "2 of 2 right", "No guesses", ""]
+    tab.resize(390, 800)
+    expect_one_line_each(tab, 4)
+    expect tab.texts(css(".scores tbody tr"))
+      == ["1 Ann 3 points", "2 Bo 1 point", "2 Cy 1 point", "4 Hal 0 points"]
   })
 }

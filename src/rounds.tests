@@ -5,7 +5,7 @@ import ./drawing
 import ./games { Board }
 import ./guessing
 import ./main { play }
-import ./party { corner, drawn, drawn_by_hal, gathered }
+import ./party { corner, dealt, drawn, drawn_by_hal, gathered }
 
 with scenarios
 
@@ -148,6 +148,17 @@ test "the host is told that an icon will wait, and its guessers see that it does
     expect ann.is_visible("Round 2: guess") and ann.is_visible("12 × 12")
     expect ann.is_visible("2 guesses, needs 3") and ann.is_visible("Yours stands")
     expect ann.is_disabled("owl")
+  })
+}
+
+test "during the drawing, the host can delete the game but not end it" with test_tabs {
+  play(() => {
+    party = dealt()
+    tab = party.open(party.hal)
+    tab.click("More")
+    expect tab.is_visible("Delete the game") and not tab.is_visible("End the game early")
+    expect party.hal.send(Server.rounds.finish(party.code, 1)) fails e
+      and e.message == "The guessing hasn't begun yet."
   })
 }
 

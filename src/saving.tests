@@ -204,6 +204,24 @@ test "a device that comes back keeps its squares, and doesn't replace the other'
   })
 }
 
+test "reloading a device that's been overtaken takes up the other's work" {
+  play(() => {
+    party = dealt()
+    (laptop, phone) = (party.open(party.ann), open_phone(party, party.ann))
+    laptop.set_network(:offline)
+    ink(laptop, 0, 3)
+    ink(phone, 143, 144, pause: 1s)
+    laptop.set_network(:ok)
+    warning = css(".easel .warning")
+    expect becomes_true(10s, () => laptop.count(warning) == 1)
+    expect laptop.texts(warning)[0].ends_with("To keep that change instead, reload this page.")
+
+    laptop.reload()
+    expect grid(laptop) == inked(143, 144) and laptop.is_visible("Saved")
+    expect laptop.count(warning) == 0 and laptop.is_disabled("Undo")
+  })
+}
+
 test "a device isn't overtaken by its own save, whose reply was lost" {
   play(() => {
     party = dealt()
@@ -323,6 +341,28 @@ test "what the host draws or retouches in a short outage is judged" {
     expect not becomes_true(10s, () => says(tab, "wasn't saved"))
     expect party.board(party.ann).phase is :guessing
     expect seen_by(party, party.ann, party.hal) == expected
+  })
+}
+
+test "after a long outage the host's grid is saved, but the guessing waits for another press" {
+  play(() => {
+    party = dealt()
+    tab = party.open(party.hal)
+    make_waits_exact()
+    tab.set_network(:offline)
+    ink(tab, 0, 5, pause: 1s)
+    tab.click("Start the guessing")
+    tab.click("Start anyway")
+    wait(5m)
+    expect tab.is_visible("The guessing hasn't started, because the server couldn't be reached.")
+
+    tab.set_network(:ok)
+    wait(1m)
+    expect saved(party, party.hal).0 == inked(0, 5) and party.board(party.ann).phase is :drawing
+    tab.click("Start the guessing")
+    tab.click("Start anyway")
+    expect party.board(party.ann).phase is :guessing
+    expect seen_by(party, party.ann, party.hal) == inked(0, 5)
   })
 }
 

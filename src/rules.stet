@@ -185,8 +185,8 @@ fn may_trade_labels(before: State, after: State, code: Str) -> Bool {
 
 // ## Another word
 
-// An icon has one row for the word that was given up, and it never changes. So with the rule above,
-// this keeps its word from changing twice.
+// An icon has one row for the word that was given up, and it never changes. So with
+// `deal_is_fixed`, this keeps its word from changing twice.
 pub fn words_are_given_up_once(before: State, after: State, user_id: Str) -> Bool {
   after.old_words.all_changes(before.old_words, (key, earlier, given_up) => {
     stored = given_up else return not after.games.has(key.0)
@@ -332,8 +332,8 @@ pub fn peeks_are_harmless(before: State, after: State, user_id: Str) -> Bool {
 
 // ## Panels
 
-// A player has one row for an icon, and it never changes. So with the next rule, this keeps anyone
-// from judging an icon at two sizes.
+// A player has one row for an icon, and it never changes. So with `only_panels_judge`, this keeps
+// anyone from judging an icon at two sizes.
 pub fn panels_take_fresh_players(before: State, after: State) -> Bool {
   after.panels.all_changes(before.panels, ((code, number, player_id), old_side, new_side) => {
     side = new_side else return not after.games.has(code)
@@ -383,7 +383,8 @@ fn has_fresh_players(db: State, key: IconKey) -> Bool {
   db.players.count_under(key.0) - used_up >= game.guesses_needed * later_sizes
 }
 
-// The same of every icon, changed or not, with what it takes to carry that on to the next change.
+// Every icon has its fresh players, whether it has changed or not. The rest is what it takes to
+// carry that on to the next change.
 pub spec fn no_icon_is_short(db: State) -> Bool {
   rounds_count_up = every code: Text {
     if db.games.row(code) is some(game) { game.round >= 1 }
@@ -431,7 +432,8 @@ pub fn fates_wait_for_round_end(before: State, after: State) -> Bool {
   })
 }
 
-// Leaving an icon out takes no guesses, so it would otherwise be a way round the rule below.
+// Leaving an icon out takes no guesses, so it would otherwise be a way round
+// `verdicts_have_enough_guesses`.
 pub fn only_blanks_are_left_out(before: State, after: State) -> Bool {
   after.icons.all_changes(before.icons, ((code, _), old_icon, new_icon) => {
     icon = new_icon else return true
@@ -443,22 +445,12 @@ pub fn only_blanks_are_left_out(before: State, after: State) -> Bool {
   })
 }
 
-pub fn eliminations_have_enough_guesses(before: State, after: State) -> Bool {
-  after.icons.all_changes(before.icons, ((code, number), old_icon, new_icon) => {
-    icon = new_icon else return true
-    if icon.status is not :eliminated or old_icon?.status == :eliminated { return true }
-    game = before.games.get(code) else return false
-    stage = (code, number, Int(icon.picture.side))
-    before.guesses.count_under(stage) >= game.guesses_needed
-  })
-}
-
-pub fn advances_have_enough_guesses(before: State, after: State) -> Bool {
+pub fn verdicts_have_enough_guesses(before: State, after: State) -> Bool {
   after.icons.all_changes(before.icons, ((code, number), old_icon, new_icon) => {
     (some(previous), some(icon)) = (old_icon, new_icon) else return true
     side = previous.picture.side
-    has_won = icon.status is :champion and previous.status is not :champion
-    if not has_won and icon.picture.side == side { return true }
+    is_decided = icon.status != previous.status and icon.status is :eliminated | :champion
+    if not is_decided and icon.picture.side == side { return true }
     game = before.games.get(code) else return false
     before.guesses.count_under((code, number, Int(side))) >= game.guesses_needed
   })
@@ -475,7 +467,7 @@ pub fn majority_decides(before: State, after: State) -> Bool {
   })
 }
 
-// The rule above stops a wrong verdict, and this one stops a round from ending without a right one.
+// `majority_decides` stops a wrong verdict, and this stops a round from ending without a right one.
 pub fn no_verdict_is_skipped(before: State, after: State) -> Bool {
   after.games.all_changes(before.games, (code, old_game, new_game) => {
     (some(previous), some(game)) = (old_game, new_game) else return true
@@ -576,7 +568,7 @@ pub fn only_artist_draws(before: State, after: State, user_id: Str) -> Bool {
   })
 }
 
-// The harm that the rule above is there to stop, with no mention of phases or rounds.
+// The harm that `only_artist_draws` is there to stop, with no mention of phases or rounds.
 pub fn guessed_pictures_stay(before: State, after: State) -> Bool {
   // This spares each change's proof the walk below.
   spec are_guessed_pictures_kept = every key: GuessKey {

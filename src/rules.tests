@@ -425,25 +425,26 @@ fn shrink(edit db: State) {
   change_icon(edit db, icon => { icon = icon.advanced(next) })
 }
 
+const enough_guesses_rule =
+  "an icon shrinks, wins or is eliminated only after the required number of guesses"
+
 test "an icon is eliminated only after the required number of guesses" {
-  rule = "an icon is eliminated only after the required number of guesses"
   expect broken_by(judged(["owl", "key"]), "hal", eliminate) == ""
   var db = judged(["key"])
-  expect broken_by(db, "hal", eliminate) == rule
+  expect broken_by(db, "hal", eliminate) == enough_guesses_rule
   add_guess(edit db, "bo", side: 16)
-  expect broken_by(db, "hal", eliminate) == rule
+  expect broken_by(db, "hal", eliminate) == enough_guesses_rule
 }
 
 test "an icon shrinks or wins only after the required number of guesses" {
-  rule = "an icon shrinks or wins only after the required number of guesses"
   var db = judged(["owl"])
   add_guess(edit db, "bo", "owl", side: 16)
-  expect broken_by(db, "hal", shrink) == rule
-  expect broken_by(judged([]), "hal", crown) == rule
+  expect broken_by(db, "hal", shrink) == enough_guesses_rule
+  expect broken_by(judged([]), "hal", crown) == enough_guesses_rule
 
   change_icon(edit db, icon => { icon.picture = Picture.blank(8) })
   add_guess(edit db, "bo", "owl", side: 8)
-  expect broken_by(db, "hal", crown) == rule
+  expect broken_by(db, "hal", crown) == enough_guesses_rule
   add_guess(edit db, "di", "owl", side: 8)
   expect broken_by(db, "hal", crown) == ""
 }

@@ -145,17 +145,11 @@ pub State is saved_state.Stored {
     )
     proved require kept_guesses
 
-    kept_eliminations = tx.keeps_rule(
-      "an icon is eliminated only after the required number of guesses",
-      rules.eliminations_have_enough_guesses(before, after),
+    kept_enough_guesses = tx.keeps_rule(
+      "an icon shrinks, wins or is eliminated only after the required number of guesses",
+      rules.verdicts_have_enough_guesses(before, after),
     )
-    proved require kept_eliminations
-
-    kept_advances = tx.keeps_rule(
-      "an icon shrinks or wins only after the required number of guesses",
-      rules.advances_have_enough_guesses(before, after),
-    )
-    proved require kept_advances
+    proved require kept_enough_guesses
 
     kept_majority = tx.keeps_rule(
       "most of its guessers decide an icon's fate",

@@ -1,6 +1,11 @@
-// The tests behind `State.rules`, which names each one. They compare the State before and after a
-// change that `user_id` made.
+// The rules that `State.rules` holds every change to. A rule is a sentence for the log, and a test
+// that compares the State before and after the change.
+//
+// Each section begins by listing its rules. `keeps_rule` guards one as the server runs, and
+// `proved require kept` has `stet prove` show that no change can break it. The four whose proofs
+// carry from change to change are listed in `State.rules` itself.
 import server/private_rows { Private }
+import server/saved_state { Tx }
 import ../share/picture { Allowance, next_side, sizes_left }
 import ../share/words { Word }
 import ./game { Game, max_hosted_games }
@@ -15,12 +20,52 @@ fn inside<T>(stored: Private<T>) -> read T? {
 
 // ## Games and players
 
-pub fn only_host_changes_game(before: State, after: State, user_id: Str) -> Bool {
+pub fn guard_games_and_players(before: State, after: State, edit tx: Tx) {
+  var kept = tx.keeps_rule(
+    "only its host can change a game",
+    only_host_changes_game(before, after, tx.user_id),
+  )
+  proved require kept
+
+  kept = tx.keeps_rule("nobody hosts too many games", hosting_is_limited(before, after))
+  proved require kept
+
+  kept = tx.keeps_rule("a game starts at 12, 16 or 20", first_size_is_offered(before, after))
+  proved require kept
+
+  kept = tx.keeps_rule(
+    "people join by choice, and only the host removes them",
+    players_join_by_choice(before, after, tx.user_id),
+  )
+  proved require kept
+
+  kept = tx.keeps_rule("nobody joins a closed game", closed_games_admit_nobody(before, after))
+  proved require kept
+
+  kept =
+    tx.keeps_rule("a game's setup is fixed once the words are dealt", setup_is_fixed(before, after))
+  proved require kept
+
+  kept = tx.keeps_rule(
+    "a finished game stays finished, and an icon that's out stays out",
+    endings_are_final(before, after),
+  )
+  proved require kept
+
+  kept =
+    tx.keeps_rule("a game goes through its phases in order", phases_are_in_order(before, after))
+  proved require kept
+
+  kept = tx.keeps_rule("a deleted game leaves nothing behind", deletions_are_whole(before, after))
+  proved require kept
+}
+
+fn only_host_changes_game(before: State, after: State, user_id: Str) -> Bool {
   after.games.all_old_rows(before.games, game => game.host_id == user_id)
     and after.games.all_new_values(before.games, game => game.host_id, id => id == user_id)
 }
 
-pub fn hosting_is_limited(before: State, after: State) -> Bool {
+fn hosting_is_limited(before: State, after: State) -> Bool {
   after.games.all_new_values(
     before.games,
     game => game.host_id,
@@ -28,17 +73,17 @@ pub fn hosting_is_limited(before: State, after: State) -> Bool {
   )
 }
 
-pub fn first_size_is_offered(before: State, after: State) -> Bool {
+fn first_size_is_offered(before: State, after: State) -> Bool {
   after.games.all_new_values(before.games, game => game.first_side, side => side is 12 | 16 | 20)
 }
 
-pub fn players_join_by_choice(before: State, after: State, user_id: Str) -> Bool {
+fn players_join_by_choice(before: State, after: State, user_id: Str) -> Bool {
   after.players.all_changes(before.players, ((code, id), _, player) => {
     id == user_id or (player is none and before.games.get(code)?.host_id == user_id)
   })
 }
 
-pub fn closed_games_admit_nobody(before: State, after: State) -> Bool {
+fn closed_games_admit_nobody(before: State, after: State) -> Bool {
   after.players.all_changes(before.players, ((code, _), old_player, new_player) => {
     (none, some(_)) = (old_player, new_player) else return true
     before.games.get(code)?.is_closed != true and after.games.get(code)?.is_closed != true
@@ -46,7 +91,7 @@ pub fn closed_games_admit_nobody(before: State, after: State) -> Bool {
 }
 
 // Its players are part of the setup, since an icon would lose a judge if one of them left.
-pub fn setup_is_fixed(before: State, after: State) -> Bool {
+fn setup_is_fixed(before: State, after: State) -> Bool {
   same_settings = after.games.all_changes(before.games, (_, old_game, new_game) => {
     (some(previous), some(game)) = (old_game, new_game) else return true
     if previous.phase is :lobby { return true }
@@ -67,7 +112,21 @@ pub fn setup_is_fixed(before: State, after: State) -> Bool {
   same_settings and same_players
 }
 
-pub fn phases_are_in_order(before: State, after: State) -> Bool {
+// Their words may have been shown to everyone, so they can never be judged again.
+fn endings_are_final(before: State, after: State) -> Bool {
+  games_stay = after.games.all_changes(before.games, (_, old_game, new_game) => {
+    old_game?.phase != :finished or new_game is none or new_game?.phase == :finished
+  })
+
+  icons_stay = after.icons.all_changes(before.icons, (_, old_icon, new_icon) => {
+    (some(previous), some(icon)) = (old_icon, new_icon) else return true
+    previous.status is :in_play or icon.status == previous.status
+  })
+
+  games_stay and icons_stay
+}
+
+fn phases_are_in_order(before: State, after: State) -> Bool {
   after.games.all_changes(before.games, (_, old_game, new_game) => {
     game = new_game else return true
     previous = old_game else return game.phase is :lobby and game.round == 1
@@ -91,22 +150,8 @@ fn is_next_round(previous: Game, game: Game) -> Bool {
     and game.phase is :retouching | :guessing | :finished
 }
 
-// Their words may have been shown to everyone, so they can never be judged again.
-pub fn endings_are_final(before: State, after: State) -> Bool {
-  games_stay = after.games.all_changes(before.games, (_, old_game, new_game) => {
-    old_game?.phase != :finished or new_game is none or new_game?.phase == :finished
-  })
-
-  icons_stay = after.icons.all_changes(before.icons, (_, old_icon, new_icon) => {
-    (some(previous), some(icon)) = (old_icon, new_icon) else return true
-    previous.status is :in_play or icon.status == previous.status
-  })
-
-  games_stay and icons_stay
-}
-
 // Otherwise a later game that drew the same code would inherit players, icons or guesses.
-pub fn deletions_are_whole(before: State, after: State) -> Bool {
+fn deletions_are_whole(before: State, after: State) -> Bool {
   after.games.all_changes(before.games, (code, _, game) => {
     if game is not none { return true }
     after.players.keys_in(:under(code)).is_empty()
@@ -121,7 +166,25 @@ pub fn deletions_are_whole(before: State, after: State) -> Bool {
 
 // ## The deal
 
-pub fn icons_come_from_deal(before: State, after: State) -> Bool {
+pub fn guard_deal(before: State, after: State, edit tx: Tx) {
+  var kept =
+    tx.keeps_rule("icons and words come only from the deal", icons_come_from_deal(before, after))
+  proved require kept
+
+  kept = tx.keeps_rule(
+    "a word is a label on its own icon, and on no other unless they share labels",
+    words_fit_labels(before, after),
+  )
+  proved require kept
+
+  kept = tx.keeps_rule(
+    "an icon keeps its artist, and its word and labels unless a word is given up",
+    deal_is_fixed(before, after),
+  )
+  proved require kept
+}
+
+fn icons_come_from_deal(before: State, after: State) -> Bool {
   icons_are_new = after.icons.all_changes(before.icons, (key, old_icon, new_icon) => {
     (none, some(icon)) = (old_icon, new_icon) else return true
     game = after.games.get(key.0) else return false
@@ -144,7 +207,7 @@ fn is_deal(before: State, after: State, code: Str) -> Bool {
 
 // Peeks and early reveals go by `shares_labels`, so it has to be right. A game's icons are all
 // added by one change, so for the deal, those are the ones to compare.
-pub fn words_fit_labels(before: State, after: State) -> Bool {
+fn words_fit_labels(before: State, after: State) -> Bool {
   after.answers.all_changes(before.answers, (key, old_answer, answer) => {
     stored = answer else return true
     (some(word), some(icon)) = (inside(stored), after.icons.get(key)) else return false
@@ -162,7 +225,7 @@ pub fn words_fit_labels(before: State, after: State) -> Bool {
 }
 
 // An icon and its word are only removed along with their game.
-pub fn deal_is_fixed(before: State, after: State) -> Bool {
+fn deal_is_fixed(before: State, after: State) -> Bool {
   same_answers = after.answers.all_changes(before.answers, (key, old_answer, _) => {
     is_given_up = after.old_words.has(key) and not before.old_words.has(key)
     old_answer is none or is_given_up or not after.games.has(key.0)
@@ -185,9 +248,17 @@ fn may_trade_labels(before: State, after: State, code: Str) -> Bool {
 
 // ## Another word
 
+pub fn guard_another_word(before: State, after: State, edit tx: Tx) {
+  kept = tx.keeps_rule(
+    "a designer gives up their word at most once, and before the guessing",
+    words_are_given_up_once(before, after, tx.user_id),
+  )
+  proved require kept
+}
+
 // An icon has one row for the word that was given up, and it never changes. So with
 // `deal_is_fixed`, this keeps its word from changing twice.
-pub fn words_are_given_up_once(before: State, after: State, user_id: Str) -> Bool {
+fn words_are_given_up_once(before: State, after: State, user_id: Str) -> Bool {
   after.old_words.all_changes(before.old_words, (key, earlier, given_up) => {
     stored = given_up else return not after.games.has(key.0)
     (some(icon), some(old_answer), some(answer)) =
@@ -277,8 +348,34 @@ pub proof fn new_state_has_sound_words() { claim words_are_sound(State {}) }
 
 // ## Guesses and peeks
 
+pub fn guard_guesses_and_peeks(before: State, after: State, edit tx: Tx) {
+  var kept = tx.keeps_rule(
+    "nobody judges their own icon, or one whose answer they've seen",
+    judges_are_fair(before, after),
+  )
+  proved require kept
+
+  kept = tx.keeps_rule(
+    "players make their own guesses, while the guessing is open",
+    guesses_are_genuine(before, after, tx.user_id),
+  )
+  proved require kept
+
+  kept = tx.keeps_rule(
+    "a guess picks one of its icon's labels, and stands once its round is over",
+    guesses_stand(before, after),
+  )
+  proved require kept
+
+  kept = tx.keeps_rule(
+    "a player peeks for themselves, and only where that spoils nothing",
+    peeks_are_harmless(before, after, tx.user_id),
+  )
+  proved require kept
+}
+
 // A peek is never forgotten, so it bars its player at every later size too.
-pub fn judges_are_fair(before: State, after: State) -> Bool {
+fn judges_are_fair(before: State, after: State) -> Bool {
   peeks_are_kept = after.peeks.all_changes(before.peeks, ((code, _, _), _, peek) => {
     peek is not none or not after.games.has(code)
   })
@@ -291,7 +388,7 @@ pub fn judges_are_fair(before: State, after: State) -> Bool {
     })
 }
 
-pub fn guesses_are_genuine(before: State, after: State, user_id: Str) -> Bool {
+fn guesses_are_genuine(before: State, after: State, user_id: Str) -> Bool {
   after.guesses.all_changes(before.guesses, ((code, number, side, judge_id), _, guess) => {
     if guess is none { return not after.games.has(code) }
     icon = after.icons.get((code, number)) else return false
@@ -304,7 +401,7 @@ pub fn guesses_are_genuine(before: State, after: State, user_id: Str) -> Bool {
   })
 }
 
-pub fn guesses_stand(before: State, after: State) -> Bool {
+fn guesses_stand(before: State, after: State) -> Bool {
   after.guesses.all_changes(before.guesses, ((code, number, _, _), old_guess, new_guess) => {
     stored = new_guess else return true
     (some(game), some(icon)) =
@@ -314,7 +411,7 @@ pub fn guesses_stand(before: State, after: State) -> Bool {
   })
 }
 
-pub fn peeks_are_harmless(before: State, after: State, user_id: Str) -> Bool {
+fn peeks_are_harmless(before: State, after: State, user_id: Str) -> Bool {
   after.peeks.all_changes(before.peeks, ((code, number, player_id), _, peek) => {
     if peek is none { return true }
     (some(game), some(icon)) =
@@ -332,9 +429,23 @@ pub fn peeks_are_harmless(before: State, after: State, user_id: Str) -> Bool {
 
 // ## Panels
 
+pub fn guard_panels(before: State, after: State, edit tx: Tx) {
+  var kept = tx.keeps_rule(
+    "a panel takes only fresh players, as the guessing opens, and keeps them",
+    panels_take_fresh_players(before, after),
+  )
+  proved require kept
+
+  kept = tx.keeps_rule(
+    "with fresh eyes, only an icon's panel at a size guesses at that size",
+    only_panels_judge(before, after),
+  )
+  proved require kept
+}
+
 // A player has one row for an icon, and it never changes. So with `only_panels_judge`, this keeps
 // anyone from judging an icon at two sizes.
-pub fn panels_take_fresh_players(before: State, after: State) -> Bool {
+fn panels_take_fresh_players(before: State, after: State) -> Bool {
   after.panels.all_changes(before.panels, ((code, number, player_id), old_side, new_side) => {
     side = new_side else return not after.games.has(code)
     (some(previous), some(game), some(icon)) = (
@@ -354,7 +465,7 @@ pub fn panels_take_fresh_players(before: State, after: State) -> Bool {
   })
 }
 
-pub fn only_panels_judge(before: State, after: State) -> Bool {
+fn only_panels_judge(before: State, after: State) -> Bool {
   after.guesses.all_changes(before.guesses, ((code, number, side, judge_id), _, guess) => {
     if guess is none or after.games.get(code)?.has_fresh_eyes == false { return true }
     after.panels.get((code, number, judge_id)) is some(panel_side) and panel_side == side
@@ -421,8 +532,41 @@ pub proof fn new_state_has_no_short_icon() { claim no_icon_is_short(State {}) }
 
 // ## Fates
 
+pub fn guard_fates(before: State, after: State, edit tx: Tx) {
+  var kept = tx.keeps_rule(
+    "an icon's fate changes only when the host ends a round",
+    fates_wait_for_round_end(before, after),
+  )
+  proved require kept
+
+  kept = tx.keeps_rule(
+    "only a blank grid is left out, as the first guessing opens",
+    only_blanks_are_left_out(before, after),
+  )
+  proved require kept
+
+  kept = tx.keeps_rule(
+    "an icon shrinks, wins or is eliminated only after the required number of guesses",
+    verdicts_have_enough_guesses(before, after),
+  )
+  proved require kept
+
+  kept =
+    tx.keeps_rule("most of its guessers decide an icon's fate", majority_decides(before, after))
+  proved require kept
+
+  kept = tx.keeps_rule(
+    "ending a round decides every icon that its guesses decide",
+    no_verdict_is_skipped(before, after),
+  )
+  proved require kept
+
+  kept = tx.keeps_rule("an icon wins only at 8 by 8", champions_are_smallest(before, after))
+  proved require kept
+}
+
 // `phases_are_in_order` and `only_host_changes_game` say when a round may end, and who ends it.
-pub fn fates_wait_for_round_end(before: State, after: State) -> Bool {
+fn fates_wait_for_round_end(before: State, after: State) -> Bool {
   after.icons.all_changes(before.icons, ((code, _), old_icon, new_icon) => {
     (some(previous), some(icon)) = (old_icon, new_icon) else return true
     is_decided = icon.status != previous.status and icon.status is not :undrawn
@@ -434,7 +578,7 @@ pub fn fates_wait_for_round_end(before: State, after: State) -> Bool {
 
 // Leaving an icon out takes no guesses, so it would otherwise be a way round
 // `verdicts_have_enough_guesses`.
-pub fn only_blanks_are_left_out(before: State, after: State) -> Bool {
+fn only_blanks_are_left_out(before: State, after: State) -> Bool {
   after.icons.all_changes(before.icons, ((code, _), old_icon, new_icon) => {
     icon = new_icon else return true
     if icon.status is not :undrawn or old_icon?.status == :undrawn { return true }
@@ -445,7 +589,7 @@ pub fn only_blanks_are_left_out(before: State, after: State) -> Bool {
   })
 }
 
-pub fn verdicts_have_enough_guesses(before: State, after: State) -> Bool {
+fn verdicts_have_enough_guesses(before: State, after: State) -> Bool {
   after.icons.all_changes(before.icons, ((code, number), old_icon, new_icon) => {
     (some(previous), some(icon)) = (old_icon, new_icon) else return true
     side = previous.picture.side
@@ -456,7 +600,7 @@ pub fn verdicts_have_enough_guesses(before: State, after: State) -> Bool {
   })
 }
 
-pub fn majority_decides(before: State, after: State) -> Bool {
+fn majority_decides(before: State, after: State) -> Bool {
   after.icons.all_changes(before.icons, (key, old_icon, new_icon) => {
     (some(previous), some(icon)) = (old_icon, new_icon) else return true
     side = previous.picture.side
@@ -468,7 +612,7 @@ pub fn majority_decides(before: State, after: State) -> Bool {
 }
 
 // `majority_decides` stops a wrong verdict, and this stops a round from ending without a right one.
-pub fn no_verdict_is_skipped(before: State, after: State) -> Bool {
+fn no_verdict_is_skipped(before: State, after: State) -> Bool {
   after.games.all_changes(before.games, (code, old_game, new_game) => {
     (some(previous), some(game)) = (old_game, new_game) else return true
     if game.round == previous.round { return true }
@@ -508,7 +652,7 @@ pub fn right_guesses(answers: Answers, guesses: Guesses, key: IconKey, side: Int
   stored.count(guess => inside(guess)?.label == inside(answer))
 }
 
-pub fn champions_are_smallest(before: State, after: State) -> Bool {
+fn champions_are_smallest(before: State, after: State) -> Bool {
   after.icons.all_changes(before.icons, (_, old_icon, new_icon) => {
     icon = new_icon else return true
     icon.status is not :champion or old_icon?.status == :champion or icon.picture.side == 8
@@ -517,9 +661,29 @@ pub fn champions_are_smallest(before: State, after: State) -> Bool {
 
 // ## Pictures
 
+pub fn guard_pictures(before: State, after: State, edit tx: Tx) {
+  var kept = tx.keeps_rule(
+    "retouching never changes more squares than the round allows",
+    retouching_is_limited(before, after),
+  )
+  proved require kept
+
+  kept = tx.keeps_rule(
+    "the pictures that are kept are the ones that were judged",
+    judged_pictures_are_kept(before, after),
+  )
+  proved require kept
+
+  kept = tx.keeps_rule(
+    "only its artist changes an icon, and only before it's judged",
+    only_artist_draws(before, after, tx.user_id),
+  )
+  proved require kept
+}
+
 // Shrinking sets an icon's allowance, and nothing else changes it. So it limits the sum of all the
 // saves at one size, and not just each of them.
-pub fn retouching_is_limited(before: State, after: State) -> Bool {
+fn retouching_is_limited(before: State, after: State) -> Bool {
   after.icons.all_changes(before.icons, ((code, _), old_icon, new_icon) => {
     (some(previous), some(icon)) = (old_icon, new_icon) else return true
     if icon.picture.side == previous.picture.side { return is_fair_retouch(previous, icon) }
@@ -542,7 +706,7 @@ fn is_fair_shrink(previous: Icon, icon: Icon, limit: Int) -> Bool {
 
 // An icon can only be drawn on in the round when it came to its size, so that's part of its
 // history.
-pub fn judged_pictures_are_kept(before: State, after: State) -> Bool {
+fn judged_pictures_are_kept(before: State, after: State) -> Bool {
   after.icons.all_changes(before.icons, ((code, _), old_icon, new_icon) => {
     (some(previous), some(icon)) = (old_icon, new_icon) else return true
     if icon.status is not :in_play and icon.picture != previous.picture { return false }
@@ -555,7 +719,7 @@ pub fn judged_pictures_are_kept(before: State, after: State) -> Bool {
   })
 }
 
-pub fn only_artist_draws(before: State, after: State, user_id: Str) -> Bool {
+fn only_artist_draws(before: State, after: State, user_id: Str) -> Bool {
   after.icons.all_changes(before.icons, ((code, _), old_icon, new_icon) => {
     (some(previous), some(icon)) = (old_icon, new_icon) else return true
     if icon.picture == previous.picture or icon.picture.side != previous.picture.side {

@@ -8,7 +8,9 @@ import ./drawing
 import ./hosting { Setup }
 import ./lobby
 import ./main { play }
-import ./party { corner, dealt, gathered_fresh, guest, Party, picture_shown, sixteen_words, tick }
+import ./party {
+  corner, dealt, gathered_fresh, grid, guest, Party, picture_shown, sixteen_words, tick,
+}
 import ./rounds
 import ./guessing
 
@@ -207,8 +209,6 @@ test "another word is given whole and once, even if the server crashes or its di
 
 // ## Through the page
 
-fn grid(tab: BrowserTab) -> Picture { picture_shown(tab, "Your grid") }
-
 fn word_shown(tab: BrowserTab) -> Text { tab.texts(css(".word")).join("") }
 
 fn ask_and_confirm(tab: BrowserTab) {
@@ -243,7 +243,7 @@ test "a designer is asked first, and then has a new word, a blank grid and no bu
 test "a screen that was opened earlier can't ask again, or save its old drawing" with test_tabs {
   play(() => {
     party = dealt_to_ann()
-    (laptop, phone) = (party.open(party.ann), party.ann.open_tab("/games/{party.code}", "phone"))
+    (laptop, phone) = (party.open(party.ann), party.open_phone(party.ann))
     phone.set_network(:offline)
     tick(phone, 5, 5)
     wait(each(1s, 1m))

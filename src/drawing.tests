@@ -1,12 +1,10 @@
-import random
-import test_tabs { BrowserTab, css }
+// What an artist may draw, and the tools that they draw with. saving.tests follows a drawing from
+// the grid to the server.
+import test_tabs { css }
 import server/scenarios { becomes_true, kill, start, wait }
-import ../share/revision { Origin }
 import ./account { joined }
 import ./main { play }
-import ./party {
-  corner, dealt, drawn, flipped, gathered, guest, make_waits_exact, picture_shown, tick,
-}
+import ./party { corner, dealt, drawn, flipped, gathered, grid, guest, picture_shown, tick }
 import ./rounds
 
 with scenarios
@@ -52,25 +50,6 @@ test "the host opens the guessing once something is drawn, and then nobody can d
   })
 }
 
-test "a save replaces only what its device has heard of, or saved itself" {
-  play(() => {
-    party = dealt()
-    (code, ann) = (party.code, party.ann)
-    (laptop, phone) = (Origin { device: "laptop", seen: 0 }, Origin { device: "phone", seen: 0 })
-    ann.send(Server.drawing.save(code, 1, corner(), false, origin: phone))
-    ann.send(Server.drawing.save(code, 1, Picture.blank(12), false, origin: phone))
-    kill()
-    start([])
-    expect ann.send(Server.drawing.save(code, 1, corner(), true, origin: laptop)) fails e
-      and e.message == "Your icon was changed on another device, so that change to it wasn't saved."
-
-    seen = party.board(ann).easel?.revision.number else panic("she's drawing")
-    ann.send(Server.drawing.save(code, 1, corner(), true, origin: Origin { ..laptop, seen }))
-    expect ann.send(Server.drawing.save(code, 1, corner(), false, origin: phone)) fails _
-    expect party.board(ann).easel is some(kept) and kept.picture == corner() and kept.is_ready
-  })
-}
-
 test "several small retouches can't add up to more than the round allows" {
   play(() => {
     party = drawn()
@@ -98,8 +77,6 @@ test "several small retouches can't add up to more than the round allows" {
 
 // A 12 by 12 picture that's blank below these rows.
 fn top_rows(rows: [Str]) -> Picture { Picture.from_art(12, rows.join("").pad_end(144, '.')) }
-
-fn grid(tab: BrowserTab) -> Picture { picture_shown(tab, "Your grid") }
 
 test "an artist draws with each tool, and with the keys" with test_tabs {
   play(() => {
@@ -154,23 +131,6 @@ test "the keys pick Mirror and Fill, and undo and redo a whole fill" with test_t
   })
 }
 
-test "no stroke is lost on a bad network, and a second device keeps up" with test_tabs {
-  play(() => {
-    party = dealt()
-    (laptop, phone) = (party.open(party.ann), party.ann.open_tab("/games/{party.code}", "phone"))
-    laptop.set_network(each(:lost_reply(1), :lost_request(1), :late_request(3s)))
-    for column in 0..6 {
-      tick(laptop, column, 0)
-      wait(700ms)
-    }
-
-    expect becomes_true(45s, () => laptop.is_visible("Saved"))
-    expect becomes_true(5s, () => grid(phone) == top_rows(["######......"]))
-    tick(phone, 11, 0)
-    expect becomes_true(5s, () => grid(laptop) == top_rows(["######.....#"]))
-  })
-}
-
 test "the host deals, sees who is done, and is asked before cutting anyone short" with test_tabs {
   play(() => {
     party = gathered()
@@ -187,19 +147,6 @@ test "the host deals, sees who is done, and is asked before cutting anyone short
     hal.click("Start the guessing")
     hal.click("Start anyway")
     expect becomes_true(5s, () => ann.is_visible("Round 1: guess"))
-  })
-}
-
-test "in retouching, the host isn't told that an untouched icon is left out" with test_tabs {
-  play(() => {
-    party = drawn()
-    party.judge(party.ann, right: [party.bo, party.cy])
-    party.end_round()
-    hal = party.open(party.hal)
-    hal.click("Start the guessing")
-    expect hal.texts(css("dialog p")) == ["Each icon will be judged as it stands."]
-    hal.click("Start anyway")
-    expect party.card_by(party.ann).picture == corner(10)
   })
 }
 
@@ -220,12 +167,13 @@ test "at every size, the host is warned of leaving out an untouched icon just if
 
     hal = party.open(party.hal)
     hal.click("Start the guessing")
-    expect hal.has_text(css("dialog"), "Each icon will be judged as it stands.")
-    is_warned = hal.has_text(css("dialog"), "One that hasn't been begun is left out.")
+    warning = if shrinks == 0 { " One that hasn't been begun is left out." } else { "" }
+    expect hal.texts(css("dialog p")) == ["Each icon will be judged as it stands.{warning}"]
     hal.click("Start anyway")
     board = party.board(party.ann)
-    is_left_out = not board.cards.any(card => card.is_mine)
-    expect board.phase is :guessing and is_warned == is_left_out
+    expect board.phase is :guessing
+    expect board.cards.first_where(card => card.is_mine)?.picture
+      == if shrinks == 0 { none } else { some(corner([10, 8][shrinks - 1])) }
   })
 }
 
@@ -253,118 +201,5 @@ test "the host ends a round, and the artist's grid stops at the limit" with test
     expect party.board(party.ann).easel?.picture == flipped(corner(10), [5, 6])
     ann.click("Start over")
     expect grid(ann) == corner(10)
-  })
-}
-
-test "what's drawn during an outage stays on the grid, and is handed in afterward" with test_tabs {
-  play(() => {
-    party = dealt()
-    tab = party.open(party.ann)
-    tab.set_network(:offline)
-    tick(tab, 1, 0)
-    wait(1m)
-    expect tab.is_visible("Not saved yet") and grid(tab) == top_rows([".#"])
-    tab.set_network(:ok)
-    tab.click("I'm done")
-    expect becomes_true(30s, () => party.board(party.ann).easel?.picture == top_rows([".#"]))
-  })
-}
-
-test "an artist who never pauses is still judged on what they've drawn" with test_tabs {
-  play(() => {
-    party = dealt()
-    party.bo.send(Server.drawing.save(party.code, 1, corner(), true))
-    tab = party.open(party.ann)
-    make_waits_exact()
-    tab.focus("Your grid")
-    for _ in 0..11 {
-      for key in ["space", "right"] {
-        tab.press(key)
-        wait(100ms)
-      }
-    }
-
-    party.open_guessing()
-    expect party.board(party.ann).cards.any(card => card.is_mine)
-  })
-}
-
-test "what's drawn during an outage is saved when that ends, with nothing to press" with test_tabs {
-  play(() => {
-    party = dealt()
-    tab = party.open(party.ann)
-    tab.set_network(:offline)
-    tick(tab, 1, 0)
-    wait(1m)
-    tab.set_network(:ok)
-    expect becomes_true(15s, () => party.board(party.ann).easel?.picture == top_rows([".#"]))
-    expect becomes_true(5s, () => tab.is_visible("Saved"))
-  })
-}
-
-test "an artist is asked before leaving a drawing that isn't saved" with test_tabs {
-  play(() => {
-    party = dealt()
-    tab = party.open(party.ann)
-    tab.set_network(:offline)
-    tick(tab, 1, 0)
-    wait(1m)
-    tab.set_network(:ok)
-    tab.click("Your account")
-    expect tab.address() == "/games/{party.code}"
-
-    tab.click("I'm done")
-    wait(1s)
-    tab.click("Your account")
-    expect tab.address() == "/account"
-  })
-}
-
-test "whatever the pace and the outages, the server soon has what's on the grid" with test_tabs {
-  set_time_limit(2m)
-  play(() => {
-    party = dealt()
-    tab = party.open(party.ann)
-    make_waits_exact()
-    var rng = random.new(u32(each(0..4))), drawn_so_far = 0
-    for _ in 0..6 {
-      is_outage = rng.chance(0.5)
-      if is_outage { tab.set_network(:offline) }
-
-      // Each tick blackens one more square, so a count says how far behind the server is.
-      pause = [50ms, 250ms, 2s][rng.below(3)]
-      for _ in 0..=rng.below(20) {
-        tick(tab, drawn_so_far % 12, drawn_so_far / 12)
-        drawn_so_far += 1
-        wait(pause)
-      }
-
-      if is_outage {
-        wait([1s, 40s, 5m][rng.below(3)])
-        tab.set_network(:ok)
-        wait(30s)
-      }
-
-      saved = party.board(party.ann).easel?.picture.squares.count(it => it) else 0
-      expect pause * (drawn_so_far - saved) <= if is_outage { 0s } else { 500ms }
-    }
-
-    wait(1s)
-    expect party.board(party.ann).easel?.picture == grid(tab)
-  })
-}
-
-test "a device that comes back doesn't save over what's been drawn on another" with test_tabs {
-  play(() => {
-    party = dealt()
-    laptop = party.open(party.ann)
-    laptop.set_network(:offline)
-    tick(laptop, 1, 0)
-    wait(1m)
-    party.ann.send(Server.drawing.save(party.code, 1, corner(), true))
-    laptop.set_network(:ok)
-    wait(1m)
-    expect party.board(party.ann).easel is some(kept) and kept.picture == corner() and kept.is_ready
-    expect laptop.is_visible("Not saved yet") and grid(laptop) == top_rows([".#"])
   })
 }

@@ -184,7 +184,7 @@ test "a guesser picks a label, and changes their mind" with test_tabs {
 test "a peek shows the word, and a guess from another device is then refused" with test_tabs {
   play(() => {
     party = drawn()
-    (laptop, phone) = (party.open(party.bo), party.bo.open_tab("/games/{party.code}", "phone"))
+    (laptop, phone) = (party.open(party.bo), party.open_phone(party.bo))
     anns = party.card_by(party.ann)
     name: Text = "Icon {anns.number}"
     word = anns.answer else panic("she knows it")

@@ -166,6 +166,11 @@ pub fn Party.open_guessing(self) {
 
 pub fn Party.open(self, player: TestClient) -> BrowserTab { player.open_tab("/games/{@code}") }
 
+// A second device, which shares nothing with the first but its account.
+pub fn Party.open_phone(self, player: TestClient) -> BrowserTab {
+  player.open_tab("/games/{@code}", "phone")
+}
+
 // A wait that ran late would be a pause in the drawing, and those of a scene's first seconds do.
 pub fn make_waits_exact() {
   sim.set_max_delay(0s)
@@ -205,3 +210,5 @@ pub fn picture_shown(tab: BrowserTab, label: Str) -> Picture {
 
   picture
 }
+
+pub fn grid(tab: BrowserTab) -> Picture { picture_shown(tab, "Your grid") }

@@ -2,11 +2,12 @@
 import random
 import test_server { every_time, NetworkMode }
 import test_tabs { BrowserTab, css }
-import server/scenarios { becomes_true, TestClient, wait }
+import server/scenarios { becomes_true, kill, start, TestClient, wait }
 import ../share/picture { Picture }
+import ../share/revision { Origin }
 import ./drawing
 import ./main { play }
-import ./party { corner, dealt, drawn, flipped, make_waits_exact, Party, picture_shown, tick }
+import ./party { corner, dealt, drawn, flipped, grid, make_waits_exact, Party, tick }
 
 with scenarios
 with test_tabs
@@ -14,12 +15,6 @@ with test_tabs
 const handed_in = "Handed in. You can still change it until the guessing starts."
 
 const overtaken = "aren't saved, because your icon was changed on another device"
-
-fn open_phone(party: Party, artist: TestClient) -> BrowserTab {
-  artist.open_tab("/games/{party.code}", "phone")
-}
-
-fn grid(tab: BrowserTab) -> Picture { picture_shown(tab, "Your grid") }
 
 fn says(tab: BrowserTab, words: Str) -> Bool { tab.has_text(css("body"), words) }
 
@@ -75,6 +70,92 @@ const networks: List<NetworkMode> = [
 
 // These fall before, during and after a save, and the last outlasts the page's own retries.
 const pauses: List<Duration> = [0s, 200ms, 700ms, 3s, 45s]
+
+// ## As it's drawn
+
+test "an artist who never pauses is still judged on what they've drawn" {
+  play(() => {
+    party = dealt()
+    party.bo.send(Server.drawing.save(party.code, 1, corner(), true))
+    tab = party.open(party.ann)
+    make_waits_exact()
+    tab.focus("Your grid")
+    for _ in 0..11 {
+      for key in ["space", "right"] {
+        tab.press(key)
+        wait(100ms)
+      }
+    }
+
+    party.open_guessing()
+    expect party.board(party.ann).cards.any(card => card.is_mine)
+  })
+}
+
+test "what's drawn in a long outage stays on the grid, and is saved or handed in afterward" {
+  play(() => {
+    party = dealt()
+    tab = party.open(party.ann)
+    tab.set_network(:offline)
+    ink(tab, 0, 1, pause: 1m)
+    expect tab.is_visible("Not saved yet") and grid(tab) == inked(0, 1)
+    tab.set_network(:ok)
+    is_done = each(false, true)
+    if is_done { tab.click("I'm done") }
+    expect becomes_true(15s, () => saved(party, party.ann) == (inked(0, 1), is_done))
+    expect becomes_true(5s, () => tab.is_visible(if is_done { handed_in } else { "Saved" }))
+  })
+}
+
+test "an artist is asked before leaving a drawing that isn't saved" {
+  play(() => {
+    party = dealt()
+    tab = party.open(party.ann)
+    tab.set_network(:offline)
+    ink(tab, 0, 1, pause: 1m)
+    tab.set_network(:ok)
+    tab.click("Your account")
+    expect tab.address() == "/games/{party.code}"
+
+    tab.click("I'm done")
+    wait(1s)
+    tab.click("Your account")
+    expect tab.address() == "/account"
+  })
+}
+
+test "whatever the pace and the outages, the server soon has what's on the grid" {
+  set_time_limit(2m)
+  play(() => {
+    party = dealt()
+    tab = party.open(party.ann)
+    make_waits_exact()
+    var rng = random.new(u32(each(0..4))), drawn_so_far = 0
+    for _ in 0..6 {
+      is_outage = rng.chance(0.5)
+      if is_outage { tab.set_network(:offline) }
+
+      // Each tick blackens one more square, so a count says how far behind the server is.
+      pause = [50ms, 250ms, 2s][rng.below(3)]
+      for _ in 0..=rng.below(20) {
+        ink(tab, drawn_so_far, drawn_so_far + 1, pause)
+        drawn_so_far += 1
+      }
+
+      if is_outage {
+        wait([1s, 40s, 5m][rng.below(3)])
+        tab.set_network(:ok)
+        wait(30s)
+      }
+
+      saved_so_far = saved(party, party.ann).0.squares.count(it => it)
+      expect pause * (drawn_so_far - saved_so_far) <= if is_outage { 0s } else { 500ms }
+    }
+
+    wait(1s)
+    expect saved(party, party.ann).0 == grid(tab)
+  })
+}
 
 // ## I'm done
 
@@ -173,6 +254,38 @@ test "on any network, only its artist changes a grid, and the server ends up wit
 
 // ## Two devices
 
+test "a save replaces only what its device has heard of, or saved itself" {
+  play(() => {
+    party = dealt()
+    (code, ann) = (party.code, party.ann)
+    (laptop, phone) = (Origin { device: "laptop", seen: 0 }, Origin { device: "phone", seen: 0 })
+    ann.send(Server.drawing.save(code, 1, corner(), false, origin: phone))
+    ann.send(Server.drawing.save(code, 1, Picture.blank(12), false, origin: phone))
+    kill()
+    start([])
+    expect ann.send(Server.drawing.save(code, 1, corner(), true, origin: laptop)) fails e
+      and e.message == "Your icon was changed on another device, so that change to it wasn't saved."
+
+    seen = party.board(ann).easel?.revision.number else panic("she's drawing")
+    ann.send(Server.drawing.save(code, 1, corner(), true, origin: Origin { ..laptop, seen }))
+    expect ann.send(Server.drawing.save(code, 1, corner(), false, origin: phone)) fails _
+    expect party.board(ann).easel is some(kept) and kept.picture == corner() and kept.is_ready
+  })
+}
+
+test "no stroke is lost on a bad network, and a second device keeps up" {
+  play(() => {
+    party = dealt()
+    (laptop, phone) = (party.open(party.ann), party.open_phone(party.ann))
+    laptop.set_network(each(:lost_reply(1), :lost_request(1), :late_request(3s)))
+    ink(laptop, 0, 6, pause: 700ms)
+    expect becomes_true(45s, () => laptop.is_visible("Saved"))
+    expect becomes_true(5s, () => grid(phone) == inked(0, 6))
+    ink(phone, 11, 12)
+    expect becomes_true(5s, () => grid(laptop) == flipped(inked(0, 6), [11]))
+  })
+}
+
 // Hands in the last three rows.
 fn hand_in_36(phone: BrowserTab) {
   ink(phone, 108, 144)
@@ -183,7 +296,7 @@ test "a device that comes back keeps its squares, and doesn't replace the other'
   set_time_limit(2m)
   play(() => {
     party = dealt()
-    (laptop, phone) = (party.open(party.ann), open_phone(party, party.ann))
+    (laptop, phone) = (party.open(party.ann), party.open_phone(party.ann))
     make_waits_exact()
     (count, outage) = each((1, 10s), (10, 10s), (10, 1m), (10, 10m))
     laptop.set_network(:offline)
@@ -204,10 +317,26 @@ test "a device that comes back keeps its squares, and doesn't replace the other'
   })
 }
 
+test "a save that names no device, as an earlier release's page sends, overtakes a device too" {
+  play(() => {
+    party = dealt()
+    laptop = party.open(party.ann)
+    laptop.set_network(:offline)
+
+    // The page is still sending its save after the first pause, and has given up by the second.
+    ink(laptop, 0, 1, pause: each(10s, 1m))
+    party.ann.send(Server.drawing.save(party.code, 1, corner(), true))
+    laptop.set_network(:ok)
+    wait(1m)
+    expect saved(party, party.ann) == (corner(), true) and says(laptop, overtaken)
+    expect laptop.is_visible("Not saved yet") and grid(laptop) == inked(0, 1)
+  })
+}
+
 test "reloading a device that's been overtaken takes up the other's work" {
   play(() => {
     party = dealt()
-    (laptop, phone) = (party.open(party.ann), open_phone(party, party.ann))
+    (laptop, phone) = (party.open(party.ann), party.open_phone(party.ann))
     laptop.set_network(:offline)
     ink(laptop, 0, 3)
     ink(phone, 143, 144, pause: 1s)
@@ -244,7 +373,7 @@ test "a device isn't overtaken by its own save, whose reply was lost" {
 test "if two devices draw at the same moment, one is saved and the other says that it isn't" {
   play(() => {
     party = dealt()
-    tabs = [party.open(party.ann), open_phone(party, party.ann)]
+    tabs = [party.open(party.ann), party.open_phone(party.ann)]
     make_waits_exact()
     for square, tab in tabs { ink(tab, square, square + 1) }
     wait(10s)
@@ -274,7 +403,7 @@ test "whatever is done on two devices, one that's been away wins only if its art
   set_time_limit(2m)
   play(() => {
     party = dealt()
-    tabs = [party.open(party.ann), open_phone(party, party.ann)]
+    tabs = [party.open(party.ann), party.open_phone(party.ann)]
     make_waits_exact()
     var rng = random.new(u32(each(0..6))), ticked = 0, expected = (Picture.blank(12), false)
     for _ in 0..3 {
@@ -369,7 +498,7 @@ test "after a long outage the host's grid is saved, but the guessing waits for a
 test "the guessing doesn't start if the host's grid is out of date, and they're told why" {
   play(() => {
     party = waiting_for_hal()
-    (laptop, phone) = (party.open(party.hal), open_phone(party, party.hal))
+    (laptop, phone) = (party.open(party.hal), party.open_phone(party.hal))
     make_waits_exact()
     count = each(5, 0)
     laptop.set_network(:offline)
@@ -418,7 +547,7 @@ test "on any network, the host is judged on their grid, or is told that the gues
   set_time_limit(2m)
   play(() => {
     party = waiting_for_hal()
-    (laptop, phone) = (party.open(party.hal), open_phone(party, party.hal))
+    (laptop, phone) = (party.open(party.hal), party.open_phone(party.hal))
     make_waits_exact()
     seed = each(0..networks.size * 2)
     var rng = random.new(u32(seed)), ticked = 1
@@ -455,7 +584,7 @@ test "on any network, the host is judged on their grid, or is told that the gues
 test "Undo and Redo start afresh from a picture that was changed on another device" {
   play(() => {
     party = dealt()
-    (laptop, phone) = (party.open(party.ann), open_phone(party, party.ann))
+    (laptop, phone) = (party.open(party.ann), party.open_phone(party.ann))
     ink(laptop, 0, 1)
     expect_all_show([laptop, phone], inked(0, 1))
     ink(phone, 1, 6)
@@ -475,7 +604,7 @@ test "Undo and Redo start afresh from a picture that was changed on another devi
 test "Undo and Redo on a device that's been overtaken leave the other's work alone" {
   play(() => {
     party = dealt()
-    (laptop, phone) = (party.open(party.ann), open_phone(party, party.ann))
+    (laptop, phone) = (party.open(party.ann), party.open_phone(party.ann))
     laptop.set_network(:offline)
     ink(laptop, 0, 3)
     hand_in_36(phone)
@@ -511,7 +640,7 @@ test "Undo and Redo go through just the changes that were made here since the ot
   set_time_limit(2m)
   play(() => {
     party = dealt()
-    tabs = [party.open(party.ann), open_phone(party, party.ann)]
+    tabs = [party.open(party.ann), party.open_phone(party.ann)]
     make_waits_exact()
     var rng = random.new(u32(each(0..3))), holder = 0
 

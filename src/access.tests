@@ -13,7 +13,9 @@ import ./guessing
 import ./hosting { Setup }
 import ./lobby
 import ./main { play }
-import ./party { corner, dealt, drawn, drawn_by_hal, flipped, gathered_fresh, Party }
+import ./party {
+  corner, dealt, drawn, drawn_by_hal, flipped, four_words, gathered, host_game, Party,
+}
 import ./people { invited }
 import ./reset
 import ./rounds
@@ -46,8 +48,8 @@ test "only staff can tell what a member's email address is" with scenarios {
 
     // The test can't make up the arguments for hosting and playing a game.
     friends = [joined("cy"), joined("di")]
-    play_a_round(gather("Bo", bo, friends), bo, friends)
-    waiting = gather("Bo", bo, friends)
+    play_a_round(host_game(bo, setup_by("Bo"), guessers: friends), bo, friends)
+    waiting = host_game(bo, setup_by("Bo"), guessers: friends)
     setup = bo.send(Server.games.board(waiting))?.setup else panic("they host it")
     _ = bo.send(Server.hosting.change(waiting, Edit.of(setup, setup)))
   })
@@ -67,9 +69,7 @@ test "no route tells a judge an icon's word, in the first guessing" with scenari
   two_worlds.run(play, worlds => {
     party = deal_secretly(edit worlds)
     party.open_guessing()
-    for judge in [party.ann, party.bo] {
-      judge.send(Server.guessing.guess(party.code, 1, 1, "owl"))
-    }
+    for judge in party.guests() { judge.send(Server.guessing.guess(party.code, 1, 1, "owl")) }
   })
 }
 
@@ -128,18 +128,19 @@ test "no route tells another player that a designer has had another word" with s
   )
 }
 
-// Deals words that differ between the worlds, and has their artists draw. Cy only joins to draw.
-// Ann and Bo can't peek, since a lone icon needs them both, and two icons share labels.
+// Deals words that differ between the worlds to Hal, and perhaps Cy, and has them draw. Ann and Bo
+// can't peek, since a lone icon needs all three of its judges, and two icons share labels.
 fn deal_secretly(edit worlds: Worlds, cy_draws: Bool = false) -> Party {
-  (hal, ann, bo, cy) = (joined("hal"), joined("ann"), joined("bo"), joined("cy"))
-  code = gather("Hal", hal, [ann, bo])
-  if cy_draws { cy.send(Server.lobby.join(code)) }
-  setup = hal.send(Server.games.board(code))?.setup else panic("they host it")
+  party = gathered(guesses_needed: if cy_draws { 2 } else { 3 })
+  Party { code, hal, ann, bo, cy, .. } = party
+  designers: List<TestClient> = if cy_draws { [hal, cy] } else { [hal] }
+  party.choose_designers(designers)
+  setup = party.board(hal).setup else panic("he hosts it")
 
   // Both worlds shuffle alike, so swapping the words in pairs gives the same labels and other
   // words.
-  first = Edit.of(setup, Setup { ..setup, words: "kite, owl, key, sun", guesses_needed: 2 })
-  second = Edit.of(setup, Setup { ..setup, words: "owl, kite, sun, key", guesses_needed: 2 })
+  first = Edit.of(setup, Setup { ..setup, words: "kite, owl, key, sun" })
+  second = Edit.of(setup, Setup { ..setup, words: "owl, kite, sun, key" })
   _ = worlds.secretly_either(
     owner: hal,
     outsiders: [ann, bo],
@@ -147,10 +148,9 @@ fn deal_secretly(edit worlds: Worlds, cy_draws: Bool = false) -> Party {
     () => hal.post_call(Server.hosting.change(code, second)),
   )
   reset_passwords([ann, bo])
-  hal.send(Server.dealing.deal(code))
-  hal.send(Server.drawing.save(code, 1, corner(), true))
-  if cy_draws { cy.send(Server.drawing.save(code, 1, corner(), true)) }
-  Party { code, hal, ann, bo, cy }
+  party.deal()
+  party.hand_in(designers)
+  party
 }
 
 // A label that's the same in both of those worlds, and is right in just one.
@@ -160,7 +160,7 @@ fn hedge(word: Word) -> Word {
 
 fn shrink_hals(party: Party) {
   party.open_guessing()
-  party.judge(party.hal, right: [party.ann, party.bo])
+  party.judge(party.hal, right: party.guests())
   party.end_round()
   expect party.board(party.hal).easel?.picture.side == 10
 }
@@ -204,7 +204,9 @@ test "no route sends a fresh player an icon's picture or labels, in the second g
 // Hal's icon has another picture and other labels in each world, and its first panel guesses right.
 // The outsiders are Ivy, who joins after `go_on`, and a guesser who is still fresh by then.
 fn draw_secretly(edit worlds: Worlds, go_on: fn(Party)) {
-  ((party, guessers), ivy) = (gathered_fresh(6), joined("Ivy"))
+  (party, ivy) = (gathered(has_fresh_eyes: true, guest_count: 6), joined("Ivy"))
+  guessers = party.guests()
+  party.choose_designers([party.hal])
   _ = worlds.secretly_either(
     owner: party.hal,
     outsiders: [ivy],
@@ -231,7 +233,7 @@ fn draw_secretly(edit worlds: Worlds, go_on: fn(Party)) {
 fn deal_and_draw(party: Party, words: Str, picture: Picture) -> Reply {
   setup = party.board(party.hal).setup else panic("he hosts it")
   _ = party.hal.send(Server.hosting.change(party.code, Edit.of(setup, Setup { ..setup, words })))
-  party.hal.send(Server.dealing.deal(party.code))
+  party.deal()
   party.hal.post_call(Server.drawing.save(party.code, 1, picture, true))
 }
 
@@ -397,32 +399,19 @@ fn set_up_users(name: Str) -> Customer {
 // The test can't make most of these calls up, since each works in only one phase. This leaves one
 // game in its lobby, one in play and one finished.
 fn set_up_games(name: Str, host: TestClient, friends: [TestClient]) {
-  waiting = gather(name, host, friends)
+  setup = setup_by(name)
+  waiting = host_game(host, setup, guessers: friends)
   board = host.send(Server.games.board(waiting)) else panic("they host it")
   host.send(Server.lobby.remove(waiting, board.players[2].id))
 
-  ended = gather(name, host, friends)
+  ended = host_game(host, setup, guessers: friends)
   play_a_round(ended, host, friends)
   host.send(Server.rounds.finish(ended, 2))
-  play_a_round(gather(name, host, friends, follows: ended), host, friends)
+  play_a_round(host_game(host, setup, guessers: friends, follows: ended), host, friends)
 }
 
-// Returns the code of a game in which only the host will draw.
-fn gather(name: Str, host: TestClient, friends: [TestClient], follows: Text? = none) -> Text {
-  setup = Setup {
-    title: "{name}'s game",
-    words: "kite, owl, key, sun",
-    first_side: 12,
-    guesses_needed: 1,
-  }
-
-  code = host.send(Server.hosting.create(setup, follows))
-  for friend in friends {
-    friend.send(Server.lobby.join(code))
-    friend.send(Server.lobby.set_designer(code, false))
-  }
-
-  code
+fn setup_by(name: Str) -> Setup {
+  Setup { title: "{name}'s game", words: four_words, first_side: 12, guesses_needed: 1 }
 }
 
 fn play_a_round(code: Str, host: TestClient, friends: [TestClient]) {

@@ -3,51 +3,30 @@ import test_tabs { BrowserTab, css }
 import server/scenarios { becomes_true, kill, start, TestClient, wait }
 import ../share/words { split_words }
 import ./account { joined }
-import ./dealing
 import ./drawing
-import ./hosting { Setup }
-import ./lobby
 import ./main { play }
 import ./party {
-  corner, dealt, gathered_fresh, grid, guest, Party, picture_shown, sixteen_words, tick,
+  corner, dealt, four_words, gathered, grid, Party, picture_shown, sixteen_words, tick,
 }
 import ./rounds
 import ./guessing
 
 with scenarios
 
-const four_words = "kite, owl, key, sun"
 const only_once = "You've already had another word."
 const too_late = "The guessing has started, so it's too late for another word."
 const none_left = "There's no other word left to give you, so you keep this one."
 
-// Ann is the only designer, and Hal and Bo guess. Cy isn't in the game.
-fn dealt_to_ann(words: Str = sixteen_words) -> Party {
-  hal = joined("Hal")
-  code = hal.send(Server.hosting.create(Setup { title: "Friday", words, first_side: 12 }))
-  party = Party { code, hal, ann: guest("Ann", code), bo: guest("Bo", code), cy: joined("Cy") }
-  deal_to_ann(party, guessers: [hal, party.bo])
+// Ann is the only designer.
+fn dealt_to_ann(words: Str = sixteen_words) -> Party { deal_to_ann(gathered(words)) }
+
+fn deal_to_ann(take party: Party) -> Party {
+  party.choose_designers([party.ann])
+  party.deal()
   party
 }
 
-fn next_game(party: Party) -> Party {
-  setup = party.board(party.hal).setup else panic("he hosts it")
-  next = Party { ..party, code: party.hal.send(Server.hosting.create(setup)) }
-  for player in [party.ann, party.bo] { player.send(Server.lobby.join(next.code)) }
-  deal_to_ann(next, guessers: [party.hal, party.bo])
-  next
-}
-
-fn deal_to_ann(party: Party, guessers: [TestClient]) {
-  for guesser in guessers { guesser.send(Server.lobby.set_designer(party.code, false)) }
-  party.hal.send(Server.dealing.deal(party.code))
-}
-
 fn ask_as(party: Party, player: TestClient) { player.send(Server.another_word.ask(party.code)) }
-
-fn draw_as(party: Party, artist: TestClient) {
-  artist.send(Server.drawing.save(party.code, 1, corner(), true))
-}
 
 fn word_of(party: Party, artist: TestClient) -> Text {
   copy party.board(artist).easel?.word else panic("they aren't drawing")
@@ -58,7 +37,7 @@ test "a second request is refused, even after a restart, until the next game" {
     party = dealt_to_ann()
     (hal, ann, first) = (party.hal, party.ann, word_of(party, party.ann))
     ask_as(party, ann)
-    draw_as(party, ann)
+    party.hand_in([ann])
     easel = party.board(ann).easel
     expect easel?.word != first and easel?.picture == corner()
     expect ask_as(party, ann) fails e and e.message == only_once
@@ -69,7 +48,7 @@ test "a second request is refused, even after a restart, until the next game" {
 
     party.open_guessing()
     hal.send(Server.rounds.finish(party.code, 1))
-    expect ask_as(next_game(party), ann) succeeds
+    expect ask_as(deal_to_ann(party.next_game()), ann) succeeds
   })
 }
 
@@ -81,7 +60,7 @@ test "the same word isn't always followed by the same other word" {
       first = word_of(party, party.ann)
       ask_as(party, party.ann)
       changes.add((first, word_of(party, party.ann)))
-      party = next_game(party)
+      party = deal_to_ann(party.next_game())
     }
 
     expect changes.size > 4
@@ -106,7 +85,7 @@ test "an icon wins under its new word, which costs no points" {
     party = dealt_to_ann()
     ask_as(party, party.ann)
     word = word_of(party, party.ann)
-    draw_as(party, party.ann)
+    party.hand_in([party.ann])
     for _ in [12, 10, 8] {
       party.open_guessing()
       expect party.labels_of(party.ann).0 == word
@@ -116,7 +95,8 @@ test "an icon wins under its new word, which costs no points" {
 
     board = party.board(party.bo)
     expect board.stories[0].status is :champion and board.stories[0].word == word
-    expect board.scores.map(it => "{it.name} {it.points}").sorted() == ["Ann 9", "Bo 3", "Hal 3"]
+    expect board.scores.map(it => "{it.name} {it.points}").sorted()
+      == ["Ann 9", "Bo 3", "Cy 0", "Hal 3"]
   })
 }
 
@@ -124,13 +104,13 @@ test "it's refused to someone with no word, and to everyone once the guessing ha
   play(() => {
     party = dealt_to_ann()
     (ann, word) = (party.ann, word_of(party, party.ann))
-    expect ask_as(party, party.cy) fails e and e.kind is :not_found
+    expect ask_as(party, joined("Mal")) fails e and e.kind is :not_found
     for guesser in [party.hal, party.bo] {
       expect ask_as(party, guesser) fails e
         and e.message == "You weren't dealt a word in this game."
     }
 
-    draw_as(party, ann)
+    party.hand_in([ann])
     party.open_guessing()
     expect ask_as(party, ann) fails e and e.message == too_late
     expect party.card_by(ann).answer == word and party.card_by(ann).picture == corner()
@@ -145,7 +125,7 @@ test "it's refused to someone with no word, and to everyone once the guessing ha
 test "with as many designers as words, there's none to give, and nothing changes" {
   play(() => {
     party = dealt(four_words)
-    draw_as(party, party.ann)
+    party.hand_in([party.ann])
     before = party.board(party.ann)
     expect ask_as(party, party.ann) fails e and e.message == none_left
     expect party.board(party.ann) == before
@@ -170,7 +150,7 @@ test "of three requests at once, as the host starts the guessing, at most one is
   play(() => {
     party = dealt()
     (code, first) = (party.code, word_of(party, party.ann))
-    for artist in [party.ann, party.bo] { draw_as(party, artist) }
+    party.hand_in([party.ann, party.bo])
     hosts_turn = each(0..4)
     replies = tasks.map_index(4, at => {
       if at == hosts_turn {
@@ -193,7 +173,7 @@ test "of three requests at once, as the host starts the guessing, at most one is
 test "another word is given whole and once, even if the server crashes or its disk fails" {
   play(() => {
     party = dealt("{four_words}, bell, crown")
-    draw_as(party, party.ann)
+    party.hand_in([party.ann])
     first = word_of(party, party.ann)
     same_call = party.ann.with_header("idempotency-key", "another-word")
     request = Server.another_word.ask(party.code)
@@ -292,7 +272,7 @@ test "there's no button for a guesser, or once the guessing has started" with te
       expect not party.open(guesser).is_visible("Another word")
     }
 
-    draw_as(party, party.ann)
+    party.hand_in([party.ann])
     party.open_guessing()
     expect not party.open(party.ann).is_visible("Another word")
     party.judge(party.ann, right: [party.hal, party.bo])
@@ -308,7 +288,7 @@ test "the old word is a wrong guess like any other" with test_tabs {
     first = word_of(party, party.ann)
     ask_as(party, party.ann)
     word = word_of(party, party.ann)
-    draw_as(party, party.ann)
+    party.hand_in([party.ann])
     party.open_guessing()
     expect party.board(party.bo).cards[0].labels == ["key", "kite", "owl", "sun"]
     for guesser in [party.hal, party.bo] {
@@ -326,13 +306,11 @@ test "the old word is a wrong guess like any other" with test_tabs {
 test "with fresh eyes, just the panel sees the new drawing, with the new word among its labels"
     with test_tabs {
   play(() => {
-    (party, others) = gathered_fresh(6)
-    guessers = [party.hal] + others[1..]
-    party.ann.send(Server.lobby.set_designer(party.code, true))
-    deal_to_ann(party, guessers)
+    party = deal_to_ann(gathered(has_fresh_eyes: true, guest_count: 6))
+    guessers = [party.hal] + party.guests()[1..]
     ask_as(party, party.ann)
     word = word_of(party, party.ann)
-    draw_as(party, party.ann)
+    party.hand_in([party.ann])
     party.open_guessing()
 
     (panel, onlookers) = (party.judges(guessers), party.onlookers(guessers))

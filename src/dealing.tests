@@ -2,10 +2,9 @@ import calls { Edit }
 import test_tabs { BrowserTab, css }
 import server/scenarios { becomes_true }
 import ./account { joined }
-import ./drawing
 import ./hosting { Setup }
 import ./main { play }
-import ./party { corner, gathered, gathered_fresh, guest, Party }
+import ./party { four_words, gathered, guest, host_game }
 import ./games
 
 with scenarios
@@ -17,7 +16,7 @@ pub fn deal_directly(user: User, edit db: State, edit tx: Tx, code: Str, secret:
 
 test "each designer gets a different word, and a guesser or a latecomer gets none" {
   play(() => {
-    party = gathered("kite, owl, key, sun")
+    party = gathered(four_words)
     party.hal.send(Server.lobby.set_designer(party.code, false))
     party.hal.send(Server.dealing.deal(party.code))
     easels = party.everyone().filter_map(player => party.board(player).easel)
@@ -36,11 +35,9 @@ test "the same words and players are dealt differently each time" {
     first = gathered()
     var anns_words = Set<Text>(), anns_numbers = Set<Int>()
     for _ in 0..8 {
-      setup = first.board(first.hal).setup else panic("the host has it")
-      party = Party { ..first, code: first.hal.send(Server.hosting.create(setup)) }
-      for player in party.everyone() { player.send(Server.lobby.join(party.code)) }
-      party.hal.send(Server.dealing.deal(party.code))
-      party.ann.send(Server.drawing.save(party.code, 1, corner(), true))
+      party = first.next_game()
+      party.deal()
+      party.hand_in([party.ann])
       party.open_guessing()
       anns_words.add(party.labels_of(party.ann).0)
       anns_numbers.add(party.card_by(party.ann).number)
@@ -69,7 +66,7 @@ test "only the host deals, and only once" {
 
 test "dealing waits for enough words, a designer and enough guessers" {
   play(() => {
-    party = gathered("kite, owl, key, sun")
+    party = gathered(four_words)
     (code, hal, di) = (party.code, party.hal, guest("Di", party.code))
     expect hal.send(Server.dealing.deal(code)) fails e
       and e.message == "There are 5 designers and only 4 words. Add some more."
@@ -115,10 +112,10 @@ fn change_words(tab: BrowserTab, words: Str) {
 test "the host is warned of shared labels for as long as the list is short, and can still deal"
     with test_tabs {
   play(() => {
-    (hal, ten_words) = (joined("Hal"), "a, b, c, d, e, f, g, h, i, j")
+    (hal, ann, bo) = (joined("Hal"), joined("Ann"), joined("Bo"))
+    ten_words = "a, b, c, d, e, f, g, h, i, j"
     setup = Setup { title: "Friday", words: ten_words, first_side: 12, guesses_needed: 1 }
-    code = hal.send(Server.hosting.create(setup))
-    (ann, bo) = (guest("Ann", code), guest("Bo", code))
+    code = host_game(hal, setup, [ann, bo])
     (tab, beside_deal) = (hal.open_tab("/games/{code}"), css("aside .card .warning"))
     expect tab.texts(beside_deal) == [warning("2 more words")]
     expect not ann.open_tab("/games/{code}").has_text(css("main"), "share labels")
@@ -142,7 +139,8 @@ test "the host is warned of shared labels for as long as the list is short, and 
 
 test "fresh eyes needs a panel for each size, and everyone is told whether it's on" with test_tabs {
   play(() => {
-    (party, _) = gathered_fresh(5)
+    party = gathered(has_fresh_eyes: true, guest_count: 5)
+    party.choose_designers([party.hal])
     (hal, ann, note) = (party.open(party.hal), party.open(party.ann), css(".fresh-eyes"))
     refusal =
       "You need 1 more player, so that an icon can get 2 guesses from fresh eyes at every size."

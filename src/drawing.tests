@@ -155,10 +155,7 @@ test "at every size, the host is warned of leaving out an untouched icon just if
   play(() => {
     shrinks = each(0..3)
     party = if shrinks == 0 { dealt() } else { drawn() }
-    if shrinks == 0 {
-      party.bo.send(Server.drawing.save(party.code, 1, corner(), true))
-    }
-
+    if shrinks == 0 { party.hand_in([party.bo]) }
     for done in 0..shrinks {
       if done > 0 { party.open_guessing() }
       party.judge(party.ann, right: [party.bo, party.cy])

@@ -2,10 +2,8 @@ import tasks
 import test_tabs { css, in_row }
 import server/scenarios { kill, start, wait }
 import ./account { joined }
-import ./drawing
-import ./lobby
 import ./main { play }
-import ./party { corner, dealt, drawn, drawn_fresh, gathered_fresh, guest, picture_shown }
+import ./party { corner, dealt, drawn, drawn_fresh, four_words, gathered, guest, picture_shown }
 import ./rounds
 
 with scenarios
@@ -37,8 +35,8 @@ test "nobody guesses at their own icon, with a made-up label, or from outside th
 
 test "there's no guessing during the drawing, or at a grid that was left blank" {
   play(() => {
-    party = dealt("kite, owl, key, sun")
-    party.ann.send(Server.drawing.save(party.code, 1, corner(), true))
+    party = dealt(four_words)
+    party.hand_in([party.ann])
     di = guest("Di", party.code)
     expect party.board(di).cards.is_empty()
     expect di.send(Server.guessing.guess(party.code, 1, 1, "owl")) fails e
@@ -92,7 +90,7 @@ test "neither an icon's artist nor someone who has peeked at it can peek" {
 
 test "there's no peeking if one icon's word could be a label on another" {
   play(() => {
-    party = drawn("kite, owl, key, sun")
+    party = drawn(four_words)
     expect not party.board(party.bo).cards.any(it => it.may_peek)
     expect party.bo.send(Server.guessing.peek(party.code, party.card_by(party.ann).number)) fails e
       and e.message == "These icons share labels, so one word could give away another."
@@ -125,10 +123,12 @@ const no_guess_yet = "You can peek only at an icon that you've guessed at."
 
 test "with fresh eyes, shared labels still rule out peeking" {
   play(() => {
-    (party, guessers) = gathered_fresh(6, "kite, owl, key, sun")
-    party.ann.send(Server.lobby.set_designer(party.code, true))
-    party.hal_draws()
-    (judge, number) = (copy party.judges(guessers)[0], party.card_by(party.hal).number)
+    party = gathered(four_words, has_fresh_eyes: true, guest_count: 6)
+    party.choose_designers([party.hal, party.ann])
+    party.deal()
+    party.hand_in([party.hal])
+    party.open_guessing()
+    (judge, number) = (copy party.judges(party.guests())[0], party.card_by(party.hal).number)
     party.judge(party.hal, right: [judge])
     expect judge.send(Server.guessing.peek(party.code, number)) fails e
       and e.message == "These icons share labels, so one word could give away another."

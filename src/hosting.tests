@@ -4,7 +4,7 @@ import server/scenarios { anonymous, becomes_true }
 import ./account { joined }
 import ./games
 import ./main { play }
-import ./party { drawn, gathered }
+import ./party { drawn, four_words, gathered }
 import ./rounds
 
 test "a game needs a host who is signed in, and 4 to 200 short words" with scenarios {
@@ -119,7 +119,7 @@ test "a host fills in the form, and finds the game on their first screen"
 
 test "only the host can change the setup" with scenarios, test_tabs {
   play(() => {
-    party = gathered("kite, owl, key, sun")
+    party = gathered(four_words)
     tab = party.open(party.hal)
     tab.click("Change the setup")
     tab.type(css("textarea"), "kite, owl\nkey, sun, pear")

@@ -7,7 +7,7 @@ import ./dealing
 import ./games
 import ./hosting { Setup }
 import ./main { play }
-import ./party { corner, dealt, drawn, gathered, guest }
+import ./party { corner, dealt, drawn, four_words, gathered, guest, host_game }
 import ./rounds
 import ./drawing
 
@@ -63,16 +63,9 @@ const closed = "The host has closed that game to newcomers."
 
 test "a closed game keeps out a removed player and a stranger, until its host reopens it" {
   play(() => {
-    (hal, ed) = (joined("Hal"), joined("Ed"))
-    setup = Setup {
-      title: "Friday",
-      words: "kite, owl, key, sun",
-      first_side: 12,
-      guesses_needed: 1,
-    }
-
-    code = hal.send(Server.hosting.create(setup))
-    (ann, di) = (guest("Ann", code), guest("Di", code))
+    (hal, ann, di, ed) = (joined("Hal"), joined("Ann"), joined("Di"), joined("Ed"))
+    setup = Setup { title: "Friday", words: four_words, first_side: 12, guesses_needed: 1 }
+    code = host_game(hal, setup, [ann, di])
     board = hal.send(Server.games.board(code)) else panic("he hosts it")
     hal.send(Server.lobby.remove(code, board.players[2].id))
     hal.send(Server.lobby.set_closed(code, true))

@@ -4,14 +4,11 @@ import test_tabs { css }
 import server/scenarios { kill, start, TestClient }
 import ../share/words { Word }
 import ./account { joined }
-import ./dealing
-import ./drawing
 import ./games
 import ./guessing { CoveredCard }
-import ./hosting { Setup }
 import ./lobby
 import ./main { play }
-import ./party { corner, drawn_fresh, gathered_fresh, guest, Party, picture_shown }
+import ./party { corner, drawn_fresh, gathered, guest, Party, picture_shown }
 import ./rounds
 
 with scenarios
@@ -113,16 +110,10 @@ test "there's no stand-in until the later sizes can spare one" {
 test "the same players get different panels in different games" {
   play(() => {
     (first, guessers) = drawn_fresh(6)
-    setup = first.board(first.hal).setup else panic("the host has it")
     var panels = Set<List<Text>>()
     for _ in 0..6 {
-      party = Party { ..first, code: first.hal.send(Server.hosting.create(setup)) }
-      for guesser in guessers {
-        guesser.send(Server.lobby.join(party.code))
-        guesser.send(Server.lobby.set_designer(party.code, false))
-      }
-
-      party.hal_draws()
+      party = first.next_game()
+      party.play_to_guessing([party.hal])
       panels.add(party.ids_of(party.judges(guessers)))
     }
 
@@ -241,15 +232,9 @@ test "a latecomer, and a judge whose guess stands, have nothing to judge" with t
 
 test "a player's icons to judge come first, and stay put when they peek" with test_tabs {
   play(() => {
-    (party, guessers) = gathered_fresh(6, List.filled_by(28, at => "word {at}").join(","))
-    everyone = guessers + [party.hal]
-    for guesser in guessers { guesser.send(Server.lobby.set_designer(party.code, true)) }
-    party.hal.send(Server.dealing.deal(party.code))
-    for player in everyone {
-      player.send(Server.drawing.save(party.code, 1, corner(), true))
-    }
-
-    party.open_guessing()
+    party = gathered(numbered_words(28), has_fresh_eyes: true, guest_count: 6)
+    everyone = party.everyone()
+    party.play_to_guessing(everyone)
     past = numbers_to_judge(party, party.hal)
     for artist in everyone {
       number = party.card_by(artist).number
@@ -273,18 +258,7 @@ test "a player's icons to judge come first, and stay put when they peek" with te
   })
 }
 
-// Hal, who hosts, and 39 others have each drawn an icon. Three guesses decide one.
-fn largest_game() -> (Party, List<TestClient>) {
-  (hal, words) = (joined("Hal"), List.filled_by(200, at => "word {at}").join(","))
-  setup = Setup { title: "Friday", words, first_side: 20, guesses_needed: 3, has_fresh_eyes: true }
-  code = hal.send(Server.hosting.create(setup))
-  everyone = [copy hal] + List.filled_by(39, at => guest("player-{at}", code))
-  hal.send(Server.dealing.deal(code))
-  for player in everyone { player.send(Server.drawing.save(code, 1, corner(20), true)) }
-  party = Party { code, hal, ann: everyone[1], bo: everyone[2], cy: everyone[3] }
-  party.open_guessing()
-  (party, everyone)
-}
+fn numbered_words(count: Int) -> Text { List.filled_by(count, at => "word {at}").join(",") }
 
 fn numbers_to_judge(party: Party, player: TestClient) -> List<Int> {
   party.board(player).cards.filter(it => it.may_guess).map(it => it.number)
@@ -294,7 +268,15 @@ test "forty designers each have seven icons to judge, and the same ones after a 
     with test_tabs {
   set_time_limit(3m)
   play(() => {
-    (party, everyone) = largest_game()
+    party = gathered(
+      numbered_words(200),
+      first_side: 20,
+      guesses_needed: 3,
+      has_fresh_eyes: true,
+      guest_count: 39,
+    )
+    everyone = party.everyone()
+    party.play_to_guessing(everyone)
     work = everyone.map(player => numbers_to_judge(party, player))
     expect work.all(numbers => numbers.size == 7)
     for number in 1..=40 { expect work.count(numbers => numbers.has(number)) == 7 }

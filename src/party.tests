@@ -2,7 +2,7 @@
 import sim
 import test_tabs { BrowserTab, css }
 import server/scenarios { TestClient, wait }
-import ../share/picture { Picture }
+import ../share/picture { Picture, Side }
 import ../share/words { Word }
 import ./account { joined }
 import ./dealing
@@ -14,74 +14,109 @@ import ./hosting { Setup }
 import ./lobby
 import ./rounds
 
-// Hal hosts, and Ann, Bo and Cy have joined.
-pub data Party { code: Text, hal: TestClient, ann: TestClient, bo: TestClient, cy: TestClient }
+// Hal hosts, and Ann, Bo, Cy and any others have joined.
+pub data Party {
+  code: Text,
+  hal: TestClient,
+  ann: TestClient,
+  bo: TestClient,
+  cy: TestClient,
+  others: List<TestClient>,
+}
 
 // There are four for each player, so no two icons share a label.
 pub const sixteen_words = """
   kite, owl, key, sun, anchor, bell, crown, duck, fish, ghost, heart, lamp, moon, pear, rocket, tent
   """
 
-// The icons start at 12 by 12, and it takes two guesses to decide one.
-pub fn gathered(words: Str = sixteen_words) -> Party {
-  hal = joined("Hal")
-  code = hal.send(Server.hosting.create(Setup { title: "Friday", words, first_side: 12 }))
-  (ann, bo, cy) = (guest("Ann", code), guest("Bo", code), guest("Cy", code))
-  Party { code, hal, ann, bo, cy }
+pub const four_words = "kite, owl, key, sun"
+
+// ## Setting a game up
+
+// Returns the code of a new game, which the others have joined. Its host is a designer too.
+pub fn host_game(
+  host: TestClient,
+  setup: Setup,
+  designers: [TestClient] = [],
+  guessers: [TestClient] = [],
+  follows: Text? = none,
+) -> Text {
+  code = host.send(Server.hosting.create(setup, follows))
+  for player in designers + guessers { player.send(Server.lobby.join(code)) }
+  for guesser in guessers { guesser.send(Server.lobby.set_designer(code, false)) }
+  code
 }
 
-// Only Hal is a designer, and he has drawn. The guessing is open.
-pub fn drawn_by_hal(guesses_needed: GuessCount) -> Party {
-  hal = joined("Hal")
-  setup = Setup { title: "Friday", words: "kite, owl, key, sun", first_side: 12, guesses_needed }
-  code = hal.send(Server.hosting.create(setup))
-  party = Party { code, hal, ann: guest("Ann", code), bo: guest("Bo", code), cy: guest("Cy", code) }
-  for guesser in party.everyone()[1..] { guesser.send(Server.lobby.set_designer(code, false)) }
-  party.hal_draws()
-  party
-}
-
-// Deals, has Hal draw, and opens the guessing.
-pub fn Party.hal_draws(self) {
-  @hal.send(Server.dealing.deal(@code))
-  @hal.send(Server.drawing.save(@code, 1, corner(), true))
-  @open_guessing()
+// The game is in its lobby, and everyone is a designer. Ann, Bo and Cy are the first three guests.
+pub fn gathered(
+  words: Str = sixteen_words,
+  first_side: Side = 12,
+  guesses_needed: GuessCount = 2,
+  has_fresh_eyes: Bool = false,
+  guest_count: Int = 3,
+) -> Party {
+  (hal, ann, bo, cy) = (joined("Hal"), joined("Ann"), joined("Bo"), joined("Cy"))
+  others = List.filled_by(guest_count - 3, at => joined("guest-{at}"))
+  setup = Setup { title: "Friday", words, first_side, guesses_needed, has_fresh_eyes }
+  Party { code: host_game(hal, setup, [ann, bo, cy] + others), hal, ann, bo, cy, others }
 }
 
 pub fn dealt(words: Str = sixteen_words) -> Party {
   party = gathered(words)
-  party.hal.send(Server.dealing.deal(party.code))
+  party.deal()
   party
 }
 
 // Everyone has drawn `corner()`, and the guessing is open.
 pub fn drawn(words: Str = sixteen_words) -> Party {
-  party = dealt(words)
-  for player in party.everyone() {
-    player.send(Server.drawing.save(party.code, 1, corner(), true))
-  }
-
-  party.open_guessing()
+  party = gathered(words)
+  party.play_to_guessing(party.everyone())
   party
 }
 
-// Fresh eyes is on, and only Hal is a designer. Returns the guessers too, of whom Ann, Bo and Cy
-// are the first.
-pub fn gathered_fresh(guesser_count: Int, words: Str = sixteen_words) -> (Party, List<TestClient>) {
-  hal = joined("Hal")
-  setup = Setup { title: "Friday", words, first_side: 12, has_fresh_eyes: true }
-  code = hal.send(Server.hosting.create(setup))
-  names = ["Ann", "Bo", "Cy", "Di", "Ed", "Flo", "Gus", "Jo"]
-  guessers = names[..guesser_count].map(name => guest(name, code))
-  for guesser in guessers { guesser.send(Server.lobby.set_designer(code, false)) }
-  (Party { code, hal, ann: guessers[0], bo: guessers[1], cy: guessers[2] }, guessers)
+// Only Hal is a designer, and he has drawn. The guessing is open.
+pub fn drawn_by_hal(guesses_needed: GuessCount) -> Party {
+  party = gathered(four_words, guesses_needed: guesses_needed)
+  party.play_to_guessing([party.hal])
+  party
 }
 
-pub fn drawn_fresh(guesser_count: Int, words: Str = sixteen_words) -> (Party, List<TestClient>) {
-  (party, guessers) = gathered_fresh(guesser_count, words)
-  party.hal_draws()
-  (party, guessers)
+// Only Hal has drawn, and fresh eyes is on. Returns the guessers too.
+pub fn drawn_fresh(guesser_count: Int) -> (Party, List<TestClient>) {
+  party = gathered(has_fresh_eyes: true, guest_count: guesser_count)
+  party.play_to_guessing([party.hal])
+  (party, party.guests())
 }
+
+// The same people and setup, in the lobby of a new game.
+pub fn Party.next_game(self) -> Party {
+  setup = @board(@hal).setup else panic("the host has it")
+  Party { ..self, code: host_game(@hal, setup, @guests()) }
+}
+
+// Everyone else only guesses.
+pub fn Party.choose_designers(self, designers: [TestClient]) {
+  for player in @everyone() { player.send(Server.lobby.set_designer(@code, false)) }
+  for designer in designers { designer.send(Server.lobby.set_designer(@code, true)) }
+}
+
+pub fn Party.deal(self) { @hal.send(Server.dealing.deal(@code)) }
+
+// Each of them hands in `corner()` as their first drawing.
+pub fn Party.hand_in(self, artists: [TestClient]) {
+  picture = corner(@board(@hal).first_side)
+  for artist in artists { artist.send(Server.drawing.save(@code, 1, picture, true)) }
+}
+
+// Goes from the lobby to the first guessing, with just these players' icons.
+pub fn Party.play_to_guessing(self, designers: [TestClient]) {
+  @choose_designers(designers)
+  @deal()
+  @hand_in(designers)
+  @open_guessing()
+}
+
+// ## Playing it
 
 // The top left quarter is black, which it stays at every size.
 pub fn corner(side: Int = 12) -> Picture {
@@ -100,7 +135,9 @@ pub fn guest(name: Str, code: Str) -> TestClient {
   player
 }
 
-pub fn Party.everyone(self) -> List<TestClient> { [@hal, @ann, @bo, @cy] }
+pub fn Party.guests(self) -> List<TestClient> { [@ann, @bo, @cy] + @others }
+
+pub fn Party.everyone(self) -> List<TestClient> { [@hal] + @guests() }
 
 pub fn Party.board(self, player: TestClient) -> Board {
   player.send(Server.games.board(@code)) else panic("they aren't in the game")

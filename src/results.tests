@@ -6,7 +6,7 @@ import ./guessing
 import ./lobby
 import ./main { play }
 import ./party {
-  corner, dealt, drawn, drawn_by_hal, flipped, gathered, guest, Party, picture_shown,
+  corner, dealt, drawn, drawn_by_hal, flipped, four_words, gathered, guest, Party, picture_shown,
 }
 import ./rounds
 
@@ -37,7 +37,7 @@ test "while an icon is in play, only its artist learns how it did, and only at p
 
 test "an eliminated icon's word stays hidden if it's a label on the others" {
   play(() => {
-    party = drawn("kite, owl, key, sun")
+    party = drawn(four_words)
     number = party.card_by(party.ann).number
     party.judge(party.ann, wrong: [party.bo, party.cy])
     party.end_round()
@@ -87,11 +87,8 @@ test "between rounds, everyone sees what became of each icon" with test_tabs {
 test "with shared labels, an icon that's out shows its artist and fate, but not its word"
     with test_tabs {
   play(() => {
-    party = dealt("kite, owl, key, sun")
-    for artist in [party.hal, party.ann, party.bo] {
-      artist.send(Server.drawing.save(party.code, 1, corner(), true))
-    }
-
+    party = dealt(four_words)
+    party.hand_in([party.hal, party.ann, party.bo])
     party.open_guessing()
     (anns, cys) = (own_number(party, party.ann), own_number(party, party.cy))
     party.judge(party.ann, wrong: [party.bo, party.cy])
@@ -198,9 +195,11 @@ test "one right guess of the two that are needed doesn't win, or score for the a
 fn stopped_at_eight() -> Party {
   party = gathered()
   (code, hal, ann, bo) = (party.code, party.hal, party.ann, party.bo)
+  party.choose_designers([hal])
   hal.send(Server.lobby.remove(code, party.id_of(party.cy)))
-  for guesser in [ann, bo] { guesser.send(Server.lobby.set_designer(code, false)) }
-  party.hal_draws()
+  party.deal()
+  party.hand_in([hal])
+  party.open_guessing()
   for _ in [12, 10] {
     party.judge(hal, right: [ann, bo])
     party.end_round()
@@ -245,7 +244,7 @@ test "a long name doesn't push a score off its line" with test_tabs {
 
 test "ending early eliminates nothing, and reveals every word" with test_tabs {
   play(() => {
-    party = drawn("kite, owl, key, sun")
+    party = drawn(four_words)
     (code, anns) = (party.code, party.card_by(party.ann))
     party.judge(party.ann, wrong: [party.bo, party.cy])
     expect party.ann.send(Server.rounds.finish(code, 1)) fails e and e.kind is :forbidden

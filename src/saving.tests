@@ -76,7 +76,7 @@ const pauses: List<Duration> = [0s, 200ms, 700ms, 3s, 45s]
 test "an artist who never pauses is still judged on what they've drawn" {
   play(() => {
     party = dealt()
-    party.bo.send(Server.drawing.save(party.code, 1, corner(), true))
+    party.hand_in([party.bo])
     tab = party.open(party.ann)
     make_waits_exact()
     tab.focus("Your grid")
@@ -444,10 +444,7 @@ const not_started = "The guessing hasn't started, because your icon was changed 
 // Everyone but Hal has handed in.
 fn waiting_for_hal() -> Party {
   party = dealt()
-  for artist in party.everyone()[1..] {
-    artist.send(Server.drawing.save(party.code, 1, corner(), true))
-  }
-
+  party.hand_in(party.guests())
   party
 }
 

@@ -24,6 +24,7 @@ LOG = Path("server.log")
 PLAYERS = 40
 SIDES = [20, 16, 12, 10, 8]
 HOSTED_GAMES = 500
+PICTURE = "f0f0f" * 20
 
 
 class Refused(Exception):
@@ -74,21 +75,56 @@ def expect_refusal(reason, player, route, **arguments):
         assert reason in str(refusal)
 
 
-def play(players, latecomer):
-    host = players[0]
+def longest_words(count):
+    return ",".join(f"{'🦉' * 27}{n:03}" for n in range(count))
+
+
+def make_setup(**settings):
     words = ",".join(f"word {n}" for n in range(200))
-    setup = dict(title="Large", words=words, first_side=SIDES[0], guesses_needed=20)
-    code = host.call("hosting/create", setup=setup)
+    return dict(title="Large", words=words, first_side=SIDES[0], guesses_needed=1) | settings
+
+
+def gathered(players, **settings):
+    """Returns the code of a new game that they've all joined. The first of them is its host."""
+    code = players[0].call("hosting/create", setup=make_setup(**settings))
     for player in players:
         player.call("lobby/join", code=code)
+    return code
+
+
+def dealt(players, **settings):
+    code = gathered(players, **settings)
+    players[0].call("dealing/deal", code=code)
+    return code
+
+
+def all_hand_in(players, code):
+    for player in players:
+        player.call("drawing/save", code=code, round=1, picture=PICTURE, is_ready=True)
+
+
+def all_guess_right(players, code, round):
+    def guess(player, cards):
+        for card in cards:
+            if card["may_guess"]:
+                pick = dict(number=card["number"], label=answers[card["number"]])
+                player.call("guessing/guess", code=code, round=round, **pick)
+
+    hands = [player.call("games/board", code=code)["cards"] for player in players]
+    answers = {it["number"]: it["answer"] for cards in hands for it in cards if it["is_mine"]}
+    with ThreadPoolExecutor(8) as pool:
+        list(pool.map(guess, players, hands))
+
+
+def play_without_fresh_eyes(players, latecomer):
+    host = players[0]
+    code = gathered(players, guesses_needed=20)
     expect_refusal("That game is full.", latecomer, "lobby/join", code=code)
     host.call("lobby/set_closed", code=code, is_closed=True)
     expect_refusal("The host has closed", latecomer, "lobby/join", code=code)
 
     host.call("dealing/deal", code=code)
-    picture = "f0f0f" * 20
-    for player in players:
-        player.call("drawing/save", code=code, round=1, picture=picture, is_ready=True)
+    all_hand_in(players, code)
     for round in range(1, len(SIDES) + 1):
         host.call("rounds/open_guessing", code=code, round=round)
         all_guess_right(players, code, round)
@@ -101,14 +137,8 @@ def play(players, latecomer):
 
 def play_with_fresh_eyes(players):
     host = players[0]
-    words = ",".join(f"word {n}" for n in range(200))
-    setup = dict(title="Fresh", words=words, first_side=20, guesses_needed=7, has_fresh_eyes=True)
-    code = host.call("hosting/create", setup=setup)
-    for player in players:
-        player.call("lobby/join", code=code)
-    host.call("dealing/deal", code=code)
-    for player in players:
-        player.call("drawing/save", code=code, round=1, picture="f0f0f" * 20, is_ready=True)
+    code = dealt(players, guesses_needed=7, has_fresh_eyes=True)
+    all_hand_in(players, code)
 
     # Nobody guesses in round 1, so each panel of 7 gains the 4 stand-ins that can be spared.
     host.call("rounds/open_guessing", code=code, round=1)
@@ -126,17 +156,12 @@ def play_with_fresh_eyes(players):
     assert [score["points"] for score in board["scores"]] == [5 * 3 + 39] * PLAYERS
 
 
-def all_ask_for_another_word(players, word_count):
+def play_with_other_words(players, word_count):
     def words_dealt():
         return [player.call("games/board", code=code)["easel"]["word"] for player in players]
 
     host = players[0]
-    words = ",".join(f"{'🦉' * 27}{n:03}" for n in range(word_count))
-    setup = dict(title="Picky", words=words, first_side=20, guesses_needed=1)
-    code = host.call("hosting/create", setup=setup)
-    for player in players:
-        player.call("lobby/join", code=code)
-    host.call("dealing/deal", code=code)
+    code = dealt(players, words=longest_words(word_count))
     old_words = words_dealt()
     with ThreadPoolExecutor(8) as pool:
         list(pool.map(lambda player: player.call("another_word/ask", code=code), players))
@@ -145,7 +170,7 @@ def all_ask_for_another_word(players, word_count):
 
     for player, word in zip(players, new_words):
         expect_refusal("already had another word", player, "another_word/ask", code=code)
-        drawing = dict(picture="f0f0f" * 20, is_ready=True, word=word)
+        drawing = dict(picture=PICTURE, is_ready=True, word=word)
         player.call("drawing/save", code=code, round=1, **drawing)
     host.call("rounds/open_guessing", code=code, round=1)
     all_guess_right(players, code, 1)
@@ -153,7 +178,7 @@ def all_ask_for_another_word(players, word_count):
     assert words_dealt() == new_words
 
 
-def all_save_from_two_devices(players):
+def play_from_two_devices(players):
     def is_saved(player, picture):
         origin = dict(device=str(uuid.uuid4()), seen=0)
         drawing = dict(picture=picture, is_ready=True, origin=origin)
@@ -165,13 +190,8 @@ def all_save_from_two_devices(players):
             return False
 
     host = players[0]
-    words = ",".join(f"word {n}" for n in range(200))
-    setup = dict(title="Racing", words=words, first_side=20, guesses_needed=1)
-    code = host.call("hosting/create", setup=setup)
-    for player in players:
-        player.call("lobby/join", code=code)
-    host.call("dealing/deal", code=code)
-    pictures = ["f0f0f" * 20, "0f0f0" * 20]
+    code = dealt(players)
+    pictures = [PICTURE, "0f0f0" * 20]
     with ThreadPoolExecutor(8) as pool:
         races = [{it: pool.submit(is_saved, player, it) for it in pictures} for player in players]
     for player, race in zip(players, races):
@@ -184,22 +204,8 @@ def all_save_from_two_devices(players):
     host.call("rounds/open_guessing", own_grid=kept, **opening)
 
 
-def all_guess_right(players, code, round):
-    def guess(player, cards):
-        for card in cards:
-            if card["may_guess"]:
-                pick = dict(number=card["number"], label=answers[card["number"]])
-                player.call("guessing/guess", code=code, round=round, **pick)
-
-    hands = [player.call("games/board", code=code)["cards"] for player in players]
-    answers = {it["number"]: it["answer"] for cards in hands for it in cards if it["is_mine"]}
-    with ThreadPoolExecutor(8) as pool:
-        list(pool.map(guess, players, hands))
-
-
 def host_the_most_games(host):
-    words = ",".join(f"{'🦉' * 27}{n:03}" for n in range(200))
-    setup = dict(title="Long", words=words, first_side=SIDES[0], guesses_needed=1)
+    setup = make_setup(words=longest_words(200))
     codes = [host.call("hosting/create", setup=setup) for _ in range(HOSTED_GAMES)]
     assert {game["code"] for game in host.call("games/mine")} == set(codes)
     expect_refusal("Delete one", host, "hosting/create", setup=setup)
@@ -212,11 +218,11 @@ def main():
     try:
         wait_for(is_listening)
         *players, latecomer = [sign_up(number) for number in range(PLAYERS + 1)]
-        play(players, latecomer)
+        play_without_fresh_eyes(players, latecomer)
         play_with_fresh_eyes(players)
         for word_count in [4 * PLAYERS - 1, 200]:
-            all_ask_for_another_word(players, word_count)
-        all_save_from_two_devices(players)
+            play_with_other_words(players, word_count)
+        play_from_two_devices(players)
         host_the_most_games(latecomer)
     finally:
         server.terminate()

@@ -7,11 +7,11 @@ import ../../src/results { Stage }
 import ./editor { Editor }
 import ./fates { Tally }
 import ./pixels { forecast, Pixels, size_name, Strip }
-import ./saving { autosave }
+import ./saving
 
-pub view EaselPanel(code: Text, easel: Easel, work: autosave, last_stage: Stage?) {
-  live picture = work.sheet.picture()
-  live is_saved = work.sheet.unsaved is none
+pub view EaselPanel(code: Text, easel: Easel, autosave: saving.autosave, last_stage: Stage?) {
+  live picture = autosave.sheet.picture()
+  live is_saved = autosave.sheet.unsaved is none
 
   <div class="easel">
     <div class="brief">
@@ -27,9 +27,9 @@ pub view EaselPanel(code: Text, easel: Easel, work: autosave, last_stage: Stage?
       <Editor
         picture={@picture}
         allowance={easel.allowance}
-        fresh_starts={work.sheet.fresh_starts}
-        on.draw={work.draw(value)}
-        on.retrace={work.retrace(value)}
+        fresh_starts={autosave.sheet.fresh_starts}
+        on.draw={autosave.draw(value)}
+        on.retrace={autosave.retrace(value)}
       />
     </div>
     <div class="stack">
@@ -45,19 +45,19 @@ pub view EaselPanel(code: Text, easel: Easel, work: autosave, last_stage: Stage?
         <h3>"How it will look"</h3>
         <Strip pictures={forecast(@picture)} scale={3} label="Your icon"/>
       </div>
-      if work.sheet.is_overtaken() {
+      if autosave.sheet.is_overtaken() {
         <p class="alert warning" role="alert">
           "These squares aren't saved, because your icon was changed on another device. To keep "
           "them, draw here or press \"I'm done\". To keep that change instead, reload this page."
         </p>
       }
-      if @is_saved and work.sheet.saved.is_ready {
+      if @is_saved and autosave.sheet.saved.is_ready {
         <p class="alert success" role="status">
           "Handed in. You can still change it until the guessing starts."
         </p>
       } else {
         <div class="row">
-          <button class="primary" on.click={work.hand_in()}>
+          <button class="primary" on.click={autosave.hand_in()}>
             <Icon name={icons.check}/>"I'm done"
           </button>
           <small class="muted">

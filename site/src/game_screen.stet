@@ -3,7 +3,6 @@
 import ../../src/drawing { Easel }
 import ../../src/games { Board }
 import ../../src/lobby { Invitation }
-import ../../src/rounds
 import ./easel_panel { EaselPanel }
 import ./fates { Fates }
 import ./guess_panel { GuessPanel }
@@ -14,7 +13,7 @@ import ./lobby_panel { LobbyPanel }
 import ./pitch { Pitch }
 import ./results_panel { ResultsPanel }
 import ./roster { Roster }
-import ./saving { autosave }
+import ./saving
 
 view GameScreen(code: Text) at "/games/{code}" in Shell {
   live invitation = await Server.lobby.invitation(code)
@@ -72,43 +71,63 @@ view GameBoard(board: Board) {
     }
     if board.is_host { <HostMenu board={board}/> }
   </header>
+  <PlayArea board={board}/>
+}
+
+// A player has an easel only while there's an icon for them to draw or retouch.
+view PlayArea(board: Board) {
   if board.phase is :finished {
-    <PlayArea board={board}/>
+    <ResultsPanel board={board}/>
   } else if board.easel is some(easel) {
     // No unsaved stroke or undo outlasts its round or its word.
     <ArtistsTable key={(board.round, easel.word)} board={board} easel={easel}/>
   } else {
-    <TableTop board={board} on.open_guessing={await Server.rounds.open_guessing(board.code, value)}>
-      <PlayArea board={board}/>
+    <TableTop board={board}>
+      if board.phase is :lobby {
+        <LobbyPanel board={board}/>
+      } else if board.phase is :guessing {
+        <GuessPanel board={board}/>
+        <OutOfPlay board={board}/>
+      } else {
+        <WaitingNote has_fresh_eyes={board.has_fresh_eyes}/>
+        <LastRound board={board}/>
+      }
     </TableTop>
   }
 }
 
-// A host may be an artist too, so their button has to know what's on their grid.
+// A host may be an artist too, so their "Start the guessing" shares the grid's autosave.
 view ArtistsTable(board: Board, easel: Easel) {
-  live work = autosave(board.code, board.round, easel)
+  live autosave = saving.autosave(board.code, board.round, easel)
   live last_stage = copy board.stories.first_where(story => story.is_mine)?.stages.last()
 
-  fn open_guessing(round: Int) {
-    own_grid = await @work.catch_up()
-    await Server.rounds.open_guessing(board.code, round, own_grid)
-  }
-
-  <TableTop board={board} on.open_guessing={await open_guessing(value)}>
-    <EaselPanel code={board.code} easel={easel} work={@work} last_stage={@last_stage}/>
+  <TableTop board={board} autosave={@autosave}>
+    <EaselPanel code={board.code} easel={easel} autosave={@autosave} last_stage={@last_stage}/>
     <LastRound board={board}/>
   </TableTop>
 }
 
-view TableTop(board: Board, children: view(), on.open_guessing: Int) {
+view TableTop(board: Board, autosave: saving.autosave? = none, children: view()) {
   <div class="table-top">
     <div class="stack">children()</div>
     <aside class="stack">
-      <NextStep board={board} on.open_guessing={await on.open_guessing(value)}/>
+      <NextStep board={board} autosave={autosave}/>
       <FreshEyesNote is_on={board.has_fresh_eyes}/>
       <Roster board={board}/>
     </aside>
   </div>
+}
+
+view WaitingNote(has_fresh_eyes: Bool) {
+  if has_fresh_eyes {
+    <p class="alert">"The artists are at work. The panels are chosen when they're done."</p>
+  } else {
+    <p class="alert">"The artists are at work. You'll guess when they're done."</p>
+  }
+}
+
+view OutOfPlay(board: Board) {
+  <Fates heading="Out of play" stories={board.stories.filter(it => it.status is not :in_play)}/>
 }
 
 view LastRound(board: Board) {
@@ -130,25 +149,6 @@ view NextGameLink(board: Board) {
     <a class="button primary" href="/games/{code}">"Go to the next game"</a>
   } else if board.is_host {
     <a class="button primary" href="/new?follows={board.code}">"Play again"</a>
-  }
-}
-
-view PlayArea(board: Board) {
-  match board.phase {
-    :lobby => <LobbyPanel board={board}/>
-    :drawing | :retouching => {
-      if board.has_fresh_eyes {
-        <p class="alert">"The artists are at work. The panels are chosen when they're done."</p>
-      } else {
-        <p class="alert">"The artists are at work. You'll guess when they're done."</p>
-      }
-      <LastRound board={board}/>
-    }
-    :guessing => {
-      <GuessPanel board={board}/>
-      <Fates heading="Out of play" stories={board.stories.filter(it => it.status is not :in_play)}/>
-    }
-    :finished => <ResultsPanel board={board}/>
   }
 }
 

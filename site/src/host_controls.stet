@@ -6,18 +6,17 @@ import ../../src/game { RetouchLimit }
 import ../../src/games { Board }
 import ../../src/rounds
 import ./layout { Field }
+import ./saving
 
-// `on.open_guessing` has the round that the host was looking at.
-pub view NextStep(board: Board, on.open_guessing: Int) {
+// `autosave` is none unless the player has a grid in front of them.
+pub view NextStep(board: Board, autosave: saving.autosave?) {
   <div class="card stack">
     <p class="eyebrow">
       if board.is_host { "You're the host" } else { "What's next" }
     </p>
     match board.phase {
       :lobby => <DealStep board={board}/>
-      :drawing | :retouching => {
-        <OpenGuessingStep board={board} on.open={await on.open_guessing(value)}/>
-      }
+      :drawing | :retouching => <OpenGuessingStep board={board} autosave={autosave}/>
       :guessing => <EndRoundStep board={board}/>
       :finished => {}
     }
@@ -51,12 +50,19 @@ view SharedLabelsWarning(words_to_add: Int) {
   </p>
 }
 
-view OpenGuessingStep(board: Board, on.open: Int) {
+view OpenGuessingStep(board: Board, autosave: saving.autosave?) {
   // The page's own notice of an outage may go as soon as the host's drawing is saved.
   var was_cut_off = false
   live ready = board.players.sum(player => player.progress.done)
   live artists = board.players.sum(player => player.progress.total)
 
+  // A host who is drawing too has to be judged on what their own grid shows.
+  fn save_and_open(round: Int) {
+    own_grid = if autosave is some(own) { await own.catch_up() } else { none }
+    await Server.rounds.open_guessing(board.code, round, own_grid)
+  }
+
+  // `round` is the one that the host was looking at when they pressed.
   fn open_guessing(round: Int) {
     if @ready < @artists {
       var detail = "Each icon will be judged as it stands."
@@ -65,7 +71,7 @@ view OpenGuessingStep(board: Board, on.open: Int) {
     }
 
     @was_cut_off = false
-    await on.open(round) catch failure {
+    await save_and_open(round) catch failure {
       if failure.kind is not :unreachable { fail failure }
       @was_cut_off = true
     }

@@ -32,8 +32,10 @@ pub helper autosave(code: Text, round: Int, easel: Easel) {
   }
 
   pub fn hand_in() {
+    is_first_drawing = easel.allowance is none  // An icon gets an allowance when it shrinks.
+
     // The server would refuse this each time that it was tried.
-    if easel.allowance is none and @sheet.picture().is_blank() {
+    if is_first_drawing and @sheet.picture().is_blank() {
       fail calls.invalid("Draw something first.")
     }
 
@@ -93,6 +95,7 @@ pub helper autosave(code: Text, round: Int, easel: Easel) {
       if @is_stalled { save() }
     })
 
+    // `on_exit` runs as this task ends, so the task has to last until its view goes.
     await until false
   }
 

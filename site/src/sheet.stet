@@ -91,6 +91,10 @@ pub fn Sheet.confirm(edit self, sent: Change) {
     or (@fresh_starts > old @fresh_starts and @saved.revision.device != sent.origin.device)
 
   if @unsaved is none { return }
+
+  // The grid falls back on `saved`, so that needs the picture now. The reply has no revision, and
+  // a guess at it could make `hear` pass over news of another device's save. The old one is safe to
+  // keep, since a device's own save never overtakes it.
   if not @saved.revision.overtakes(sent.origin) {
     @saved = Saved { ..@saved, picture: sent.picture, is_ready: sent.is_ready }
   }

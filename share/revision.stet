@@ -15,4 +15,4 @@ pub fn Revision.overtakes(self, origin: Origin) -> Bool {
 }
 
 // The code of the refusal that such a change gets.
-pub const overtaken = "overtaken"
+pub const overtaken_code = "overtaken"

@@ -3,7 +3,7 @@ import calls
 import server/backend { User }
 import server/private_rows
 import ../share/picture { Allowance, Picture }
-import ../share/revision { Origin, overtaken, Revision }
+import ../share/revision { Origin, overtaken_code, Revision }
 import ./access { Seat }
 import ./icon { Icon }
 import ./state { IconKey, State }
@@ -76,7 +76,7 @@ export mutation save(
 
   if origin is some(made) and icon.revision.overtakes(made) {
     message = "Your icon was changed on another device, so that change to it wasn't saved."
-    fail calls.invalid(message).with_code(overtaken)
+    fail calls.invalid(message).with_code(overtaken_code)
   }
 
   check_fits(picture, icon)

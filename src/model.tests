@@ -211,7 +211,7 @@ fn Model.fresh_to(self, entry: Entry) -> List<Text> { @players.filter(who => ent
 fn Entry.later_sizes(self) -> Int { [16, 12, 10, 8].count(side => side < @now.picture.side) }
 
 // How many join an icon's panel as the guessing opens.
-fn Model.seats_on(self, entry: Entry) -> Int {
+fn Model.judges_joining(self, entry: Entry) -> Int {
   if not @has_fresh_eyes or entry.status is not :in_play { return 0 }
   fresh = @fresh_to(entry).size
   if entry.now.panel.is_empty() { return fresh / (entry.later_sizes() + 1) }
@@ -229,7 +229,7 @@ fn Model.icons_to_judge(self, who: Text) -> Int { @entries.count(entry => @may_g
 // checks that they're a fair choice.
 pub fn Model.appoint(edit self, newcomers: [List<Text>]) {
   for at, joining in newcomers {
-    expect joining.size == @seats_on(@entries[at])
+    expect joining.size == @judges_joining(@entries[at])
     expect joining.all(who => @fresh_to(@entries[at]).has(who))
     @entries[at].now.panel.extend(joining)
   }

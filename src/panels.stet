@@ -18,7 +18,7 @@ pub fn appoint(edit db: State, edit tx: Tx, seat: Seat, round: Int) {
 
   claim every key: IconKey {
     gained = db.panels.count_in(:under(key)) - old db.panels.count_in(:under(key))
-    gained == if key.0 == seat.code { seats_due(old db, seat.game, key, round) } else { 0 }
+    gained == if key.0 == seat.code { judges_due(old db, seat.game, key, round) } else { 0 }
   }
 
   if not seat.game.has_fresh_eyes { return }
@@ -36,11 +36,12 @@ pub fn appoint(edit db: State, edit tx: Tx, seat: Seat, round: Int) {
 
     invariant every other: IconKey {
       gained = db.panels.count_in(:under(other)) - old db.panels.count_in(:under(other))
-      gained == if keys[..done].has(other) { seats_due(old db, seat.game, other, round) } else { 0 }
+      gained
+        == if keys[..done].has(other) { judges_due(old db, seat.game, other, round) } else { 0 }
     }
 
     prove not keys[..done].has(key) and key.0 == seat.code
-    prove chosen[done].size == seats_due(old db, seat.game, key, round)
+    prove chosen[done].size == judges_due(old db, seat.game, key, round)
     side = (db.icons.get(key) else panic("its key was listed")).picture.side
     prove every id in chosen[done] { may_join(old db, (key.0, key.1, id), side) }
     enlist(edit db.panels, key, side, chosen[done])
@@ -57,7 +58,7 @@ spec fn may_join(db: State, key: PanelKey, side: Side?) -> Bool {
 }
 
 // How many join an icon's panel as the guessing opens in this round.
-spec fn seats_due(db: State, game: Game, key: IconKey, round: Int) -> Int {
+spec fn judges_due(db: State, game: Game, key: IconKey, round: Int) -> Int {
   icon = db.icons.row(key) else return 0
   if not game.has_fresh_eyes or icon.status is not :in_play { return 0 }
   fresh = db.players.count_in(:under(key.0)) - 1 - db.panels.count_in(:under(key))
@@ -90,20 +91,20 @@ fn enlist(edit panels: Panels, icon_key: IconKey, side: Side, ids: [Text]) {
 }
 
 fn vacancy(db: State, seat: Seat, number: Int, round: Int) -> Vacancy {
-  claim result.seats == seats_due(db, seat.game, (seat.code, number), round)
+  claim result.wanted == judges_due(db, seat.game, (seat.code, number), round)
     or not seat.game.has_fresh_eyes
   claim every id in result.fresh {
     may_join(db, (seat.code, number, id), db.icons.row((seat.code, number))?.picture.side)
   }
 
   icon = db.icons.get((seat.code, number)) else panic("its key was listed")
-  if icon.status is not :in_play { return Vacancy { seats: 0, fresh: [] } }
+  if icon.status is not :in_play { return Vacancy { wanted: 0, fresh: [] } }
   fresh = player_ids(db, seat)
     .filter(id => id != icon.artist_id and access.panel_side(db, seat, number, id) is none)
-  Vacancy { seats: seat_count(db, seat, number, icon, round), fresh }
+  Vacancy { wanted: judges_wanted(db, seat, number, icon, round), fresh }
 }
 
-fn seat_count(db: State, seat: Seat, number: Int, icon: Icon, round: Int) -> Int {
+fn judges_wanted(db: State, seat: Seat, number: Int, icon: Icon, round: Int) -> Int {
   used_up = 1 + db.panels.count_under((seat.code, number))  // The artist is one of them.
   fresh = db.players.count_under(seat.code) - used_up
   (sizes, needed) = (sizes_left(icon.picture.side), seat.game.guesses_needed)

@@ -14,7 +14,7 @@ with test_tabs
 
 const handed_in = "Handed in. You can still change it until the guessing starts."
 
-const overtaken = "aren't saved, because your icon was changed on another device"
+const overtaken_warning = "aren't saved, because your icon was changed on another device"
 
 fn says(tab: BrowserTab, words: Str) -> Bool { tab.has_text(css("body"), words) }
 
@@ -307,12 +307,14 @@ test "a device that comes back keeps its squares, and doesn't replace the other'
     laptop.set_network(:ok)
     wait(1m)
     expect saved(party, party.ann) == (inked(108, 144), true) and phone.is_visible(handed_in)
-    expect grid(laptop) == inked(0, count) and says(laptop, overtaken)
+    expect grid(laptop) == inked(0, count) and says(laptop, overtaken_warning)
 
     laptop.click("I'm done")
     wait(2s)
     for tab in [laptop, phone] {
-      expect grid(tab) == inked(0, count) and tab.is_visible(handed_in) and not says(tab, overtaken)
+      expect grid(tab) == inked(0, count)
+        and tab.is_visible(handed_in)
+        and not says(tab, overtaken_warning)
     }
   })
 }
@@ -328,7 +330,7 @@ test "a save that names no device, as an earlier release's page sends, overtakes
     party.ann.send(Server.drawing.save(party.code, 1, corner(), true))
     laptop.set_network(:ok)
     wait(1m)
-    expect saved(party, party.ann) == (corner(), true) and says(laptop, overtaken)
+    expect saved(party, party.ann) == (corner(), true) and says(laptop, overtaken_warning)
     expect laptop.is_visible("Not saved yet") and grid(laptop) == inked(0, 1)
   })
 }
@@ -379,7 +381,7 @@ test "if two devices draw at the same moment, one is saved and the other says th
     wait(10s)
     for square, tab in tabs {
       is_kept = saved(party, party.ann).0 == grid(tab)
-      expect grid(tab) == inked(square, square + 1) and says(tab, overtaken) != is_kept
+      expect grid(tab) == inked(square, square + 1) and says(tab, overtaken_warning) != is_kept
     }
 
     expect tabs.count(tab => tab.is_visible("Saved")) == 1
@@ -426,9 +428,10 @@ test "whatever is done on two devices, one that's been away wins only if its art
       expected = home_wants else away_wants else expected
       expect saved(party, party.ann) == expected and grid(home) == expected.0
       expect grid(away) == (away_wants else expected).0
-      expect says(away, overtaken) == (grid(away) != expected.0) and not says(home, overtaken)
+      expect says(away, overtaken_warning) == (grid(away) != expected.0)
+        and not says(home, overtaken_warning)
 
-      if says(away, overtaken) {
+      if says(away, overtaken_warning) {
         expected = make_move(edit rng, away, edit ticked)
         wait(2s)
         expect saved(party, party.ann) == expected and tabs.all(tab => grid(tab) == expected.0)
@@ -606,13 +609,13 @@ test "Undo and Redo on a device that's been overtaken leave the other's work alo
     ink(laptop, 0, 3)
     hand_in_36(phone)
     laptop.set_network(:ok)
-    expect becomes_true(10s, () => says(laptop, overtaken))
+    expect becomes_true(10s, () => says(laptop, overtaken_warning))
     wait(1s)
     for (button, count) in [("Undo", 2), ("Undo", 1), ("Redo", 2)] {
       laptop.click(button)
       wait(10s)
       expect saved(party, party.ann) == (inked(108, 144), true)
-      expect grid(laptop) == inked(0, count) and says(laptop, overtaken)
+      expect grid(laptop) == inked(0, count) and says(laptop, overtaken_warning)
     }
   })
 }

@@ -7,7 +7,7 @@ fn count_for(id: Text, panels: [List<Text>]) -> Int { panels.count(panel => pane
 // The first `icon_count` players have each drawn an icon.
 fn first_panels(everyone: [Text], icon_count: Int, sizes: Int, secret: Str) -> List<List<Text>> {
   vacancies = everyone[..icon_count].map(artist => Vacancy {
-    seats: (everyone.size - 1) / sizes,
+    wanted: (everyone.size - 1) / sizes,
     fresh: everyone.filter(id => id != artist),
   })
 
@@ -26,20 +26,20 @@ test "in round 1, nobody has two more icons to judge than anyone else, in a game
   }
 }
 
-test "nobody gets a seat that leaves them two more than someone who was passed over" (seed: u32) {
+test "nobody gets an icon that leaves them two more than someone who was passed over" (seed: u32) {
   var rng = random.new(seed)
   everyone = players(1 + rng.below(12))
   owed = List.filled_by(rng.below(20), _ => copy everyone[rng.below(everyone.size)])
   vacancies = List.filled_by(rng.below(8), _ => {
     fresh = everyone.filter(_ => rng.chance(0.6))
-    Vacancy { seats: rng.below(fresh.size + 1), fresh }
+    Vacancy { wanted: rng.below(fresh.size + 1), fresh }
   })
 
   panels = fill(vacancies, owed, "{seed}")
   loads = Map.of(everyone, id => (copy id, count_for(id, panels) + owed.count(it => it == id)))
   for at, vacancy in vacancies {
     passed_over = vacancy.fresh.filter(id => not panels[at].has(id))
-    expect passed_over.size == vacancy.fresh.size - vacancy.seats
+    expect passed_over.size == vacancy.fresh.size - vacancy.wanted
     for id in panels[at] {
       expect passed_over.all(other => loads[id] < loads[other] + 2)
     }
@@ -48,7 +48,7 @@ test "nobody gets a seat that leaves them two more than someone who was passed o
 
 test "the least busy are chosen" {
   owed: List<Text> = ["ann", "bo", "ann", "di"]
-  vacancy = Vacancy { seats: 3, fresh: ["ann", "bo", "cy", "di"] }
+  vacancy = Vacancy { wanted: 3, fresh: ["ann", "bo", "cy", "di"] }
   expect fill([vacancy], owed, "{each(0..10)}")[0].sorted() == ["bo", "cy", "di"]
 }
 

@@ -27,7 +27,7 @@ pub view EaselPanel(code: Text, easel: Easel, autosave: saving.autosave, last_st
       <Editor
         picture={@picture}
         allowance={easel.allowance}
-        fresh_starts={autosave.sheet.fresh_starts}
+        outside_changes={autosave.sheet.outside_changes}
         on.draw={autosave.draw(value)}
         on.retrace={autosave.retrace(value)}
       />

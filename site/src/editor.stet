@@ -22,11 +22,11 @@ const commands: List<Command<Action>> = [
 ]
 
 // `on.draw` has the new picture after each change, even in the middle of a stroke, and `on.retrace`
-// has it after an Undo or a Redo. `fresh_starts` changes when the picture has come from elsewhere.
+// has it after an Undo or a Redo. `outside_changes` counts the pictures that came from elsewhere.
 pub view Editor(
   picture: Picture,
   allowance: Allowance?,
-  fresh_starts: Int,
+  outside_changes: Int,
   on.draw: Picture,
   on.retrace: Picture,
 ) {
@@ -38,8 +38,8 @@ pub view Editor(
   var listener = shortcuts.Listener()
 
   // The old steps, and a stroke that's being held, would take back what was drawn elsewhere.
-  task start_afresh {
-    restart on fresh_starts
+  task forget_steps {
+    restart on outside_changes
 
     @history.clear()
     @stroke = none

@@ -3,7 +3,7 @@ import calls
 import page
 import router
 import ../../share/picture { Picture }
-import ../../share/revision { overtaken }
+import ../../share/revision { overtaken_code }
 import ../../src/drawing { Easel }
 import ../../src/games
 import ./sheet { Change, Saved, Sheet }
@@ -55,7 +55,7 @@ pub helper autosave(code: Text, round: Int, easel: Easel) {
     Change { picture, is_ready, origin, .. } = sent
     await Server.drawing.save(code, round, picture, is_ready, easel.word, origin) catch refusal {
       // The sheet is about to hear of the other device's work, and the easel will then say so.
-      if refusal.code == overtaken { return false }
+      if refusal.code == overtaken_code { return false }
       fail refusal
     }
 

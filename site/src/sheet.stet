@@ -13,7 +13,7 @@ pub type Sheet {
   changes_made: Int = 0,
   pub readonly saved: Saved,             // the latest that this device has heard of
   pub readonly unsaved: Change? = none,  // what the artist has drawn or pressed here
-  pub readonly fresh_starts: Int = 0,    // how often the grid has taken up another device's picture
+  pub readonly outside_changes: Int = 0,    // how many pictures it has taken from other devices
 }
 
 pub fn Sheet.new(take device: DeviceId, take saved: Saved) -> Sheet { Sheet { device, saved } }
@@ -68,7 +68,7 @@ pub fn Sheet.hear(edit self, saved: Saved) {
   }
 
   claim if old @unsaved is none { @unsaved is none }
-  claim @picture() == old @picture() or @fresh_starts > old @fresh_starts
+  claim @picture() == old @picture() or @outside_changes > old @outside_changes
 
   if saved.revision.number <= @saved.revision.number { return }
   is_redrawn = saved.picture != @saved.picture
@@ -76,7 +76,7 @@ pub fn Sheet.hear(edit self, saved: Saved) {
 
   // They may have done the same on the other device, as by pressing "I'm done" on both.
   if @is_overtaken() and @unsaved is some(change) and saved.includes(change) { @unsaved = none }
-  if is_redrawn and @unsaved is none { @fresh_starts += 1 }
+  if is_redrawn and @unsaved is none { @outside_changes += 1 }
 }
 
 fn Saved.includes(self, change: Change) -> Bool {
@@ -88,7 +88,7 @@ pub fn Sheet.confirm(edit self, sent: Change) {
   // A change that was made since stays on the grid, and only another device's save replaces it.
   claim @unsaved == if old @unsaved == sent { none } else { old @unsaved }
   claim @picture() == old @picture()
-    or (@fresh_starts > old @fresh_starts and @saved.revision.device != sent.origin.device)
+    or (@outside_changes > old @outside_changes and @saved.revision.device != sent.origin.device)
 
   if @unsaved is none { return }
 
@@ -101,6 +101,6 @@ pub fn Sheet.confirm(edit self, sent: Change) {
 
   if @unsaved == sent {
     @unsaved = none
-    if @saved.picture != sent.picture { @fresh_starts += 1 }
+    if @saved.picture != sent.picture { @outside_changes += 1 }
   }
 }

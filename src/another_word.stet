@@ -88,6 +88,9 @@ spec fn is_fair_request(db: State, user_id: Str, key: IconKey) -> Bool {
     and has_one_to_give
 }
 
+// This drops no label in a real game, since it's only called where icons don't share them. But the
+// proof of `rules.words_fit_labels` starts from any rows at all, and not just from a fair deal, so
+// it has to see that the new word is on no other icon.
 fn own_labels(db: State, seat: Seat, number: Int, icon: Icon) -> List<Word> {
   claim every label: Word {
     result.has(label) == (icon.labels.has(label) and is_on_no_other(db, (seat.code, number), label))

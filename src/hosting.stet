@@ -50,21 +50,7 @@ NewGame is backend.Change {
       fail calls.invalid("You're the host of {max_hosted_games} games. Delete one to make room.")
     }
 
-    Setup { title, first_side, guesses_needed, has_fresh_eyes, .. } = @setup
-    check_first_side(first_side)
-    words = checked_words(@setup.words)
-    game = Game {
-      host_id: user.id,
-      title,
-      created: tx.now,
-      words,
-      first_side,
-      guesses_needed,
-      has_fresh_eyes,
-    }
-
-    check_players_fit(game)
-    db.games.insert(@code, game)
+    db.games.insert(@code, checked_game(@setup, user.id, tx.now))
     db.players.put((@code, user.id), Player { joined: tx.now, is_designer: true })
     if @follows is some(earlier) { invite_players_of(edit db, user, earlier, @code) }
     @code
@@ -80,21 +66,21 @@ fn invite_players_of(edit db: State, user: User, code: Str, next_code: Str) {
 export mutation change(user: User, edit db: State, code: Text, setup: Edit<Setup>) -> Setup {
   seat = access.host_seat(db, user, code)
   lobby.check_in_lobby(seat)
-  Setup { title, words, first_side, guesses_needed, has_fresh_eyes } =
-    setup.over(Setup.of_game(seat.game))
-  check_first_side(first_side)
-  changed = Game {
-    ..seat.game,
-    title,
-    words: checked_words(words),
-    first_side,
-    guesses_needed,
-    has_fresh_eyes,
-  }
-
-  check_players_fit(changed)
+  Game { title, words, first_side, guesses_needed, has_fresh_eyes, .. } =
+    checked_game(setup.over(Setup.of_game(seat.game)), seat.game.host_id, seat.game.created)
+  changed = Game { ..seat.game, title, words, first_side, guesses_needed, has_fresh_eyes }
   db.games.put(code, changed)
   Setup.of_game(changed)
+}
+
+// Returns a new game that has this setup, or refuses a setup that can't be played.
+fn checked_game(setup: Setup, host_id: Str, created: Moment) -> Game {
+  Setup { title, words: typed, first_side, guesses_needed, has_fresh_eyes } = setup
+  check_first_side(first_side)
+  words = checked_words(typed)
+  game = Game { host_id, title, created, words, first_side, guesses_needed, has_fresh_eyes }
+  check_players_fit(game)
+  game
 }
 
 fn check_first_side(side: Side) {

@@ -178,9 +178,6 @@ fn verdict(right: Int, guesses: Int, needed: GuessCount) -> Verdict {
   claim (result is :recognized) == (right > guesses - right and guesses >= needed)
   claim (result is :mistaken) == (right <= guesses - right and guesses >= needed)
 
-  // An icon that nobody has looked at stays as it is.
-  claim if guesses == 0 and right == 0 { result is :undecided }
-
   if guesses < needed { :undecided } else if 2 * right > guesses { :recognized } else { :mistaken }
 }
 

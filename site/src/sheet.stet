@@ -11,9 +11,9 @@ pub data Change { number: Int, picture: Picture, is_ready: Bool, origin: Origin 
 pub type Sheet {
   device: DeviceId,
   changes_made: Int = 0,
-  pub readonly saved: Saved,             // the latest that this device has heard of
-  pub readonly unsaved: Change? = none,  // what the artist has drawn or pressed here
-  pub readonly outside_changes: Int = 0,    // how many pictures it has taken from other devices
+  pub readonly saved: Saved,              // the latest that this device has heard of
+  pub readonly unsaved: Change? = none,   // what the artist has drawn or pressed here
+  pub readonly outside_changes: Int = 0,  // how many pictures it has taken from other devices
 }
 
 pub fn Sheet.new(take device: DeviceId, take saved: Saved) -> Sheet { Sheet { device, saved } }

@@ -1,17 +1,45 @@
 # Readable at Eight Pixels
 
-A drawing game for 2 to 40 people. A host enters some words and shares a code. Each designer is dealt a secret word, and draws it on a black and white grid. Until the guessing starts, they may give it up for another word, once. The others pick its meaning from four labels. When the host ends a round, each icon that has had the required guesses shrinks if most of them were right, and is out if not. The rest wait, and the artists of those that shrank retouch a few squares. An icon wins if it's still recognized at 8 × 8. At the end, a table shows what was mistaken for what at each size.
+This is a drawing game for 2 to 40 people, in which you find out how small an icon can get before nobody can tell what it means.
 
-With **fresh eyes**, which the host can turn on in the setup, an icon is judged at each size by a new panel of players who haven't seen it, and is covered for those who have yet to. That takes more players: the required guesses for each size, and one more.
+A host enters some words and shares a code. Each *designer* is dealt a secret word, and draws it on a black and white grid. The other players pick its meaning from four labels. When the host ends a round, an icon that has had the required guesses shrinks if most of them were right, and is out if not. Its artist may retouch a few squares before it's judged again, and it wins if it's still recognized at 8 × 8. A final table shows what was mistaken for what at each size.
 
-    stet run --watch    # serves it at http://127.0.0.1:8081, and needs Node 22.15 or later
-    stet test           # checks the code and runs its tests, some of which need Chromium
-    stet prove          # proves the claims
-    stet release        # writes a release of the server, with the page in it, to out/
+The host can also turn on *fresh eyes*. An icon is then judged at each size by a new *panel* of players, and is covered for those whose turn hasn't come. NOTES.md has the rest of the rules.
 
-Anyone can create an account, with a code that's mailed to them. `stet run` prints that mail in place of sending it, and so does a built server with `SMTP=log`. To try a game by yourself, sign in from two browsers, and set the guesses needed to 1.
+## Running it
+You need Stet, and Node 22.15 or later. Run this in the project's folder, and wait until it says "Open http://127.0.0.1:8081":
 
-Nobody can be removed from a game after the deal. Second accounts aren't detected, so someone could judge their own icon with one, and tries at game codes aren't limited. The remedy is for the host to close the game to newcomers once everyone is in, and to remove anyone they don't know before dealing.
+    stet run --watch
+
+It saves its games in data/, and prints its mail in the terminal in place of sending it.
+
+### A first game
+You can play both sides of this one yourself.
+
+1. Open http://127.0.0.1:8081 and press **Create an account**. Enter `hal@example.com`, the name `Hal` and the password `a-password`, and press **Join**. Copy the code that the terminal prints under "Your code to join" into **Code**, and press **Join** again.
+2. In a private window or another browser, do the same for `ann@example.com` and `Ann`.
+3. As Hal, press **Host a game**, fill in this setup, and press **Create the game**.
+
+   | Field | Value |
+   |-|-|
+   | Name of the game | `Friday` |
+   | Words | `kite, owl, key, sun, anchor, bell, crown, duck` |
+   | Sizes | Quick: 12 → 10 → 8 |
+   | Guesses needed to decide an icon | `1` |
+   | Fresh eyes | Off |
+
+4. As Ann, type the six characters from Hal's screen into **Game code**, and press **Join the game**. As Hal, press **Deal the words**.
+5. Each window now shows a secret word. In each, click some squares to draw it, and press **I'm done**. As Hal, press **Start the guessing**.
+6. As Ann, pick Hal's word. As Hal, pick a label that isn't Ann's word, and press **End the round**. Ann's icon is out, and Hal's shrinks to 10 × 10.
+7. As Hal, press **I'm done** and **Start the guessing**. As Ann, pick his word again. As Hal, press **End the round**, and his icon shrinks to 8 × 8.
+8. Repeat step 7, and both windows show the results.
+
+The words are dealt by chance. If Hal had "kite", and took Ann's "owl" for a duck, the final table is as follows. Hal has 9 points, and Ann has 3.
+
+| Word | 12 × 12 | 10 × 10 | 8 × 8 |
+|-|-|-|-|
+| kite by Hal, Readable at 8 | 1 of 1 right | 1 of 1 right | 1 of 1 right |
+| owl by Ann, Out at 12 × 12 | 0 of 1 right, 1 said duck | | |
 
 ## What's proved, and what's tested
 The proofs are about the server, and one small part of the page. The rest of the page is only tested, so nothing proves the whole way from an artist's grid to what's judged. REVIEWS.md lists the bugs that reviews have found.

@@ -44,26 +44,27 @@ The words are dealt by chance. If Hal had "kite", and took Ann's "owl" for a duc
 ## What's proved, and what's only tested
 The three promises of SPEC.md are proved for every change that the server can make, and are checked again as each is saved.
 
-1. **Nobody judges their own icon, or one whose answer they've been shown.** No guess is saved for an icon's artist, or for a player who has *peeked* by asking to see its word. The server's lookup of a word gives it to nobody else until the icon can no longer be judged.
+1. **Nobody judges their own icon, or one whose answer they've been shown.** No guess is saved for an icon's artist, or for a player who has *peeked* by asking to see its word. A separate proof shows that the server's lookup of a word gives it to nobody else until the icon can no longer be judged.
 2. **An icon is eliminated only after the required number of guesses** at its present size. The same goes for shrinking and winning.
 3. **Retouching never changes more squares than the round allows,** however many times it's saved.
 
-These are proved too. src/rules.stet and src/privacy.stet have most of the exact statements.
+These are the main other things that are proved. `stet prove --list-claims` prints them all in full.
 
 - Only the host moves a game on. Ending a round decides every icon that has had enough guesses, by whether most were right.
 - Apart from shrinking, only its artist changes a picture, and never once it has had a guess at that size.
 - An icon's word is one of its four labels, and is no other icon's word. It changes at most once, before the guessing, to a word that nobody has been dealt.
 - With fresh eyes, only an icon's panel guesses at it, nobody judges it at two sizes, and enough players are left for its later sizes. A covered icon's picture and labels aren't in the cards, fates or easel that a player is sent.
 - While an icon can still be judged, its word makes no difference to the screens that its judges are sent, or to the replies to their moves. That leaves out creating a game, dealing, opening the guessing, ending a round, and asking for another word when the list is so short that icons share labels. It says nothing of a word that was given up, or of hints in the labels or the timing.
-- The server accepts a fair join, drawing, guess, peek, request for another word or ending of a round. It lets nobody join a closed game, and lets no save that names its device replace work that the device hasn't heard of.
+- The server accepts a fair join, drawing, guess, peek, request for another word or ending of a round. It lets nobody join a closed game, and lets no save that names its device replace another's work unless it has heard of that.
 - The page's record of a drawing keeps its unsaved squares, whatever it hears from the server.
 
 The proofs trust Stet's store and signing in, take each account for one person, and say nothing of a call that panics or of rows that another release saved. Those about a guessed picture, an icon's word and having enough fresh players assume a store that began empty.
 
-Everything else is only tested. That includes:
+These are only tested:
 
 - The rest of the page, and so the way from an artist's grid to what's judged, through outages and on two devices.
-- That each designer is dealt exactly one icon, and that words, labels and panels are chosen fairly.
+- That each designer is dealt exactly one icon, which the proofs that an artist's moves are accepted rely on.
+- That words, labels and panels are chosen by chance, and that the judging is shared out.
 - That the host can deal, open the guessing and end a game early.
 - That no other route gives away a word or a covered icon, and that nobody is shown which label another player picked.
 - How a picture shrinks, the final table, the scores and the accounts.
